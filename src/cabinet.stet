@@ -1,0 +1,60 @@
+// The cabinet as its builder set it up, and the units that every part shares.
+//
+// Lengths are in millimeters from the wall's top left corner. Times are in microseconds on the
+// cabinet's clock, which starts at 0 with the game.
+
+pub const sensor_count = 4
+
+pub const sample_micros = 4
+pub const block_samples = 250
+pub const block_micros = block_samples * sample_micros
+pub const frame_micros = 20_000
+
+// A verdict takes up to three crossings of the wall (one for the wave to reach a sensor, and two
+// to hear the rest and the first echoes) and two blocks, and is due within a frame.
+pub const max_crossing = (frame_micros - 2 * block_micros) / 3
+
+pub const max_length = 20_000
+
+pub type Sensor = Int where 0 <= it < sensor_count
+pub type Coordinate = Int where 0 <= it <= max_length
+pub type Side = Int where 100 <= it <= max_length
+pub type Speed = Int where 100 <= it <= 6000  // Meters a second, or millimeters a millisecond.
+pub type Threshold = Int where 1 <= it <= 32_767
+pub type Tolerance = Int where 0 <= it <= 1000
+
+// One millisecond of samples, from one sensor and from all of them.
+pub type Channel = [i16; block_samples]
+pub type Block = [Channel; sensor_count]
+
+pub data Point { x: Coordinate, y: Coordinate }
+
+pub Point is Shown {
+  fn text(self) -> Text { "{@x},{@y}" }
+}
+
+pub fn Point.squared_distance(self, other: Point) -> Int {
+  (@x - other.x) * (@x - other.x) + (@y - other.y) * (@y - other.y)
+}
+
+pub fn Point.distance(self, other: Point) -> F64 { F64(@squared_distance(other)).sqrt() }
+
+pub data Cabinet {
+  width: Side,
+  height: Side,
+  sensors: [Point; sensor_count],
+  speed: Speed,          // How fast a vibration travels in the wall.
+  threshold: Threshold,  // How far a sample must rise above the recent level to be an onset.
+  tolerance: Tolerance,  // How far the sensors may disagree about the moment of an impact.
+}
+
+pub fn Cabinet.has(self, point: Point) -> Bool { point.x <= @width and point.y <= @height }
+
+// The time that a wave takes to go `dx` across and `dy` down, to the nearest microsecond.
+pub fn Cabinet.travel_time(self, dx: Int, dy: Int) -> Int {
+  micrometers = ((dx * dx + dy * dy) * 1_000_000).isqrt()
+  (micrometers + @speed / 2) / @speed
+}
+
+// The time that a wave takes from one corner to the opposite one.
+pub fn Cabinet.crossing(self) -> Int { @travel_time(@width, @height) }

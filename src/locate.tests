@@ -1,0 +1,81 @@
+import random
+import ./fixtures { cabinet_of, point, sheet }
+
+// Works in floats, and shares nothing with the tables.
+fn plain_delay(cabinet: Cabinet, from: Point, to: Point) -> Int {
+  (from.distance(to) * 1000.0 / F64(cabinet.speed)).round().to_int() else panic("it's finite")
+}
+
+fn arrivals_from(cabinet: Cabinet, place: Point, moment: Int) -> [Int; 4] {
+  arrays.map(cabinet.sensors, sensor => moment + plain_delay(cabinet, place, sensor))
+}
+
+fn plain_misfit(cabinet: Cabinet, place: Point, arrivals: [Int; 4]) -> Int {
+  var earliest = Int.max_value(), latest = Int.min_value()
+  for sensor, arrival in arrivals {
+    moment = arrival - plain_delay(cabinet, place, cabinet.sensors[sensor])
+    (earliest, latest) = (min(earliest, moment), max(latest, moment))
+  }
+
+  latest - earliest
+}
+
+// The plain version of the search, which tries every cell.
+fn plain_least_misfit(cabinet: Cabinet, arrivals: [Int; 4]) -> Int {
+  var least = Int.max_value()
+  for across in 1..1024 by 2 {
+    for down in 1..1024 by 2 {
+      place = point((across * cabinet.width + 512) / 1024, (down * cabinet.height + 512) / 1024)
+      least = min(least, plain_misfit(cabinet, place, arrivals))
+    }
+  }
+
+  least
+}
+
+test "exact arrivals give the place and the moment, up to the wall's edges" {
+  locator = Locator(sheet())
+  for x in 0..=2400 by 100 {
+    for y in 0..=1200 by 100 {
+      impact = locator.locate(arrivals_from(sheet(), point(x, y), 70_000)) else panic("{x},{y}")
+      expect impact.place.distance(point(x, y)) <= 8.0
+      expect (impact.moment - 70_000).abs() <= 5
+    }
+  }
+}
+
+test "the search is as good as trying every cell" {
+  set_time_limit(120s)
+  crooked = [point(0, 310), point(2100, 20), point(400, 1200), point(2390, 900)]
+  cabinet = each(
+    sheet(),
+    Cabinet { ..sheet(), sensors: crooked },
+    Cabinet { ..cabinet_of(4800, 3600, speed: 1000, inset: 0), tolerance: 1000 },
+  )
+  locator = Locator(cabinet)
+  var rng = random.new(1)
+  for error in [0, 5, 20, 40, 60, 100, 500, 3000] {
+    place = point(rng.below(cabinet.width), rng.below(cabinet.height))
+    arrivals = arrays.map(arrivals_from(cabinet, place, 0), at => at + rng.between(-error, error))
+    least = plain_least_misfit(cabinet, arrivals)
+    found = locator.locate(arrivals)
+    expect (found is none) == (least > cabinet.tolerance)
+    if found is some(impact) {
+      expect impact.misfit == least and plain_misfit(cabinet, impact.place, arrivals) == least
+    }
+  }
+}
+
+test "arrivals that no place explains have no location" {
+  locator = Locator(sheet())
+  for late in [400, 12_000, 12_001, 65_536, 1 << 40] {
+    expect locator.locate([0, 0, 0, late]) is none
+  }
+}
+
+test "a misfit of exactly the tolerance is good enough" {
+  arrivals = [0, 0, 0, 100]
+  least = plain_least_misfit(sheet(), arrivals)
+  expect Locator(Cabinet { ..sheet(), tolerance: least }).locate(arrivals)?.misfit == least
+  expect Locator(Cabinet { ..sheet(), tolerance: least - 1 }).locate(arrivals) is none
+}
