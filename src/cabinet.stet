@@ -27,6 +27,8 @@ pub type Tolerance = Int where 0 <= it <= 1000
 pub type Channel = [i16; block_samples]
 pub type Block = [Channel; sensor_count]
 
+pub const silence: Block = [[0; block_samples]; sensor_count]
+
 pub data Point { x: Coordinate, y: Coordinate }
 
 pub Point is Shown {

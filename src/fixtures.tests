@@ -1,5 +1,6 @@
 // Values that the tests of several modules share.
-import ./cabinet { Cabinet, Point }
+import ./cabinet { Cabinet, Point, silence }
+import ./vibration { Strike, Wall }
 
 pub fn point(x: Int, y: Int) -> Point { Point { x, y } }
 
@@ -12,3 +13,22 @@ pub fn cabinet_of(width: Int, height: Int, speed: Int, inset: Int) -> Cabinet {
 
 // A whole sheet of plywood, in which a wave goes a millimeter each microsecond.
 pub fn sheet() -> Cabinet { cabinet_of(2400, 1200, speed: 1000, inset: 50) }
+
+pub fn ball(moment: Int, x: Int, y: Int, force: Int = 60) -> Strike {
+  Strike { moment, source: :ball(point(x, y)), force }
+}
+
+pub fn knock(moment: Int, sensor: Int) -> Strike {
+  Strike { moment, source: :knock(sensor), force: 60 }
+}
+
+// All that one sensor samples in the first milliseconds.
+pub fn recording(take wall: Wall, sensor: Int, milliseconds: Int) -> List<i16> {
+  var samples = List<i16>(), block = silence
+  for millisecond in 0..milliseconds {
+    wall.sample(millisecond, edit block)
+    samples.extend(block[sensor])
+  }
+
+  samples
+}

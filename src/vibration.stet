@@ -1,0 +1,129 @@
+// The simulated wall, which turns scripted strikes into what its sensors would sample.
+//
+// This stands in for physics, so it works in floats and shares no delay table with the controller.
+import math { tau }
+import random
+import ./cabinet { Block, Cabinet, Point, Sensor, block_micros, block_samples, sample_micros }
+
+pub type Force = Int where 1 <= it <= 100
+pub type Noise = Int where 0 <= it <= 5000
+pub type Percent = Int where 0 <= it <= 100
+
+// A knock is on one sensor's housing. No other sensor hears it, and it has no echo.
+pub type Source = ball(Point) | knock(Sensor)
+pub data Strike { moment: Int, source: Source, force: Force }
+
+pub data Acoustics {
+  noise: Noise = 40,   // The standard deviation of each sample's noise.
+  echo: Percent = 50,  // How much of a wave's height an edge reflects.
+  seed: Int = 1,
+}
+
+const height_per_force = 300.0
+const ball_radius = 100.0  // A wave's height falls with the square root of distances beyond this.
+const fading_distance = 8000.0  // Over this many millimeters, the wood divides its height by e.
+const max_bounces = 8
+
+// How a sensor rings when a wave reaches it, for each microsecond: a 12 kHz tone that dies quickly.
+const ring_micros = 640
+
+const ringing: List<F64> = List.filled_by(ring_micros, micros => {
+  time = F64(micros)
+  (tau * 0.012 * time).sin() * (1.0 - (-time / 8.0).exp()) * (-time / 70.0).exp()
+})
+
+// A wave on its way to a sensor, either directly or as an echo.
+data Wave { sensor: Sensor, arrival: Int, height: F64 }
+
+pub type Wall {
+  cabinet: Cabinet,
+  acoustics: Acoustics,
+  upcoming: List<Strike>,  // The next is last.
+  waves: List<Wave> = [],
+}
+
+pub fn Wall.new(cabinet: Cabinet, acoustics: Acoustics, strikes: [Strike]) -> Wall {
+  Wall { cabinet, acoustics, upcoming: strikes.sorted_by(strike => -strike.moment) }
+}
+
+// Makes the samples of one millisecond. Calls may skip ahead, but can't go back.
+pub simd fn Wall.sample(edit self, millisecond: Size, edit block: Block) {
+  start = millisecond * block_micros
+  while @upcoming.last() is some(strike) and strike.moment < start + block_micros {
+    @launch(strike)
+    _ = @upcoming.pop()
+  }
+
+  @waves.retain(wave => wave.arrival + ring_micros > start)
+  var rng = random.stream(@acoustics.seed, millisecond)
+  for sensor, edit channel in block {
+    var signal = hiss(rng.next(), @acoustics.noise)
+    for wave in @waves {
+      if wave.sensor == sensor { add_wave(edit signal, wave.arrival - start, wave.height) }
+    }
+
+    // A real converter clips too.
+    for at in 0..block_samples { channel[at] = i16(signal[at].clamp(-32_768, 32_767)) }
+  }
+}
+
+fn Wall.launch(edit self, strike: Strike) {
+  height = height_per_force * F64(strike.force)
+  match strike.source {
+    :knock(sensor) => @waves.push(Wave { sensor, arrival: strike.moment, height })
+    :ball(place) => for across in -max_bounces..=max_bounces {
+      spare = max_bounces - across.abs()
+      for down in -spare..=spare {
+        x = reflected(place.x, @cabinet.width, across)
+        y = reflected(place.y, @cabinet.height, down)
+        kept = (F64(@acoustics.echo) / 100.0).powi(across.abs() + down.abs())
+        @radiate(x, y, strike.moment, height * kept)
+      }
+    }
+  }
+}
+
+// An echo seems to come from the ball's mirror image, in a copy of the wall that's `copies` away.
+fn reflected(position: Int, side: Int, copies: Int) -> Int {
+  copies * side + if copies % 2 == 0 { position } else { side - position }
+}
+
+fn Wall.radiate(edit self, x: Int, y: Int, moment: Int, source_height: F64) {
+  for sensor, place in @cabinet.sensors {
+    distance = F64(place.x - x).hypot(F64(place.y - y))
+    spreading = (ball_radius / (ball_radius + distance)).sqrt()
+    height = source_height * spreading * (-distance / fading_distance).exp()
+    arrival = moment + nearest(distance * 1000.0 / F64(@cabinet.speed))
+    if height >= 1.0 { @waves.push(Wave { sensor, arrival, height }) }
+  }
+}
+
+fn nearest(number: F64) -> Int {
+  number.round().to_int() else panic("the wall's numbers are finite")
+}
+
+// `arrival` counts from the start of the block, and may be outside it.
+fn add_wave(edit signal: [Int; block_samples], arrival: Int, height: F64) {
+  first = max(arrival.ceil_div(sample_micros), 0)
+  end = min((arrival + ring_micros).ceil_div(sample_micros), block_samples)
+  for at in first..end {
+    signal[at] += nearest(height * ringing[at * sample_micros - arrival])
+  }
+}
+
+// Bell-shaped noise: the sum of a hash's four bytes, whose mean is 510 and whose deviation is 148.
+// Each sample has a hash of its own, so that the loop runs on vectors.
+inline fn hiss(key: u64, deviation: Noise) -> [Int; block_samples] {
+  scale = i32(deviation * 4096 / 148)
+  var signal = [0; block_samples]
+  for at in 0..block_samples {
+    var hash = (u32.wrap(key) +% u32(at)) *% 0x9e37_79b1
+    hash = (hash ^ (hash >> 16) ^ u32(key >> 32)) *% 0x7feb_352d
+    hash = (hash ^ (hash >> 15)) *% 0x846c_a68b
+    hash ^= hash >> 16
+    sum = (hash & 255) + ((hash >> 8) & 255) + ((hash >> 16) & 255) + (hash >> 24)
+    signal[at] = Int(((i32(sum) - 510) * scale + 2048) >> 12)
+  }
+
+  signal
+}
