@@ -1,0 +1,176 @@
+// Reads a scene: a cabinet, its targets and a script of throws. README.md gives the format.
+import ./cabinet { Cabinet, Point, max_crossing, max_length, sensor_count }
+import ./target { Target }
+import ./vibration { Acoustics, Source, Strike }
+
+// The cabinet's clock runs for a day.
+pub const max_milliseconds = 86_400_000
+
+pub data Scene {
+  cabinet: Cabinet,
+  acoustics: Acoustics,
+  balls: Size,
+  targets: List<Target>,
+  strikes: List<Strike>,  // In order of time.
+}
+
+pub data Mistake { line: Int?, message: Text }
+
+pub Mistake is Shown {
+  fn text(self) -> Text {
+    if @line is some(line) { "line {line}: {@message}" } else { @message }
+  }
+}
+
+table Keyword | form: Str                        | repeats: Bool {
+  wall        | "wall WIDTH HEIGHT"              | false
+  sensors     | "sensors X,Y X,Y X,Y X,Y"        | false
+  speed       | "speed METERS_A_SECOND"          | false
+  noise       | "noise LEVEL"                    | false
+  echo        | "echo PERCENT"                   | false
+  seed        | "seed NUMBER"                    | false
+  threshold   | "threshold LEVEL"                | false
+  tolerance   | "tolerance MICROSECONDS"         | false
+  balls       | "balls COUNT"                    | false
+  target      | "target NAME worth POINTS radius MM (at X,Y | lap MS path X,Y X,Y ...)" | true
+  throw       | "throw MS at X,Y force FORCE"    | true
+  knock       | "knock MS on SENSOR force FORCE" | true
+}
+
+// What the lines have said so far. Places keep their line, since the wall's size may come later.
+type Draft {
+  line: Int = 0,
+  seen: List<Keyword> = [],
+  places: List<(Int, Point)> = [],
+  size: (Int, Int)? = none,
+  sensors: [Point; sensor_count]? = none,
+  speed: Int = 1000,
+  threshold: Int? = none,
+  tolerance: Int = 30,
+  balls: Int? = none,
+  acoustics: Acoustics = Acoustics {},
+  targets: List<Target> = [],
+  strikes: List<Strike> = [],
+}
+
+pub fn parse(text: Str) -> Scene fails Mistake {
+  var draft = Draft {}
+  for index, line in text.trim_prefix("\u{feff}").lines() {
+    draft.line = index + 1
+    words = line.cut('#').0.words().list()
+    if not words.is_empty() { draft.read_line(words[0], words[1..]) }
+  }
+
+  draft.finish()
+}
+
+fn Draft.read_line(edit self, first: Str, words: [Str]) {
+  keyword = Keyword.from_name(first) else fail @mistake(
+    "a line starts with one of {Keyword.all.map(known => known.name).join(", ")}"
+  )
+
+  if not keyword.repeats {
+    if @seen.has(keyword) { fail @mistake("there's already a {keyword.name} line") }
+    @seen.push(keyword)
+  }
+
+  match (keyword, words) {
+    (:wall, [width, height]) => @size = (@side(width), @side(height))
+    (:sensors, [a, b, c, d]) => @sensors = [@place(a), @place(b), @place(c), @place(d)]
+    (:speed, [word]) => @speed = @number("the speed", word, 100, 6000)
+    (:noise, [word]) => @acoustics.noise = @number("the noise", word, 0, 5000)
+    (:echo, [word]) => @acoustics.echo = @number("the echo", word, 0, 100)
+    (:seed, [word]) => @acoustics.seed = @number("the seed", word, 0, Int.max_value())
+    (:threshold, [word]) => @threshold = @number("the threshold", word, 1, 32_767)
+    (:tolerance, [word]) => @tolerance = @number("the tolerance", word, 0, 1000)
+    (:balls, [word]) => @balls = @number("the number of balls", word, 0, max_milliseconds)
+    (:target, [name, "worth", points, "radius", radius, "at", _]) =>
+      @add_target(name, points, radius, lap: 1, path: words[6..])
+    (:target, [name, "worth", points, "radius", radius, "lap", lap, "path", _, _, ..]) =>
+      @add_target(name, points, radius, lap: @time(lap), path: words[8..])
+    (:throw, [time, "at", place, "force", force]) => {
+      source = Source.ball(@place(place))
+      @add_strike(time, source, force)
+    }
+    (:knock, [time, "on", sensor, "force", force]) =>
+      @add_strike(time, :knock(@number("the sensor", sensor, 1, sensor_count) - 1), force)
+    else => fail @mistake("expected {keyword.form}")
+  }
+}
+
+fn Draft.add_target(edit self, name: Str, points: Str, radius: Str, lap: Int, path: [Str]) {
+  if lap == 0 { fail @mistake("a lap has to take some time") }
+  if name.chars.any(char => char.is_unsafe_to_print()) {
+    fail @mistake("a target's name can't have control characters")
+  }
+
+  target = Target {
+    name,
+    points: @number("a target's worth", points, 1, 1_000_000),
+    radius: @number("the radius", radius, 1, max_length),
+    lap,
+    path: path.map(word => @place(word)),
+  }
+
+  @targets.push(target)
+}
+
+fn Draft.add_strike(edit self, time: Str, source: Source, force: Str) {
+  @strikes.push(Strike { moment: @time(time), source, force: @number("the force", force, 1, 100) })
+}
+
+fn Draft.mistake(self, message: Str) -> Mistake { Mistake { line: @line, message } }
+
+fn Draft.number(self, name: Str, word: Str, low: Int, high: Int) -> Int {
+  if word.to_int() is some(number) and low <= number <= high { return number }
+  fail @mistake("{name} must be a whole number from {low} to {high}")
+}
+
+fn Draft.side(self, word: Str) -> Int { @number("a side of the wall", word, 100, max_length) }
+
+type Milliseconds = Decimal(3)
+
+// Reads milliseconds, and returns microseconds.
+fn Draft.time(self, word: Str) -> Int {
+  if Milliseconds.read(word) is some(time) and 0 <= time.units <= max_milliseconds * 1000 {
+    return time.units
+  }
+
+  fail @mistake("a time must be from 0 to {max_milliseconds} ms, with up to three decimals")
+}
+
+fn Draft.place(edit self, word: Str) -> Point {
+  (x, some(y)) = word.cut(',') else fail @mistake("a place is written X,Y")
+  place = Point { x: @number("X", x, 0, max_length), y: @number("Y", y, 0, max_length) }
+  @places.push((@line, place))
+  place
+}
+
+fn Draft.finish(take self) -> Scene {
+  (width, height) = @size else fail Mistake { line: none, message: "there's no wall line" }
+  sensors = @sensors else fail Mistake { line: none, message: "there's no sensors line" }
+  threshold = @threshold else max(5 * @acoustics.noise, 50)
+  cabinet = Cabinet { width, height, sensors, speed: @speed, threshold, tolerance: @tolerance }
+  for (line, place) in @places {
+    if not cabinet.has(place) { fail Mistake { line, message: "{place} is off the wall" } }
+  }
+
+  if flaw(cabinet) is some(message) { fail Mistake { line: none, message } }
+  Scene {
+    cabinet,
+    acoustics: @acoustics,
+    balls: @balls else @strikes.count(strike => strike.source is :ball(_)),
+    targets: @targets,
+    strikes: @strikes.sorted_by(strike => strike.moment),
+  }
+}
+
+// Why no controller could work in this cabinet, if that's so.
+fn flaw(cabinet: Cabinet) -> Text? {
+  corners = cabinet.sensors.map(at => (2 * at.x < cabinet.width, 2 * at.y < cabinet.height))
+  if Set.of(corners).size < sensor_count { return "each quarter of the wall needs a sensor" }
+  if cabinet.crossing() <= max_crossing { return none }
+
+  "a wave takes {cabinet.crossing()} us to cross this wall, "
+    + "and above {max_crossing} us a throw can't be resolved within a frame"
+}
