@@ -1,0 +1,47 @@
+// One sensor's onsets that are waiting to be explained.
+//
+// Each gets a serial number that's never given again, and they can be spent in any order.
+import ./detector { Onset }
+
+pub const capacity = 32
+
+pub type OnsetRing {
+  slots: [Onset?; capacity] = [none; capacity],
+  pub readonly first: Size = 0,  // No earlier serial is waiting.
+  pub readonly end: Size = 0,    // The next onset's serial.
+} where first <= end <= first + capacity
+
+pub fn OnsetRing.new() -> OnsetRing { OnsetRing {} }
+
+// Returns the onset with this serial, if it's waiting.
+pub fn OnsetRing.get(self, serial: Size) -> Onset? {
+  if @first <= serial < @end { @slots[serial % capacity] } else { none }
+}
+
+pub spec fn OnsetRing.is_spent(self, serial: Size) -> Bool {
+  serial < @end and @get(serial) is none
+}
+
+pub fn OnsetRing.oldest(self) -> Onset? { @get(@first) }
+
+// Returns false if the ring is full. It's the newest onset that's lost, since direct waves come
+// first.
+pub fn OnsetRing.push(edit self, onset: Onset) -> Bool {
+  claim every serial in 0..old @end { @get(serial) == (old self).get(serial) }
+
+  if @end - @first == capacity { return false }
+  @slots[@end % capacity] = onset
+  @end += 1
+  true
+}
+
+pub fn OnsetRing.spend(edit self, serial: Size) {
+  require @get(serial) is not none
+  claim @is_spent(serial) and @end == old @end
+  claim every other: Size {
+    if other != serial { @get(other) == (old self).get(other) }
+  }
+
+  @slots[serial % capacity] = none
+  while @first < @end and @oldest() is none { @first += 1 }
+}
