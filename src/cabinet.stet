@@ -20,6 +20,7 @@ pub type Sensor = Int where 0 <= it < sensor_count
 pub type Coordinate = Int where 0 <= it <= max_length
 pub type Side = Int where 100 <= it <= max_length
 pub type Speed = Int where 100 <= it <= 6000  // Meters a second, or millimeters a millisecond.
+pub type Percent = Int where 0 <= it <= 100
 pub type Threshold = Int where 1 <= it <= 32_767
 pub type Tolerance = Int where 0 <= it <= 1000
 
@@ -46,6 +47,7 @@ pub data Cabinet {
   height: Side,
   sensors: [Point; sensor_count],
   speed: Speed,          // How fast a vibration travels in the wall.
+  echo: Percent,         // How much of a wave's height an edge reflects.
   threshold: Threshold,  // How far a sample must rise above the recent level to be an onset.
   tolerance: Tolerance,  // How far the sensors may disagree about the moment of an impact.
 }

@@ -1,9 +1,10 @@
 import arrays
+import ./cabinet { Cabinet }
 import ./fixtures { ball, recording, sheet }
 import ./vibration { Acoustics, Force, Strike, Wall }
 
-fn record(acoustics: Acoustics, strikes: [Strike]) -> List<i16> {
-  recording(Wall(sheet(), acoustics, strikes), sensor: 0, milliseconds: 10)
+fn record(acoustics: Acoustics, strikes: [Strike], echo: Int = 50) -> List<i16> {
+  recording(Wall(Cabinet { ..sheet(), echo }, acoustics, strikes), sensor: 0, milliseconds: 10)
 }
 
 fn onsets_in(samples: [i16]) -> List<Onset> {
@@ -23,7 +24,7 @@ test "one wave makes one onset, at nearly the same time however loud it is" (del
   // At a force of 4 this wave's crest is level with the trigger, and noise decides if it's heard.
   for force in [6, 10, 30, 100] {
     // The wave arrives near the end of a block, or just after it.
-    onsets = onsets_in(record(Acoustics { echo: 0 }, [ball(1300 + Int(delay), 350, 450, force)]))
+    onsets = onsets_in(record(Acoustics {}, [ball(1300 + Int(delay), 350, 450, force)], echo: 0))
     expect onsets.size == 1
     expect onsets[0].time - (1800 + Int(delay)) is -4..=12
   }

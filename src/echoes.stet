@@ -5,46 +5,63 @@ import ./cabinet { Cabinet, Sensor, sensor_count }
 import ./detector { Onset }
 import ./locate { Impact }
 
-const max_reflections = 3  // Across, and also down.
-const slack = 20  // How many microseconds a prediction may be off by.
+const max_bounces = 8
 const build_up = 200  // Echoes that overlap can set off the detector this long after the first.
+const peak_span = 128  // An echo that comes this soon after an onset adds to its peak.
+const full_height = 1 << 16  // The share of its height that a wave has before any bounce.
 
 pub type Echoes {
   cabinet: Cabinet,
   impact: Impact,
-  loudness: Int,  // A wave's peak times its time of flight, which is roughly level with distance.
+  strength: Int,     // The peak that the direct waves had, before they spread out.
+  last_flight: Int,  // No echo comes later than this after the impact.
 }
 
 pub fn Echoes.new(cabinet: Cabinet, impact: Impact, direct: [Onset; sensor_count]) -> Echoes {
-  var loudness = 0
+  var strength = 0
   for onset in direct {
-    loudness = max(loudness, onset.peak * (onset.time - impact.moment))
+    strength = max(strength, onset.peak * spreading(cabinet, onset.time - impact.moment))
   }
 
-  Echoes { cabinet, impact, loudness }
+  Echoes {
+    cabinet,
+    impact,
+    strength,
+    last_flight: (max_bounces + 1) * cabinet.crossing() + build_up,
+  }
 }
 
-// Whether the onset is faint enough to be one of these echoes, and comes when one is due.
+// A wave's height falls with the square root of how far it's gone, beyond the ball's own size.
+fn spreading(cabinet: Cabinet, flight: Int) -> Int {
+  (100 + max(flight, 0) * cabinet.speed / 1000).isqrt()
+}
+
+// Whether echoes are due at the onset's time, and together could be as loud as it is.
 pub fn Echoes.include(self, sensor: Sensor, onset: Onset) -> Bool {
   flight = onset.time - @impact.moment
-  if onset.peak * flight > 2 * @loudness { return false }
+  if flight > @last_flight { return false }
 
-  // Later on, so many echoes overlap that their times say nothing.
-  if flight > 2 * @cabinet.crossing() { return true }
-
-  for across in -max_reflections..=max_reflections {
-    for down in -max_reflections..=max_reflections {
-      if @arrives_between(sensor, across, down, flight - build_up, flight + slack) { return true }
+  (from, to) = (flight - build_up, flight + peak_span)
+  var due = 0, height = full_height
+  for bounces in 0..=max_bounces {
+    for across in -bounces..=bounces {
+      down = bounces - across.abs()
+      if @arrives_between(sensor, across, down, from, to) { due += height }
+      if down > 0 and @arrives_between(sensor, across, -down, from, to) { due += height }
     }
+
+    height = height * @cabinet.echo / 100
   }
 
-  false
+  // The prediction is raised by a quarter, for noise.
+  onset.peak * spreading(@cabinet, flight) * full_height * 4 <= due * @strength * 5
 }
 
 // Whether the onset comes just when an echo from one or both of the sensor's far edges should.
 // A chance onset seldom does, so this is evidence that the hit was real.
 pub fn Echoes.is_witness(self, sensor: Sensor, onset: Onset) -> Bool {
   flight = onset.time - @impact.moment
+  slack = @cabinet.tolerance / 2
   across = if 2 * @cabinet.sensors[sensor].x < @cabinet.width { 1 } else { -1 }
   down = if 2 * @cabinet.sensors[sensor].y < @cabinet.height { 1 } else { -1 }
   [(across, 0), (0, down), (across, down)].any(image => {

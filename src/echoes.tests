@@ -20,9 +20,10 @@ test "an echo is due, and no louder than an edge could make it" {
   expect not is_echo_at(1300, peak: 1000) and not is_echo_at(-400, peak: 1000)
 }
 
-test "late on, only loudness tells an echo from a new ball" {
-  expect is_echo_at(12_345, peak: 300)
-  expect not is_echo_at(12_345, peak: 2000)
+test "each bounce makes an echo fainter, until there are none" {
+  // This one has been to the right edge twice.
+  expect is_echo_at(9510, peak: 300)
+  expect not is_echo_at(9510, peak: 2000)
   expect not is_echo_at(86_400_000_000, peak: 1)
 }
 

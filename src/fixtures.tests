@@ -8,7 +8,7 @@ pub fn point(x: Int, y: Int) -> Point { Point { x, y } }
 pub fn cabinet_of(width: Int, height: Int, speed: Int, inset: Int) -> Cabinet {
   (right, bottom) = (width - inset, height - inset)
   sensors = [point(inset, inset), point(right, inset), point(inset, bottom), point(right, bottom)]
-  Cabinet { width, height, sensors, speed, threshold: 200, tolerance: 30 }
+  Cabinet { width, height, sensors, speed, echo: 50, threshold: 200, tolerance: 24 }
 }
 
 // A whole sheet of plywood, in which a wave goes a millimeter each microsecond.

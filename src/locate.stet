@@ -8,7 +8,6 @@
 // a patch is 8 by 8 cells. The coarse tables hold the least and greatest delay inside each part,
 // which limit how well any of its cells can fit. Only a part that can't beat the best cell so far
 // is skipped, so the answer is as good as trying every cell.
-import arrays
 import ./cabinet { Cabinet, Point, max_crossing, sensor_count }
 
 const split = 8

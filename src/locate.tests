@@ -1,3 +1,4 @@
+import arrays
 import random
 import ./fixtures { cabinet_of, point, sheet }
 

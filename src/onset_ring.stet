@@ -45,3 +45,21 @@ pub fn OnsetRing.spend(edit self, serial: Size) {
   @slots[serial % capacity] = none
   while @first < @end and @oldest() is none { @first += 1 }
 }
+
+pub fn OnsetRing.spend_where(edit self, is_unwanted: fn(Onset) -> Bool) {
+  for serial in @first..@end {
+    if @get(serial) is some(onset) and is_unwanted(onset) { @spend(serial) }
+  }
+}
+
+// The serial of the waiting onset that has `n` waiting before it.
+pub fn OnsetRing.nth_waiting(self, n: Size) -> Size? {
+  var before = 0
+  for serial in @first..@end {
+    if @get(serial) is none { continue }
+    if before == n { return serial }
+    before += 1
+  }
+
+  none
+}

@@ -45,8 +45,9 @@ type Draft {
   size: (Int, Int)? = none,
   sensors: [Point; sensor_count]? = none,
   speed: Int = 1000,
+  echo: Int = 50,
   threshold: Int? = none,
-  tolerance: Int = 30,
+  tolerance: Int? = none,
   balls: Int? = none,
   acoustics: Acoustics = Acoustics {},
   targets: List<Target> = [],
@@ -79,7 +80,7 @@ fn Draft.read_line(edit self, first: Str, words: [Str]) {
     (:sensors, [a, b, c, d]) => @sensors = [@place(a), @place(b), @place(c), @place(d)]
     (:speed, [word]) => @speed = @number("the speed", word, 100, 6000)
     (:noise, [word]) => @acoustics.noise = @number("the noise", word, 0, 5000)
-    (:echo, [word]) => @acoustics.echo = @number("the echo", word, 0, 100)
+    (:echo, [word]) => @echo = @number("the echo", word, 0, 100)
     (:seed, [word]) => @acoustics.seed = @number("the seed", word, 0, Int.max_value())
     (:threshold, [word]) => @threshold = @number("the threshold", word, 1, 32_767)
     (:tolerance, [word]) => @tolerance = @number("the tolerance", word, 0, 1000)
@@ -150,7 +151,16 @@ fn Draft.finish(take self) -> Scene {
   (width, height) = @size else fail Mistake { line: none, message: "there's no wall line" }
   sensors = @sensors else fail Mistake { line: none, message: "there's no sensors line" }
   threshold = @threshold else max(5 * @acoustics.noise, 50)
-  cabinet = Cabinet { width, height, sensors, speed: @speed, threshold, tolerance: @tolerance }
+  cabinet = Cabinet {
+    width,
+    height,
+    sensors,
+    speed: @speed,
+    echo: @echo,
+    threshold,
+    tolerance: @tolerance else default_tolerance(@speed),
+  }
+
   for (line, place) in @places {
     if not cabinet.has(place) { fail Mistake { line, message: "{place} is off the wall" } }
   }
@@ -164,6 +174,9 @@ fn Draft.finish(take self) -> Scene {
     strikes: @strikes.sorted_by(strike => strike.moment),
   }
 }
+
+// A microsecond is more millimeters in a faster wall, so there the sensors have to agree better.
+fn default_tolerance(speed: Int) -> Int { min(6 + 18_000 / speed, 24) }
 
 // Why no controller could work in this cabinet, if that's so.
 fn flaw(cabinet: Cabinet) -> Text? {

@@ -7,15 +7,13 @@ import ./cabinet { Block, Cabinet, Point, Sensor, block_micros, block_samples, s
 
 pub type Force = Int where 1 <= it <= 100
 pub type Noise = Int where 0 <= it <= 5000
-pub type Percent = Int where 0 <= it <= 100
 
 // A knock is on one sensor's housing. No other sensor hears it, and it has no echo.
 pub type Source = ball(Point) | knock(Sensor)
 pub data Strike { moment: Int, source: Source, force: Force }
 
 pub data Acoustics {
-  noise: Noise = 40,   // The standard deviation of each sample's noise.
-  echo: Percent = 50,  // How much of a wave's height an edge reflects.
+  noise: Noise = 40,  // The standard deviation of each sample's noise.
   seed: Int = 1,
 }
 
@@ -76,7 +74,7 @@ fn Wall.launch(edit self, strike: Strike) {
       for down in -spare..=spare {
         x = reflected(place.x, @cabinet.width, across)
         y = reflected(place.y, @cabinet.height, down)
-        kept = (F64(@acoustics.echo) / 100.0).powi(across.abs() + down.abs())
+        kept = (F64(@cabinet.echo) / 100.0).powi(across.abs() + down.abs())
         @radiate(x, y, strike.moment, height * kept)
       }
     }

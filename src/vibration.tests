@@ -2,7 +2,11 @@ import ./cabinet { silence }
 import ./fixtures { ball, knock, recording, sheet }
 
 fn heard(strikes: [Strike], sensor: Int, echo: Int) -> List<i16> {
-  recording(Wall(sheet(), Acoustics { noise: 0, echo }, strikes), sensor, milliseconds: 8)
+  recording(
+    Wall(Cabinet { ..sheet(), echo }, Acoustics { noise: 0 }, strikes),
+    sensor,
+    milliseconds: 8,
+  )
 }
 
 fn peak(samples: [i16]) -> Int { samples.map(sample => Int(sample).abs()).max() else 0 }

@@ -1,0 +1,163 @@
+// The cabinet's controller. It hears only samples, and turns them into hits and free throws.
+//
+// The oldest waiting onset must be a direct wave. Once there's been time for that wave to reach
+// every sensor, and for its first echoes to follow, the controller looks for three more onsets that
+// fit a location with it. Those four are spent on the hit, its echoes are thrown out, and whatever
+// is left belongs to another ball.
+import arrays
+import ./cabinet { Block, Cabinet, Sensor, block_micros, sensor_count }
+import ./detector { Detector, Onset, max_latency }
+import ./echoes { Echoes }
+import ./locate { Impact, Locator }
+import ./onset_ring { OnsetRing }
+
+const choices = 4  // How many of each sensor's oldest onsets are tried as the direct wave.
+const remembered_hits = 4
+const min_witnesses = 5
+
+type Rings = [OnsetRing; sensor_count]
+
+// The serial of one onset from each sensor.
+type Serials = [Size; sensor_count]
+
+pub data Hit { impact: Impact, onsets: Serials }
+pub type Verdict = hit(Hit) | unlocated(heard_at: Int)
+
+pub type Controller {
+  locator: read Locator,
+  crossing: Int,
+  detectors: [Detector; sensor_count],
+  rings: Rings = [OnsetRing(); sensor_count],
+  recent: [Echoes?; remembered_hits] = [none; remembered_hits],
+  deaf_until: Int = Int.min_value(),
+  pub readonly now: Int = 0,  // The end of the latest block.
+}
+
+pub fn Controller.new(locator: Locator) -> Controller {
+  cabinet = locator.cabinet
+  Controller {
+    locator,
+    crossing: cabinet.crossing(),
+    detectors: [Detector(cabinet.threshold); sensor_count],
+  }
+}
+
+// Takes the next millisecond of samples. Call `next_verdict` after it, until that returns none.
+pub fn Controller.hear(edit self, block: Block) {
+  @now += block_micros
+  for sensor, edit detector in @detectors {
+    detector.hear(block[sensor], onset => {
+      if onset.time < @deaf_until {
+        @deaf_until = @now + 2 * @crossing
+      } else if not @recent.any(hit => hit is some(echoes) and echoes.include(sensor, onset)) {
+        // A full ring means a crowd of sources, and its newest onsets matter least.
+        _ = @rings[sensor].push(onset)
+      }
+    })
+  }
+}
+
+pub fn Controller.next_verdict(edit self) -> Verdict? {
+  (leader, heard_at) = try oldest(@rings)
+  if @now < heard_at + 2 * @crossing + max_latency { return none }
+
+  if best_hit(@locator, @rings, leader) is some(hit) {
+    echoes = Echoes(@locator.cabinet, hit.impact, onsets_of(@rings, hit.onsets))
+    for sensor, edit ring in @rings {
+      ring.spend(hit.onsets[sensor])
+      ring.spend_where(onset => echoes.include(sensor, onset))
+    }
+
+    for at in reverse 1..remembered_hits { @recent[at] = @recent[at - 1] }
+    @recent[0] = echoes
+    return :hit(hit)
+  }
+
+  // With no location the echoes can't be predicted, and some four of them might fit one by chance.
+  // So everything is ignored until the wall is still.
+  for edit ring in @rings { ring.spend_where(_ => true) }
+  @deaf_until = @now + 2 * @crossing
+  :unlocated(heard_at)
+}
+
+// The sensor and the time of the oldest waiting onset.
+fn oldest(rings: Rings) -> (Sensor, Int)? {
+  var found: (Sensor, Int)? = none
+  for sensor, ring in rings {
+    onset = ring.oldest() else continue
+    if found is some((_, time)) and time <= onset.time { continue }
+    found = (sensor, onset.time)
+  }
+
+  found
+}
+
+fn onsets_of(rings: Rings, serials: Serials) -> [Onset; sensor_count] {
+  arrays.filled_by(sensor => rings[sensor].get(serials[sensor]) else panic("the onset is waiting"))
+}
+
+// Finds the hit that the leader's oldest onset belongs to.
+fn best_hit(locator: Locator, rings: Rings, leader: Sensor) -> Hit? {
+  var best: Hit? = none, most_witnesses = min_witnesses - 1
+  for combination in 0..choices * choices * choices {
+    serials = choose(rings, leader, combination) else continue
+    impact =
+      locator.locate(arrays.map(onsets_of(rings, serials), onset => onset.time)) else continue
+    hit = Hit { impact, onsets: serials }
+    evidence = weigh(locator.cabinet, rings, hit)
+
+    // This is the usual case: each sensor's first onset, and nothing after it but its echoes.
+    if combination == 0 and not evidence.is_contested { return hit }
+
+    // Waves from two sources can fit a place that nothing struck, so the echoes must bear it out.
+    if evidence.witnesses > most_witnesses {
+      best = hit
+      most_witnesses = evidence.witnesses
+    }
+  }
+
+  best
+}
+
+// Each digit of `combination` picks a waiting onset for one of the sensors that didn't lead.
+fn choose(rings: Rings, leader: Sensor, combination: Size) -> Serials? {
+  var serials: Serials = [0; sensor_count], digits = combination
+  for sensor, ring in rings {
+    serials[sensor] = try ring.nth_waiting(if sensor == leader { 0 } else { digits % choices })
+    if sensor != leader { digits /= choices }
+  }
+
+  serials
+}
+
+// What the other waiting onsets say about a proposed hit.
+data Evidence {
+  witnesses: Int = 0,          // How many came exactly when its echoes should.
+  is_contested: Bool = false,  // Whether another source's waves may be mixed in with its own.
+}
+
+fn weigh(cabinet: Cabinet, rings: Rings, hit: Hit) -> Evidence {
+  direct = onsets_of(rings, hit.onsets)
+  echoes = Echoes(cabinet, hit.impact, direct)
+
+  // If another ball supplied one of the four onsets, it has reached every sensor by this time.
+  var contested_until = 0
+  for onset in direct {
+    contested_until = max(contested_until, onset.time + cabinet.crossing())
+  }
+
+  var evidence = Evidence {}
+  for sensor, ring in rings {
+    for serial in ring.first..ring.end {
+      onset = ring.get(serial) else continue
+      if serial == hit.onsets[sensor] { continue }
+      if echoes.include(sensor, onset) {
+        evidence.witnesses += Int(echoes.is_witness(sensor, onset))
+      } else if onset.time <= contested_until {
+        evidence.is_contested = true
+      }
+    }
+  }
+
+  evidence
+}

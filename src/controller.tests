@@ -1,0 +1,112 @@
+import random
+import ./cabinet { frame_micros, silence }
+import ./fixtures { ball, cabinet_of, knock, sheet }
+import ./vibration { Acoustics, Strike, Wall }
+
+// Plays 60 ms of a wall to a controller, and checks the rules that hold for any verdict.
+fn verdicts(locator: Locator, strikes: [Strike], seed: Int = 1) -> List<Verdict> {
+  var wall = Wall(locator.cabinet, Acoustics { seed }, strikes), block = silence
+  var controller = Controller(locator), given = List<Verdict>(), spent = List<(Int, Size)>()
+  for millisecond in 0..60 {
+    wall.sample(millisecond, edit block)
+    controller.hear(block)
+    while controller.next_verdict() is some(verdict) {
+      given.push(verdict)
+      match verdict {
+        :unlocated(heard_at) => expect controller.now - heard_at <= frame_micros
+        :hit(hit) => {
+          expect controller.now - hit.impact.moment <= frame_micros
+          for sensor, serial in hit.onsets { spent.push((sensor, serial)) }
+        }
+      }
+    }
+  }
+
+  expect Set.of(spent).size == spent.size
+  given
+}
+
+fn is_hit_by(verdict: Verdict, strike: Strike, millimeters: F64 = 15.0) -> Bool {
+  (:hit(hit), :ball(place)) = (verdict, strike.source) else return false
+  hit.impact.place.distance(place) <= millimeters
+    and (hit.impact.moment - strike.moment).abs() <= 50
+}
+
+fn any_ball(edit rng: random.Rng, cabinet: Cabinet) -> Strike {
+  (x, y) = (rng.between(0, cabinet.width), rng.between(0, cabinet.height))
+  ball(rng.below(2000), x, y, force: rng.between(30, 100))
+}
+
+test "one ball makes one hit where it struck, whatever its echoes" {
+  set_time_limit(120s)
+  shape = each(
+    sheet(),
+    cabinet_of(600, 600, speed: 1000, inset: 20),
+    cabinet_of(900, 1800, speed: 500, inset: 0),
+    cabinet_of(4800, 3600, speed: 1000, inset: 50),  // This has the longest crossing allowed.
+  )
+
+  locator = Locator(Cabinet { ..shape, echo: each(0, 50, 100) })
+  var rng = random.new(1)
+  for seed in 0..50 {
+    thrown = any_ball(edit rng, shape)
+    given = verdicts(locator, [thrown], seed)
+    expect given.size == 1 and is_hit_by(given[0], thrown)
+  }
+}
+
+test "two balls at once are two hits, and not one halfway between them" {
+  // Every sensor hears its first wave at the same time, as it would from the center.
+  balls = [ball(1000, 700, 600), ball(1000, 1700, 600)]
+  given = verdicts(Locator(sheet()), balls)
+  expect given.size == 2
+  expect balls.all(thrown => given.any(verdict => is_hit_by(verdict, thrown)))
+
+  // With no echoes, nothing can show which it was.
+  expect verdicts(Locator(Cabinet { ..sheet(), echo: 0 }), balls) is [:unlocated(_)]
+}
+
+test "balls whose waves cross are mostly located or free, and seldom misplaced" {
+  set_time_limit(120s)
+  locator = Locator(sheet())
+  var rng = random.new(1), located = 0, misplaced = 0
+  for seed in 0..300 {
+    balls = [any_ball(edit rng, sheet()), any_ball(edit rng, sheet())]
+    hits = verdicts(locator, balls, seed).filter(verdict => verdict is :hit(_))
+    found = balls.count(thrown => hits.any(hit => is_hit_by(hit, thrown, millimeters: 60.0)))
+    located += found
+    misplaced += max(hits.size - found, 0)
+  }
+
+  expect located >= 270 and misplaced <= 2
+}
+
+test "readings that fit nowhere give one verdict, and the next ball is heard" {
+  unfit: List<Strike> = each(
+    [knock(500, sensor: 2)],
+    [knock(500, sensor: 0), knock(500, sensor: 1), knock(500, sensor: 2), knock(900, sensor: 3)],
+    [ball(500, 100, 100, force: 3)],                        // The far sensors don't hear this.
+    List.filled_by(100, at => knock(at * 140, sensor: 0)),  // This overfills a ring.
+  )
+
+  next = ball(35_000, 800, 300)
+  expect verdicts(Locator(sheet()), unfit + [next]) is [:unlocated(_), hit] and is_hit_by(hit, next)
+}
+
+test "a still wall gives no verdict" { expect verdicts(Locator(sheet()), []).is_empty() }
+
+test "in a hail of balls and knocks, no onset is used twice and no verdict is late" {
+  set_time_limit(120s)
+
+  // With the widest tolerance nearly any four onsets fit, so hits compete for them.
+  locator = Locator(Cabinet { ..sheet(), tolerance: each(24, 1000), threshold: each(60, 200) })
+  var rng = random.new(1)
+  for seed in 0..30 {
+    hail = List.filled_by(seed + 1, _ => {
+      strike = if rng.chance(0.8) { any_ball(edit rng, sheet()) } else { knock(0, rng.below(4)) }
+      Strike { ..strike, moment: rng.below(30_000) }
+    })
+
+    expect not verdicts(locator, hail, seed).is_empty()
+  }
+}
