@@ -4,9 +4,11 @@ import io
 import system
 import ./report
 import ./scene { Mistake, Scene, max_milliseconds }
+import ./session
 
 // Simulates a ball-toss wall that locates each hit by listening at its corners.
 type Command =
+  | play(scene: cli.File)           // play the scripted throws, and print the scores
   | samples(scene: cli.File, Span)  // print the sensors' samples as CSV
 
 type Millisecond = Int where 0 <= it <= max_milliseconds
@@ -23,6 +25,10 @@ fn load(file: cli.File) -> Scene { scene.parse(io.read_text(file.path())) }
 
 fn run(command: Command) {
   match command {
+    :play(file) => {
+      loaded = load(file)
+      io.with_stdout(write => report.scores(loaded, session.play(loaded), write))
+    }
     :samples(file, span) => {
       loaded = load(file)
       io.with_stdout(write => report.samples(loaded, span.from, span.to, write))

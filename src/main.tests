@@ -27,3 +27,47 @@ test "a mistake in the scene exits with 1, and one in the command with 2" with s
     expect run_command("samples scene --from 2 --to 1").exit_code == 2
   })
 }
+
+// The last columns of each call that `play` prints, from the score on.
+fn calls_played() -> List<Text> {
+  output = run_command("play scene").stdout
+  lines = output.lines()
+  lines[1..lines.size - 2].map(line => line.words().list()[5..].join(" "))
+}
+
+test "a hit is judged at its impact, and not when it's heard or resolved" with scenarios {
+  // The dart goes 100 mm a millisecond, and passes the center 10 ms into each lap. The second ball
+  // strikes so as to be heard just then, and the third so as to be resolved just then.
+  lines = """
+    target dart worth 7 radius 30 lap 40 path 200,600 2200,600
+    throw 10 at 1200,600 force 60
+    throw 408.7 at 1200,600 force 60
+    throw 803 at 1200,600 force 60
+    """
+  with_scene(lines, () => {
+    expect calls_played() == ["7 2 dart +7", "7 1 miss", "7 0 miss"]
+  })
+}
+
+test "a free throw scores nothing and saves the ball, until the game is over" with scenarios {
+  lines = """
+    balls 1
+    target barn worth 5 radius 9000 at 0,0
+    throw 100 at 100,100 force 3
+    knock 200 on 1 force 50
+    throw 300 at 100,100 force 50
+    throw 400 at 100,100 force 50
+    knock 500 on 1 force 50
+    """
+  with_scene(lines, () => {
+    expect calls_played()
+      == ["0 1 free throw", "0 1 free throw", "5 0 barn +5", "5 0 game over", "5 0 game over"]
+  })
+}
+
+test "a scene with no throws scores nothing" with scenarios {
+  with_scene("balls 3", () => {
+    totals = "\nScore 0. Thrown 0, located 0, free throws 0, balls left 3.\n"
+    expect run_command("play scene").stdout.ends_with(totals)
+  })
+}

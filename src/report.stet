@@ -1,8 +1,12 @@
 // What the commands print as text.
 import io
 import ./cabinet { block_micros, block_samples, sample_micros, silence }
-import ./scene { Scene }
-import ./vibration { Wall }
+import ./controller { Hit }
+import ./game { Game, Outcome }
+import ./locate { Impact }
+import ./scene { Milliseconds, Scene }
+import ./session { Call }
+import ./vibration { Strike, Wall }
 
 pub fn samples(scene: Scene, from: Size, to: Size, write: fn([u8]) fails io.Error) {
   var wall = Wall(scene.cabinet, scene.acoustics, scene.strikes), block = silence
@@ -13,5 +17,67 @@ pub fn samples(scene: Scene, from: Size, to: Size, write: fn([u8]) fails io.Erro
       time = millisecond * block_micros + at * sample_micros
       write("{time},{block[0][at]},{block[1][at]},{block[2][at]},{block[3][at]}\n")
     }
+  }
+}
+
+// A line for each call, and then the totals.
+pub fn scores(scene: Scene, calls: [Call], write: fn([u8]) fails io.Error) {
+  write(row(["impact ms", "place", "off mm", "misfit us", "took ms", "score", "balls"], "call"))
+  for call in calls {
+    cells = measurements(scene, call) + ["{call.game.score}", "{call.game.balls_left}"]
+    write(row(cells, outcome_text(scene, call.outcome)))
+  }
+
+  game = calls.last()?.game else Game(scene.balls)
+  thrown = scene.strikes.count(strike => strike.source is :ball(_))
+  located = calls.count(call => call.verdict is :hit(_))
+  free = calls.count(call => call.outcome is :free_throw)
+  write("\nScore {game.score}. Thrown {thrown}, located {located}, free throws {free}, ")
+  write("balls left {game.balls_left}.\n")
+}
+
+const column_widths = [12, 11, 6, 9, 7, 6, 5]
+
+fn row(cells: [Text], last: Str) -> Text {
+  var line = ""
+  for column, cell in cells { line.add("{cell.pad_start(column_widths[column])}  ") }
+  "{line}{last}\n"
+}
+
+fn measurements(scene: Scene, call: Call) -> List<Text> {
+  match call.verdict {
+    :unlocated(heard_at) => [
+      milliseconds(heard_at),
+      "-",
+      "-",
+      "-",
+      milliseconds(call.made_at - heard_at),
+    ]
+    :hit(Hit { impact, .. }) => [
+      milliseconds(impact.moment),
+      "{impact.place}",
+      distance_from_script(scene.strikes, impact).map(off => off.to_fixed(0)) else "?",
+      "{impact.misfit}",
+      milliseconds(call.made_at - impact.moment),
+    ]
+  }
+}
+
+// How far the impact is from the nearest ball that the script threw within a millisecond of it.
+fn distance_from_script(strikes: [Strike], impact: Impact) -> F64? {
+  first = strikes.partition_point(strike => strike.moment < impact.moment - 1000)
+  end = strikes.partition_point(strike => strike.moment <= impact.moment + 1000)
+  places = strikes[first..end].filter_map(strike => strike.place())
+  (try places.min_by(place => place.squared_distance(impact.place))).distance(impact.place)
+}
+
+fn milliseconds(micros: Int) -> Text { Milliseconds.units(micros).text() }
+
+fn outcome_text(scene: Scene, outcome: Outcome) -> Text {
+  match outcome {
+    :scored(target) => "{scene.targets[target].name} +{scene.targets[target].points}"
+    :missed => "miss"
+    :free_throw => "free throw"
+    :game_over => "game over"
   }
 }

@@ -129,7 +129,7 @@ fn Draft.number(self, name: Str, word: Str, low: Int, high: Int) -> Int {
 
 fn Draft.side(self, word: Str) -> Int { @number("a side of the wall", word, 100, max_length) }
 
-type Milliseconds = Decimal(3)
+pub type Milliseconds = Decimal(3)
 
 // Reads milliseconds, and returns microseconds.
 fn Draft.time(self, word: Str) -> Int {

@@ -12,6 +12,10 @@ pub type Noise = Int where 0 <= it <= 5000
 pub type Source = ball(Point) | knock(Sensor)
 pub data Strike { moment: Int, source: Source, force: Force }
 
+pub fn Strike.place(self) -> Point? {
+  if @source is :ball(place) { place } else { none }
+}
+
 pub data Acoustics {
   noise: Noise = 40,  // The standard deviation of each sample's noise.
   seed: Int = 1,
