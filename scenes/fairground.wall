@@ -16,6 +16,6 @@ throw 3900 at 330,540  force 35   # The kite.
 throw 4700 at 150,1000 force 3    # Too soft for the far sensors to hear.
 throw 5500 at 1950,330 force 100  # The comet, in front of the moon.
 throw 6500 at 570,960  force 70   # Two players at once: the duck,
-throw 6500 at 1980,420 force 70   # and the moon.
+throw 6500 at 2000,700 force 70   # and the moon.
 throw 7400 at 1400,330 force 90   # Too early for the comet.
 throw 8400 at 1200,330 force 90   # Just right.

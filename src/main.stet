@@ -2,6 +2,8 @@
 import cli
 import io
 import system
+import ./cabinet { frame_micros }
+import ./lights
 import ./report
 import ./scene { Mistake, Scene, max_milliseconds }
 import ./session
@@ -9,19 +11,39 @@ import ./session
 // Simulates a ball-toss wall that locates each hit by listening at its corners.
 type Command =
   | play(scene: cli.File)           // play the scripted throws, and print the scores
+  | lights(scene: cli.File, Span)   // write the light frames, as PPM pictures in a row
   | samples(scene: cli.File, Span)  // print the sensors' samples as CSV
 
 type Millisecond = Int where 0 <= it <= max_milliseconds
 
 data Span {
-  from: Millisecond,  // where to start
-  to: Millisecond,    // where to stop
-} where from <= to, "--from is after --to"
+  from: Millisecond = 0,  // where to start
+  to: Millisecond?,       // where to stop, if not a second after the last throw
+} where from <= (to else from), "--from is after --to"
 
 Command is cli.Cli
 Span is cli.Cli { from as "--from MS", to as "--to MS" }
 
+fn Span.end(self, loaded: Scene) -> Int { @to else (session.length(loaded) / 1000) }
+
+// The time of each light frame in the span.
+fn Span.frame_times(self, loaded: Scene) -> List<Int> {
+  var times = List<Int>()
+  for time in (@from * 1000).round_up(frame_micros)..@end(loaded) * 1000 by frame_micros {
+    times.push(time)
+  }
+
+  times
+}
+
 fn load(file: cli.File) -> Scene { scene.parse(io.read_text(file.path())) }
+
+fn write_lights(loaded: Scene, span: Span) {
+  calls = session.play(loaded)
+  io.with_stdout(write => {
+    for time in span.frame_times(loaded) { write(lights.frame_at(loaded, calls, time).ppm()) }
+  })
+}
 
 fn run(command: Command) {
   match command {
@@ -29,9 +51,10 @@ fn run(command: Command) {
       loaded = load(file)
       io.with_stdout(write => report.scores(loaded, session.play(loaded), write))
     }
+    :lights(file, span) => write_lights(load(file), span)
     :samples(file, span) => {
       loaded = load(file)
-      io.with_stdout(write => report.samples(loaded, span.from, span.to, write))
+      io.with_stdout(write => report.samples(loaded, span.from, span.end(loaded), write))
     }
   }
 }

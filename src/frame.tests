@@ -1,0 +1,18 @@
+test "a frame as a PPM picture" {
+  var frame = Frame(2, 1, rgb(0x102030))
+  frame.paint(1, 0, rgb(0x302010), opacity: 128)
+  frame.paint(each(-1, 2), each(-1, 0, 1), rgb(0xffffff))
+  expect frame.ppm() == concat(["P6\n2 1\n255\n", [0x10, 0x20, 0x30, 0x20, 0x20, 0x20]])
+}
+
+test "text reads from the left" {
+  var frame = Frame(text_width("+7"), glyph_height, rgb(0))
+  frame.write(0, 0, "+7", rgb(0xffffff))
+  picture = List.filled_by(frame.rows, row => {
+    List
+      .filled_by(frame.columns, column => if frame.light(column, row).red > 0 { "#" } else { "." })
+      .join("")
+  })
+
+  expect picture == ["....###", ".#....#", "###...#", ".#...#.", ".....#."]
+}

@@ -1,0 +1,44 @@
+import ./scene as scenes
+import ./session
+
+// The lights are 30 mm apart.
+fn duck_shoot() -> Scene {
+  scenes.parse("""
+    wall 2400 1200
+    sensors 50,50 2350,50 50,1150 2350,1150
+    target duck worth 50 radius 150 lap 4000 path 315,915 2115,915
+    target pond worth 1 radius 200 at 315,915
+    balls 2
+    throw 100 at 405,915 force 50
+    knock 200 on 1 force 50
+    """)
+}
+
+test "targets move, and the most valuable is on top" {
+  (start, later) = (frame_at(duck_shoot(), [], 0), frame_at(duck_shoot(), [], 1_000_000))
+  expect (start.columns, start.rows) == (80, 40)
+  expect start.light(10, 30) == color_of(0) and start.light(40, 30) == night
+  expect later.light(10, 30) == color_of(1) and later.light(40, 30) == color_of(0)
+}
+
+test "a call shows in the next frame, never sooner, and then fades" {
+  shoot = duck_shoot()
+  calls = session.play(shoot)
+  expect frame_at(shoot, calls, 100_000) == frame_at(shoot, [], 100_000)
+  expect frame_at(shoot, calls, 120_000).light(13, 30).red > 240  // The hit flashes white.
+  expect frame_at(shoot, calls, 200_000).light(0, 20) == night
+  expect frame_at(shoot, calls, 220_000).light(0, 20).red > 240  // The border is amber.
+  expect frame_at(shoot, calls, 920_000).light(0, 20) == night
+
+  // One ball's pip goes out, and the score gains a digit.
+  (before, after) = (frame_at(shoot, calls, 0), frame_at(shoot, calls, 920_000))
+  expect before.light(75, 2) == amber
+    and after.light(75, 2) == night
+    and after.light(77, 2) == amber
+  expect before.light(6, 2) == night and after.light(6, 2) == white
+}
+
+test "a wall of any shape has lights" (cabinet: Cabinet, balls: u8) {
+  drawn = frame_at(Scene { ..duck_shoot(), cabinet, balls }, [], 0)
+  expect drawn.columns is 1..=80 and drawn.rows is 1..=44
+}
