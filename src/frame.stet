@@ -85,3 +85,27 @@ pub fn Frame.ppm(self) -> List<u8> {
   for light in @lights { bytes.extend([light.red, light.green, light.blue]) }
   bytes
 }
+
+// The frame for a terminal with 24-bit color. Each character is two lights, one above the other.
+pub fn Frame.ansi(self) -> Text {
+  var text = ""
+  for row in 0..@rows by 2 {
+    var previous: (Color, Color)? = none
+    for column in 0..@columns {
+      upper = @light(column, row)
+      lower = if row + 1 < @rows { @light(column, row + 1) } else { rgb(0) }
+      if previous != (upper, lower) { text.add("\u{1b}[38;{upper.ansi()};48;{lower.ansi()}m") }
+      previous = (upper, lower)
+      text.add("▀")
+    }
+
+    text.add("\u{1b}[0m\n")
+  }
+
+  text
+}
+
+// Moves the cursor back up, so that the next frame is drawn over this one.
+pub fn Frame.ansi_rewind(self) -> Text { "\u{1b}[{@rows.ceil_div(2)}A" }
+
+fn Color.ansi(self) -> Text { "2;{@red};{@green};{@blue}" }

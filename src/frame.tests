@@ -16,3 +16,9 @@ test "text reads from the left" {
 
   expect picture == ["....###", ".#....#", "###...#", ".#...#.", ".....#."]
 }
+
+test "a frame in a terminal names each color once, and pads an odd row" {
+  frame = Frame(2, 3, rgb(0x010203))
+  expect frame.ansi()
+    == "\u{1b}[38;2;1;2;3;48;2;1;2;3m▀▀\u{1b}[0m\n" + "\u{1b}[38;2;1;2;3;48;2;0;0;0m▀▀\u{1b}[0m\n"
+}

@@ -2,6 +2,7 @@
 import cli
 import io
 import system
+import tasks
 import ./cabinet { frame_micros }
 import ./lights
 import ./report
@@ -11,6 +12,7 @@ import ./session
 // Simulates a ball-toss wall that locates each hit by listening at its corners.
 type Command =
   | play(scene: cli.File)           // play the scripted throws, and print the scores
+  | watch(scene: cli.File, Span)    // show the light frames in the terminal
   | lights(scene: cli.File, Span)   // write the light frames, as PPM pictures in a row
   | samples(scene: cli.File, Span)  // print the sensors' samples as CSV
 
@@ -45,12 +47,24 @@ fn write_lights(loaded: Scene, span: Span) {
   })
 }
 
+fn watch(loaded: Scene, span: Span) {
+  calls = session.play(loaded)
+  start = Clock.monotonic()
+  for index, time in span.frame_times(loaded) {
+    frame = lights.frame_at(loaded, calls, time)
+    due = start + 1us * (index * frame_micros)
+    if tasks.sleep(max(due - Clock.monotonic(), 0s)) is not :woke { return }
+    io.write_stdout(if index == 0 { frame.ansi() } else { frame.ansi_rewind() + frame.ansi() })
+  }
+}
+
 fn run(command: Command) {
   match command {
     :play(file) => {
       loaded = load(file)
       io.with_stdout(write => report.scores(loaded, session.play(loaded), write))
     }
+    :watch(file, span) => watch(load(file), span)
     :lights(file, span) => write_lights(load(file), span)
     :samples(file, span) => {
       loaded = load(file)

@@ -71,3 +71,12 @@ test "a scene with no throws scores nothing" with scenarios {
     expect run_command("play scene").stdout.ends_with(totals)
   })
 }
+
+test "watch draws each frame over the last, in real time" with scenarios {
+  with_scene("", () => {
+    start = Clock.monotonic()
+    shown = run_command("watch scene --from 10 --to 210").stdout
+    expect shown.count("▀") == 10 * 80 * 20 and shown.count("\u{1b}[20A") == 9
+    expect 180ms <= Clock.monotonic() - start < 200ms
+  })
+}
