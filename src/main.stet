@@ -8,13 +8,16 @@ import ./lights
 import ./report
 import ./scene { Mistake, Scene, max_milliseconds }
 import ./session
+import ./survey
+import ./vibration { Force }
 
 // Simulates a ball-toss wall that locates each hit by listening at its corners.
 type Command =
-  | play(scene: cli.File)           // play the scripted throws, and print the scores
-  | watch(scene: cli.File, Span)    // show the light frames in the terminal
-  | lights(scene: cli.File, Span)   // write the light frames, as PPM pictures in a row
-  | samples(scene: cli.File, Span)  // print the sensors' samples as CSV
+  | play(scene: cli.File)             // play the scripted throws, and print the scores
+  | watch(scene: cli.File, Span)      // show the light frames in the terminal
+  | lights(scene: cli.File, Span)     // write the light frames, as PPM pictures in a row
+  | map(scene: cli.File, MapOptions)  // map how accurately the cabinet locates hits
+  | samples(scene: cli.File, Span)    // print the sensors' samples as CSV
 
 type Millisecond = Int where 0 <= it <= max_milliseconds
 
@@ -23,7 +26,15 @@ data Span {
   to: Millisecond?,       // where to stop, if not a second after the last throw
 } where from <= (to else from), "--from is after --to"
 
+type Throws = Size where it >= 1
+
+data MapOptions {
+  force: Force = 30,    // how hard to throw
+  throws: Throws = 32,  // how many balls to throw at each square
+}
+
 Command is cli.Cli
+MapOptions is cli.Cli
 Span is cli.Cli { from as "--from MS", to as "--to MS" }
 
 fn Span.end(self, loaded: Scene) -> Int { @to else (session.length(loaded) / 1000) }
@@ -58,6 +69,11 @@ fn watch(loaded: Scene, span: Span) {
   }
 }
 
+fn write_map(loaded: Scene, options: MapOptions) {
+  measured = survey.measure(loaded.cabinet, loaded.acoustics, options.force, options.throws)
+  io.write_stdout(report.accuracy(measured))
+}
+
 fn run(command: Command) {
   match command {
     :play(file) => {
@@ -66,6 +82,7 @@ fn run(command: Command) {
     }
     :watch(file, span) => watch(load(file), span)
     :lights(file, span) => write_lights(load(file), span)
+    :map(file, options) => write_map(load(file), options)
     :samples(file, span) => {
       loaded = load(file)
       io.with_stdout(write => report.samples(loaded, span.from, span.end(loaded), write))

@@ -6,6 +6,7 @@ import ./game { Game, Outcome }
 import ./locate { Impact }
 import ./scene { Milliseconds, Scene }
 import ./session { Call }
+import ./survey { Survey, Tally }
 import ./vibration { Strike, Wall }
 
 pub fn samples(scene: Scene, from: Size, to: Size, write: fn([u8]) fails io.Error) {
@@ -80,4 +81,20 @@ fn outcome_text(scene: Scene, outcome: Outcome) -> Text {
     :free_throw => "free throw"
     :game_over => "game over"
   }
+}
+
+// The accuracy map, as a grid of numbers in the shape of the wall.
+pub fn accuracy(survey: Survey) -> Text {
+  var text = "Mean error in mm (* some throws weren't located, - none was)\n\n"
+  for squares in survey.squares.chunks(survey.columns) {
+    line = squares.map(square => square_text(square).pad_start(4)).join("")
+    text.add("{line.trim_end()}\n")
+  }
+
+  "{text}\n{survey.summary()}\n"
+}
+
+fn square_text(square: Tally) -> Text {
+  mean = square.mean_error() else return "- "
+  mean.to_fixed(0) + if square.located < square.thrown { "*" } else { " " }
 }
