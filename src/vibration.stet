@@ -34,6 +34,10 @@ const ringing: List<F64> = List.filled_by(ring_micros, micros => {
   (tau * 0.012 * time).sin() * (1.0 - (-time / 8.0).exp()) * (-time / 70.0).exp()
 })
 
+// One sensor's block before it's clipped, padded to a whole number of vectors.
+const padded_samples = 256
+type Signal = [i32; padded_samples]
+
 // A wave on its way to a sensor, either directly or as an echo.
 data Wave { sensor: Sensor, arrival: Int, height: F64 }
 
@@ -105,26 +109,27 @@ fn nearest(number: F64) -> Int {
 }
 
 // `arrival` counts from the start of the block, and may be outside it.
-fn add_wave(edit signal: [Int; block_samples], arrival: Int, height: F64) {
+fn add_wave(edit signal: Signal, arrival: Int, height: F64) {
   first = max(arrival.ceil_div(sample_micros), 0)
   end = min((arrival + ring_micros).ceil_div(sample_micros), block_samples)
   for at in first..end {
-    signal[at] += nearest(height * ringing[at * sample_micros - arrival])
+    swing = i32(nearest(height * ringing[at * sample_micros - arrival]))
+    signal[at] = signal[at].saturating_add(swing)  // This far out, the converter clips anyway.
   }
 }
 
 // Bell-shaped noise: the sum of a hash's four bytes, whose mean is 510 and whose deviation is 148.
 // Each sample has a hash of its own, so that the loop runs on vectors.
-inline fn hiss(key: u64, deviation: Noise) -> [Int; block_samples] {
+inline fn hiss(key: u64, deviation: Noise) -> Signal {
   scale = i32(deviation * 4096 / 148)
-  var signal = [0; block_samples]
-  for at in 0..block_samples {
+  var signal: Signal = [0; padded_samples]
+  for at in 0..padded_samples {
     var hash = (u32.wrap(key) +% u32(at)) *% 0x9e37_79b1
     hash = (hash ^ (hash >> 16) ^ u32(key >> 32)) *% 0x7feb_352d
     hash = (hash ^ (hash >> 15)) *% 0x846c_a68b
     hash ^= hash >> 16
     sum = (hash & 255) + ((hash >> 8) & 255) + ((hash >> 16) & 255) + (hash >> 24)
-    signal[at] = Int(((i32(sum) - 510) * scale + 2048) >> 12)
+    signal[at] = ((i32(sum) - 510) * scale + 2048) >> 12
   }
 
   signal
