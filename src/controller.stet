@@ -32,6 +32,10 @@ pub type Controller {
   deaf_until: Int = Int.min_value(),
   pub readonly now: Int = 0,  // The end of the latest block.
 }
+  // An onset that has been spent never waits again, so no later hit can have it.
+  claim every method {
+    every sensor in 0..sensor_count { @rings[sensor].follows((old @rings)[sensor]) }
+  }
 
 pub fn Controller.new(locator: Locator) -> Controller {
   cabinet = locator.cabinet
@@ -58,6 +62,14 @@ pub fn Controller.hear(edit self, block: Block) {
 }
 
 pub fn Controller.next_verdict(edit self) -> Verdict? {
+  // A hit is the location of four onsets that were waiting, and it spends them.
+  claim if result is some(:hit(hit)) {
+    is_located_from(hit, @locator, old @rings)
+      and every sensor in 0..sensor_count { @rings[sensor].is_spent(hit.onsets[sensor]) }
+  }
+
+  claim if result is some(:hit(hit)) { hit.impact.misfit <= @locator.cabinet.tolerance }
+
   (leader, heard_at) = try oldest(@rings)
   if @now < heard_at + 2 * @crossing + max_latency { return none }
 
@@ -80,6 +92,14 @@ pub fn Controller.next_verdict(edit self) -> Verdict? {
   :unlocated(heard_at)
 }
 
+spec fn are_waiting(rings: Rings, serials: Serials) -> Bool {
+  every sensor in 0..sensor_count { rings[sensor].get(serials[sensor]) is not none }
+}
+
+spec fn is_located_from(hit: Hit, locator: Locator, rings: Rings) -> Bool {
+  are_waiting(rings, hit.onsets) and locator.locate(times_of(rings, hit.onsets)) == hit.impact
+}
+
 // The sensor and the time of the oldest waiting onset.
 fn oldest(rings: Rings) -> (Sensor, Int)? {
   var found: (Sensor, Int)? = none
@@ -96,13 +116,20 @@ fn onsets_of(rings: Rings, serials: Serials) -> [Onset; sensor_count] {
   arrays.filled_by(sensor => rings[sensor].get(serials[sensor]) else panic("the onset is waiting"))
 }
 
+fn times_of(rings: Rings, serials: Serials) -> [Int; sensor_count] {
+  arrays.map(onsets_of(rings, serials), onset => onset.time)
+}
+
 // Finds the hit that the leader's oldest onset belongs to.
 fn best_hit(locator: Locator, rings: Rings, leader: Sensor) -> Hit? {
+  claim if result is some(hit) { is_located_from(hit, locator, rings) }
+
   var best: Hit? = none, most_witnesses = min_witnesses - 1
   for combination in 0..choices * choices * choices {
+    invariant if best is some(hit) { is_located_from(hit, locator, rings) }
+
     serials = choose(rings, leader, combination) else continue
-    impact =
-      locator.locate(arrays.map(onsets_of(rings, serials), onset => onset.time)) else continue
+    impact = locator.locate(times_of(rings, serials)) else continue
     hit = Hit { impact, onsets: serials }
     evidence = weigh(locator.cabinet, rings, hit)
 
@@ -121,6 +148,8 @@ fn best_hit(locator: Locator, rings: Rings, leader: Sensor) -> Hit? {
 
 // Each digit of `combination` picks a waiting onset for one of the sensors that didn't lead.
 fn choose(rings: Rings, leader: Sensor, combination: Size) -> Serials? {
+  claim if result is some(chosen) { are_waiting(rings, chosen) }
+
   var serials: Serials = [0; sensor_count], digits = combination
   for sensor, ring in rings {
     serials[sensor] = try ring.nth_waiting(if sensor == leader { 0 } else { digits % choices })

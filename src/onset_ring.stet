@@ -22,6 +22,13 @@ pub spec fn OnsetRing.is_spent(self, serial: Size) -> Bool {
   serial < @end and @get(serial) is none
 }
 
+// Whether all that was spent in an earlier state of the ring still is.
+pub spec fn OnsetRing.follows(self, earlier: OnsetRing) -> Bool {
+  every serial: Size {
+    if earlier.is_spent(serial) { @is_spent(serial) }
+  }
+}
+
 pub fn OnsetRing.oldest(self) -> Onset? { @get(@first) }
 
 // Returns false if the ring is full. It's the newest onset that's lost, since direct waves come
@@ -47,6 +54,8 @@ pub fn OnsetRing.spend(edit self, serial: Size) {
 }
 
 pub fn OnsetRing.spend_where(edit self, is_unwanted: fn(Onset) -> Bool) {
+  claim @follows(old self)
+
   for serial in @first..@end {
     if @get(serial) is some(onset) and is_unwanted(onset) { @spend(serial) }
   }
