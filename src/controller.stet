@@ -11,9 +11,9 @@ import ./echoes { Echoes }
 import ./locate { Impact, Locator }
 import ./onset_ring { OnsetRing }
 
-const choices = 4  // How many of each sensor's oldest onsets are tried as the direct wave.
-const remembered_hits = 4
-const min_witnesses = 5
+const choices = 4          // How many of each sensor's oldest onsets are tried as the direct wave.
+const remembered_hits = 4  // How many of the latest hits have their echoes predicted.
+const min_witnesses = 5    // Out of 12. Fewer locates more crossing balls, but misplaces more too.
 
 type Rings = [OnsetRing; sensor_count]
 
@@ -48,6 +48,9 @@ pub fn Controller.new(locator: Locator) -> Controller {
 
 // Takes the next millisecond of samples. Call `next_verdict` after it, until that returns none.
 pub fn Controller.hear(edit self, block: Block) {
+  claim never allocates
+  claim terminates
+
   @now += block_micros
   for sensor, edit detector in @detectors {
     detector.hear(block[sensor], onset => {
@@ -69,6 +72,8 @@ pub fn Controller.next_verdict(edit self) -> Verdict? {
   }
 
   claim if result is some(:hit(hit)) { hit.impact.misfit <= @locator.cabinet.tolerance }
+  claim never allocates
+  claim terminates
 
   (leader, heard_at) = try oldest(@rings)
   if @now < heard_at + 2 * @crossing + max_latency { return none }
@@ -131,15 +136,15 @@ fn best_hit(locator: Locator, rings: Rings, leader: Sensor) -> Hit? {
     serials = choose(rings, leader, combination) else continue
     impact = locator.locate(times_of(rings, serials)) else continue
     hit = Hit { impact, onsets: serials }
-    evidence = weigh(locator.cabinet, rings, hit)
 
     // This is the usual case: each sensor's first onset, and nothing after it but its echoes.
-    if combination == 0 and not evidence.is_contested { return hit }
+    if combination == 0 and not is_contested(locator.cabinet, rings, hit) { return hit }
 
     // Waves from two sources can fit a place that nothing struck, so the echoes must bear it out.
-    if evidence.witnesses > most_witnesses {
+    witnesses = count_witnesses(locator.cabinet, rings, hit)
+    if witnesses > most_witnesses {
       best = hit
-      most_witnesses = evidence.witnesses
+      most_witnesses = witnesses
     }
   }
 
@@ -159,34 +164,39 @@ fn choose(rings: Rings, leader: Sensor, combination: Size) -> Serials? {
   serials
 }
 
-// What the other waiting onsets say about a proposed hit.
-data Evidence {
-  witnesses: Int = 0,          // How many came exactly when its echoes should.
-  is_contested: Bool = false,  // Whether another source's waves may be mixed in with its own.
-}
-
-fn weigh(cabinet: Cabinet, rings: Rings, hit: Hit) -> Evidence {
+// Whether another source's waves may be mixed in with a proposed hit's own.
+fn is_contested(cabinet: Cabinet, rings: Rings, hit: Hit) -> Bool {
   direct = onsets_of(rings, hit.onsets)
   echoes = Echoes(cabinet, hit.impact, direct)
 
   // If another ball supplied one of the four onsets, it has reached every sensor by this time.
-  var contested_until = 0
-  for onset in direct {
-    contested_until = max(contested_until, onset.time + cabinet.crossing())
-  }
+  var until = 0
+  for onset in direct { until = max(until, onset.time + cabinet.crossing()) }
 
-  var evidence = Evidence {}
+  strays = count_others(rings, hit, (sensor, onset) => {
+    onset.time <= until and not echoes.include(sensor, onset)
+  })
+
+  strays > 0
+}
+
+// How many onsets came exactly when a proposed hit's echoes should.
+fn count_witnesses(cabinet: Cabinet, rings: Rings, hit: Hit) -> Int {
+  echoes = Echoes(cabinet, hit.impact, onsets_of(rings, hit.onsets))
+  count_others(rings, hit, (sensor, onset) => {
+    echoes.is_witness(sensor, onset) and echoes.include(sensor, onset)
+  })
+}
+
+// Counts among the waiting onsets that aren't the hit's own.
+fn count_others(rings: Rings, hit: Hit, is_counted: fn(Sensor, Onset) -> Bool) -> Int {
+  var count = 0
   for sensor, ring in rings {
     for serial in ring.first..ring.end {
       onset = ring.get(serial) else continue
-      if serial == hit.onsets[sensor] { continue }
-      if echoes.include(sensor, onset) {
-        evidence.witnesses += Int(echoes.is_witness(sensor, onset))
-      } else if onset.time <= contested_until {
-        evidence.is_contested = true
-      }
+      count += Int(serial != hit.onsets[sensor] and is_counted(sensor, onset))
     }
   }
 
-  evidence
+  count
 }

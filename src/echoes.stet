@@ -6,8 +6,9 @@ import ./detector { Onset }
 import ./locate { Impact }
 
 const max_bounces = 8
-const build_up = 200  // Echoes that overlap can set off the detector this long after the first.
+const build_up = 200   // Echoes that overlap can set off the detector this long after the first.
 const peak_span = 128  // An echo that comes this soon after an onset adds to its peak.
+const max_witness_slack = 12
 const full_height = 1 << 16  // The share of its height that a wave has before any bounce.
 
 pub type Echoes {
@@ -61,7 +62,7 @@ pub fn Echoes.include(self, sensor: Sensor, onset: Onset) -> Bool {
 // A chance onset seldom does, so this is evidence that the hit was real.
 pub fn Echoes.is_witness(self, sensor: Sensor, onset: Onset) -> Bool {
   flight = onset.time - @impact.moment
-  slack = @cabinet.tolerance / 2
+  slack = min(@cabinet.tolerance / 2, max_witness_slack)
   across = if 2 * @cabinet.sensors[sensor].x < @cabinet.width { 1 } else { -1 }
   down = if 2 * @cabinet.sensors[sensor].y < @cabinet.height { 1 } else { -1 }
   [(across, 0), (0, down), (across, down)].any(image => {

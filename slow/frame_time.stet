@@ -1,0 +1,70 @@
+// Times the controller alone, and fails if its work for any frame took longer than a frame.
+// It isn't in test/, because a busy machine would fail it.
+import random
+import /src/cabinet { Cabinet, Point, block_micros, frame_micros, silence }
+import /src/controller { Controller }
+import /src/locate { Locator }
+import /src/vibration { Acoustics, Strike, Wall }
+
+const frames = 1000
+
+fn slowest_frame(cabinet: Cabinet, balls_at_once: Int) -> Duration {
+  var rng = random.new(1)
+  strikes = List.filled_by(frames / 4 * balls_at_once, ball => {
+    place = Point { x: rng.below(cabinet.width), y: rng.below(cabinet.height) }
+    moment = ball / balls_at_once * 4 * frame_micros + rng.below(frame_micros)
+    Strike { moment, source: :ball(place), force: rng.between(1, 100) }
+  })
+
+  locator = Locator(cabinet)
+  var wall = Wall(cabinet, Acoustics {}, strikes), controller = Controller(locator)
+  var block = silence, slowest = 0s
+  for _ in 0..frames {
+    var spent = 0s
+    for _ in 0..frame_micros / block_micros {
+      wall.sample(controller.now / block_micros, edit block)
+      start = Clock.monotonic()
+      controller.hear(block)
+      while controller.next_verdict() is not none {}
+      spent += Clock.monotonic() - start
+    }
+
+    slowest = max(slowest, spent)
+  }
+
+  slowest
+}
+
+fn sensors_at(x: Int, y: Int) -> [Point; 4] {
+  (right, bottom) = (2400 - x, 1200 - y)
+  [Point { x, y }, Point { x: right, y }, Point { x, y: bottom }, Point { x: right, y: bottom }]
+}
+
+fn main() -> u8 {
+  usual = Cabinet {
+    width: 2400,
+    height: 1200,
+    sensors: sensors_at(50, 50),
+    speed: 1000,
+    echo: 50,
+    threshold: 200,
+    tolerance: 24,
+  }
+
+  // Noise keeps the rings full, and nearly any four onsets fit.
+  jumpy = Cabinet { ..usual, speed: 450, threshold: 1, tolerance: 1000 }
+
+  // Most cells fit about equally well, so the coarse tables rule out little.
+  huddled = Cabinet { ..jumpy, sensors: sensors_at(1199, 599) }
+
+  var worst = 0s
+  for (name, cabinet) in [("usual", usual), ("jumpy", jumpy), ("huddled", huddled)] {
+    for balls in [1, 8] {
+      slowest = slowest_frame(cabinet, balls)
+      Console.print("{name} cabinet, {balls} at once: {slowest}")
+      worst = max(worst, slowest)
+    }
+  }
+
+  if worst.micros() <= frame_micros { 0 } else { 1 }
+}
