@@ -26,7 +26,7 @@ data Span {
   to: Millisecond?,       // where to stop, if not a second after the last throw
 } where from <= (to else from), "--from is after --to"
 
-type Throws = Size where it >= 1
+type Throws = Int where it >= 1
 
 data MapOptions {
   force: Force = 30,    // how hard to throw

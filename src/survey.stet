@@ -35,7 +35,7 @@ pub fn Survey.overall(self) -> Tally {
   overall
 }
 
-pub fn measure(cabinet: Cabinet, acoustics: Acoustics, force: Force, throws: Size) -> Survey {
+pub fn measure(cabinet: Cabinet, acoustics: Acoustics, force: Force, throws: Int) -> Survey {
   longer = max(cabinet.width, cabinet.height)
   columns = (squares_along * cabinet.width).ceil_div(longer)
   rows = (squares_along * cabinet.height).ceil_div(longer)
