@@ -2,15 +2,30 @@
 
 ## Open questions
 - **Whose accuracy does the accuracy map show?** Taken as the wall's: how far the located spot is
-  from the true one, across the wall. The picture also marks the game's hits, for the other reading.
+  from the true one, across the wall. The player's own hits are listed with the scores.
 - **What is a free throw?** Taken as "that ball isn't used up". It adds no ball, so nobody can earn
   balls by kicking the cabinet.
-- **What is "one frame's work"?** Taken as both a deadline and a budget: rule 5.
+- **What is "one frame's work"?** Taken as both a deadline and a budget: rule 5. A wall so
+  large or slow that the deadline couldn't be met is refused.
 
 ## Rules that must always hold
 1. My hit is judged against where the targets were when the ball struck, as the cabinet estimates
    that moment, and not where they had moved to by the time it worked that out.
 2. No vibration is counted twice: each detected onset belongs to at most one hit.
 3. If the readings fit no location well enough, I get a free throw: no score, and no ball used up.
-4. One ball makes one hit, where it struck. Its echoes never score.
+4. One ball makes one hit, where it struck. Its echoes never score. (README.md says how far this
+   holds when two balls strike together.)
 5. My throw is resolved within one frame (20 ms) of the impact, by a bounded amount of work.
+
+## Other rules
+- A ball is a point, and one on a target's rim counts. Of overlapping targets, only the most
+  valuable scores, and of equals, the first in the scene. A struck target carries on.
+- A miss uses a ball. With no balls left, each reading is listed as "game over" and changes nothing.
+- A hit needs all four sensors. A throw that some hear earns a free throw. One that none hears gets
+  no call, and uses no ball.
+- One free throw covers a whole disturbance: the cabinet then ignores the wall until it has been
+  still for as long as a wave takes to cross it twice. A ball that lands meanwhile isn't used up.
+- A free throw has no moment of impact, so its line gives the time of its first onset.
+- A call shows in the first light frame at or after it's made, and fades over 0.7 s. The lights are
+  evenly spaced, up to 80 across and 44 down.
+- A game runs until a second after its last throw or knock.
