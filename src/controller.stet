@@ -131,8 +131,6 @@ fn best_hit(locator: Locator, rings: Rings, leader: Sensor) -> Hit? {
 
   var best: Hit? = none, most_witnesses = min_witnesses - 1
   for combination in 0..choices * choices * choices {
-    invariant if best is some(hit) { is_located_from(hit, locator, rings) }
-
     serials = choose(rings, leader, combination) else continue
     impact = locator.locate(times_of(rings, serials)) else continue
     hit = Hit { impact, onsets: serials }

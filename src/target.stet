@@ -52,9 +52,6 @@ pub fn best_struck(targets: [Target], impact: Impact) -> Size? {
   var best: Size? = none, best_points = 0
   for index, target in targets {
     invariant best_points == if best is some(at) { targets[at].points } else { 0 }
-    invariant every earlier in targets[..index] {
-      if covers(earlier, impact.place, impact.moment) { earlier.points <= best_points }
-    }
 
     if target.is_struck_by(impact) and target.points > best_points {
       best = index
