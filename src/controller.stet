@@ -4,7 +4,6 @@
 // every sensor, and for its first echoes to follow, the controller looks for three more onsets that
 // fit a location with it. Those four are spent on the hit, its echoes are thrown out, and whatever
 // is left belongs to another ball.
-import arrays
 import ./cabinet { Block, Cabinet, Sensor, block_micros, sensor_count }
 import ./detector { Detector, Onset, max_latency }
 import ./echoes { Echoes }
@@ -118,11 +117,17 @@ fn oldest(rings: Rings) -> (Sensor, Int)? {
 }
 
 fn onsets_of(rings: Rings, serials: Serials) -> [Onset; sensor_count] {
-  arrays.filled_by(sensor => rings[sensor].get(serials[sensor]) else panic("the onset is waiting"))
+  var onsets = [Onset { time: 0, peak: 0 }; sensor_count]
+  for sensor, ring in rings {
+    onsets[sensor] = ring.get(serials[sensor]) else panic("the onset is waiting")
+  }
+
+  onsets
 }
 
 fn times_of(rings: Rings, serials: Serials) -> [Int; sensor_count] {
-  arrays.map(onsets_of(rings, serials), onset => onset.time)
+  onsets = onsets_of(rings, serials)
+  [onsets[0].time, onsets[1].time, onsets[2].time, onsets[3].time]
 }
 
 // Finds the hit that the leader's oldest onset belongs to.

@@ -1,4 +1,3 @@
-import arrays
 import ./cabinet { Cabinet }
 import ./fixtures { ball, recording, sheet }
 import ./vibration { Acoustics, Force, Strike, Wall }
@@ -10,7 +9,8 @@ fn record(acoustics: Acoustics, strikes: [Strike], echo: Int = 50) -> List<i16> 
 fn onsets_in(samples: [i16]) -> List<Onset> {
   var detector = Detector(threshold: 200), onsets = List<Onset>()
   for start in 0..samples.size by block_samples {
-    channel: Channel = arrays.filled_by(at => samples[start + at])
+    var channel: Channel = [0; block_samples]
+    channel.copy_from(samples[start..start + block_samples])
     detector.hear(channel, onset => {
       expect start * sample_micros < onset.time + max_latency
       onsets.push(onset)

@@ -1,4 +1,3 @@
-import arrays
 import random
 import ./fixtures { cabinet_of, point, sheet }
 
@@ -8,7 +7,9 @@ fn plain_delay(cabinet: Cabinet, from: Point, to: Point) -> Int {
 }
 
 fn arrivals_from(cabinet: Cabinet, place: Point, moment: Int) -> [Int; 4] {
-  arrays.map(cabinet.sensors, sensor => moment + plain_delay(cabinet, place, sensor))
+  var arrivals = [moment; 4]
+  for index, sensor in cabinet.sensors { arrivals[index] += plain_delay(cabinet, place, sensor) }
+  arrivals
 }
 
 fn plain_misfit(cabinet: Cabinet, place: Point, arrivals: [Int; 4]) -> Int {
@@ -57,7 +58,8 @@ test "the search is as good as trying every cell" {
   var rng = random.new(1)
   for error in [0, 5, 20, 40, 60, 100, 500, 3000] {
     place = point(rng.below(cabinet.width), rng.below(cabinet.height))
-    arrivals = arrays.map(arrivals_from(cabinet, place, 0), at => at + rng.between(-error, error))
+    var arrivals = arrivals_from(cabinet, place, 0)
+    for edit arrival in arrivals { arrival += rng.between(-error, error) }
     least = plain_least_misfit(cabinet, arrivals)
     found = locator.locate(arrivals)
     expect (found is none) == (least > cabinet.tolerance)
