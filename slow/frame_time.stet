@@ -1,8 +1,8 @@
-// Times the controller alone, and fails if its work for any frame took longer than a frame.
-// It isn't in test/, because a busy machine would fail it.
+// Times the detectors and the controller alone, and fails if its work for any frame took longer
+// than a frame. It isn't in test/, because a busy machine would fail it.
 import random
-import /src/cabinet { Cabinet, Point, block_micros, frame_micros, silence }
-import /src/controller { Controller }
+import /src/cabinet { Cabinet, Point, frame_micros, row_micros }
+import /src/listener { Listener }
 import /src/locate { Locator }
 import /src/vibration { Acoustics, Strike, Wall }
 
@@ -17,19 +17,14 @@ fn slowest_frame(cabinet: Cabinet, balls_at_once: Int) -> Duration {
   })
 
   locator = Locator(cabinet)
-  var wall = Wall(cabinet, Acoustics {}, strikes), controller = Controller(locator)
-  var block = silence, slowest = 0s
-  for _ in 0..frames {
-    var spent = 0s
-    for _ in 0..frame_micros / block_micros {
-      wall.sample(controller.now / block_micros, edit block)
-      start = Clock.monotonic()
-      controller.hear(block)
-      while controller.next_verdict() is not none {}
-      spent += Clock.monotonic() - start
-    }
-
-    slowest = max(slowest, spent)
+  var wall = Wall(cabinet, Acoustics {}, strikes), listener = Listener(locator), slowest = 0s
+  for frame in 0..frames {
+    (from, until) = (frame * frame_micros, (frame + 1) * frame_micros)
+    heard = wall.rows(from.ceil_div(row_micros), until.ceil_div(row_micros))
+    start = Clock.monotonic()
+    for sensor, rows in heard { listener.hear(sensor, rows) }
+    listener.decide(until, (_, _) => {})
+    slowest = max(slowest, Clock.monotonic() - start)
   }
 
   slowest

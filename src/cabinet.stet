@@ -30,6 +30,12 @@ pub type Block = [Channel; sensor_count]
 
 pub const silence: Block = [[0; block_samples]; sensor_count]
 
+pub const row_samples = 16
+pub const row_micros = row_samples * sample_micros
+
+// As many of one sensor's samples as a vector takes. Rows are numbered from the start of the game.
+pub data Row { number: Size, samples: [i16; row_samples] }
+
 pub data Point { x: Coordinate, y: Coordinate }
 
 pub Point is Shown {

@@ -1,11 +1,12 @@
-// The cabinet's controller. It hears only samples, and turns them into hits and free throws.
+// The cabinet's controller. It knows only what the detectors heard, and turns that into hits and
+// free throws.
 //
 // The oldest waiting onset must be a direct wave. Once there's been time for that wave to reach
 // every sensor, and for its first echoes to follow, the controller looks for three more onsets that
 // fit a location with it. Those four are spent on the hit, its echoes are thrown out, and whatever
 // is left belongs to another ball.
-import ./cabinet { Block, Cabinet, Sensor, block_micros, sensor_count }
-import ./detector { Detector, Onset, max_latency }
+import ./cabinet { Cabinet, Sensor, block_micros, sensor_count }
+import ./detector { Detection, Onset, max_latency }
 import ./echoes { Echoes }
 import ./locate { Impact, Locator }
 import ./onset_ring { OnsetRing }
@@ -25,11 +26,10 @@ pub type Verdict = hit(Hit) | unlocated(heard_at: Int)
 pub type Controller {
   locator: read Locator,
   crossing: Int,
-  detectors: [Detector; sensor_count],
   rings: Rings = [OnsetRing(); sensor_count],
   recent: [Echoes?; remembered_hits] = [none; remembered_hits],
   deaf_until: Int = Int.min_value(),
-  pub readonly now: Int = 0,  // The end of the latest block.
+  pub readonly now: Int = 0,  // The end of the latest block that had an onset or a verdict.
 }
   // An onset that has been spent never waits again, so no later hit can have it.
   claim every method {
@@ -37,33 +37,27 @@ pub type Controller {
   }
 
 pub fn Controller.new(locator: Locator) -> Controller {
-  cabinet = locator.cabinet
-  Controller {
-    locator,
-    crossing: cabinet.crossing(),
-    detectors: [Detector(cabinet.threshold); sensor_count],
-  }
+  Controller { locator, crossing: locator.cabinet.crossing() }
 }
 
-// Takes the next millisecond of samples. Call `next_verdict` after it, until that returns none.
-pub fn Controller.hear(edit self, block: Block) {
+// Takes the next onset, in order of block and then of sensor. First take every verdict that's due
+// before its block ends.
+pub fn Controller.hear(edit self, sensor: Sensor, detection: Detection) {
   claim never allocates
   claim terminates
 
-  @now += block_micros
-  for sensor, edit detector in @detectors {
-    detector.hear(block[sensor], onset => {
-      if onset.time < @deaf_until {
-        @deaf_until = @now + 2 * @crossing
-      } else if not @recent.any(hit => hit is some(echoes) and echoes.include(sensor, onset)) {
-        // A full ring means a crowd of sources, and its newest onsets matter least.
-        _ = @rings[sensor].push(onset)
-      }
-    })
+  Detection { onset, known_at } = detection
+  @now = known_at
+  if onset.time < @deaf_until {
+    @deaf_until = @now + 2 * @crossing
+  } else if not @recent.any(hit => hit is some(echoes) and echoes.include(sensor, onset)) {
+    // A full ring means a crowd of sources, and its newest onsets matter least.
+    _ = @rings[sensor].push(onset)
   }
 }
 
-pub fn Controller.next_verdict(edit self) -> Verdict? {
+// Lets time pass until the next verdict, if that's due by `until` with no more onsets.
+pub fn Controller.next_verdict(edit self, until: Int) -> Verdict? {
   // A hit is the location of four onsets that were waiting, and it spends them.
   claim if result is some(:hit(hit)) {
     is_located_from(hit, @locator, old @rings)
@@ -75,7 +69,9 @@ pub fn Controller.next_verdict(edit self) -> Verdict? {
   claim terminates
 
   (leader, heard_at) = try oldest(@rings)
-  if @now < heard_at + 2 * @crossing + max_latency { return none }
+  due = max(@now, (heard_at + 2 * @crossing + max_latency).round_up(block_micros))
+  if due > until { return none }
+  @now = due
 
   if best_hit(@locator, @rings, leader) is some(hit) {
     echoes = Echoes(@locator.cabinet, hit.impact, onsets_of(@rings, hit.onsets))

@@ -1,26 +1,23 @@
 import random
-import ./cabinet { frame_micros, silence }
+import ./cabinet { frame_micros }
 import ./fixtures { ball, cabinet_of, knock, sheet }
+import ./session
 import ./vibration { Acoustics, Strike, Wall }
 
 // Plays 60 ms of a wall to a controller, and checks the rules that hold for any verdict.
 fn verdicts(locator: Locator, strikes: [Strike], seed: Int = 1) -> List<Verdict> {
-  var wall = Wall(locator.cabinet, Acoustics { seed }, strikes), block = silence
-  var controller = Controller(locator), given = List<Verdict>(), spent = List<(Int, Size)>()
-  for millisecond in 0..60 {
-    wall.sample(millisecond, edit block)
-    controller.hear(block)
-    while controller.next_verdict() is some(verdict) {
-      given.push(verdict)
-      match verdict {
-        :unlocated(heard_at) => expect controller.now - heard_at <= frame_micros
-        :hit(hit) => {
-          expect controller.now - hit.impact.moment <= frame_micros
-          for sensor, serial in hit.onsets { spent.push((sensor, serial)) }
-        }
+  wall = Wall(locator.cabinet, Acoustics { seed }, strikes)
+  var given = List<Verdict>(), spent = List<(Int, Size)>()
+  session.listen(locator, wall, until: 60_000, announce: (now, verdict) => {
+    given.push(verdict)
+    match verdict {
+      :unlocated(heard_at) => expect now - heard_at <= frame_micros
+      :hit(hit) => {
+        expect now - hit.impact.moment <= frame_micros
+        for sensor, serial in hit.onsets { spent.push((sensor, serial)) }
       }
     }
-  }
+  })
 
   expect Set.of(spent).size == spent.size
   given

@@ -1,20 +1,18 @@
 import ./cabinet { Cabinet }
-import ./fixtures { ball, recording, sheet }
+import ./fixtures { ball, recording, rows_of, sheet }
+import ./plain_detector { PlainDetector }
 import ./vibration { Acoustics, Force, Strike, Wall }
 
 fn record(acoustics: Acoustics, strikes: [Strike], echo: Int = 50) -> List<i16> {
-  recording(Wall(Cabinet { ..sheet(), echo }, acoustics, strikes), sensor: 0, milliseconds: 10)
+  recording(Wall(Cabinet { ..sheet(), echo }, acoustics, strikes), sensor: 0, milliseconds: 16)
 }
 
 fn onsets_in(samples: [i16]) -> List<Onset> {
   var detector = Detector(threshold: 200), onsets = List<Onset>()
-  for start in 0..samples.size by block_samples {
-    var channel: Channel = [0; block_samples]
-    channel.copy_from(samples[start..start + block_samples])
-    detector.hear(channel, onset => {
-      expect start * sample_micros < onset.time + max_latency
-      onsets.push(onset)
-    })
+  for row in rows_of(samples) {
+    Detection { onset, known_at } = detector.hear(row) else continue
+    expect known_at - block_micros < onset.time + max_latency
+    onsets.push(onset)
   }
 
   onsets
@@ -41,10 +39,10 @@ test "noise alone makes no onset" (seed: Int) {
   expect onsets_in(record(Acoustics { seed }, [])).is_empty()
 }
 
-test "skipping quiet blocks changes nothing" (spikes: List<(u16, i16)>, noise: u8) {
+test "a row at a time is the same as a sample at a time" (spikes: List<(u16, i16)>, noise: u8) {
   var samples = record(Acoustics { noise: noise / 3 }, [])
   for (at, height) in spikes { samples[Int(at) % samples.size] = height }
 
-  var plain = Detector(threshold: 200)
+  var plain = PlainDetector(threshold: 200)
   expect onsets_in(samples) == samples.filter_map(sample => plain.step(Int(sample).abs()))
 }

@@ -1,5 +1,5 @@
 // Values that the tests of several modules share.
-import ./cabinet { Cabinet, Point, silence }
+import ./cabinet { Cabinet, Point, Row, row_samples, silence }
 import ./vibration { Strike, Wall }
 
 pub fn point(x: Int, y: Int) -> Point { Point { x, y } }
@@ -31,4 +31,12 @@ pub fn recording(take wall: Wall, sensor: Int, milliseconds: Int) -> List<i16> {
   }
 
   samples
+}
+
+pub fn rows_of(samples: [i16]) -> List<Row> {
+  List.filled_by(samples.size / row_samples, number => {
+    var row = Row { number, samples: [0; row_samples] }
+    row.samples.copy_from(samples.chunk(number, row_samples))
+    row
+  })
 }

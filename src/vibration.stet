@@ -3,7 +3,10 @@
 // This stands in for physics, so it works in floats and shares no delay table with the controller.
 import math { tau }
 import random
-import ./cabinet { Block, Cabinet, Point, Sensor, block_micros, block_samples, sample_micros }
+import ./cabinet {
+  Block, Cabinet, Point, Sensor, block_micros, block_samples, sample_micros, Row, row_micros,
+  row_samples, sensor_count, silence,
+}
 
 pub type Force = Int where 1 <= it <= 100
 pub type Noise = Int where 0 <= it <= 5000
@@ -71,6 +74,27 @@ pub simd fn Wall.sample(edit self, millisecond: Size, edit block: Block) {
     // A real converter clips too.
     for at in 0..block_samples { channel[at] = i16(signal[at].clamp(-32_768, 32_767)) }
   }
+}
+
+// Makes each sensor's rows from `first` up to `end`.
+pub fn Wall.rows(edit self, first: Size, end: Size) -> [List<Row>; sensor_count] {
+  var samples: [List<i16>; sensor_count] = [[], [], [], []], block = silence
+  for millisecond in first * row_micros / block_micros..(end * row_micros).ceil_div(block_micros) {
+    @sample(millisecond, edit block)
+    for sensor, channel in block { samples[sensor].extend(channel) }
+  }
+
+  skipped = first * row_samples % block_samples
+  var rows: [List<Row>; sensor_count] = [[], [], [], []]
+  for sensor, heard in samples {
+    rows[sensor] = List.filled_by(end - first, index => {
+      var row = Row { number: first + index, samples: [0; row_samples] }
+      row.samples.copy_from(heard[skipped..].chunk(index, row_samples))
+      row
+    })
+  }
+
+  rows
 }
 
 fn Wall.launch(edit self, strike: Strike) {
