@@ -1,6 +1,7 @@
 // Values that the tests of several modules share.
+import random
 import ./cabinet { Cabinet, Point, Row, row_samples, silence }
-import ./vibration { Strike, Wall }
+import ./vibration { Source, Strike, Wall }
 
 pub fn point(x: Int, y: Int) -> Point { Point { x, y } }
 
@@ -39,4 +40,30 @@ pub fn rows_of(samples: [i16]) -> List<Row> {
     row.samples.copy_from(samples.chunk(number, row_samples))
     row
   })
+}
+
+// Any cabinet that a scene may have, with a leaning toward usual ones.
+pub fn any_cabinet(edit rng: random.Rng) -> Cabinet {
+  if rng.chance(0.3) { return sheet() }
+  longest = [300, 3000, 20_000][rng.below(3)]
+  (width, height) = (rng.between(100, longest), rng.between(100, longest))
+  speed = rng.between(max((width * width + height * height).isqrt() / 6 + 1, 100), 6000)
+  var cabinet = cabinet_of(width, height, speed, inset: 0)
+  for edit sensor in cabinet.sensors {
+    (dx, dy) = (rng.below(width / 5), rng.below(height / 5))
+    sensor = point((sensor.x - dx).abs(), (sensor.y - dy).abs())
+  }
+
+  Cabinet {
+    ..cabinet,
+    echo: [0, 50, 100, rng.below(100)][rng.below(4)],
+    threshold: [200, rng.between(1, 400), rng.between(1, 32_767)][rng.below(3)],
+    tolerance: [24, rng.below(1001)][rng.below(2)],
+  }
+}
+
+pub fn any_strike(edit rng: random.Rng, cabinet: Cabinet, before: Int) -> Strike {
+  place = point(rng.between(0, cabinet.width), rng.between(0, cabinet.height))
+  source: Source = if rng.chance(0.85) { :ball(place) } else { :knock(rng.below(4)) }
+  Strike { moment: rng.below(before), source, force: rng.between(1, 100) }
 }

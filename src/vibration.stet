@@ -1,6 +1,7 @@
 // The simulated wall, which turns scripted strikes into what its sensors would sample.
 //
 // This stands in for physics, so it works in floats and shares no delay table with the controller.
+// It's the plain definition of every sample. excerpts.stet makes the ones that matter much faster.
 import math { tau }
 import random
 import ./cabinet {
@@ -25,14 +26,16 @@ pub data Acoustics {
 }
 
 const height_per_force = 300.0
-const ball_radius = 100.0  // A wave's height falls with the square root of distances beyond this.
-const fading_distance = 8000.0  // Over this many millimeters, the wood divides its height by e.
-const max_bounces = 8
+
+// A wave's height falls with the square root of distances beyond this.
+pub const ball_radius = 100.0
+pub const fading_distance = 8000.0  // Over this many millimeters, the wood divides its height by e.
+pub const max_bounces = 8
 
 // How a sensor rings when a wave reaches it, for each microsecond: a 12 kHz tone that dies quickly.
-const ring_micros = 640
+pub const ring_micros = 640
 
-const ringing: List<F64> = List.filled_by(ring_micros, micros => {
+pub const ringing: List<F64> = List.filled_by(ring_micros, micros => {
   time = F64(micros)
   (tau * 0.012 * time).sin() * (1.0 - (-time / 8.0).exp()) * (-time / 70.0).exp()
 })
@@ -42,7 +45,7 @@ const padded_samples = 256
 type Signal = [i32; padded_samples]
 
 // A wave on its way to a sensor, either directly or as an echo.
-data Wave { sensor: Sensor, arrival: Int, height: F64 }
+pub data Wave { sensor: Sensor, arrival: Int, height: F64 }
 
 pub type Wall {
   cabinet: Cabinet,
@@ -68,7 +71,7 @@ pub simd fn Wall.sample(edit self, millisecond: Size, edit block: Block) {
   for sensor, edit channel in block {
     var signal = hiss(rng.next(), @acoustics.noise)
     for wave in @waves {
-      if wave.sensor == sensor { add_wave(edit signal, wave.arrival - start, wave.height) }
+      if wave.sensor == sensor { add_wave(edit signal, wave, start) }
     }
 
     // A real converter clips too.
@@ -98,19 +101,49 @@ pub fn Wall.rows(edit self, first: Size, end: Size) -> [List<Row>; sensor_count]
 }
 
 fn Wall.launch(edit self, strike: Strike) {
-  height = height_per_force * F64(strike.force)
-  match strike.source {
-    :knock(sensor) => @waves.push(Wave { sensor, arrival: strike.moment, height })
-    :ball(place) => for across in -max_bounces..=max_bounces {
-      spare = max_bounces - across.abs()
-      for down in -spare..=spare {
-        x = reflected(place.x, @cabinet.width, across)
-        y = reflected(place.y, @cabinet.height, down)
-        kept = (F64(@cabinet.echo) / 100.0).powi(across.abs() + down.abs())
-        @radiate(x, y, strike.moment, height * kept)
+  bounces = if strike.source is :ball(_) { max_bounces } else { 0 }
+  for across in -bounces..=bounces {
+    spare = bounces - across.abs()
+    for down in -spare..=spare {
+      for sensor in 0..sensor_count {
+        if strike.wave(@cabinet, sensor, across, down) is some(wave) { @waves.push(wave) }
       }
     }
   }
+}
+
+pub fn Strike.height(self) -> F64 { height_per_force * F64(@force) }
+
+// The wave that reaches a sensor after so many bounces each way, unless it's too faint to matter.
+pub fn Strike.wave(self, cabinet: Cabinet, sensor: Sensor, across: Int, down: Int) -> Wave? {
+  match @source {
+    :knock(jolted) => if jolted == sensor {
+      Wave { sensor, arrival: @moment, height: @height() }
+    } else {
+      none
+    }
+    :ball(place) => {
+      dx = cabinet.sensors[sensor].x - reflected(place.x, cabinet.width, across)
+      dy = cabinet.sensors[sensor].y - reflected(place.y, cabinet.height, down)
+      distance = F64(dx).hypot(F64(dy))
+      height = faded(@height() * kept(cabinet, across.abs() + down.abs()), distance)
+      arrival = @moment + nearest(distance * 1000.0 / F64(cabinet.speed))
+      if height >= 1.0 { Wave { sensor, arrival, height } } else { none }
+    }
+  }
+}
+
+// The share of its height that a wave has after some bounces.
+pub fn kept(cabinet: Cabinet, bounces: Int) -> F64 { (F64(cabinet.echo) / 100.0).powi(bounces) }
+
+pub fn faded(height: F64, distance: F64) -> F64 {
+  spreading = (ball_radius / (ball_radius + distance)).sqrt()
+  height * spreading * (-distance / fading_distance).exp()
+}
+
+// What the wave adds to a sample that's taken so many microseconds after it arrives.
+pub fn Wave.swing(self, micros: Int) -> Int {
+  if 0 <= micros < ring_micros { nearest(@height * ringing[micros]) } else { 0 }
 }
 
 // An echo seems to come from the ball's mirror image, in a copy of the wall that's `copies` away.
@@ -118,26 +151,16 @@ fn reflected(position: Int, side: Int, copies: Int) -> Int {
   copies * side + if copies % 2 == 0 { position } else { side - position }
 }
 
-fn Wall.radiate(edit self, x: Int, y: Int, moment: Int, source_height: F64) {
-  for sensor, place in @cabinet.sensors {
-    distance = F64(place.x - x).hypot(F64(place.y - y))
-    spreading = (ball_radius / (ball_radius + distance)).sqrt()
-    height = source_height * spreading * (-distance / fading_distance).exp()
-    arrival = moment + nearest(distance * 1000.0 / F64(@cabinet.speed))
-    if height >= 1.0 { @waves.push(Wave { sensor, arrival, height }) }
-  }
-}
-
 fn nearest(number: F64) -> Int {
   number.round().to_int() else panic("the wall's numbers are finite")
 }
 
-// `arrival` counts from the start of the block, and may be outside it.
-fn add_wave(edit signal: Signal, arrival: Int, height: F64) {
+fn add_wave(edit signal: Signal, wave: Wave, start: Int) {
+  arrival = wave.arrival - start
   first = max(arrival.ceil_div(sample_micros), 0)
   end = min((arrival + ring_micros).ceil_div(sample_micros), block_samples)
   for at in first..end {
-    swing = i32(nearest(height * ringing[at * sample_micros - arrival]))
+    swing = i32(wave.swing(at * sample_micros - arrival))
     signal[at] = signal[at].saturating_add(swing)  // This far out, the converter clips anyway.
   }
 }
