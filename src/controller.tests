@@ -1,23 +1,27 @@
 import random
 import ./cabinet { frame_micros }
 import ./fixtures { ball, cabinet_of, knock, sheet }
-import ./session
-import ./vibration { Acoustics, Strike, Wall }
+import ./session { Rig, Setup }
+import ./vibration { Acoustics, Strike }
 
 // Plays 60 ms of a wall to a controller, and checks the rules that hold for any verdict.
-fn verdicts(locator: Locator, strikes: [Strike], seed: Int = 1) -> List<Verdict> {
-  wall = Wall(locator.cabinet, Acoustics { seed }, strikes)
-  var given = List<Verdict>(), spent = List<(Int, Size)>()
-  session.listen(locator, wall, until: 60_000, announce: (now, verdict) => {
-    given.push(verdict)
-    match verdict {
-      :unlocated(heard_at) => expect now - heard_at <= frame_micros
-      :hit(hit) => {
-        expect now - hit.impact.moment <= frame_micros
-        for sensor, serial in hit.onsets { spent.push((sensor, serial)) }
+fn verdicts(setup: Setup, strikes: [Strike], seed: Int = 1) -> List<Verdict> {
+  var rig = Rig(setup), given = List<Verdict>(), spent = List<(Int, Size)>()
+  rig.run(
+    Acoustics { seed },
+    strikes.sorted_by(strike => strike.moment),
+    until: 60_000,
+    announce: (now, verdict) => {
+      given.push(verdict)
+      match verdict {
+        :unlocated(heard_at) => expect now - heard_at <= frame_micros
+        :hit(hit) => {
+          expect now - hit.impact.moment <= frame_micros
+          for sensor, serial in hit.onsets { spent.push((sensor, serial)) }
+        }
       }
-    }
-  })
+    },
+  )
 
   expect Set.of(spent).size == spent.size
   given
@@ -43,11 +47,11 @@ test "one ball makes one hit where it struck, whatever its echoes" {
     cabinet_of(4800, 3600, speed: 1000, inset: 50),  // This has the longest crossing allowed.
   )
 
-  locator = Locator(Cabinet { ..shape, echo: each(0, 50, 100) })
+  setup = Setup(Cabinet { ..shape, echo: each(0, 50, 100) })
   var rng = random.new(1)
   for seed in 0..50 {
     thrown = any_ball(edit rng, shape)
-    given = verdicts(locator, [thrown], seed)
+    given = verdicts(setup, [thrown], seed)
     expect given.size == 1 and is_hit_by(given[0], thrown)
   }
 }
@@ -55,21 +59,21 @@ test "one ball makes one hit where it struck, whatever its echoes" {
 test "two balls at once are two hits, and not one halfway between them" {
   // Every sensor hears its first wave at the same time, as it would from the center.
   balls = [ball(1000, 700, 600), ball(1000, 1700, 600)]
-  given = verdicts(Locator(sheet()), balls)
+  given = verdicts(Setup(sheet()), balls)
   expect given.size == 2
   expect balls.all(thrown => given.any(verdict => is_hit_by(verdict, thrown)))
 
   // With no echoes, nothing can show which it was.
-  expect verdicts(Locator(Cabinet { ..sheet(), echo: 0 }), balls) is [:unlocated(_)]
+  expect verdicts(Setup(Cabinet { ..sheet(), echo: 0 }), balls) is [:unlocated(_)]
 }
 
 test "balls whose waves cross are mostly located or free, and seldom misplaced" {
   set_time_limit(120s)
-  locator = Locator(sheet())
+  setup = Setup(sheet())
   var rng = random.new(1), located = 0, misplaced = 0
   for seed in 0..300 {
     balls = [any_ball(edit rng, sheet()), any_ball(edit rng, sheet())]
-    hits = verdicts(locator, balls, seed).filter(verdict => verdict is :hit(_))
+    hits = verdicts(setup, balls, seed).filter(verdict => verdict is :hit(_))
     found = balls.count(thrown => hits.any(hit => is_hit_by(hit, thrown, millimeters: 60.0)))
     located += found
     misplaced += max(hits.size - found, 0)
@@ -87,16 +91,16 @@ test "readings that fit nowhere give one verdict, and the next ball is heard" {
   )
 
   next = ball(35_000, 800, 300)
-  expect verdicts(Locator(sheet()), unfit + [next]) is [:unlocated(_), hit] and is_hit_by(hit, next)
+  expect verdicts(Setup(sheet()), unfit + [next]) is [:unlocated(_), hit] and is_hit_by(hit, next)
 }
 
-test "a still wall gives no verdict" { expect verdicts(Locator(sheet()), []).is_empty() }
+test "a still wall gives no verdict" { expect verdicts(Setup(sheet()), []).is_empty() }
 
 test "in a hail of balls and knocks, no onset is used twice and no verdict is late" {
   set_time_limit(120s)
 
   // With the widest tolerance nearly any four onsets fit, so hits compete for them.
-  locator = Locator(Cabinet { ..sheet(), tolerance: each(24, 1000), threshold: each(60, 200) })
+  setup = Setup(Cabinet { ..sheet(), tolerance: each(24, 1000), threshold: each(60, 200) })
   var rng = random.new(1)
   for seed in 0..30 {
     hail = List.filled_by(seed + 1, _ => {
@@ -104,6 +108,6 @@ test "in a hail of balls and knocks, no onset is used twice and no verdict is la
       Strike { ..strike, moment: rng.below(30_000) }
     })
 
-    expect not verdicts(locator, hail, seed).is_empty()
+    expect not verdicts(setup, hail, seed).is_empty()
   }
 }

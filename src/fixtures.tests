@@ -1,7 +1,7 @@
 // Values that the tests of several modules share.
 import random
 import ./cabinet { Cabinet, Point, Row, row_samples, silence }
-import ./vibration { Source, Strike, Wall }
+import ./vibration { Acoustics, Source, Strike, Wall }
 
 pub fn point(x: Int, y: Int) -> Point { Point { x, y } }
 
@@ -66,4 +66,9 @@ pub fn any_strike(edit rng: random.Rng, cabinet: Cabinet, before: Int) -> Strike
   place = point(rng.between(0, cabinet.width), rng.between(0, cabinet.height))
   source: Source = if rng.chance(0.85) { :ball(place) } else { :knock(rng.below(4)) }
   Strike { moment: rng.below(before), source, force: rng.between(1, 100) }
+}
+
+pub fn any_acoustics(edit rng: random.Rng) -> Acoustics {
+  noise = [40, 40, 0, rng.below(100), rng.below(5001)][rng.below(5)]
+  Acoustics { noise, seed: rng.below(Int.max_value()) }
 }

@@ -6,6 +6,7 @@ import ./locate { Locator }
 
 // The detectors may each run ahead, so what they find waits here for its turn.
 pub type Listener {
+  locator: read Locator,
   detectors: [Detector; sensor_count],
   detections: [List<Detection>; sensor_count] = [[], [], [], []],
   controller: Controller,
@@ -13,9 +14,17 @@ pub type Listener {
 
 pub fn Listener.new(locator: Locator) -> Listener {
   Listener {
+    locator,
     detectors: [Detector(locator.cabinet.threshold); sensor_count],
     controller: Controller(locator),
   }
+}
+
+// Forgets all that it has heard.
+pub fn Listener.restart(edit self) {
+  @detectors = [Detector(@locator.cabinet.threshold); sensor_count]
+  for edit waiting in @detections { waiting.clear() }
+  @controller = Controller(@locator)
 }
 
 // Rows that the sensor's detector has already had are ignored.

@@ -2,9 +2,8 @@
 import parallel
 import random
 import ./cabinet { Cabinet, Point, block_micros, frame_micros }
-import ./locate { Locator }
-import ./session
-import ./vibration { Acoustics, Force, Strike, Wall }
+import ./session { Rig, Setup }
+import ./vibration { Acoustics, Force, Strike }
 
 const squares_along = 20  // Along the wall's longer side.
 
@@ -39,14 +38,14 @@ pub fn measure(cabinet: Cabinet, acoustics: Acoustics, force: Force, throws: Int
   longer = max(cabinet.width, cabinet.height)
   columns = (squares_along * cabinet.width).ceil_div(longer)
   rows = (squares_along * cabinet.height).ceil_div(longer)
-  locator = Locator(cabinet)
+  setup = Setup(cabinet)
   squares = parallel.filled_by(columns * rows, square => {
-    var rng = random.stream(acoustics.seed, square), tally = Tally {}
+    var rng = random.stream(acoustics.seed, square), tally = Tally {}, rig = Rig(setup)
     for _ in 0..throws {
       x = (square % columns * cabinet.width + rng.below(cabinet.width)) / columns
       y = (square / columns * cabinet.height + rng.below(cabinet.height)) / rows
       fresh_noise = Acoustics { ..acoustics, seed: rng.below(Int.max_value()) }
-      tally.add(throw_at(locator, fresh_noise, Point { x, y }, force, rng.below(block_micros)))
+      tally.add(throw_at(edit rig, fresh_noise, Point { x, y }, force, rng.below(block_micros)))
     }
 
     tally
@@ -56,16 +55,11 @@ pub fn measure(cabinet: Cabinet, acoustics: Acoustics, force: Force, throws: Int
 }
 
 // The throw goes through the same samples, detectors and controller as one in a game.
-fn throw_at(
-  locator: Locator,
-  acoustics: Acoustics,
-  place: Point,
-  force: Force,
-  moment: Int,
-) -> Tally {
-  wall = Wall(locator.cabinet, acoustics, [Strike { moment, source: :ball(place), force }])
+fn throw_at(edit rig: Rig, acoustics: Acoustics, place: Point, force: Force, moment: Int) -> Tally {
+  strike = Strike { moment, source: :ball(place), force }
+  until = (moment + frame_micros).round_down(block_micros)
   var tally = Tally { thrown: 1 }
-  session.listen(locator, wall, until: moment + frame_micros, announce: (_, verdict) => {
+  rig.run(acoustics, [strike], until, (_, verdict) => {
     if verdict is :hit(hit) {
       // If a badly tuned cabinet makes several hits of one ball, the worst counts.
       error = max(hit.impact.place.distance(place), tally.worst_error)

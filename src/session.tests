@@ -1,0 +1,51 @@
+import random
+import ./cabinet { block_micros, sensor_count, silence }
+import ./controller { Controller }
+import ./detector { Detection }
+import ./fixtures { any_acoustics, any_cabinet, any_strike }
+import ./plain_detector { PlainDetector }
+import ./vibration { Wall }
+
+// The plain version of a run, in which every sample is made and heard in turn.
+fn plain_verdicts(
+  locator: Locator,
+  acoustics: Acoustics,
+  strikes: [Strike],
+  until: Int,
+) -> List<(Int, Verdict)> {
+  var wall = Wall(locator.cabinet, acoustics, strikes), block = silence
+  var detectors = [PlainDetector(locator.cabinet.threshold); sensor_count]
+  var controller = Controller(locator), given = List<(Int, Verdict)>()
+  for millisecond in 0..until / block_micros {
+    now = (millisecond + 1) * block_micros
+    wall.sample(millisecond, edit block)
+    for sensor, edit detector in detectors {
+      for sample in block[sensor] {
+        onset = detector.step(Int(sample).abs()) else continue
+        controller.hear(sensor, Detection { onset, known_at: now })
+      }
+    }
+
+    while controller.next_verdict(now) is some(verdict) { given.push((now, verdict)) }
+  }
+
+  given
+}
+
+test "skipping what can't be heard changes no verdict" {
+  set_time_limit(120s)
+  var rng = random.new(each(0..16))
+  setup = Setup(any_cabinet(edit rng))
+  var rig = Rig(setup)
+  for count in [0, 1, 2, 5, 20] {
+    acoustics = any_acoustics(edit rng)
+    strikes = List
+      .filled_by(count, _ => any_strike(edit rng, setup.locator.cabinet, before: 150_000))
+      .sorted_by(strike => strike.moment)
+    until = rng.between(100, 200) * block_micros
+
+    var given = List<(Int, Verdict)>()
+    rig.run(acoustics, strikes, until, (now, verdict) => given.push((now, verdict)))
+    expect given == plain_verdicts(setup.locator, acoustics, strikes, until)
+  }
+}
