@@ -2,6 +2,7 @@
 // than a frame. It isn't in test/, because a busy machine would fail it.
 import random
 import /src/cabinet { Cabinet, Point, frame_micros, row_micros }
+import /src/echoes { Edges }
 import /src/listener { Listener }
 import /src/locate { Locator }
 import /src/vibration { Acoustics, Strike, Wall }
@@ -16,8 +17,8 @@ fn slowest_frame(cabinet: Cabinet, balls_at_once: Int) -> Duration {
     Strike { moment, source: :ball(place), force: rng.between(1, 100) }
   })
 
-  locator = Locator(cabinet)
-  var wall = Wall(cabinet, Acoustics {}, strikes), listener = Listener(locator), slowest = 0s
+  (locator, edges) = (Locator(cabinet), Edges(cabinet))
+  var wall = Wall(cabinet, Acoustics {}, strikes), listener = Listener(locator, edges), slowest = 0s
   for frame in 0..frames {
     (from, until) = (frame * frame_micros, (frame + 1) * frame_micros)
     heard = wall.rows(from.ceil_div(row_micros), until.ceil_div(row_micros))

@@ -5,9 +5,9 @@
 // every sensor, and for its first echoes to follow, the controller looks for three more onsets that
 // fit a location with it. Those four are spent on the hit, its echoes are thrown out, and whatever
 // is left belongs to another ball.
-import ./cabinet { Cabinet, Sensor, block_micros, sensor_count }
+import ./cabinet { Sensor, block_micros, sensor_count }
 import ./detector { Detection, Onset, max_latency }
-import ./echoes { Echoes }
+import ./echoes { Echoes, Edges }
 import ./locate { Impact, Locator }
 import ./onset_ring { OnsetRing }
 
@@ -25,7 +25,7 @@ pub type Verdict = hit(Hit) | unlocated(heard_at: Int)
 
 pub type Controller {
   locator: read Locator,
-  crossing: Int,
+  edges: read Edges,
   rings: Rings = [OnsetRing(); sensor_count],
   recent: [Echoes?; remembered_hits] = [none; remembered_hits],
   deaf_until: Int = Int.min_value(),
@@ -36,8 +36,8 @@ pub type Controller {
     every sensor in 0..sensor_count { @rings[sensor].follows((old @rings)[sensor]) }
   }
 
-pub fn Controller.new(locator: Locator) -> Controller {
-  Controller { locator, crossing: locator.cabinet.crossing() }
+pub fn Controller.new(locator: Locator, edges: Edges) -> Controller {
+  Controller { locator, edges }
 }
 
 // Takes the next onset, in order of block and then of sensor. First take every verdict that's due
@@ -49,7 +49,7 @@ pub fn Controller.hear(edit self, sensor: Sensor, detection: Detection) {
   Detection { onset, known_at } = detection
   @now = known_at
   if onset.time < @deaf_until {
-    @deaf_until = @now + 2 * @crossing
+    @deaf_until = @now + 2 * @edges.crossing
   } else if not @recent.any(hit => hit is some(echoes) and echoes.include(sensor, onset)) {
     // A full ring means a crowd of sources, and its newest onsets matter least.
     _ = @rings[sensor].push(onset)
@@ -69,12 +69,12 @@ pub fn Controller.next_verdict(edit self, until: Int) -> Verdict? {
   claim terminates
 
   (leader, heard_at) = try oldest(@rings)
-  due = max(@now, (heard_at + 2 * @crossing + max_latency).round_up(block_micros))
+  due = max(@now, (heard_at + 2 * @edges.crossing + max_latency).round_up(block_micros))
   if due > until { return none }
   @now = due
 
-  if best_hit(@locator, @rings, leader) is some(hit) {
-    echoes = Echoes(@locator.cabinet, hit.impact, onsets_of(@rings, hit.onsets))
+  if best_hit(@locator, @edges, @rings, leader) is some(hit) {
+    echoes = Echoes(@edges, hit.impact, onsets_of(@rings, hit.onsets))
     for sensor, edit ring in @rings {
       ring.spend(hit.onsets[sensor])
       ring.spend_where(onset => echoes.include(sensor, onset))
@@ -88,7 +88,7 @@ pub fn Controller.next_verdict(edit self, until: Int) -> Verdict? {
   // With no location the echoes can't be predicted, and some four of them might fit one by chance.
   // So everything is ignored until the wall is still.
   for edit ring in @rings { ring.spend_where(_ => true) }
-  @deaf_until = @now + 2 * @crossing
+  @deaf_until = @now + 2 * @edges.crossing
   :unlocated(heard_at)
 }
 
@@ -127,7 +127,7 @@ fn times_of(rings: Rings, serials: Serials) -> [Int; sensor_count] {
 }
 
 // Finds the hit that the leader's oldest onset belongs to.
-fn best_hit(locator: Locator, rings: Rings, leader: Sensor) -> Hit? {
+fn best_hit(locator: Locator, edges: Edges, rings: Rings, leader: Sensor) -> Hit? {
   claim if result is some(hit) { is_located_from(hit, locator, rings) }
 
   var best: Hit? = none, most_witnesses = min_witnesses - 1
@@ -137,10 +137,10 @@ fn best_hit(locator: Locator, rings: Rings, leader: Sensor) -> Hit? {
     hit = Hit { impact, onsets: serials }
 
     // This is the usual case: each sensor's first onset, and nothing after it but its echoes.
-    if combination == 0 and not is_contested(locator.cabinet, rings, hit) { return hit }
+    if combination == 0 and not is_contested(edges, rings, hit) { return hit }
 
     // Waves from two sources can fit a place that nothing struck, so the echoes must bear it out.
-    witnesses = count_witnesses(locator.cabinet, rings, hit)
+    witnesses = count_witnesses(edges, rings, hit)
     if witnesses > most_witnesses {
       best = hit
       most_witnesses = witnesses
@@ -164,13 +164,13 @@ fn choose(rings: Rings, leader: Sensor, combination: Size) -> Serials? {
 }
 
 // Whether another source's waves may be mixed in with a proposed hit's own.
-fn is_contested(cabinet: Cabinet, rings: Rings, hit: Hit) -> Bool {
+fn is_contested(edges: Edges, rings: Rings, hit: Hit) -> Bool {
   direct = onsets_of(rings, hit.onsets)
-  echoes = Echoes(cabinet, hit.impact, direct)
+  echoes = Echoes(edges, hit.impact, direct)
 
   // If another ball supplied one of the four onsets, it has reached every sensor by this time.
   var until = 0
-  for onset in direct { until = max(until, onset.time + cabinet.crossing()) }
+  for onset in direct { until = max(until, onset.time + edges.crossing) }
 
   strays = count_others(rings, hit, (sensor, onset) => {
     onset.time <= until and not echoes.include(sensor, onset)
@@ -180,8 +180,8 @@ fn is_contested(cabinet: Cabinet, rings: Rings, hit: Hit) -> Bool {
 }
 
 // How many onsets came exactly when a proposed hit's echoes should.
-fn count_witnesses(cabinet: Cabinet, rings: Rings, hit: Hit) -> Int {
-  echoes = Echoes(cabinet, hit.impact, onsets_of(rings, hit.onsets))
+fn count_witnesses(edges: Edges, rings: Rings, hit: Hit) -> Int {
+  echoes = Echoes(edges, hit.impact, onsets_of(rings, hit.onsets))
   count_others(rings, hit, (sensor, onset) => {
     echoes.is_witness(sensor, onset) and echoes.include(sensor, onset)
   })

@@ -1,5 +1,5 @@
 import random
-import ./cabinet { frame_micros }
+import ./cabinet { Cabinet, frame_micros }
 import ./fixtures { ball, cabinet_of, knock, sheet }
 import ./session { Rig, Setup }
 import ./vibration { Acoustics, Strike }

@@ -1,7 +1,7 @@
 // Predicts a hit's echoes, so that they can be told apart from another ball's waves.
 //
 // An echo travels as if it came from the hit's mirror image in one or more of the wall's edges.
-import ./cabinet { Cabinet, Sensor, sensor_count }
+import ./cabinet { Cabinet, Coordinate, Sensor, sensor_count }
 import ./detector { Onset }
 import ./locate { Impact }
 
@@ -11,25 +11,80 @@ const peak_span = 128  // An echo that comes this soon after an onset adds to it
 const max_witness_slack = 12
 const full_height = 1 << 16  // The share of its height that a wave has before any bounce.
 
-pub type Echoes {
-  cabinet: Cabinet,
-  impact: Impact,
-  strength: Int,     // The peak that the direct waves had, before they spread out.
-  last_flight: Int,  // No echo comes later than this after the impact.
+// The mirror images are tried in tiles of 8 by 8, and the nearest tile nearly always settles it.
+// These are the reflections across and down of each tile's first image.
+const tile_side = 8
+const tile_corners = [(-3, -3), (-3, -11), (-3, 5), (-11, -3), (5, -3), (-11, -11)]
+
+// Mirror images along one side of the wall. Each is at `origins + flips * position`, in
+// micrometers.
+type Axis { origins: [i32; tile_side], flips: [i32; tile_side] }
+
+// `heights` has each image's share of the full height, or 0 if it takes too many bounces.
+type Tile { across: Axis, down: Axis, heights: [[u64; tile_side]; tile_side] }
+
+// How a cabinet's edges reflect any hit.
+pub type Edges { pub readonly cabinet: Cabinet, pub readonly crossing: Int, tiles: List<Tile> }
+
+pub fn Edges.new(cabinet: Cabinet) -> Edges {
+  tiles = tile_corners.map(((across, down)) => {
+    var heights = [[u64(0); tile_side]; tile_side]
+    for i, edit row in heights {
+      for k, edit height in row {
+        height = height_after(cabinet, (across + i).abs() + (down + k).abs())
+      }
+    }
+
+    Tile { across: Axis(cabinet.width, across), down: Axis(cabinet.height, down), heights }
+  })
+
+  Edges { cabinet, crossing: cabinet.crossing(), tiles }
 }
 
-pub fn Echoes.new(cabinet: Cabinet, impact: Impact, direct: [Onset; sensor_count]) -> Echoes {
-  var strength = 0
-  for onset in direct {
-    strength = max(strength, onset.peak * spreading(cabinet, onset.time - impact.moment))
+fn height_after(cabinet: Cabinet, bounces: Int) -> u64 {
+  var height = full_height
+  for _ in 0..bounces { height = height * cabinet.echo / 100 }
+  if bounces <= max_bounces { u64(height) } else { 0 }
+}
+
+fn Axis.new(side: Int, first: Int) -> Axis {
+  var axis = Axis { origins: [0; tile_side], flips: [0; tile_side] }
+  for k in 0..tile_side {
+    axis.origins[k] = i32(1000 * mirrored(0, side, first + k))
+    axis.flips[k] = i32(mirrored(1, 0, first + k))
   }
 
-  Echoes {
-    cabinet,
-    impact,
-    strength,
-    last_flight: (max_bounces + 1) * cabinet.crossing() + build_up,
+  axis
+}
+
+// No image is 2^29 micrometers away, so nothing here wraps.
+inline fn Axis.squared_distances(
+  self,
+  position: Coordinate,
+  sensor: Coordinate,
+) -> [u64; tile_side] {
+  var squares = [u64(0); tile_side]
+  for k in 0..tile_side {
+    distance = Int(@origins[k] +% @flips[k] *% i32(1000 * position) -% i32(1000 * sensor))
+    squares[k] = u64.wrap(distance * distance)
   }
+
+  squares
+}
+
+pub type Echoes {
+  edges: read Edges,
+  impact: Impact,
+  strength: Int,  // The peak that the direct waves had, before they spread out.
+}
+
+pub fn Echoes.new(edges: Edges, impact: Impact, direct: [Onset; sensor_count]) -> Echoes {
+  var strength = 0
+  for onset in direct {
+    strength = max(strength, onset.peak * spreading(edges.cabinet, onset.time - impact.moment))
+  }
+
+  Echoes { edges, impact, strength }
 }
 
 // A wave's height falls with the square root of how far it's gone, beyond the ball's own size.
@@ -38,33 +93,46 @@ fn spreading(cabinet: Cabinet, flight: Int) -> Int {
 }
 
 // Whether echoes are due at the onset's time, and together could be as loud as it is.
-pub fn Echoes.include(self, sensor: Sensor, onset: Onset) -> Bool {
+pub inline fn Echoes.include(self, sensor: Sensor, onset: Onset) -> Bool {
   flight = onset.time - @impact.moment
-  if flight > @last_flight { return false }
+  flight <= (max_bounces + 1) * @edges.crossing + build_up and @reach(sensor, flight, onset.peak)
+}
 
-  (from, to) = (flight - build_up, flight + peak_span)
-  var due = 0, height = full_height
-  for bounces in 0..=max_bounces {
-    for across in -bounces..=bounces {
-      down = bounces - across.abs()
-      if @arrives_between(sensor, across, down, from, to) { due += height }
-      if down > 0 and @arrives_between(sensor, across, -down, from, to) { due += height }
-    }
-
-    height = height * @cabinet.echo / 100
-  }
+simd fn Echoes.reach(self, sensor: Sensor, flight: Int, peak: Int) -> Bool {
+  cabinet = @edges.cabinet
+  near = u64(max(flight - build_up, 0) * cabinet.speed)
+  far = u64(max(flight + peak_span, 0) * cabinet.speed)
+  (least, span) = (near * near, far * far - near * near)
 
   // The prediction is raised by a quarter, for noise.
-  onset.peak * spreading(@cabinet, flight) * full_height * 4 <= due * @strength * 5
+  heard = peak * spreading(cabinet, flight) * full_height * 4
+  var due = [u64(0); tile_side]
+  for tile in @edges.tiles {
+    across = tile.across.squared_distances(@impact.place.x, cabinet.sensors[sensor].x)
+    down = tile.down.squared_distances(@impact.place.y, cabinet.sensors[sensor].y)
+    for i in 0..tile_side {
+      for k in 0..tile_side {
+        // An image that's too near wraps round to be too far.
+        is_due = down[k] -% least +% across[i] < span
+        due[k] = if is_due { due[k] +% tile.heights[i][k] } else { due[k] }
+      }
+    }
+
+    var total = u64(0)
+    for k in 0..tile_side { total = total +% due[k] }
+    if heard <= Int(total) * @strength * 5 { return true }
+  }
+
+  false
 }
 
 // Whether the onset comes just when an echo from one or both of the sensor's far edges should.
 // A chance onset seldom does, so this is evidence that the hit was real.
 pub fn Echoes.is_witness(self, sensor: Sensor, onset: Onset) -> Bool {
   flight = onset.time - @impact.moment
-  slack = min(@cabinet.tolerance / 2, max_witness_slack)
-  across = if 2 * @cabinet.sensors[sensor].x < @cabinet.width { 1 } else { -1 }
-  down = if 2 * @cabinet.sensors[sensor].y < @cabinet.height { 1 } else { -1 }
+  slack = min(@edges.cabinet.tolerance / 2, max_witness_slack)
+  across = if 2 * @edges.cabinet.sensors[sensor].x < @edges.cabinet.width { 1 } else { -1 }
+  down = if 2 * @edges.cabinet.sensors[sensor].y < @edges.cabinet.height { 1 } else { -1 }
   [(across, 0), (0, down), (across, down)].any(image => {
     @arrives_between(sensor, image.0, image.1, flight - slack, flight + slack)
   })
@@ -79,9 +147,9 @@ fn Echoes.arrives_between(
   from: Int,
   to: Int,
 ) -> Bool {
-  dx = mirrored(@impact.place.x, @cabinet.width, across) - @cabinet.sensors[sensor].x
-  dy = mirrored(@impact.place.y, @cabinet.height, down) - @cabinet.sensors[sensor].y
-  (near, far) = (max(from, 0) * @cabinet.speed, max(to, 0) * @cabinet.speed)
+  dx = mirrored(@impact.place.x, @edges.cabinet.width, across) - @edges.cabinet.sensors[sensor].x
+  dy = mirrored(@impact.place.y, @edges.cabinet.height, down) - @edges.cabinet.sensors[sensor].y
+  (near, far) = (max(from, 0) * @edges.cabinet.speed, max(to, 0) * @edges.cabinet.speed)
   near * near <= (dx * dx + dy * dy) * 1_000_000 < far * far
 }
 

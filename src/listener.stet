@@ -2,21 +2,24 @@
 import ./cabinet { Row, Sensor, block_micros, sensor_count }
 import ./controller { Controller, Verdict }
 import ./detector { Detection, Detector }
+import ./echoes { Edges }
 import ./locate { Locator }
 
 // The detectors may each run ahead, so what they find waits here for its turn.
 pub type Listener {
   locator: read Locator,
+  edges: read Edges,
   detectors: [Detector; sensor_count],
   detections: [List<Detection>; sensor_count] = [[], [], [], []],
   controller: Controller,
 }
 
-pub fn Listener.new(locator: Locator) -> Listener {
+pub fn Listener.new(locator: Locator, edges: Edges) -> Listener {
   Listener {
     locator,
+    edges,
     detectors: [Detector(locator.cabinet.threshold); sensor_count],
-    controller: Controller(locator),
+    controller: Controller(locator, edges),
   }
 }
 
@@ -24,7 +27,7 @@ pub fn Listener.new(locator: Locator) -> Listener {
 pub fn Listener.restart(edit self) {
   @detectors = [Detector(@locator.cabinet.threshold); sensor_count]
   for edit waiting in @detections { waiting.clear() }
-  @controller = Controller(@locator)
+  @controller = Controller(@locator, @edges)
 }
 
 // Rows that the sensor's detector has already had are ignored.

@@ -2,6 +2,7 @@
 import ./cabinet { Cabinet, frame_micros, row_micros }
 import ./controller { Verdict }
 import ./detector { rows_to_measure }
+import ./echoes { Edges }
 import ./excerpts { Sampler, Window, headroom, max_rows, reach }
 import ./game { Game, Outcome }
 import ./listener { Listener }
@@ -17,17 +18,22 @@ const afterglow = 1_000_000
 pub data Call { made_at: Int, verdict: Verdict, outcome: Outcome, game: Game }
 
 // What's worked out once for a cabinet: the controller's tables, and the wall's mirror images.
-pub type Setup { locator: Locator, mirrors: Mirrors, reach: Int }
+pub type Setup { locator: Locator, edges: Edges, mirrors: Mirrors, reach: Int }
 
 pub fn Setup.new(cabinet: Cabinet) -> Setup {
-  Setup { locator: Locator(cabinet), mirrors: Mirrors(cabinet), reach: reach(cabinet) }
+  Setup {
+    locator: Locator(cabinet),
+    edges: Edges(cabinet),
+    mirrors: Mirrors(cabinet),
+    reach: reach(cabinet),
+  }
 }
 
 // A wall and its cabinet, with the buffers that one run after another can use.
 pub type Rig { setup: read Setup, sampler: Sampler, listener: Listener }
 
 pub fn Rig.new(setup: Setup) -> Rig {
-  Rig { setup, sampler: Sampler(setup.mirrors), listener: Listener(setup.locator) }
+  Rig { setup, sampler: Sampler(setup.mirrors), listener: Listener(setup.locator, setup.edges) }
 }
 
 // Starts the clock at 0, and passes each verdict to `announce` with the time at which the

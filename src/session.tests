@@ -8,14 +8,14 @@ import ./vibration { Wall }
 
 // The plain version of a run, in which every sample is made and heard in turn.
 fn plain_verdicts(
-  locator: Locator,
+  setup: Setup,
   acoustics: Acoustics,
   strikes: [Strike],
   until: Int,
 ) -> List<(Int, Verdict)> {
-  var wall = Wall(locator.cabinet, acoustics, strikes), block = silence
-  var detectors = [PlainDetector(locator.cabinet.threshold); sensor_count]
-  var controller = Controller(locator), given = List<(Int, Verdict)>()
+  var wall = Wall(setup.locator.cabinet, acoustics, strikes), block = silence
+  var detectors = [PlainDetector(setup.locator.cabinet.threshold); sensor_count]
+  var controller = Controller(setup.locator, setup.edges), given = List<(Int, Verdict)>()
   for millisecond in 0..until / block_micros {
     now = (millisecond + 1) * block_micros
     wall.sample(millisecond, edit block)
@@ -46,6 +46,6 @@ test "skipping what can't be heard changes no verdict" {
 
     var given = List<(Int, Verdict)>()
     rig.run(acoustics, strikes, until, (now, verdict) => given.push((now, verdict)))
-    expect given == plain_verdicts(setup.locator, acoustics, strikes, until)
+    expect given == plain_verdicts(setup, acoustics, strikes, until)
   }
 }
