@@ -60,7 +60,9 @@ pub inline fn Detector.hear(edit self, row: Row) -> Detection? {
   var triggers: Lanes = [0; row_samples]
   for k in 0..row_samples {
     total = @ring_total +% growth[k] -% changes[k]
-    triggers[k] = i32(@threshold) +% ((3 *% total) >> 5)  // That's 1.5 times the ring's mean.
+
+    // That's 1.5 times the ring's mean.
+    triggers[k] = i32(@threshold) +% ((total +% (total >> 1)) >> 4)
   }
 
   busy = @samples_to_measure

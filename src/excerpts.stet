@@ -26,19 +26,29 @@ fn noise_scale(acoustics: Acoustics) -> Int { acoustics.noise * 4096 / 148 }
 // Rows from `first` up to `end`, with all the strikes that can be heard in or beside them.
 pub data Window { strikes: [Strike], first: Size, end: Size } where first < end <= first + max_rows
 
-// What one sensor's noise in one block is made from.
+const golden = u32(0x9e37_79b1)
+
+// Rows are chosen by the bits of u64s.
+const word_rows = 64
+const max_words = max_rows / word_rows + 1
+
+// What one sensor's noise in one block is made from. `start` suits ticks that count from the start
+// of the window's first block.
 data Key { start: u32, mask: u32 }
 
-const golden = u32(0x9e37_79b1)
+const max_blocks = 64
+type Keys = [Key; max_blocks]
+
+// Multiplying bytes by these makes their sum a dot product, which is one instruction. As a
+// constant, the multiplication would be folded away.
+type Ones = [i8; 4 * row_samples]
 
 pub type Sampler {
   mirrors: read Mirrors,
   mixer: Mixer = Mixer(),
-  first_block: Size = 0,
-  keys: List<[Key; sensor_count]> = [],  // From `first_block` on.
-  picked: [u16; whole_rows + 4] = [0; whole_rows + 4],
-  loud: [u16; whole_rows] = [0; whole_rows],
+  keys: [Keys; sensor_count] = [[Key { start: 0, mask: 0 }; max_blocks]; sensor_count],
   rows: List<Row> = [],
+  ones: Ones = [1; 4 * row_samples],
 }
 
 pub fn Sampler.new(mirrors: Mirrors) -> Sampler { Sampler { mirrors } }
@@ -48,8 +58,9 @@ pub fn Sampler.new(mirrors: Mirrors) -> Sampler { Sampler { mirrors } }
 pub fn Sampler.excerpt(edit self, acoustics: Acoustics, window: Window, hear: fn(Sensor, [Row])) {
   cabinet = @mirrors.cabinet
   (base, quiet) = (window.first - lead_rows, headroom(cabinet, acoustics))
-  @first_block = max(window.first - 1, 0) * row_samples / block_samples
-  @keys.clear()
+  first_block = (base * row_samples).floor_div(block_samples)
+  first_tick = base * row_samples - first_block * block_samples
+  var keyed_blocks: Size = 0
   for sensor in 0..sensor_count {
     job = Job { mirrors: @mirrors, strikes: window.strikes, sensor, start: base * row_micros }
     quiet_from = @mixer.mix(job, quiet, rows_to_measure) else {
@@ -60,77 +71,125 @@ pub fn Sampler.excerpt(edit self, acoustics: Acoustics, window: Window, hear: fn
 
     end = min(quiet_from, window.end - base)
     if end <= lead_rows { continue }
-    @make_keys(acoustics.seed, last_row: base + end + rows_to_measure)
-    @make_rows(Hiss { sensor, scale: i32(noise_scale(acoustics)) }, base, end, quiet)
-    hear(sensor, @rows)
-  }
-}
-
-fn Sampler.make_keys(edit self, seed: Int, last_row: Size) {
-  for block in @first_block + @keys.size..=last_row * row_samples / block_samples + 1 {
-    var rng = random.stream(seed, block), keys = [Key { start: 0, mask: 0 }; sensor_count]
-    for edit key in keys {
-      bits = rng.next()
-      key = Key { start: u32.wrap(bits) *% golden, mask: u32(bits >> 32) }
+    while keyed_blocks <= (first_tick + (end + rows_to_measure) * row_samples) / block_samples {
+      @make_keys(acoustics.seed, first_block, keyed_blocks)
+      keyed_blocks += 1
     }
 
-    @keys.push(keys)
+    hiss = Hiss { keys: @keys[sensor], first_tick, scale: i32(noise_scale(acoustics)), ones: @ones }
+
+    sums = @mixer.sums[..end + rows_to_measure]
+    loud = loud_rows(sums, hiss, quiet, cabinet.threshold)
+    hear(sensor, @rows[..make_rows(sums, hiss, loud, base, edit @rows)])
   }
 }
 
-data Hiss { sensor: Sensor, scale: i32 }
+fn Sampler.make_keys(edit self, seed: Int, first_block: Int, index: Size) {
+  var rng = random.stream(seed, first_block + index)
+  for edit keys in @keys {
+    bits = rng.next()
+    start = (u32.wrap(bits) -% u32(index * block_samples)) *% golden
+    keys[index] = Key { start, mask: u32(bits >> 32) }
+  }
+}
 
-// Each pass lists rows for the next without a branch, since which they'll be can't be predicted.
-simd fn Sampler.make_rows(edit self, hiss: Hiss, base: Int, end: Size, quiet: Int) {
-  var count: Size = 0
-  for at in lead_rows..end {
-    sums = @mixer.sums[at]
-    @picked[count] = u16(at)
-    count += Int(masks.bitmask_x16(k => (sums[k] - rounder).abs() > F32(quiet)) != 0)
+type Tick = Int where 0 <= it < block_samples
+type WindowRow = Int where 0 <= it < lead_rows + (max_words + 1) * word_rows
+
+// One sensor's noise during a window.
+data Hiss { keys: read Keys, first_tick: Tick, scale: i32, ones: read Ones }
+
+// Marks the rows that may have a sample beyond the threshold. The first bit is for `lead_rows`.
+simd fn loud_rows(sums: [Floats], hiss: Hiss, quiet: Int, threshold: Int) -> [u64; max_words] {
+  var words = [u64(0); max_words]
+  own = sums[lead_rows..sums.size - rows_to_measure]
+  for word in 0..own.size.ceil_div(word_rows) {
+    var high = u64(0)
+    for row in reverse own.chunk_up_to(word, word_rows) {
+      is_high = masks.bitmask_x16(k => (row[k] - rounder).abs() > F32(quiet)) != 0
+      high = high +% high +% u64(is_high)
+    }
+
+    words[word] = high
   }
 
   // This test leaves out the noise's rounding, and allows 1 for it.
-  var loud_count: Size = 0
-  (scale, limit) = (F32(hiss.scale) / 4096.0, F32(@mirrors.cabinet.threshold - 1))
-  for at in @picked[..count] {
-    (sums, bells) = (@mixer.sums[at], @bells(hiss.sensor, base + at))
-    loud = masks.bitmask_x16(k => F32(bells[k]).mul_add(scale, sums[k] - rounder).abs() > limit)
-    @loud[loud_count] = at
-    loud_count += Int(loud != 0)
+  (scale, limit) = (F32(hiss.scale) / 4096.0, F32(threshold - 1))
+  for word in 0..own.size.ceil_div(word_rows) {
+    var left = words[word], loud = u64(0)
+    while left != 0 {
+      bit = masks.first_set_bit(left)
+      left = masks.clear_first_set_bit(left)
+      at = word * word_rows + bit
+      (row, bells) = (own[at], hiss.bells(lead_rows + at))
+      over = masks.bitmask_x16(k => F32(bells[k]).mul_add(scale, row[k] - rounder).abs() > limit)
+      loud |= u64(over != 0) << bit
+    }
+
+    words[word] = loud
   }
 
-  var next = max(-base, 0)
-  count = 0
-  for at in @loud[..loud_count] {
-    from = max(Int(at) - 1, next)
-    for k in 0..rows_to_measure + 2 { @picked[count + k] = u16.wrap(from + k) }
-    next = Int(at) + rows_to_measure + 1
-    count += next - from
+  words
+}
+
+// Makes the loud rows and their neighbors at the start of `rows`, and returns how many.
+simd fn make_rows(
+  sums: [Floats],
+  hiss: Hiss,
+  loud: [u64; max_words],
+  base: Int,
+  edit rows: List<Row>,
+) -> Size {
+  var count: Size = 0, earlier = u64(0)
+  for word in 0..(sums.size - lead_rows + 1).ceil_div(word_rows) {
+    // The first bit is now for the row before `lead_rows`, and the game has no row before 0.
+    var left = loud[word]
+    for distance in 1..=1 + rows_to_measure {
+      left |= (loud[word] <<% distance) | (earlier >> (word_rows - distance))
+    }
+
+    earlier = loud[word]
+    if base + lead_rows + word == 0 { left &= ~1 }
+    rows.grow_to(count + left.count_ones(), Row { number: 0, samples: [0; row_samples] })
+    while left != 0 {
+      at = lead_rows - 1 + word * word_rows + masks.first_set_bit(left)
+      left = masks.clear_first_set_bit(left)
+      rows[count] = Row {
+        number: base + at,
+        samples: samples_of(sums[at], hiss.bells(at), hiss.scale),
+      }
+
+      count += 1
+    }
   }
 
-  @rows.clear()
-  for at in @picked[..count] {
-    (sums, bells) = (@mixer.sums[at], @bells(hiss.sensor, base + at))
-    @rows.push(Row { number: base + at, samples: samples_of(sums, bells, hiss.scale) })
-  }
+  count
 }
 
 // A row's noise before it's scaled. The row may run on into the next block, which has its own key.
-inline fn Sampler.bells(self, sensor: Sensor, row: Size) -> [i32; row_samples] {
-  (block, at) = (row * row_samples / block_samples, u32(row * row_samples % block_samples))
-  (key, next_key) = (@keys[block - @first_block][sensor], @keys[block - @first_block + 1][sensor])
-  start = key.start +% at *% golden
-  next_start = next_key.start +% (at -% block_samples) *% golden
-
-  var bells = [i32(0); row_samples]
+inline fn Hiss.bells(self, row: WindowRow) -> [i32; row_samples] {
+  tick = u32(@first_tick + row * row_samples)
+  block = tick / block_samples
+  (key, next_key) = (@keys[block], @keys[block + 1])
+  var hashes = [u32(0); row_samples]
   for k in 0..row_samples {
-    is_over = u32(k) >= block_samples - at
-    var hash = (if is_over { next_start } else { start }) +% u32(k) *% golden
+    is_over = u32(k) >= (block + 1) * block_samples -% tick
+    start = if is_over { next_key.start } else { key.start }
+    var hash = start +% (tick *% golden +% u32(k) *% golden)
     hash = (hash ^ (hash >> 16) ^ (if is_over { next_key.mask } else { key.mask })) *% 0x7feb_352d
     hash = (hash ^ (hash >> 15)) *% 0x846c_a68b
-    hash ^= hash >> 16
-    sum = (hash & 255) + ((hash >> 8) & 255) + ((hash >> 16) & 255) + (hash >> 24)
-    bells[k] = i32(sum) - 510
+    hashes[k] = hash ^ (hash >> 16)
+  }
+
+  var bytes = [u8(0); 4 * row_samples], bells = [i32(0); row_samples]
+  for at in 0..4 * row_samples { bytes[at] = u8.wrap(hashes[at / 4] >> (8 * (at % 4))) }
+  for k in 0..row_samples {
+    at = 4 * k
+    bells[k] = i32(bytes[at]) * i32(@ones[at])
+      + i32(bytes[at + 1]) * i32(@ones[at + 1])
+      + i32(bytes[at + 2]) * i32(@ones[at + 2])
+      + i32(bytes[at + 3]) * i32(@ones[at + 3])
+      - 510
   }
 
   bells

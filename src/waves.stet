@@ -33,10 +33,16 @@ const travel_doubt = 2.4e-7
 // `ringing`, with a row of silence before it. There's a list for each microsecond between samples.
 const shape_size = (wave_rows + 1) * lanes
 
-const shapes: List<F32> = List.filled_by(sample_micros * shape_size, at => {
-  micros = (at % shape_size - lanes) * sample_micros - at / shape_size
-  F32(ringing.get(micros) else 0.0)
+const exact_shapes: List<F64> = List.filled_by(sample_micros * shape_size, at => {
+  ringing.get((at % shape_size - lanes) * sample_micros - at / shape_size) else 0.0
 })
+
+const shapes: List<F32> = exact_shapes.map(ring => F32(ring))
+
+// Where to start in those, for the row in which a wave arrives.
+inline fn shape_start(arrival: u32) -> u32 {
+  arrival % sample_micros * shape_size + lanes - arrival % row_micros / sample_micros
+}
 
 // How high a sensor can be ringing is bounded in bins of 128 microseconds.
 const bin_shift = 7
@@ -49,6 +55,8 @@ const bin_count = (end_whole_row / bin_rows / lanes + 1) * lanes
 // doubled at most, which the others allow for.
 const bin_shares: [F32; tail_bins + 1] = [0.7, 0.7, 0.33, 0.053, 0.0084, 0.0014]
 const rounding_weight = F32(0.72)
+
+const max_groups = 2 * max_bounces * (max_bounces + 1) / lanes + 1
 
 // Sixteen of a ball's mirror images. One's x is `left + flip_x * x` for a ball at x, and so for y.
 type Images {
@@ -97,9 +105,6 @@ fn Images.new(cabinet: Cabinet, images: [(F64, Int, Int)]) -> Images {
 // Which strike and which group of images sixteen waves came from.
 data Origin { strike: Size, group: Size }
 
-// Arrivals count from the start of the window. A lane with no wave has a height of 0.
-type Fan { arrivals: [i32; lanes], heights: Floats }
-
 // What a Mixer is working on: the strikes that one sensor may hear in the window from `start`.
 pub data Job { mirrors: read Mirrors, strikes: [Strike], sensor: Sensor, start: Int }
 
@@ -108,12 +113,20 @@ fn Job.wave(self, origin: Origin, lane: Size) -> Wave? {
   @strikes[origin.strike].wave(@mirrors.cabinet, @sensor, across, down)
 }
 
+// Waves are chosen by the bits of a u64.
+const batch_size = 64
+
 pub type Mixer {
-  pub readonly sums: [Floats; window_rows] = [[rounder; lanes]; window_rows],  // Plus `rounder`.
-  bins: [F32; tail_bins + bin_count] = [0.0; tail_bins + bin_count],
+  // Each sum has `rounder` added. This is a List so that its rows line up with the cache's.
+  pub readonly sums: List<Floats> = List.filled(window_rows, [rounder; lanes]),
   used_rows: Size = 0,
-  fans: List<Fan> = [],
+  bins: [F32; tail_bins + bin_count] = [0.0; tail_bins + bin_count],
+
+  // Each origin has 16 waves in these. An arrival counts from the start of the window, and a lane
+  // with no wave has a height of 0.
   origins: List<Origin> = [],
+  arrivals: List<i32> = [],
+  heights: List<F32> = [],
 }
 
 pub fn Mixer.new() -> Mixer { Mixer {} }
@@ -122,65 +135,107 @@ pub fn Mixer.new() -> Mixer { Mixer {} }
 // Returns none if so many waves coincide that an F32 can't hold their sum.
 pub simd fn Mixer.mix(edit self, job: Job, quiet: Int, more_rows: Size) -> Size? {
   for edit row in @sums[..@used_rows] { row = [rounder; lanes] }
-  @bins = [0.0; tail_bins + bin_count]
-  @fans.clear()
-  @origins.clear()
-  for index in 0..job.strikes.size { @launch(job, index) }
-
+  @launch(job)
+  @fill_bins()
   end = try @quiet_from(F32(quiet))
   needed = min(end + more_rows, end_whole_row)
   @used_rows = needed + wave_rows
-  for index in 0..@fans.size { @add_fan(job, index, until: i32(needed * row_micros)) }
+  for first in 0..@origins.size * lanes by batch_size {
+    @add_batch(job, first, until: i32(needed * row_micros))
+  }
+
   end
 }
 
-inline fn Mixer.launch(edit self, job: Job, index: Size) {
-  strike = job.strikes[index]
-  :ball(place) = strike.source else {
-    var fan = Fan { arrivals: [0; lanes], heights: [0.0; lanes] }
-    origin = Origin { strike: index, group: 0 }
-    fan.correct(job, origin, lane: 0)
-    @keep(fan, origin)
-    return
-  }
+simd fn Mixer.launch(edit self, job: Job) {
+  @origins.clear()
+  for index, strike in job.strikes {
+    first = @origins.size
+    count = if strike.source is :ball(_) { job.mirrors.audible_groups(strike) } else { 1 }
+    for group in 0..count { @origins.push(Origin { strike: index, group }) }
+    (from, end) = (first * lanes, (first + count) * lanes)
+    @arrivals.grow_to(end + batch_size, 0)
+    @heights.grow_to(end + batch_size, 0.0)
+    @heights[end..end + batch_size].copy_from([F32(0); batch_size])
 
-  for group, images in job.mirrors.groups {
-    if strike.height() * images.loudest < 0.99 { break }
-    origin = Origin { strike: index, group }
-    var (fan, doubts) = estimate(job, strike, place, images)
-    while doubts != 0 {
-      fan.correct(job, origin, masks.first_set_bit(doubts))
-      doubts = masks.clear_first_set_bit(doubts)
+    :ball(place) = strike.source else {
+      @heights[from..from + lanes].copy_from([F32(0); lanes])
+      @correct(job, from)
+      continue
     }
 
-    @keep(fan, origin)
+    var doubts = [u16(0); max_groups]
+    estimate(
+      job,
+      strike,
+      place,
+      count,
+      edit @arrivals[from..end],
+      edit @heights[from..end],
+      edit doubts,
+    )
+    if doubts == [0; max_groups] { continue }
+    for group, lanes_in_doubt in doubts {
+      var left = u64(lanes_in_doubt)
+      while left != 0 {
+        @correct(job, from + group * lanes + masks.first_set_bit(left))
+        left = masks.clear_first_set_bit(left)
+      }
+    }
   }
 }
 
-// Also returns the lanes whose arrival, or whether they're audible, is in doubt.
-inline fn estimate(job: Job, strike: Strike, place: Point, images: Images) -> (Fan, u64) {
+inline fn Mirrors.audible_groups(self, strike: Strike) -> Size {
+  @groups.count(images => strike.height() * images.loudest >= 0.99)
+}
+
+// Marks each wave whose arrival, or whether it's audible, is in doubt.
+inline fn estimate(
+  job: Job,
+  strike: Strike,
+  place: Point,
+  count: Size,
+  edit arrivals: [i32],
+  edit heights: [F32],
+  edit doubts: [u16; max_groups],
+) {
+  require count <= max_groups, arrivals.size == count * lanes, heights.size == count * lanes
+
   sensor = job.mirrors.cabinet.sensors[job.sensor]
   pace = 1000.0 / F64(job.mirrors.cabinet.speed)
   (fast, slow) = (F32(pace * (1.0 - travel_doubt)), F32(pace * (1.0 + travel_doubt)))
   (height, moment) = (F32(strike.height()), F32(strike.moment - job.start) + rounder)
+  groups = job.mirrors.groups[..count]
 
-  var fan = Fan { arrivals: [0; lanes], heights: [0.0; lanes] }
-  var early: Floats = [0.0; lanes], late: Floats = [0.0; lanes], heights: Floats = [0.0; lanes]
-  for k in 0..lanes {
-    dx = images.flip_x[k].mul_add(F32(place.x), images.left[k]) - F32(sensor.x)
-    dy = images.flip_y[k].mul_add(F32(place.y), images.top[k]) - F32(sensor.y)
-    distance = dx.mul_add(dx, dy * dy).sqrt()
-    (early[k], late[k]) = (distance.mul_add(fast, moment), distance.mul_add(slow, moment))
-    heights[k] = height * images.kept[k] * fading(distance)
-    fan.arrivals[k] = i32((early[k] - rounder).to_int_clamped(-1 << 20, 1 << 20))
-    fan.heights[k] = if heights[k] >= 1.0 { heights[k] } else { 0.0 }
+  // Two short loops keep the processor busier than one long one.
+  for group, images in groups {
+    for k in 0..lanes {
+      dx = images.flip_x[k].mul_add(F32(place.x), images.left[k]) - F32(sensor.x)
+      dy = images.flip_y[k].mul_add(F32(place.y), images.top[k]) - F32(sensor.y)
+      heights[group * lanes + k] = dx.mul_add(dx, dy * dy).sqrt()
+    }
   }
 
-  doubts = masks.bitmask_x16(k => {
-    (heights[k] > 1.0 - height_doubt) & ((early[k] != late[k]) | (heights[k] < 1.0 + height_doubt))
-  })
+  for group, images in groups {
+    var early: Floats = [0.0; lanes], late: Floats = [0.0; lanes], high: Floats = [0.0; lanes]
+    for k in 0..lanes {
+      distance = heights[group * lanes + k]
+      (early[k], late[k]) = (distance.mul_add(fast, moment), distance.mul_add(slow, moment))
+      high[k] = height * images.kept[k] * fading(distance)
+    }
 
-  (fan, doubts)
+    for k in 0..lanes {
+      arrivals[group * lanes + k] = i32((early[k] - rounder).to_int_clamped(-1 << 20, 1 << 20))
+    }
+
+    for k in 0..lanes {
+      heights[group * lanes + k] = if high[k] >= 1.0 { high[k] } else { 0.0 }
+    }
+
+    doubts[group] = masks.bitmask_x16(k => {
+      (high[k] > 1.0 - height_doubt) & ((early[k] != late[k]) | (high[k] < 1.0 + height_doubt))
+    })
+  }
 }
 
 // The share of its height that a wave has left after this distance.
@@ -200,29 +255,29 @@ inline fn fading(distance: F32) -> F32 {
   (F32(ball_radius) / (F32(ball_radius) + distance)).sqrt() * power * scale
 }
 
-inline fn Fan.correct(edit self, job: Job, origin: Origin, lane: Size) {
-  wave = job.wave(origin, lane)
-  arrival = i32((wave?.arrival else job.start) - job.start)
-  height = F32(wave?.height else 0.0)
-  for k in 0..lanes {
-    @arrivals[k] = if i32(k) == i32(lane) { arrival } else { @arrivals[k] }
-    @heights[k] = if i32(k) == i32(lane) { height } else { @heights[k] }
-  }
+fn Mixer.correct(edit self, job: Job, index: Size) {
+  wave = job.wave(@origins[index / lanes], index % lanes)
+  @arrivals[index] = i32((wave?.arrival else job.start) - job.start)
+  @heights[index] = F32(wave?.height else 0.0)
 }
 
 // Drops the waves that arrive outside the window, and puts the rest in their bins.
-inline fn Mixer.keep(edit self, take fan: Fan, origin: Origin) {
-  var weights: Floats = [0.0; lanes], places = [u32(0); lanes]
-  for k in 0..lanes {
-    arrival = fan.arrivals[k].clamp(0, end_whole_row * row_micros - 1)
-    fan.heights[k] = if arrival == fan.arrivals[k] { fan.heights[k] } else { 0.0 }
-    weights[k] = if fan.heights[k] > 0.0 { fan.heights[k] + rounding_weight } else { 0.0 }
-    places[k] = u32(arrival) >> bin_shift
-  }
+simd fn Mixer.fill_bins(edit self) {
+  @bins = [0.0; tail_bins + bin_count]
+  count = @origins.size * lanes
+  for first in 0..count by batch_size {
+    arrivals = @arrivals[first..first + batch_size]
+    edit heights = @heights[first..first + batch_size]
+    var weights = [F32(0); batch_size], places = [u32(0); batch_size]
+    for k in 0..batch_size {
+      arrival = arrivals[k].clamp(0, end_whole_row * row_micros - 1)
+      heights[k] = if arrival == arrivals[k] { heights[k] } else { 0.0 }
+      weights[k] = if heights[k] > 0.0 { heights[k] + rounding_weight } else { 0.0 }
+      places[k] = u32(arrival) >> bin_shift
+    }
 
-  for k in 0..lanes { @bins[tail_bins + places[k]] += weights[k] }
-  @fans.push(fan)
-  @origins.push(origin)
+    for k in 0..min(count - first, batch_size) { @bins[tail_bins + places[k]] += weights[k] }
+  }
 }
 
 inline fn Mixer.quiet_from(self, quiet: F32) -> Size? {
@@ -243,68 +298,101 @@ inline fn Mixer.quiet_from(self, quiet: F32) -> Size? {
   if overloads == 0 { min(end, end_whole_row) } else { none }
 }
 
-// A faint wave's swings soon round to 0, so it's added to fewer rows.
-inline fn Mixer.add_fan(edit self, job: Job, index: Size, until: i32) {
-  fan = @fans[index]
-  due = masks.bitmask_x16(k => (fan.arrivals[k] < until) & (fan.heights[k] > 0.0))
-  if due == 0 { return }
-  above3 = due & masks.bitmask_x16(k => fan.heights[k] > 3.1)
-  above5 = due & masks.bitmask_x16(k => fan.heights[k] > 19.0)
-  above7 = due & masks.bitmask_x16(k => fan.heights[k] > 120.0)
-  if above7 != 0 {
-    add_waves(edit @sums, job, fan, @origins[index], due, wave_rows)
-  } else if above5 != 0 {
-    add_waves(edit @sums, job, fan, @origins[index], due, 7)
-  } else if above3 != 0 {
-    add_waves(edit @sums, job, fan, @origins[index], due, 5)
-  } else {
-    add_waves(edit @sums, job, fan, @origins[index], due, 3)
+// Where each of a batch's waves goes, and the least and most that its height can be.
+type Placings {
+  first_rows: [u32; batch_size],
+  starts: [u32; batch_size],
+  lows: [F32; batch_size],
+  highs: [F32; batch_size],
+}
+
+simd fn Mixer.add_batch(edit self, job: Job, first: Size, until: i32) {
+  (arrivals, heights) = (@arrivals[first..first + batch_size], @heights[first..first + batch_size])
+  due = which(k => (arrivals[k] < until) & (heights[k] > 0.0))
+  var first_rows = [u32(0); batch_size], starts = [u32(0); batch_size]
+  var lows = [F32(0); batch_size], highs = [F32(0); batch_size]
+  for k in 0..batch_size {
+    arrival = u32.wrap(arrivals[k])  // It isn't negative if the wave is due.
+    (first_rows[k], starts[k]) = (arrival / row_micros, shape_start(arrival))
+    (lows[k], highs[k]) = (heights[k] * (1.0 - height_doubt), heights[k] * (1.0 + height_doubt))
+  }
+
+  placings = Placings { first_rows, starts, lows, highs }
+
+  // A faint wave's swings soon round to 0, so it's added to fewer rows.
+  over3 = due & which(k => heights[k] > 3.1)
+  over5 = due & which(k => heights[k] > 19.0)
+  over7 = due & which(k => heights[k] > 120.0)
+  edit sums = @sums[..window_rows]
+  var doubts = add_waves<wave_rows>(edit sums, placings, over7)
+    | add_waves<7>(edit sums, placings, over5 & ~over7)
+    | add_waves<5>(edit sums, placings, over3 & ~over5)
+    | add_waves<3>(edit sums, placings, due & ~over3)
+
+  while doubts != 0 {
+    index = first + masks.first_set_bit(doubts)
+    doubts = masks.clear_first_set_bit(doubts)
+    wave = job.wave(@origins[index / lanes], index % lanes) else panic("the wave was audible")
+    add_exactly(edit sums, Size(wave.arrival - job.start), wave.height)
   }
 }
 
-inline fn add_waves(
-  edit sums: [Floats; window_rows],
-  job: Job,
-  fan: Fan,
-  origin: Origin,
-  chosen: u16,
-  rows: Size,
-) {
-  var left = u64(chosen)
+// This compiles better than `masks.bitmask_x64` does for 32-bit lanes.
+inline fn which(is_chosen: fn(Size) -> Bool) -> u64 {
+  u64(masks.bitmask_x16(k => is_chosen(k)))
+    | (u64(masks.bitmask_x16(k => is_chosen(16 + k))) << 16)
+    | (u64(masks.bitmask_x16(k => is_chosen(32 + k))) << 32)
+    | (u64(masks.bitmask_x16(k => is_chosen(48 + k))) << 48)
+}
+
+// Returns the waves that it left out, because a swing could round either way.
+inline fn add_waves<rows>(edit sums: [Floats], placings: Placings, chosen: u64) -> u64 {
+  var left = chosen, doubts = u64(0)
   while left != 0 {
-    lane = masks.first_set_bit(left)
+    k = masks.first_set_bit(left)
     left = masks.clear_first_set_bit(left)
-    (arrival, height) = (Size(fan.arrivals[lane]), fan.heights[lane])
-    (low, high) = (height * (1.0 - height_doubt), height * (1.0 + height_doubt))
-    (first, offset) = (arrival / row_micros, arrival % row_micros)
-    from = offset % sample_micros * shape_size + lanes - offset / sample_micros
+    (first, from) = (Int(placings.first_rows[k]), Int(placings.starts[k]))
     shape = shapes[from..from + rows * lanes]
     edit reached = sums[first..first + rows]
-    var doubts = u64(0)
+    var added = [[F32(0); lanes]; rows], others = [[F32(0); lanes]; rows]
     for row in 0..rows {
-      var under: Floats = [0.0; lanes], over: Floats = [0.0; lanes]
-      for k in 0..lanes {
-        under[k] = shape[row * lanes + k].mul_add(low, reached[row][k])
-        over[k] = shape[row * lanes + k].mul_add(high, reached[row][k])
-      }
-
-      if masks.bitmask_x16(k => under[k] != over[k]) == 0 {
-        reached[row] = under
-      } else {
-        doubts |= 1 << row
+      for lane in 0..lanes {
+        (ring, sum) = (shape[row * lanes + lane], reached[row][lane])
+        added[row][lane] = ring.mul_add(placings.lows[k], sum)
+        others[row][lane] = ring.mul_add(placings.highs[k], sum)
       }
     }
 
-    if doubts != 0 { add_exactly(edit reached, job, origin, lane, doubts) }
+    // The compiler chains up to 8 comparisons well.
+    half = if rows > 8 { rows / 2 } else { rows }
+    if (agreeing(added, others, 0, half) & agreeing(added, others, half, rows)) != 0xffff {
+      doubts |= 1 << k
+      continue
+    }
+
+    for row in 0..rows { reached[row] = added[row] }
   }
+
+  doubts
 }
 
-// `rows` starts with the one in which the wave arrives, and `chosen` has a bit for each.
-fn add_exactly(edit rows: [Floats], job: Job, origin: Origin, lane: Size, chosen: u64) {
-  wave = job.wave(origin, lane) else panic("the wave was audible")
-  for index, edit row in rows {
-    if (chosen >> index) & 1 == 0 { continue }
-    micros = index * row_micros - wave.arrival % row_micros
-    for k in 0..lanes { row[k] += F32(wave.swing(micros + k * sample_micros)) }
+inline fn agreeing<rows>(
+  these: [Floats; rows],
+  those: [Floats; rows],
+  from: Size,
+  end: Size,
+) -> u16 {
+  masks.bitmask_x16(lane => {
+    var agrees = true
+    for row in from..end { agrees = agrees & (these[row][lane] == those[row][lane]) }
+    agrees
+  })
+}
+
+inline fn add_exactly(edit sums: [Floats], arrival: Size, height: F64) {
+  from = Int(shape_start(u32(arrival)))
+  shape = exact_shapes[from..from + wave_rows * lanes]
+  for row, edit sum in sums[arrival / row_micros..][..wave_rows] {
+    for k in 0..lanes { sum[k] += F32((height * shape[row * lanes + k]).round()) }
   }
 }
