@@ -8,6 +8,8 @@
 // a patch is 8 by 8 cells. The coarse tables hold the least and greatest delay inside each part,
 // which limit how well any of its cells can fit. Only a part that can't beat the best cell so far
 // is skipped, so the answer is as good as trying every cell.
+import masks
+import parallel
 import ./cabinet { Cabinet, Point, max_crossing, sensor_count }
 
 const split = 8
@@ -21,16 +23,18 @@ type Delay = i16 where 0 <= it <= max_crossing
 type Tile = [[Delay; parts]; sensor_count]
 data Bounds { least: Tile, greatest: Tile }
 
+// How much longer each cell's delay is than the least in its patch. A wave crosses a patch in under
+// 100 microseconds.
+type Excesses = [[u8; parts]; sensor_count]
+
+data Region { patches: Bounds, cells: [Excesses; parts] }
+
 // An arrival, counted from the earliest of the four. No later one could fit any cell.
 type Lag = i16 where 0 <= it <= 2 * max_crossing
 type Lags = [Lag; sensor_count]
 
-pub type Locator {
-  pub readonly cabinet: Cabinet,
-  regions: Bounds,
-  patches: List<Bounds>,  // By region.
-  cells: List<Tile>,      // By region, and then by patch.
-} where patches.size == parts and cells.size == parts * parts
+pub type Locator { pub readonly cabinet: Cabinet, bounds: Bounds, regions: List<Region> }
+  where regions.size == parts
 
 pub data Impact { place: Point, moment: Int, misfit: Int }
 
@@ -39,41 +43,73 @@ data Cell { region: Part, patch: Part, part: Part }
 pub fn Locator.new(cabinet: Cabinet) -> Locator {
   require cabinet.crossing() <= max_crossing, cabinet.sensors.all(sensor => cabinet.has(sensor))
 
-  cells = List.filled_by(parts * parts, at => delays_in_patch(cabinet, at / parts, at % parts))
-  patches = List.filled_by(parts, region => {
-    tiles = cells[region * parts..(region + 1) * parts]
-    enclose(tiles, tiles)
-  })
-
-  regions = enclose(patches.map(bounds => bounds.least), patches.map(bounds => bounds.greatest))
-  Locator { cabinet, regions, patches, cells }
-}
-
-fn tile_of(delay: fn(Int, Int) -> Delay) -> Tile {
-  var tile: Tile = [[0; parts]; sensor_count]
-  for sensor in 0..sensor_count {
-    for part in 0..parts { tile[sensor][part] = delay(sensor, part) }
+  regions = parallel.filled_by(parts, region => Region(cabinet, region))
+  var bounds = Bounds { least: no_delays, greatest: no_delays }
+  for part, region in regions {
+    for sensor in 0..sensor_count {
+      bounds.least[sensor][part] = least_of(region.patches.least[sensor])
+      bounds.greatest[sensor][part] = greatest_of(region.patches.greatest[sensor])
+    }
   }
 
-  tile
+  Locator { cabinet, bounds, regions }
 }
 
-fn delays_in_patch(cabinet: Cabinet, region: Part, patch: Part) -> Tile {
-  tile_of((sensor, part) => {
-    from = Cell { region, patch, part }.center(cabinet)
-    to = cabinet.sensors[sensor]
-    i16(cabinet.travel_time(to.x - from.x, to.y - from.y))
-  })
-}
+const no_delays: Tile = [[0; parts]; sensor_count]
 
-// Makes the next coarser table, in which each of 64 tiles becomes one part.
-fn enclose(least: [Tile], greatest: [Tile]) -> Bounds {
-  Bounds {
-    least: tile_of((sensor, part) => least[part][sensor].min() else panic("a tile has parts")),
-    greatest: tile_of(
-      (sensor, part) => greatest[part][sensor].max() else panic("a tile has parts")
-    ),
+simd fn Region.new(cabinet: Cabinet, region: Part) -> Region {
+  var patches = Bounds { least: no_delays, greatest: no_delays }
+  var cells = [[[u8(0); parts]; sensor_count]; parts]
+  for patch in 0..parts {
+    var xs = [0.0; split], ys = [0.0; split]
+    for k in 0..split {
+      diagonal = Cell { region, patch, part: k * (split + 1) }.center(cabinet)
+      (xs[k], ys[k]) = (F64(diagonal.x), F64(diagonal.y))
+    }
+
+    for sensor, place in cabinet.sensors {
+      delays = delays_to(place, cabinet.speed, xs, ys)
+      least = least_of(delays)
+      (patches.least[sensor][patch], patches.greatest[sensor][patch]) = (least, greatest_of(delays))
+      for part in 0..parts { cells[patch][sensor][part] = u8(delays[part] - least) }
+    }
   }
+
+  Region { patches, cells }
+}
+
+// This is `Cabinet.travel_time` for a grid of places. The squares are whole numbers under 2^52, so
+// their roots round down exactly, and the added half keeps each quotient clear of a whole number.
+inline fn delays_to(
+  sensor: Point,
+  speed: Int,
+  xs: [F64; split],
+  ys: [F64; split],
+) -> [Delay; parts] {
+  (rounding, pace) = (F64(speed / 2) + 0.5, 1.0 / F64(speed))
+  var delays: [Delay; parts] = [0; parts]
+  for row in 0..split {
+    for k in 0..split {
+      (dx, dy) = (xs[k] - F64(sensor.x), ys[row] - F64(sensor.y))
+      micrometers = ((dx * dx + dy * dy) * 1e6).sqrt().floor()
+      delays[row * split + k] =
+        i16(((micrometers + rounding) * pace).to_int_clamped(0, max_crossing))
+    }
+  }
+
+  delays
+}
+
+inline fn least_of(delays: [Delay; parts]) -> Delay {
+  var least = delays[0]
+  for part in 0..parts { least = min(least, delays[part]) }
+  least
+}
+
+inline fn greatest_of(delays: [Delay; parts]) -> Delay {
+  var greatest = delays[0]
+  for part in 0..parts { greatest = max(greatest, delays[part]) }
+  greatest
 }
 
 fn Cell.center(self, cabinet: Cabinet) -> Point {
@@ -98,9 +134,12 @@ pub fn Locator.locate(self, arrivals: [Int; sensor_count]) -> Impact? {
   for sensor, arrival in arrivals { lags[sensor] = try Lag.of(try i16.of(arrival - first)) }
 
   (cell, misfit) = try @best_cell(lags)
-  tile = @cells[cell.region * parts + cell.patch]
+  region = @regions[cell.region]
   var opinions = 0
-  for sensor, lag in lags { opinions += Int(lag) - Int(tile[sensor][cell.part]) }
+  for sensor, lag in lags {
+    opinions += Int(lag) - Int(region.patches.least[sensor][cell.patch])
+    opinions -= Int(region.cells[cell.patch][sensor][cell.part])
+  }
 
   Impact { place: cell.center(@cabinet), moment: first + opinions.floor_div(sensor_count), misfit }
 }
@@ -109,22 +148,33 @@ simd fn Locator.best_cell(self, lags: Lags) -> (Cell, Int)? {
   claim if result is some((_, misfit)) { misfit <= @cabinet.tolerance }
 
   var best = Cell { region: 0, patch: 0, part: 0 }, to_beat = i16(@cabinet.tolerance + 1)
-  for region, region_misfit in least_misfits(lags, @regions.least, @regions.greatest) {
-    if region_misfit >= to_beat { continue }
-    bounds = @patches[region]
-    for patch, patch_misfit in least_misfits(lags, bounds.least, bounds.greatest) {
-      if patch_misfit >= to_beat { continue }
-      tile = @cells[region * parts + patch]
-      (part, misfit) = smallest(least_misfits(lags, tile, tile))
+  region_misfits = least_misfits(lags, @bounds)
+  var regions_left = below(region_misfits, to_beat)
+  while regions_left != 0 {
+    decreases regions_left
+
+    region = masks.first_set_bit(regions_left)
+    tables = @regions[region]
+    patch_misfits = least_misfits(lags, tables.patches)
+    var patches_left = below(patch_misfits, to_beat)
+    while patches_left != 0 {
+      decreases patches_left
+
+      patch = masks.first_set_bit(patches_left)
+      (part, misfit) = smallest(tables.misfits(lags, patch))
       if misfit < to_beat { (best, to_beat) = (Cell { region, patch, part }, misfit) }
+      patches_left = masks.clear_first_set_bit(patches_left) & below(patch_misfits, to_beat)
     }
+
+    regions_left = masks.clear_first_set_bit(regions_left) & below(region_misfits, to_beat)
   }
 
   if to_beat > @cabinet.tolerance { none } else { (best, Int(to_beat)) }
 }
 
-// For each part, a misfit that no cell in it can beat. For a single cell, that's its own misfit.
-inline fn least_misfits(lags: Lags, least: Tile, greatest: Tile) -> [i16; parts] {
+// For each part, a misfit that no cell in it can beat.
+inline fn least_misfits(lags: Lags, bounds: Bounds) -> [i16; parts] {
+  Bounds { least, greatest } = bounds
   var misfits = [i16(0); parts]
   for part in 0..parts {
     var latest = lags[0] - greatest[0][part], earliest = lags[0] - least[0][part]
@@ -137,6 +187,24 @@ inline fn least_misfits(lags: Lags, least: Tile, greatest: Tile) -> [i16; parts]
   }
 
   misfits
+}
+
+inline fn Region.misfits(self, lags: Lags, patch: Part) -> [i16; parts] {
+  var latest = [i16.min_value(); parts], earliest = [i16.max_value(); parts]
+  for sensor in 0..sensor_count {
+    lag = lags[sensor] - @patches.least[sensor][patch]
+    for part in 0..parts {
+      opinion = lag - i16(@cells[patch][sensor][part])
+      (latest[part], earliest[part]) = (max(latest[part], opinion), min(earliest[part], opinion))
+    }
+  }
+
+  for part in 0..parts { latest[part] = latest[part] -% earliest[part] }  // It's under 2^15.
+  latest
+}
+
+inline fn below(misfits: [i16; parts], limit: i16) -> u64 {
+  masks.bitmask_x64(part => misfits[part] < limit)
 }
 
 // Each misfit carries its part in its low bits, so that one vector minimum finds both.

@@ -1,5 +1,5 @@
 import random
-import ./fixtures { cabinet_of, point, sheet }
+import ./fixtures { any_cabinet, cabinet_of, point, sheet }
 
 // Works in floats, and shares nothing with the tables.
 fn plain_delay(cabinet: Cabinet, from: Point, to: Point) -> Int {
@@ -81,4 +81,51 @@ test "a misfit of exactly the tolerance is good enough" {
   least = plain_least_misfit(sheet(), arrivals)
   expect Locator(Cabinet { ..sheet(), tolerance: least }).locate(arrivals)?.misfit == least
   expect Locator(Cabinet { ..sheet(), tolerance: least - 1 }).locate(arrivals) is none
+}
+
+// The plain version of the whole answer. Of cells that fit equally well, the first counts.
+fn plain_locate(cabinet: Cabinet, delays: [[Int; 4]], arrivals: [Int; 4]) -> Impact? {
+  var best: Impact? = none
+  for index, delay in delays {
+    var earliest = Int.max_value(), latest = Int.min_value(), total = 0
+    for sensor, arrival in arrivals {
+      opinion = arrival - delay[sensor]
+      (earliest, latest, total) = (min(earliest, opinion), max(latest, opinion), total + opinion)
+    }
+
+    misfit = latest - earliest
+    if misfit >= (best?.misfit else (cabinet.tolerance + 1)) { continue }
+    best = Impact { place: cell_at(index).center(cabinet), moment: total.floor_div(4), misfit }
+  }
+
+  best
+}
+
+fn cell_at(index: Size) -> Cell {
+  Cell { region: index / parts / parts, patch: index / parts % parts, part: index % parts }
+}
+
+test "the tables hold each cell's travel times, and the search finds the first best cell" {
+  set_time_limit(120s)
+  var rng = random.new(each(0..6))
+  cabinet = any_cabinet(edit rng)
+  locator = Locator(cabinet)
+  delays = List.filled_by(parts * parts * parts, index => {
+    cell = cell_at(index)
+    (from, region) = (cell.center(cabinet), locator.regions[cell.region])
+    var delay = [0; 4]
+    for sensor, to in cabinet.sensors {
+      delay[sensor] = cabinet.travel_time(to.x - from.x, to.y - from.y)
+      excess = region.cells[cell.patch][sensor][cell.part]
+      expect Int(region.patches.least[sensor][cell.patch]) + Int(excess) == delay[sensor]
+    }
+
+    delay
+  })
+
+  for error in [0, 2, 10, 200] {
+    var arrivals = copy delays[rng.below(delays.size)]
+    for edit arrival in arrivals { arrival += rng.between(-error, error) }
+    expect locator.locate(arrivals) == plain_locate(cabinet, delays, arrivals)
+  }
 }
