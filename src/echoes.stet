@@ -92,10 +92,13 @@ fn spreading(cabinet: Cabinet, flight: Int) -> Int {
   (100 + max(flight, 0) * cabinet.speed / 1000).isqrt()
 }
 
+// No echo comes later than this after the impact.
+pub fn last_flight(crossing: Int) -> Int { (max_bounces + 1) * crossing + build_up }
+
 // Whether echoes are due at the onset's time, and together could be as loud as it is.
 pub inline fn Echoes.include(self, sensor: Sensor, onset: Onset) -> Bool {
   flight = onset.time - @impact.moment
-  flight <= (max_bounces + 1) * @edges.crossing + build_up and @reach(sensor, flight, onset.peak)
+  flight <= last_flight(@edges.crossing) and @reach(sensor, flight, onset.peak)
 }
 
 simd fn Echoes.reach(self, sensor: Sensor, flight: Int, peak: Int) -> Bool {

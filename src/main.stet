@@ -78,7 +78,7 @@ fn run(command: Command) {
   match command {
     :play(file) => {
       loaded = load(file)
-      io.with_stdout(write => report.scores(loaded, session.play(loaded), write))
+      io.with_stdout(write => report.scores(loaded, write))
     }
     :watch(file, span) => watch(load(file), span)
     :lights(file, span) => write_lights(load(file), span)

@@ -2,10 +2,10 @@
 import io
 import ./cabinet { block_micros, block_samples, sample_micros, silence }
 import ./controller { Hit }
-import ./game { Game, Outcome }
+import ./game { Outcome }
 import ./locate { Impact }
 import ./scene { Milliseconds, Scene }
-import ./session { Call }
+import ./session { Call, Session }
 import ./survey { Survey, Tally }
 import ./vibration { Strike, Wall }
 
@@ -22,17 +22,20 @@ pub fn samples(scene: Scene, from: Size, to: Size, write: fn([u8]) fails io.Erro
 }
 
 // A line for each call, and then the totals.
-pub fn scores(scene: Scene, calls: [Call], write: fn([u8]) fails io.Error) {
+pub fn scores(scene: Scene, write: fn([u8]) fails io.Error) {
   write(row(["impact ms", "place", "off mm", "misfit us", "took ms", "score", "balls"], "call"))
-  for call in calls {
-    cells = measurements(scene, call) + ["{call.game.score}", "{call.game.balls_left}"]
-    write(row(cells, outcome_text(scene, call.outcome)))
+  var session = Session(scene), located = 0, free = 0
+  while not session.is_over() {
+    session.play_round(call => {
+      located += Int(call.verdict is :hit(_))
+      free += Int(call.outcome is :free_throw)
+      cells = measurements(scene, call) + ["{call.game.score}", "{call.game.balls_left}"]
+      write(row(cells, outcome_text(scene, call.outcome)))
+    })
   }
 
-  game = calls.last()?.game else Game(scene.balls)
+  game = session.game
   thrown = scene.strikes.count(strike => strike.source is :ball(_))
-  located = calls.count(call => call.verdict is :hit(_))
-  free = calls.count(call => call.outcome is :free_throw)
   write("\nScore {game.score}. Thrown {thrown}, located {located}, free throws {free}, ")
   write("balls left {game.balls_left}.\n")
 }

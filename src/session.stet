@@ -1,8 +1,9 @@
 // Wires the simulated wall to the controller, and the controller to the game.
-import ./cabinet { Cabinet, frame_micros, row_micros }
+import parallel
+import ./cabinet { Cabinet, block_micros, frame_micros, row_micros }
 import ./controller { Verdict }
 import ./detector { rows_to_measure }
-import ./echoes { Edges }
+import ./echoes { Edges, last_flight }
 import ./excerpts { Sampler, Window, headroom, max_rows, reach }
 import ./game { Game, Outcome }
 import ./listener { Listener }
@@ -79,13 +80,73 @@ pub fn length(scene: Scene) -> Int {
   ((scene.strikes.last()?.moment else 0) + afterglow).round_up(frame_micros)
 }
 
-pub fn play(scene: Scene) -> List<Call> {
-  setup = Setup(scene.cabinet)
-  var rig = Rig(setup), game = Game(scene.balls), calls = List<Call>()
-  rig.run(scene.acoustics, scene.strikes, length(scene), (made_at, verdict) => {
-    outcome = game.judge(scene.targets, verdict)
-    calls.push(Call { made_at, verdict, outcome, game })
+// After this long with no strike, the wall is still and the controller has forgotten it. The last
+// onset is a call within two crossings and three blocks, after which it's deaf for two more
+// crossings, and that's less than it listens for the echoes of a hit.
+fn Setup.settling(self) -> Int { @reach + last_flight(@edges.crossing) + 4 * block_micros }
+
+// A round is what's played at once, on every core. Each core takes a stretch of it at a time.
+const round_stretches = 64
+const stretch_strikes = 16
+
+// A game that's played a round at a time, so that its calls needn't all be kept.
+pub type Session {
+  scene: read Scene,
+  setup: Setup,
+  upcoming: [Strike],
+  pub readonly game: Game,
+  pub readonly played_until: Int = -1,  // Every call that's made by this time has been given.
+}
+
+pub fn Session.new(scene: Scene) -> Session {
+  Session { scene, setup: Setup(scene.cabinet), upcoming: scene.strikes, game: Game(scene.balls) }
+}
+
+pub fn Session.is_over(self) -> Bool { @played_until == Int.max_value() }
+
+pub fn Session.play_round<E>(edit self, announce: fn(Call) fails E) fails E {
+  require not @is_over()
+
+  var stretches = List<[Strike]>()
+  while stretches.is_empty() or (stretches.size < round_stretches and not @upcoming.is_empty()) {
+    size = @stretch_size()
+    stretches.push(@upcoming[..size])
+    @upcoming = @upcoming[size..]
+  }
+
+  heard = parallel.map(stretches, strikes => {
+    var rig = Rig(@setup), verdicts = List<(Int, Verdict)>()
+    rig.run(
+      @scene.acoustics,
+      strikes,
+      length(@scene),
+      (at, verdict) => verdicts.push((at, verdict)),
+    )
+    verdicts
   })
 
+  @played_until = @upcoming.first()?.moment else Int.max_value()
+  for verdicts in heard {
+    for (made_at, verdict) in verdicts {
+      outcome = @game.judge(@scene.targets, verdict)
+      announce(Call { made_at, verdict, outcome, game: @game })
+    }
+  }
+}
+
+// A stretch can be heard by a controller of its own, because it ends with the wall settled. If the
+// noise alone can set off a detector, the wall never settles.
+fn Session.stretch_size(self) -> Size {
+  if headroom(@scene.cabinet, @scene.acoustics) < 0 { return @upcoming.size }
+  for size in stretch_strikes..@upcoming.size {
+    if @upcoming[size].moment - @upcoming[size - 1].moment >= @setup.settling() { return size }
+  }
+
+  @upcoming.size
+}
+
+pub fn play(scene: Scene) -> List<Call> {
+  var session = Session(scene), calls = List<Call>()
+  while not session.is_over() { session.play_round(call => calls.push(call)) }
   calls
 }

@@ -1,6 +1,6 @@
 import random
-import ./cabinet { block_micros, sensor_count, silence }
-import ./controller { Controller }
+import ./cabinet { sensor_count, silence }
+import ./controller { Controller, Hit }
 import ./detector { Detection }
 import ./fixtures { any_acoustics, any_cabinet, any_strike }
 import ./plain_detector { PlainDetector }
@@ -48,4 +48,34 @@ test "skipping what can't be heard changes no verdict" {
     rig.run(acoustics, strikes, until, (now, verdict) => given.push((now, verdict)))
     expect given == plain_verdicts(setup, acoustics, strikes, until)
   }
+}
+
+// Each controller numbers its own onsets.
+fn without_serials(verdict: Verdict) -> Verdict {
+  if verdict is :hit(hit) { :hit(Hit { ..hit, onsets: [0; sensor_count] }) } else { verdict }
+}
+
+test "a game that's heard in stretches has the verdicts of one controller" {
+  set_time_limit(120s)
+  var rng = random.new(each(0..12))
+  cabinet = any_cabinet(edit rng)
+  setup = Setup(cabinet)
+
+  // Some gaps are just long enough to end a stretch.
+  var moment = 0
+  strikes = List.filled_by(each(0, 70), _ => {
+    moment += [rng.below(6000), rng.below(setup.settling()), setup.settling()][rng.below(3)]
+    Strike { ..any_strike(edit rng, cabinet, before: 1), moment }
+  })
+
+  acoustics = Acoustics { noise: rng.below(60) }
+  scene = Scene { cabinet, acoustics, balls: 50, targets: [], strikes }
+  var rig = Rig(setup), whole = List<(Int, Verdict)>()
+  rig.run(
+    acoustics,
+    strikes,
+    length(scene),
+    (at, verdict) => whole.push((at, without_serials(verdict))),
+  )
+  expect play(scene).map(call => (call.made_at, without_serials(call.verdict))) == whole
 }

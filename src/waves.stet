@@ -118,8 +118,7 @@ const batch_size = 64
 
 pub type Mixer {
   // Each sum has `rounder` added. This is a List so that its rows line up with the cache's.
-  pub readonly sums: List<Floats> = List.filled(window_rows, [rounder; lanes]),
-  used_rows: Size = 0,
+  pub readonly sums: List<Floats> = [],
   bins: [F32; tail_bins + bin_count] = [0.0; tail_bins + bin_count],
 
   // Each origin has 16 waves in these. An arrival counts from the start of the window, and a lane
@@ -129,17 +128,21 @@ pub type Mixer {
   heights: List<F32> = [],
 }
 
-pub fn Mixer.new() -> Mixer { Mixer {} }
+pub fn Mixer.new() -> Mixer {
+  var mixer = Mixer {}
+  mixer.sums.reserve_exact(window_rows)
+  mixer
+}
 
 // Returns a row from which no sum is beyond `quiet`, and fills `sums` for `more_rows` past that.
 // Returns none if so many waves coincide that an F32 can't hold their sum.
 pub simd fn Mixer.mix(edit self, job: Job, quiet: Int, more_rows: Size) -> Size? {
-  for edit row in @sums[..@used_rows] { row = [rounder; lanes] }
   @launch(job)
   @fill_bins()
   end = try @quiet_from(F32(quiet))
   needed = min(end + more_rows, end_whole_row)
-  @used_rows = needed + wave_rows
+  @sums.clear()
+  @sums.grow_to(needed + wave_rows, [rounder; lanes])
   for first in 0..@origins.size * lanes by batch_size {
     @add_batch(job, first, until: i32(needed * row_micros))
   }
@@ -323,7 +326,7 @@ simd fn Mixer.add_batch(edit self, job: Job, first: Size, until: i32) {
   over3 = due & which(k => heights[k] > 3.1)
   over5 = due & which(k => heights[k] > 19.0)
   over7 = due & which(k => heights[k] > 120.0)
-  edit sums = @sums[..window_rows]
+  edit sums = @sums[..]
   var doubts = add_waves<wave_rows>(edit sums, placings, over7)
     | add_waves<7>(edit sums, placings, over5 & ~over7)
     | add_waves<5>(edit sums, placings, over3 & ~over5)
