@@ -2,9 +2,8 @@
 import io
 import ./cabinet { block_micros, block_samples, sample_micros, silence }
 import ./controller { Hit }
-import ./game { Outcome }
 import ./locate { Impact }
-import ./scene { Milliseconds, Scene }
+import ./scene { Scene }
 import ./session { Call, Session }
 import ./survey { Survey, Tally }
 import ./vibration { Strike, Wall }
@@ -23,14 +22,22 @@ pub fn samples(scene: Scene, from: Size, to: Size, write: fn([u8]) fails io.Erro
 
 // A line for each call, and then the totals.
 pub fn scores(scene: Scene, write: fn([u8]) fails io.Error) {
-  write(row(["impact ms", "place", "off mm", "misfit us", "took ms", "score", "balls"], "call"))
+  write("   impact ms        place  off mm  misfit us  took ms   score  balls  call\n")
+  prizes = scene.targets.map(target => "{target.name} +{target.points}\n")
   var session = Session(scene), located = 0, free = 0
   while not session.is_over() {
     session.play_round(call => {
       located += Int(call.verdict is :hit(_))
       free += Int(call.outcome is :free_throw)
-      cells = measurements(scene, call) + ["{call.game.score}", "{call.game.balls_left}"]
-      write(row(cells, outcome_text(scene, call.outcome)))
+      var line = Line {}
+      line.add_call(scene.strikes, call)
+      write(line.bytes[..line.size])
+      write(match call.outcome {
+        :scored(target) => prizes[target][..]
+        :missed => "miss\n"
+        :free_throw => "free throw\n"
+        :game_over => "game over\n"
+      })
     })
   }
 
@@ -40,50 +47,84 @@ pub fn scores(scene: Scene, write: fn([u8]) fails io.Error) {
   write("balls left {game.balls_left}.\n")
 }
 
-const column_widths = [12, 11, 6, 9, 7, 6, 5]
+// The columns of a call, up to its outcome. It has room for seven of the longest numbers.
+type Line { bytes: [u8; 192] = [' '; 192], size: Size = 0 }
 
-fn row(cells: [Text], last: Str) -> Text {
-  var line = ""
-  for column, cell in cells { line.add("{cell.pad_start(column_widths[column])}  ") }
-  "{line}{last}\n"
+fn Line.add_call(edit self, strikes: [Strike], call: Call) {
+  match call.verdict {
+    :unlocated(heard_at) => {
+      @add_milliseconds(12, heard_at)
+      for width in [11, 6, 9] { @add_mark(width, '-') }
+      @add_milliseconds(7, call.made_at - heard_at)
+    }
+    :hit(Hit { impact, .. }) => {
+      @add_milliseconds(12, impact.moment)
+      comma = @put_digits(@add_cell(11, 0), impact.place.y) - 1
+      @bytes[comma] = ','
+      _ = @put_digits(comma, impact.place.x)
+      if distance_from_script(strikes, impact) is some(off) {
+        @add_number(6, off)
+      } else {
+        @add_mark(6, '?')
+      }
+
+      @add_number(9, impact.misfit)
+      @add_milliseconds(7, call.made_at - impact.moment)
+    }
+  }
+
+  @add_number(6, call.game.score)
+  @add_number(5, call.game.balls_left)
 }
 
-fn measurements(scene: Scene, call: Call) -> List<Text> {
-  match call.verdict {
-    :unlocated(heard_at) => [
-      milliseconds(heard_at),
-      "-",
-      "-",
-      "-",
-      milliseconds(call.made_at - heard_at),
-    ]
-    :hit(Hit { impact, .. }) => [
-      milliseconds(impact.moment),
-      "{impact.place}",
-      distance_from_script(scene.strikes, impact).map(off => off.to_fixed(0)) else "?",
-      "{impact.misfit}",
-      milliseconds(call.made_at - impact.moment),
-    ]
+// Makes room for `size` characters in a column, and the gap after it. Returns where they end.
+inline fn Line.add_cell(edit self, width: Size, size: Size) -> Size {
+  @size += max(width, size) + 2
+  @size - 2
+}
+
+// Writes backward from `end`, and returns where the number starts.
+inline fn Line.put_digits(edit self, end: Size, number: Size) -> Size {
+  var at = end, rest = number
+  loop {
+    at -= 1
+    @bytes[at] = '0' + u8(rest % 10)
+    rest /= 10
+    if rest == 0 { return at }
   }
+}
+
+fn digit_count(number: Size) -> Size { max(number, 1).ilog10() + 1 }
+
+fn Line.add_mark(edit self, width: Size, mark: u8) {
+  end = @add_cell(width, 1)
+  @bytes[end - 1] = mark
+}
+
+inline fn Line.add_number(edit self, width: Size, number: Size) {
+  _ = @put_digits(@add_cell(width, digit_count(number)), number)
+}
+
+inline fn Line.add_milliseconds(edit self, width: Size, micros: Int) {
+  (whole, fraction) = (micros.abs() / 1000, micros.abs() % 1000)
+
+  // The point takes the place of the 1 that keeps the fraction's zeros.
+  point = @put_digits(@add_cell(width, Int(micros < 0) + digit_count(whole) + 4), 1000 + fraction)
+  @bytes[point] = '.'
+  start = @put_digits(point, whole)
+  if micros < 0 { @bytes[start - 1] = '-' }
 }
 
 // How far the impact is from the nearest ball that the script threw within a millisecond of it.
-fn distance_from_script(strikes: [Strike], impact: Impact) -> F64? {
-  first = strikes.partition_point(strike => strike.moment < impact.moment - 1000)
-  end = strikes.partition_point(strike => strike.moment <= impact.moment + 1000)
-  places = strikes[first..end].filter_map(strike => strike.place())
-  (try places.min_by(place => place.squared_distance(impact.place))).distance(impact.place)
-}
-
-fn milliseconds(micros: Int) -> Text { Milliseconds.units(micros).text() }
-
-fn outcome_text(scene: Scene, outcome: Outcome) -> Text {
-  match outcome {
-    :scored(target) => "{scene.targets[target].name} +{scene.targets[target].points}"
-    :missed => "miss"
-    :free_throw => "free throw"
-    :game_over => "game over"
+fn distance_from_script(strikes: [Strike], impact: Impact) -> Size? {
+  var least: Int? = none
+  for strike in strikes[strikes.partition_point(strike => strike.moment < impact.moment - 1000)..] {
+    if strike.moment > impact.moment + 1000 { break }
+    squared = (strike.place() else continue).squared_distance(impact.place)
+    least = min(least else squared, squared)
   }
+
+  ((4 * (try least)).isqrt() + 1) / 2  // This is the root to the nearest millimeter.
 }
 
 // The accuracy map, as a grid of numbers in the shape of the wall.
