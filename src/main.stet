@@ -6,7 +6,7 @@ import tasks
 import ./cabinet { frame_micros }
 import ./lights
 import ./report
-import ./scene { Mistake, Scene, max_milliseconds }
+import ./scene { Draft, Mistake, Scene, max_milliseconds }
 import ./session
 import ./survey
 import ./vibration { Force }
@@ -49,7 +49,14 @@ fn Span.frame_times(self, loaded: Scene) -> List<Int> {
   times
 }
 
-fn load(file: cli.File) -> Scene { scene.parse(io.read_text(file.path())) }
+fn load(file: cli.File) -> Scene {
+  var draft = Draft()
+  io.reader(file.path()).each_line(line => {
+    draft.add_line(line.utf8() else fail io.error(file.path(), :not_utf8))
+  })
+
+  draft.finish()
+}
 
 fn write_lights(loaded: Scene, span: Span) {
   calls = session.play(loaded)

@@ -80,3 +80,10 @@ test "watch draws each frame over the last, in real time" with scenarios {
     expect 180ms <= Clock.monotonic() - start < 200ms
   })
 }
+
+test "a scene that isn't UTF-8 can't be read, even after a mistake in it" with scenarios {
+  with_scene("", () => {
+    scenarios.write_file("scene", concat(["nonsense\n# ", [0xff]]))
+    expect run_command("play scene").exit_code == 2
+  })
+}

@@ -1,7 +1,7 @@
 // Reads a scene: a cabinet, its targets and a script of throws. README.md gives the format.
-import ./cabinet { Cabinet, Point, max_crossing, max_length, sensor_count }
+import ./cabinet { Cabinet, Coordinate, Point, max_crossing, max_length, sensor_count }
 import ./target { Target }
-import ./vibration { Acoustics, Source, Strike }
+import ./vibration { Acoustics, Force, Source, Strike }
 
 // The cabinet's clock runs for a day.
 pub const max_milliseconds = 86_400_000
@@ -37,11 +37,14 @@ table Keyword | form: Str                        | repeats: Bool {
   knock       | "knock MS on SENSOR force FORCE" | true
 }
 
-// What the lines have said so far. Places keep their line, since the wall's size may come later.
-type Draft {
+// What the lines have said so far. The wall's size may come later, so a place is kept with its line
+// if it's farther across or down than all before it. The first that's off the wall will be one.
+pub type Draft {
   line: Int = 0,
   seen: List<Keyword> = [],
   places: List<(Int, Point)> = [],
+  farthest: Point = Point { x: 0, y: 0 },
+  first_mistake: Mistake? = none,
   size: (Int, Int)? = none,
   sensors: [Point; sensor_count]? = none,
   speed: Int = 1000,
@@ -54,15 +57,57 @@ type Draft {
   strikes: List<Strike> = [],
 }
 
+pub fn Draft.new() -> Draft { Draft {} }
+
 pub fn parse(text: Str) -> Scene fails Mistake {
-  var draft = Draft {}
-  for index, line in text.trim_prefix("\u{feff}").lines() {
-    draft.line = index + 1
-    words = line.cut('#').0.words().list()
-    if not words.is_empty() { draft.read_line(words[0], words[1..]) }
+  var draft = Draft()
+  for line in text.lines() { draft.add_line(line) }
+  draft.finish()
+}
+
+// A mistake is kept for `finish`, so that the caller can go on to check the rest of its file.
+pub fn Draft.add_line(edit self, line: Str) {
+  @line += 1
+  if @first_mistake is not none { return }
+  if read_usual_throw(line.bytes) is some((moment, place, force)) {
+    @note(place)
+    @strikes.push(Strike { moment, source: :ball(place), force })
+    return
   }
 
-  draft.finish()
+  words = (if @line == 1 { line.trim_prefix("\u{feff}") } else { line }).cut('#').0.words().list()
+  if words.is_empty() { return }
+  @read_line(words[0], words[1..]) catch mistake { @first_mistake = mistake }
+}
+
+// Nearly every line of a long scene is a valid throw with single spaces. This reads only those.
+fn read_usual_throw(line: [u8]) -> (Int, Point, Force)? {
+  var at: Size = 0
+  var moment = 1000 * (try digits_after("throw ", line, edit at, most: 8))
+  point = at
+  if digits_after(".", line, edit at, most: 3) is some(fraction) {
+    moment += fraction * [100, 10, 1][at - point - 2]
+  }
+
+  x = try Coordinate.of(try digits_after(" at ", line, edit at, most: 5))
+  y = try Coordinate.of(try digits_after(",", line, edit at, most: 5))
+  force = try Force.of(try digits_after(" force ", line, edit at, most: 3))
+  if at < line.size or moment > max_milliseconds * 1000 { return none }
+  (moment, Point { x, y }, force)
+}
+
+// Moves past the prefix and the number after it, if both are there.
+inline fn digits_after(prefix: Str, line: [u8], edit at: Size, most: Size) -> Int? {
+  digits = (try line[at..].strip_prefix(prefix)).first_items(most)
+  var size = 0, number = 0
+  while size < digits.size and digits[size].is_digit() {
+    number = 10 * number + Int(digits[size] - '0')
+    size += 1
+  }
+
+  if size == 0 { return none }
+  at += prefix.size + size
+  number
 }
 
 fn Draft.read_line(edit self, first: Str, words: [Str]) {
@@ -143,11 +188,18 @@ fn Draft.time(self, word: Str) -> Int {
 fn Draft.place(edit self, word: Str) -> Point {
   (x, some(y)) = word.cut(',') else fail @mistake("a place is written X,Y")
   place = Point { x: @number("X", x, 0, max_length), y: @number("Y", y, 0, max_length) }
-  @places.push((@line, place))
+  @note(place)
   place
 }
 
-fn Draft.finish(take self) -> Scene {
+fn Draft.note(edit self, place: Point) {
+  if place.x <= @farthest.x and place.y <= @farthest.y { return }
+  @places.push((@line, place))
+  @farthest = Point { x: max(place.x, @farthest.x), y: max(place.y, @farthest.y) }
+}
+
+pub fn Draft.finish(take self) -> Scene fails Mistake {
+  if @first_mistake is some(mistake) { fail mistake }
   (width, height) = @size else fail Mistake { line: none, message: "there's no wall line" }
   sensors = @sensors else fail Mistake { line: none, message: "there's no sensors line" }
   threshold = @threshold else max(5 * @acoustics.noise, 50)
@@ -166,12 +218,13 @@ fn Draft.finish(take self) -> Scene {
   }
 
   if flaw(cabinet) is some(message) { fail Mistake { line: none, message } }
+  @strikes.sort_by(strike => strike.moment)
   Scene {
     cabinet,
     acoustics: @acoustics,
     balls: @balls else @strikes.count(strike => strike.source is :ball(_)),
     targets: @targets,
-    strikes: @strikes.sorted_by(strike => strike.moment),
+    strikes: @strikes,
   }
 }
 

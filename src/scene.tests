@@ -77,3 +77,47 @@ test "a cabinet that couldn't work is refused" {
     == "each quarter of the wall needs a sensor"
   expect complaint("{bare}speed 447").starts_with("a wave takes 6003 us to cross this wall")
 }
+
+test "the quick reader of throws agrees with the general one" {
+  time = each(
+    "0",
+    "7.5",
+    "7.05",
+    "7.125",
+    "7.1250",
+    "7.",
+    ".5",
+    "1e3",
+    "-1",
+    "86400000",
+    "86400000.001",
+    "000000001",
+  )
+  rest = each(
+    " at 1,2 force 3",
+    " at 20000,00000 force 100",
+    " at 20001,2 force 3",
+    " at 1,200000 force 3",
+    " at 1,2 force 0",
+    " at 1,2 force 1000",
+    " at 1,2 force 3 4",
+    " at 1,2 force",
+    " at 1.5,2 force 3",
+    " at ,2 force 3",
+  )
+
+  line = "throw {time}{rest}"
+  var quick = Draft(), general = Draft()
+  quick.add_line(line)
+  general.add_line(" {line}")
+  expect quick == general
+}
+
+test "the first place that's off the wall is the mistake, wherever the wall's line is" {
+  throws =
+    ["900,10", "10,400", "800,300", "20,501", "1001,0"].map(at => "throw 1 at {at} force 1\n")
+  expect parse(throws.join("") + "wall 1000 500\nsensors 0,0 1000,0 0,500 1000,500") fails Mistake {
+    line: some(4),
+    ..,
+  }
+}
