@@ -62,8 +62,12 @@ pub fn any_cabinet(edit rng: random.Rng) -> Cabinet {
   }
 }
 
+pub fn any_place(edit rng: random.Rng, cabinet: Cabinet) -> Point {
+  point(rng.between(0, cabinet.width), rng.between(0, cabinet.height))
+}
+
 pub fn any_strike(edit rng: random.Rng, cabinet: Cabinet, before: Int) -> Strike {
-  place = point(rng.between(0, cabinet.width), rng.between(0, cabinet.height))
+  place = any_place(edit rng, cabinet)
   source: Source = if rng.chance(0.85) { :ball(place) } else { :knock(rng.below(4)) }
   Strike { moment: rng.below(before), source, force: rng.between(1, 100) }
 }

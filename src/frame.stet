@@ -1,4 +1,4 @@
-// One frame of the grid of lights that covers the wall, and how to draw on it and write it out.
+// Frames of the grid of lights that covers the wall, and how to draw on them and write them out.
 
 pub data Color { red: u8, green: u8, blue: u8 }
 
@@ -9,39 +9,126 @@ pub fn rgb(hex: u32) -> Color {
 pub const opaque = 256
 pub type Opacity = Int where 0 <= it <= opaque
 
-pub fn Color.mixed(self, over: Color, opacity: Opacity) -> Color {
-  Color {
-    red: mix(@red, over.red, opacity),
-    green: mix(@green, over.green, opacity),
-    blue: mix(@blue, over.blue, opacity),
+// Lights are painted in strips of this many, whose bytes fit in a vector with some to spare.
+pub const strip_lights = 16
+const strip_bytes = 64
+
+pub type Strip = [u8; strip_bytes]
+pub type Opacities = [u16; strip_lights]
+
+// A color, laid out for every light of a strip.
+pub type Ink = [u16; strip_bytes]
+
+pub fn ink(color: Color) -> Ink {
+  var bytes: Ink = [0; strip_bytes]
+  for at in 0..strip_bytes { bytes[at] = [color.red, color.green, color.blue][at % 3] }
+  bytes
+}
+
+// Each byte moves toward the ink's by its share of the difference, which is rounded toward 0. The
+// arithmetic wraps, and the high byte of a negative difference is the 255 that rounds it up.
+pub inline fn mixed(strip: Strip, over: Ink, opacities: Opacities) -> Strip {
+  var shares = [u16(0); strip_bytes], bytes = strip
+  for at in 0..strip_bytes {
+    shares[at] = if at < 3 * strip_lights { opacities[at / 3] } else { 0 }
+  }
+
+  for at in 0..strip_bytes {
+    difference = over[at] -% u16(strip[at])
+    bytes[at] = strip[at] +% u8((difference *% shares[at] +% (difference >> 8)) >> 8)
+  }
+
+  bytes
+}
+
+// Binary PPM pictures in a row, which video tools can read. It's the last that is drawn on.
+pub type Film {
+  pub readonly columns: Size,
+  pub readonly rows: Size,
+  bytes: List<u8>,  // There's room for a strip past the end.
+  start: Size,      // Where the last frame's lights are.
+  end: Size,
+}
+
+// Makes a film of one frame.
+pub fn Film.new(columns: Size, rows: Size, color: Color) -> Film {
+  var bytes = "P6\n{columns} {rows}\n255\n".into_bytes()
+  start = bytes.size
+  for _ in 0..columns * rows { bytes.extend([color.red, color.green, color.blue]) }
+  end = bytes.size
+  bytes.grow_by(strip_bytes, 0)
+  Film { columns, rows, bytes, start, end }
+}
+
+pub fn Film.ppm(self) -> [u8] { @bytes[..@end] }
+
+// Takes out every frame, and makes room for some of the size of `like`.
+pub fn Film.rewind(edit self, frames: Size, like: Film) {
+  @bytes.grow_to(frames * like.end + strip_bytes, 0)
+  @end = 0
+}
+
+// Adds a copy of a film of one frame.
+pub fn Film.add(edit self, frame: Film) {
+  @bytes[@end..@end + frame.end].copy_from(frame.ppm())
+  (@start, @end) = (@end + frame.start, @end + frame.end)
+}
+
+pub fn Film.light(self, column: Int, row: Int) -> Color {
+  at = @start + 3 * (row * @columns + column)
+  Color { red: @bytes[at], green: @bytes[at + 1], blue: @bytes[at + 2] }
+}
+
+// Changes the strip that starts at `column` in each of some rows. `change` has to leave alone any
+// light that's past the end of the row.
+pub inline fn Film.paint_strips(
+  edit self,
+  column: Size,
+  top: Size,
+  bottom: Size,
+  change: fn(Size, Strip) -> Strip,
+) {
+  stride = 3 * @columns
+  edit bytes = @bytes[@start + 3 * column..]
+  for row in top..bottom {
+    edit place = bytes[row * stride..][..strip_bytes]
+    var strip: Strip = [0; strip_bytes]
+    strip.copy_from(place)
+    place.copy_from(change(row, strip))
   }
 }
 
-fn mix(under: Int, over: Int, opacity: Opacity) -> u8 {
-  u8(under + (over - under) * opacity / opaque)
-}
-
-pub type Frame { pub readonly columns: Size, pub readonly rows: Size, lights: List<Color> }
-
-pub fn Frame.new(columns: Size, rows: Size, color: Color) -> Frame {
-  Frame { columns, rows, lights: List.filled(columns * rows, color) }
-}
-
-pub fn Frame.light(self, column: Int, row: Int) -> Color { @lights[row * @columns + column] }
-
 // Whatever falls outside the frame is cut off.
-pub fn Frame.paint(edit self, column: Int, row: Int, color: Color, opacity: Opacity = opaque) {
-  if 0 <= column < @columns and 0 <= row < @rows {
-    edit light = @lights[row * @columns + column]
-    light = light.mixed(color, opacity)
+pub simd fn Film.paint_box(
+  edit self,
+  left: Int,
+  top: Int,
+  width: Size,
+  height: Size,
+  color: Ink,
+  opacity: Opacity = opaque,
+) {
+  right = min(left + width, @columns)
+  for column in max(left, 0)..right by strip_lights {
+    var opacities: Opacities = [0; strip_lights]
+    for k in 0..strip_lights {
+      opacities[k] = if u16(k) < u16(right - column) { u16(opacity) } else { 0 }
+    }
+
+    @paint_strips(
+      column,
+      max(top, 0),
+      (top + height).clamp(0, @rows),
+      (_, strip) => mixed(strip, color, opacities),
+    )
   }
 }
 
 pub const glyph_height = 5
-const glyph_width = 3
+pub const glyph_width = 3
 
 // The rows of a character, from the top.
-table glyph(char: u8) -> u16 {
+pub table glyph(char: u8) -> u16 {
   '0'  => 0b111_101_101_101_111
   '1'  => 0b010_110_010_010_111
   '2'  => 0b111_001_111_100_111
@@ -62,32 +149,43 @@ table glyph(char: u8) -> u16 {
 
 pub fn text_width(text: Str) -> Int { text.size * (glyph_width + 1) - 1 }
 
-pub fn Frame.write(
+const glyphs: List<u16> = List.filled_by(256, char => glyph(u8(char)))
+
+// Whatever falls outside the frame is cut off.
+pub simd fn Film.write(
   edit self,
   left: Int,
-  top: Int,
+  top: Size,
   text: Str,
-  color: Color,
+  color: Ink,
   opacity: Opacity = opaque,
 ) {
-  for index, char in text.bytes {
-    for bit in 0..glyph_width * glyph_height {
-      if (glyph(char) >> (glyph_width * glyph_height - 1 - bit)) & 1 == 0 { continue }
-      column = left + index * (glyph_width + 1) + bit % glyph_width
-      @paint(column, top + bit / glyph_width, color, opacity)
+  for column in max(left, 0)..min(left + text_width(text), @columns) by strip_lights {
+    // Each light gets its column of its character, with the top row in bit 12.
+    var chars = [u16(0); 8], dots = [u16(0); strip_lights]
+    (first, skipped) = ((column - left) / 4, u16((column - left) % 4))
+    for k, char in text.bytes[first..].first_items(5) { chars[k] = glyphs[char] }
+    for k in 0..strip_lights {
+      at = u16(k) + skipped
+      is_lit = (at % 4 < glyph_width) & (u16(k) < u16(@columns - column))
+      dots[k] = if is_lit { chars[at / 4] >> ((2 -% at) & 3) } else { 0 }
     }
+
+    @paint_strips(column, top, min(top + glyph_height, @rows), (row, strip) => {
+      bit = u16(1) << (glyph_width * (glyph_height - 1 - (row - top)))
+      var opacities: Opacities = [0; strip_lights]
+      for k in 0..strip_lights {
+        opacities[k] = if dots[k] & bit != 0 { u16(opacity) } else { 0 }
+      }
+
+      mixed(strip, color, opacities)
+    })
   }
 }
 
-// A binary PPM picture. Several in a row make a film that video tools can read.
-pub fn Frame.ppm(self) -> List<u8> {
-  var bytes = "P6\n{@columns} {@rows}\n255\n".into_bytes()
-  for light in @lights { bytes.extend([light.red, light.green, light.blue]) }
-  bytes
-}
-
-// The frame for a terminal with 24-bit color. Each character is two lights, one above the other.
-pub fn Frame.ansi(self) -> Text {
+// The last frame, for a terminal with 24-bit color. Each character is two lights, one above the
+// other.
+pub fn Film.ansi(self) -> Text {
   var text = ""
   for row in 0..@rows by 2 {
     var previous: (Color, Color)? = none
@@ -106,6 +204,6 @@ pub fn Frame.ansi(self) -> Text {
 }
 
 // Moves the cursor back up, so that the next frame is drawn over this one.
-pub fn Frame.ansi_rewind(self) -> Text { "\u{1b}[{@rows.ceil_div(2)}A" }
+pub fn Film.ansi_rewind(self) -> Text { "\u{1b}[{@rows.ceil_div(2)}A" }
 
 fn Color.ansi(self) -> Text { "2;{@red};{@green};{@blue}" }

@@ -1,6 +1,7 @@
 // The light show: what the wall displays at each moment of a game.
-import ./cabinet { Cabinet, Point }
-import ./frame { Color, Frame, glyph_height, opaque, rgb, text_width }
+import ./bands { Band, Grid }
+import ./cabinet { frame_micros }
+import ./frame { Film, Ink, Opacity, glyph_height, ink, opaque, rgb, text_width }
 import ./game { Game }
 import ./scene { Scene }
 import ./session { Call }
@@ -18,109 +19,137 @@ const amber = rgb(0xffa510)
 const slate = rgb(0x8090b0)
 const target_colors = [rgb(0x4d7dff), rgb(0xffd21f), rgb(0xff3d7f), rgb(0x2cf0c0), rgb(0xb45cff)]
 
-type Display { frame: Frame, pitch: Int }  // The pitch is the millimeters between lights.
+const night_ink = ink(night)
+const white_ink = ink(white)
+const amber_ink = ink(amber)
+const slate_ink = ink(slate)
+const target_inks: List<Ink> = target_colors.map(ink)
 
-// Draws the frame for `now`. It shows only the calls that have been made by then.
-pub fn frame_at(scene: Scene, calls: [Call], now: Int) -> Frame {
-  var display = Display(scene.cabinet)
+// What's worked out once for a scene.
+pub type Show {
+  scene: read Scene,
+  grid: Grid,
+  pub readonly backdrop: Film,  // The night, and the lowest targets if they stand still.
+  layers: List<Size>,           // The other targets, from the lowest up.
+  prizes: List<Text>,           // By target.
+}
+
+pub fn Show.new(scene: Scene) -> Show {
+  cabinet = scene.cabinet
+  pitch = max(cabinet.width.ceil_div(max_columns), cabinet.height.ceil_div(max_rows))
+  grid = Grid(pitch)
+  var backdrop = Film(cabinet.width.ceil_div(pitch), cabinet.height.ceil_div(pitch), night)
 
   // The most valuable target is on top, since that's the one that a ball there would score.
-  indexes = List.filled_by(scene.targets.size, index => index)
-  for index in indexes.sorted_by(index => (scene.targets[index].points, -index)) {
-    target = scene.targets[index]
-    display.draw_target(target.center_at(now), target.radius, color_of(index))
-  }
+  var order: List<Size> = List.filled_by(scene.targets.size, index => index)
+  order.sort_by(index => (scene.targets[index].points, -index))
+  layers =
+    order.split_off(order.find_where(index => scene.targets[index].path.size > 1) else order.size)
+  for index in order { draw_target(edit backdrop, grid, scene, index, now: 0) }
 
-  made = calls[..calls.partition_point(call => call.made_at <= now)]
-  for call in made[made.partition_point(call => call.made_at + flourish_micros <= now)..] {
-    display.draw_call(scene, call, age: now - call.made_at)
-  }
-
-  display.draw_totals(made.last()?.game else Game(scene.balls))
-  display.frame
+  Show { scene, grid, backdrop, layers, prizes: scene.targets.map(target => "+{target.points}") }
 }
 
-fn color_of(target: Size) -> Color { target_colors[target % target_colors.size] }
+// Returns the calls that the frames from `first` to `last` need: those that are on the wall, and
+// the one before them, for its totals.
+pub fn calls_between(calls: [Call], first: Int, last: Int) -> [Call] {
+  made = calls[..calls.partition_point(call => call.made_at <= last)]
+  made[max(made.partition_point(call => call.made_at + flourish_micros <= first) - 1, 0)..]
+}
 
-fn Display.new(cabinet: Cabinet) -> Display {
-  pitch = max(cabinet.width.ceil_div(max_columns), cabinet.height.ceil_div(max_rows))
-  Display {
-    frame: Frame(cabinet.width.ceil_div(pitch), cabinet.height.ceil_div(pitch), night),
-    pitch,
+// Replaces the film's frames with those from `first` on. Each shows only the calls that have been
+// made by then.
+pub fn Show.draw(self, edit film: Film, all_calls: [Call], first: Int, frames: Size) {
+  film.rewind(frames, like: @backdrop)
+  calls = calls_between(all_calls, first, first + (frames - 1) * frame_micros)
+  var faded: Size = 0, made: Size = 0, totals = Totals {}
+  for frame in 0..frames {
+    now = first + frame * frame_micros
+    while made < calls.size and calls[made].made_at <= now { made += 1 }
+    while faded < made and calls[faded].made_at + flourish_micros <= now { faded += 1 }
+
+    film.add(@backdrop)
+    for index in @layers { draw_target(edit film, @grid, @scene, index, now) }
+    for call in calls[faded..made] { @draw_call(edit film, call, age: now - call.made_at) }
+    totals.draw(edit film, calls[..made].last()?.game else Game(@scene.balls))
   }
 }
 
-fn Display.draw_target(edit self, center: Point, radius: Int, color: Color) {
-  @draw_band(center, -@pitch, radius, color)
-  @draw_band(center, radius * 2 / 5, radius * 7 / 10, night, opacity: opaque / 2)
+fn ink_of(target: Size) -> read Ink { target_inks[target % target_inks.size] }
+
+fn draw_target(edit film: Film, grid: Grid, scene: Scene, index: Size, now: Int) {
+  target = scene.targets[index]
+  disc = Band { inner: -grid.pitch, outer: target.radius, color: ink_of(index), opacity: opaque }
+  ring = Band {
+    inner: target.radius * 2 / 5,
+    outer: target.radius * 7 / 10,
+    color: night_ink,
+    opacity: opaque / 2,
+  }
+
+  grid.draw_bands(edit film, target.center_at(now), disc, ring)
 }
 
-fn Display.draw_call(edit self, scene: Scene, call: Call, age: Int) {
+fn Show.draw_call(self, edit film: Film, call: Call, age: Int) {
   fading = opaque - opaque * age / flourish_micros
   lingering = min(3 * fading, opaque)
+  pitch = @grid.pitch
   match (call.outcome, call.verdict) {
     (:scored(target), :hit(hit)) => {
       place = hit.impact.place
-      ripple = 24 * @pitch * age / flourish_micros
-      @draw_band(place, ripple, ripple + 2 * @pitch, color_of(target), fading)
-      @draw_band(place, -@pitch, 3 * @pitch / 2, white, fading)
-      row = place.y / @pitch - 4 - 5 * age / flourish_micros
-      @draw_label(place.x / @pitch, row, "+{scene.targets[target].points}", white, lingering)
+      spread = 24 * pitch * age / flourish_micros
+      ripple = Band {
+        inner: spread,
+        outer: spread + 2 * pitch,
+        color: ink_of(target),
+        opacity: fading,
+      }
+
+      flash = Band { inner: -pitch, outer: 3 * pitch / 2, color: white_ink, opacity: fading }
+      @grid.draw_bands(edit film, place, ripple, flash)
+      row = @grid.light_at(place.y) - 4 - 5 * age / flourish_micros
+      draw_label(edit film, @grid.light_at(place.x), row, @prizes[target], white_ink, lingering)
     }
-    (:missed, :hit(hit)) =>
-      @draw_label(hit.impact.place.x / @pitch, hit.impact.place.y / @pitch, "x", slate, lingering)
+    (:missed, :hit(hit)) => {
+      (column, row) = (@grid.light_at(hit.impact.place.x), @grid.light_at(hit.impact.place.y))
+      draw_label(edit film, column, row, "x", slate_ink, lingering)
+    }
     (:free_throw, _) => {
-      @draw_border(amber, fading)
-      @draw_label(@frame.columns / 2, @frame.rows / 2, "FREE", amber, lingering)
+      draw_border(edit film, amber_ink, fading)
+      draw_label(edit film, film.columns / 2, film.rows / 2, "FREE", amber_ink, lingering)
     }
     else => {}
   }
 }
 
-fn Display.draw_totals(edit self, game: Game) {
-  @frame.write(2, 2, "{game.score}", white)
-  if game.balls_left > max_ball_pips {
-    count = "x{game.balls_left}"
-    @frame.write(@frame.columns - 2 - text_width(count), 2, count, amber)
-  } else {
-    for ball in 0..game.balls_left { @frame.paint(@frame.columns - 3 - 2 * ball, 2, amber) }
-  }
-}
+// The totals seldom change, so their texts are kept.
+type Totals { game: Game? = none, score: Text = "", balls: Text = "" }
 
-// Lights all that's between two distances from a center. Edges are soft, so that motion is smooth.
-fn Display.draw_band(
-  edit self,
-  center: Point,
-  inner: Int,
-  outer: Int,
-  color: Color,
-  opacity: Int = opaque,
-) {
-  reach = outer + @pitch
-  for row in max(center.y - reach, 0) / @pitch..min((center.y + reach) / @pitch + 1, @frame.rows) {
-    dy = row * @pitch + @pitch / 2 - center.y
-    end = min((center.x + reach) / @pitch + 1, @frame.columns)
-    for column in max(center.x - reach, 0) / @pitch..end {
-      dx = column * @pitch + @pitch / 2 - center.x
-      distance = (dx * dx + dy * dy).isqrt()
-      covered = (min(distance - inner, outer - distance) + @pitch / 2).clamp(0, @pitch)
-      @frame.paint(column, row, color, opacity * covered / @pitch)
+fn Totals.draw(edit self, edit film: Film, game: Game) {
+  if @game != game {
+    self = Totals { game, score: "{game.score}", balls: "x{game.balls_left}" }
+  }
+
+  film.write(2, 2, @score, white_ink)
+  if game.balls_left > max_ball_pips {
+    film.write(film.columns - 2 - text_width(@balls), 2, @balls, amber_ink)
+  } else {
+    for ball in 0..game.balls_left {
+      film.paint_box(film.columns - 3 - 2 * ball, 2, 1, 1, amber_ink)
     }
   }
 }
 
 // Centers the text on a light, but moves it inward if it would run off the wall.
-fn Display.draw_label(edit self, column: Int, row: Int, text: Str, color: Color, opacity: Int) {
-  left = min(column - text_width(text) / 2, @frame.columns - text_width(text))
-  @frame.write(max(left, 0), max(row - glyph_height / 2, 0), text, color, opacity)
+fn draw_label(edit film: Film, column: Int, row: Int, text: Str, color: Ink, opacity: Opacity) {
+  left = min(column - text_width(text) / 2, film.columns - text_width(text))
+  film.write(max(left, 0), max(row - glyph_height / 2, 0), text, color, opacity)
 }
 
-fn Display.draw_border(edit self, color: Color, opacity: Int) {
-  for column in 0..@frame.columns {
-    for row in [0, @frame.rows - 1] { @frame.paint(column, row, color, opacity) }
-  }
-
-  for row in 1..@frame.rows - 1 {
-    for column in [0, @frame.columns - 1] { @frame.paint(column, row, color, opacity) }
+fn draw_border(edit film: Film, color: Ink, opacity: Opacity) {
+  (columns, rows) = (film.columns, film.rows)
+  for row in [0, rows - 1] { film.paint_box(0, row, columns, 1, color, opacity) }
+  for column in [0, columns - 1] {
+    film.paint_box(column, 1, 1, max(rows - 2, 0), color, opacity)
   }
 }

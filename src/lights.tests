@@ -1,3 +1,10 @@
+import random
+import ./cabinet { Cabinet }
+import ./controller { Hit, Verdict }
+import ./fixtures { any_cabinet, any_place }
+import ./locate { Impact }
+import ./plain_lights { plain_ppm }
+import ./target { Target }
 import ./scene as scenes
 import ./session
 
@@ -14,17 +21,24 @@ fn duck_shoot() -> Scene {
     """)
 }
 
+fn frame_at(scene: Scene, calls: [Call], now: Int) -> Film {
+  show = Show(scene)
+  var film = copy show.backdrop
+  show.draw(edit film, calls, now, frames: 1)
+  film
+}
+
 test "targets move, and the most valuable is on top" {
   (start, later) = (frame_at(duck_shoot(), [], 0), frame_at(duck_shoot(), [], 1_000_000))
   expect (start.columns, start.rows) == (80, 40)
-  expect start.light(10, 30) == color_of(0) and start.light(40, 30) == night
-  expect later.light(10, 30) == color_of(1) and later.light(40, 30) == color_of(0)
+  expect start.light(10, 30) == target_colors[0] and start.light(40, 30) == night
+  expect later.light(10, 30) == target_colors[1] and later.light(40, 30) == target_colors[0]
 }
 
 test "a call shows in the next frame, never sooner, and then fades" {
   shoot = duck_shoot()
   calls = session.play(shoot)
-  expect frame_at(shoot, calls, 100_000) == frame_at(shoot, [], 100_000)
+  expect frame_at(shoot, calls, 100_000).ppm() == frame_at(shoot, [], 100_000).ppm()
   expect frame_at(shoot, calls, 120_000).light(13, 30).red > 240  // The hit flashes white.
   expect frame_at(shoot, calls, 200_000).light(0, 20) == night
   expect frame_at(shoot, calls, 220_000).light(0, 20).red > 240  // The border is amber.
@@ -41,4 +55,43 @@ test "a call shows in the next frame, never sooner, and then fades" {
 test "a wall of any shape has lights" (cabinet: Cabinet, balls: u8) {
   drawn = frame_at(Scene { ..duck_shoot(), cabinet, balls }, [], 0)
   expect drawn.columns is 1..=80 and drawn.rows is 1..=44
+}
+
+test "a film has the frames that painting each light gives" (seed: Int) {
+  var rng = random.new(seed)
+  cabinet = any_cabinet(edit rng)
+  targets = List.filled_by(rng.below(6), _ => Target {
+    name: "any",
+    points: rng.between(1, [3, 1_000_000][rng.below(2)]),
+    radius: rng.between(1, [cabinet.width / 4, 20_000][rng.below(4) / 3]),
+    lap: rng.between(1, 3_000_000),
+    path: List.filled_by(rng.between(1, 3), _ => any_place(edit rng, cabinet)),
+  })
+
+  scene = Scene {
+    ..duck_shoot(),
+    cabinet,
+    targets,
+    balls: rng.below([14, 86_400_000][rng.below(2)]),
+  }
+
+  var game = Game(scene.balls), made_at = 0
+  calls = List.filled_by(rng.below(10), _ => {
+    made_at += rng.below(300) * 1000
+    impact = Impact { place: any_place(edit rng, cabinet), moment: made_at, misfit: 0 }
+    verdict: Verdict = if rng.chance(0.8) {
+      :hit(Hit { impact, onsets: [0; 4] })
+    } else {
+      :unlocated(0)
+    }
+
+    outcome = game.judge(targets, verdict)
+    Call { made_at, verdict, outcome, game }
+  })
+
+  (show, first) = (Show(scene), rng.below(made_at / 1000 + 800) * 1000)
+  var film = copy show.backdrop
+  show.draw(edit film, calls, first, frames: 3)
+  plain = List.filled_by(3, frame => plain_ppm(scene, calls, first + frame * frame_micros))
+  expect film.ppm() == plain.flatten()
 }

@@ -4,7 +4,7 @@ import io
 import system
 import tasks
 import ./cabinet { frame_micros }
-import ./lights
+import ./lights { Show }
 import ./report
 import ./scene { Draft, Mistake, Scene, max_milliseconds }
 import ./session
@@ -39,14 +39,10 @@ Span is cli.Cli { from as "--from MS", to as "--to MS" }
 
 fn Span.end(self, loaded: Scene) -> Int { @to else (session.length(loaded) / 1000) }
 
-// The time of each light frame in the span.
-fn Span.frame_times(self, loaded: Scene) -> List<Int> {
-  var times = List<Int>()
-  for time in (@from * 1000).round_up(frame_micros)..@end(loaded) * 1000 by frame_micros {
-    times.push(time)
-  }
-
-  times
+// The time of the first light frame in the span, and how many there are.
+fn Span.frames(self, loaded: Scene) -> (Int, Size) {
+  first = (@from * 1000).round_up(frame_micros)
+  (first, max(@end(loaded) * 1000 - first, 0).ceil_div(frame_micros))
 }
 
 fn load(file: cli.File) -> Scene {
@@ -59,20 +55,25 @@ fn load(file: cli.File) -> Scene {
 }
 
 fn write_lights(loaded: Scene, span: Span) {
-  calls = session.play(loaded)
+  (calls, show, (first, count)) = (session.play(loaded), Show(loaded), span.frames(loaded))
+  var film = copy show.backdrop
   io.with_stdout(write => {
-    for time in span.frame_times(loaded) { write(lights.frame_at(loaded, calls, time).ppm()) }
+    for done in 0..count by 16 {
+      show.draw(edit film, calls, first + done * frame_micros, min(count - done, 16))
+      write(film.ppm())
+    }
   })
 }
 
 fn watch(loaded: Scene, span: Span) {
-  calls = session.play(loaded)
+  (calls, show, (first, count)) = (session.play(loaded), Show(loaded), span.frames(loaded))
+  var film = copy show.backdrop
   start = Clock.monotonic()
-  for index, time in span.frame_times(loaded) {
-    frame = lights.frame_at(loaded, calls, time)
+  for index in 0..count {
+    show.draw(edit film, calls, first + index * frame_micros, frames: 1)
     due = start + 1us * (index * frame_micros)
     if tasks.sleep(max(due - Clock.monotonic(), 0s)) is not :woke { return }
-    io.write_stdout(if index == 0 { frame.ansi() } else { frame.ansi_rewind() + frame.ansi() })
+    io.write_stdout(if index == 0 { film.ansi() } else { film.ansi_rewind() + film.ansi() })
   }
 }
 
