@@ -3,7 +3,7 @@ import ./cabinet { Point, max_length }
 import ./frame { Film, Ink, Opacities, Opacity, mixed, strip_lights }
 
 type Pitch = Int where 1 <= it <= max_length
-type Length = Int where -max_length <= it <= 4 * max_length
+type Length = Int where -4 * max_length <= it <= 4 * max_length
 
 // Evenly spaced lights. The pitch is the millimeters between them.
 pub type Grid { pub readonly pitch: Pitch, reciprocal: u64, per_pitch: F32 }
@@ -44,33 +44,41 @@ pub simd fn Grid.draw_bands(self, edit film: Film, center: Point, wide: Band, na
       dxs[k] = if F32(k) < count { F32(k).mul_add(pitch, first_dx) } else { 1e6 }
     }
 
-    film.paint_strips(column, top, bottom, (row, strip) => {
-      dy = F32(row).mul_add(pitch, first_dy)
-      var distances = [F32(0); strip_lights]
-      if reach < near {
-        for k in 0..strip_lights {
-          distances[k] = dxs[k].mul_add(dxs[k], dy * dy).sqrt().floor()
-        }
-      } else {
-        for k in 0..strip_lights {
-          distances[k] = F32((F64(dxs[k]) * F64(dxs[k]) + F64(dy) * F64(dy)).sqrt().floor())
-        }
-      }
-
-      var painted = mixed(strip, wide_ink, wide_edges.opacities(distances))
-      if narrow_top <= row < narrow_bottom {
-        painted = mixed(painted, narrow_ink, narrow_edges.opacities(distances))
-      }
-
-      painted
+    film.paint_strips(column, narrow_top, narrow_bottom, (row, strip) => {
+      distances = distances_to(dxs, F32(row).mul_add(pitch, first_dy), reach)
+      under = mixed(strip, wide_ink, wide_edges.opacities(distances))
+      mixed(under, narrow_ink, narrow_edges.opacities(distances))
     })
+
+    for (from, to) in [(top, narrow_top), (narrow_bottom, bottom)] {
+      film.paint_strips(column, from, to, (row, strip) => {
+        distances = distances_to(dxs, F32(row).mul_add(pitch, first_dy), reach)
+        mixed(strip, wide_ink, wide_edges.opacities(distances))
+      })
+    }
   }
+}
+
+// Each is rounded down, and is exact if it's within reach.
+inline fn distances_to(dxs: [F32; strip_lights], dy: F32, reach: Int) -> [F32; strip_lights] {
+  var distances = [F32(0); strip_lights]
+  if reach < near {
+    for k in 0..strip_lights {
+      distances[k] = dxs[k].mul_add(dxs[k], dy * dy).sqrt().floor()
+    }
+  } else {
+    for k in 0..strip_lights {
+      distances[k] = F32((F64(dxs[k]) * F64(dxs[k]) + F64(dy) * F64(dy)).sqrt().floor())
+    }
+  }
+
+  distances
 }
 
 // The first light and the end of those, out of `count`, whose middles are nearer than `reach`.
 inline fn Grid.lights_within(self, reach: Length, center: Length, count: Size) -> (Size, Size) {
   from_middle = center + @pitch - @pitch / 2
-  (@light_at(max(from_middle - reach, 0)), min(@light_at(from_middle + reach - 1), count))
+  (min(@light_at(from_middle - reach), count), min(@light_at(from_middle + reach - 1), count))
 }
 
 // A band fades in from `from` and out up to `to`, over one pitch.

@@ -162,17 +162,24 @@ pub simd fn Film.write(
 ) {
   for column in max(left, 0)..min(left + text_width(text), @columns) by strip_lights {
     // Each light gets its column of its character, with the top row in bit 12.
-    var chars = [u16(0); 8], dots = [u16(0); strip_lights]
-    (first, skipped) = ((column - left) / 4, u16((column - left) % 4))
-    for k, char in text.bytes[first..].first_items(5) { chars[k] = glyphs[char] }
+    var chars = [u32(0); strip_lights], dots = [u32(0); strip_lights]
+    (first, skipped) = ((column - left) / 4, u32((column - left) % 4))
+    for index, char in text.bytes[first..].first_items(5) {
+      shape = u32(glyphs[char])
+      for k in 0..strip_lights {
+        chars[k] = if (u32(k) + skipped) / 4 == u32(index) { shape } else { chars[k] }
+      }
+    }
+
+    count = u32(@columns - column)
     for k in 0..strip_lights {
-      at = u16(k) + skipped
-      is_lit = (at % 4 < glyph_width) & (u16(k) < u16(@columns - column))
-      dots[k] = if is_lit { chars[at / 4] >> ((2 -% at) & 3) } else { 0 }
+      across = (u32(k) + skipped) % 4
+      shifted = (chars[k] <<% Int(across)) >> 2
+      dots[k] = if (across < glyph_width) & (u32(k) < count) { shifted } else { 0 }
     }
 
     @paint_strips(column, top, min(top + glyph_height, @rows), (row, strip) => {
-      bit = u16(1) << (glyph_width * (glyph_height - 1 - (row - top)))
+      bit = u32(1) << (glyph_width * (glyph_height - 1 - (row - top)))
       var opacities: Opacities = [0; strip_lights]
       for k in 0..strip_lights {
         opacities[k] = if dots[k] & bit != 0 { u16(opacity) } else { 0 }
