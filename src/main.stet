@@ -4,7 +4,9 @@ import io
 import system
 import tasks
 import ./cabinet { frame_micros }
+import ./frame { Film }
 import ./lights { Show }
+import ./projector { Projector }
 import ./report
 import ./scene { Draft, Mistake, Scene, max_milliseconds }
 import ./session
@@ -54,15 +56,33 @@ fn load(file: cli.File) -> Scene {
   draft.finish()
 }
 
-fn write_lights(loaded: Scene, span: Span) {
-  (calls, show, (first, count)) = (session.play(loaded), Show(loaded), span.frames(loaded))
-  var film = copy show.backdrop
+fn write_films(films: [Film]) {
   io.with_stdout(write => {
-    for done in 0..count by 16 {
-      show.draw(edit film, calls, first + done * frame_micros, min(count - done, 16))
-      write(film.ppm())
-    }
+    for film in films { write(film.ppm()) }
   })
+}
+
+fn write_lights(loaded: Scene, span: Span) {
+  (first, count) = span.frames(loaded)
+  var projector = Projector(loaded, first, count), films = projector.blank_films(8)
+
+  // Writing while the next films are drawn costs a handover, which only pays if writing is slow.
+  var drawing = 0s, writing = 0s
+  while writing <= drawing {
+    start = Clock.monotonic()
+    if not projector.draw(edit films) { return }
+    drawn = Clock.monotonic()
+    write_films(films)
+    (drawing, writing) = (drawing + (drawn - start), writing + (Clock.monotonic() - drawn))
+  }
+
+  half = films.split_off(films.size / 2)
+  var halves: List<List<Film>> = [films, half]
+  _ = halves.pipeline(
+    Int.max_value(),
+    (_, edit next) => projector.draw(edit next),
+    (_, edit ready) => write_films(ready),
+  )
 }
 
 fn watch(loaded: Scene, span: Span) {

@@ -87,3 +87,10 @@ test "a scene that isn't UTF-8 can't be read, even after a mistake in it" with s
     expect run_command("play scene").exit_code == 2
   })
 }
+
+test "lights writes a picture for each frame that's in the span" with scenarios {
+  with_scene("", () => {
+    expect run_command("lights scene --from 10 --to 1410").stdout.count("P6\n80 40\n255\n") == 70
+    expect run_command("lights scene --from 10 --to 20").stdout == ""
+  })
+}
