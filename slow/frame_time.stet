@@ -14,7 +14,7 @@ fn slowest_frame(cabinet: Cabinet, balls_at_once: Int) -> Duration {
   strikes = List.filled_by(frames / 4 * balls_at_once, ball => {
     place = Point { x: rng.below(cabinet.width), y: rng.below(cabinet.height) }
     moment = ball / balls_at_once * 4 * frame_micros + rng.below(frame_micros)
-    Strike { moment, source: :ball(place), force: rng.between(1, 100) }
+    Strike(moment, :ball(place), force: rng.between(1, 100))
   })
 
   (locator, edges) = (Locator(cabinet), Edges(cabinet))

@@ -1,6 +1,6 @@
 import random
 import ./cabinet { Cabinet, frame_micros }
-import ./fixtures { ball, cabinet_of, knock, sheet }
+import ./fixtures { ball, cabinet_of, knock, moved, sheet }
 import ./session { Rig, Setup }
 import ./vibration { Acoustics, Strike }
 
@@ -28,7 +28,7 @@ fn verdicts(setup: Setup, strikes: [Strike], seed: Int = 1) -> List<Verdict> {
 }
 
 fn is_hit_by(verdict: Verdict, strike: Strike, millimeters: F64 = 15.0) -> Bool {
-  (:hit(hit), :ball(place)) = (verdict, strike.source) else return false
+  (:hit(hit), :ball(place)) = (verdict, strike.source()) else return false
   hit.impact.place.distance(place) <= millimeters
     and (hit.impact.moment - strike.moment).abs() <= 50
 }
@@ -105,7 +105,7 @@ test "in a hail of balls and knocks, no onset is used twice and no verdict is la
   for seed in 0..30 {
     hail = List.filled_by(seed + 1, _ => {
       strike = if rng.chance(0.8) { any_ball(edit rng, sheet()) } else { knock(0, rng.below(4)) }
-      Strike { ..strike, moment: rng.below(30_000) }
+      moved(strike, to: rng.below(30_000))
     })
 
     expect not verdicts(setup, hail, seed).is_empty()

@@ -35,7 +35,7 @@ test "an excerpt has the plain model's samples, around all that are loud" (seed:
 }
 
 test "more waves than the mixer can add are left to the plain model" {
-  strikes = List.filled(300, Strike { moment: 2000, source: :knock(1), force: 100 })
+  strikes = List.filled(300, Strike(2000, :knock(1), force: 100))
   check_excerpts(sheet(), Acoustics {}, Window { strikes, first: each(0, 33), end: 40 })
 }
 

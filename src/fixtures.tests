@@ -16,12 +16,10 @@ pub fn cabinet_of(width: Int, height: Int, speed: Int, inset: Int) -> Cabinet {
 pub fn sheet() -> Cabinet { cabinet_of(2400, 1200, speed: 1000, inset: 50) }
 
 pub fn ball(moment: Int, x: Int, y: Int, force: Int = 60) -> Strike {
-  Strike { moment, source: :ball(point(x, y)), force }
+  Strike(moment, :ball(point(x, y)), force)
 }
 
-pub fn knock(moment: Int, sensor: Int) -> Strike {
-  Strike { moment, source: :knock(sensor), force: 60 }
-}
+pub fn knock(moment: Int, sensor: Int) -> Strike { Strike(moment, :knock(sensor), force: 60) }
 
 // All that one sensor samples in the first milliseconds.
 pub fn recording(take wall: Wall, sensor: Int, milliseconds: Int) -> List<i16> {
@@ -69,10 +67,12 @@ pub fn any_place(edit rng: random.Rng, cabinet: Cabinet) -> Point {
 pub fn any_strike(edit rng: random.Rng, cabinet: Cabinet, before: Int) -> Strike {
   place = any_place(edit rng, cabinet)
   source: Source = if rng.chance(0.85) { :ball(place) } else { :knock(rng.below(4)) }
-  Strike { moment: rng.below(before), source, force: rng.between(1, 100) }
+  Strike(rng.below(before), source, force: rng.between(1, 100))
 }
 
 pub fn any_acoustics(edit rng: random.Rng) -> Acoustics {
   noise = [40, 40, 0, rng.below(100), rng.below(5001)][rng.below(5)]
   Acoustics { noise, seed: rng.below(Int.max_value()) }
 }
+
+pub fn moved(strike: Strike, to: Int) -> Strike { Strike(to, strike.source(), strike.force) }

@@ -9,7 +9,6 @@
 // which limit how well any of its cells can fit. Only a part that can't beat the best cell so far
 // is skipped, so the answer is as good as trying every cell.
 import masks
-import parallel
 import ./cabinet { Cabinet, Point, max_crossing, sensor_count }
 
 const split = 8
@@ -21,13 +20,17 @@ type Delay = i16 where 0 <= it <= max_crossing
 
 // A delay for each sensor and each of 64 parts, laid out so that vectors try many parts at once.
 type Tile = [[Delay; parts]; sensor_count]
-data Bounds { least: Tile, greatest: Tile }
+const no_delays: Tile = [[0; parts]; sensor_count]
+data Bounds { least: Tile = no_delays, greatest: Tile = no_delays }
 
 // How much longer each cell's delay is than the least in its patch. A wave crosses a patch in under
 // 100 microseconds.
 type Excesses = [[u8; parts]; sensor_count]
 
-data Region { patches: Bounds, cells: [Excesses; parts] }
+data Region {
+  patches: Bounds = Bounds {},
+  cells: [Excesses; parts] = [[[0; parts]; sensor_count]; parts],
+}
 
 // An arrival, counted from the earliest of the four. No later one could fit any cell.
 type Lag = i16 where 0 <= it <= 2 * max_crossing
@@ -43,8 +46,10 @@ data Cell { region: Part, patch: Part, part: Part }
 pub fn Locator.new(cabinet: Cabinet) -> Locator {
   require cabinet.crossing() <= max_crossing, cabinet.sensors.all(sensor => cabinet.has(sensor))
 
-  regions = parallel.filled_by(parts, region => Region(cabinet, region))
-  var bounds = Bounds { least: no_delays, greatest: no_delays }
+  var regions = List.filled(parts, Region {})
+  regions.parallel_each((index, edit region) => region.fill(cabinet, index))
+
+  var bounds = Bounds {}
   for part, region in regions {
     for sensor in 0..sensor_count {
       bounds.least[sensor][part] = least_of(region.patches.least[sensor])
@@ -55,11 +60,7 @@ pub fn Locator.new(cabinet: Cabinet) -> Locator {
   Locator { cabinet, bounds, regions }
 }
 
-const no_delays: Tile = [[0; parts]; sensor_count]
-
-simd fn Region.new(cabinet: Cabinet, region: Part) -> Region {
-  var patches = Bounds { least: no_delays, greatest: no_delays }
-  var cells = [[[u8(0); parts]; sensor_count]; parts]
+simd fn Region.fill(edit self, cabinet: Cabinet, region: Part) {
   for patch in 0..parts {
     var xs = [0.0; split], ys = [0.0; split]
     for k in 0..split {
@@ -70,12 +71,11 @@ simd fn Region.new(cabinet: Cabinet, region: Part) -> Region {
     for sensor, place in cabinet.sensors {
       delays = delays_to(place, cabinet.speed, xs, ys)
       least = least_of(delays)
-      (patches.least[sensor][patch], patches.greatest[sensor][patch]) = (least, greatest_of(delays))
-      for part in 0..parts { cells[patch][sensor][part] = u8(delays[part] - least) }
+      @patches.least[sensor][patch] = least
+      @patches.greatest[sensor][patch] = greatest_of(delays)
+      for part in 0..parts { @cells[patch][sensor][part] = u8(delays[part] - least) }
     }
   }
-
-  Region { patches, cells }
 }
 
 // This is `Cabinet.travel_time` for a grid of places. The squares are whole numbers under 2^52, so

@@ -42,7 +42,7 @@ pub fn scores(scene: Scene, write: fn([u8]) fails io.Error) {
   }
 
   game = session.game
-  thrown = scene.strikes.count(strike => strike.source is :ball(_))
+  thrown = scene.strikes.count(strike => strike.source() is :ball(_))
   write("\nScore {game.score}. Thrown {thrown}, located {located}, free throws {free}, ")
   write("balls left {game.balls_left}.\n")
 }

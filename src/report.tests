@@ -1,6 +1,6 @@
 import random
 import ./controller { Verdict }
-import ./fixtures { any_strike, point, sheet }
+import ./fixtures { any_strike, moved, point, sheet }
 import ./game { Game }
 import ./scene { Milliseconds }
 import ./target { Target }
@@ -65,10 +65,7 @@ test "a line is what the plain version prints" (seed: Int) {
   moment = any_number(edit rng, 11) - rng.below(3000)
   strikes = List
     .filled_by(rng.below(4), _ => {
-      Strike {
-        ..any_strike(edit rng, sheet(), before: 1),
-        moment: moment + rng.between(-3, 3) * 500,
-      }
+      moved(any_strike(edit rng, sheet(), before: 1), to: moment + rng.between(-3, 3) * 500)
     })
     .sorted_by(strike => strike.moment)
 

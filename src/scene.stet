@@ -71,7 +71,7 @@ pub fn Draft.add_line(edit self, line: Str) {
   if @first_mistake is not none { return }
   if read_usual_throw(line.bytes) is some((moment, place, force)) {
     @note(place)
-    @strikes.push(Strike { moment, source: :ball(place), force })
+    @strikes.push(Strike(moment, :ball(place), force))
     return
   }
 
@@ -162,7 +162,7 @@ fn Draft.add_target(edit self, name: Str, points: Str, radius: Str, lap: Int, pa
 }
 
 fn Draft.add_strike(edit self, time: Str, source: Source, force: Str) {
-  @strikes.push(Strike { moment: @time(time), source, force: @number("the force", force, 1, 100) })
+  @strikes.push(Strike(@time(time), source, force: @number("the force", force, 1, 100)))
 }
 
 fn Draft.mistake(self, message: Str) -> Mistake { Mistake { line: @line, message } }
@@ -222,7 +222,7 @@ pub fn Draft.finish(take self) -> Scene fails Mistake {
   Scene {
     cabinet,
     acoustics: @acoustics,
-    balls: @balls else @strikes.count(strike => strike.source is :ball(_)),
+    balls: @balls else @strikes.count(strike => strike.source() is :ball(_)),
     targets: @targets,
     strikes: @strikes,
   }

@@ -2,7 +2,7 @@ import random
 import ./cabinet { sensor_count, silence }
 import ./controller { Controller, Hit }
 import ./detector { Detection }
-import ./fixtures { any_acoustics, any_cabinet, any_strike }
+import ./fixtures { any_acoustics, any_cabinet, any_strike, moved }
 import ./plain_detector { PlainDetector }
 import ./vibration { Wall }
 
@@ -65,7 +65,7 @@ test "a game that's heard in stretches has the verdicts of one controller" {
   var moment = 0
   strikes = List.filled_by(each(0, 70), _ => {
     moment += [rng.below(6000), rng.below(setup.settling()), setup.settling()][rng.below(3)]
-    Strike { ..any_strike(edit rng, cabinet, before: 1), moment }
+    moved(any_strike(edit rng, cabinet, before: 1), to: moment)
   })
 
   acoustics = Acoustics { noise: rng.below(60) }

@@ -56,7 +56,7 @@ pub fn measure(cabinet: Cabinet, acoustics: Acoustics, force: Force, throws: Int
 
 // The throw goes through the same samples, detectors and controller as one in a game.
 fn throw_at(edit rig: Rig, acoustics: Acoustics, place: Point, force: Force, moment: Int) -> Tally {
-  strike = Strike { moment, source: :ball(place), force }
+  strike = Strike(moment, :ball(place), force)
   until = (moment + frame_micros).round_down(block_micros)
   var tally = Tally { thrown: 1 }
   rig.run(acoustics, [strike], until, (_, verdict) => {

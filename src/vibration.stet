@@ -14,10 +14,25 @@ pub type Noise = Int where 0 <= it <= 5000
 
 // A knock is on one sensor's housing. No other sensor hears it, and it has no echo.
 pub type Source = ball(Point) | knock(Sensor)
-pub data Strike { moment: Int, source: Source, force: Force }
+
+// A script can be long, so this is packed into 16 bytes.
+pub type Strike { pub readonly moment: Int, x: u16, y: u16, jolted: u8?, pub readonly force: u8 }
+
+pub Strike is Equal
+
+pub fn Strike.new(moment: Int, source: Source, force: Force) -> Strike {
+  match source {
+    :ball(Point { x, y }) => Strike { moment, x: u16(x), y: u16(y), jolted: none, force: u8(force) }
+    :knock(sensor) => Strike { moment, x: 0, y: 0, jolted: u8(sensor), force: u8(force) }
+  }
+}
+
+pub fn Strike.source(self) -> Source {
+  if @jolted is some(sensor) { :knock(sensor) } else { :ball(Point { x: @x, y: @y }) }
+}
 
 pub fn Strike.place(self) -> Point? {
-  if @source is :ball(place) { place } else { none }
+  if @source() is :ball(place) { place } else { none }
 }
 
 pub data Acoustics {
@@ -101,7 +116,7 @@ pub fn Wall.rows(edit self, first: Size, end: Size) -> [List<Row>; sensor_count]
 }
 
 fn Wall.launch(edit self, strike: Strike) {
-  bounces = if strike.source is :ball(_) { max_bounces } else { 0 }
+  bounces = if strike.source() is :ball(_) { max_bounces } else { 0 }
   for across in -bounces..=bounces {
     spare = bounces - across.abs()
     for down in -spare..=spare {
@@ -116,7 +131,7 @@ pub fn Strike.height(self) -> F64 { height_per_force * F64(@force) }
 
 // The wave that reaches a sensor after so many bounces each way, unless it's too faint to matter.
 pub fn Strike.wave(self, cabinet: Cabinet, sensor: Sensor, across: Int, down: Int) -> Wave? {
-  match @source {
+  match @source() {
     :knock(jolted) => if jolted == sensor {
       Wave { sensor, arrival: @moment, height: @height() }
     } else {

@@ -154,14 +154,14 @@ simd fn Mixer.launch(edit self, job: Job) {
   @origins.clear()
   for index, strike in job.strikes {
     first = @origins.size
-    count = if strike.source is :ball(_) { job.mirrors.audible_groups(strike) } else { 1 }
+    count = if strike.source() is :ball(_) { job.mirrors.audible_groups(strike) } else { 1 }
     for group in 0..count { @origins.push(Origin { strike: index, group }) }
     (from, end) = (first * lanes, (first + count) * lanes)
     @arrivals.grow_to(end + batch_size, 0)
     @heights.grow_to(end + batch_size, 0.0)
     @heights[end..end + batch_size].copy_from([F32(0); batch_size])
 
-    :ball(place) = strike.source else {
+    :ball(place) = strike.source() else {
       @heights[from..from + lanes].copy_from([F32(0); lanes])
       @correct(job, from)
       continue

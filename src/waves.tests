@@ -42,7 +42,7 @@ test "the sums are the plain model's, and the rest are quiet" (seed: Int) {
 fn plain_sums(job: Job) -> List<Int> {
   var sums = List.filled(end_whole_row * lanes, 0)
   for strike in job.strikes {
-    bounces = if strike.source is :ball(_) { max_bounces } else { 0 }
+    bounces = if strike.source() is :ball(_) { max_bounces } else { 0 }
     for across in -bounces..=bounces {
       for down in across.abs() - bounces..=bounces - across.abs() {
         wave = strike.wave(job.mirrors.cabinet, job.sensor, across, down) else continue
@@ -60,7 +60,7 @@ fn plain_sums(job: Job) -> List<Int> {
 test "too many waves at once are refused" {
   var mixer = Mixer()
   mirrors = Mirrors(sheet())
-  strikes = List.filled(300, Strike { moment: 2000, source: :knock(0), force: 100 })
+  strikes = List.filled(300, Strike(2000, :knock(0), force: 100))
   expect mixer.mix(Job { mirrors, strikes, sensor: 0, start: 0 }, 0, 0) is none
   expect mixer.mix(Job { mirrors, strikes, sensor: 1, start: 0 }, 0, 0) == 0
 }
