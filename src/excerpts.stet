@@ -64,9 +64,11 @@ pub fn Sampler.excerpt(edit self, acoustics: Acoustics, window: Window, hear: fn
   for sensor in 0..sensor_count {
     job = Job { mirrors: @mirrors, strikes: window.strikes, sensor, start: base * row_micros }
     quiet_from = @mixer.mix(job, quiet, rows_to_measure) else {
+      // The plain model makes every sensor's rows at once.
       var wall = Wall(cabinet, acoustics, window.strikes)
-      hear(sensor, wall.rows(max(window.first - 1, 0), window.end + rows_to_measure)[sensor])
-      continue
+      rows = wall.rows(max(window.first - 1, 0), window.end + rows_to_measure)
+      for rest in sensor..sensor_count { hear(rest, rows[rest]) }
+      return
     }
 
     end = min(quiet_from, window.end - base)
