@@ -162,8 +162,11 @@ simd fn Locator.best_cell(self, lags: Lags) -> (Cell, Int)? {
 
       patch = masks.first_set_bit(patches_left)
       (part, misfit) = smallest(tables.misfits(lags, patch))
-      if misfit < to_beat { (best, to_beat) = (Cell { region, patch, part }, misfit) }
-      patches_left = masks.clear_first_set_bit(patches_left) & below(patch_misfits, to_beat)
+      patches_left = masks.clear_first_set_bit(patches_left)
+      if misfit < to_beat {
+        (best, to_beat) = (Cell { region, patch, part }, misfit)
+        patches_left &= below(patch_misfits, to_beat)
+      }
     }
 
     regions_left = masks.clear_first_set_bit(regions_left) & below(region_misfits, to_beat)
