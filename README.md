@@ -54,9 +54,10 @@ and up to a day. Lines come in any order, `#` starts a comment, and only the fir
 | `knock 3000 on 2 force 70` | Something jolts just that sensor | |
 
 ## How the controller works
-It uses only integers, and takes 1 ms blocks of samples at 250 kHz.
+Once its tables are built it uses only integers. It samples at 250 kHz, and makes its calls at the
+end of a 1 ms block.
 - src/detector.stet finds onsets against a ring of 16 samples, and they wait in rings of 32.
-- src/locate.stet searches 512 × 512 cells through three levels of 16-bit delay tables (2 MB).
+- src/locate.stet searches 512 × 512 cells through three levels of integer delay tables (1 MB).
 - src/echoes.stet predicts when a hit's echoes are due, and how loud they can be.
 - src/controller.stet gives each hit four onsets and throws out its echoes. If another ball's waves
   are mixed in, it accepts a location only when that location's echoes were heard too.
@@ -67,9 +68,29 @@ misplaced by over 6 cm, or 1 in 60 on the worst wall that was tried (4000 × 500
 for the simulated wall, which has no grain or dispersion, and whose speed and echo the controller
 knows exactly.
 
-On the machine that built it, the controller's slowest 20 ms frame took 0.04 ms for lone throws, and
-2 ms on a cabinet that was set up badly on purpose (slow/frame_time.stet). A whole day's game of
-86,401 throws takes 51 s and 23 MB.
+On the machine that built it, the controller's slowest 20 ms frame took 0.02 ms for lone throws, and
+3 ms on a cabinet that was set up badly on purpose (slow/frame_time.stet).
+
+## How the simulation is fast
+src/vibration.stet defines every sample, and `samples` prints those. The other commands give what
+hearing all of them would, with far less work.
+- src/waves.stet adds up the waves in vectors, and asks the plain model wherever a rounding is close.
+- src/excerpts.stet makes only the samples around those that are beyond the threshold.
+- src/session.stet cuts a game where the wall has settled, and hears the stretches on every core.
+- src/projector.stet draws the lights on every core, 16 lights at a time.
+
+These are for the busy hour of 8,000 throws that `test/busy_hour.sh --scene` prints, on four cores
+with AVX-512. With only AVX2 they take about half as long again.
+
+| Command | Time | Memory |
+|-|-|-|
+| `play` | 0.03 s | 4.6 MB |
+| `lights`, which writes 1.7 GB | 0.14 s to /dev/null, and about 0.5 s into a pipe | 5.4 MB |
+| `map --throws 500` | 0.27 s | 4.1 MB |
+
+A whole day's game of 86,401 throws takes 0.3 s and 6 MB. If the threshold is under 3.45 × noise,
+the noise alone can cross it, so every sample has to be made, on one core. An hour then takes 2 to
+3 s.
 
 ## What's proved, and what's only tested
 Proved, for calls that don't panic:
@@ -77,13 +98,16 @@ Proved, for calls that don't panic:
   place at its estimated moment of impact, or nothing if none did. Where a target is at a given
   moment is only tested.
 - Each onset belongs to at most one hit: a hit is located from four waiting onsets and spends them,
-  and a spent onset never waits again.
+  and a spent onset never waits again. That each onset is handed to a controller just once is only
+  tested.
 - Every hit is on the wall, and reports a misfit within the tolerance. That this is its true misfit,
   and that no cell fits better, is only tested, against trying every cell.
 - A reading that isn't located changes neither the score nor the balls, and while balls remain it's
   called a free throw.
-- Hearing a block and giving a verdict always end, and never allocate.
+- Hearing a row of samples, taking an onset and giving a verdict always end, and never allocate.
+  That leaves out the queue in which the simulation holds onsets for the controller.
 
 Only tested: that a call comes within a frame, that one ball makes one hit near where it struck,
 onset detection, echo separation, the scene reader, the lights, the map and all that's printed.
+That the fast code gives the same samples, calls and lights as the plain versions is only tested too.
 Overflows and indexes that aren't proved safe are checked at run time.

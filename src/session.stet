@@ -80,9 +80,10 @@ pub fn length(scene: Scene) -> Int {
   ((scene.strikes.last()?.moment else 0) + afterglow).round_up(frame_micros)
 }
 
-// After this long with no strike, the wall is still and the controller has forgotten it. The last
-// onset is a call within two crossings and three blocks, after which it's deaf for two more
-// crossings, and that's less than it listens for the echoes of a hit.
+// After this long with no strike, the wall is still and the controller is as good as new. It has
+// called its last onset within two crossings and three blocks, and been deaf for two more
+// crossings. Both together are shorter than the time for which it expects a hit's echoes, plus
+// those blocks.
 fn Setup.settling(self) -> Int { @reach + last_flight(@edges.crossing) + 4 * block_micros }
 
 // A round is what's played at once, on every core. Each core takes a stretch of it at a time.
