@@ -43,6 +43,7 @@ fn main() -> u8 {
     sensors: sensors_at(50, 50),
     speed: 1000,
     echo: 50,
+    noise_peak: Acoustics {}.noise_peak(),
     threshold: 200,
     tolerance: 24,
   }

@@ -22,6 +22,7 @@ pub type Side = Int where 100 <= it <= max_length
 pub type Speed = Int where 100 <= it <= 6000  // Meters a second, or millimeters a millisecond.
 pub type Percent = Int where 0 <= it <= 100
 pub type Threshold = Int where 1 <= it <= 32_767
+pub type Magnitude = Int where 0 <= it <= 32_768
 pub type Tolerance = Int where 0 <= it <= 1000
 
 // One millisecond of samples, from one sensor and from all of them.
@@ -52,10 +53,11 @@ pub data Cabinet {
   width: Side,
   height: Side,
   sensors: [Point; sensor_count],
-  speed: Speed,          // How fast a vibration travels in the wall.
-  echo: Percent,         // How much of a wave's height an edge reflects.
-  threshold: Threshold,  // How far a sample must rise above the recent level to be an onset.
-  tolerance: Tolerance,  // How far the sensors may disagree about the moment of an impact.
+  speed: Speed,           // How fast a vibration travels in the wall.
+  echo: Percent,          // How much of a wave's height an edge reflects.
+  noise_peak: Magnitude,  // The most that noise adds to a sample, as measured on the still wall.
+  threshold: Threshold,   // How far a sample must rise above the recent level to be an onset.
+  tolerance: Tolerance,   // How far the sensors may disagree about the moment of an impact.
 }
 
 pub fn Cabinet.has(self, point: Point) -> Bool { point.x <= @width and point.y <= @height }

@@ -56,6 +56,18 @@ test "one ball makes one hit where it struck, whatever its echoes" {
   }
 }
 
+test "a faint echo that's swollen by noise isn't taken for another ball" {
+  setup = Setup(cabinet_of(2400, 1200, speed: 1000, inset: 300))
+  (thrown, seed) = each((ball(800, 1431, 453, force: 21), 110), (ball(931, 1069, 1071, 46), 488))
+  expect verdicts(setup, [thrown], seed) is [hit] and is_hit_by(hit, thrown)
+}
+
+test "an echo whose last samples catch the next one isn't taken for another ball" {
+  setup = Setup(cabinet_of(900, 1800, speed: 500, inset: 100))
+  thrown = ball(852, 529, 1346, force: 74)
+  expect verdicts(setup, [thrown], seed: 14_886) is [hit] and is_hit_by(hit, thrown)
+}
+
 test "two balls at once are two hits, and not one halfway between them" {
   // Every sensor hears its first wave at the same time, as it would from the center.
   balls = [ball(1000, 700, 600), ball(1000, 1700, 600)]

@@ -3,7 +3,7 @@
 // A small ring holds the latest magnitudes. A sample starts an onset if it rises well above their
 // mean, so a wave is heard over the dying ring of the one before, but that ring itself isn't.
 import masks
-import ./cabinet { Row, Threshold, block_micros, row_samples, sample_micros }
+import ./cabinet { Magnitude, Row, Threshold, block_micros, row_samples, sample_micros }
 
 // Each row replaces the whole ring.
 const ring_size = row_samples
@@ -17,8 +17,6 @@ pub const max_latency = (peak_samples + rise_samples + 1) * sample_micros
 
 // How many rows an onset can go on for, after the one that it starts in.
 pub const rows_to_measure = peak_samples / row_samples
-
-pub type Magnitude = Int where 0 <= it <= 32_768
 
 pub data Onset { time: Int, peak: Magnitude }
 

@@ -6,10 +6,13 @@ import ./detector { Onset }
 import ./locate { Impact }
 
 const max_bounces = 8
-const build_up = 200   // Echoes that overlap can set off the detector this long after the first.
-const peak_span = 128  // An echo that comes this soon after an onset adds to its peak.
+const build_up = 200  // Echoes that overlap can set off the detector this long after the first.
 const max_witness_slack = 12
 const full_height = 1 << 16  // The share of its height that a wave has before any bounce.
+
+// An echo that comes this soon after an onset adds to its peak. That's measured for 128
+// microseconds, and the rest is for errors in the onset's time and in the hit's place.
+const peak_span = 136
 
 // The mirror images are tried in tiles of 8 by 8, and the nearest tile nearly always settles it.
 // These are the reflections across and down of each tile's first image.
@@ -107,8 +110,9 @@ simd fn Echoes.reach(self, sensor: Sensor, flight: Int, peak: Int) -> Bool {
   far = u64(max(flight + peak_span, 0) * cabinet.speed)
   (least, span) = (near * near, far * far - near * near)
 
-  // The prediction is raised by a quarter, for noise.
-  heard = peak * spreading(cabinet, flight) * full_height * 4
+  // A peak may be above the prediction by a quarter, or if it's faint, by as much as noise adds.
+  heard =
+    min(4 * peak, 5 * max(peak - cabinet.noise_peak, 1)) * spreading(cabinet, flight) * full_height
   var due = [u64(0); tile_side]
   for tile in @edges.tiles {
     across = tile.across.squared_distances(@impact.place.x, cabinet.sensors[sensor].x)

@@ -58,7 +58,9 @@ fn Echoes.plain_include(self, sensor: Sensor, onset: Onset) -> Bool {
     height = height * cabinet.echo / 100
   }
 
-  onset.peak * spreading(cabinet, flight) * full_height * 4 <= due * @strength * 5
+  unit = spreading(cabinet, flight) * full_height
+  onset.peak * unit * 4 <= due * @strength * 5
+    or max(onset.peak - cabinet.noise_peak, 1) * unit <= due * @strength
 }
 
 test "tiles of images explain the same onsets as one image at a time" (seed: Int) {

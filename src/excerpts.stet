@@ -18,7 +18,7 @@ pub fn reach(cabinet: Cabinet) -> Int { (max_bounces + 1) * (cabinet.crossing() 
 
 // How high the waves can be with no sample beyond the threshold. It's negative if noise alone can.
 pub fn headroom(cabinet: Cabinet, acoustics: Acoustics) -> Int {
-  cabinet.threshold - ((510 * noise_scale(acoustics) + 2048) >> 12)
+  cabinet.threshold - acoustics.noise_peak()
 }
 
 fn noise_scale(acoustics: Acoustics) -> Int { acoustics.noise * 4096 / 148 }

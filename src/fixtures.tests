@@ -9,7 +9,16 @@ pub fn point(x: Int, y: Int) -> Point { Point { x, y } }
 pub fn cabinet_of(width: Int, height: Int, speed: Int, inset: Int) -> Cabinet {
   (right, bottom) = (width - inset, height - inset)
   sensors = [point(inset, inset), point(right, inset), point(inset, bottom), point(right, bottom)]
-  Cabinet { width, height, sensors, speed, echo: 50, threshold: 200, tolerance: 24 }
+  Cabinet {
+    width,
+    height,
+    sensors,
+    speed,
+    echo: 50,
+    noise_peak: Acoustics {}.noise_peak(),
+    threshold: 200,
+    tolerance: 24,
+  }
 }
 
 // A whole sheet of plywood, in which a wave goes a millimeter each microsecond.
@@ -55,6 +64,7 @@ pub fn any_cabinet(edit rng: random.Rng) -> Cabinet {
   Cabinet {
     ..cabinet,
     echo: [0, 50, 100, rng.below(100)][rng.below(4)],
+    noise_peak: [cabinet.noise_peak, rng.below(400)][rng.below(2)],
     threshold: [200, rng.between(1, 400), rng.between(1, 32_767)][rng.below(3)],
     tolerance: [24, rng.below(1001)][rng.below(2)],
   }

@@ -1,6 +1,6 @@
 // The plain version of the detector, which takes one sample at a time.
-import ./cabinet { Threshold, sample_micros }
-import ./detector { Magnitude, Onset }
+import ./cabinet { Magnitude, Threshold, sample_micros }
+import ./detector { Onset }
 
 const ring_size = 16
 const peak_samples = 32

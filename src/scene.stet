@@ -209,6 +209,7 @@ pub fn Draft.finish(take self) -> Scene fails Mistake {
     sensors,
     speed: @speed,
     echo: @echo,
+    noise_peak: @acoustics.noise_peak(),
     threshold,
     tolerance: @tolerance else default_tolerance(@speed),
   }

@@ -31,7 +31,14 @@ test "every kind of line, in any order" {
     wall 2400 1200
     """)
   expect scene == Scene {
-    cabinet: Cabinet { ..sheet(), speed: 900, echo: 20, threshold: 77, tolerance: 44 },
+    cabinet: Cabinet {
+      ..sheet(),
+      speed: 900,
+      echo: 20,
+      noise_peak: 34,
+      threshold: 77,
+      tolerance: 44,
+    },
     acoustics: Acoustics { noise: 10, seed: 30 },
     balls: 9,
     targets: [

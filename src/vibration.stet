@@ -5,8 +5,8 @@
 import math { tau }
 import random
 import ./cabinet {
-  Block, Cabinet, Point, Sensor, block_micros, block_samples, sample_micros, Row, row_micros,
-  row_samples, sensor_count, silence,
+  Block, Cabinet, Magnitude, Point, Sensor, block_micros, block_samples, sample_micros, Row,
+  row_micros, row_samples, sensor_count, silence,
 }
 
 pub type Force = Int where 1 <= it <= 100
@@ -39,6 +39,9 @@ pub data Acoustics {
   noise: Noise = 40,  // The standard deviation of each sample's noise.
   seed: Int = 1,
 }
+
+// The most that the noise adds to a sample, or takes from it.
+pub fn Acoustics.noise_peak(self) -> Magnitude { (510 * (@noise * 4096 / 148) + 2048) >> 12 }
 
 const height_per_force = 300.0
 
