@@ -23,6 +23,8 @@
 - A miss uses a ball. With no balls left, each reading is listed as "game over" and changes nothing.
 - A hit needs all four sensors. A throw that some hear earns a free throw. One that none hears gets
   no call, and uses no ball.
+- If a sensor was barely set off, just after a wave that was too faint for that, it may have heard
+  an echo. That's a free throw, unless the hit's far echoes bear it out.
 - One free throw covers a whole disturbance: the cabinet then ignores the wall until it has been
   still for as long as a wave takes to cross it twice. A ball that lands meanwhile isn't used up.
 - A free throw has no moment of impact, so its line gives the time of its first onset.

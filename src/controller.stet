@@ -137,9 +137,13 @@ fn best_hit(locator: Locator, edges: Edges, rings: Rings, leader: Sensor) -> Hit
     hit = Hit { impact, onsets: serials }
 
     // This is the usual case: each sensor's first onset, and nothing after it but its echoes.
-    if combination == 0 and not is_contested(edges, rings, hit) { return hit }
+    if combination == 0
+        and not is_contested(edges, rings, hit)
+        and not may_be_late(edges, rings, hit) {
+      return hit
+    }
 
-    // Waves from two sources can fit a place that nothing struck, so the echoes must bear it out.
+    // Any other four onsets can fit a place that nothing struck, so the echoes must bear it out.
     witnesses = count_witnesses(edges, rings, hit)
     if witnesses > most_witnesses {
       best = hit
@@ -177,6 +181,14 @@ fn is_contested(edges: Edges, rings: Rings, hit: Hit) -> Bool {
   })
 
   strays > 0
+}
+
+// Whether a sensor may have missed a soft ball's direct wave, and been set off by the echoes from
+// its own corner. Those are three, so with that wave they're at most four times as high as it.
+fn may_be_late(edges: Edges, rings: Rings, hit: Hit) -> Bool {
+  onsets_of(rings, hit.onsets).any(onset => {
+    onset.follows_stir and onset.peak <= 4 * edges.cabinet.threshold
+  })
 }
 
 // How many onsets came exactly when a proposed hit's echoes should.

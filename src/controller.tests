@@ -68,6 +68,14 @@ test "an echo whose last samples catch the next one isn't taken for another ball
   expect verdicts(setup, [thrown], seed: 14_886) is [hit] and is_hit_by(hit, thrown)
 }
 
+test "a soft ball isn't located by the echoes that its far sensors heard" {
+  setup = Setup(Cabinet { ..sheet(), echo: 80 })
+  expect verdicts(setup, [ball(10_000, 1109, 1085, force: 5)], seed: 3) is [:unlocated(_)]
+
+  harder = ball(10_000, 1109, 1085, force: 8)
+  expect verdicts(setup, [harder], seed: 3) is [hit] and is_hit_by(hit, harder)
+}
+
 test "two balls at once are two hits, and not one halfway between them" {
   // Every sensor hears its first wave at the same time, as it would from the center.
   balls = [ball(1000, 700, 600), ball(1000, 1700, 600)]

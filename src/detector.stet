@@ -3,7 +3,7 @@
 // A small ring holds the latest magnitudes. A sample starts an onset if it rises well above their
 // mean, so a wave is heard over the dying ring of the one before, but that ring itself isn't.
 import masks
-import ./cabinet { Magnitude, Row, Threshold, block_micros, row_samples, sample_micros }
+import ./cabinet { Cabinet, Magnitude, Row, Threshold, block_micros, row_samples, sample_micros }
 
 // Each row replaces the whole ring.
 const ring_size = row_samples
@@ -18,7 +18,12 @@ pub const max_latency = (peak_samples + rise_samples + 1) * sample_micros
 // How many rows an onset can go on for, after the one that it starts in.
 pub const rows_to_measure = peak_samples / row_samples
 
-pub data Onset { time: Int, peak: Magnitude }
+// A stir is a run of samples that are beyond both the threshold and the noise, with gaps of up to
+// this many samples. A wave that's too faint for an onset can still make one.
+const max_stir_gap = 256
+const stir_lead = 24  // A stir that began longer than this before an onset was an earlier wave's.
+
+pub data Onset { time: Int, peak: Magnitude, follows_stir: Bool = false }
 
 // An onset, and the end of the block that had its last sample.
 pub data Detection { onset: Onset, known_at: Int }
@@ -26,22 +31,31 @@ pub data Detection { onset: Onset, known_at: Int }
 type Lanes = [i32; row_samples]
 type Countdown = Int where 0 <= it <= peak_samples
 
+// The ticks of a stir's first sample, and of its latest.
+type Stir { first: Int = 0, last: Int = -max_stir_gap - 1 }
+
 pub type Detector {
   threshold: Threshold,
+  stir_level: Magnitude,
+  stir: Stir = Stir {},
   ring: Lanes = [0; ring_size],
   ring_total: i32 = 0,
   pub readonly next_row: Size = 0,
   latest_time: Int = 0,
+  latest_follows_stir: Bool = false,
   latest_peaks: Lanes = [0; row_samples],  // The latest onset's peak is the greatest of these.
   samples_to_measure: Countdown = 0,       // How many more count toward it.
 }
 
-pub fn Detector.new(threshold: Threshold) -> Detector { Detector { threshold } }
+pub fn Detector.new(cabinet: Cabinet) -> Detector {
+  Detector { threshold: cabinet.threshold, stir_level: max(cabinet.threshold, cabinet.noise_peak) }
+}
 
 // Takes a later row, and returns the onset that it completes, if there is one.
 //
-// Only a sample that's beyond the threshold can start an onset. So the caller may skip any row
-// that isn't one with such a sample, the row before that, or among the `rows_to_measure` after it.
+// Only a sample that's beyond the threshold can start an onset or a stir. So the caller may skip
+// any row that isn't one with such a sample, the row before that, or among the `rows_to_measure`
+// after.
 pub inline fn Detector.hear(edit self, row: Row) -> Detection? {
   claim never allocates
   claim terminates
@@ -71,11 +85,20 @@ pub inline fn Detector.hear(edit self, row: Row) -> Detection? {
   @samples_to_measure = max(busy - row_samples, 0)
   completed = if 0 < busy <= row_samples { @complete(tick + busy - 1) } else { none }
 
+  stirs = u64(masks.bitmask_x16(k => magnitudes[k] > i32(@stir_level)))
+  if stirs != 0 {
+    first = tick + masks.first_set_bit(stirs)
+    if first > @stir.last + max_stir_gap { @stir.first = first }
+    @stir.last = tick + stirs.bit_width() - 1
+  }
+
   rises = u64(masks.bitmask_x16(k => magnitudes[k] > triggers[k])) >> busy
   if rises != 0 {
     at = busy + masks.first_set_bit(rises)
     @latest_time =
       (tick + at) * sample_micros - time_to_rise(@ring, magnitudes, at, foot: triggers[at] / 2)
+    @latest_follows_stir = tick + at <= @stir.last + max_stir_gap
+      and @stir.first * sample_micros + stir_lead < @latest_time
     @samples_to_measure = peak_samples - (row_samples - at)
     for k in 0..row_samples {
       @latest_peaks[k] = if i32(k) < i32(at) { 0 } else { magnitudes[k] }
@@ -93,7 +116,8 @@ inline fn Detector.complete(self, last_tick: Size) -> Detection {
   for k in 0..row_samples { peak = max(peak, @latest_peaks[k]) }
 
   known_at = (last_tick * sample_micros / block_micros + 1) * block_micros
-  Detection { onset: Onset { time: @latest_time, peak }, known_at }
+  onset = Onset { time: @latest_time, peak, follows_stir: @latest_follows_stir }
+  Detection { onset, known_at }
 }
 
 // Each lane gets the sum of itself and those before it.

@@ -1,3 +1,4 @@
+import random
 import ./cabinet { Cabinet }
 import ./fixtures { ball, recording, rows_of, sheet }
 import ./plain_detector { PlainDetector }
@@ -7,8 +8,8 @@ fn record(acoustics: Acoustics, strikes: [Strike], echo: Int = 50) -> List<i16> 
   recording(Wall(Cabinet { ..sheet(), echo }, acoustics, strikes), sensor: 0, milliseconds: 16)
 }
 
-fn onsets_in(samples: [i16]) -> List<Onset> {
-  var detector = Detector(threshold: 200), onsets = List<Onset>()
+fn onsets_in(samples: [i16], cabinet: Cabinet = sheet()) -> List<Onset> {
+  var detector = Detector(cabinet), onsets = List<Onset>()
   for row in rows_of(samples) {
     Detection { onset, known_at } = detector.hear(row) else continue
     expect known_at - block_micros < onset.time + max_latency
@@ -43,6 +44,35 @@ test "a row at a time is the same as a sample at a time" (spikes: List<(u16, i16
   var samples = record(Acoustics { noise: noise / 3 }, [])
   for (at, height) in spikes { samples[Int(at) % samples.size] = height }
 
-  var plain = PlainDetector(threshold: 200)
+  var plain = PlainDetector(sheet())
   expect onsets_in(samples) == samples.filter_map(sample => plain.step(Int(sample).abs()))
+}
+
+// A sample of `height` comes some samples before an onset, over a hum that raises the trigger.
+fn follows_stir(height: i16, before: Size, noise_peak: Magnitude = 138) -> Bool {
+  var samples = List.filled(640, i16(30))
+  (samples[500 - before], samples[500]) = (height, 1000)
+  [onset] = onsets_in(samples, Cabinet { ..sheet(), noise_peak }) else panic("there's one onset")
+  onset.follows_stir
+}
+
+test "an onset says whether a fainter wave came just before it" {
+  expect follows_stir(201, before: 20) and not follows_stir(200, before: 20)
+  expect follows_stir(201, before: 8) and not follows_stir(201, before: 6)
+  expect follows_stir(201, before: 256) and not follows_stir(201, before: 257)
+  expect not follows_stir(220, before: 20, noise_peak: 220)
+}
+
+test "rows and samples agree near the threshold, and at full scale" (seed: Int) {
+  var rng = random.new(seed)
+  threshold = [1, 200, 20_000][rng.below(3)]
+  cabinet = Cabinet { ..sheet(), threshold, noise_peak: rng.below(400) }
+  (density, highest) = ([0.005, 0.05, 1.0][rng.below(3)], [2 * threshold, 65_536][rng.below(2)])
+  samples = List.filled_by(2048, _ => {
+    most = if rng.chance(density) { highest } else { threshold / 3 }
+    i16(rng.between(-most, most).clamp(-32_768, 32_767))
+  })
+
+  var plain = PlainDetector(cabinet)
+  expect onsets_in(samples, cabinet) == samples.filter_map(sample => plain.step(Int(sample).abs()))
 }

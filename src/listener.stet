@@ -18,14 +18,14 @@ pub fn Listener.new(locator: Locator, edges: Edges) -> Listener {
   Listener {
     locator,
     edges,
-    detectors: [Detector(locator.cabinet.threshold); sensor_count],
+    detectors: [Detector(locator.cabinet); sensor_count],
     controller: Controller(locator, edges),
   }
 }
 
 // Forgets all that it has heard.
 pub fn Listener.restart(edit self) {
-  @detectors = [Detector(@locator.cabinet.threshold); sensor_count]
+  @detectors = [Detector(@locator.cabinet); sensor_count]
   for edit waiting in @detections { waiting.clear() }
   @controller = Controller(@locator, @edges)
 }

@@ -1,13 +1,17 @@
 // The plain version of the detector, which takes one sample at a time.
-import ./cabinet { Magnitude, Threshold, sample_micros }
+import ./cabinet { Cabinet, Magnitude, Threshold, sample_micros }
 import ./detector { Onset }
 
 const ring_size = 16
 const peak_samples = 32
 const rise_samples = 5
+const max_stir_gap = 256
+const stir_lead = 24
 
 pub type PlainDetector {
   threshold: Threshold,
+  noise_peak: Magnitude,
+  stir: List<Size> = [],  // The tick of each sample in the stir that's going on.
   ring: [u16; ring_size] = [0; ring_size],
   ring_total: Int = 0,
   tick: Size = 0,
@@ -15,12 +19,19 @@ pub type PlainDetector {
   samples_to_measure: Size = 0,
 }
 
-pub fn PlainDetector.new(threshold: Threshold) -> PlainDetector { PlainDetector { threshold } }
+pub fn PlainDetector.new(cabinet: Cabinet) -> PlainDetector {
+  PlainDetector { threshold: cabinet.threshold, noise_peak: cabinet.noise_peak }
+}
 
 pub fn PlainDetector.step(edit self, magnitude: Magnitude) -> Onset? {
+  if @stir.last() is some(last) and @tick - last > max_stir_gap { @stir.clear() }
+  if magnitude > @threshold and magnitude > @noise_peak { @stir.push(@tick) }
+
   trigger = @threshold + 3 * @ring_total / (2 * ring_size)
   if @samples_to_measure == 0 and magnitude > trigger {
-    @latest = Onset { time: @time_of_rise(magnitude, trigger / 2), peak: magnitude }
+    time = @time_of_rise(magnitude, trigger / 2)
+    follows_stir = @stir.any(tick => time - tick * sample_micros > stir_lead)
+    @latest = Onset { time, peak: magnitude, follows_stir }
     @samples_to_measure = peak_samples
   }
 

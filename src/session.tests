@@ -14,7 +14,7 @@ fn plain_verdicts(
   until: Int,
 ) -> List<(Int, Verdict)> {
   var wall = Wall(setup.locator.cabinet, acoustics, strikes), block = silence
-  var detectors = [PlainDetector(setup.locator.cabinet.threshold); sensor_count]
+  var detectors = [PlainDetector(setup.locator.cabinet); sensor_count]
   var controller = Controller(setup.locator, setup.edges), given = List<(Int, Verdict)>()
   for millisecond in 0..until / block_micros {
     now = (millisecond + 1) * block_micros

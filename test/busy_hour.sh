@@ -42,6 +42,6 @@ expect() {
 }
 
 scene > hour.wall
-expect "488349144 598607" play hour.wall
-expect "116238056 1727850233" lights hour.wall
+expect "2053183372 598676" play hour.wall
+expect "858846561 1727850233" lights hour.wall
 expect "2783886952 942" map hour.wall --throws 500
