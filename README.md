@@ -60,16 +60,49 @@ end of a 1 ms block.
 - src/locate.stet searches 512 × 512 cells through three levels of integer delay tables (1 MB).
 - src/echoes.stet predicts when a hit's echoes are due, and how loud they can be.
 - src/controller.stet gives each hit four onsets and throws out its echoes. If another ball's waves
-  are mixed in, it accepts a location only when that location's echoes were heard too.
-
-On the wall above, a lone throw of force 30 is located to 2 mm on average. Of two balls that strike
-within 2 ms, about half are located. The rest earn a free throw, apart from about 1 in 2,000 that's
-misplaced by over 6 cm, or 1 in 60 on the worst wall that was tried (4000 × 500). These figures are
-for the simulated wall, which has no grain or dispersion, and whose speed and echo the controller
-knows exactly.
+  are mixed in, or a sensor may have missed the direct wave, it accepts a location only when that
+  location's echoes were heard too.
 
 On the machine that built it, the controller's slowest 20 ms frame took 0.02 ms for lone throws, and
 3 ms on a cabinet that was set up badly on purpose (slow/frame_time.stet).
+
+## How accurate it is
+On the wall above, a lone throw of force 30 is located to 2 mm on average. test/accuracy.sh
+measures the tables below, with places, forces and gaps drawn evenly. A ball is *located* if a hit
+is within 6 cm of it, and a hit is *misplaced* if no ball is. These are samples and not limits.
+They're for the simulated wall, which has no grain or dispersion, and whose speed, echo and noise the
+controller knows exactly.
+
+For 20,000 lone balls in each range of force, this is how many were located, how many were
+misplaced, and the worst error. The rest earned a free throw, or weren't heard. The last column is
+how many of all 60,000 got two calls, and two hits.
+
+| Wall | Force 1 to 9 | 10 to 29 | 30 to 100 | Twice |
+|-|-|-|-|-|
+| 2400 × 1200, sensors 50 mm in | 4395, 0, 23 mm | 19958, 0, 17 mm | 20000, 0, 15 mm | 0, 0 |
+| The same, `echo 80` | 4535, 0, 23 mm | 19960, 0, 17 mm | 20000, 0, 15 mm | 0, 0 |
+| The same, `speed 3000` | 7003, 6, 75 mm | 19998, 2, 73 mm | 20000, 0, 46 mm | 0, 0 |
+| 2400 × 1200, 300 mm in | 5955, 1, 60 mm | 19997, 0, 53 mm | 20000, 0, 32 mm | 1, 0 |
+| 600 × 600, 20 mm in, `echo 100` | 14085, 0, 42 mm | 20000, 0, 14 mm | 20000, 0, 9 mm | 7, 0 |
+| 4000 × 500, 50 mm in | 3429, 4, 74 mm | 19902, 5, 77 mm | 19999, 1, 62 mm | 0, 0 |
+| 4800 × 3600, 50 mm in, `echo 100` | 13, 1, 61 mm | 14153, 0, 23 mm | 20000, 0, 16 mm | 0, 0 |
+
+A soft ball's onsets are less exact, which matters most in a fast or narrow wall, and outside the
+sensors. Rarely, two sensors miss a very soft ball's direct wave altogether and hear its echoes,
+which can put it 10 cm off or more. A second call is a free throw that an echo earned.
+
+For 20,000 pairs of force 30 to 100 in each range of gaps, this is how many of the 40,000 balls were
+located, and how many hits were misplaced.
+
+| Wall | Up to 2 ms apart | 2 to 6 ms | 6 to 20 ms |
+|-|-|-|-|
+| 2400 × 1200, sensors 50 mm in | 23054, 39 | 35773, 109 | 39984, 3 |
+| The same, `echo 80` | 19446, 34 | 22413, 45 | 35204, 14 |
+| 2400 × 1200, 300 mm in | 14859, 390 | 33912, 380 | 39991, 1 |
+| 4000 × 500, 50 mm in | 17983, 494 | 22515, 79 | 39284, 19 |
+
+So on the first wall about 1 ball in 1,000 is misplaced within 2 ms of another, and 1 in 370 at 2 to
+6 ms. On the last two it's up to 1 in 80.
 
 ## How the simulation is fast
 src/vibration.stet defines every sample, and `samples` prints those. The other commands give what

@@ -1,6 +1,6 @@
 import random
 import ./cabinet { Cabinet, frame_micros }
-import ./fixtures { ball, cabinet_of, knock, moved, sheet }
+import ./fixtures { any_place, ball, cabinet_of, knock, moved, sheet }
 import ./session { Rig, Setup }
 import ./vibration { Acoustics, Strike }
 
@@ -53,6 +53,20 @@ test "one ball makes one hit where it struck, whatever its echoes" {
     thrown = any_ball(edit rng, shape)
     given = verdicts(setup, [thrown], seed)
     expect given.size == 1 and is_hit_by(given[0], thrown)
+  }
+}
+
+test "a lone ball of any force gets one call at most, with the sensors near the corners or far in" {
+  set_time_limit(120s)
+  shape = cabinet_of(2400, 1200, speed: 1000, inset: each(50, 150, 300))
+  setup = Setup(Cabinet { ..shape, echo: each(50, 80) })
+  var rng = random.new(1)
+  for force in 1..=100 {
+    thrown = Strike(rng.below(2000), :ball(any_place(edit rng, shape)), force)
+    match verdicts(setup, [thrown], seed: force) {
+      [] | [:unlocated(_)] => expect force < 12
+      given => expect given is [hit] and is_hit_by(hit, thrown, millimeters: 60.0)
+    }
   }
 }
 
