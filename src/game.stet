@@ -1,7 +1,7 @@
 // The rules of the game: what each of the controller's verdicts means for the player.
 import ./controller { Verdict }
 import ./locate { Impact }
-import ./target { Target, best_struck, covers }
+import ./target { Target, best_struck, covers, is_best_struck, misses_all }
 
 pub type Outcome = scored(target: Size) | missed | free_throw | game_over
 
@@ -18,6 +18,16 @@ pub fn Game.judge(edit self, targets: [Target], verdict: Verdict) -> Outcome {
   claim if verdict is :hit(hit) and old @balls_left > 0 {
     @balls_left == old @balls_left - 1 and is_due(@score - old @score, targets, hit.impact)
   }
+
+  // The call names the target that earned the points, and is a miss only if the ball was on none.
+  claim (result is :game_over) == (old @balls_left == 0)
+  claim if result is :scored(target) {
+    verdict is :hit(hit)
+      and is_best_struck(targets, target, hit.impact)
+      and @score == old @score + targets[target].points
+  }
+
+  claim if result is :missed { verdict is :hit(hit) and misses_all(targets, hit.impact) }
 
   if @balls_left == 0 { return :game_over }
   :hit(hit) = verdict else return :free_throw

@@ -12,10 +12,44 @@ pub type Waypoints = List<Point> where it.size > 0
 pub data Target { name: Text, points: Points, radius: Radius, lap: Lap, path: Waypoints }
 
 pub fn Target.center_at(self, moment: Int) -> Point {
+  claim (result.x, result.y) == position(self, moment)
+
   progress = moment.floor_mod(@lap) * @path.size
   (leg, along) = (progress / @lap, progress % @lap)
+  proof whole_laps_are_ignored(moment, @lap, @path.size)
   (from, to) = (@path[leg], @path[(leg + 1) % @path.size])
   Point { x: between(from.x, to.x, along, @lap), y: between(from.y, to.y, along, @lap) }
+}
+
+// Where a target is, to the millimeter. It has gone `legs + part / lap` legs since the clock began.
+spec fn position(target: Target, moment: Int) -> (Int, Int) {
+  Target { lap, path, .. } = target
+  (legs, part) = ((moment * path.size).floor_div(lap), (moment * path.size).floor_mod(lap))
+  (from, to) = (path[legs.floor_mod(path.size)], path[(legs + 1).floor_mod(path.size)])
+  (from.x + (to.x - from.x) * part / lap, from.y + (to.y - from.y) * part / lap)
+}
+
+proof fn whole_laps_are_ignored(moment: Int, lap: Int, count: Int) {
+  require lap > 0, count > 0
+
+  spec progress = moment.floor_mod(lap) * count
+  spec legs = (moment * count).floor_div(lap)
+  claim (moment * count).floor_mod(lap) == progress % lap
+  claim legs.floor_mod(count) == progress / lap
+  claim (legs + 1).floor_mod(count) == (progress / lap + 1) % count
+
+  laps = moment.floor_div(lap)
+  prove moment * count == laps * count * lap + progress
+  add_multiple(progress, laps * count, lap)
+  prove 0 <= progress / lap < count
+  add_multiple(progress / lap, laps, count)
+  add_multiple(progress / lap + 1, laps, count)
+}
+
+proof fn add_multiple(rest: Int, times: Int, divisor: Int) {
+  require rest >= 0, divisor > 0
+  claim (times * divisor + rest).floor_div(divisor) == times + rest / divisor
+  claim (times * divisor + rest).floor_mod(divisor) == rest % divisor
 }
 
 fn between(from: Int, to: Int, along: Int, whole: Int) -> Int {
@@ -26,27 +60,39 @@ fn between(from: Int, to: Int, along: Int, whole: Int) -> Int {
 }
 
 pub fn Target.is_struck_by(self, impact: Impact) -> Bool {
+  claim result == covers(self, impact.place, impact.moment)
+
   @center_at(impact.moment).squared_distance(impact.place) <= @radius * @radius
 }
 
 // Whether a place was on or inside the target's rim at that moment.
 pub spec fn covers(target: Target, place: Point, moment: Int) -> Bool {
-  center = target.center_at(moment)
-  (dx, dy) = (center.x - place.x, center.y - place.y)
+  (x, y) = position(target, moment)
+  (dx, dy) = (x - place.x, y - place.y)
   dx * dx + dy * dy <= target.radius * target.radius
 }
 
-// Returns the index of the most valuable target that was under the ball, and of equals, the first.
+// Whether this is the most valuable target that was under the ball, and of equals, the first.
+pub spec fn is_best_struck(targets: [Target], best: Size, impact: Impact) -> Bool {
+  best < targets.size
+    and covers(targets[best], impact.place, impact.moment)
+    and every index, other in targets {
+      if covers(other, impact.place, impact.moment) {
+        other.points < targets[best].points
+          or (other.points == targets[best].points and index >= best)
+      }
+    }
+}
+
+pub spec fn misses_all(targets: [Target], impact: Impact) -> Bool {
+  every target in targets { not covers(target, impact.place, impact.moment) }
+}
+
 pub fn best_struck(targets: [Target], impact: Impact) -> Size? {
   claim if result is some(best) {
-    best < targets.size and covers(targets[best], impact.place, impact.moment)
-  }
-
-  // The player is never denied a target that the ball was on.
-  claim every target in targets {
-    if covers(target, impact.place, impact.moment) {
-      result is some(best) and targets[best].points >= target.points
-    }
+    is_best_struck(targets, best, impact)
+  } else {
+    misses_all(targets, impact)
   }
 
   var best: Size? = none, best_points = 0
