@@ -64,9 +64,51 @@ pub fn Cabinet.has(self, point: Point) -> Bool { point.x <= @width and point.y <
 
 // The time that a wave takes to go `dx` across and `dy` down, to the nearest microsecond.
 pub fn Cabinet.travel_time(self, dx: Int, dy: Int) -> Int {
+  claim result == time_over(dx * dx + dy * dy, @speed)
+
   micrometers = ((dx * dx + dy * dy) * 1_000_000).isqrt()
   (micrometers + @speed / 2) / @speed
 }
 
+pub spec fn time_over(squared_distance: Int, speed: Speed) -> Int {
+  opaque
+
+  require 0 <= squared_distance <= Int.max_value() / 1_000_000
+
+  claim result >= 0
+
+  ((squared_distance * 1_000_000).isqrt() + speed / 2) / speed
+}
+
 // The time that a wave takes from one corner to the opposite one.
 pub fn Cabinet.crossing(self) -> Int { @travel_time(@width, @height) }
+
+// The time that a wave takes from a place to a sensor.
+pub spec fn Cabinet.delay(self, place: Point, sensor: Sensor) -> Int {
+  (dx, dy) = (place.x - @sensors[sensor].x, place.y - @sensors[sensor].y)
+  time_over(dx * dx + dy * dy, @speed)
+}
+
+// Whether its sensors are on the wall, and a wave crosses that in time for the deadline.
+pub spec fn Cabinet.is_workable(self) -> Bool {
+  time_over(@width * @width + @height * @height, @speed) <= max_crossing
+    and every sensor in @sensors { @has(sensor) }
+}
+
+pub proof fn delay_is_short(cabinet: Cabinet, place: Point, sensor: Sensor) {
+  require cabinet.is_workable(), cabinet.has(place)
+  claim cabinet.delay(place, sensor) <= max_crossing
+
+  Cabinet { width, height, sensors, speed, .. } = cabinet
+  (dx, dy) = (place.x - sensors[sensor].x, place.y - sensors[sensor].y)
+  prove dx * dx <= width * width
+  prove dy * dy <= height * height
+  farther_takes_longer(dx * dx + dy * dy, width * width + height * height, speed)
+}
+
+proof fn farther_takes_longer(near: Int, far: Int, speed: Speed) {
+  require 0 <= near <= far <= 2 * max_length * max_length
+  claim time_over(near, speed) <= time_over(far, speed)
+
+  prove (near * 1_000_000).isqrt() <= (far * 1_000_000).isqrt()
+}

@@ -8,8 +8,12 @@
 // a patch is 8 by 8 cells. The coarse tables hold the least and greatest delay inside each part,
 // which limit how well any of its cells can fit. Only a part that can't beat the best cell so far
 // is skipped, so the answer is as good as trying every cell.
+part proofs/locate
+
 import masks
-import ./cabinet { Cabinet, Point, max_crossing, sensor_count }
+import ./cabinet {
+  Cabinet, Point, Sensor, Speed, delay_is_short, max_crossing, max_length, sensor_count, time_over,
+}
 
 const split = 8
 const parts = split * split
@@ -38,6 +42,13 @@ type Lags = [Lag; sensor_count]
 
 pub type Locator { pub readonly cabinet: Cabinet, bounds: Bounds, regions: List<Region> }
   where regions.size == parts
+  claim @cabinet.is_workable()
+  // The tables hold every cell's true delays, and the coarse ones enclose them.
+  claim every index in 0..parts { @regions[index].is_right(@cabinet, index) }
+  claim every index in 0..parts { @bounds.enclose(@regions[index], index) }
+
+// When a wave reached each sensor.
+pub type Arrivals = [Int; sensor_count]
 
 pub data Impact { place: Point, moment: Int, misfit: Int }
 
@@ -47,10 +58,16 @@ pub fn Locator.new(cabinet: Cabinet) -> Locator {
   require cabinet.crossing() <= max_crossing, cabinet.sensors.all(sensor => cabinet.has(sensor))
 
   var regions = List.filled(parts, Region {})
-  regions.parallel_each((index, edit region) => region.fill(cabinet, index))
+  regions.parallel_each((index, edit region) => {
+    invariant every done in 0..index { regions[done].is_right(cabinet, done) }
+
+    region.fill(cabinet, index)
+  })
 
   var bounds = Bounds {}
   for part, region in regions {
+    invariant every done in 0..part { bounds.enclose(regions[done], done) }
+
     for sensor in 0..sensor_count {
       bounds.least[sensor][part] = least_of(region.patches.least[sensor])
       bounds.greatest[sensor][part] = greatest_of(region.patches.greatest[sensor])
@@ -61,52 +78,156 @@ pub fn Locator.new(cabinet: Cabinet) -> Locator {
 }
 
 simd fn Region.fill(edit self, cabinet: Cabinet, region: Part) {
+  proved require cabinet.is_workable()
+  claim @is_right(cabinet, region)
+
   for patch in 0..parts {
-    var xs = [0.0; split], ys = [0.0; split]
-    for k in 0..split {
-      diagonal = Cell { region, patch, part: k * (split + 1) }.center(cabinet)
-      (xs[k], ys[k]) = (F64(diagonal.x), F64(diagonal.y))
+    invariant every done in 0..patch {
+      every sensor in 0..sensor_count { @is_right_for(cabinet, region, done, sensor) }
     }
 
-    for sensor, place in cabinet.sensors {
-      delays = delays_to(place, cabinet.speed, xs, ys)
-      least = least_of(delays)
-      @patches.least[sensor][patch] = least
-      @patches.greatest[sensor][patch] = greatest_of(delays)
-      for part in 0..parts { @cells[patch][sensor][part] = u8(delays[part] - least) }
+    diagonal = diagonal_of(cabinet, region, patch)
+    for sensor in 0..sensor_count {
+      invariant every done in 0..patch {
+        every other in 0..sensor_count { @is_right_for(cabinet, region, done, other) }
+      }
+
+      invariant every done in 0..sensor { @is_right_for(cabinet, region, patch, done) }
+
+      delays = delays_to(cabinet.sensors[sensor], cabinet.speed, diagonal)
+      prove every part in 0..parts {
+        delays[part] == cabinet.delay(Cell { region, patch, part }.center(cabinet), sensor)
+      } by {
+        cells_line_up(cabinet, Cell { region, patch, part })
+        delay_is_short(cabinet, Cell { region, patch, part }.center(cabinet), sensor)
+      }
+
+      @store(patch, sensor, delays)
     }
   }
 }
 
-// This is `Cabinet.travel_time` for a grid of places. The squares are whole numbers under 2^52, so
-// their roots round down exactly, and the added half keeps each quotient clear of a whole number.
-inline fn delays_to(
-  sensor: Point,
-  speed: Int,
-  xs: [F64; split],
-  ys: [F64; split],
-) -> [Delay; parts] {
-  (rounding, pace) = (F64(speed / 2) + 0.5, 1.0 / F64(speed))
-  var delays: [Delay; parts] = [0; parts]
-  for row in 0..split {
-    for k in 0..split {
-      (dx, dy) = (xs[k] - F64(sensor.x), ys[row] - F64(sensor.y))
-      micrometers = ((dx * dx + dy * dy) * 1e6).sqrt().floor()
-      delays[row * split + k] =
-        i16(((micrometers + rounding) * pace).to_int_clamped(0, max_crossing))
+inline fn Region.store(edit self, patch: Part, sensor: Sensor, delays: [Delay; parts]) {
+  claim every part in 0..parts {
+    @delay(patch, part, sensor) == delays[part] and delays[part] <= @patches.greatest[sensor][patch]
+  }
+
+  claim every at in 0..parts {
+    every other in 0..sensor_count {
+      if at != patch or other != sensor {
+        @patches.least[other][at] == (old self).patches.least[other][at]
+          and @patches.greatest[other][at] == (old self).patches.greatest[other][at]
+          and @cells[at][other] == (old self).cells[at][other]
+      }
     }
   }
 
+  least = least_of(delays)
+  var excesses = [u8(0); parts]
+  for part in 0..parts { excesses[part] = u8(delays[part] - least) }
+  @patches.least[sensor][patch] = least
+  @patches.greatest[sensor][patch] = greatest_of(delays)
+  @cells[patch][sensor] = excesses
+}
+
+// The cells on a patch's diagonal have the x of each of its columns, and the y of each row.
+inline fn diagonal_of(cabinet: Cabinet, region: Part, patch: Part) -> [Point; split] {
+  claim every k in 0..split {
+    result[k] == Cell { region, patch, part: k * (split + 1) }.center(cabinet)
+  }
+
+  var diagonal = [Point { x: 0, y: 0 }; split]
+  for k in 0..split {
+    diagonal[k] = Cell { region, patch, part: k * (split + 1) }.center(cabinet)
+  }
+
+  diagonal
+}
+
+inline fn delays_to(sensor: Point, speed: Speed, diagonal: [Point; split]) -> [Delay; parts] {
+  claim every part in 0..parts {
+    result[part] == capped_delay(
+      diagonal[part % split].x - sensor.x,
+      diagonal[part / split].y - sensor.y,
+      speed,
+    )
+  }
+
+  var across: [Square; split] = [0; split]
+  var squares = [i32(0); parts]
+  var delays: [Delay; parts] = [0; parts]
+  for k in 0..split { across[k] = square(diagonal[k].x - sensor.x) }
+  for row in 0..split {
+    invariant every part in 0..row * split {
+      squares[part] == across[part % split] + square(diagonal[part / split].y - sensor.y)
+    }
+
+    down = square(diagonal[row].y - sensor.y)
+    for k in 0..split {
+      invariant every part in 0..row * split + k {
+        squares[part] == across[part % split] + square(diagonal[part / split].y - sensor.y)
+      }
+
+      squares[row * split + k] = across[k] + down
+    }
+  }
+
+  for part in 0..parts { delays[part] = delay_over(squares[part], speed) }
   delays
 }
 
+type Offset = Int where -max_length <= it <= max_length
+type Square = i32 where 0 <= it <= max_length * max_length
+
+inline fn square(offset: Offset) -> Square { i32(offset.abs() * offset.abs()) }
+
+// This is `Cabinet.travel_time` in floats, which run on vectors. Each added half keeps a result
+// clear of a whole number, so that it rounds down as it should.
+inline fn delay_over(squared_distance: i32, speed: Speed) -> Delay {
+  proved require 0 <= squared_distance <= 2 * max_length * max_length
+  claim result == min(time_over(squared_distance, speed), max_crossing)
+
+  quotient(micrometers_over(squared_distance) +% i32(speed / 2), speed)
+}
+
+inline fn micrometers_over(squared_distance: i32) -> i32 {
+  proved require 0 <= squared_distance <= 2 * max_length * max_length
+  claim result == (Int(squared_distance) * 1_000_000).isqrt() and 0 <= result <= 30_000_000
+
+  squared = F64(squared_distance) * 1e6 + 0.5
+  root = squared.sqrt()
+  whole = root.to_int_clamped(0, 30_000_000)
+  prove (root * root - squared).abs() <= 0.35
+  prove F64(whole) <= root < F64(whole) + 1.0
+  prove whole * whole <= Int(squared_distance) * 1_000_000
+  prove (whole + 1) * (whole + 1) > Int(squared_distance) * 1_000_000
+  i32(whole)
+}
+
+inline fn quotient(micrometers: i32, speed: Speed) -> Delay {
+  proved require 0 <= micrometers <= 31_000_000
+  claim result == min(micrometers / speed, max_crossing)
+
+  time = (F64(micrometers) + 0.5) * (1.0 / F64(speed))
+  whole = time.to_int_clamped(0, 1_000_000)
+  prove (time * F64(speed) - F64(micrometers) - 0.5).abs() <= 0.01
+  prove F64(whole) <= time < F64(whole) + 1.0
+  prove whole * speed <= micrometers
+  prove (whole + 1) * speed > micrometers
+  i16(min(i32(whole), max_crossing))
+}
+
 inline fn least_of(delays: [Delay; parts]) -> Delay {
+  claim every part in 0..parts { result <= delays[part] }
+
   var least = delays[0]
   for part in 0..parts { least = min(least, delays[part]) }
   least
 }
 
 inline fn greatest_of(delays: [Delay; parts]) -> Delay {
+  claim every part in 0..parts { result >= delays[part] }
+
   var greatest = delays[0]
   for part in 0..parts { greatest = max(greatest, delays[part]) }
   greatest
@@ -123,11 +244,39 @@ fn Cell.center(self, cabinet: Cabinet) -> Point {
   }
 }
 
+// When a ball would have had to strike this place, for the sensor to hear it when it did.
+spec fn opinion(cabinet: Cabinet, place: Point, arrivals: Arrivals, sensor: Sensor) -> Int {
+  arrivals[sensor] - cabinet.delay(place, sensor)
+}
+
+pub spec fn moment_at(cabinet: Cabinet, place: Point, arrivals: Arrivals) -> Int {
+  (a, b) = (opinion(cabinet, place, arrivals, 0), opinion(cabinet, place, arrivals, 1))
+  (c, d) = (opinion(cabinet, place, arrivals, 2), opinion(cabinet, place, arrivals, 3))
+  (a + b + c + d).floor_div(4)
+}
+
+pub spec fn misfit_at(cabinet: Cabinet, place: Point, arrivals: Arrivals) -> Int {
+  (a, b) = (opinion(cabinet, place, arrivals, 0), opinion(cabinet, place, arrivals, 1))
+  (c, d) = (opinion(cabinet, place, arrivals, 2), opinion(cabinet, place, arrivals, 3))
+  spread(a, b, c, d)
+}
+
+spec fn spread(a: Int, b: Int, c: Int, d: Int) -> Int {
+  max(max(a, b), max(c, d)) - min(min(a, b), min(c, d))
+}
+
+// Whether the impact is on the wall, has the true misfit and moment of its place, and is good
+// enough.
+pub spec fn Impact.fits(self, cabinet: Cabinet, arrivals: Arrivals) -> Bool {
+  cabinet.has(@place)
+    and @misfit == misfit_at(cabinet, @place, arrivals)
+    and @misfit <= cabinet.tolerance
+    and @moment == moment_at(cabinet, @place, arrivals)
+}
+
 // Returns the impact that fits the arrivals best, or none if none is within the tolerance.
-pub fn Locator.locate(self, arrivals: [Int; sensor_count]) -> Impact? {
-  claim if result is some(impact) {
-    @cabinet.has(impact.place) and impact.misfit <= @cabinet.tolerance
-  }
+pub fn Locator.locate(self, arrivals: Arrivals) -> Impact? {
+  claim if result is some(impact) { impact.fits(@cabinet, arrivals) }
 
   first = min(min(arrivals[0], arrivals[1]), min(arrivals[2], arrivals[3]))
   var lags: Lags = [0; sensor_count]
@@ -145,13 +294,16 @@ pub fn Locator.locate(self, arrivals: [Int; sensor_count]) -> Impact? {
 }
 
 simd fn Locator.best_cell(self, lags: Lags) -> (Cell, Int)? {
-  claim if result is some((_, misfit)) { misfit <= @cabinet.tolerance }
+  claim if result is some((cell, misfit)) {
+    misfit == @misfit(lags, cell) and misfit <= @cabinet.tolerance
+  }
 
   var best = Cell { region: 0, patch: 0, part: 0 }, to_beat = i16(@cabinet.tolerance + 1)
   region_misfits = least_misfits(lags, @bounds)
   var regions_left = below(region_misfits, to_beat)
   while regions_left != 0 {
     decreases regions_left
+    invariant to_beat > @cabinet.tolerance or to_beat == @misfit(lags, best)
 
     region = masks.first_set_bit(regions_left)
     tables = @regions[region]
@@ -159,6 +311,7 @@ simd fn Locator.best_cell(self, lags: Lags) -> (Cell, Int)? {
     var patches_left = below(patch_misfits, to_beat)
     while patches_left != 0 {
       decreases patches_left
+      invariant to_beat > @cabinet.tolerance or to_beat == @misfit(lags, best)
 
       patch = masks.first_set_bit(patches_left)
       (part, misfit) = smallest(tables.misfits(lags, patch))
@@ -193,16 +346,18 @@ inline fn least_misfits(lags: Lags, bounds: Bounds) -> [i16; parts] {
 }
 
 inline fn Region.misfits(self, lags: Lags, patch: Part) -> [i16; parts] {
+  claim every part in 0..parts { result[part] == @misfit(lags, patch, part) }
+
   var latest = [i16.min_value(); parts], earliest = [i16.max_value(); parts]
   for sensor in 0..sensor_count {
     lag = lags[sensor] - @patches.least[sensor][patch]
     for part in 0..parts {
-      opinion = lag - i16(@cells[patch][sensor][part])
-      (latest[part], earliest[part]) = (max(latest[part], opinion), min(earliest[part], opinion))
+      moment = lag - i16(@cells[patch][sensor][part])
+      (latest[part], earliest[part]) = (max(latest[part], moment), min(earliest[part], moment))
     }
   }
 
-  for part in 0..parts { latest[part] = latest[part] -% earliest[part] }  // It's under 2^15.
+  for part in 0..parts { latest[part] = latest[part] -% earliest[part] }
   latest
 }
 
@@ -212,7 +367,20 @@ inline fn below(misfits: [i16; parts], limit: i16) -> u64 {
 
 // Each misfit carries its part in its low bits, so that one vector minimum finds both.
 inline fn smallest(misfits: [i16; parts]) -> (Part, i16) {
+  claim result.1 == misfits[result.0] and every part in 0..parts { result.1 <= misfits[part] }
+
   var key = i32.max_value()
-  for part in 0..parts { key = min(key, i32(misfits[part]) * parts + i32(part)) }
+  for part in 0..parts {
+    invariant if part == 0 {
+      key == i32.max_value()
+    } else {
+      Int(key).floor_div(parts) == misfits[Int(key).floor_mod(parts)]
+    }
+
+    invariant every done in 0..part { Int(key).floor_div(parts) <= misfits[done] }
+
+    key = min(key, i32(misfits[part]) * parts + i32(part))
+  }
+
   (Int(key).floor_mod(parts), i16(Int(key).floor_div(parts)))
 }
