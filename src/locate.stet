@@ -10,6 +10,7 @@
 // is skipped, so the answer is as good as trying every cell.
 part proofs/locate
 
+import cost
 import masks
 import ./cabinet {
   Cabinet, Point, Sensor, Speed, delay_is_short, max_crossing, max_length, sensor_count, time_over,
@@ -18,6 +19,9 @@ import ./cabinet {
 const split = 8
 const parts = split * split
 const cells_per_side = split * split * split
+
+// At worst a search tries every cell.
+pub const max_search_steps = 2_500_000
 
 type Part = Int where 0 <= it < parts
 type Delay = i16 where 0 <= it <= max_crossing
@@ -244,6 +248,16 @@ fn Cell.center(self, cabinet: Cabinet) -> Point {
   }
 }
 
+// Every place on the wall is within half a cell of one's center, and half a millimeter for
+// rounding.
+pub proof fn cells_cover_the_wall(cabinet: Cabinet, place: Point) {
+  require cabinet.has(place)
+
+  spec center = cell_under(cabinet, place).center(cabinet)
+  claim 2 * cells_per_side * (center.x - place.x).abs() <= cabinet.width + cells_per_side
+  claim 2 * cells_per_side * (center.y - place.y).abs() <= cabinet.height + cells_per_side
+}
+
 // When a ball would have had to strike this place, for the sensor to hear it when it did.
 spec fn opinion(cabinet: Cabinet, place: Point, arrivals: Arrivals, sensor: Sensor) -> Int {
   arrivals[sensor] - cabinet.delay(place, sensor)
@@ -278,9 +292,23 @@ pub spec fn Impact.fits(self, cabinet: Cabinet, arrivals: Arrivals) -> Bool {
 pub fn Locator.locate(self, arrivals: Arrivals) -> Impact? {
   claim if result is some(impact) { impact.fits(@cabinet, arrivals) }
 
+  // No cell fits better, and the answer is none only if no cell is within the tolerance.
+  claim every cell: Cell {
+    misfit_at(@cabinet, cell.center(@cabinet), arrivals)
+      >= (result?.misfit else (@cabinet.tolerance + 1))
+  }
+
+  claim cost.steps() <= max_search_steps
+
   first = min(min(arrivals[0], arrivals[1]), min(arrivals[2], arrivals[3]))
   var lags: Lags = [0; sensor_count]
   for sensor, arrival in arrivals { lags[sensor] = try Lag.of(try i16.of(arrival - first)) }
+
+  prove every other: Cell {
+    misfit_at(@cabinet, other.center(@cabinet), arrivals) == @misfit(lags, other)
+  } by {
+    tables_are_true(self, other)
+  }
 
   (cell, misfit) = try @best_cell(lags)
   region = @regions[cell.region]
@@ -298,19 +326,51 @@ simd fn Locator.best_cell(self, lags: Lags) -> (Cell, Int)? {
     misfit == @misfit(lags, cell) and misfit <= @cabinet.tolerance
   }
 
+  claim every index in 0..parts {
+    @regions[index].has_none_below(lags, (result?.1 else (@cabinet.tolerance + 1)))
+  }
+
+  claim cost.steps() <= max_search_steps - 1000
+
   var best = Cell { region: 0, patch: 0, part: 0 }, to_beat = i16(@cabinet.tolerance + 1)
   region_misfits = least_misfits(lags, @bounds)
+  prove every index in 0..parts { @regions[index].has_none_below(lags, region_misfits[index]) } by {
+    region_is_bounded(self, lags, index)
+  }
+
   var regions_left = below(region_misfits, to_beat)
   while regions_left != 0 {
-    decreases regions_left
+    decreases regions_left.count_ones()
+    invariant cost.steps() <= 1000 + 38_000 * (parts - regions_left.count_ones())
+    invariant to_beat <= @cabinet.tolerance + 1
+    invariant every done in 0..parts {
+      has_bit(regions_left, done) or @regions[done].has_none_below(lags, to_beat)
+    }
+
     invariant to_beat > @cabinet.tolerance or to_beat == @misfit(lags, best)
 
     region = masks.first_set_bit(regions_left)
     tables = @regions[region]
     patch_misfits = least_misfits(lags, tables.patches)
+    prove every index in 0..parts {
+      tables.patch_has_none_below(lags, index, patch_misfits[index])
+    } by {
+      patch_is_bounded(self, lags, region, index)
+    }
+
     var patches_left = below(patch_misfits, to_beat)
+    spec earlier_best = to_beat
     while patches_left != 0 {
-      decreases patches_left
+      decreases patches_left.count_ones()
+      invariant cost.steps()
+        <= 2000
+          + 38_000 * (parts - regions_left.count_ones())
+          + 560 * (parts - patches_left.count_ones())
+      invariant to_beat <= earlier_best
+      invariant every done in 0..parts {
+        has_bit(patches_left, done) or tables.patch_has_none_below(lags, done, to_beat)
+      }
+
       invariant to_beat > @cabinet.tolerance or to_beat == @misfit(lags, best)
 
       patch = masks.first_set_bit(patches_left)
@@ -330,6 +390,8 @@ simd fn Locator.best_cell(self, lags: Lags) -> (Cell, Int)? {
 
 // For each part, a misfit that no cell in it can beat.
 inline fn least_misfits(lags: Lags, bounds: Bounds) -> [i16; parts] {
+  claim every part in 0..parts { result[part] == bounds.least_misfit(lags, part) }
+
   Bounds { least, greatest } = bounds
   var misfits = [i16(0); parts]
   for part in 0..parts {
@@ -362,6 +424,8 @@ inline fn Region.misfits(self, lags: Lags, patch: Part) -> [i16; parts] {
 }
 
 inline fn below(misfits: [i16; parts], limit: i16) -> u64 {
+  claim every part in 0..parts { has_bit(result, part) == (misfits[part] < limit) }
+
   masks.bitmask_x64(part => misfits[part] < limit)
 }
 

@@ -55,3 +55,67 @@ proof fn cells_line_up(cabinet: Cabinet, cell: Cell) {
   claim cell.center(cabinet).y
     == Cell { ..cell, part: cell.part / split * (split + 1) }.center(cabinet).y
 }
+
+spec fn Region.patch_has_none_below(self, lags: Lags, patch: Part, limit: Int) -> Bool {
+  every part in 0..parts { @misfit(lags, patch, part) >= limit }
+}
+
+spec fn Region.has_none_below(self, lags: Lags, limit: Int) -> Bool {
+  every patch in 0..parts { @patch_has_none_below(lags, patch, limit) }
+}
+
+spec fn Bounds.least_misfit(self, lags: Lags, part: Part) -> Int {
+  Bounds { least, greatest } = self
+  latest = max(
+    max(lags[0] - greatest[0][part], lags[1] - greatest[1][part]),
+    max(lags[2] - greatest[2][part], lags[3] - greatest[3][part]),
+  )
+
+  earliest = min(
+    min(lags[0] - least[0][part], lags[1] - least[1][part]),
+    min(lags[2] - least[2][part], lags[3] - least[3][part]),
+  )
+
+  latest - earliest
+}
+
+proof fn patch_is_bounded(locator: Locator, lags: Lags, region: Part, patch: Part) {
+  spec tables = locator.regions[region]
+  claim tables.patch_has_none_below(lags, patch, tables.patches.least_misfit(lags, patch))
+  claim tables.patches.least_misfit(lags, patch) >= locator.bounds.least_misfit(lags, region)
+
+  prove every sensor in 0..sensor_count {
+    tables.is_right_for(locator.cabinet, region, patch, sensor)
+  }
+}
+
+proof fn region_is_bounded(locator: Locator, lags: Lags, region: Part) {
+  claim locator.regions[region].has_none_below(lags, locator.bounds.least_misfit(lags, region))
+
+  prove every patch in 0..parts {
+    locator.regions[region].patch_has_none_below(
+      lags,
+      patch,
+      locator.bounds.least_misfit(lags, region),
+    )
+  } by {
+    patch_is_bounded(locator, lags, region, patch)
+  }
+}
+
+spec fn cell_under(cabinet: Cabinet, place: Point) -> Cell {
+  column = min(place.x * cells_per_side / cabinet.width, cells_per_side - 1)
+  row = min(place.y * cells_per_side / cabinet.height, cells_per_side - 1)
+  Cell {
+    region: row / parts * split + column / parts,
+    patch: row / split % split * split + column / split % split,
+    part: row % split * split + column % split,
+  }
+}
+
+proof fn tables_are_true(locator: Locator, cell: Cell) {
+  claim every sensor in 0..sensor_count {
+    locator.regions[cell.region].delay(cell.patch, cell.part, sensor)
+      == locator.cabinet.delay(cell.center(locator.cabinet), sensor)
+  }
+}
