@@ -10,6 +10,11 @@ pub const block_samples = 250
 pub const block_micros = block_samples * sample_micros
 pub const frame_micros = 20_000
 
+// The first time, from this one on, at which a block ends.
+pub spec fn block_end(time: Int) -> Int {
+  (time + block_micros - 1).floor_div(block_micros) * block_micros
+}
+
 // A verdict takes up to three crossings of the wall (one for the wave to reach a sensor, and two
 // to hear the rest and the first echoes) and two blocks, and is due within a frame.
 pub const max_crossing = (frame_micros - 2 * block_micros) / 3

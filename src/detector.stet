@@ -5,7 +5,8 @@
 import cost
 import masks
 import ./cabinet {
-  Cabinet, Magnitude, Row, Threshold, block_micros, row_micros, row_samples, sample_micros,
+  Cabinet, Magnitude, Row, Threshold, block_end, block_micros, row_micros, row_samples,
+  sample_micros,
 }
 
 // Each row replaces the whole ring.
@@ -35,7 +36,7 @@ pub data Onset { time: Int, peak: Magnitude, follows_stir: Bool = false }
 pub data Detection { onset: Onset, known_at: Int }
 
 pub spec fn Detection.is_prompt(self) -> Bool {
-  @onset.time < @known_at <= (@onset.time + max_latency).round_up(block_micros)
+  @onset.time < @known_at <= block_end(@onset.time + max_latency)
 }
 
 type Lanes = [i32; row_samples]
