@@ -24,7 +24,7 @@ fn slowest_frame(cabinet: Cabinet, balls_at_once: Int) -> Duration {
     heard = wall.rows(from.ceil_div(row_micros), until.ceil_div(row_micros))
     start = Clock.monotonic()
     for sensor, rows in heard { listener.hear(sensor, rows) }
-    listener.decide(until, (_, _) => {})
+    while listener.decide(until) is not none {}
     slowest = max(slowest, Clock.monotonic() - start)
   }
 

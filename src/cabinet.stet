@@ -10,6 +10,9 @@ pub const block_samples = 250
 pub const block_micros = block_samples * sample_micros
 pub const frame_micros = 20_000
 
+// An onset in the first samples can be timed a little before 0, but never as early as this.
+pub const before_game = -block_micros
+
 // The first time, from this one on, at which a block ends.
 pub spec fn block_end(time: Int) -> Int {
   (time + block_micros - 1).floor_div(block_micros) * block_micros

@@ -8,7 +8,7 @@
 import ./cabinet { Sensor, block_micros, sensor_count }
 import ./detector { Detection, Onset, max_latency }
 import ./echoes { Echoes, Edges }
-import ./locate { Impact, Locator }
+import ./locate { Arrivals, Impact, Locator }
 import ./onset_ring { OnsetRing }
 
 const choices = 4          // How many of each sensor's oldest onsets are tried as the direct wave.
@@ -20,8 +20,13 @@ type Rings = [OnsetRing; sensor_count]
 // The serial of one onset from each sensor.
 type Serials = [Size; sensor_count]
 
-pub data Hit { impact: Impact, onsets: Serials }
+// A location that four waiting onsets fit.
+data Proposal { impact: Impact, onsets: Serials }
+
+// A sensor's onsets all have different times, so `arrivals` says which four belong to the hit.
+pub data Hit { impact: Impact, arrivals: Arrivals }
 pub type Verdict = hit(Hit) | unlocated(heard_at: Int)
+pub data Ruling { made_at: Int, verdict: Verdict }
 
 pub type Controller {
   locator: read Locator,
@@ -29,15 +34,16 @@ pub type Controller {
   rings: Rings = [OnsetRing(); sensor_count],
   recent: [Echoes?; remembered_hits] = [none; remembered_hits],
   deaf_until: Int = Int.min_value(),
-  pub readonly now: Int = 0,  // The end of the latest block that had an onset or a verdict.
+  pub readonly now: Int,  // The end of the latest block that had an onset or a verdict.
 }
   // An onset that has been spent never waits again, so no later hit can have it.
   claim every method {
     every sensor in 0..sensor_count { @rings[sensor].follows((old @rings)[sensor]) }
   }
 
-pub fn Controller.new(locator: Locator, edges: Edges) -> Controller {
-  Controller { locator, edges }
+// It's for the onsets that come after the time `after`.
+pub fn Controller.new(locator: Locator, edges: Edges, after: Int) -> Controller {
+  Controller { locator, edges, now: after }
 }
 
 // Takes the next onset, in order of block and then of sensor. First take every verdict that's due
@@ -57,14 +63,16 @@ pub fn Controller.hear(edit self, sensor: Sensor, detection: Detection) {
 }
 
 // Lets time pass until the next verdict, if that's due by `until` with no more onsets.
-pub fn Controller.next_verdict(edit self, until: Int) -> Verdict? {
+pub fn Controller.next_verdict(edit self, until: Int) -> Ruling? {
   // A hit is the location of four onsets that were waiting, and it spends them.
-  claim if result is some(:hit(hit)) {
-    is_located_from(hit, @locator, old @rings)
-      and every sensor in 0..sensor_count { @rings[sensor].is_spent(hit.onsets[sensor]) }
+  claim if result?.verdict is some(:hit(hit)) {
+    any serials: Serials {
+      is_located_from(Proposal { impact: hit.impact, onsets: serials }, @locator, old @rings)
+        and every sensor in 0..sensor_count { @rings[sensor].is_spent(serials[sensor]) }
+    }
   }
 
-  claim if result is some(:hit(hit)) { hit.impact.misfit <= @locator.cabinet.tolerance }
+  claim if result?.verdict is some(:hit(hit)) { hit.impact.fits(@locator.cabinet, hit.arrivals) }
   claim never allocates
   claim terminates
 
@@ -74,6 +82,7 @@ pub fn Controller.next_verdict(edit self, until: Int) -> Verdict? {
   @now = due
 
   if best_hit(@locator, @edges, @rings, leader) is some(hit) {
+    arrivals = times_of(@rings, hit.onsets)
     echoes = Echoes(@edges, hit.impact, onsets_of(@rings, hit.onsets))
     for sensor, edit ring in @rings {
       ring.spend(hit.onsets[sensor])
@@ -82,21 +91,28 @@ pub fn Controller.next_verdict(edit self, until: Int) -> Verdict? {
 
     for at in reverse 1..remembered_hits { @recent[at] = @recent[at - 1] }
     @recent[0] = echoes
-    return :hit(hit)
+    return Ruling { made_at: @now, verdict: :hit(Hit { impact: hit.impact, arrivals }) }
   }
 
   // With no location the echoes can't be predicted, and some four of them might fit one by chance.
   // So everything is ignored until the wall is still.
   for edit ring in @rings { ring.spend_where(_ => true) }
   @deaf_until = @now + 2 * @edges.crossing
-  :unlocated(heard_at)
+  Ruling { made_at: @now, verdict: :unlocated(heard_at) }
+}
+
+// Whether it would treat all onsets after this time just as a new controller would.
+pub fn Controller.is_at_rest(self, time: Int) -> Bool {
+  oldest(@rings) is none
+    and @deaf_until <= time
+    and not @recent.any(hit => hit is some(echoes) and echoes.end() > time)
 }
 
 spec fn are_waiting(rings: Rings, serials: Serials) -> Bool {
   every sensor in 0..sensor_count { rings[sensor].get(serials[sensor]) is not none }
 }
 
-spec fn is_located_from(hit: Hit, locator: Locator, rings: Rings) -> Bool {
+spec fn is_located_from(hit: Proposal, locator: Locator, rings: Rings) -> Bool {
   are_waiting(rings, hit.onsets) and locator.locate(times_of(rings, hit.onsets)) == hit.impact
 }
 
@@ -127,14 +143,14 @@ fn times_of(rings: Rings, serials: Serials) -> [Int; sensor_count] {
 }
 
 // Finds the hit that the leader's oldest onset belongs to.
-fn best_hit(locator: Locator, edges: Edges, rings: Rings, leader: Sensor) -> Hit? {
+fn best_hit(locator: Locator, edges: Edges, rings: Rings, leader: Sensor) -> Proposal? {
   claim if result is some(hit) { is_located_from(hit, locator, rings) }
 
-  var best: Hit? = none, most_witnesses = min_witnesses - 1
+  var best: Proposal? = none, most_witnesses = min_witnesses - 1
   for combination in 0..choices * choices * choices {
     serials = choose(rings, leader, combination) else continue
     impact = locator.locate(times_of(rings, serials)) else continue
-    hit = Hit { impact, onsets: serials }
+    hit = Proposal { impact, onsets: serials }
 
     // This is the usual case: each sensor's first onset, and nothing after it but its echoes.
     if combination == 0
@@ -168,7 +184,7 @@ fn choose(rings: Rings, leader: Sensor, combination: Size) -> Serials? {
 }
 
 // Whether another source's waves may be mixed in with a proposed hit's own.
-fn is_contested(edges: Edges, rings: Rings, hit: Hit) -> Bool {
+fn is_contested(edges: Edges, rings: Rings, hit: Proposal) -> Bool {
   direct = onsets_of(rings, hit.onsets)
   echoes = Echoes(edges, hit.impact, direct)
 
@@ -185,14 +201,14 @@ fn is_contested(edges: Edges, rings: Rings, hit: Hit) -> Bool {
 
 // Whether a sensor may have missed a soft ball's direct wave, and been set off by the echoes from
 // its own corner. Those are three, so with that wave they're at most four times as high as it.
-fn may_be_late(edges: Edges, rings: Rings, hit: Hit) -> Bool {
+fn may_be_late(edges: Edges, rings: Rings, hit: Proposal) -> Bool {
   onsets_of(rings, hit.onsets).any(onset => {
     onset.follows_stir and onset.peak <= 4 * edges.cabinet.threshold
   })
 }
 
 // How many onsets came exactly when a proposed hit's echoes should.
-fn count_witnesses(edges: Edges, rings: Rings, hit: Hit) -> Int {
+fn count_witnesses(edges: Edges, rings: Rings, hit: Proposal) -> Int {
   echoes = Echoes(edges, hit.impact, onsets_of(rings, hit.onsets))
   count_others(rings, hit, (sensor, onset) => {
     echoes.is_witness(sensor, onset) and echoes.include(sensor, onset)
@@ -200,7 +216,7 @@ fn count_witnesses(edges: Edges, rings: Rings, hit: Hit) -> Int {
 }
 
 // Counts among the waiting onsets that aren't the hit's own.
-fn count_others(rings: Rings, hit: Hit, is_counted: fn(Sensor, Onset) -> Bool) -> Int {
+fn count_others(rings: Rings, hit: Proposal, is_counted: fn(Sensor, Onset) -> Bool) -> Int {
   var count = 0
   for sensor, ring in rings {
     for serial in ring.first..ring.end {

@@ -6,25 +6,20 @@ import ./vibration { Acoustics, Strike }
 
 // Plays 60 ms of a wall to a controller, and checks the rules that hold for any verdict.
 fn verdicts(setup: Setup, strikes: [Strike], seed: Int = 1) -> List<Verdict> {
-  var rig = Rig(setup), given = List<Verdict>(), spent = List<(Int, Size)>()
-  rig.run(
-    Acoustics { seed },
-    strikes.sorted_by(strike => strike.moment),
-    until: 60_000,
-    announce: (now, verdict) => {
-      given.push(verdict)
-      match verdict {
-        :unlocated(heard_at) => expect now - heard_at <= frame_micros
-        :hit(hit) => {
-          expect now - hit.impact.moment <= frame_micros
-          for sensor, serial in hit.onsets { spent.push((sensor, serial)) }
-        }
+  var rig = Rig(setup), spent = List<(Int, Int)>()
+  rulings = rig.run(Acoustics { seed }, strikes.sorted_by(strike => strike.moment), until: 60_000)
+  for Ruling { made_at, verdict } in rulings {
+    match verdict {
+      :unlocated(heard_at) => expect made_at - heard_at <= frame_micros
+      :hit(hit) => {
+        expect made_at - hit.impact.moment <= frame_micros
+        for sensor, time in hit.arrivals { spent.push((sensor, time)) }
       }
-    },
-  )
+    }
+  }
 
   expect Set.of(spent).size == spent.size
-  given
+  rulings.map(ruling => ruling.verdict)
 }
 
 fn is_hit_by(verdict: Verdict, strike: Strike, millimeters: F64 = 15.0) -> Bool {

@@ -5,7 +5,7 @@
 import cost
 import masks
 import ./cabinet {
-  Cabinet, Magnitude, Row, Threshold, block_end, block_micros, row_micros, row_samples,
+  Cabinet, Magnitude, Row, Threshold, before_game, block_end, block_micros, row_micros, row_samples,
   sample_micros,
 }
 
@@ -79,8 +79,15 @@ pub spec fn Detector.earliest_known(self) -> Int {
   ((@latest_start + peak_samples - 1) * sample_micros / block_micros + 1) * block_micros
 }
 
-pub fn Detector.new(cabinet: Cabinet) -> Detector {
-  Detector { threshold: cabinet.threshold, stir_level: max(cabinet.threshold, cabinet.noise_peak) }
+// It starts with the first row whose onsets are sure to come after the time `after`.
+pub fn Detector.new(cabinet: Cabinet, after: Int = before_game) -> Detector {
+  claim result.earliest_time() > after
+
+  Detector {
+    threshold: cabinet.threshold,
+    stir_level: max(cabinet.threshold, cabinet.noise_peak),
+    next_row: max((after + max_rise).floor_div(row_micros) + 1, 0),
+  }
 }
 
 // Takes a later row, and returns the onset that it completes, if there is one.

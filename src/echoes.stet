@@ -98,6 +98,8 @@ fn spreading(cabinet: Cabinet, flight: Int) -> Int {
 // No echo comes later than this after the impact.
 pub fn last_flight(crossing: Int) -> Int { (max_bounces + 1) * crossing + build_up }
 
+pub fn Echoes.end(self) -> Int { @impact.moment + last_flight(@edges.crossing) }
+
 // Whether echoes are due at the onset's time, and together could be as loud as it is.
 pub inline fn Echoes.include(self, sensor: Sensor, onset: Onset) -> Bool {
   flight = onset.time - @impact.moment

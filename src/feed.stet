@@ -45,11 +45,18 @@ pub spec fn Feed.is_known_from(self, time: Int) -> Bool {
   if @peek() is some(next) { next.known_at >= time }
 }
 
-pub fn Feed.new(cabinet: Cabinet) -> Feed { Feed { detector: Detector(cabinet) } }
+// It's for the onsets that come after the time `after`.
+pub fn Feed.new(cabinet: Cabinet, after: Int) -> Feed {
+  claim result.is_after(after) and result.peek() is none and result.taken().is_empty()
 
-// Forgets all that it has heard.
-pub fn Feed.restart(edit self, cabinet: Cabinet) {
-  @detector = Detector(cabinet)
+  Feed { detector: Detector(cabinet, after) }
+}
+
+// Makes it as good as new, without clearing its slots.
+pub fn Feed.restart(edit self, cabinet: Cabinet, after: Int) {
+  claim @is_after(after) and @peek() is none and @taken().is_empty()
+
+  @detector = Detector(cabinet, after)
   (@first, @end) = (0, 0)
   @found = proof_only([])
 }

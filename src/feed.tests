@@ -1,4 +1,4 @@
-import ./cabinet { row_samples }
+import ./cabinet { before_game, row_samples }
 import ./fixtures { rows_of, sheet }
 
 // An onset starts in every other row, which is as often as one can.
@@ -8,7 +8,7 @@ fn densest_rows(count: Size) -> List<Row> {
 
 test "overlapping windows of the densest onsets fit, and each onset comes out once" {
   rows = densest_rows(4 * max_rows_ahead)
-  var feed = Feed(sheet()), times = List<Int>()
+  var feed = Feed(sheet(), after: before_game), times = List<Int>()
   for first in 0..rows.size by max_rows_ahead {
     end = first + max_rows_ahead
     feed.hear(rows[max(first - 3, 0)..end], decided: first * row_micros)

@@ -80,7 +80,7 @@ test "a film has the frames that painting each light gives" (seed: Int) {
     made_at += rng.below(300) * 1000
     impact = Impact { place: any_place(edit rng, cabinet), moment: made_at, misfit: 0 }
     verdict: Verdict = if rng.chance(0.8) {
-      :hit(Hit { impact, onsets: [0; 4] })
+      :hit(Hit { impact, arrivals: [0; 4] })
     } else {
       :unlocated(0)
     }

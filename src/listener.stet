@@ -1,6 +1,6 @@
 // Wires the four detectors to the controller.
-import ./cabinet { Row, Sensor, block_micros, sensor_count }
-import ./controller { Controller, Verdict }
+import ./cabinet { Row, Sensor, before_game, sensor_count }
+import ./controller { Controller, Ruling }
 import ./echoes { Edges }
 import ./feed { Feed }
 import ./locate { Locator }
@@ -11,23 +11,23 @@ pub type Listener {
   edges: read Edges,
   feeds: [Feed; sensor_count],
   controller: Controller,
-  decided: Int = 0,  // The latest time that verdicts have been asked for.
+  decided: Int = before_game,  // The latest time that a verdict has been asked for.
 }
 
 pub fn Listener.new(locator: Locator, edges: Edges) -> Listener {
   Listener {
     locator,
     edges,
-    feeds: [Feed(locator.cabinet); sensor_count],
-    controller: Controller(locator, edges),
+    feeds: [Feed(locator.cabinet, before_game); sensor_count],
+    controller: Controller(locator, edges, before_game),
   }
 }
 
-// Forgets all that it has heard.
-pub fn Listener.restart(edit self) {
-  for edit feed in @feeds { feed.restart(@locator.cabinet) }
-  @decided = 0
-  @controller = Controller(@locator, @edges)
+// Forgets all that it has heard, and listens for the onsets that come after this time.
+pub fn Listener.restart(edit self, after: Int) {
+  for edit feed in @feeds { feed.restart(@locator.cabinet, after) }
+  @controller = Controller(@locator, @edges, after)
+  @decided = after
 }
 
 // Rows that the sensor's detector has already had are ignored.
@@ -38,27 +38,36 @@ pub fn Listener.hear(edit self, sensor: Sensor, rows: [Row]) {
   @feeds[sensor].hear(rows, @decided)
 }
 
-// Passes each verdict that's given by `until` to `announce`, with its time. Every sensor must have
-// been heard that far.
-pub fn Listener.decide(edit self, until: Int, announce: fn(Int, Verdict)) {
+// Returns the next verdict, if it's given by `until`. Every sensor must have been heard that far,
+// which `hear` checks.
+pub fn Listener.decide(edit self, until: Int) -> Ruling? {
+  claim never allocates
+
   @decided = max(@decided, until)
-  loop {
-    // The order is by block and then by sensor, so one number holds both.
-    var next = Int.max_value()
-    for sensor, feed in @feeds {
-      if feed.peek() is some(detection) {
-        next = min(next, detection.known_at * sensor_count + sensor)
-      }
+  while next_in_line(@feeds) is some((sensor, known_at)) and known_at <= until {
+    if known_at > @controller.now and @controller.next_verdict(known_at - 1) is some(ruling) {
+      return ruling
     }
 
-    (known_at, sensor) = (next / sensor_count, next % sensor_count)
-    if known_at > @controller.now {
-      while @controller.next_verdict(min(known_at - block_micros, until)) is some(verdict) {
-        announce(@controller.now, verdict)
-      }
-    }
-
-    if known_at > until { break }
     @controller.hear(sensor, @feeds[sensor].take_next())
   }
+
+  @controller.next_verdict(until)
+}
+
+// Whether a new listener could take over from the time that's been decided.
+pub fn Listener.is_at_rest(self) -> Bool {
+  next_in_line(@feeds) is none and @controller.is_at_rest(@decided)
+}
+
+// The sensor whose onset was known first, and when. Of those in one block, it's the first sensor.
+inline fn next_in_line(feeds: [Feed; sensor_count]) -> (Sensor, Int)? {
+  var next: (Sensor, Int)? = none
+  for sensor, feed in feeds {
+    detection = feed.peek() else continue
+    if next is some((_, known_at)) and known_at <= detection.known_at { continue }
+    next = (sensor, detection.known_at)
+  }
+
+  next
 }

@@ -70,7 +70,7 @@ test "a line is what the plain version prints" (seed: Int) {
     .sorted_by(strike => strike.moment)
 
   place = point(any_number(edit rng, 5) % 20_001, any_number(edit rng, 5) % 20_001)
-  hit = Hit { impact: Impact { place, moment, misfit: rng.below(1001) }, onsets: [0; 4] }
+  hit = Hit { impact: Impact { place, moment, misfit: rng.below(1001) }, arrivals: [0; 4] }
   verdict: Verdict = if rng.chance(0.7) { :hit(hit) } else { :unlocated(moment) }
   barn = Target {
     name: "barn",

@@ -1,7 +1,7 @@
 // Wires the simulated wall to the controller, and the controller to the game.
 import parallel
-import ./cabinet { Cabinet, block_micros, frame_micros, row_micros }
-import ./controller { Verdict }
+import ./cabinet { Cabinet, before_game, block_micros, frame_micros, row_micros }
+import ./controller { Ruling, Verdict }
 import ./detector { rows_to_measure }
 import ./echoes { Edges, last_flight }
 import ./excerpts { Sampler, Window, headroom, max_rows, reach }
@@ -37,18 +37,18 @@ pub fn Rig.new(setup: Setup) -> Rig {
   Rig { setup, sampler: Sampler(setup.mirrors), listener: Listener(setup.locator, setup.edges) }
 }
 
-// Starts the clock at 0, and passes each verdict to `announce` with the time at which the
-// controller gave it. The strikes are in order of time.
+// Gives the verdicts up to `until`, on the onsets that come after the time `after`. The strikes are
+// in order of time.
 pub fn Rig.run(
   edit self,
   acoustics: Acoustics,
   strikes: [Strike],
   until: Int,
-  announce: fn(Int, Verdict),
-) {
-  @listener.restart()
+  after: Int = before_game,
+) -> List<Ruling> {
+  @listener.restart(after)
   is_noisy = headroom(@setup.mirrors.cabinet, acoustics) < 0
-  var first: Size = 0, oldest: Size = 0, begun: Size = 0
+  var first: Size = 0, oldest: Size = 0, begun: Size = 0, rulings = List<Ruling>()
   loop {
     while oldest < strikes.size
         and strikes[oldest].moment + @setup.reach <= (first - 1) * row_micros {
@@ -69,11 +69,16 @@ pub fn Rig.run(
 
     window = Window { strikes: strikes[oldest..begun], first, end }
     @sampler.excerpt(acoustics, window, (sensor, rows) => @listener.hear(sensor, rows))
-    @listener.decide(min(end * row_micros, until), announce)
+    add_rulings(edit @listener, min(end * row_micros, until), edit rulings)
     first = end
   }
 
-  @listener.decide(until, announce)
+  add_rulings(edit @listener, until, edit rulings)
+  rulings
+}
+
+fn add_rulings(edit listener: Listener, until: Int, edit rulings: List<Ruling>) {
+  while listener.decide(until) is some(ruling) { rulings.push(ruling) }
 }
 
 pub fn length(scene: Scene) -> Int {
@@ -90,13 +95,17 @@ fn Setup.settling(self) -> Int { @reach + last_flight(@edges.crossing) + 4 * blo
 const round_stretches = 64
 const stretch_strikes = 16
 
+// Some strikes, and the span of time whose onsets are theirs.
+data Stretch { strikes: [Strike], after: Int, until: Int } where after <= until
+
 // A game that's played a round at a time, so that its calls needn't all be kept.
 pub type Session {
   scene: read Scene,
   setup: Setup,
   upcoming: [Strike],
   pub readonly game: Game,
-  pub readonly played_until: Int = -1,  // Every call that's made by this time has been given.
+  // Every call that's made by this time has been given.
+  pub readonly played_until: Int = before_game,
 }
 
 pub fn Session.new(scene: Scene) -> Session {
@@ -108,31 +117,37 @@ pub fn Session.is_over(self) -> Bool { @played_until == Int.max_value() }
 pub fn Session.play_round<E>(edit self, announce: fn(Call) fails E) fails E {
   require not @is_over()
 
-  var stretches = List<[Strike]>()
+  var stretches = List<Stretch>(), after = @played_until
   while stretches.is_empty() or (stretches.size < round_stretches and not @upcoming.is_empty()) {
     size = @stretch_size()
-    stretches.push(@upcoming[..size])
-    @upcoming = @upcoming[size..]
+    until = if @upcoming.get(size) is some(next) {
+      next.moment - block_micros
+    } else {
+      length(@scene)
+    }
+
+    stretches.push(Stretch { strikes: @upcoming[..size], after, until })
+    (@upcoming, after) = (@upcoming[size..], until)
   }
 
-  heard = parallel.map(stretches, strikes => {
-    var rig = Rig(@setup), verdicts = List<(Int, Verdict)>()
-    rig.run(
-      @scene.acoustics,
-      strikes,
-      length(@scene),
-      (at, verdict) => verdicts.push((at, verdict)),
-    )
-    verdicts
-  })
-
-  @played_until = @upcoming.first()?.moment else Int.max_value()
-  for verdicts in heard {
-    for (made_at, verdict) in verdicts {
+  heard = parallel.map(stretches, stretch => @setup.hear(@scene.acoustics, stretch))
+  @played_until = if @upcoming.is_empty() { Int.max_value() } else { after }
+  for rulings in heard {
+    for Ruling { made_at, verdict } in rulings {
       outcome = @game.judge(@scene.targets, verdict)
       announce(Call { made_at, verdict, outcome, game: @game })
     }
   }
+}
+
+fn Setup.hear(self, acoustics: Acoustics, stretch: Stretch) -> List<Ruling> {
+  var rig = Rig(self)
+  rulings = rig.run(acoustics, stretch.strikes, stretch.until, stretch.after)
+  if headroom(@mirrors.cabinet, acoustics) >= 0 and not rig.listener.is_at_rest() {
+    panic("a stretch ends with the wall settled")
+  }
+
+  rulings
 }
 
 // A stretch can be heard by a controller of its own, because it ends with the wall settled. If the

@@ -1,6 +1,6 @@
 import random
 import ./cabinet { sensor_count, silence }
-import ./controller { Controller, Hit }
+import ./controller { Controller }
 import ./detector { Detection }
 import ./fixtures { any_acoustics, any_cabinet, any_strike, moved }
 import ./plain_detector { PlainDetector }
@@ -12,10 +12,10 @@ fn plain_verdicts(
   acoustics: Acoustics,
   strikes: [Strike],
   until: Int,
-) -> List<(Int, Verdict)> {
+) -> List<Ruling> {
   var wall = Wall(setup.locator.cabinet, acoustics, strikes), block = silence
   var detectors = [PlainDetector(setup.locator.cabinet); sensor_count]
-  var controller = Controller(setup.locator, setup.edges), given = List<(Int, Verdict)>()
+  var controller = Controller(setup.locator, setup.edges, before_game), given = List<Ruling>()
   for millisecond in 0..until / block_micros {
     now = (millisecond + 1) * block_micros
     wall.sample(millisecond, edit block)
@@ -26,7 +26,9 @@ fn plain_verdicts(
       }
     }
 
-    while controller.next_verdict(now) is some(verdict) { given.push((now, verdict)) }
+    while controller.next_verdict(now) is some(ruling) {
+      given.push(Ruling { ..ruling, made_at: now })
+    }
   }
 
   given
@@ -44,15 +46,8 @@ test "skipping what can't be heard changes no verdict" {
       .sorted_by(strike => strike.moment)
     until = rng.between(100, 200) * block_micros
 
-    var given = List<(Int, Verdict)>()
-    rig.run(acoustics, strikes, until, (now, verdict) => given.push((now, verdict)))
-    expect given == plain_verdicts(setup, acoustics, strikes, until)
+    expect rig.run(acoustics, strikes, until) == plain_verdicts(setup, acoustics, strikes, until)
   }
-}
-
-// Each controller numbers its own onsets.
-fn without_serials(verdict: Verdict) -> Verdict {
-  if verdict is :hit(hit) { :hit(Hit { ..hit, onsets: [0; sensor_count] }) } else { verdict }
 }
 
 test "a game that's heard in stretches has the verdicts of one controller" {
@@ -70,12 +65,7 @@ test "a game that's heard in stretches has the verdicts of one controller" {
 
   acoustics = Acoustics { noise: rng.below(60) }
   scene = Scene { cabinet, acoustics, balls: 50, targets: [], strikes }
-  var rig = Rig(setup), whole = List<(Int, Verdict)>()
-  rig.run(
-    acoustics,
-    strikes,
-    length(scene),
-    (at, verdict) => whole.push((at, without_serials(verdict))),
-  )
-  expect play(scene).map(call => (call.made_at, without_serials(call.verdict))) == whole
+  var rig = Rig(setup)
+  whole = rig.run(acoustics, strikes, length(scene))
+  expect play(scene).map(call => Ruling { made_at: call.made_at, verdict: call.verdict }) == whole
 }

@@ -59,13 +59,13 @@ fn throw_at(edit rig: Rig, acoustics: Acoustics, place: Point, force: Force, mom
   strike = Strike(moment, :ball(place), force)
   until = (moment + frame_micros).round_down(block_micros)
   var tally = Tally { thrown: 1 }
-  rig.run(acoustics, [strike], until, (_, verdict) => {
-    if verdict is :hit(hit) {
+  for ruling in rig.run(acoustics, [strike], until) {
+    if ruling.verdict is :hit(hit) {
       // If a badly tuned cabinet makes several hits of one ball, the worst counts.
       error = max(hit.impact.place.distance(place), tally.worst_error)
       tally = Tally { thrown: 1, located: 1, total_error: error, worst_error: error }
     }
-  })
+  }
 
   tally
 }
