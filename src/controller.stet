@@ -5,10 +5,12 @@
 // every sensor, and for its first echoes to follow, the controller looks for three more onsets that
 // fit a location with it. Those four are spent on the hit, its echoes are thrown out, and whatever
 // is left belongs to another ball.
-import ./cabinet { Sensor, block_micros, sensor_count }
+import ./cabinet {
+  Cabinet, Sensor, block_end, block_micros, frame_micros, max_crossing, sensor_count,
+}
 import ./detector { Detection, Onset, max_latency }
 import ./echoes { Echoes, Edges }
-import ./locate { Arrivals, Impact, Locator }
+import ./locate { Arrivals, Impact, Locator, max_search_steps, moment_is_near }
 import ./onset_ring { OnsetRing }
 
 const choices = 4          // How many of each sensor's oldest onsets are tried as the direct wave.
@@ -28,38 +30,118 @@ pub data Hit { impact: Impact, arrivals: Arrivals }
 pub type Verdict = hit(Hit) | unlocated(heard_at: Int)
 pub data Ruling { made_at: Int, verdict: Verdict }
 
+// Whether it came within a frame of the impact, and any hit is true to its onsets. A ball that
+// isn't located is taken to have struck as much as a crossing before it was heard.
+pub spec fn Ruling.is_sound(self, cabinet: Cabinet) -> Bool {
+  match @verdict {
+    :hit(hit) =>
+      hit.impact.fits(cabinet, hit.arrivals) and @made_at - hit.impact.moment <= frame_micros
+    :unlocated(heard_at) => @made_at - (heard_at - max_crossing) <= frame_micros
+  }
+}
+
 pub type Controller {
-  locator: read Locator,
-  edges: read Edges,
+  pub readonly locator: read Locator,
+  pub readonly edges: read Edges,
   rings: Rings = [OnsetRing(); sensor_count],
   recent: [Echoes?; remembered_hits] = [none; remembered_hits],
   deaf_until: Int = Int.min_value(),
-  pub readonly now: Int,  // The end of the latest block that had an onset or a verdict.
+  pub readonly now: Int,          // The end of the latest block that had an onset or a verdict.
+  pub readonly latest: Arrivals,  // The time of each sensor's latest onset.
+
+  // All that each sensor has passed to `hear`.
+  pub readonly heard: [ProofOnly<List<Detection>>; sensor_count] = [proof_only([]); sensor_count],
 }
+  claim every sensor in 0..sensor_count {
+    @latest[sensor] <= @now and @rings[sensor].is_between(Int.min_value(), @latest[sensor])
+  }
+  // No verdict is overdue.
+  claim @owes_nothing_before(@now)
   // An onset that has been spent never waits again, so no later hit can have it.
   claim every method {
     every sensor in 0..sensor_count { @rings[sensor].follows((old @rings)[sensor]) }
   }
 
-// It's for the onsets that come after the time `after`.
-pub fn Controller.new(locator: Locator, edges: Edges, after: Int) -> Controller {
-  Controller { locator, edges, now: after }
+// Whether no waiting onset's verdict is due before this time.
+pub spec fn Controller.owes_nothing_before(self, time: Int) -> Bool {
+  every sensor in 0..sensor_count {
+    every serial: Size {
+      if @rings[sensor].get(serial) is some(onset) { due_time(onset.time, @edges.crossing) >= time }
+    }
+  }
 }
 
-// Takes the next onset, in order of block and then of sensor. First take every verdict that's due
-// before its block ends.
+spec fn due_time(heard_at: Int, crossing: Int) -> Int {
+  block_end(heard_at + 2 * crossing + max_latency)
+}
+
+// Whether the sensor's onset at this time, if it had one, isn't waiting and can't be heard again.
+pub spec fn Controller.is_done_with(self, sensor: Sensor, time: Int) -> Bool {
+  time <= @latest[sensor] and @rings[sensor].lacks(time)
+}
+
+// Whether it's still done with all that it was in an earlier state.
+pub spec fn Controller.follows(self, earlier: Controller) -> Bool {
+  every sensor in 0..sensor_count {
+    every time: Int {
+      if earlier.is_done_with(sensor, time) { @is_done_with(sensor, time) }
+    }
+  }
+}
+
+// Whether the onsets of any hit have been spent since an earlier state, and not before.
+pub spec fn Controller.has_spent(self, ruling: Ruling, earlier: Controller) -> Bool {
+  if ruling.verdict is :hit(hit) {
+    every sensor in 0..sensor_count {
+      @is_done_with(sensor, hit.arrivals[sensor])
+        and not earlier.is_done_with(sensor, hit.arrivals[sensor])
+    }
+  }
+}
+
+// It's for the onsets that come after the time `after`.
+pub fn Controller.new(locator: Locator, edges: Edges, after: Int) -> Controller {
+  Controller { locator, edges, now: after, latest: [after; sensor_count] }
+}
+
 pub fn Controller.hear(edit self, sensor: Sensor, detection: Detection) {
+  // No onset is passed twice, or out of order, or before the verdicts that are due ahead of it.
+  proved require detection.is_prompt() and detection.onset.time > @latest[sensor]
+  proved require detection.known_at >= @now and @owes_nothing_before(detection.known_at)
+
+  // The onset waits for a verdict, unless the controller is deaf, expects an echo or has no room.
+  claim detection.onset.time < old @deaf_until
+    or (old self).is_echo(sensor, detection.onset)
+    or (old @rings)[sensor].is_full()
+    or @rings[sensor].get((old @rings)[sensor].end) == detection.onset
+
+  claim @now == detection.known_at and @follows(old self)
+  claim every other in 0..sensor_count {
+    if other == sensor {
+      @heard[other] == (old @heard)[other] + [detection] and @latest[other] == detection.onset.time
+    } else {
+      @heard[other] == (old @heard)[other] and @latest[other] == (old @latest)[other]
+    }
+  }
+
   claim never allocates
   claim terminates
 
   Detection { onset, known_at } = detection
-  @now = known_at
   if onset.time < @deaf_until {
-    @deaf_until = @now + 2 * @edges.crossing
-  } else if not @recent.any(hit => hit is some(echoes) and echoes.include(sensor, onset)) {
+    @deaf_until = known_at + 2 * @edges.crossing
+  } else if not @is_echo(sensor, onset) {
     // A full ring means a crowd of sources, and its newest onsets matter least.
     _ = @rings[sensor].push(onset)
   }
+
+  @now = known_at
+  @latest[sensor] = onset.time
+  @heard[sensor] = proof_only(@heard[sensor] + [detection])
+}
+
+inline fn Controller.is_echo(self, sensor: Sensor, onset: Onset) -> Bool {
+  @recent.any(hit => hit is some(echoes) and echoes.include(sensor, onset))
 }
 
 // Lets time pass until the next verdict, if that's due by `until` with no more onsets.
@@ -72,7 +154,18 @@ pub fn Controller.next_verdict(edit self, until: Int) -> Ruling? {
     }
   }
 
-  claim if result?.verdict is some(:hit(hit)) { hit.impact.fits(@locator.cabinet, hit.arrivals) }
+  claim @follows(old self) and if result is some(ruling) { @has_spent(ruling, old self) }
+
+  // A verdict is given whenever one is due, and so within a frame of the impact.
+  claim (result is none) == (old self).owes_nothing_before(until + 1)
+  claim if result is some(ruling) {
+    ruling.is_sound(@locator.cabinet)
+      and old @now <= ruling.made_at <= until
+      and ruling.made_at == @now
+  } else {
+    @now == old @now and @owes_nothing_before(until + 1)
+  }
+
   claim never allocates
   claim terminates
 
@@ -83,8 +176,17 @@ pub fn Controller.next_verdict(edit self, until: Int) -> Ruling? {
 
   if best_hit(@locator, @edges, @rings, leader) is some(hit) {
     arrivals = times_of(@rings, hit.onsets)
+    proof moment_is_near(hit.impact, @locator.cabinet, arrivals)
+    prove every sensor in 0..sensor_count { heard_at <= arrivals[sensor] <= @latest[sensor] }
+    prove @now - hit.impact.moment <= frame_micros
     echoes = Echoes(@edges, hit.impact, onsets_of(@rings, hit.onsets))
     for sensor, edit ring in @rings {
+      invariant every done in 0..sensor {
+        @rings[done].is_part_of((old @rings)[done]) and @rings[done].is_spent(hit.onsets[done])
+      }
+
+      invariant every rest in sensor..sensor_count { @rings[rest] == (old @rings)[rest] }
+
       ring.spend(hit.onsets[sensor])
       ring.spend_where(onset => echoes.include(sensor, onset))
     }
@@ -118,6 +220,15 @@ spec fn is_located_from(hit: Proposal, locator: Locator, rings: Rings) -> Bool {
 
 // The sensor and the time of the oldest waiting onset.
 fn oldest(rings: Rings) -> (Sensor, Int)? {
+  claim if result is some((leader, time)) { rings[leader].oldest()?.time == time }
+  claim every sensor in 0..sensor_count {
+    every serial: Size {
+      if rings[sensor].get(serial) is some(onset) {
+        result is some((_, time)) and time <= onset.time
+      }
+    }
+  }
+
   var found: (Sensor, Int)? = none
   for sensor, ring in rings {
     onset = ring.oldest() else continue
@@ -129,6 +240,8 @@ fn oldest(rings: Rings) -> (Sensor, Int)? {
 }
 
 fn onsets_of(rings: Rings, serials: Serials) -> [Onset; sensor_count] {
+  claim every sensor in 0..sensor_count { rings[sensor].get(serials[sensor]) == result[sensor] }
+
   var onsets = [Onset { time: 0, peak: 0 }; sensor_count]
   for sensor, ring in rings {
     onsets[sensor] = ring.get(serials[sensor]) else panic("the onset is waiting")

@@ -1,7 +1,7 @@
 // Predicts a hit's echoes, so that they can be told apart from another ball's waves.
 //
 // An echo travels as if it came from the hit's mirror image in one or more of the wall's edges.
-import ./cabinet { Cabinet, Coordinate, Sensor, sensor_count }
+import ./cabinet { Cabinet, Coordinate, Sensor, max_crossing, sensor_count }
 import ./detector { Onset }
 import ./locate { Impact }
 
@@ -26,8 +26,10 @@ type Axis { origins: [i32; tile_side], flips: [i32; tile_side] }
 // `heights` has each image's share of the full height, or 0 if it takes too many bounces.
 type Tile { across: Axis, down: Axis, heights: [[u64; tile_side]; tile_side] }
 
+type Crossing = Int where 0 <= it <= max_crossing
+
 // How a cabinet's edges reflect any hit.
-pub type Edges { pub readonly cabinet: Cabinet, pub readonly crossing: Int, tiles: List<Tile> }
+pub type Edges { pub readonly cabinet: Cabinet, pub readonly crossing: Crossing, tiles: List<Tile> }
 
 pub fn Edges.new(cabinet: Cabinet) -> Edges {
   tiles = tile_corners.map(((across, down)) => {

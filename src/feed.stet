@@ -35,6 +35,8 @@ spec fn is_past(detection: Detection, detector: Detector) -> Bool {
 // All that `take_next` has returned, which is the start of all that the detector has found.
 pub spec fn Feed.taken(self) -> [Detection] { @found[..@first] }
 
+pub spec fn Feed.size(self) -> Int { @end - @first }
+
 // Whether every onset that's yet to be taken comes after this time.
 pub spec fn Feed.is_after(self, time: Int) -> Bool {
   time < (@peek()?.onset.time else @detector.earliest_time())
@@ -109,6 +111,7 @@ pub fn Feed.peek(self) -> Detection? {
 pub fn Feed.take_next(edit self) -> Detection {
   require @peek() is not none
   claim (old self).peek() == result and @taken() == (old self).taken() + [result]
+  claim @size() == (old self).size() - 1
   claim result.is_prompt() and @is_after(result.onset.time) and @is_known_from(result.known_at)
 
   next = @slots[@first % capacity]

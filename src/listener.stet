@@ -7,17 +7,21 @@ import ./locate { Locator }
 
 // The detectors may each run ahead, so what they find waits here for its turn.
 pub type Listener {
-  locator: read Locator,
-  edges: read Edges,
   feeds: [Feed; sensor_count],
-  controller: Controller,
+  pub readonly controller: Controller,
   decided: Int = before_game,  // The latest time that a verdict has been asked for.
 }
+  // The controller has had exactly the onsets that have left the queues.
+  claim every sensor in 0..sensor_count { @controller.heard[sensor] == @feeds[sensor].taken() }
+  // The rest are all later.
+  claim every sensor in 0..sensor_count {
+    @feeds[sensor].is_after(@controller.latest[sensor])
+      and @feeds[sensor].is_known_from(@controller.now)
+  }
+  claim @controller.now <= @decided
 
 pub fn Listener.new(locator: Locator, edges: Edges) -> Listener {
   Listener {
-    locator,
-    edges,
     feeds: [Feed(locator.cabinet, before_game); sensor_count],
     controller: Controller(locator, edges, before_game),
   }
@@ -25,8 +29,8 @@ pub fn Listener.new(locator: Locator, edges: Edges) -> Listener {
 
 // Forgets all that it has heard, and listens for the onsets that come after this time.
 pub fn Listener.restart(edit self, after: Int) {
-  for edit feed in @feeds { feed.restart(@locator.cabinet, after) }
-  @controller = Controller(@locator, @edges, after)
+  for edit feed in @feeds { feed.restart(@controller.locator.cabinet, after) }
+  @controller = Controller(@controller.locator, @controller.edges, after)
   @decided = after
 }
 
@@ -41,10 +45,27 @@ pub fn Listener.hear(edit self, sensor: Sensor, rows: [Row]) {
 // Returns the next verdict, if it's given by `until`. Every sensor must have been heard that far,
 // which `hear` checks.
 pub fn Listener.decide(edit self, until: Int) -> Ruling? {
+  claim @controller.follows(old @controller)
+  claim if result is some(ruling) {
+    ruling.is_sound(@controller.locator.cabinet)
+      and @controller.has_spent(ruling, old @controller)
+      and @controller.now <= until
+  }
+
+  // It's none only once every onset that's known by then is handed over, and every verdict given.
+  claim if result is none {
+    @controller.owes_nothing_before(until + 1)
+      and every sensor in 0..sensor_count { @feeds[sensor].is_known_from(until + 1) }
+  }
+
   claim never allocates
+  claim terminates
 
   @decided = max(@decided, until)
   while next_in_line(@feeds) is some((sensor, known_at)) and known_at <= until {
+    decreases @feeds[0].size() + @feeds[1].size() + @feeds[2].size() + @feeds[3].size()
+    invariant @controller.follows(old @controller)
+
     if known_at > @controller.now and @controller.next_verdict(known_at - 1) is some(ruling) {
       return ruling
     }
@@ -62,6 +83,13 @@ pub fn Listener.is_at_rest(self) -> Bool {
 
 // The sensor whose onset was known first, and when. Of those in one block, it's the first sensor.
 inline fn next_in_line(feeds: [Feed; sensor_count]) -> (Sensor, Int)? {
+  claim if result is some((sensor, known_at)) { feeds[sensor].peek()?.known_at == known_at }
+  claim every sensor in 0..sensor_count {
+    if feeds[sensor].peek() is some(detection) {
+      result is some((_, known_at)) and known_at <= detection.known_at
+    }
+  }
+
   var next: (Sensor, Int)? = none
   for sensor, feed in feeds {
     detection = feed.peek() else continue

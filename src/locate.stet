@@ -288,6 +288,18 @@ pub spec fn Impact.fits(self, cabinet: Cabinet, arrivals: Arrivals) -> Bool {
     and @moment == moment_at(cabinet, @place, arrivals)
 }
 
+// The moment is no later than the last arrival, and at most a crossing before the first.
+pub proof fn moment_is_near(impact: Impact, cabinet: Cabinet, arrivals: Arrivals) {
+  require cabinet.is_workable(), impact.fits(cabinet, arrivals)
+  claim impact.moment
+    >= min(min(arrivals[0], arrivals[1]), min(arrivals[2], arrivals[3])) - max_crossing
+  claim impact.moment <= max(max(arrivals[0], arrivals[1]), max(arrivals[2], arrivals[3]))
+
+  prove every sensor in 0..sensor_count { cabinet.delay(impact.place, sensor) <= max_crossing } by {
+    delay_is_short(cabinet, impact.place, sensor)
+  }
+}
+
 // Returns the impact that fits the arrivals best, or none if none is within the tolerance.
 pub fn Locator.locate(self, arrivals: Arrivals) -> Impact? {
   claim if result is some(impact) { impact.fits(@cabinet, arrivals) }

@@ -10,6 +10,12 @@ pub type OnsetRing {
   pub readonly first: Size = 0,  // No earlier serial is waiting.
   pub readonly end: Size = 0,    // The next onset's serial.
 } where first <= end <= first + capacity
+  claim @first == @end or @oldest() is not none
+  claim every later in @first..@end {
+    every earlier in @first..later {
+      if @get(earlier) is some(a) and @get(later) is some(b) { a.time < b.time }
+    }
+  }
 
 pub fn OnsetRing.new() -> OnsetRing { OnsetRing {} }
 
@@ -29,14 +35,38 @@ pub spec fn OnsetRing.follows(self, earlier: OnsetRing) -> Bool {
   }
 }
 
+// Whether it has gained nothing since an earlier state.
+pub spec fn OnsetRing.is_part_of(self, earlier: OnsetRing) -> Bool {
+  @end == earlier.end
+    and every serial: Size { @get(serial) is none or @get(serial) == earlier.get(serial) }
+}
+
+// Whether every waiting onset's time is from `from` to `to`.
+pub spec fn OnsetRing.is_between(self, from: Int, to: Int) -> Bool {
+  every serial: Size {
+    if @get(serial) is some(onset) { from <= onset.time <= to }
+  }
+}
+
+pub spec fn OnsetRing.lacks(self, time: Int) -> Bool {
+  every serial: Size {
+    if @get(serial) is some(onset) { onset.time != time }
+  }
+}
+
 pub fn OnsetRing.oldest(self) -> Onset? { @get(@first) }
+
+pub fn OnsetRing.is_full(self) -> Bool { @end - @first == capacity }
 
 // Returns false if the ring is full. It's the newest onset that's lost, since direct waves come
 // first.
 pub fn OnsetRing.push(edit self, onset: Onset) -> Bool {
+  proved require @is_between(Int.min_value(), onset.time - 1)
   claim every serial in 0..old @end { @get(serial) == (old self).get(serial) }
+  claim result == not (old self).is_full()
+  claim if result { @end == old @end + 1 and @get(old @end) == onset } else { self == old self }
 
-  if @end - @first == capacity { return false }
+  if @is_full() { return false }
   @slots[@end % capacity] = onset
   @end += 1
   true
@@ -50,11 +80,11 @@ pub fn OnsetRing.spend(edit self, serial: Size) {
   }
 
   @slots[serial % capacity] = none
-  while @first < @end and @oldest() is none { @first += 1 }
+  while @first < @end and @slots[@first % capacity] is none { @first += 1 }
 }
 
 pub fn OnsetRing.spend_where(edit self, is_unwanted: fn(Onset) -> Bool) {
-  claim @follows(old self)
+  claim @follows(old self) and @is_part_of(old self)
 
   for serial in @first..@end {
     if @get(serial) is some(onset) and is_unwanted(onset) { @spend(serial) }
@@ -63,6 +93,8 @@ pub fn OnsetRing.spend_where(edit self, is_unwanted: fn(Onset) -> Bool) {
 
 // The serial of the waiting onset that has `n` waiting before it.
 pub fn OnsetRing.nth_waiting(self, n: Size) -> Size? {
+  claim if n == 0 and @first < @end { result == @first }
+
   var before = 0
   for serial in @first..@end {
     if @get(serial) is none { continue }
