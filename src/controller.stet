@@ -5,17 +5,24 @@
 // every sensor, and for its first echoes to follow, the controller looks for three more onsets that
 // fit a location with it. Those four are spent on the hit, its echoes are thrown out, and whatever
 // is left belongs to another ball.
+import cost
 import ./cabinet {
   Cabinet, Sensor, block_end, block_micros, frame_micros, max_crossing, sensor_count,
 }
 import ./detector { Detection, Onset, max_latency }
-import ./echoes { Echoes, Edges }
+import ./echoes { Echoes, Edges, last_flight, max_echo_steps }
 import ./locate { Arrivals, Impact, Locator, max_search_steps, moment_is_near }
-import ./onset_ring { OnsetRing }
+import ./onset_ring { OnsetRing, capacity }
 
 const choices = 4          // How many of each sensor's oldest onsets are tried as the direct wave.
 const remembered_hits = 4  // How many of the latest hits have their echoes predicted.
 const min_witnesses = 5    // Out of 12. Fewer locates more crossing balls, but misplaces more too.
+
+// At worst, each choice of onsets has its own search, and two counts of the other onsets.
+const max_count_steps = sensor_count * capacity * (max_echo_steps + 100)
+const max_choice_steps = max_search_steps + 2 * max_count_steps + 2000
+pub const max_onset_steps = remembered_hits * max_echo_steps + 500
+pub const max_verdict_steps = (choices * choices * choices + 1) * max_choice_steps
 
 type Rings = [OnsetRing; sensor_count]
 
@@ -124,6 +131,7 @@ pub fn Controller.hear(edit self, sensor: Sensor, detection: Detection) {
     }
   }
 
+  claim cost.steps() <= max_onset_steps
   claim never allocates
   claim terminates
 
@@ -166,6 +174,12 @@ pub fn Controller.next_verdict(edit self, until: Int) -> Ruling? {
     @now == old @now and @owes_nothing_before(until + 1)
   }
 
+  // A ball that's heard plainly is a hit.
+  claim if result is some(ruling) and is_plain_hit(@locator, @edges, old @rings) {
+    ruling.verdict is :hit(_)
+  }
+
+  claim cost.steps() <= if result is none { 50 } else { max_verdict_steps }
   claim never allocates
   claim terminates
 
@@ -218,6 +232,31 @@ spec fn is_located_from(hit: Proposal, locator: Locator, rings: Rings) -> Bool {
   are_waiting(rings, hit.onsets) and locator.locate(times_of(rings, hit.onsets)) == hit.impact
 }
 
+spec fn firsts(rings: Rings) -> Serials {
+  [rings[0].first, rings[1].first, rings[2].first, rings[3].first]
+}
+
+// Whether each sensor's oldest onset follows no stir, those four have a location, and all the other
+// onsets are its echoes.
+spec fn is_plain_hit(locator: Locator, edges: Edges, rings: Rings) -> Bool {
+  serials = firsts(rings)
+  are_waiting(rings, serials)
+    and locator.locate(times_of(rings, serials)) is some(impact)
+    and (every sensor in 0..sensor_count { rings[sensor].oldest()?.follows_stir == false })
+    and are_echoes(Echoes(edges, impact, onsets_of(rings, serials)), rings, serials)
+}
+
+// Whether all the waiting onsets but these four are among the echoes.
+spec fn are_echoes(echoes: Echoes, rings: Rings, direct: Serials) -> Bool {
+  every sensor in 0..sensor_count {
+    every serial: Size {
+      if serial != direct[sensor] and rings[sensor].get(serial) is some(onset) {
+        echoes.include(sensor, onset)
+      }
+    }
+  }
+}
+
 // The sensor and the time of the oldest waiting onset.
 fn oldest(rings: Rings) -> (Sensor, Int)? {
   claim if result is some((leader, time)) { rings[leader].oldest()?.time == time }
@@ -258,9 +297,14 @@ fn times_of(rings: Rings, serials: Serials) -> [Int; sensor_count] {
 // Finds the hit that the leader's oldest onset belongs to.
 fn best_hit(locator: Locator, edges: Edges, rings: Rings, leader: Sensor) -> Proposal? {
   claim if result is some(hit) { is_located_from(hit, locator, rings) }
+  claim if is_plain_hit(locator, edges, rings) { result is not none }
+  claim cost.steps() <= choices * choices * choices * max_choice_steps + 100
 
   var best: Proposal? = none, most_witnesses = min_witnesses - 1
   for combination in 0..choices * choices * choices {
+    invariant combination == 0 or not is_plain_hit(locator, edges, rings)
+    invariant cost.steps() <= combination * max_choice_steps + 50
+
     serials = choose(rings, leader, combination) else continue
     impact = locator.locate(times_of(rings, serials)) else continue
     hit = Proposal { impact, onsets: serials }
@@ -286,6 +330,8 @@ fn best_hit(locator: Locator, edges: Edges, rings: Rings, leader: Sensor) -> Pro
 // Each digit of `combination` picks a waiting onset for one of the sensors that didn't lead.
 fn choose(rings: Rings, leader: Sensor, combination: Size) -> Serials? {
   claim if result is some(chosen) { are_waiting(rings, chosen) }
+  claim if combination == 0 and are_waiting(rings, firsts(rings)) { result == firsts(rings) }
+  claim cost.steps() <= 500
 
   var serials: Serials = [0; sensor_count], digits = combination
   for sensor, ring in rings {
@@ -298,6 +344,12 @@ fn choose(rings: Rings, leader: Sensor, combination: Size) -> Serials? {
 
 // Whether another source's waves may be mixed in with a proposed hit's own.
 fn is_contested(edges: Edges, rings: Rings, hit: Proposal) -> Bool {
+  claim if are_echoes(Echoes(edges, hit.impact, onsets_of(rings, hit.onsets)), rings, hit.onsets) {
+    not result
+  }
+
+  claim cost.steps() <= max_count_steps + 200
+
   direct = onsets_of(rings, hit.onsets)
   echoes = Echoes(edges, hit.impact, direct)
 
@@ -322,6 +374,8 @@ fn may_be_late(edges: Edges, rings: Rings, hit: Proposal) -> Bool {
 
 // How many onsets came exactly when a proposed hit's echoes should.
 fn count_witnesses(edges: Edges, rings: Rings, hit: Proposal) -> Int {
+  claim cost.steps() <= max_count_steps + 200
+
   echoes = Echoes(edges, hit.impact, onsets_of(rings, hit.onsets))
   count_others(rings, hit, (sensor, onset) => {
     echoes.is_witness(sensor, onset) and echoes.include(sensor, onset)

@@ -1,6 +1,7 @@
 // Predicts a hit's echoes, so that they can be told apart from another ball's waves.
 //
 // An echo travels as if it came from the hit's mirror image in one or more of the wall's edges.
+import cost
 import ./cabinet { Cabinet, Coordinate, Sensor, max_crossing, sensor_count }
 import ./detector { Onset }
 import ./locate { Impact }
@@ -19,6 +20,8 @@ const peak_span = 136
 const tile_side = 8
 const tile_corners = [(-3, -3), (-3, -11), (-3, 5), (-11, -3), (5, -3), (-11, -11)]
 
+pub const max_echo_steps = 1000
+
 // Mirror images along one side of the wall. Each is at `origins + flips * position`, in
 // micrometers.
 type Axis { origins: [i32; tile_side], flips: [i32; tile_side] }
@@ -30,6 +33,7 @@ type Crossing = Int where 0 <= it <= max_crossing
 
 // How a cabinet's edges reflect any hit.
 pub type Edges { pub readonly cabinet: Cabinet, pub readonly crossing: Crossing, tiles: List<Tile> }
+  where tiles.size == tile_corners.size
 
 pub fn Edges.new(cabinet: Cabinet) -> Edges {
   tiles = tile_corners.map(((across, down)) => {
@@ -94,7 +98,21 @@ pub fn Echoes.new(edges: Edges, impact: Impact, direct: [Onset; sensor_count]) -
 
 // A wave's height falls with the square root of how far it's gone, beyond the ball's own size.
 fn spreading(cabinet: Cabinet, flight: Int) -> Int {
-  (100 + max(flight, 0) * cabinet.speed / 1000).isqrt()
+  square_root(u32(100 + max(flight, 0) * cabinet.speed / 1000))
+}
+
+// The prover knows no limit on the steps of `isqrt`.
+inline fn square_root(number: u32) -> Int {
+  claim result == Int(number).isqrt()
+
+  square = F64(number) + 0.5
+  root = square.sqrt()
+  whole = root.to_int_clamped(0, 1 << 17)
+  prove (root * root - square).abs() <= 0.01
+  prove F64(whole) <= root < F64(whole) + 1.0
+  prove whole * whole <= Int(number)
+  prove (whole + 1) * (whole + 1) > Int(number)
+  whole
 }
 
 // No echo comes later than this after the impact.
@@ -109,6 +127,8 @@ pub inline fn Echoes.include(self, sensor: Sensor, onset: Onset) -> Bool {
 }
 
 simd fn Echoes.reach(self, sensor: Sensor, flight: Int, peak: Int) -> Bool {
+  claim cost.steps() <= max_echo_steps
+
   cabinet = @edges.cabinet
   near = u64(max(flight - build_up, 0) * cabinet.speed)
   far = u64(max(flight + peak_span, 0) * cabinet.speed)

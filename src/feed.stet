@@ -7,7 +7,7 @@ import ./detector { Detection, Detector, Onset, max_row_steps, rows_to_measure }
 pub const max_rows_ahead = 512
 
 // Onsets are at least `rows_to_measure` apart, and those in an unfinished block are left waiting.
-const capacity = (max_rows_ahead + block_micros / row_micros) / rows_to_measure + 2
+pub const capacity = (max_rows_ahead + block_micros / row_micros) / rows_to_measure + 2
 
 pub type Feed {
   detector: Detector,

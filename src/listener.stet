@@ -1,8 +1,10 @@
 // Wires the four detectors to the controller.
+import cost
 import ./cabinet { Row, Sensor, before_game, sensor_count }
-import ./controller { Controller, Ruling }
+import ./controller { Controller, Ruling, max_onset_steps, max_verdict_steps }
+import ./detector { max_row_steps }
 import ./echoes { Edges }
-import ./feed { Feed }
+import ./feed { Feed, capacity }
 import ./locate { Locator }
 
 // The detectors may each run ahead, so what they find waits here for its turn.
@@ -36,6 +38,7 @@ pub fn Listener.restart(edit self, after: Int) {
 
 // Rows that the sensor's detector has already had are ignored.
 pub fn Listener.hear(edit self, sensor: Sensor, rows: [Row]) {
+  claim cost.steps() <= (max_row_steps + 20) * rows.size + 100
   claim never allocates
   claim terminates
 
@@ -58,12 +61,14 @@ pub fn Listener.decide(edit self, until: Int) -> Ruling? {
       and every sensor in 0..sensor_count { @feeds[sensor].is_known_from(until + 1) }
   }
 
+  claim cost.steps() <= (sensor_count * capacity + 1) * (max_onset_steps + 100) + max_verdict_steps
   claim never allocates
   claim terminates
 
   @decided = max(@decided, until)
   while next_in_line(@feeds) is some((sensor, known_at)) and known_at <= until {
-    decreases @feeds[0].size() + @feeds[1].size() + @feeds[2].size() + @feeds[3].size()
+    decreases backlog(@feeds)
+    invariant cost.steps() <= (sensor_count * capacity - backlog(@feeds)) * (max_onset_steps + 100)
     invariant @controller.follows(old @controller)
 
     if known_at > @controller.now and @controller.next_verdict(known_at - 1) is some(ruling) {
@@ -79,6 +84,10 @@ pub fn Listener.decide(edit self, until: Int) -> Ruling? {
 // Whether a new listener could take over from the time that's been decided.
 pub fn Listener.is_at_rest(self) -> Bool {
   next_in_line(@feeds) is none and @controller.is_at_rest(@decided)
+}
+
+spec fn backlog(feeds: [Feed; sensor_count]) -> Int {
+  feeds[0].size() + feeds[1].size() + feeds[2].size() + feeds[3].size()
 }
 
 // The sensor whose onset was known first, and when. Of those in one block, it's the first sensor.
