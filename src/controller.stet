@@ -87,6 +87,14 @@ pub spec fn Controller.is_done_with(self, sensor: Sensor, time: Int) -> Bool {
   time <= @latest[sensor] and @rings[sensor].lacks(time)
 }
 
+pub spec fn Controller.is_done_up_to(self, end: Int) -> Bool {
+  every sensor in 0..sensor_count {
+    every time: Int {
+      if time <= end { @is_done_with(sensor, time) }
+    }
+  }
+}
+
 // Whether it's still done with all that it was in an earlier state.
 pub spec fn Controller.follows(self, earlier: Controller) -> Bool {
   every sensor in 0..sensor_count {

@@ -31,6 +31,9 @@ pub fn Listener.new(locator: Locator, edges: Edges) -> Listener {
 
 // Forgets all that it has heard, and listens for the onsets that come after this time.
 pub fn Listener.restart(edit self, after: Int) {
+  claim @controller.is_done_up_to(after)
+  claim @controller.locator.cabinet == old @controller.locator.cabinet
+
   for edit feed in @feeds { feed.restart(@controller.locator.cabinet, after) }
   @controller = Controller(@controller.locator, @controller.edges, after)
   @decided = after

@@ -60,6 +60,7 @@ data Cell { region: Part, patch: Part, part: Part }
 
 pub fn Locator.new(cabinet: Cabinet) -> Locator {
   require cabinet.crossing() <= max_crossing, cabinet.sensors.all(sensor => cabinet.has(sensor))
+  claim result.cabinet == cabinet
 
   var regions = List.filled(parts, Region {})
   regions.parallel_each((index, edit region) => {

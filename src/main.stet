@@ -5,6 +5,7 @@ import system
 import tasks
 import ./cabinet { frame_micros }
 import ./frame { Film }
+import ./game
 import ./lights { Show }
 import ./projector { Projector }
 import ./report
@@ -12,6 +13,9 @@ import ./scene { Draft, Mistake, Scene, max_milliseconds }
 import ./session
 import ./survey
 import ./vibration { Force }
+
+// Every verdict that scores is among those that a Session's claim covers.
+claim never uses game.Game.judge except [session.Session.judge]
 
 // Simulates a ball-toss wall that locates each hit by listening at its corners.
 type Command =

@@ -1,7 +1,9 @@
 // Wires the simulated wall to the controller, and the controller to the game.
+part proofs/session
+
 import parallel
-import ./cabinet { Cabinet, before_game, block_micros, frame_micros, row_micros }
-import ./controller { Ruling, Verdict }
+import ./cabinet { Cabinet, before_game, block_micros, frame_micros, row_micros, sensor_count }
+import ./controller { Controller, Ruling, Verdict }
 import ./detector { rows_to_measure }
 import ./echoes { Edges, last_flight }
 import ./excerpts { Sampler, Window, headroom, max_rows, reach }
@@ -18,10 +20,33 @@ const afterglow = 1_000_000
 // The cabinet's decision about one throw, and the state of the game after it.
 pub data Call { made_at: Int, verdict: Verdict, outcome: Outcome, game: Game }
 
+// Whether each is on time and true to its onsets, those are in this span, and no two hits share
+// one.
+spec fn are_fair(rulings: [Ruling], cabinet: Cabinet, after: Int, until: Int) -> Bool {
+  (every ruling in rulings { ruling.is_sound(cabinet) and is_within(ruling, after, until) })
+    and every later in 0..rulings.size {
+      every earlier in 0..later { are_apart(rulings[earlier], rulings[later]) }
+    }
+}
+
+spec fn is_within(ruling: Ruling, after: Int, until: Int) -> Bool {
+  if ruling.verdict is :hit(hit) {
+    every sensor in 0..sensor_count { after < hit.arrivals[sensor] <= until }
+  }
+}
+
+spec fn are_apart(one: Ruling, other: Ruling) -> Bool {
+  if one.verdict is :hit(a) and other.verdict is :hit(b) {
+    every sensor in 0..sensor_count { a.arrivals[sensor] != b.arrivals[sensor] }
+  }
+}
+
 // What's worked out once for a cabinet: the controller's tables, and the wall's mirror images.
 pub type Setup { locator: Locator, edges: Edges, mirrors: Mirrors, reach: Int }
 
 pub fn Setup.new(cabinet: Cabinet) -> Setup {
+  claim result.locator.cabinet == cabinet
+
   Setup {
     locator: Locator(cabinet),
     edges: Edges(cabinet),
@@ -32,6 +57,7 @@ pub fn Setup.new(cabinet: Cabinet) -> Setup {
 
 // A wall and its cabinet, with the buffers that one run after another can use.
 pub type Rig { setup: read Setup, sampler: Sampler, listener: Listener }
+  claim @listener.controller.locator.cabinet == @setup.locator.cabinet
 
 pub fn Rig.new(setup: Setup) -> Rig {
   Rig { setup, sampler: Sampler(setup.mirrors), listener: Listener(setup.locator, setup.edges) }
@@ -46,10 +72,15 @@ pub fn Rig.run(
   until: Int,
   after: Int = before_game,
 ) -> List<Ruling> {
+  claim are_fair(result, @setup.locator.cabinet, after, until)
+
   @listener.restart(after)
   is_noisy = headroom(@setup.mirrors.cabinet, acoustics) < 0
   var first: Size = 0, oldest: Size = 0, begun: Size = 0, rulings = List<Ruling>()
   loop {
+    invariant @listener.controller.locator.cabinet == @setup.locator.cabinet
+    invariant has_given(@listener.controller, rulings, after, until)
+
     while oldest < strikes.size
         and strikes[oldest].moment + @setup.reach <= (first - 1) * row_micros {
       oldest += 1
@@ -69,16 +100,22 @@ pub fn Rig.run(
 
     window = Window { strikes: strikes[oldest..begun], first, end }
     @sampler.excerpt(acoustics, window, (sensor, rows) => @listener.hear(sensor, rows))
-    add_rulings(edit @listener, min(end * row_micros, until), edit rulings)
+    while @listener.decide(min(end * row_micros, until)) is some(ruling) {
+      invariant has_given(@listener.controller, rulings, after, until)
+
+      rulings.push(ruling)
+    }
+
     first = end
   }
 
-  add_rulings(edit @listener, until, edit rulings)
-  rulings
-}
+  while @listener.decide(until) is some(ruling) {
+    invariant has_given(@listener.controller, rulings, after, until)
 
-fn add_rulings(edit listener: Listener, until: Int, edit rulings: List<Ruling>) {
-  while listener.decide(until) is some(ruling) { rulings.push(ruling) }
+    rulings.push(ruling)
+  }
+
+  rulings
 }
 
 pub fn length(scene: Scene) -> Int {
@@ -106,7 +143,11 @@ pub type Session {
   pub readonly game: Game,
   // Every call that's made by this time has been given.
   pub readonly played_until: Int = before_game,
+  judged: ProofOnly<List<Ruling>> = proof_only([]),
 }
+  // Rules 2, 3 and 5 hold for the whole game, whichever controller gave each verdict.
+  claim are_fair(@judged, @scene.cabinet, before_game, @played_until)
+  claim @setup.locator.cabinet == @scene.cabinet and @played_until >= before_game
 
 pub fn Session.new(scene: Scene) -> Session {
   Session { scene, setup: Setup(scene.cabinet), upcoming: scene.strikes, game: Game(scene.balls) }
@@ -117,8 +158,38 @@ pub fn Session.is_over(self) -> Bool { @played_until == Int.max_value() }
 pub fn Session.play_round<E>(edit self, announce: fn(Call) fails E) fails E {
   require not @is_over()
 
+  spec (earlier, after) = (@judged, @played_until)
+  rulings = @hear_round()
+  for done, ruling in rulings {
+    invariant @judged == earlier + rulings[..done]
+
+    announce(@judge(ruling))
+  }
+}
+
+fn Session.judge(edit self, ruling: Ruling) -> Call {
+  proved require ruling.is_sound(@scene.cabinet) and is_within(ruling, before_game, @played_until)
+  proved require every earlier in @judged { are_apart(earlier, ruling) }
+  claim @judged == old @judged + [ruling]
+  claim Game.judge.calls.size == 1
+  claim before Game.judge(_, targets, verdict) {
+    targets == old @scene.targets and verdict == ruling.verdict
+  }
+
+  claim result.made_at == ruling.made_at and result.verdict == ruling.verdict
+
+  outcome = @game.judge(@scene.targets, ruling.verdict)
+  @judged = proof_only(@judged + [ruling])
+  Call { made_at: ruling.made_at, verdict: ruling.verdict, outcome, game: @game }
+}
+
+fn Session.hear_round(edit self) -> List<Ruling> {
+  claim are_fair(result, @scene.cabinet, old @played_until, @played_until)
+
   var stretches = List<Stretch>(), after = @played_until
   while stretches.is_empty() or (stretches.size < round_stretches and not @upcoming.is_empty()) {
+    invariant are_in_turn(stretches, @played_until, after)
+
     size = @stretch_size()
     until = if @upcoming.get(size) is some(next) {
       next.moment - block_micros
@@ -131,16 +202,21 @@ pub fn Session.play_round<E>(edit self, announce: fn(Call) fails E) fails E {
   }
 
   heard = parallel.map(stretches, stretch => @setup.hear(@scene.acoustics, stretch))
-  @played_until = if @upcoming.is_empty() { Int.max_value() } else { after }
-  for rulings in heard {
-    for Ruling { made_at, verdict } in rulings {
-      outcome = @game.judge(@scene.targets, verdict)
-      announce(Call { made_at, verdict, outcome, game: @game })
-    }
+  var rulings = List<Ruling>()
+  for done, more in heard {
+    invariant are_fair(rulings, @scene.cabinet, @played_until, start_of(stretches, done, after))
+
+    proof joining_is_fair(rulings, more, @scene.cabinet, @played_until, stretches[done])
+    rulings.extend(more)
   }
+
+  @played_until = if @upcoming.is_empty() { Int.max_value() } else { after }
+  rulings
 }
 
 fn Setup.hear(self, acoustics: Acoustics, stretch: Stretch) -> List<Ruling> {
+  claim are_fair(result, @locator.cabinet, stretch.after, stretch.until)
+
   var rig = Rig(self)
   rulings = rig.run(acoustics, stretch.strikes, stretch.until, stretch.after)
   if headroom(@mirrors.cabinet, acoustics) >= 0 and not rig.listener.is_at_rest() {
