@@ -64,6 +64,12 @@ pub type Controller {
   }
   // No verdict is overdue.
   claim @owes_nothing_before(@now)
+  // All that it expects follows from the onsets that it has heard.
+  claim @now <= due_time(@last_onset(), @edges.crossing)
+    and @deaf_until <= @now + 2 * @edges.crossing
+  claim every hit in @recent {
+    if hit is some(echoes) { echoes.end <= @last_onset() + last_flight(@edges.crossing) }
+  }
   // An onset that has been spent never waits again, so no later hit can have it.
   claim every method {
     every sensor in 0..sensor_count { @rings[sensor].follows((old @rings)[sensor]) }
@@ -76,6 +82,10 @@ pub spec fn Controller.owes_nothing_before(self, time: Int) -> Bool {
       if @rings[sensor].get(serial) is some(onset) { due_time(onset.time, @edges.crossing) >= time }
     }
   }
+}
+
+pub spec fn Controller.last_onset(self) -> Int {
+  max(max(@latest[0], @latest[1]), max(@latest[2], @latest[3]))
 }
 
 spec fn due_time(heard_at: Int, crossing: Int) -> Int {
@@ -225,11 +235,16 @@ pub fn Controller.next_verdict(edit self, until: Int) -> Ruling? {
   Ruling { made_at: @now, verdict: :unlocated(heard_at) }
 }
 
+// How long a controller takes to come to rest, after its last onset.
+pub fn recovery(edges: Edges) -> Int { last_flight(edges.crossing) + block_micros }
+
 // Whether it would treat all onsets after this time just as a new controller would.
 pub fn Controller.is_at_rest(self, time: Int) -> Bool {
+  claim if time >= @last_onset() + recovery(@edges) and @owes_nothing_before(time + 1) { result }
+
   oldest(@rings) is none
     and @deaf_until <= time
-    and not @recent.any(hit => hit is some(echoes) and echoes.end() > time)
+    and not @recent.any(hit => hit is some(echoes) and echoes.end > time)
 }
 
 spec fn are_waiting(rings: Rings, serials: Serials) -> Bool {

@@ -84,7 +84,8 @@ inline fn Axis.squared_distances(
 pub type Echoes {
   edges: read Edges,
   impact: Impact,
-  strength: Int,  // The peak that the direct waves had, before they spread out.
+  strength: Int,          // The peak that the direct waves had, before they spread out.
+  pub readonly end: Int,  // None comes after this time.
 }
 
 pub fn Echoes.new(edges: Edges, impact: Impact, direct: [Onset; sensor_count]) -> Echoes {
@@ -93,7 +94,7 @@ pub fn Echoes.new(edges: Edges, impact: Impact, direct: [Onset; sensor_count]) -
     strength = max(strength, onset.peak * spreading(edges.cabinet, onset.time - impact.moment))
   }
 
-  Echoes { edges, impact, strength }
+  Echoes { edges, impact, strength, end: impact.moment + last_flight(edges.crossing) }
 }
 
 // A wave's height falls with the square root of how far it's gone, beyond the ball's own size.
@@ -116,14 +117,11 @@ inline fn square_root(number: u32) -> Int {
 }
 
 // No echo comes later than this after the impact.
-pub fn last_flight(crossing: Int) -> Int { (max_bounces + 1) * crossing + build_up }
-
-pub fn Echoes.end(self) -> Int { @impact.moment + last_flight(@edges.crossing) }
+pub fn last_flight(crossing: Crossing) -> Int { (max_bounces + 1) * crossing + build_up }
 
 // Whether echoes are due at the onset's time, and together could be as loud as it is.
 pub inline fn Echoes.include(self, sensor: Sensor, onset: Onset) -> Bool {
-  flight = onset.time - @impact.moment
-  flight <= last_flight(@edges.crossing) and @reach(sensor, flight, onset.peak)
+  onset.time <= @end and @reach(sensor, onset.time - @impact.moment, onset.peak)
 }
 
 simd fn Echoes.reach(self, sensor: Sensor, flight: Int, peak: Int) -> Bool {

@@ -67,11 +67,8 @@ test "tiles of images explain the same onsets as one image at a time" (seed: Int
   var rng = random.new(seed)
   edges = Edges(any_cabinet(edit rng))
   place = point(rng.between(0, edges.cabinet.width), rng.between(0, edges.cabinet.height))
-  echoes = Echoes {
-    edges,
-    impact: Impact { place, moment: 0, misfit: 0 },
-    strength: rng.below(400_000),
-  }
+  silent = Echoes(edges, Impact { place, moment: 0, misfit: 0 }, [Onset { time: 0, peak: 0 }; 4])
+  echoes = Echoes { ..silent, strength: rng.below(400_000) }
 
   for _ in 0..100 {
     time = rng.between(-400, 9 * edges.crossing + 400)

@@ -3,9 +3,9 @@ part proofs/session
 
 import parallel
 import ./cabinet { Cabinet, before_game, block_micros, frame_micros, row_micros, sensor_count }
-import ./controller { Controller, Ruling, Verdict }
+import ./controller { Controller, Ruling, Verdict, recovery }
 import ./detector { rows_to_measure }
-import ./echoes { Edges, last_flight }
+import ./echoes { Edges }
 import ./excerpts { Sampler, Window, headroom, max_rows, reach }
 import ./game { Game, Outcome }
 import ./listener { Listener }
@@ -122,11 +122,9 @@ pub fn length(scene: Scene) -> Int {
   ((scene.strikes.last()?.moment else 0) + afterglow).round_up(frame_micros)
 }
 
-// After this long with no strike, the wall is still and the controller is as good as new. It has
-// called its last onset within two crossings and three blocks, and been deaf for two more
-// crossings. Both together are shorter than the time for which it expects a hit's echoes, plus
-// those blocks.
-fn Setup.settling(self) -> Int { @reach + last_flight(@edges.crossing) + 4 * block_micros }
+// After this long with no strike, the wall is still and the controller is at rest. Of the three
+// blocks, one leads into the next stretch, and the others are spare.
+fn Setup.settling(self) -> Int { @reach + recovery(@edges) + 3 * block_micros }
 
 // A round is what's played at once, on every core. Each core takes a stretch of it at a time.
 const round_stretches = 64
