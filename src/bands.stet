@@ -7,6 +7,7 @@ type Length = Int where -4 * max_length <= it <= 4 * max_length
 
 // Evenly spaced lights. The pitch is the millimeters between them.
 pub type Grid { pub readonly pitch: Pitch, reciprocal: u64, per_pitch: F32 }
+  claim @reciprocal == (1 << 32) / @pitch + 1
 
 pub fn Grid.new(pitch: Pitch) -> Grid {
   Grid { pitch, reciprocal: u64((1 << 32) / pitch + 1), per_pitch: 1.0 / F32(pitch) }
@@ -14,6 +15,11 @@ pub fn Grid.new(pitch: Pitch) -> Grid {
 
 // Divides by the pitch, and gives 0 for a negative place.
 pub inline fn Grid.light_at(self, place: Length) -> Size {
+  claim result == max(place, 0) / @pitch
+
+  spec (length, whole) = (max(place, 0), max(place, 0) / @pitch)
+  prove (1 << 32) < @reciprocal * @pitch <= (1 << 32) + @pitch
+  prove whole * (1 << 32) <= length * @reciprocal < (whole + 1) * (1 << 32)
   Int((u64(max(place, 0)) *% @reciprocal) >> 32)
 }
 

@@ -24,10 +24,13 @@ pub const max_echo_steps = 1000
 
 // Mirror images along one side of the wall. Each is at `origins + flips * position`, in
 // micrometers.
-type Axis { origins: [i32; tile_side], flips: [i32; tile_side] }
+type Axis { origins: [Origin; tile_side], flips: [Flip; tile_side] }
+type Origin = i32 where -(1 << 28) <= it <= 1 << 28
+type Flip = i32 where -1 <= it <= 1
 
 // `heights` has each image's share of the full height, or 0 if it takes too many bounces.
-type Tile { across: Axis, down: Axis, heights: [[u64; tile_side]; tile_side] }
+type Tile { across: Axis, down: Axis, heights: [[Height; tile_side]; tile_side] }
+type Height = u64 where it <= full_height
 
 type Crossing = Int where 0 <= it <= max_crossing
 
@@ -37,7 +40,7 @@ pub type Edges { pub readonly cabinet: Cabinet, pub readonly crossing: Crossing,
 
 pub fn Edges.new(cabinet: Cabinet) -> Edges {
   tiles = tile_corners.map(((across, down)) => {
-    var heights = [[u64(0); tile_side]; tile_side]
+    var heights: [[Height; tile_side]; tile_side] = [[0; tile_side]; tile_side]
     for i, edit row in heights {
       for k, edit height in row {
         height = height_after(cabinet, (across + i).abs() + (down + k).abs())
@@ -66,15 +69,28 @@ fn Axis.new(side: Int, first: Int) -> Axis {
   axis
 }
 
-// No image is 2^29 micrometers away, so nothing here wraps.
+spec fn Axis.offset(self, k: Size, position: Coordinate, sensor: Coordinate) -> Int {
+  require k < tile_side
+
+  @origins[k] + 1000 * (@flips[k] * position - sensor)
+}
+
 inline fn Axis.squared_distances(
   self,
   position: Coordinate,
   sensor: Coordinate,
 ) -> [u64; tile_side] {
+  // Nothing here wraps.
+  claim every k in 0..tile_side {
+    result[k] == @offset(k, position, sensor) * @offset(k, position, sensor)
+      and result[k] <= 1 << 58
+  }
+
   var squares = [u64(0); tile_side]
   for k in 0..tile_side {
     distance = Int(@origins[k] +% @flips[k] *% i32(1000 * position) -% i32(1000 * sensor))
+    prove distance == @offset(k, position, sensor) and distance.abs() <= 1 << 29
+    prove 0 <= distance * distance <= 1 << 58
     squares[k] = u64.wrap(distance * distance)
   }
 
@@ -136,23 +152,51 @@ simd fn Echoes.reach(self, sensor: Sensor, flight: Int, peak: Int) -> Bool {
   heard =
     min(4 * peak, 5 * max(peak - cabinet.noise_peak, 1)) * spreading(cabinet, flight) * full_height
   var due = [u64(0); tile_side]
-  for tile in @edges.tiles {
+  for done, tile in @edges.tiles {
+    invariant every lane in 0..tile_side { due[lane] <= done * tile_side * full_height }
+
     across = tile.across.squared_distances(@impact.place.x, cabinet.sensors[sensor].x)
     down = tile.down.squared_distances(@impact.place.y, cabinet.sensors[sensor].y)
     for i in 0..tile_side {
+      invariant every lane in 0..tile_side { due[lane] <= (done * tile_side + i) * full_height }
+
       for k in 0..tile_side {
-        // An image that's too near wraps round to be too far.
-        is_due = down[k] -% least +% across[i] < span
-        due[k] = if is_due { due[k] +% tile.heights[i][k] } else { due[k] }
+        invariant every lane in 0..tile_side {
+          due[lane] <= (done * tile_side + i + Int(lane < k)) * full_height
+        }
+
+        is_due = is_in_span(down[k], across[i], least, span)
+        due[k] = if is_due { plus(due[k], tile.heights[i][k]) } else { due[k] }
       }
     }
 
     var total = u64(0)
-    for k in 0..tile_side { total = total +% due[k] }
+    for k in 0..tile_side {
+      invariant total <= k * (1 << 22)
+
+      total = plus(total, due[k])
+    }
+
     if heard <= Int(total) * @strength * 5 { return true }
   }
 
   false
+}
+
+// A sum that's too small wraps round to be too large, so this takes only one comparison.
+inline fn is_in_span(a: u64, b: u64, least: u64, span: u64) -> Bool {
+  proved require a + b <= u64.max_value(), least + span <= u64.max_value()
+  claim result == (least <= a + b < least + span)
+
+  a -% least +% b < span
+}
+
+// This has no guard, which would keep its loop from running on vectors.
+inline fn plus(a: u64, b: u64) -> u64 {
+  proved require a + b <= u64.max_value()
+  claim result == a + b
+
+  a +% b
 }
 
 // Whether the onset comes just when an echo from one or both of the sensor's far edges should.

@@ -50,6 +50,7 @@ pub type Sampler {
   rows: List<Row> = [],
   ones: Ones = [1; 4 * row_samples],
 }
+  claim every one in @ones { one == 1 }
 
 pub fn Sampler.new(mirrors: Mirrors) -> Sampler { Sampler { mirrors } }
 
@@ -101,6 +102,10 @@ type WindowRow = Int where 0 <= it < lead_rows + (max_words + 1) * word_rows
 // One sensor's noise during a window.
 data Hiss { keys: read Keys, first_tick: Tick, scale: i32, ones: read Ones }
 
+spec fn Hiss.is_in_range(self) -> Bool {
+  0 <= @scale < 1 << 18 and every one in @ones { one == 1 }
+}
+
 // Marks the rows that may have a sample beyond the threshold. The first bit is for `lead_rows`.
 simd fn loud_rows(sums: [Floats], hiss: Hiss, quiet: Int, threshold: Int) -> [u64; max_words] {
   var words = [u64(0); max_words]
@@ -142,6 +147,8 @@ simd fn make_rows(
   base: Int,
   edit rows: List<Row>,
 ) -> Size {
+  proved require hiss.is_in_range()
+
   var count: Size = 0, earlier = u64(0)
   for word in 0..(sums.size - lead_rows + 1).ceil_div(word_rows) {
     // The first bit is now for the row before `lead_rows`, and the game has no row before 0.
@@ -170,6 +177,10 @@ simd fn make_rows(
 
 // A row's noise before it's scaled. The row may run on into the next block, which has its own key.
 inline fn Hiss.bells(self, row: WindowRow) -> [i32; row_samples] {
+  claim if @is_in_range() {
+    every bell in result { -510 <= bell <= 510 }
+  }
+
   tick = u32(@first_tick + row * row_samples)
   block = tick / block_samples
   (key, next_key) = (@keys[block], @keys[block + 1])
@@ -198,11 +209,20 @@ inline fn Hiss.bells(self, row: WindowRow) -> [i32; row_samples] {
 }
 
 inline fn samples_of(sums: Floats, bells: [i32; row_samples], scale: i32) -> [i16; row_samples] {
+  proved require 0 <= scale < 1 << 18, every bell in bells { -510 <= bell <= 510 }
+
   var samples = [i16(0); row_samples]
   for k in 0..row_samples {
-    noise = (bells[k] *% scale +% 2048) >> 12  // The product is under 2^27.
+    noise = scaled(bells[k], scale)
     samples[k] = i16((sums[k] - rounder + F32(noise)).to_int_clamped(-32_768, 32_767))
   }
 
   samples
+}
+
+inline fn scaled(bell: i32, scale: i32) -> i32 {
+  proved require -510 <= bell <= 510, 0 <= scale < 1 << 18
+  claim result == (bell * scale + 2048) >> 12  // Nothing wraps.
+
+  (bell *% scale +% 2048) >> 12
 }

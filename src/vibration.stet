@@ -186,6 +186,10 @@ fn add_wave(edit signal: Signal, wave: Wave, start: Int) {
 // Bell-shaped noise: the sum of a hash's four bytes, whose mean is 510 and whose deviation is 148.
 // Each sample has a hash of its own, so that the loop runs on vectors.
 inline fn hiss(key: u64, deviation: Noise) -> Signal {
+  claim every at in 0..padded_samples {
+    Int(result[at]).abs() <= Acoustics { noise: deviation }.noise_peak()
+  }
+
   scale = i32(deviation * 4096 / 148)
   var signal: Signal = [0; padded_samples]
   for at in 0..padded_samples {
@@ -194,6 +198,7 @@ inline fn hiss(key: u64, deviation: Noise) -> Signal {
     hash = (hash ^ (hash >> 15)) *% 0x846c_a68b
     hash ^= hash >> 16
     sum = (hash & 255) + ((hash >> 8) & 255) + ((hash >> 16) & 255) + (hash >> 24)
+    prove -510 * scale <= (sum - 510) * scale <= 510 * scale
     signal[at] = ((i32(sum) - 510) * scale + 2048) >> 12
   }
 
