@@ -1,4 +1,4 @@
-import ./fixtures { any_acoustics, any_cabinet, any_strike, sheet }
+import ./fixtures { any_acoustics, any_cabinet, any_strike, ball, cabinet_of, sheet, waves_of }
 
 fn check_excerpts(cabinet: Cabinet, acoustics: Acoustics, window: Window) {
   first = max(window.first - 1, 0)
@@ -42,4 +42,14 @@ test "more waves than the mixer can add are left to the plain model" {
 test "the usual noise never reaches the usual threshold" {
   expect headroom(sheet(), Acoustics {}) == 62
   expect headroom(sheet(), Acoustics { noise: 58 }) == 0
+}
+
+test "no wave rings beyond the reach, even along a narrow wall from corner to corner" {
+  (width, height) = (each(100, 2400, 20_000), each(100, 1201, 20_000))
+  slowest = max((width * width + height * height).isqrt() / 6 + 1, 100)
+  cabinet = Cabinet { ..cabinet_of(width, height, speed: each(slowest, 6000), inset: 0), echo: 100 }
+  for sensor in 0..sensor_count {
+    waves = waves_of(ball(0, 0, 0, force: 100), cabinet, sensor)
+    expect waves.all(wave => wave.arrival + ring_micros <= reach(cabinet))
+  }
 }

@@ -1,7 +1,7 @@
 // Values that the tests of several modules share.
 import random
 import ./cabinet { Cabinet, Point, Row, row_samples, silence }
-import ./vibration { Acoustics, Source, Strike, Wall }
+import ./vibration { Acoustics, Source, Strike, Wall, Wave, max_bounces }
 
 pub fn point(x: Int, y: Int) -> Point { Point { x, y } }
 
@@ -86,3 +86,16 @@ pub fn any_acoustics(edit rng: random.Rng) -> Acoustics {
 }
 
 pub fn moved(strike: Strike, to: Int) -> Strike { Strike(to, strike.source(), strike.force) }
+
+// All that the plain model sends to one sensor.
+pub fn waves_of(strike: Strike, cabinet: Cabinet, sensor: Int) -> List<Wave> {
+  bounces = if strike.source() is :ball(_) { max_bounces } else { 0 }
+  var waves = List<Wave>()
+  for across in -bounces..=bounces {
+    for down in across.abs() - bounces..=bounces - across.abs() {
+      if strike.wave(cabinet, sensor, across, down) is some(wave) { waves.push(wave) }
+    }
+  }
+
+  waves
+}

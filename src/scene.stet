@@ -199,6 +199,9 @@ fn Draft.note(edit self, place: Point) {
 }
 
 pub fn Draft.finish(take self) -> Scene fails Mistake {
+  // No wall is accepted that would miss the deadline.
+  claim if succeeds { result.cabinet.crossing() <= max_crossing }
+
   if @first_mistake is some(mistake) { fail mistake }
   (width, height) = @size else fail Mistake { line: none, message: "there's no wall line" }
   sensors = @sensors else fail Mistake { line: none, message: "there's no sensors line" }

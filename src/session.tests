@@ -2,7 +2,7 @@ import random
 import ./cabinet { sensor_count, silence }
 import ./controller { Controller }
 import ./detector { Detection }
-import ./fixtures { any_acoustics, any_cabinet, any_strike, moved }
+import ./fixtures { any_acoustics, any_cabinet, any_strike, cabinet_of, moved, sheet }
 import ./plain_detector { PlainDetector }
 import ./vibration { Wall }
 
@@ -68,4 +68,30 @@ test "a game that's heard in stretches has the verdicts of one controller" {
   var rig = Rig(setup)
   whole = rig.run(acoustics, strikes, length(scene))
   expect play(scene).map(call => Ruling { made_at: call.made_at, verdict: call.verdict }) == whole
+}
+
+test "the liveliest walls settle between stretches, and between rounds" {
+  set_time_limit(120s)
+  shape = each(cabinet_of(100, 100, speed: 6000, inset: 0), cabinet_of(590, 100, 100, inset: 0))
+
+  // The faintest echo is an onset, and each gap is just long enough to end a stretch.
+  cabinet = Cabinet { ..shape, echo: 100, noise_peak: 0, threshold: 1, tolerance: each(0, 24) }
+  (setup, acoustics) = (Setup(cabinet), Acoustics { noise: 0 })
+  var rng = random.new(1), rig = Rig(setup)
+  strikes = List.filled_by(round_stretches * stretch_strikes + 1, index => {
+    moved(any_strike(edit rng, cabinet, before: 1), to: index * setup.settling())
+  })
+
+  scene = Scene { cabinet, acoustics, balls: 50, targets: [], strikes }
+  whole = rig.run(acoustics, strikes, length(scene))
+  expect whole.size >= strikes.size
+  expect play(scene).map(call => Ruling { made_at: call.made_at, verdict: call.verdict }) == whole
+}
+
+test "noise that keeps every detector busy changes no verdict, wherever a window ends" {
+  set_time_limit(120s)
+  (setup, acoustics) =
+    (Setup(Cabinet { ..sheet(), threshold: 1, tolerance: 1000 }), Acoustics { noise: 5000 })
+  var rig = Rig(setup)
+  expect rig.run(acoustics, [], 500_000) == plain_verdicts(setup, acoustics, [], 500_000)
 }

@@ -4,7 +4,7 @@
 // worked out twice, a little too low and a little too high. Those nearly always round to the same
 // number, and where they don't, the plain model is asked.
 import masks
-import ./cabinet { Cabinet, Point, Sensor, row_micros, row_samples, sample_micros }
+import ./cabinet { Cabinet, Point, Sensor, Speed, row_micros, row_samples, sample_micros }
 import ./vibration {
   Strike, Wave, ball_radius, faded, fading_distance, kept, max_bounces, ring_micros, ringing,
 }
@@ -26,8 +26,11 @@ pub const rounder = F32(3 << 22)
 const max_sum = F32(1 << 21)
 
 // A height's relative error is under 36 roundings of 2^-24 each. Most are the exponent's, which
-// has 3 and is under 7.5 for an audible wave. A travel time's is under 3.1.
+// has 3 and is under 7.5 for an audible wave.
 const height_doubt = F32(3e-6)
+
+// These are relative too. A travel time has its length's error, and its pace's.
+const length_error = 1.7e-7
 const travel_doubt = 2.4e-7
 
 // `ringing`, with a row of silence before it. There's a list for each microsecond between samples.
@@ -205,8 +208,7 @@ inline fn estimate(
   require count <= max_groups, arrivals.size == count * lanes, heights.size == count * lanes
 
   sensor = job.mirrors.cabinet.sensors[job.sensor]
-  pace = 1000.0 / F64(job.mirrors.cabinet.speed)
-  (fast, slow) = (F32(pace * (1.0 - travel_doubt)), F32(pace * (1.0 + travel_doubt)))
+  (fast, slow) = paces(job.mirrors.cabinet.speed)
   (height, moment) = (F32(strike.height()), F32(strike.moment - job.start) + rounder)
   groups = job.mirrors.groups[..count]
 
@@ -215,7 +217,7 @@ inline fn estimate(
     for k in 0..lanes {
       dx = images.flip_x[k].mul_add(F32(place.x), images.left[k]) - F32(sensor.x)
       dy = images.flip_y[k].mul_add(F32(place.y), images.top[k]) - F32(sensor.y)
-      heights[group * lanes + k] = dx.mul_add(dx, dy * dy).sqrt()
+      heights[group * lanes + k] = length_of(dx, dy)
     }
   }
 
@@ -239,6 +241,25 @@ inline fn estimate(
       (high[k] > 1.0 - height_doubt) & ((early[k] != late[k]) | (high[k] < 1.0 + height_doubt))
     })
   }
+}
+
+// A little under and a little over the microseconds that a millimeter takes. They're far enough
+// from it to cover a length's error too.
+inline fn paces(speed: Speed) -> (F32, F32) {
+  claim F64(result.0) * F64(speed) * (1.0 + length_error) < 1000.0
+  claim F64(result.1) * F64(speed) * (1.0 - length_error) > 1000.0
+
+  pace = 1000.0 / F64(speed)
+  (F32(pace * (1.0 - travel_doubt)), F32(pace * (1.0 + travel_doubt)))
+}
+
+inline fn length_of(dx: F32, dy: F32) -> F32 {
+  spec exact = (F64(dx) * F64(dx) + F64(dy) * F64(dy)).sqrt()
+  claim if dx.abs() <= 1e6 and dy.abs() <= 1e6 and exact >= 1.0 {
+    (F64(result) - exact).abs() <= length_error * exact
+  }
+
+  dx.mul_add(dx, dy * dy).sqrt()
 }
 
 // The share of its height that a wave has left after this distance.
@@ -301,6 +322,11 @@ inline fn Mixer.quiet_from(self, quiet: F32) -> Size? {
   if overloads == 0 { min(end, end_whole_row) } else { none }
 }
 
+// A wave that's no higher than these has only swings of 0 after its first 3, 5 and 7 rows.
+const silent_after_3 = F32(3.1)
+const silent_after_5 = F32(19.0)
+const silent_after_7 = F32(120.0)
+
 // Where each of a batch's waves goes, and the least and most that its height can be.
 type Placings {
   first_rows: [u32; batch_size],
@@ -323,9 +349,9 @@ simd fn Mixer.add_batch(edit self, job: Job, first: Size, until: i32) {
   placings = Placings { first_rows, starts, lows, highs }
 
   // A faint wave's swings soon round to 0, so it's added to fewer rows.
-  over3 = due & which(k => heights[k] > 3.1)
-  over5 = due & which(k => heights[k] > 19.0)
-  over7 = due & which(k => heights[k] > 120.0)
+  over3 = due & which(k => heights[k] > silent_after_3)
+  over5 = due & which(k => heights[k] > silent_after_5)
+  over7 = due & which(k => heights[k] > silent_after_7)
   edit sums = @sums[..]
   var doubts = add_waves<wave_rows>(edit sums, placings, over7)
     | add_waves<7>(edit sums, placings, over5 & ~over7)
