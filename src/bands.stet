@@ -18,7 +18,6 @@ pub inline fn Grid.light_at(self, place: Length) -> Size {
   claim result == max(place, 0) / @pitch
 
   spec (length, whole) = (max(place, 0), max(place, 0) / @pitch)
-  prove (1 << 32) < @reciprocal * @pitch <= (1 << 32) + @pitch
   prove whole * (1 << 32) <= length * @reciprocal < (whole + 1) * (1 << 32)
   Int((u64(max(place, 0)) *% @reciprocal) >> 32)
 }

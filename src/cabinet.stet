@@ -109,14 +109,10 @@ pub proof fn delay_is_short(cabinet: Cabinet, place: Point, sensor: Sensor) {
 
   Cabinet { width, height, sensors, speed, .. } = cabinet
   (dx, dy) = (place.x - sensors[sensor].x, place.y - sensors[sensor].y)
-  prove dx * dx <= width * width
-  prove dy * dy <= height * height
   farther_takes_longer(dx * dx + dy * dy, width * width + height * height, speed)
 }
 
 proof fn farther_takes_longer(near: Int, far: Int, speed: Speed) {
   require 0 <= near <= far <= 2 * max_length * max_length
   claim time_over(near, speed) <= time_over(far, speed)
-
-  prove (near * 1_000_000).isqrt() <= (far * 1_000_000).isqrt()
 }

@@ -129,6 +129,7 @@ pub fn Controller.new(locator: Locator, edges: Edges, after: Int) -> Controller 
   Controller { locator, edges, now: after, latest: [after; sensor_count] }
 }
 
+// Takes the next onset, in order of block and then of sensor.
 pub fn Controller.hear(edit self, sensor: Sensor, detection: Detection) {
   // No onset is passed twice, or out of order, or before the verdicts that are due ahead of it.
   proved require detection.is_prompt() and detection.onset.time > @latest[sensor]
@@ -191,6 +192,8 @@ pub fn Controller.next_verdict(edit self, until: Int) -> Ruling? {
   } else {
     @now == old @now and @owes_nothing_before(until + 1)
   }
+
+  claim if result?.verdict is some(:unlocated(heard_at)) { oldest(old @rings)?.1 == heard_at }
 
   // A ball that's heard plainly is a hit.
   claim if result is some(ruling) and is_plain_hit(@locator, @edges, old @rings) {

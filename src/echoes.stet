@@ -89,8 +89,6 @@ inline fn Axis.squared_distances(
   var squares = [u64(0); tile_side]
   for k in 0..tile_side {
     distance = Int(@origins[k] +% @flips[k] *% i32(1000 * position) -% i32(1000 * sensor))
-    prove distance == @offset(k, position, sensor) and distance.abs() <= 1 << 29
-    prove 0 <= distance * distance <= 1 << 58
     squares[k] = u64.wrap(distance * distance)
   }
 
@@ -125,7 +123,6 @@ inline fn square_root(number: u32) -> Int {
   square = F64(number) + 0.5
   root = square.sqrt()
   whole = root.to_int_clamped(0, 1 << 17)
-  prove (root * root - square).abs() <= 0.01
   prove F64(whole) <= root < F64(whole) + 1.0
   prove whole * whole <= Int(number)
   prove (whole + 1) * (whole + 1) > Int(number)
@@ -153,18 +150,12 @@ simd fn Echoes.reach(self, sensor: Sensor, flight: Int, peak: Int) -> Bool {
     min(4 * peak, 5 * max(peak - cabinet.noise_peak, 1)) * spreading(cabinet, flight) * full_height
   var due = [u64(0); tile_side]
   for done, tile in @edges.tiles {
-    invariant every lane in 0..tile_side { due[lane] <= done * tile_side * full_height }
-
     across = tile.across.squared_distances(@impact.place.x, cabinet.sensors[sensor].x)
     down = tile.down.squared_distances(@impact.place.y, cabinet.sensors[sensor].y)
     for i in 0..tile_side {
       invariant every lane in 0..tile_side { due[lane] <= (done * tile_side + i) * full_height }
 
       for k in 0..tile_side {
-        invariant every lane in 0..tile_side {
-          due[lane] <= (done * tile_side + i + Int(lane < k)) * full_height
-        }
-
         is_due = is_in_span(down[k], across[i], least, span)
         due[k] = if is_due { plus(due[k], tile.heights[i][k]) } else { due[k] }
       }

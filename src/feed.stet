@@ -79,18 +79,15 @@ pub simd fn Feed.hear(edit self, rows: [Row], decided: Int) {
   claim never allocates
 
   var detector = @detector
-  for done, row in rows {
+  for row in rows {
     invariant @found.size == @end
       and every at in @first..@end { @slots[at % capacity] == @found[at] }
     invariant every at in 1..@found.size { precedes(@found[at - 1], @found[at]) }
     invariant every detection in @found { is_past(detection, detector) }
-    invariant (old @found).is_prefix_of(@found)
     invariant detector.earliest_time() >= @detector.earliest_time()
     invariant every at in old @end..@end {
       @found[at].known_at > decided and @found[at].onset.time >= @detector.earliest_time()
     }
-
-    invariant cost.steps() <= (max_row_steps + 20) * done + 50
 
     if row.number < detector.next_row { continue }
     detection = detector.hear(row) else continue

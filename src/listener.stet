@@ -71,8 +71,6 @@ pub fn Listener.decide(edit self, until: Int) -> Ruling? {
   @decided = max(@decided, until)
   while next_in_line(@feeds) is some((sensor, known_at)) and known_at <= until {
     decreases backlog(@feeds)
-    invariant cost.steps() <= (sensor_count * capacity - backlog(@feeds)) * (max_onset_steps + 100)
-    invariant @controller.follows(old @controller)
 
     if known_at > @controller.now and @controller.next_verdict(known_at - 1) is some(ruling) {
       return ruling

@@ -63,11 +63,7 @@ pub fn Locator.new(cabinet: Cabinet) -> Locator {
   claim result.cabinet == cabinet
 
   var regions = List.filled(parts, Region {})
-  regions.parallel_each((index, edit region) => {
-    invariant every done in 0..index { regions[done].is_right(cabinet, done) }
-
-    region.fill(cabinet, index)
-  })
+  regions.parallel_each((index, edit region) => region.fill(cabinet, index))
 
   var bounds = Bounds {}
   for part, region in regions {
@@ -87,10 +83,6 @@ simd fn Region.fill(edit self, cabinet: Cabinet, region: Part) {
   claim @is_right(cabinet, region)
 
   for patch in 0..parts {
-    invariant every done in 0..patch {
-      every sensor in 0..sensor_count { @is_right_for(cabinet, region, done, sensor) }
-    }
-
     diagonal = diagonal_of(cabinet, region, patch)
     for sensor in 0..sensor_count {
       invariant every done in 0..patch {
@@ -319,8 +311,6 @@ pub fn Locator.locate(self, arrivals: Arrivals) -> Impact? {
 
   prove every other: Cell {
     misfit_at(@cabinet, other.center(@cabinet), arrivals) == @misfit(lags, other)
-  } by {
-    tables_are_true(self, other)
   }
 
   (cell, misfit) = try @best_cell(lags)
@@ -384,8 +374,6 @@ simd fn Locator.best_cell(self, lags: Lags) -> (Cell, Int)? {
         has_bit(patches_left, done) or tables.patch_has_none_below(lags, done, to_beat)
       }
 
-      invariant to_beat > @cabinet.tolerance or to_beat == @misfit(lags, best)
-
       patch = masks.first_set_bit(patches_left)
       (part, misfit) = smallest(tables.misfits(lags, patch))
       patches_left = masks.clear_first_set_bit(patches_left)
@@ -447,17 +435,7 @@ inline fn smallest(misfits: [i16; parts]) -> (Part, i16) {
   claim result.1 == misfits[result.0] and every part in 0..parts { result.1 <= misfits[part] }
 
   var key = i32.max_value()
-  for part in 0..parts {
-    invariant if part == 0 {
-      key == i32.max_value()
-    } else {
-      Int(key).floor_div(parts) == misfits[Int(key).floor_mod(parts)]
-    }
-
-    invariant every done in 0..part { Int(key).floor_div(parts) <= misfits[done] }
-
-    key = min(key, i32(misfits[part]) * parts + i32(part))
-  }
+  for part in 0..parts { key = min(key, i32(misfits[part]) * parts + i32(part)) }
 
   (Int(key).floor_mod(parts), i16(Int(key).floor_div(parts)))
 }

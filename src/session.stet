@@ -78,7 +78,7 @@ pub fn Rig.run(
   is_noisy = headroom(@setup.mirrors.cabinet, acoustics) < 0
   var first: Size = 0, oldest: Size = 0, begun: Size = 0, rulings = List<Ruling>()
   loop {
-    invariant @listener.controller.locator.cabinet == @setup.locator.cabinet
+    // The controller is done with every onset that a hit has had, so the next can't share one.
     invariant has_given(@listener.controller, rulings, after, until)
 
     while oldest < strikes.size
@@ -100,11 +100,7 @@ pub fn Rig.run(
 
     window = Window { strikes: strikes[oldest..begun], first, end }
     @sampler.excerpt(acoustics, window, (sensor, rows) => @listener.hear(sensor, rows))
-    while @listener.decide(min(end * row_micros, until)) is some(ruling) {
-      invariant has_given(@listener.controller, rulings, after, until)
-
-      rulings.push(ruling)
-    }
+    while @listener.decide(min(end * row_micros, until)) is some(ruling) { rulings.push(ruling) }
 
     first = end
   }

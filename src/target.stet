@@ -39,11 +39,7 @@ proof fn whole_laps_are_ignored(moment: Int, lap: Int, count: Int) {
   claim (legs + 1).floor_mod(count) == (progress / lap + 1) % count
 
   laps = moment.floor_div(lap)
-  prove moment * count == laps * count * lap + progress
   add_multiple(progress, laps * count, lap)
-  prove 0 <= progress / lap < count
-  add_multiple(progress / lap, laps, count)
-  add_multiple(progress / lap + 1, laps, count)
 }
 
 proof fn add_multiple(rest: Int, times: Int, divisor: Int) {

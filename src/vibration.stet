@@ -198,7 +198,6 @@ inline fn hiss(key: u64, deviation: Noise) -> Signal {
     hash = (hash ^ (hash >> 15)) *% 0x846c_a68b
     hash ^= hash >> 16
     sum = (hash & 255) + ((hash >> 8) & 255) + ((hash >> 16) & 255) + (hash >> 24)
-    prove -510 * scale <= (sum - 510) * scale <= 510 * scale
     signal[at] = ((i32(sum) - 510) * scale + 2048) >> 12
   }
 

@@ -83,24 +83,10 @@ proof fn patch_is_bounded(locator: Locator, lags: Lags, region: Part, patch: Par
   spec tables = locator.regions[region]
   claim tables.patch_has_none_below(lags, patch, tables.patches.least_misfit(lags, patch))
   claim tables.patches.least_misfit(lags, patch) >= locator.bounds.least_misfit(lags, region)
-
-  prove every sensor in 0..sensor_count {
-    tables.is_right_for(locator.cabinet, region, patch, sensor)
-  }
 }
 
 proof fn region_is_bounded(locator: Locator, lags: Lags, region: Part) {
   claim locator.regions[region].has_none_below(lags, locator.bounds.least_misfit(lags, region))
-
-  prove every patch in 0..parts {
-    locator.regions[region].patch_has_none_below(
-      lags,
-      patch,
-      locator.bounds.least_misfit(lags, region),
-    )
-  } by {
-    patch_is_bounded(locator, lags, region, patch)
-  }
 }
 
 spec fn cell_under(cabinet: Cabinet, place: Point) -> Cell {
@@ -110,12 +96,5 @@ spec fn cell_under(cabinet: Cabinet, place: Point) -> Cell {
     region: row / parts * split + column / parts,
     patch: row / split % split * split + column / split % split,
     part: row % split * split + column % split,
-  }
-}
-
-proof fn tables_are_true(locator: Locator, cell: Cell) {
-  claim every sensor in 0..sensor_count {
-    locator.regions[cell.region].delay(cell.patch, cell.part, sensor)
-      == locator.cabinet.delay(cell.center(locator.cabinet), sensor)
   }
 }
