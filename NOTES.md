@@ -7,6 +7,9 @@
   balls by kicking the cabinet.
 - **What is "one frame's work"?** Taken as both a deadline and a budget: rule 5. A wall so
   large or slow that the deadline couldn't be met is refused.
+- **How near is "where it struck"?** The spec gives no limit, and noise rules out a firm one. Taken
+  as 6 cm, and README.md says how often that's missed. Should a cabinet refuse the layouts that miss
+  it most, or give more free throws there? It does neither.
 
 ## Rules that must always hold
 1. My hit is judged against where the targets were when the ball struck, as the cabinet estimates
@@ -14,7 +17,7 @@
 2. No vibration is counted twice: each detected onset belongs to at most one hit.
 3. If the readings fit no location well enough, I get a free throw: no score, and no ball used up.
 4. One ball makes one hit, where it struck. Its echoes never score. (README.md says how far this
-   holds when two balls strike together.)
+   holds for a soft ball, and when two strike together.)
 5. My throw is resolved within one frame (20 ms) of the impact, by a bounded amount of work.
 
 ## Other rules

@@ -54,9 +54,10 @@ and up to a day. Lines come in any order, `#` starts a comment, and only the fir
 | `knock 3000 on 2 force 70` | Something jolts just that sensor | |
 
 ## How the controller works
-Once its tables are built it uses only integers. It samples at 250 kHz, and makes its calls at the
-end of a 1 ms block.
-- src/detector.stet finds onsets against a ring of 16 samples, and they wait in rings of 32.
+Once its tables are built it uses only integers, apart from a square root. It samples at 250 kHz, and
+makes its calls at the end of a 1 ms block.
+- src/detector.stet finds onsets against a ring of 16 samples.
+- src/feed.stet queues them, src/listener.stet hands them over in order, and they wait in rings of 32.
 - src/locate.stet searches 512 × 512 cells through three levels of integer delay tables (1 MB).
 - src/echoes.stet predicts when a hit's echoes are due, and how loud they can be.
 - src/controller.stet gives each hit four onsets and throws out its echoes. If another ball's waves
@@ -126,21 +127,50 @@ the noise alone can cross it, so every sample has to be made, on one core. An ho
 3 s.
 
 ## What's proved, and what's only tested
-Proved, for calls that don't panic:
-- While balls remain, a hit uses one and earns the most valuable target that covered its estimated
-  place at its estimated moment of impact, or nothing if none did. Where a target is at a given
-  moment is only tested.
-- Each onset belongs to at most one hit: a hit is located from four waiting onsets and spends them,
-  and a spent onset never waits again. That each onset is handed to a controller just once is only
-  tested.
-- Every hit is on the wall, and reports a misfit within the tolerance. That this is its true misfit,
-  and that no cell fits better, is only tested, against trying every cell.
-- A reading that isn't located changes neither the score nor the balls, and while balls remain it's
-  called a free throw.
-- Hearing a row of samples, taking an onset and giving a verdict always end, and never allocate.
-  That leaves out the queue in which the simulation holds onsets for the controller.
+The numbers are those of the rules in NOTES.md. Each proof is about calls that don't panic, and
+starts from the samples that the detectors are given.
 
-Only tested: that a call comes within a frame, that one ball makes one hit near where it struck,
-onset detection, echo separation, the scene reader, the lights, the map and all that's printed.
-That the fast code gives the same samples, calls and lights as the plain versions is only tested too.
-Overflows and indexes that aren't proved safe are checked at run time.
+### Proved
+1. While balls remain, a hit uses one. It earns and names the most valuable target that covered its
+   place at its moment, or of equals the first, and is a miss only if none did. That goes by where
+   each target is on its path. The moment is the mean of the hit's four onsets, less the time that a
+   wave takes to each sensor from its place.
+2. No two hits in a game share an onset, even if different controllers heard them. An onset leaves
+   its queue just once, and then goes to the controller, however the excerpts overlap.
+3. Every hit is on the wall, and reports the true misfit of its place, which is within the
+   tolerance. No cell fits its four onsets better, and the search finds no location only if no cell
+   is within the tolerance. The cells cover the wall. A reading that isn't located changes neither
+   the score nor the balls, and while balls remain it's called a free throw.
+4. Only this much: if each sensor's oldest waiting onset has no fainter wave just before it, those
+   four have a location, and the rest are all taken for its echoes, the verdict is a hit.
+5. A hit is called within a frame of its moment. A free throw is called within 14 ms of its first
+   onset, and no wall is accepted that a wave takes over 6 ms to cross. When the listener is asked,
+   it gives every verdict that's due. An onset waits for one unless the controller is ignoring the
+   wall, takes it for an echo or has a full ring.
+
+   All the work from samples to verdict (`Listener.hear` and `Listener.decide`) ends, never
+   allocates, and has a limit on its steps. That's about 500 for a row of samples and 190 million for
+   a verdict. The second allows for 64 searches of every cell, so it doesn't show that the work fits
+   in 20 ms. slow/frame_time.stet measures that.
+
+Of the fast code, these parts are proved:
+- The delay tables hold exactly the travel times, and the detector's trigger is the plain one.
+- The wrapping sums in the detector, the search, the echoes, the noise's scaling and the lights'
+  division give the exact results.
+- The plain model's noise never passes the peak that `headroom` allows for.
+- A controller is at rest by its `recovery` time after its last onset, which `settling` relies on.
+- A distance in F32 is within its stated error, and the margin on travel times covers that.
+
+### Checked at run time
+The program panics if one of these fails.
+- No onset is found after its time has been decided, and none overfills its queue.
+- Each stretch of a game ends with its controller at rest, so that a new one can take over.
+- No number overflows, and every index is in range.
+
+### Only tested
+- Rule 4, and so that a hit's place and moment are near the ball's own. That includes which samples
+  start an onset, which onsets are taken for echoes, and which four are chosen when balls cross.
+- That no ball goes without its call because the simulation left out samples, onsets or verdicts.
+- That the fast code as a whole gives the same samples, calls and lights as the plain versions.
+  `reach`, the queue's size and the other margins in src/waves.stet have tests of their own.
+- The rest of the scene reader, the lights, the map and all that's printed.

@@ -177,6 +177,7 @@ pub fn Controller.next_verdict(edit self, until: Int) -> Ruling? {
   claim if result?.verdict is some(:hit(hit)) {
     any serials: Serials {
       is_located_from(Proposal { impact: hit.impact, onsets: serials }, @locator, old @rings)
+        and times_of(old @rings, serials) == hit.arrivals
         and every sensor in 0..sensor_count { @rings[sensor].is_spent(serials[sensor]) }
     }
   }

@@ -152,7 +152,7 @@ pub fn Session.is_over(self) -> Bool { @played_until == Int.max_value() }
 pub fn Session.play_round<E>(edit self, announce: fn(Call) fails E) fails E {
   require not @is_over()
 
-  spec (earlier, after) = (@judged, @played_until)
+  spec earlier = @judged
   rulings = @hear_round()
   for done, ruling in rulings {
     invariant @judged == earlier + rulings[..done]

@@ -60,7 +60,9 @@ measure() {
 
 status=0
 expect() {
-  [ "$1" = "$2" ] || { echo "$width $height $inset $setting: expected '$2', but got '$1'"; status=1; }
+  [ "$1" = "$2" ] && return
+  echo "$width $height $inset $setting: expected '$2', but got '$1'"
+  status=1
 }
 
 lone_balls() {
