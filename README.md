@@ -64,8 +64,8 @@ makes its calls at the end of a 1 ms block.
   are mixed in, or a sensor may have missed the direct wave, it accepts a location only when that
   location's echoes were heard too.
 
-On the machine that built it, the controller's slowest 20 ms frame took 0.02 ms for lone throws, and
-3 ms on a cabinet that was set up badly on purpose (slow/frame_time.stet).
+On the machine that built it, the controller's slowest 20 ms frame is usually under 0.1 ms for lone
+throws, and 3 ms on a cabinet that was set up badly on purpose (slow/frame_time.stet).
 
 ## How accurate it is
 On the wall above, a lone throw of force 30 is located to 2 mm on average. test/accuracy.sh
@@ -148,10 +148,11 @@ starts from the samples that the detectors are given.
    it gives every verdict that's due. An onset waits for one unless the controller is ignoring the
    wall, takes it for an echo or has a full ring.
 
-   All the work from samples to verdict (`Listener.hear` and `Listener.decide`) ends, never
-   allocates, and has a limit on its steps. That's about 500 for a row of samples and 190 million for
-   a verdict. The second allows for 64 searches of every cell, so it doesn't show that the work fits
-   in 20 ms. slow/frame_time.stet measures that.
+   All the work from samples to verdict (`Listener.hear` and `Listener.decide`) ends, and never
+   allocates. A row of samples takes one pass of a detector. Deciding takes at most four full queues
+   of onsets, with 4 tests for an echo each. A verdict then takes at most 64 searches, of at most
+   4,096 patches each. Its own tests for echoes aren't counted, but go over rings of a fixed size.
+   That all this fits in 20 ms is only measured, by slow/frame_time.stet.
 
 Of the fast code, these parts are proved:
 - The delay tables hold exactly the travel times, and the detector's trigger is the plain one.

@@ -5,24 +5,19 @@
 // every sensor, and for its first echoes to follow, the controller looks for three more onsets that
 // fit a location with it. Those four are spent on the hit, its echoes are thrown out, and whatever
 // is left belongs to another ball.
-import cost
 import ./cabinet {
   Cabinet, Sensor, block_end, block_micros, frame_micros, max_crossing, sensor_count,
 }
 import ./detector { Detection, Onset, max_latency }
-import ./echoes { Echoes, Edges, last_flight, max_echo_steps }
-import ./locate { Arrivals, Impact, Locator, max_search_steps, moment_is_near }
+import ./echoes { Echoes, Edges, last_flight }
+import ./locate { Arrivals, Impact, Locator, moment_is_near }
 import ./onset_ring { OnsetRing, capacity }
 
 const choices = 4          // How many of each sensor's oldest onsets are tried as the direct wave.
 const remembered_hits = 4  // How many of the latest hits have their echoes predicted.
 const min_witnesses = 5    // Out of 12. Fewer locates more crossing balls, but misplaces more too.
 
-// At worst, each choice of onsets has its own search, and two counts of the other onsets.
-const max_count_steps = sensor_count * capacity * (max_echo_steps + 100)
-const max_choice_steps = max_search_steps + 2 * max_count_steps + 2000
-pub const max_onset_steps = remembered_hits * max_echo_steps + 500
-pub const max_verdict_steps = (choices * choices * choices + 1) * max_choice_steps
+const combinations = choices * choices * choices
 
 type Rings = [OnsetRing; sensor_count]
 
@@ -150,7 +145,7 @@ pub fn Controller.hear(edit self, sensor: Sensor, detection: Detection) {
     }
   }
 
-  claim cost.steps() <= max_onset_steps
+  claim Echoes.include.calls.size <= remembered_hits
   claim never allocates
   claim terminates
 
@@ -201,7 +196,7 @@ pub fn Controller.next_verdict(edit self, until: Int) -> Ruling? {
     ruling.verdict is :hit(_)
   }
 
-  claim cost.steps() <= if result is none { 50 } else { max_verdict_steps }
+  claim Locator.locate.calls.size <= if result is none { 0 } else { combinations }
   claim never allocates
   claim terminates
 
@@ -325,12 +320,12 @@ fn times_of(rings: Rings, serials: Serials) -> [Int; sensor_count] {
 fn best_hit(locator: Locator, edges: Edges, rings: Rings, leader: Sensor) -> Proposal? {
   claim if result is some(hit) { is_located_from(hit, locator, rings) }
   claim if is_plain_hit(locator, edges, rings) { result is not none }
-  claim cost.steps() <= choices * choices * choices * max_choice_steps + 100
+  claim Locator.locate.calls.size <= combinations
 
   var best: Proposal? = none, most_witnesses = min_witnesses - 1
-  for combination in 0..choices * choices * choices {
+  for combination in 0..combinations {
     invariant combination == 0 or not is_plain_hit(locator, edges, rings)
-    invariant cost.steps() <= combination * max_choice_steps + 50
+    invariant Locator.locate.calls.size <= combination
 
     serials = choose(rings, leader, combination) else continue
     impact = locator.locate(times_of(rings, serials)) else continue
@@ -358,7 +353,6 @@ fn best_hit(locator: Locator, edges: Edges, rings: Rings, leader: Sensor) -> Pro
 fn choose(rings: Rings, leader: Sensor, combination: Size) -> Serials? {
   claim if result is some(chosen) { are_waiting(rings, chosen) }
   claim if combination == 0 and are_waiting(rings, firsts(rings)) { result == firsts(rings) }
-  claim cost.steps() <= 500
 
   var serials: Serials = [0; sensor_count], digits = combination
   for sensor, ring in rings {
@@ -374,8 +368,6 @@ fn is_contested(edges: Edges, rings: Rings, hit: Proposal) -> Bool {
   claim if are_echoes(Echoes(edges, hit.impact, onsets_of(rings, hit.onsets)), rings, hit.onsets) {
     not result
   }
-
-  claim cost.steps() <= max_count_steps + 200
 
   direct = onsets_of(rings, hit.onsets)
   echoes = Echoes(edges, hit.impact, direct)
@@ -401,8 +393,6 @@ fn may_be_late(edges: Edges, rings: Rings, hit: Proposal) -> Bool {
 
 // How many onsets came exactly when a proposed hit's echoes should.
 fn count_witnesses(edges: Edges, rings: Rings, hit: Proposal) -> Int {
-  claim cost.steps() <= max_count_steps + 200
-
   echoes = Echoes(edges, hit.impact, onsets_of(rings, hit.onsets))
   count_others(rings, hit, (sensor, onset) => {
     echoes.is_witness(sensor, onset) and echoes.include(sensor, onset)

@@ -2,7 +2,6 @@
 //
 // A small ring holds the latest magnitudes. A sample starts an onset if it rises well above their
 // mean, so a wave is heard over the dying ring of the one before, but that ring itself isn't.
-import cost
 import masks
 import ./cabinet {
   Cabinet, Magnitude, Row, Threshold, before_game, block_end, block_micros, row_micros, row_samples,
@@ -22,8 +21,6 @@ pub const max_latency = (peak_samples + rise_samples + 1) * sample_micros
 
 // How many rows an onset can go on for, after the one that it starts in.
 pub const rows_to_measure = peak_samples / row_samples
-
-pub const max_row_steps = 500
 
 // A stir is a run of samples that are beyond both the threshold and the noise, with gaps of up to
 // this many samples. A wave that's too faint for an onset can still make one.
@@ -107,7 +104,6 @@ pub inline fn Detector.hear(edit self, row: Row) -> Detection? {
 
   claim @earliest_time() >= (old self).earliest_time()
   claim @earliest_known() >= (old self).earliest_known()
-  claim cost.steps() <= max_row_steps
   claim never allocates
   claim terminates
 

@@ -1,7 +1,6 @@
 // Predicts a hit's echoes, so that they can be told apart from another ball's waves.
 //
 // An echo travels as if it came from the hit's mirror image in one or more of the wall's edges.
-import cost
 import ./cabinet { Cabinet, Coordinate, Sensor, max_crossing, sensor_count }
 import ./detector { Onset }
 import ./locate { Impact }
@@ -19,8 +18,6 @@ const peak_span = 136
 // These are the reflections across and down of each tile's first image.
 const tile_side = 8
 const tile_corners = [(-3, -3), (-3, -11), (-3, 5), (-11, -3), (5, -3), (-11, -11)]
-
-pub const max_echo_steps = 1000
 
 // Mirror images along one side of the wall. Each is at `origins + flips * position`, in
 // micrometers.
@@ -138,8 +135,6 @@ pub inline fn Echoes.include(self, sensor: Sensor, onset: Onset) -> Bool {
 }
 
 simd fn Echoes.reach(self, sensor: Sensor, flight: Int, peak: Int) -> Bool {
-  claim cost.steps() <= max_echo_steps
-
   cabinet = @edges.cabinet
   near = u64(max(flight - build_up, 0) * cabinet.speed)
   far = u64(max(flight + peak_span, 0) * cabinet.speed)

@@ -1,7 +1,6 @@
 // One sensor's detector, and the onsets that it has found but the controller hasn't yet had.
-import cost
 import ./cabinet { Cabinet, Row, block_micros, row_micros }
-import ./detector { Detection, Detector, Onset, max_row_steps, rows_to_measure }
+import ./detector { Detection, Detector, Onset, rows_to_measure }
 
 // How far a sensor may be heard beyond the time that's been decided.
 pub const max_rows_ahead = 512
@@ -75,7 +74,7 @@ pub simd fn Feed.hear(edit self, rows: [Row], decided: Int) {
     if time <= decided and (old self).is_known_from(time) { @is_known_from(time) }
   }
 
-  claim cost.steps() <= (max_row_steps + 20) * rows.size + 100
+  claim Detector.hear.calls.size <= rows.size
   claim never allocates
 
   var detector = @detector

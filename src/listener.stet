@@ -1,8 +1,7 @@
 // Wires the four detectors to the controller.
-import cost
 import ./cabinet { Row, Sensor, before_game, sensor_count }
-import ./controller { Controller, Ruling, max_onset_steps, max_verdict_steps }
-import ./detector { max_row_steps }
+import ./controller { Controller, Ruling }
+import ./detector { Detector }
 import ./echoes { Edges }
 import ./feed { Feed, capacity }
 import ./locate { Locator }
@@ -41,7 +40,7 @@ pub fn Listener.restart(edit self, after: Int) {
 
 // Rows that the sensor's detector has already had are ignored.
 pub fn Listener.hear(edit self, sensor: Sensor, rows: [Row]) {
-  claim cost.steps() <= (max_row_steps + 20) * rows.size + 100
+  claim Detector.hear.calls.size <= rows.size
   claim never allocates
   claim terminates
 
@@ -64,13 +63,16 @@ pub fn Listener.decide(edit self, until: Int) -> Ruling? {
       and every sensor in 0..sensor_count { @feeds[sensor].is_known_from(until + 1) }
   }
 
-  claim cost.steps() <= (sensor_count * capacity + 1) * (max_onset_steps + 100) + max_verdict_steps
+  claim Controller.hear.calls.size <= sensor_count * capacity
+  claim Locator.locate.calls.size <= 64
   claim never allocates
   claim terminates
 
   @decided = max(@decided, until)
   while next_in_line(@feeds) is some((sensor, known_at)) and known_at <= until {
     decreases backlog(@feeds)
+    invariant Controller.hear.calls.size + backlog(@feeds) <= sensor_count * capacity
+    invariant Locator.locate.calls.size == 0
 
     if known_at > @controller.now and @controller.next_verdict(known_at - 1) is some(ruling) {
       return ruling

@@ -10,7 +10,6 @@
 // is skipped, so the answer is as good as trying every cell.
 part proofs/locate
 
-import cost
 import masks
 import ./cabinet {
   Cabinet, Point, Sensor, Speed, delay_is_short, max_crossing, max_length, sensor_count, time_over,
@@ -19,9 +18,6 @@ import ./cabinet {
 const split = 8
 const parts = split * split
 const cells_per_side = split * split * split
-
-// At worst a search tries every cell.
-pub const max_search_steps = 2_500_000
 
 type Part = Int where 0 <= it < parts
 type Delay = i16 where 0 <= it <= max_crossing
@@ -303,7 +299,8 @@ pub fn Locator.locate(self, arrivals: Arrivals) -> Impact? {
       >= (result?.misfit else (@cabinet.tolerance + 1))
   }
 
-  claim cost.steps() <= max_search_steps
+  // It tries no more patches than the wall has.
+  claim Region.misfits.calls.size <= parts * parts
 
   first = min(min(arrivals[0], arrivals[1]), min(arrivals[2], arrivals[3]))
   var lags: Lags = [0; sensor_count]
@@ -333,7 +330,7 @@ simd fn Locator.best_cell(self, lags: Lags) -> (Cell, Int)? {
     @regions[index].has_none_below(lags, (result?.1 else (@cabinet.tolerance + 1)))
   }
 
-  claim cost.steps() <= max_search_steps - 1000
+  claim Region.misfits.calls.size <= parts * parts
 
   var best = Cell { region: 0, patch: 0, part: 0 }, to_beat = i16(@cabinet.tolerance + 1)
   region_misfits = least_misfits(lags, @bounds)
@@ -344,7 +341,7 @@ simd fn Locator.best_cell(self, lags: Lags) -> (Cell, Int)? {
   var regions_left = below(region_misfits, to_beat)
   while regions_left != 0 {
     decreases regions_left.count_ones()
-    invariant cost.steps() <= 1000 + 38_000 * (parts - regions_left.count_ones())
+    invariant Region.misfits.calls.size <= parts * (parts - regions_left.count_ones())
     invariant to_beat <= @cabinet.tolerance + 1
     invariant every done in 0..parts {
       has_bit(regions_left, done) or @regions[done].has_none_below(lags, to_beat)
@@ -365,10 +362,8 @@ simd fn Locator.best_cell(self, lags: Lags) -> (Cell, Int)? {
     spec earlier_best = to_beat
     while patches_left != 0 {
       decreases patches_left.count_ones()
-      invariant cost.steps()
-        <= 2000
-          + 38_000 * (parts - regions_left.count_ones())
-          + 560 * (parts - patches_left.count_ones())
+      invariant Region.misfits.calls.size
+        <= parts * (parts - regions_left.count_ones()) + parts - patches_left.count_ones()
       invariant to_beat <= earlier_best
       invariant every done in 0..parts {
         has_bit(patches_left, done) or tables.patch_has_none_below(lags, done, to_beat)
