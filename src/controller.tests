@@ -96,6 +96,13 @@ test "two balls at once are two hits, and not one halfway between them" {
   expect verdicts(Setup(Cabinet { ..sheet(), echo: 0 }), balls) is [:unlocated(_)]
 }
 
+test "a ball isn't located by an earlier ball's echo" {
+  balls = [ball(635, 1092, 232, force: 57), ball(2346, 2297, 882, force: 92)]
+  [first, second] = verdicts(Setup(sheet()), balls) else panic("each ball gets a call")
+  expect is_hit_by(first, balls[0])
+  expect second is :unlocated(_) or is_hit_by(second, balls[1])
+}
+
 test "balls whose waves cross are mostly located or free, and seldom misplaced" {
   set_time_limit(120s)
   setup = Setup(sheet())
