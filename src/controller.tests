@@ -1,6 +1,6 @@
 import random
 import ./cabinet { Cabinet, frame_micros }
-import ./fixtures { any_place, ball, cabinet_of, knock, moved, sheet }
+import ./fixtures { any_place, ball, cabinet_of, knock, moved, sheet, waves_of }
 import ./session { Rig, Setup }
 import ./vibration { Acoustics, Strike }
 
@@ -101,6 +101,35 @@ test "a ball isn't located by an earlier ball's echo" {
   [first, second] = verdicts(Setup(sheet()), balls) else panic("each ball gets a call")
   expect is_hit_by(first, balls[0])
   expect second is :unlocated(_) or is_hit_by(second, balls[1])
+}
+
+test "a ball that reaches a sensor on the heels of any echo is free, or located where it struck" {
+  set_time_limit(120s)
+  cabinet = Cabinet { ..cabinet_of(2400, 1200, 1000, inset: each(50, 300)), echo: each(20, 50) }
+  setup = Setup(cabinet)
+  var rng = random.new(1), tried = 0, misplaced = 0
+  for seed in 0..400 {
+    (first, sensor) = (any_ball(edit rng, cabinet), rng.below(4))
+    echoes = waves_of(first, cabinet, sensor).filter(wave => {
+      wave.arrival > first.moment + cabinet.crossing() and wave.height > 400.0
+    })
+
+    echo = rng.choice(echoes) else continue
+    untimed = moved(any_ball(edit rng, cabinet), to: 0)
+    direct = untimed.wave(cabinet, sensor, 0, 0) else panic("a firm ball is heard")
+    second = moved(untimed, to: echo.arrival + rng.between(20, 128) - direct.arrival)
+
+    // Closer balls' direct waves can be mixed up, which is another matter.
+    if second.moment < first.moment + cabinet.crossing() { continue }
+    given = verdicts(setup, [first, second], seed)
+    expect not given.is_empty()
+    tried += 1
+    misplaced += given.count(verdict => {
+      verdict is :hit(_) and not [first, second].any(thrown => is_hit_by(verdict, thrown, 60.0))
+    })
+  }
+
+  expect tried >= 30 and misplaced == 0
 }
 
 test "balls whose waves cross are mostly located or free, and seldom misplaced" {
