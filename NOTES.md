@@ -28,6 +28,8 @@
   no call, and uses no ball.
 - If a sensor was barely set off, just after a wave that was too faint for that, it may have heard
   an echo. That's a free throw, unless the hit's far echoes bear it out.
+- So is a ball whose onset at some sensor began just when an earlier hit's echo was due, and no
+  louder than that echo could be.
 - One free throw covers a whole disturbance: the cabinet then ignores the wall until it has been
   still for as long as a wave takes to cross it twice. A ball that lands meanwhile isn't used up.
 - A free throw has no moment of impact, so its line gives the time of its first onset.

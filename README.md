@@ -61,8 +61,8 @@ makes its calls at the end of a 1 ms block.
 - src/locate.stet searches 512 × 512 cells through three levels of integer delay tables (1 MB).
 - src/echoes.stet predicts when a hit's echoes are due, and how loud they can be.
 - src/controller.stet gives each hit four onsets and throws out its echoes. If another ball's waves
-  are mixed in, or a sensor may have missed the direct wave, it accepts a location only when that
-  location's echoes were heard too.
+  are mixed in, or a sensor may have missed the direct wave or been set off early by an echo, it
+  accepts a location only when that location's echoes were heard too.
 
 On the machine that built it, the controller's slowest 20 ms frame is usually under 0.1 ms for lone
 throws, and 3 ms on a cabinet that was set up badly on purpose (slow/frame_time.stet).
@@ -97,13 +97,13 @@ located, and how many hits were misplaced.
 
 | Wall | Up to 2 ms apart | 2 to 6 ms | 6 to 20 ms |
 |-|-|-|-|
-| 2400 × 1200, sensors 50 mm in | 23054, 39 | 35773, 109 | 39984, 3 |
-| The same, `echo 80` | 19446, 34 | 22413, 45 | 35204, 14 |
-| 2400 × 1200, 300 mm in | 14859, 390 | 33912, 380 | 39991, 1 |
-| 4000 × 500, 50 mm in | 17983, 494 | 22515, 79 | 39284, 19 |
+| 2400 × 1200, sensors 50 mm in | 22708, 14 | 35081, 10 | 39978, 0 |
+| The same, `echo 80` | 19289, 29 | 21899, 5 | 35109, 5 |
+| 2400 × 1200, 300 mm in | 14287, 92 | 33288, 26 | 39990, 1 |
+| 4000 × 500, 50 mm in | 17878, 278 | 22489, 54 | 39274, 10 |
 
-So on the first wall about 1 ball in 1,000 is misplaced within 2 ms of another, and 1 in 370 at 2 to
-6 ms. On the last two it's up to 1 in 80.
+So on the first wall about 1 ball in 3,000 is misplaced within 6 ms of another. On the last two it's
+up to 1 in 140.
 
 ## How the simulation is fast
 src/vibration.stet defines every sample, and `samples` prints those. The other commands give what
@@ -141,8 +141,10 @@ starts from the samples that the detectors are given.
    tolerance. No cell fits its four onsets better, and the search finds no location only if no cell
    is within the tolerance. The cells cover the wall. A reading that isn't located changes neither
    the score nor the balls, and while balls remain it's called a free throw.
-4. Only this much: if each sensor's oldest waiting onset has no fainter wave just before it, those
-   four have a location, and the rest are all taken for its echoes, the verdict is a hit.
+4. Only this much: if each sensor's oldest waiting onset has no fainter wave just before it and
+   doesn't begin like a recent hit's echo, those four have a location, and the rest are all taken
+   for its echoes, the verdict is a hit. No onset begins like an echo once that hit's echoes are
+   over.
 5. A hit is called within a frame of its moment. A free throw is called within 14 ms of its first
    onset, and no wall is accepted that a wave takes over 6 ms to cross. When the listener is asked,
    it gives every verdict that's due. An onset waits for one unless the controller is ignoring the

@@ -20,6 +20,7 @@ const min_witnesses = 5    // Out of 12. Fewer locates more crossing balls, but 
 const combinations = choices * choices * choices
 
 type Rings = [OnsetRing; sensor_count]
+type Recent = [Echoes?; remembered_hits]
 
 // The serial of one onset from each sensor.
 type Serials = [Size; sensor_count]
@@ -46,7 +47,7 @@ pub type Controller {
   pub readonly locator: read Locator,
   pub readonly edges: read Edges,
   rings: Rings = [OnsetRing(); sensor_count],
-  recent: [Echoes?; remembered_hits] = [none; remembered_hits],
+  recent: Recent = [none; remembered_hits],
   deaf_until: Int = Int.min_value(),
   pub readonly now: Int,          // The end of the latest block that had an onset or a verdict.
   pub readonly latest: Arrivals,  // The time of each sensor's latest onset.
@@ -132,7 +133,7 @@ pub fn Controller.hear(edit self, sensor: Sensor, detection: Detection) {
 
   // The onset waits for a verdict, unless the controller is deaf, expects an echo or has no room.
   claim detection.onset.time < old @deaf_until
-    or (old self).is_echo(sensor, detection.onset)
+    or is_echo(old @recent, sensor, detection.onset)
     or (old @rings)[sensor].is_full()
     or @rings[sensor].get((old @rings)[sensor].end) == detection.onset
 
@@ -152,7 +153,7 @@ pub fn Controller.hear(edit self, sensor: Sensor, detection: Detection) {
   Detection { onset, known_at } = detection
   if onset.time < @deaf_until {
     @deaf_until = known_at + 2 * @edges.crossing
-  } else if not @is_echo(sensor, onset) {
+  } else if not is_echo(@recent, sensor, onset) {
     // A full ring means a crowd of sources, and its newest onsets matter least.
     _ = @rings[sensor].push(onset)
   }
@@ -162,8 +163,8 @@ pub fn Controller.hear(edit self, sensor: Sensor, detection: Detection) {
   @heard[sensor] = proof_only(@heard[sensor] + [detection])
 }
 
-inline fn Controller.is_echo(self, sensor: Sensor, onset: Onset) -> Bool {
-  @recent.any(hit => hit is some(echoes) and echoes.include(sensor, onset))
+inline fn is_echo(recent: Recent, sensor: Sensor, onset: Onset) -> Bool {
+  recent.any(hit => hit is some(echoes) and echoes.include(sensor, onset))
 }
 
 // Lets time pass until the next verdict, if that's due by `until` with no more onsets.
@@ -192,7 +193,7 @@ pub fn Controller.next_verdict(edit self, until: Int) -> Ruling? {
   claim if result?.verdict is some(:unlocated(heard_at)) { oldest(old @rings)?.1 == heard_at }
 
   // A ball that's heard plainly is a hit.
-  claim if result is some(ruling) and is_plain_hit(@locator, @edges, old @rings) {
+  claim if result is some(ruling) and is_plain_hit(@locator, @edges, old @recent, old @rings) {
     ruling.verdict is :hit(_)
   }
 
@@ -205,7 +206,7 @@ pub fn Controller.next_verdict(edit self, until: Int) -> Ruling? {
   if due > until { return none }
   @now = due
 
-  if best_hit(@locator, @edges, @rings, leader) is some(hit) {
+  if best_hit(@locator, @edges, @recent, @rings, leader) is some(hit) {
     arrivals = times_of(@rings, hit.onsets)
     proof moment_is_near(hit.impact, @locator.cabinet, arrivals)
     prove every sensor in 0..sensor_count { heard_at <= arrivals[sensor] <= @latest[sensor] }
@@ -258,13 +259,14 @@ spec fn firsts(rings: Rings) -> Serials {
   [rings[0].first, rings[1].first, rings[2].first, rings[3].first]
 }
 
-// Whether each sensor's oldest onset follows no stir, those four have a location, and all the other
-// onsets are its echoes.
-spec fn is_plain_hit(locator: Locator, edges: Edges, rings: Rings) -> Bool {
+// Whether each sensor's oldest onset follows no stir and doesn't begin like a recent hit's echo,
+// those four have a location, and all the other onsets are its echoes.
+spec fn is_plain_hit(locator: Locator, edges: Edges, recent: Recent, rings: Rings) -> Bool {
   serials = firsts(rings)
   are_waiting(rings, serials)
     and locator.locate(times_of(rings, serials)) is some(impact)
     and (every sensor in 0..sensor_count { rings[sensor].oldest()?.follows_stir == false })
+    and not may_be_early(recent, onsets_of(rings, serials))
     and are_echoes(Echoes(edges, impact, onsets_of(rings, serials)), rings, serials)
 }
 
@@ -317,14 +319,20 @@ fn times_of(rings: Rings, serials: Serials) -> [Int; sensor_count] {
 }
 
 // Finds the hit that the leader's oldest onset belongs to.
-fn best_hit(locator: Locator, edges: Edges, rings: Rings, leader: Sensor) -> Proposal? {
+fn best_hit(
+  locator: Locator,
+  edges: Edges,
+  recent: Recent,
+  rings: Rings,
+  leader: Sensor,
+) -> Proposal? {
   claim if result is some(hit) { is_located_from(hit, locator, rings) }
-  claim if is_plain_hit(locator, edges, rings) { result is not none }
+  claim if is_plain_hit(locator, edges, recent, rings) { result is not none }
   claim Locator.locate.calls.size <= combinations
 
   var best: Proposal? = none, most_witnesses = min_witnesses - 1
   for combination in 0..combinations {
-    invariant combination == 0 or not is_plain_hit(locator, edges, rings)
+    invariant combination == 0 or not is_plain_hit(locator, edges, recent, rings)
     invariant Locator.locate.calls.size <= combination
 
     serials = choose(rings, leader, combination) else continue
@@ -334,7 +342,8 @@ fn best_hit(locator: Locator, edges: Edges, rings: Rings, leader: Sensor) -> Pro
     // This is the usual case: each sensor's first onset, and nothing after it but its echoes.
     if combination == 0
         and not is_contested(edges, rings, hit)
-        and not may_be_late(edges, rings, hit) {
+        and not may_be_late(edges, rings, hit)
+        and not may_be_early(recent, onsets_of(rings, serials)) {
       return hit
     }
 
@@ -389,6 +398,23 @@ fn may_be_late(edges: Edges, rings: Rings, hit: Proposal) -> Bool {
   onsets_of(rings, hit.onsets).any(onset => {
     onset.follows_stir and onset.peak <= 4 * edges.cabinet.threshold
   })
+}
+
+// Whether an earlier hit's echo may have set off a sensor just before the ball's own wave came. The
+// onset then has the echo's time and first crest, but the ball's peak.
+fn may_be_early(recent: Recent, onsets: [Onset; sensor_count]) -> Bool {
+  // A ball that comes after the last echo is never doubted.
+  claim if result {
+    any hit in recent {
+      any onset in onsets { hit is some(echoes) and onset.time <= echoes.end }
+    }
+  }
+
+  for sensor, onset in onsets {
+    if is_echo(recent, sensor, Onset { ..onset, peak: onset.crest }) { return true }
+  }
+
+  false
 }
 
 // How many onsets came exactly when a proposed hit's echoes should.

@@ -14,6 +14,7 @@ const ring_size = row_samples
 // An onset's peak is measured over this many, and no other starts meanwhile.
 const peak_samples = 32
 const rise_samples = 5  // The longest that a wave takes to rise to its first crest.
+const crest_samples = rise_samples + 1
 pub const max_rise = rise_samples * sample_micros
 
 // An onset is reported no later than this after its time.
@@ -27,7 +28,12 @@ pub const rows_to_measure = peak_samples / row_samples
 const max_stir_gap = 256
 const stir_lead = 24  // A stir that began longer than this before an onset was an earlier wave's.
 
-pub data Onset { time: Int, peak: Magnitude, follows_stir: Bool = false }
+pub data Onset {
+  time: Int,
+  peak: Magnitude,
+  crest: Magnitude = 0,  // The peak of just its first `crest_samples`.
+  follows_stir: Bool = false,
+}
 
 // An onset, and the end of the block that had its last sample.
 pub data Detection { onset: Onset, known_at: Int }
@@ -52,9 +58,10 @@ pub type Detector {
   pub readonly next_row: Size = 0,
   latest_time: Int = 0,
   latest_follows_stir: Bool = false,
-  latest_start: Size = 0,                  // The tick of the sample that started the latest onset.
-  latest_peaks: Lanes = [0; row_samples],  // The latest onset's peak is the greatest of these.
-  samples_to_measure: Countdown = 0,       // How many more count toward it.
+  latest_start: Size = 0,                   // The tick of the sample that started the latest onset.
+  latest_peaks: Lanes = [0; row_samples],   // The latest onset's peak is the greatest of these.
+  samples_to_measure: Countdown = 0,        // How many more count toward it.
+  latest_crests: Lanes = [0; row_samples],  // Its crest is the greatest of these.
 }
   claim are_magnitudes(@ring) and @ring_total == @ring.sum()
   claim 0 <= @latest_start * sample_micros - @latest_time <= max_rise
@@ -113,8 +120,10 @@ pub inline fn Detector.hear(edit self, row: Row) -> Detection? {
   (triggers, total) = @triggers(magnitudes)
 
   busy = @samples_to_measure
+  rising = busy - (peak_samples - crest_samples)
   for k in 0..row_samples {
     @latest_peaks[k] = max(@latest_peaks[k], if i32(k) < i32(busy) { magnitudes[k] } else { 0 })
+    @latest_crests[k] = max(@latest_crests[k], if i32(k) < i32(rising) { magnitudes[k] } else { 0 })
   }
 
   completed = if 0 < busy <= row_samples { @complete() } else { none }
@@ -138,6 +147,7 @@ pub inline fn Detector.hear(edit self, row: Row) -> Detection? {
     @samples_to_measure = peak_samples - (row_samples - at)
     for k in 0..row_samples {
       @latest_peaks[k] = if i32(k) < i32(at) { 0 } else { magnitudes[k] }
+      @latest_crests[k] = if i32(k) < i32(at + crest_samples) { @latest_peaks[k] } else { 0 }
     }
   }
 
@@ -184,12 +194,13 @@ inline fn Detector.triggers(self, magnitudes: Lanes) -> (Lanes, i32) {
 }
 
 inline fn Detector.complete(self) -> Detection {
-  var peak = i32(0)
+  var peak = i32(0), crest = i32(0)
   for k in 0..row_samples { peak = max(peak, @latest_peaks[k]) }
+  for k in 0..row_samples { crest = max(crest, @latest_crests[k]) }
 
   last_tick = @latest_start + peak_samples - 1
   known_at = (last_tick * sample_micros / block_micros + 1) * block_micros
-  onset = Onset { time: @latest_time, peak, follows_stir: @latest_follows_stir }
+  onset = Onset { time: @latest_time, peak, crest, follows_stir: @latest_follows_stir }
   Detection { onset, known_at }
 }
 

@@ -40,6 +40,7 @@ pub fn PlainDetector.step(edit self, magnitude: Magnitude) -> Onset? {
   if @samples_to_measure == 0 { return none }
 
   @latest.peak = max(@latest.peak, magnitude)
+  if peak_samples - @samples_to_measure <= rise_samples { @latest.crest = @latest.peak }
   @samples_to_measure -= 1
   if @samples_to_measure == 0 { @latest } else { none }
 }

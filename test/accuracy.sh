@@ -86,25 +86,25 @@ pairs() {
 
 wall 2400 1200 50
 lone_balls "| 4395, 0, 23 mm | 19958, 0, 17 mm | 20000, 0, 15 mm | 0, 0 |"
-pairs "| 23054, 39 | 35773, 109 | 39984, 3 |"
+pairs "| 22708, 14 | 35081, 10 | 39978, 0 |"
 
 wall 2400 1200 50 "echo 80"
 lone_balls "| 4535, 0, 23 mm | 19960, 0, 17 mm | 20000, 0, 15 mm | 0, 0 |"
-pairs "| 19446, 34 | 22413, 45 | 35204, 14 |"
+pairs "| 19289, 29 | 21899, 5 | 35109, 5 |"
 
 wall 2400 1200 50 "speed 3000"
 lone_balls "| 7003, 6, 75 mm | 19998, 2, 73 mm | 20000, 0, 46 mm | 0, 0 |"
 
 wall 2400 1200 300
 lone_balls "| 5955, 1, 60 mm | 19997, 0, 53 mm | 20000, 0, 32 mm | 1, 0 |"
-pairs "| 14859, 390 | 33912, 380 | 39991, 1 |"
+pairs "| 14287, 92 | 33288, 26 | 39990, 1 |"
 
 wall 600 600 20 "echo 100"
 lone_balls "| 14085, 0, 42 mm | 20000, 0, 14 mm | 20000, 0, 9 mm | 7, 0 |"
 
 wall 4000 500 50
 lone_balls "| 3429, 4, 74 mm | 19902, 5, 77 mm | 19999, 1, 62 mm | 0, 0 |"
-pairs "| 17983, 494 | 22515, 79 | 39284, 19 |"
+pairs "| 17878, 278 | 22489, 54 | 39274, 10 |"
 
 wall 4800 3600 50 "echo 100"
 lone_balls "| 13, 1, 61 mm | 14153, 0, 23 mm | 20000, 0, 16 mm | 0, 0 |"

@@ -42,6 +42,6 @@ expect() {
 }
 
 scene > hour.wall
-expect "2053183372 598676" play hour.wall
-expect "858846561 1727850233" lights hour.wall
+expect "3294102035 598693" play hour.wall
+expect "970124030 1727850233" lights hour.wall
 expect "2783886952 942" map hour.wall --throws 500
