@@ -21,3 +21,8 @@ test "throws that nobody hears have no error to report" {
   survey = measure(deaf, Acoustics {}, force: 1, throws: 1)
   expect survey.summary() == "Located 0 of 20 throws of force 1."
 }
+
+test "a threshold that the noise hardly ever passes loses no throws" {
+  survey = measure(Cabinet { ..sheet(), threshold: 110 }, Acoustics {}, force: 50, throws: 1)
+  expect survey.overall().located == 200
+}
