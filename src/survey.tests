@@ -1,4 +1,4 @@
-import ./fixtures { cabinet_of, point, sheet }
+import ./fixtures { any_place, cabinet_of, point, sheet }
 
 test "a sheet of plywood locates every firm throw to a few millimeters" {
   survey = measure(sheet(), Acoustics {}, force: 50, throws: 2)
@@ -25,4 +25,24 @@ test "throws that nobody hears have no error to report" {
 test "a threshold that the noise hardly ever passes loses no throws" {
   survey = measure(Cabinet { ..sheet(), threshold: 110 }, Acoustics {}, force: 50, throws: 1)
   expect survey.overall().located == 200
+}
+
+test "a survey locates as many throws as a game does, whatever the threshold" {
+  set_time_limit(120s)
+  cabinet = Cabinet { ..sheet(), threshold: each(70, 80, 90, 100, 200, 900) }
+  surveyed = measure(cabinet, Acoustics {}, force: 30, throws: 1).overall()
+
+  setup = Setup(cabinet)
+  var rng = random.new(1), rig = Rig(setup)
+  strikes = List.filled_by(surveyed.thrown, index => {
+    Strike((index + 1) * 150_000, :ball(any_place(edit rng, cabinet)), force: 30)
+  })
+
+  rulings = rig.run(Acoustics {}, strikes, until: (strikes.size + 1) * 150_000)
+  played = rulings.count(ruling => ruling.verdict is :hit(_))
+
+  // These are two samples, so they may differ by three standard deviations.
+  both = surveyed.located + played
+  variance = both * (2 * strikes.size - both) / (2 * strikes.size)
+  expect (surveyed.located - played).pow(2) <= 9 * max(variance, 1)
 }
