@@ -36,3 +36,4 @@
 - A call shows in the first light frame at or after it's made, and fades over 0.7 s. The lights are
   evenly spaced, up to 80 across and 44 down.
 - A game runs until a second after its last throw or knock.
+- The map's cabinet has been on for 100 ms before each throw, so noise affects it as in a game.

@@ -7,6 +7,9 @@ import ./vibration { Acoustics, Force, Strike }
 
 const squares_along = 20  // Along the wall's longer side.
 
+// How long the cabinet has been on before each throw. Noise affects it differently at first.
+const warm_up = 100_000
+
 pub data Tally {
   thrown: Int = 0,
   located: Int = 0,
@@ -45,7 +48,8 @@ pub fn measure(cabinet: Cabinet, acoustics: Acoustics, force: Force, throws: Int
       x = (square % columns * cabinet.width + rng.below(cabinet.width)) / columns
       y = (square / columns * cabinet.height + rng.below(cabinet.height)) / rows
       fresh_noise = Acoustics { ..acoustics, seed: rng.below(Int.max_value()) }
-      tally.add(throw_at(edit rig, fresh_noise, Point { x, y }, force, rng.below(block_micros)))
+      moment = warm_up + rng.below(block_micros)
+      tally.add(throw_at(edit rig, fresh_noise, Point { x, y }, force, moment))
     }
 
     tally
@@ -60,7 +64,7 @@ fn throw_at(edit rig: Rig, acoustics: Acoustics, place: Point, force: Force, mom
   until = (moment + frame_micros).round_down(block_micros)
   var tally = Tally { thrown: 1 }
   for ruling in rig.run(acoustics, [strike], until) {
-    if ruling.verdict is :hit(hit) {
+    if ruling.verdict is :hit(hit) and hit.arrivals.any(time => time >= moment) {
       // If a badly tuned cabinet makes several hits of one ball, the worst counts.
       error = max(hit.impact.place.distance(place), tally.worst_error)
       tally = Tally { thrown: 1, located: 1, total_error: error, worst_error: error }

@@ -44,4 +44,4 @@ expect() {
 scene > hour.wall
 expect "3294102035 598693" play hour.wall
 expect "970124030 1727850233" lights hour.wall
-expect "2783886952 942" map hour.wall --throws 500
+expect "1498221577 942" map hour.wall --throws 500

@@ -34,7 +34,7 @@ expect film "$(($(wc -c < film.ppm)))" "$((50 * (13 + 80 * 40 * 3)))"
 
 "$PROGRAM" map game.wall > map
 expect map "$(tail -n 1 map)" \
-  "Located 6400 of 6400 throws of force 30. Mean error 1.9 mm, worst 14.2 mm."
+  "Located 6400 of 6400 throws of force 30. Mean error 1.9 mm, worst 12.7 mm."
 
 "$PROGRAM" samples game.wall --from 86399999 --to 86400000 > samples
 expect "the day's last sample" "$(tail -n 1 samples | cut -d , -f 1)" 86399999996
