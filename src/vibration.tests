@@ -1,3 +1,4 @@
+import sim
 import ./cabinet { silence }
 import ./fixtures { ball, knock, recording, sheet }
 
@@ -53,4 +54,14 @@ test "skipping ahead gives the same samples" {
   whole = recording(wall, sensor: 0, milliseconds: 4)
   wall.sample(3, edit block)
   expect block[0][..] == whole[750..]
+}
+
+fn bytes_to_sample(take wall: Wall, millisecond: Size) -> Int {
+  var block = silence
+  sim.bytes_allocated(() => wall.sample(millisecond, edit block))
+}
+
+test "skipping a thousand throws takes under a megabyte" {
+  strikes = List.filled_by(1000, second => ball(second * 1_000_000, 700, 400))
+  expect bytes_to_sample(Wall(sheet(), Acoustics {}, strikes), 999_001) < 1_000_000
 }
