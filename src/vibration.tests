@@ -1,6 +1,6 @@
 import sim
 import ./cabinet { silence }
-import ./fixtures { ball, knock, recording, sheet }
+import ./fixtures { any_cabinet, any_strike, ball, knock, moved, recording, sheet }
 
 fn heard(strikes: [Strike], sensor: Int, echo: Int) -> List<i16> {
   recording(
@@ -64,4 +64,13 @@ fn bytes_to_sample(take wall: Wall, millisecond: Size) -> Int {
 test "skipping a thousand throws takes under a megabyte" {
   strikes = List.filled_by(1000, second => ball(second * 1_000_000, 700, 400))
   expect bytes_to_sample(Wall(sheet(), Acoustics {}, strikes), 999_001) < 1_000_000
+}
+
+test "strikes that have died away take no memory, however many there were" (seed: Int, count: u8) {
+  var rng = random.new(seed)
+  cabinet = any_cabinet(edit rng)
+  past = List.filled_by(count, _ => any_strike(edit rng, cabinet, before: 900_000))
+  latest = moved(any_strike(edit rng, cabinet, before: 1), to: 999_000)
+  expect bytes_to_sample(Wall(cabinet, Acoustics {}, past + [latest]), 1000)
+    == bytes_to_sample(Wall(cabinet, Acoustics {}, [latest]), 1000)
 }
