@@ -80,11 +80,11 @@ pub fn Wall.new(cabinet: Cabinet, acoustics: Acoustics, strikes: [Strike]) -> Wa
 pub simd fn Wall.sample(edit self, millisecond: Size, edit block: Block) {
   start = millisecond * block_micros
   while @upcoming.last() is some(strike) and strike.moment < start + block_micros {
-    @launch(strike)
+    @launch(strike, start)
     _ = @upcoming.pop()
   }
 
-  @waves.retain(wave => wave.arrival + ring_micros > start)
+  @waves.retain(wave => wave.outlasts(start))
   var rng = random.stream(@acoustics.seed, millisecond)
   for sensor, edit channel in block {
     var signal = hiss(rng.next(), @acoustics.noise)
@@ -118,13 +118,15 @@ pub fn Wall.rows(edit self, first: Size, end: Size) -> [List<Row>; sensor_count]
   rows
 }
 
-fn Wall.launch(edit self, strike: Strike) {
+// Adds those of the strike's waves that haven't died away by `now`.
+fn Wall.launch(edit self, strike: Strike, now: Int) {
   bounces = if strike.source() is :ball(_) { max_bounces } else { 0 }
   for across in -bounces..=bounces {
     spare = bounces - across.abs()
     for down in -spare..=spare {
       for sensor in 0..sensor_count {
-        if strike.wave(@cabinet, sensor, across, down) is some(wave) { @waves.push(wave) }
+        wave = strike.wave(@cabinet, sensor, across, down) else continue
+        if wave.outlasts(now) { @waves.push(wave) }
       }
     }
   }
@@ -158,6 +160,8 @@ pub fn faded(height: F64, distance: F64) -> F64 {
   spreading = (ball_radius / (ball_radius + distance)).sqrt()
   height * spreading * (-distance / fading_distance).exp()
 }
+
+fn Wave.outlasts(self, time: Int) -> Bool { @arrival + ring_micros > time }
 
 // What the wave adds to a sample that's taken so many microseconds after it arrives.
 pub fn Wave.swing(self, micros: Int) -> Int {
