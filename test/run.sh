@@ -38,3 +38,9 @@ expect map "$(tail -n 1 map)" \
 
 "$PROGRAM" samples game.wall --from 86399999 --to 86400000 > samples
 expect "the day's last sample" "$(tail -n 1 samples | cut -d , -f 1)" 86399999996
+
+# Each command stops quietly if its reader has gone. `yes` returns once the pipe is closed.
+for command in play watch lights map samples; do
+  { yes 2> /dev/null || "$PROGRAM" "$command" game.wall 2> said || echo "$?" >> said; } | true
+  expect "$command into a closed pipe" "$(cat said)" 141
+done
