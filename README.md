@@ -30,8 +30,9 @@ controller that hears only those samples locates each hit, and the game scores i
     Score 720. Thrown 10, located 9, free throws 2, balls left 0.
 
 `map` throws balls at every square of the wall and prints each square's mean error, so you can try
-a sensor layout or a threshold before you drill. The exit code is 1 for a mistake in the scene, and
-2 for a wrong command or a file that can't be read.
+a sensor layout or a threshold before you drill. The exit code is 1 for a mistake in the scene,
+2 for a wrong command, a file that can't be read or output that can't be written, and 141 for a
+closed pipe.
 
 ## Scenes
 Places are millimeters from the top left corner. Times are milliseconds, with up to three decimals,

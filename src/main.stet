@@ -97,13 +97,14 @@ fn watch(loaded: Scene, span: Span) {
     show.draw(edit film, calls, first + index * frame_micros, frames: 1)
     due = start + 1us * (index * frame_micros)
     if tasks.sleep(max(due - Clock.monotonic(), 0s)) is not :woke { return }
-    io.write_stdout(if index == 0 { film.ansi() } else { film.ansi_rewind() + film.ansi() })
+    text = if index == 0 { film.ansi() } else { film.ansi_rewind() + film.ansi() }
+    io.with_stdout(write => write(text))
   }
 }
 
 fn write_map(loaded: Scene, options: MapOptions) {
   measured = survey.measure(loaded.cabinet, loaded.acoustics, options.force, options.throws)
-  io.write_stdout(report.accuracy(measured))
+  io.with_stdout(write => write(report.accuracy(measured)))
 }
 
 fn run(command: Command) {
