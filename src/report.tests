@@ -18,6 +18,23 @@ test "the accuracy map marks the squares that lose throws" {
     == "  2  31*\n  -   5\n\nLocated 5 of 8 throws of force 9. Mean error 9.0 mm, worst 31.0 mm."
 }
 
+// The lines of a map, two squares wide, in which each square has this error and this many of its
+// two throws located.
+fn grid_of(squares: [(F64, Int)]) -> List<Text> {
+  tallies = squares.map(((error, located)) => {
+    Tally { thrown: 2, located, total_error: error * F64(located) }
+  })
+
+  rows = squares.size / 2
+  text = accuracy(Survey { columns: 2, rows, force: 9, squares: tallies })
+  text.lines()[2..2 + rows].map(line => "{line}")
+}
+
+test "an error of a meter doesn't push the map's other squares aside" {
+  expect grid_of([(2.0, 2), (1200.0, 1), (1500.0, 2), (7.0, 2)]).join("\n")
+    == "   2 1200*\n1500    7"
+}
+
 // The plain version of a Line.
 const column_widths = [12, 11, 6, 9, 7, 6, 5]
 
