@@ -35,6 +35,11 @@ test "an error of a meter doesn't push the map's other squares aside" {
     == "   2 1200*\n1500    7"
 }
 
+test "the map's rows line up, whatever the errors" (errors: [u16; 4]) {
+  lines = grid_of(errors.map(error => (F64(error), 1)))
+  expect lines[0].size == lines[1].size and lines[0].find('*') == lines[1].find('*')
+}
+
 // The plain version of a Line.
 const column_widths = [12, 11, 6, 9, 7, 6, 5]
 
