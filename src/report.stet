@@ -130,8 +130,9 @@ fn distance_from_script(strikes: [Strike], impact: Impact) -> Size? {
 // The accuracy map, as a grid of numbers in the shape of the wall.
 pub fn accuracy(survey: Survey) -> Text {
   var text = "Mean error in mm (* some throws weren't located, - none was)\n\n"
+  longest = survey.squares.map(square => square_text(square).size).max() else 0
   for squares in survey.squares.chunks(survey.columns) {
-    line = squares.map(square => square_text(square).pad_start(4)).join("")
+    line = squares.map(square => square_text(square).pad_start(max(longest, 4))).join("")
     text.add("{line.trim_end()}\n")
   }
 
