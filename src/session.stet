@@ -11,6 +11,7 @@ import ./game { Game, Outcome }
 import ./listener { Listener }
 import ./locate { Locator }
 import ./scene { Scene }
+import ./target { Target }
 import ./vibration { Acoustics, Strike }
 import ./waves { Mirrors }
 
@@ -144,6 +145,8 @@ pub type Session {
   claim @setup.locator.cabinet == @scene.cabinet and @played_until >= before_game
 
 pub fn Session.new(scene: Scene) -> Session {
+  claim result.game.balls_left == scene.balls and result.game.score == 0
+
   Session { scene, setup: Setup(scene.cabinet), upcoming: scene.strikes, game: Game(scene.balls) }
 }
 
@@ -170,14 +173,24 @@ fn Session.judge(edit self, ruling: Ruling) -> Call {
     targets == old @scene.targets and verdict == ruling.verdict
   }
 
+  // The call is the game's own answer, and has the totals that followed.
   claim result.made_at == ruling.made_at and result.verdict == ruling.verdict
+  claim (result.outcome, result.game) == after_judging(old @game, @scene.targets, ruling.verdict)
+  claim @game == result.game
 
   outcome = @game.judge(@scene.targets, ruling.verdict)
   @judged = proof_only(@judged + [ruling])
   Call { made_at: ruling.made_at, verdict: ruling.verdict, outcome, game: @game }
 }
 
+spec fn after_judging(game: Game, targets: [Target], verdict: Verdict) -> (Outcome, Game) {
+  var next = game
+  outcome = next.judge(targets, verdict)
+  (outcome, next)
+}
+
 fn Session.hear_round(edit self) -> List<Ruling> {
+  claim @game == old @game
   claim are_fair(result, @scene.cabinet, old @played_until, @played_until)
 
   var stretches = List<Stretch>(), after = @played_until
