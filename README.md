@@ -149,7 +149,8 @@ starts from the samples that the detectors are given.
 5. A hit is called within a frame of its moment. A free throw is called within 14 ms of its first
    onset, and no wall is accepted that a wave takes over 6 ms to cross. When the listener is asked,
    it gives every verdict that's due. An onset waits for one unless the controller is ignoring the
-   wall, takes it for an echo or has a full ring.
+   wall, takes it for an echo or has a full ring. A hit drops no onsets but its own and those that
+   are taken for its echoes, and only a free throw makes the controller ignore the wall.
 
    All the work from samples to verdict (`Listener.hear` and `Listener.decide`) ends, and never
    allocates. A row of samples takes one pass of a detector. Deciding takes at most four full queues

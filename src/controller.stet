@@ -137,6 +137,14 @@ pub fn Controller.hear(edit self, sensor: Sensor, detection: Detection) {
     or (old @rings)[sensor].is_full()
     or @rings[sensor].get((old @rings)[sensor].end) == detection.onset
 
+  // It never makes the controller deaf, and nor does it push out an onset that was waiting.
+  claim detection.onset.time < old @deaf_until or @deaf_until == old @deaf_until
+  claim every other in 0..sensor_count {
+    every serial in 0..(old @rings)[other].end {
+      @rings[other].get(serial) == (old @rings)[other].get(serial)
+    }
+  }
+
   claim @now == detection.known_at and @follows(old self)
   claim every other in 0..sensor_count {
     if other == sensor {
@@ -180,6 +188,15 @@ pub fn Controller.next_verdict(edit self, until: Int) -> Ruling? {
 
   claim @follows(old self) and if result is some(ruling) { @has_spent(ruling, old self) }
 
+  // Only a free throw can cost another ball its call, by dropping its onsets or ignoring the wall.
+  claim result?.verdict is some(:unlocated(_)) or @deaf_until == old @deaf_until
+  claim if result is none { @rings == old @rings }
+  claim if result?.verdict is some(:hit(hit)) {
+    @recent[0] is some(echoes) and every sensor in 0..sensor_count {
+      keeps_others(@rings[sensor], (old @rings)[sensor], sensor, hit.arrivals[sensor], echoes)
+    }
+  }
+
   // A verdict is given whenever one is due, and so within a frame of the impact.
   claim (result is none) == (old self).owes_nothing_before(until + 1)
   claim if result is some(ruling) {
@@ -217,6 +234,10 @@ pub fn Controller.next_verdict(edit self, until: Int) -> Ruling? {
         @rings[done].is_part_of((old @rings)[done]) and @rings[done].is_spent(hit.onsets[done])
       }
 
+      invariant every done in 0..sensor {
+        keeps_others(@rings[done], (old @rings)[done], done, arrivals[done], echoes)
+      }
+
       invariant every rest in sensor..sensor_count { @rings[rest] == (old @rings)[rest] }
 
       ring.spend(hit.onsets[sensor])
@@ -245,6 +266,21 @@ pub fn Controller.is_at_rest(self, time: Int) -> Bool {
   oldest(@rings) is none
     and @deaf_until <= time
     and not @recent.any(hit => hit is some(echoes) and echoes.end > time)
+}
+
+// Whether a ring still has all that it had earlier, apart from a hit's own onset and its echoes.
+spec fn keeps_others(
+  ring: OnsetRing,
+  earlier: OnsetRing,
+  sensor: Sensor,
+  own: Int,
+  echoes: Echoes,
+) -> Bool {
+  every serial: Size {
+    if earlier.get(serial) is some(onset) {
+      ring.get(serial) == onset or onset.time == own or echoes.include(sensor, onset)
+    }
+  }
 }
 
 spec fn are_waiting(rings: Rings, serials: Serials) -> Bool {

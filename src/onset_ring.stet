@@ -85,6 +85,9 @@ pub fn OnsetRing.spend(edit self, serial: Size) {
 
 pub fn OnsetRing.spend_where(edit self, is_unwanted: fn(Onset) -> Bool) {
   claim @follows(old self) and @is_part_of(old self)
+  claim every serial: Size {
+    if (old self).get(serial) is some(onset) { @get(serial) == onset or is_unwanted(onset) }
+  }
 
   for serial in @first..@end {
     if @get(serial) is some(onset) and is_unwanted(onset) { @spend(serial) }
