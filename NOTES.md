@@ -6,7 +6,9 @@
 - **What is a free throw?** Taken as "that ball isn't used up". It adds no ball, so nobody can earn
   balls by kicking the cabinet.
 - **What is "one frame's work"?** Taken as both a deadline and a budget: rule 5. A wall so
-  large or slow that the deadline couldn't be met is refused.
+  large or slow that the deadline couldn't be met is refused. The budget is for each throw, and a
+  frame with several can overrun on a very badly set cabinet (README.md). Should it be for each
+  frame? That would take refusing such cabinets, or giving free throws once it's spent.
 - **How near is "where it struck"?** The spec gives no limit, and noise rules out a firm one. Taken
   as 6 cm, and README.md says how often that's missed. Should a cabinet refuse the layouts that miss
   it most, or give more free throws there? It does neither.

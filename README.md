@@ -65,8 +65,9 @@ makes its calls at the end of a 1 ms block.
   are mixed in, or a sensor may have missed the direct wave or been set off early by an echo, it
   accepts a location only when that location's echoes were heard too.
 
-On the machine that built it, the controller's slowest 20 ms frame is usually under 0.1 ms for lone
-throws, and 3 ms on a cabinet that was set up badly on purpose (slow/frame_time.stet).
+The controller's slowest 20 ms frame takes well under 1 ms on the usual cabinet
+(slow/frame_time.stet). With the sensors huddled at the center and `tolerance 1000`, a verdict can
+take 9 ms. If that cabinet is rattled, a frame has several of those, and takes 30 ms.
 
 ## How accurate it is
 On the wall above, a lone throw of force 30 is located to 2 mm on average. test/accuracy.sh
@@ -156,7 +157,7 @@ starts from the samples that the detectors are given.
    allocates. A row of samples takes one pass of a detector. Deciding takes at most four full queues
    of onsets, with 4 tests for an echo each. A verdict then takes at most 64 searches, of at most
    4,096 patches each. Its own tests for echoes aren't counted, but go over rings of a fixed size.
-   That all this fits in 20 ms is only measured, by slow/frame_time.stet.
+   That one verdict fits in 20 ms is only measured, and no claim limits a frame's verdicts.
 
 Of the fast code, these parts are proved:
 - The delay tables hold exactly the travel times, and the detector's trigger is the plain one.

@@ -1,7 +1,7 @@
-// Times the detectors and the controller alone, and fails if its work for any frame took longer
-// than a frame. It isn't in test/, because a busy machine would fail it.
+// Times the detectors and the controller alone. It fails if any verdict, or any frame of throws,
+// took longer than a frame. It isn't in test/, because a busy machine would fail it.
 import random
-import /src/cabinet { Cabinet, Point, frame_micros, row_micros }
+import /src/cabinet { Cabinet, Point, block_micros, frame_micros, row_micros }
 import /src/echoes { Edges }
 import /src/listener { Listener }
 import /src/locate { Locator }
@@ -9,25 +9,46 @@ import /src/vibration { Acoustics, Strike, Wall }
 
 const frames = 1000
 
-fn slowest_frame(cabinet: Cabinet, balls_at_once: Int) -> Duration {
+fn throws(cabinet: Cabinet, balls_at_once: Int) -> List<Strike> {
   var rng = random.new(1)
-  strikes = List.filled_by(frames / 4 * balls_at_once, ball => {
+  List.filled_by(frames / 4 * balls_at_once, ball => {
     place = Point { x: rng.below(cabinet.width), y: rng.below(cabinet.height) }
     moment = ball / balls_at_once * 4 * frame_micros + rng.below(frame_micros)
     Strike(moment, :ball(place), force: rng.between(1, 100))
   })
+}
 
+// Bursts of four knocks on every sensor, which take all 64 searches. They come as often as they can
+// without being ignored, so a frame has several such verdicts.
+fn rattles(cabinet: Cabinet) -> List<Strike> {
+  period = (4 * cabinet.crossing() + 160).round_up(block_micros)
+  List.filled_by(16 * 100, knock => {
+    moment = knock / 16 * period + 2 * cabinet.crossing() + knock % 16 / 4 * 150
+    Strike(moment, :knock(knock % 4), force: 60)
+  })
+}
+
+data Slowest { frame: Duration = 0s, verdict: Duration = 0s }
+
+fn measure(name: Str, cabinet: Cabinet, strikes: [Strike]) -> Slowest {
   (locator, edges) = (Locator(cabinet), Edges(cabinet))
-  var wall = Wall(cabinet, Acoustics {}, strikes), listener = Listener(locator, edges), slowest = 0s
+  var wall = Wall(cabinet, Acoustics {}, strikes), listener = Listener(locator, edges)
+  var slowest = Slowest {}
   for frame in 0..frames {
     (from, until) = (frame * frame_micros, (frame + 1) * frame_micros)
     heard = wall.rows(from.ceil_div(row_micros), until.ceil_div(row_micros))
     start = Clock.monotonic()
     for sensor, rows in heard { listener.hear(sensor, rows) }
-    while listener.decide(until) is not none {}
-    slowest = max(slowest, Clock.monotonic() - start)
+    var asked = start
+    while listener.decide(until) is not none {
+      slowest.verdict = max(slowest.verdict, Clock.monotonic() - asked)
+      asked = Clock.monotonic()
+    }
+
+    slowest.frame = max(slowest.frame, Clock.monotonic() - start)
   }
 
+  Console.print("{name}: {slowest.frame} for a frame, {slowest.verdict} for a verdict")
   slowest
 }
 
@@ -48,7 +69,7 @@ fn main() -> u8 {
     tolerance: 24,
   }
 
-  // Noise keeps the rings full, and nearly any four onsets fit.
+  // Noise fills the rings, and nearly any four onsets fit. After one free throw, it's ignored.
   jumpy = Cabinet { ..usual, speed: 450, threshold: 1, tolerance: 1000 }
 
   // Most cells fit about equally well, so the coarse tables rule out little.
@@ -57,11 +78,12 @@ fn main() -> u8 {
   var worst = 0s
   for (name, cabinet) in [("usual", usual), ("jumpy", jumpy), ("huddled", huddled)] {
     for balls in [1, 8] {
-      slowest = slowest_frame(cabinet, balls)
-      Console.print("{name} cabinet, {balls} at once: {slowest}")
-      worst = max(worst, slowest)
+      slowest = measure("{name} cabinet, {balls} at once", cabinet, throws(cabinet, balls))
+      worst = max(worst, slowest.frame)
     }
   }
 
+  fast = Cabinet { ..huddled, speed: 4000, threshold: usual.threshold }
+  worst = max(worst, measure("huddled cabinet, rattled", fast, rattles(fast)).verdict)
   if worst.micros() <= frame_micros { 0 } else { 1 }
 }
