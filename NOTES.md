@@ -11,7 +11,13 @@
   frame? That would take refusing such cabinets, or giving free throws once it's spent.
 - **How near is "where it struck"?** The spec gives no limit, and noise rules out a firm one. Taken
   as 6 cm, and README.md says how often that's missed. Should a cabinet refuse the layouts that miss
-  it most, or give more free throws there? It does neither.
+  it most, or give more free throws there? It does neither, and even accepts four sensors in a line
+  across the middle, which misplaces balls by 30 cm on average.
+- **Should a long disturbance earn more than one free throw?** It gets one, so a rattling sensor or
+  a threshold far below the noise can leave a whole game without another call. The alternative is to
+  repeat the free throw for as long as the wall is ignored.
+- **Should a hit need echoes?** It doesn't, so knocks on all four sensors at once score as a ball at
+  the center. Asking for echoes would make free throws of soft balls, and of all on a dead wall.
 
 ## Rules that must always hold
 1. My hit is judged against where the targets were when the ball struck, as the cabinet estimates
@@ -20,18 +26,22 @@
 3. If the readings fit no location well enough, I get a free throw: no score, and no ball used up.
 4. One ball makes one hit, where it struck. Its echoes never score. (README.md says how far this
    holds for a soft ball, and when two strike together.)
-5. My throw is resolved within one frame (20 ms) of the impact, by a bounded amount of work.
+5. My throw is resolved within one frame (20 ms) of the impact, by a bounded amount of work. (The
+   rules below say which throws get no call of their own.)
 
 ## Other rules
 - A ball is a point, and one on a target's rim counts. Of overlapping targets, only the most
   valuable scores, and of equals, the first in the scene. A struck target carries on.
 - A miss uses a ball. With no balls left, each reading is listed as "game over" and changes nothing.
+- Balls are judged in the order that they're first heard, which for two close together may not be
+  the order in which they struck.
+- A ball that's hidden in another's waves or echoes at every sensor gets no call, and isn't used up.
 - A hit needs all four sensors. A throw that some hear earns a free throw. One that none hears gets
   no call, and uses no ball.
 - If a sensor was barely set off, just after a wave that was too faint for that, it may have heard
   an echo. That's a free throw, unless the hit's far echoes bear it out.
-- So is a ball whose onset at some sensor began just when an earlier hit's echo was due, and no
-  louder than that echo could be.
+- The same goes for a ball whose onset at some sensor began just when an earlier hit's echo was due,
+  and no louder than that echo could be.
 - One free throw covers a whole disturbance: the cabinet then ignores the wall until it has been
   still for as long as a wave takes to cross it twice. A ball that lands meanwhile isn't used up.
 - A free throw has no moment of impact, so its line gives the time of its first onset.

@@ -126,7 +126,7 @@ with AVX-512. With only AVX2 they take about half as long again.
 
 A whole day's game of 86,401 throws takes 0.3 s and 6 MB. If the threshold is under 3.45 × noise,
 the noise alone can cross it, so every sample has to be made, on one core. An hour then takes 2 to
-3 s.
+3 s, and `watch` and `lights` hear the whole game before their first frame, whatever `--to` says.
 
 ## What's proved, and what's only tested
 The numbers are those of the rules in NOTES.md. Each proof is about calls that don't panic, and
@@ -179,4 +179,5 @@ The program panics if one of these fails.
 - That no ball goes without its call because the simulation left out samples, onsets or verdicts.
 - That the fast code as a whole gives the same samples, calls and lights as the plain versions.
   `reach`, the queue's size and the other margins in src/waves.stet have tests of their own.
+- That each judged call is announced.
 - The rest of the scene reader, the lights, the map and all that's printed.
