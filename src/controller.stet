@@ -122,6 +122,8 @@ pub spec fn Controller.has_spent(self, ruling: Ruling, earlier: Controller) -> B
 
 // It's for the onsets that come after the time `after`.
 pub fn Controller.new(locator: Locator, edges: Edges, after: Int) -> Controller {
+  claim result.deaf_until <= after
+
   Controller { locator, edges, now: after, latest: [after; sensor_count] }
 }
 
@@ -188,7 +190,7 @@ pub fn Controller.next_verdict(edit self, until: Int) -> Ruling? {
 
   claim @follows(old self) and if result is some(ruling) { @has_spent(ruling, old self) }
 
-  // Only a free throw can cost another ball its call, by dropping its onsets or ignoring the wall.
+  // Only a free throw makes it ignore the wall, or drop an onset that it can't explain.
   claim result?.verdict is some(:unlocated(_)) or @deaf_until == old @deaf_until
   claim if result is none { @rings == old @rings }
   claim if result?.verdict is some(:hit(hit)) {
