@@ -92,7 +92,8 @@ how many of all 60,000 got two calls, and two hits.
 
 A soft ball's onsets are less exact, which matters most in a fast or narrow wall, and outside the
 sensors. Rarely, two sensors miss a very soft ball's direct wave altogether and hear its echoes,
-which can put it 10 cm off or more. A second call is a free throw that an echo earned.
+which can put it 10 cm off or more. A second call is a free throw that an echo earned. Worse layouts
+are accepted too: at `speed 6000` with the sensors 300 mm in, about 1 firm ball in 30 is misplaced.
 
 For 20,000 pairs of force 30 to 100 in each range of gaps, this is how many of the 40,000 balls were
 located, and how many hits were misplaced.
