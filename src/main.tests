@@ -65,6 +65,68 @@ test "a free throw scores nothing and saves the ball, until the game is over" wi
   })
 }
 
+const bull = "target bull worth 100 radius 100 at 1200,600\n"
+
+// A loose sensor, which is knocked every 6 ms from 100 ms on.
+fn rattle(until: Int) -> Text {
+  var lines = ""
+  for time in 100..=until by 6 { lines.add("knock {time} on 2 force 10\n") }
+  lines
+}
+
+// All that `play` prints below its heading, with single spaces.
+fn lines_played() -> List<Text> {
+  played = run_command("play scene")
+  expect played.exit_code == 0
+  lines = played.stdout.lines()
+  lines[1..].filter(line => not line.is_empty()).map(line => line.words().list().join(" "))
+}
+
+test "a long rattle earns a free throw every half second" with scenarios {
+  throws = "balls 3\nthrow 900 at 1200,600 force 60\nthrow 1500 at 1200,600 force 60\n"
+  with_scene(bull + throws + rattle(until: 1300), () => {
+    expect lines_played() == [
+      "100.002 - - - 5.998 0 3 free throw",
+      "604.002 - - - 5.998 0 3 free throw",
+      "1108.002 - - - 5.998 0 3 free throw",
+      "1500.002 1198,599 2 4 6.998 100 2 bull +100",
+      "Score 100. Thrown 2, located 1, free throws 3, balls left 2.",
+    ]
+  })
+}
+
+test "a rattle of just under half a second earns one free throw" with scenarios {
+  with_scene(bull + "balls 3\nthrow 700 at 1200,600 force 60\n" + rattle(until: 598), () => {
+    expect lines_played() == [
+      "100.002 - - - 5.998 0 3 free throw",
+      "700.002 1198,599 2 4 6.998 100 2 bull +100",
+      "Score 100. Thrown 1, located 1, free throws 1, balls left 2.",
+    ]
+  })
+}
+
+test "a repeated free throw doesn't keep the cabinet from listening again" with scenarios {
+  with_scene(bull + "balls 3\nthrow 611 at 1200,600 force 60\n" + rattle(until: 604), () => {
+    expect lines_played() == [
+      "100.002 - - - 5.998 0 3 free throw",
+      "604.002 - - - 5.998 0 3 free throw",
+      "611.002 1198,599 2 4 6.998 100 2 bull +100",
+      "Score 100. Thrown 1, located 1, free throws 2, balls left 2.",
+    ]
+  })
+}
+
+test "with no balls left, a long rattle repeats that the game is over" with scenarios {
+  with_scene(bull + "balls 1\nthrow 20 at 1200,600 force 60\n" + rattle(until: 700), () => {
+    expect lines_played() == [
+      "20.002 1198,599 2 4 6.998 100 0 bull +100",
+      "100.002 - - - 5.998 100 0 game over",
+      "604.002 - - - 5.998 100 0 game over",
+      "Score 100. Thrown 1, located 1, free throws 0, balls left 0.",
+    ]
+  })
+}
+
 test "a scene with no throws scores nothing" with scenarios {
   with_scene("balls 3", () => {
     totals = "\nScore 0. Thrown 0, located 0, free throws 0, balls left 3.\n"
