@@ -1,6 +1,6 @@
 import random
-import ./cabinet { Cabinet, frame_micros }
-import ./fixtures { any_place, ball, cabinet_of, knock, moved, sheet, waves_of }
+import ./cabinet { Cabinet, before_game, frame_micros }
+import ./fixtures { any_cabinet, any_place, ball, cabinet_of, knock, moved, sheet, waves_of }
 import ./session { Rig, Setup }
 import ./vibration { Acoustics, Strike }
 
@@ -175,4 +175,89 @@ test "in a hail of balls and knocks, no onset is used twice and no verdict is la
 
     expect not verdicts(setup, hail, seed).is_empty()
   }
+}
+
+data Heard { sensor: Sensor, time: Int, known_at: Int }
+
+// Eight seconds of onsets, in the order that a controller gets them. The last sensor has none, so
+// there's no hit. Many come just as the wall has been still for long enough, or on a half second.
+fn any_rattle(edit rng: random.Rng, crossing: Int) -> List<Heard> {
+  var rattle = List<Heard>(), time = 0, free_at = [0; 3]
+  while time < 8_000_000 {
+    sensor = rng.below(3)
+    known_at = (time + rng.between(125, max_latency)).round_up(block_micros)
+    if time >= free_at[sensor] {
+      rattle.push(Heard { sensor, time, known_at })
+      free_at[sensor] = time + max_latency
+    }
+
+    later = if rng.chance(0.5) {
+      time + rng.below(40)
+    } else if (time + 10_000) % 1_000_000 < 20_000 and rng.chance(0.5) {
+      known_at + 2 * crossing - rng.below(20)
+    } else {
+      time + rng.below(crossing + 100)
+    }
+
+    time = min(later, (time + 1).round_up(500_000))
+  }
+
+  rattle.sorted_by(heard => (heard.known_at, heard.sensor))
+}
+
+// The plain version of the rules for onsets that fit nowhere. It finds the ordinary free throws as
+// if there were no repeats, and then adds those.
+fn plain_free_throws(rattle: [Heard], crossing: Int) -> List<Ruling> {
+  var lines = List<Int>(), ignored = List<Int>(), waiting: Int? = none, deaf_until = 0
+  for Heard { time, known_at, .. } in rattle {
+    if waiting is some(first) and lone_call(first, crossing) < known_at {
+      lines.push(first)
+      (waiting, deaf_until) = (none, lone_call(first, crossing) + 2 * crossing)
+    }
+
+    if time < deaf_until {
+      ignored.push(time)
+      deaf_until = known_at + 2 * crossing
+    } else {
+      waiting = min(waiting else time, time)
+    }
+  }
+
+  if waiting is some(first) { lines.push(first) }
+  for time in ignored.sorted() {
+    if not lines.any(line => line <= time < line + 500_000) { lines.push(time) }
+  }
+
+  lines.sorted()
+    .map(time => Ruling { made_at: lone_call(time, crossing), verdict: :unlocated(time) })
+}
+
+// When a lone knock with this onset is called.
+fn lone_call(time: Int, crossing: Int) -> Int {
+  (time + 2 * crossing + max_latency).round_up(block_micros)
+}
+
+test "no onset goes half a second past the latest line without earning one, on any wall" {
+  set_time_limit(120s)
+  var rng = random.new(each(0..24))
+  cabinet = any_cabinet(edit rng)
+  (locator, edges) = (Locator(cabinet), Edges(cabinet))
+  rattle = any_rattle(edit rng, edges.crossing)
+
+  var controller = Controller(locator, edges, before_game), given = List<Ruling>()
+  for Heard { sensor, time, known_at } in rattle {
+    while controller.next_verdict(known_at - 1) is some(ruling) { given.push(ruling) }
+    controller.hear(sensor, Detection { onset: Onset { time, peak: 900 }, known_at })
+  }
+
+  while controller.next_verdict(9_000_000) is some(ruling) { given.push(ruling) }
+  expect given == plain_free_throws(rattle, edges.crossing)
+}
+
+test "a cabinet whose threshold is in the noise answers every half second" {
+  setup = Setup(Cabinet { ..sheet(), threshold: each(1, 60) })
+  var rig = Rig(setup)
+  made = [0] + rig.run(Acoustics {}, [], until: 1_200_000).map(ruling => ruling.made_at)
+  expect made.size >= 4
+  for at in 1..made.size { expect made[at] - made[at - 1] < 500_000 + frame_micros }
 }
