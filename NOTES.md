@@ -13,9 +13,6 @@
   as 6 cm, and README.md says how often that's missed. Should a cabinet refuse the layouts that miss
   it most, or give more free throws there? It does neither, and even accepts four sensors in a line
   across the middle, which misplaces balls by 30 cm on average.
-- **Should a long disturbance earn more than one free throw?** It gets one, so a rattling sensor or
-  a threshold far below the noise can leave a whole game without another call. The alternative is to
-  repeat the free throw for as long as the wall is ignored.
 - **Should a hit need echoes?** It doesn't, so knocks on all four sensors at once score as a ball at
   the center. Asking for echoes would make free throws of soft balls, and of all on a dead wall.
 
@@ -28,6 +25,8 @@
    holds for a soft ball, and when two strike together.)
 5. My throw is resolved within one frame (20 ms) of the impact, by a bounded amount of work. (The
    rules below say which throws get no call of their own.)
+6. The cabinet never goes quiet on me: each onset that comes while it's ignoring the wall is less
+   than 500 ms after the time on a line for that disturbance, or earns a line itself.
 
 ## Other rules
 - A ball is a point, and one on a target's rim counts. Of overlapping targets, only the most
@@ -42,10 +41,14 @@
   an echo. That's a free throw, unless the hit's far echoes bear it out.
 - The same goes for a ball whose onset at some sensor began just when an earlier hit's echo was due,
   and no louder than that echo could be.
-- One free throw covers a whole disturbance: the cabinet then ignores the wall until it has been
-  still for as long as a wave takes to cross it twice. A ball that lands meanwhile isn't used up.
+- After a free throw, the cabinet ignores the wall until it has been still for as long as a wave
+  takes to cross it twice. A ball that lands meanwhile isn't used up.
+- Meanwhile, the first onset that's 500 ms or more after the time on the latest free throw's line
+  earns another, which is called when a lone knock's would be. Such a repeat is never a hit, and
+  doesn't change when the cabinet listens again.
 - A free throw has no moment of impact, so its line gives the time of its first onset.
 - A call shows in the first light frame at or after it's made, and fades over 0.7 s. The lights are
   evenly spaced, up to 80 across and 44 down.
-- A game runs until a second after its last throw or knock.
+- A game runs until a second after its last throw or knock. A call that noise earns too late to be
+  made by then isn't listed.
 - The map's cabinet has been on for 100 ms before each throw, so noise affects it as in a game.

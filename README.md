@@ -63,7 +63,8 @@ makes its calls at the end of a 1 ms block.
 - src/echoes.stet predicts when a hit's echoes are due, and how loud they can be.
 - src/controller.stet gives each hit four onsets and throws out its echoes. If another ball's waves
   are mixed in, or a sensor may have missed the direct wave or been set off early by an echo, it
-  accepts a location only when that location's echoes were heard too.
+  accepts a location only when that location's echoes were heard too. After a free throw it ignores
+  the wall until that's still, and repeats the free throw every half second until then.
 
 The controller's slowest 20 ms frame takes well under 1 ms on the usual cabinet
 (slow/frame_time.stet). With the sensors huddled at the center and `tolerance 1000`, a verdict can
@@ -146,7 +147,7 @@ starts from the samples that the detectors are given.
    the score nor the balls, and while balls remain it's called a free throw.
 4. Only this much: if each sensor's oldest waiting onset has no fainter wave just before it and
    doesn't begin like a recent hit's echo, those four have a location, and the rest are all taken
-   for its echoes, the verdict is a hit. No onset begins like an echo once that hit's echoes are
+   for its echoes, their verdict is a hit. No onset begins like an echo once that hit's echoes are
    over.
 5. A hit is called within a frame of its moment. A free throw is called within 14 ms of its first
    onset, and no wall is accepted that a wave takes over 6 ms to cross. When the listener is asked,
@@ -159,6 +160,10 @@ starts from the samples that the detectors are given.
    of onsets, with 4 tests for an echo each. A verdict then takes at most 64 searches, of at most
    4,096 patches each. Its own tests for echoes aren't counted, but go over rings of a fixed size.
    That one verdict fits in 20 ms is only measured, and no claim limits a frame's verdicts.
+6. An ignored onset is less than 500 ms after the time on the latest free throw's line, or else a
+   repeat is owed for the earliest such onset. It's owed until a free throw is called with that time
+   or an earlier one, by the deadline in 5. A repeat is never a hit, drops no waiting onset, and
+   doesn't change how long the wall is ignored.
 
 Of the fast code, these parts are proved:
 - The delay tables hold exactly the travel times, and the detector's trigger is the plain one.

@@ -17,6 +17,9 @@ const choices = 4          // How many of each sensor's oldest onsets are tried 
 const remembered_hits = 4  // How many of the latest hits have their echoes predicted.
 const min_witnesses = 5    // Out of 12. Fewer locates more crossing balls, but misplaces more too.
 
+// A disturbance that goes on for this long after its latest line earns another free throw.
+const repeat_micros = 500_000
+
 const combinations = choices * choices * choices
 
 type Rings = [OnsetRing; sensor_count]
@@ -49,7 +52,9 @@ pub type Controller {
   rings: Rings = [OnsetRing(); sensor_count],
   recent: Recent = [none; remembered_hits],
   deaf_until: Int = Int.min_value(),
-  pub readonly now: Int,          // The end of the latest block that had an onset or a verdict.
+  last_free_throw: Int = Int.min_value(),  // The time on its line.
+  repeat: Int? = none,  // The time of an ignored onset that's owed a free throw.
+  pub readonly now: Int,  // The end of the latest block that had an onset or a verdict.
   pub readonly latest: Arrivals,  // The time of each sensor's latest onset.
 
   // All that each sensor has passed to `hear`.
@@ -63,6 +68,7 @@ pub type Controller {
   // All that it expects follows from the onsets that it has heard.
   claim @now <= due_time(@last_onset(), @edges.crossing)
     and @deaf_until <= @now + 2 * @edges.crossing
+  claim if @repeat is some(time) { time <= @last_onset() }
   claim every hit in @recent {
     if hit is some(echoes) { echoes.end <= @last_onset() + last_flight(@edges.crossing) }
   }
@@ -71,13 +77,16 @@ pub type Controller {
     every sensor in 0..sensor_count { @rings[sensor].follows((old @rings)[sensor]) }
   }
 
-// Whether no waiting onset's verdict is due before this time.
+// Whether no repeat, and no waiting onset's verdict, is due before this time.
 pub spec fn Controller.owes_nothing_before(self, time: Int) -> Bool {
-  every sensor in 0..sensor_count {
-    every serial: Size {
-      if @rings[sensor].get(serial) is some(onset) { due_time(onset.time, @edges.crossing) >= time }
+  (if @repeat is some(heard_at) { due_time(heard_at, @edges.crossing) >= time })
+    and every sensor in 0..sensor_count {
+      every serial: Size {
+        if @rings[sensor].get(serial) is some(onset) {
+          due_time(onset.time, @edges.crossing) >= time
+        }
+      }
     }
-  }
 }
 
 pub spec fn Controller.last_onset(self) -> Int {
@@ -139,6 +148,15 @@ pub fn Controller.hear(edit self, sensor: Sensor, detection: Detection) {
     or (old @rings)[sensor].is_full()
     or @rings[sensor].get((old @rings)[sensor].end) == detection.onset
 
+  // The cabinet never goes quiet: an ignored onset is within half a second of the latest line, or
+  // else a line is owed for the earliest such onset. Nothing else earns a repeat.
+  claim @last_free_throw == old @last_free_throw
+  claim if @last_free_throw + 500_000 <= detection.onset.time < old @deaf_until {
+    @repeat == min(detection.onset.time, (old @repeat) else detection.onset.time)
+  } else {
+    @repeat == old @repeat
+  }
+
   // It never makes the controller deaf, and nor does it push out an onset that was waiting.
   claim detection.onset.time < old @deaf_until or @deaf_until == old @deaf_until
   claim every other in 0..sensor_count {
@@ -163,6 +181,11 @@ pub fn Controller.hear(edit self, sensor: Sensor, detection: Detection) {
   Detection { onset, known_at } = detection
   if onset.time < @deaf_until {
     @deaf_until = known_at + 2 * @edges.crossing
+
+    // Another sensor's onset may be earlier, and still be heard after this one.
+    if onset.time >= @last_free_throw + repeat_micros {
+      @repeat = min(onset.time, @repeat else onset.time)
+    }
   } else if not is_echo(@recent, sensor, onset) {
     // A full ring means a crowd of sources, and its newest onsets matter least.
     _ = @rings[sensor].push(onset)
@@ -209,21 +232,44 @@ pub fn Controller.next_verdict(edit self, until: Int) -> Ruling? {
     @now == old @now and @owes_nothing_before(until + 1)
   }
 
-  claim if result?.verdict is some(:unlocated(heard_at)) { oldest(old @rings)?.1 == heard_at }
+  // A repeat is a free throw that only adds a line. Any other has the oldest waiting onset's time.
+  spec is_repeat = (old self).next_repeat() is not none
+  claim if result is some(ruling) and is_repeat {
+    ruling.verdict is :unlocated(heard_at)
+      and old @repeat == heard_at
+      and @rings == old @rings
+      and @deaf_until == old @deaf_until
+      and identical(@recent, old @recent)
+  }
 
-  // A ball that's heard plainly is a hit.
+  claim if result?.verdict is some(:unlocated(heard_at)) and not is_repeat {
+    oldest(old @rings)?.1 == heard_at
+  }
+
+  // A repeat is owed until there's a line with its time, or one from just before.
+  claim if result?.verdict is some(:unlocated(heard_at)) {
+    @last_free_throw == heard_at and @repeat is none and heard_at <= ((old @repeat) else heard_at)
+  } else {
+    @last_free_throw == old @last_free_throw and @repeat == old @repeat
+  }
+
+  // A ball that's heard plainly is a hit, once any repeat ahead of it has been called.
   claim if result is some(ruling) and is_plain_hit(@locator, @edges, old @recent, old @rings) {
-    ruling.verdict is :hit(_)
+    ruling.verdict is :hit(_) or is_repeat
   }
 
   claim Locator.locate.calls.size <= if result is none { 0 } else { combinations }
   claim never allocates
   claim terminates
 
+  if @next_repeat() is some(time) {
+    @now = try @call_time(time, until)
+    (@last_free_throw, @repeat) = (time, none)
+    return Ruling { made_at: @now, verdict: :unlocated(time) }
+  }
+
   (leader, heard_at) = try oldest(@rings)
-  due = max(@now, (heard_at + 2 * @edges.crossing + max_latency).round_up(block_micros))
-  if due > until { return none }
-  @now = due
+  @now = try @call_time(heard_at, until)
 
   if best_hit(@locator, @edges, @recent, @rings, leader) is some(hit) {
     arrivals = times_of(@rings, hit.onsets)
@@ -255,7 +301,20 @@ pub fn Controller.next_verdict(edit self, until: Int) -> Ruling? {
   // So everything is ignored until the wall is still.
   for edit ring in @rings { ring.spend_where(_ => true) }
   @deaf_until = @now + 2 * @edges.crossing
+  (@last_free_throw, @repeat) = (heard_at, none)
   Ruling { made_at: @now, verdict: :unlocated(heard_at) }
+}
+
+// The repeat that's owed, if its onset came before all that are waiting.
+fn Controller.next_repeat(self) -> Int? {
+  time = try @repeat
+  if oldest(@rings) is some((_, heard_at)) and heard_at <= time { none } else { time }
+}
+
+// When the verdict on an onset is given, if that's by `until`.
+fn Controller.call_time(self, heard_at: Int, until: Int) -> Int? {
+  due = max(@now, (heard_at + 2 * @edges.crossing + max_latency).round_up(block_micros))
+  if due <= until { due } else { none }
 }
 
 // How long a controller takes to come to rest, after its last onset.
@@ -266,6 +325,7 @@ pub fn Controller.is_at_rest(self, time: Int) -> Bool {
   claim if time >= @last_onset() + recovery(@edges) and @owes_nothing_before(time + 1) { result }
 
   oldest(@rings) is none
+    and @repeat is none
     and @deaf_until <= time
     and not @recent.any(hit => hit is some(echoes) and echoes.end > time)
 }
