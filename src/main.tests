@@ -127,6 +127,44 @@ test "with no balls left, a long rattle repeats that the game is over" with scen
   })
 }
 
+// A firm knock on each sensor, at these times.
+fn jolt(times: [Str; 4]) -> Text {
+  var lines = ""
+  for sensor, time in times { lines.add("knock {time} on {sensor + 1} force 60\n") }
+  lines
+}
+
+test "a jolt is a free throw, and a ball at the same place scores" with scenarios {
+  knocks = jolt(["100", "100", "100", "100"])
+  with_scene(bull + "balls 3\nthrow 1000 at 1200,600 force 100\n" + knocks, () => {
+    expect lines_played() == [
+      "100.001 - - - 5.999 0 3 free throw",
+      "1000.002 1198,599 2 4 6.998 100 2 bull +100",
+      "Score 100. Thrown 1, located 1, free throws 1, balls left 2.",
+    ]
+  })
+}
+
+test "a jolt that's timed like a ball off the center uses no ball" with scenarios {
+  with_scene(bull + "balls 3\n" + jolt(["101.597", "101.441", "101.275", "101.042"]), () => {
+    expect lines_played() == [
+      "101.041 - - - 5.959 0 3 free throw",
+      "Score 0. Thrown 0, located 0, free throws 1, balls left 3.",
+    ]
+  })
+}
+
+test "a ball on a dead wall, or a soft one, scores without echoes" with scenarios {
+  (lines, call) = each(
+    ("echo 0\nthrow 100 at 1200,600 force 100", "100.002 1198,599 2 4 6.998 100 2 bull +100"),
+    ("throw 100 at 1200,600 force 6", "100.009 1202,601 2 6 6.991 100 2 bull +100"),
+  )
+
+  with_scene(bull + "balls 3\n" + lines, () => {
+    expect lines_played() == [call, "Score 100. Thrown 1, located 1, free throws 0, balls left 2."]
+  })
+}
+
 test "a scene with no throws scores nothing" with scenarios {
   with_scene("balls 3", () => {
     totals = "\nScore 0. Thrown 0, located 0, free throws 0, balls left 3.\n"
