@@ -1,6 +1,9 @@
 import random
 import ./cabinet { Cabinet, before_game, frame_micros }
-import ./fixtures { any_cabinet, any_place, ball, cabinet_of, knock, moved, sheet, waves_of }
+import ./fixtures {
+  any_cabinet, any_layout, any_place, ball, cabinet_of, knock, moved, point, sheet, waves_of,
+}
+import ./plain_detector { plain_onsets }
 import ./session { Rig, Setup }
 import ./vibration { Acoustics, Strike }
 
@@ -157,6 +160,66 @@ test "readings that fit nowhere give one verdict, and the next ball is heard" {
 
   next = ball(35_000, 800, 300)
   expect verdicts(Setup(sheet()), unfit + [next]) is [:unlocated(_), hit] and is_hit_by(hit, next)
+}
+
+test "a firm jolt is a free throw, whatever place its knocks are timed for" {
+  set_time_limit(120s)
+  (cabinet, softest) = each(
+    (sheet(), 30),
+    (Cabinet { ..sheet(), echo: 80, tolerance: 1000 }, 30),
+    (cabinet_of(2400, 1200, speed: 1000, inset: 300), 30),
+    (cabinet_of(4800, 3600, speed: 1000, inset: 50), 50),
+  )
+
+  setup = Setup(cabinet)
+  var rng = random.new(1)
+  for seed in 0..300 {
+    // Many of the places are on an edge or in a corner.
+    x = rng.between(-300, cabinet.width + 300).clamp(0, cabinet.width)
+    y = rng.between(-300, cabinet.height + 300).clamp(0, cabinet.height)
+    hardest = [softest, 100][seed % 2]
+    jolt = List.filled_by(4, sensor => {
+      direct = ball(rng.below(12), x, y).wave(cabinet, sensor, 0, 0) else panic("it's firm")
+      Strike(direct.arrival, :knock(sensor), force: rng.between(softest, hardest))
+    })
+
+    expect verdicts(setup, jolt, seed) is [:unlocated(_)]
+  }
+}
+
+test "a jolt doesn't score by the sounds of a ball before it, or of knocks after it" {
+  jolt = List.filled_by(4, sensor => knock(15_000, sensor))
+  thrown = ball(0, 800, 300)
+  setup = Setup(sheet())
+  expect verdicts(setup, jolt + [thrown]) is [hit, :unlocated(_)] and is_hit_by(hit, thrown)
+  expect verdicts(setup, jolt + jolt.map(strike => moved(strike, to: 19_000))) is [:unlocated(_)]
+}
+
+test "the hardest ball whose echoes go unheard is still a hit, on any wall" {
+  set_time_limit(120s)
+  var rng = random.new(1), tried = 0
+  for seed in 0..150 {
+    acoustics = Acoustics { noise: [0, 40, rng.below(200)][rng.below(3)], seed }
+    cabinet = any_layout(edit rng, acoustics)
+    place = any_place(edit rng, cabinet)
+    throws = List.filled_by(100, index => Strike(1000, :ball(place), force: index + 1))
+    without_echoes = throws.partition_point(thrown => {
+      plain_onsets(cabinet, acoustics, thrown).all(onsets => onsets.size <= 1)
+    })
+
+    thrown = throws[..without_echoes].last() else continue
+    heard = plain_onsets(cabinet, acoustics, thrown)
+    if not heard.all(onsets => onsets is [only] and not only.follows_stir) { continue }
+    arrivals = [heard[0][0].time, heard[1][0].time, heard[2][0].time, heard[3][0].time]
+    impact = Locator(cabinet).locate(arrivals) else continue
+
+    setup = Setup(cabinet)
+    var rig = Rig(setup)
+    expect rig.run(acoustics, [thrown], until: 30_000)[0].verdict == :hit(Hit { impact, arrivals })
+    tried += 1
+  }
+
+  expect tried >= 40
 }
 
 test "a still wall gives no verdict" { expect verdicts(Setup(sheet()), []).is_empty() }

@@ -70,6 +70,19 @@ pub fn any_cabinet(edit rng: random.Rng) -> Cabinet {
   }
 }
 
+// Any cabinet that knows its noise. Its sensors may be huddled, or in a line, or anywhere.
+pub fn any_layout(edit rng: random.Rng, acoustics: Acoustics) -> Cabinet {
+  var cabinet = Cabinet { ..any_cabinet(edit rng), noise_peak: acoustics.noise_peak() }
+  (across, down) = (rng.below(3), rng.below(3))
+  for edit sensor in cabinet.sensors {
+    (dx, dy) = (cabinet.width / 2 - sensor.x, cabinet.height / 2 - sensor.y)
+    sensor.x += dx * [0, 99, rng.below(100)][across] / 100
+    sensor.y += dy * [0, 99, rng.below(100)][down] / 100
+  }
+
+  cabinet
+}
+
 pub fn any_place(edit rng: random.Rng, cabinet: Cabinet) -> Point {
   point(rng.between(0, cabinet.width), rng.between(0, cabinet.height))
 }

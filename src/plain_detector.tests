@@ -1,6 +1,8 @@
 // The plain version of the detector, which takes one sample at a time.
-import ./cabinet { Cabinet, Magnitude, Threshold, sample_micros }
+import ./cabinet { Cabinet, Magnitude, Threshold, block_micros, sample_micros, sensor_count }
 import ./detector { Onset }
+import ./fixtures { recording }
+import ./vibration { Acoustics, Strike, Wall }
 
 const ring_size = 16
 const peak_samples = 32
@@ -59,4 +61,14 @@ fn PlainDetector.time_of_rise(self, magnitude: Magnitude, foot: Int) -> Int {
   }
 
   time
+}
+
+// Each sensor's onsets, until there's been time for a verdict on the strike.
+pub fn plain_onsets(cabinet: Cabinet, acoustics: Acoustics, strike: Strike) -> List<List<Onset>> {
+  milliseconds = (strike.moment + 3 * cabinet.crossing()) / block_micros + 2
+  List.filled_by(sensor_count, sensor => {
+    var detector = PlainDetector(cabinet)
+    samples = recording(Wall(cabinet, acoustics, [strike]), sensor, milliseconds)
+    samples.filter_map(sample => detector.step(Int(sample).abs()))
+  })
 }
