@@ -13,8 +13,6 @@
   as 6 cm, and README.md says how often that's missed. Should a cabinet refuse the layouts that miss
   it most, or give more free throws there? It does neither, and even accepts four sensors in a line
   across the middle, which misplaces balls by 30 cm on average.
-- **Should a hit need echoes?** It doesn't, so knocks on all four sensors at once score as a ball at
-  the center. Asking for echoes would make free throws of soft balls, and of all on a dead wall.
 
 ## Rules that must always hold
 1. My hit is judged against where the targets were when the ball struck, as the cabinet estimates
@@ -27,6 +25,10 @@
    rules below say which throws get no call of their own.)
 6. The cabinet never goes quiet on me: each onset that comes while it's ignoring the wall is less
    than 500 ms after the time on a line for that disturbance, or earns a line itself.
+7. If a reading is so loud that a ball at its place would surely have made echoes with onsets of
+   their own, and no sensor heard any, it's a jolt, which earns an ordinary free throw.
+8. A lone real ball is never taken for a jolt, on any wall. Where its echoes might go unheard, a
+   reading needs none. (README.md gives that limit.)
 
 ## Other rules
 - A ball is a point, and one on a target's rim counts. Of overlapping targets, only the most

@@ -61,6 +61,7 @@ makes its calls at the end of a 1 ms block.
 - src/feed.stet queues them, src/listener.stet hands them over in order, and they wait in rings of 32.
 - src/locate.stet searches 512 × 512 cells through three levels of integer delay tables (1 MB).
 - src/echoes.stet predicts when a hit's echoes are due, and how loud they can be.
+- src/jolts.stet works out which echoes a ball would surely have made.
 - src/controller.stet gives each hit four onsets and throws out its echoes. If another ball's waves
   are mixed in, or a sensor may have missed the direct wave or been set off early by an echo, it
   accepts a location only when that location's echoes were heard too. After a free throw it ignores
@@ -74,8 +75,8 @@ take 9 ms. If that cabinet is rattled, a frame has several of those, and takes 3
 On the wall above, a lone throw of force 30 is located to 2 mm on average. test/accuracy.sh
 measures the tables below, with places, forces and gaps drawn evenly. A ball is *located* if a hit
 is within 6 cm of it, and a hit is *misplaced* if no ball is. These are samples and not limits.
-They're for the simulated wall, which has no grain or dispersion, and whose speed, echo and noise the
-controller knows exactly.
+They're for the simulated wall, which has no grain or dispersion, and whose speed, echo, damping
+and noise the controller knows exactly.
 
 For 20,000 lone balls in each range of force, this is how many were located, how many were
 misplaced, and the worst error. The rest earned a free throw, or weren't heard. The last column is
@@ -108,6 +109,20 @@ located, and how many hits were misplaced.
 
 So on the first wall about 1 ball in 3,000 is misplaced within 6 ms of another. On the last two it's
 up to 1 in 140.
+
+## Jolts
+Knocks on all four sensors can fit a place, but they have no echoes. If no sensor heard an echo, and
+a ball would surely have made one, the reading is a free throw. So on the wall above, a lone jolt
+whose four knocks each have a force of 30 or more is never a hit.
+
+An echo is *sure* if it has bounced once, comes over 152 µs after the direct wave, and would pass
+the threshold despite the worst noise and the ringing of all earlier waves. There has to be one for
+the softest ball that could have made the reading, at every place that fits it to 40 µs. Otherwise a
+reading needs no echoes, so a jolt can still score:
+- if it's soft, or any of its knocks is no higher than 4 × threshold plus the noise's peak
+- on a dead wall, or on one so small, fast or narrow that the echoes may merge
+- if a poor layout leaves open a place from which the echoes might go unheard
+- if an earlier hit's echoes could hide a ball's, or another sound passes for one of its own
 
 ## How the simulation is fast
 src/vibration.stet defines every sample, and `samples` prints those. The other commands give what
@@ -147,8 +162,8 @@ starts from the samples that the detectors are given.
    the score nor the balls, and while balls remain it's called a free throw.
 4. Only this much: if each sensor's oldest waiting onset has no fainter wave just before it and
    doesn't begin like a recent hit's echo, those four have a location, and the rest are all taken
-   for its echoes, their verdict is a hit. No onset begins like an echo once that hit's echoes are
-   over.
+   for its echoes, their verdict is a hit, unless it's taken for a jolt. No onset begins like an echo
+   once that hit's echoes are over.
 5. A hit is called within a frame of its moment. A free throw is called within 14 ms of its first
    onset, and no wall is accepted that a wave takes over 6 ms to cross. When the listener is asked,
    it gives every verdict that's due. An onset waits for one unless the controller is ignoring the
@@ -159,11 +174,16 @@ starts from the samples that the detectors are given.
    allocates. A row of samples takes one pass of a detector. Deciding takes at most four full queues
    of onsets, with 4 tests for an echo each. A verdict then takes at most 64 searches, of at most
    4,096 patches each. Its own tests for echoes aren't counted, but go over rings of a fixed size.
+   Nor is its test for a jolt, which goes over the patches once.
    That one verdict fits in 20 ms is only measured, and no claim limits a frame's verdicts.
 6. An ignored onset is less than 500 ms after the time on the latest free throw's line, or else a
    repeat is owed for the earliest such onset. It's owed until a free throw is called with that time
    or an earlier one, by the deadline in 5. A repeat is never a hit, drops no waiting onset, and
    doesn't change how long the wall is ignored.
+7. Only this much: a reading that's taken for a jolt is no hit. By 3, neither its free throw nor a
+   repeat scores, uses a ball or adds one.
+8. Only this much: nothing is taken for a jolt at `echo 0`, or if any waiting onset is taken for its
+   echo.
 
 Of the fast code, these parts are proved:
 - The delay tables hold exactly the travel times, and the detector's trigger is the plain one.
@@ -182,6 +202,7 @@ The program panics if one of these fails.
 ### Only tested
 - Rule 4, and so that a hit's place and moment are near the ball's own. That includes which samples
   start an onset, which onsets are taken for echoes, and which four are chosen when balls cross.
+- Which echoes are sure, and so that a firm jolt is caught and a lone ball isn't (rules 7 and 8).
 - That no ball goes without its call because the simulation left out samples, onsets or verdicts.
 - That the fast code as a whole gives the same samples, calls and lights as the plain versions.
   `reach`, the queue's size and the other margins in src/waves.stet have tests of their own.

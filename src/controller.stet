@@ -8,8 +8,9 @@
 import ./cabinet {
   Cabinet, Sensor, block_end, block_micros, frame_micros, max_crossing, sensor_count,
 }
-import ./detector { Detection, Onset, max_latency }
+import ./detector { Detection, Onset, max_latency, max_rise }
 import ./echoes { Echoes, Edges, last_flight }
+import ./jolts { lacks_sure_echo }
 import ./locate { Arrivals, Impact, Locator, moment_is_near }
 import ./onset_ring { OnsetRing, capacity }
 
@@ -202,10 +203,14 @@ inline fn is_echo(recent: Recent, sensor: Sensor, onset: Onset) -> Bool {
 
 // Lets time pass until the next verdict, if that's due by `until` with no more onsets.
 pub fn Controller.next_verdict(edit self, until: Int) -> Ruling? {
-  // A hit is the location of four onsets that were waiting, and it spends them.
+  // A hit is the location of four onsets that were waiting, and it spends them. It's no jolt.
   claim if result?.verdict is some(:hit(hit)) {
     any serials: Serials {
       is_located_from(Proposal { impact: hit.impact, onsets: serials }, @locator, old @rings)
+        and not is_jolt(@locator, @edges, old @recent, old @rings, Proposal {
+          impact: hit.impact,
+          onsets: serials,
+        })
         and times_of(old @rings, serials) == hit.arrivals
         and every sensor in 0..sensor_count { @rings[sensor].is_spent(serials[sensor]) }
     }
@@ -271,7 +276,8 @@ pub fn Controller.next_verdict(edit self, until: Int) -> Ruling? {
   (leader, heard_at) = try oldest(@rings)
   @now = try @call_time(heard_at, until)
 
-  if best_hit(@locator, @edges, @recent, @rings, leader) is some(hit) {
+  if best_hit(@locator, @edges, @recent, @rings, leader) is some(hit)
+      and not is_jolt(@locator, @edges, @recent, @rings, hit) {
     arrivals = times_of(@rings, hit.onsets)
     proof moment_is_near(hit.impact, @locator.cabinet, arrivals)
     prove every sensor in 0..sensor_count { heard_at <= arrivals[sensor] <= @latest[sensor] }
@@ -358,7 +364,7 @@ spec fn firsts(rings: Rings) -> Serials {
 }
 
 // Whether each sensor's oldest onset follows no stir and doesn't begin like a recent hit's echo,
-// those four have a location, and all the other onsets are its echoes.
+// those four have a location, all the other onsets are its echoes, and it isn't a jolt.
 spec fn is_plain_hit(locator: Locator, edges: Edges, recent: Recent, rings: Rings) -> Bool {
   serials = firsts(rings)
   are_waiting(rings, serials)
@@ -366,6 +372,7 @@ spec fn is_plain_hit(locator: Locator, edges: Edges, recent: Recent, rings: Ring
     and (every sensor in 0..sensor_count { rings[sensor].oldest()?.follows_stir == false })
     and not may_be_early(recent, onsets_of(rings, serials))
     and are_echoes(Echoes(edges, impact, onsets_of(rings, serials)), rings, serials)
+    and not is_jolt(locator, edges, recent, rings, Proposal { impact, onsets: serials })
 }
 
 // Whether all the waiting onsets but these four are among the echoes.
@@ -425,7 +432,7 @@ fn best_hit(
   leader: Sensor,
 ) -> Proposal? {
   claim if result is some(hit) { is_located_from(hit, locator, rings) }
-  claim if is_plain_hit(locator, edges, recent, rings) { result is not none }
+  claim if is_plain_hit(locator, edges, recent, rings) { result?.onsets == firsts(rings) }
   claim Locator.locate.calls.size <= combinations
 
   var best: Proposal? = none, most_witnesses = min_witnesses - 1
@@ -513,6 +520,64 @@ fn may_be_early(recent: Recent, onsets: [Onset; sensor_count]) -> Bool {
   }
 
   false
+}
+
+// Whether no sensor heard an echo of a proposed hit, though a ball would surely have made one.
+fn is_jolt(locator: Locator, edges: Edges, recent: Recent, rings: Rings, hit: Proposal) -> Bool {
+  claim if result { locator.cabinet.echo > 0 }
+  claim if result {
+    every sensor, ring in rings {
+      has_no_echo(
+        ring,
+        ring.end,
+        sensor,
+        hit,
+        Echoes(edges, hit.impact, onsets_of(rings, hit.onsets)),
+      )
+    }
+  }
+
+  direct = onsets_of(rings, hit.onsets)
+  echoes = Echoes(edges, hit.impact, direct)
+
+  // A sensor is known to have been quiet until its next onset, or for as long as a verdict waits.
+  (_, heard_at) = oldest(rings) else panic("the hit's onsets are waiting")
+  var quiet_until = [heard_at + 2 * edges.crossing; sensor_count]
+  for sensor, ring in rings {
+    invariant every done in 0..sensor {
+      has_no_echo(rings[done], rings[done].end, done, hit, echoes)
+    }
+
+    for serial in ring.first..ring.end {
+      invariant has_no_echo(ring, serial, sensor, hit, echoes)
+
+      onset = ring.get(serial) else continue
+      if serial == hit.onsets[sensor] { continue }
+      if echoes.include(sensor, onset) { return false }
+      quiet_until[sensor] = min(quiet_until[sensor], onset.time)
+    }
+  }
+
+  // An earlier hit's echo can hide one that's several times as high, or be mistaken for it.
+  lacks_sure_echo(locator, direct, hit.impact.misfit, (sensor, time, crest) => {
+    time + max_rise < quiet_until[sensor]
+      and not is_echo(recent, sensor, Onset { time, peak: crest / 4 })
+  })
+}
+
+// Whether none of the other onsets that are waiting before the serial `end` is among the echoes.
+spec fn has_no_echo(
+  ring: OnsetRing,
+  end: Size,
+  sensor: Sensor,
+  hit: Proposal,
+  echoes: Echoes,
+) -> Bool {
+  every serial in ring.first..end {
+    if serial != hit.onsets[sensor] and ring.get(serial) is some(onset) {
+      not echoes.include(sensor, onset)
+    }
+  }
 }
 
 // How many onsets came exactly when a proposed hit's echoes should.

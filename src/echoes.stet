@@ -5,10 +5,10 @@ import ./cabinet { Cabinet, Coordinate, Sensor, max_crossing, sensor_count }
 import ./detector { Onset }
 import ./locate { Impact }
 
-const max_bounces = 8
+pub const max_bounces = 8
 const build_up = 200  // Echoes that overlap can set off the detector this long after the first.
 const max_witness_slack = 12
-const full_height = 1 << 16  // The share of its height that a wave has before any bounce.
+pub const full_height = 1 << 16  // The share of its height that a wave has before any bounce.
 
 // An echo that comes this soon after an onset adds to its peak. That's measured for 128
 // microseconds, and the rest is for errors in the onset's time and in the hit's place.
@@ -50,7 +50,7 @@ pub fn Edges.new(cabinet: Cabinet) -> Edges {
   Edges { cabinet, crossing: cabinet.crossing(), tiles }
 }
 
-fn height_after(cabinet: Cabinet, bounces: Int) -> u64 {
+pub fn height_after(cabinet: Cabinet, bounces: Int) -> u64 {
   var height = full_height
   for _ in 0..bounces { height = height * cabinet.echo / 100 }
   if bounces <= max_bounces { u64(height) } else { 0 }
@@ -114,7 +114,7 @@ fn spreading(cabinet: Cabinet, flight: Int) -> Int {
 }
 
 // The prover knows no limit on the steps of `isqrt`.
-inline fn square_root(number: u32) -> Int {
+pub inline fn square_root(number: u32) -> Int {
   claim result == Int(number).isqrt()
 
   square = F64(number) + 0.5
@@ -213,7 +213,7 @@ fn Echoes.arrives_between(
 }
 
 // A negative count of reflections starts at the edge that's at 0.
-fn mirrored(position: Int, side: Int, reflections: Int) -> Int {
+pub fn mirrored(position: Int, side: Int, reflections: Int) -> Int {
   if reflections % 2 == 0 {
     reflections * side + position
   } else {

@@ -384,6 +384,37 @@ simd fn Locator.best_cell(self, lags: Lags) -> (Cell, Int)? {
   if to_beat > @cabinet.tolerance { none } else { (best, Int(to_beat)) }
 }
 
+// Whether each cell that fits a hit's arrivals to within `misfit` is in a circle of which `holds`
+// is true. That's given the center and the radius of a region, and failing that, of its patches.
+pub fn Locator.all_that_fit(
+  self,
+  arrivals: Arrivals,
+  misfit: Int,
+  holds: fn(Point, Int) -> Bool,
+) -> Bool {
+  first = min(min(arrivals[0], arrivals[1]), min(arrivals[2], arrivals[3]))
+  var lags: Lags = [0; sensor_count]
+  for sensor, arrival in arrivals { lags[sensor] = i16(arrival - first) }
+
+  // Each center is a cell's, and so is half a cell off. It's rounded too.
+  middle = split / 2 * (split + 1)
+  diagonal = Int(micrometers_over(square(@cabinet.width) + square(@cabinet.height))) / 1000
+  region_radius = (parts + 1) * diagonal / (2 * cells_per_side) + 2
+  patch_radius = (split + 1) * diagonal / (2 * cells_per_side) + 2
+
+  for region, region_misfit in least_misfits(lags, @bounds) {
+    if region_misfit > misfit { continue }
+    if holds(Cell { region, patch: middle, part: 0 }.center(@cabinet), region_radius) { continue }
+    for patch, patch_misfit in least_misfits(lags, @regions[region].patches) {
+      if patch_misfit > misfit { continue }
+      center = Cell { region, patch, part: middle }.center(@cabinet)
+      if not holds(center, patch_radius) { return false }
+    }
+  }
+
+  true
+}
+
 // For each part, a misfit that no cell in it can beat.
 inline fn least_misfits(lags: Lags, bounds: Bounds) -> [i16; parts] {
   claim every part in 0..parts { result[part] == bounds.least_misfit(lags, part) }

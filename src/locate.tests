@@ -1,5 +1,6 @@
 import random
-import ./fixtures { any_cabinet, cabinet_of, point, sheet }
+import ./fixtures { any_cabinet, any_layout, any_place, cabinet_of, point, sheet }
+import ./vibration { Acoustics }
 
 // Works in floats, and shares nothing with the tables.
 fn plain_delay(cabinet: Cabinet, from: Point, to: Point) -> Int {
@@ -127,5 +128,22 @@ test "the tables hold each cell's travel times, and the search finds the first b
     var arrivals = copy delays[rng.below(delays.size)]
     for edit arrival in arrivals { arrival += rng.between(-error, error) }
     expect locator.locate(arrivals) == plain_locate(cabinet, delays, arrivals)
+  }
+}
+
+test "the places that fit a ball's arrivals include its own, whatever the layout" {
+  set_time_limit(120s)
+  var rng = random.new(each(0..12))
+  cabinet = any_layout(edit rng, Acoustics {})
+  locator = Locator(cabinet)
+  for _ in 0..100 {
+    place = any_place(edit rng, cabinet)
+    var arrivals = arrivals_from(cabinet, place, 0)
+    for edit arrival in arrivals { arrival += rng.below(20) }
+    expect not locator.all_that_fit(
+      arrivals,
+      40,
+      (center, radius) => center.distance(place) > F64(radius),
+    )
   }
 }
