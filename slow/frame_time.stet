@@ -28,6 +28,14 @@ fn rattles(cabinet: Cabinet) -> List<Strike> {
   })
 }
 
+// A knock on every sensor at once, at each force. The slowest to judge is one that's barely firm
+// enough for its echoes to be missed.
+fn jolts() -> List<Strike> {
+  List.filled_by(4 * 100, knock => {
+    Strike(knock / 4 * 5 * frame_micros, :knock(knock % 4), force: knock / 4 + 1)
+  })
+}
+
 data Slowest { frame: Duration = 0s, verdict: Duration = 0s }
 
 fn measure(name: Str, cabinet: Cabinet, strikes: [Strike]) -> Slowest {
@@ -85,5 +93,9 @@ fn main() -> u8 {
 
   fast = Cabinet { ..huddled, speed: 4000, threshold: usual.threshold }
   worst = max(worst, measure("huddled cabinet, rattled", fast, rattles(fast)).verdict)
+
+  steady = Cabinet { ..huddled, threshold: usual.threshold }
+  worst = max(worst, measure("usual cabinet, jolted", usual, jolts()).frame)
+  worst = max(worst, measure("huddled cabinet, jolted", steady, jolts()).frame)
   if worst.micros() <= frame_micros { 0 } else { 1 }
 }
