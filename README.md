@@ -124,6 +124,18 @@ reading needs no echoes, so a jolt can still score:
 - if a poor layout leaves open a place from which the echoes might go unheard
 - if an earlier hit's echoes could hide a ball's, or another sound passes for one of its own
 
+Of 20,000 jolts in each range of force, each timed just like a ball, this is how many were hits.
+
+| Wall | Force 10 to 29 | 30 to 59 | 60 to 100 |
+|-|-|-|-|
+| 2400 × 1200, sensors 50 mm in | 3396 | 0 | 0 |
+| The same, `echo 80` | 1085 | 0 | 0 |
+| The same, `speed 3000` | 13307 | 1414 | 224 |
+| 2400 × 1200, 300 mm in | 467 | 0 | 0 |
+| 600 × 600, 20 mm in, `echo 100` | 11328 | 159 | 0 |
+| 4000 × 500, 50 mm in | 15600 | 5431 | 0 |
+| 4800 × 3600, 50 mm in, `echo 100` | 8551 | 140 | 0 |
+
 ## How the simulation is fast
 src/vibration.stet defines every sample, and `samples` prints those. The other commands give what
 hearing all of them would, with far less work.

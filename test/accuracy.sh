@@ -1,6 +1,6 @@
 #!/bin/sh
-# Measures rule 4 on 900,000 throws at the built program, $PROGRAM. The figures are those in
-# README.md's tables, so change both together.
+# Measures rule 4 on 900,000 throws at the built program, $PROGRAM, and rule 7 on 420,000 jolts. The
+# figures are those in README.md's tables, so change both together.
 set -e
 
 # Takes the width, the height, how far in the sensors are, and any other line of the scene.
@@ -84,29 +84,56 @@ pairs() {
   expect "$row|" "$1"
 }
 
+# Each throw becomes a knock on every sensor, at the time that its wave would have come.
+jolts() {
+  row=""
+  for forces in "10 29" "30 59" "60 100"; do
+    scene $forces | awk -F '[ ,]' -v speed=1000 '
+      $1 == "sensors" { for (n = 1; n <= 4; n++) { x[n] = $(2 * n); y[n] = $(2 * n + 1) } }
+      $1 == "speed" { speed = $2 }
+      $1 != "throw" { print; next }
+      {
+        for (n = 1; n <= 4; n++) {
+          time = $2 + sqrt(($4 - x[n]) ^ 2 + ($5 - y[n]) ^ 2) / speed
+          printf "knock %.3f on %d force %d\n", time, n, $7
+        }
+      }' > trials.wall
+    "$PROGRAM" play trials.wall > calls
+    row="$row| $(sed -n 's/.*located \([0-9]*\),.*/\1/p' calls) "
+  done
+  expect "$row|" "$1"
+}
+
 wall 2400 1200 50
 lone_balls "| 4395, 0, 23 mm | 19958, 0, 17 mm | 20000, 0, 15 mm | 0, 0 |"
 pairs "| 22708, 14 | 35081, 10 | 39978, 0 |"
+jolts "| 3396 | 0 | 0 |"
 
 wall 2400 1200 50 "echo 80"
 lone_balls "| 4535, 0, 23 mm | 19960, 0, 17 mm | 20000, 0, 15 mm | 0, 0 |"
 pairs "| 19289, 29 | 21899, 5 | 35109, 5 |"
+jolts "| 1085 | 0 | 0 |"
 
 wall 2400 1200 50 "speed 3000"
 lone_balls "| 7003, 6, 75 mm | 19998, 2, 73 mm | 20000, 0, 46 mm | 0, 0 |"
+jolts "| 13307 | 1414 | 224 |"
 
 wall 2400 1200 300
 lone_balls "| 5955, 1, 60 mm | 19997, 0, 53 mm | 20000, 0, 32 mm | 1, 0 |"
 pairs "| 14287, 92 | 33288, 26 | 39990, 1 |"
+jolts "| 467 | 0 | 0 |"
 
 wall 600 600 20 "echo 100"
 lone_balls "| 14085, 0, 42 mm | 20000, 0, 14 mm | 20000, 0, 9 mm | 7, 0 |"
+jolts "| 11328 | 159 | 0 |"
 
 wall 4000 500 50
 lone_balls "| 3429, 4, 74 mm | 19902, 5, 77 mm | 19999, 1, 62 mm | 0, 0 |"
 pairs "| 17878, 278 | 22489, 54 | 39274, 10 |"
+jolts "| 15600 | 5431 | 0 |"
 
 wall 4800 3600 50 "echo 100"
 lone_balls "| 13, 1, 61 mm | 14153, 0, 23 mm | 20000, 0, 16 mm | 0, 0 |"
+jolts "| 8551 | 140 | 0 |"
 
 exit $status
