@@ -1,28 +1,16 @@
 # Notes
 
-## Open questions
-- **Whose accuracy does the accuracy map show?** Taken as the wall's: how far the located spot is
-  from the true one, across the wall. The player's own hits are listed with the scores.
-- **What is a free throw?** Taken as "that ball isn't used up". It adds no ball, so nobody can earn
-  balls by kicking the cabinet.
-- **What is "one frame's work"?** Taken as both a deadline and a budget: rule 5. A wall so
-  large or slow that the deadline couldn't be met is refused. The budget is for each throw, and a
-  frame with several can overrun on a very badly set cabinet (README.md). Should it be for each
-  frame? That would take refusing such cabinets, or giving free throws once it's spent.
-- **How near is "where it struck"?** The spec gives no limit, and noise rules out a firm one. Taken
-  as 6 cm, and README.md says how often that's missed. Should a cabinet refuse the layouts that miss
-  it most, or give more free throws there? It does neither, and even accepts four sensors in a line
-  across the middle, which misplaces balls by 30 cm on average.
-
 ## Rules that must always hold
 1. My hit is judged against where the targets were when the ball struck, as the cabinet estimates
    that moment, and not where they had moved to by the time it worked that out.
 2. No vibration is counted twice: each detected onset belongs to at most one hit.
 3. If the readings fit no location well enough, I get a free throw: no score, and no ball used up.
-4. One ball makes one hit, where it struck. Its echoes never score. (README.md says how far this
-   holds for a soft ball, and when two strike together.)
-5. My throw is resolved within one frame (20 ms) of the impact, by a bounded amount of work. (The
-   rules below say which throws get no call of their own.)
+   No free throw of any kind scores, uses a ball or adds one.
+4. One ball makes one hit, within 6 cm of where it struck. Its echoes never score. (README.md has
+   the measured exceptions.)
+5. My throw is resolved within one frame (20 ms) of the impact, by a bounded amount of work. That
+   budget is for each throw, and not for each frame. (The rules below say which throws get no call
+   of their own.)
 6. The cabinet never goes quiet on me: each onset that comes while it's ignoring the wall is less
    than 500 ms after the time on a line for that disturbance, or earns a line itself.
 7. If a reading is so loud that a ball at its place would surely have made echoes with onsets of
@@ -31,6 +19,8 @@
    reading needs none. (README.md gives that limit.)
 
 ## Other rules
+- A wall so large or slow that rule 5's deadline couldn't be met is refused. Poor layouts of the
+  sensors are accepted, since a builder runs `map` to find them out.
 - A ball is a point, and one on a target's rim counts. Of overlapping targets, only the most
   valuable scores, and of equals, the first in the scene. A struck target carries on.
 - A miss uses a ball. With no balls left, each reading is listed as "game over" and changes nothing.
@@ -53,4 +43,6 @@
   evenly spaced, up to 80 across and 44 down.
 - A game runs until a second after its last throw or knock. A call that noise earns too late to be
   made by then isn't listed.
+- The map shows the wall's accuracy, and not the player's: how far the located spot is from the
+  true one, across the wall.
 - The map's cabinet has been on for 100 ms before each throw, so noise affects it as in a game.

@@ -69,7 +69,7 @@ makes its calls at the end of a 1 ms block.
 
 The controller's slowest 20 ms frame takes well under 1 ms on the usual cabinet
 (slow/frame_time.stet). With the sensors huddled at the center and `tolerance 1000`, a verdict can
-take 9 ms. If that cabinet is rattled, a frame has several of those, and takes 30 ms.
+take 9 ms. If that cabinet is rattled, a frame has several of those, and overruns to 30 ms.
 
 ## How accurate it is
 On the wall above, a lone throw of force 30 is located to 2 mm on average. test/accuracy.sh
@@ -96,6 +96,7 @@ A soft ball's onsets are less exact, which matters most in a fast or narrow wall
 sensors. Rarely, two sensors miss a very soft ball's direct wave altogether and hear its echoes,
 which can put it 10 cm off or more. A second call is a free throw that an echo earned. Worse layouts
 are accepted too: at `speed 6000` with the sensors 300 mm in, about 1 firm ball in 30 is misplaced.
+Four sensors in a line across the middle misplace balls by 30 cm on average.
 
 For 20,000 pairs of force 30 to 100 in each range of gaps, this is how many of the 40,000 balls were
 located, and how many hits were misplaced.
@@ -174,8 +175,8 @@ starts from the samples that the detectors are given.
    the score nor the balls, and while balls remain it's called a free throw.
 4. Only this much: if each sensor's oldest waiting onset has no fainter wave just before it and
    doesn't begin like a recent hit's echo, those four have a location, and the rest are all taken
-   for its echoes, their verdict is a hit, unless it's taken for a jolt. No onset begins like an echo
-   once that hit's echoes are over.
+   for its echoes, their verdict is a hit, unless it's taken for a jolt. No onset begins like an
+   echo once that hit's echoes are over.
 5. A hit is called within a frame of its moment. A free throw is called within 14 ms of its first
    onset, and no wall is accepted that a wave takes over 6 ms to cross. When the listener is asked,
    it gives every verdict that's due. An onset waits for one unless the controller is ignoring the
@@ -186,16 +187,16 @@ starts from the samples that the detectors are given.
    allocates. A row of samples takes one pass of a detector. Deciding takes at most four full queues
    of onsets, with 4 tests for an echo each. A verdict then takes at most 64 searches, of at most
    4,096 patches each. Its own tests for echoes aren't counted, but go over rings of a fixed size.
-   Nor is its test for a jolt, which goes over the patches once.
-   That one verdict fits in 20 ms is only measured, and no claim limits a frame's verdicts.
+   Nor is its test for a jolt, which goes over the patches once. That one verdict fits in 20 ms is
+   only measured, and no claim limits a frame's verdicts.
 6. An ignored onset is less than 500 ms after the time on the latest free throw's line, or else a
    repeat is owed for the earliest such onset. It's owed until a free throw is called with that time
    or an earlier one, by the deadline in 5. A repeat is never a hit, drops no waiting onset, and
    doesn't change how long the wall is ignored.
 7. Only this much: a reading that's taken for a jolt is no hit. By 3, neither its free throw nor a
    repeat scores, uses a ball or adds one.
-8. Only this much: nothing is taken for a jolt at `echo 0`, or if any waiting onset is taken for its
-   echo.
+8. Only this much: nothing is taken for a jolt at `echo 0`, or if another waiting onset is taken for
+   its echo.
 
 Of the fast code, these parts are proved:
 - The delay tables hold exactly the travel times, and the detector's trigger is the plain one.
