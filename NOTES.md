@@ -17,6 +17,11 @@
    their own, and no sensor heard any, it's a jolt, which earns an ordinary free throw.
 8. A lone real ball is never taken for a jolt, on any wall. Where its echoes might go unheard, a
    reading needs none. (README.md gives that limit.)
+9. A game heard from its own `samples` has exactly the calls and lights that it has when simulated.
+10. Whatever a recording's samples are, the cabinet doesn't crash, counts no onset twice, and makes
+    each call within a frame.
+11. With `calibrate`'s lines in my scene, playing that recording locates each tap once, within 6 cm
+    of its place, and makes no other call.
 
 ## Other rules
 - A wall so large or slow that rule 5's deadline couldn't be met is refused. Poor layouts of the
@@ -41,8 +46,18 @@
 - A free throw has no moment of impact, so its line gives the time of its first onset.
 - A call shows in the first light frame at or after it's made, and fades over 0.7 s. The lights are
   evenly spaced, up to 80 across and 44 down.
-- A game runs until a second after its last throw or knock. A call that noise earns too late to be
-  made by then isn't listed.
+- A simulated game runs until a second after its last throw or knock, and a recorded one until 4 µs
+  after its last row. A call that isn't due by then isn't listed.
 - The map shows the wall's accuracy, and not the player's: how far the located spot is from the
   true one, across the wall.
 - The map's cabinet has been on for 100 ms before each throw, so noise affects it as in a game.
+- A recording's numbers are digits, and a sample may have a minus sign. A space, a plus sign, a
+  blank line or a byte-order mark is wrong. A recording with no whole first line has a wrong header.
+- A wrong header prints nothing on standard output. A wrong row stops the lights at that row's time.
+- With `--to`, `watch` and `lights` read no row from that time on, so a wrong one there goes
+  unnoticed. If the recording ends sooner, the lights go on with no more calls.
+- `watch` keeps time from its first frame. If a live recording stalls, it catches up afterward.
+- `calibrate` skips the scene's `speed`, `echo` and `noise` lines, even ones with mistakes.
+- If several sensors missed taps, `calibrate` names the earliest such tap, and its first such sensor.
+- If the far sensors heard the taps no later than the near ones, no speed is measured, and the taps
+  "don't fit".
