@@ -3,8 +3,8 @@ import ./bands { Band, Grid }
 import ./cabinet { frame_micros }
 import ./frame { Film, Ink, Opacity, glyph_height, ink, opaque, rgb, text_width }
 import ./game { Game }
+import ./referee { Call }
 import ./scene { Scene }
-import ./session { Call }
 
 // The lights are evenly spaced, and as close as this many allow.
 const max_columns = 80

@@ -8,14 +8,15 @@ import ./frame { Film }
 import ./game
 import ./lights { Show }
 import ./projector { Projector }
+import ./referee
 import ./report
 import ./scene { Draft, Mistake, Scene, max_milliseconds }
 import ./session
 import ./survey
 import ./vibration { Force }
 
-// Every verdict that scores is among those that a Session's claim covers.
-claim never uses game.Game.judge except [session.Session.judge]
+// Every verdict that scores has passed the referee, who takes none that's late or reuses an onset.
+claim never uses game.Game.judge except [referee.Referee.judge]
 
 // Simulates a ball-toss wall that locates each hit by listening at its corners.
 type Command =

@@ -2,8 +2,8 @@
 import ./cabinet { Cabinet, Point }
 import ./frame { Color, Opacity, glyph, glyph_height, glyph_width, opaque, rgb, text_width }
 import ./game { Game }
+import ./referee { Call }
 import ./scene { Scene }
-import ./session { Call }
 
 const max_columns = 80
 const max_rows = 44

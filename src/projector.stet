@@ -2,8 +2,9 @@
 import ./cabinet { frame_micros }
 import ./frame { Film }
 import ./lights { Show, calls_between }
+import ./referee { Call }
 import ./scene { Scene }
-import ./session { Call, Session }
+import ./session { Session }
 
 // A core draws one film at a time. These are few enough to stay in its cache.
 const film_frames = 8

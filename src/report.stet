@@ -3,8 +3,9 @@ import io
 import ./cabinet { block_micros, block_samples, sample_micros, silence }
 import ./controller { Hit }
 import ./locate { Impact }
+import ./referee { Call }
 import ./scene { Scene }
-import ./session { Call, Session }
+import ./session { Session }
 import ./survey { Survey, Tally }
 import ./vibration { Strike, Wall }
 
@@ -41,7 +42,7 @@ pub fn scores(scene: Scene, write: fn([u8]) fails io.Error) {
     })
   }
 
-  game = session.game
+  game = session.referee.game
   thrown = scene.strikes.count(strike => strike.source() is :ball(_))
   write("\nScore {game.score}. Thrown {thrown}, located {located}, free throws {free}, ")
   write("balls left {game.balls_left}.\n")

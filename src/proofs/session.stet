@@ -1,17 +1,6 @@
 // Why a game's verdicts are fair: each controller's are, and their spans of time don't overlap.
 part of session
 
-// Whether these are fair, and the controller can't use their onsets again, or any before the span.
-spec fn has_given(controller: Controller, rulings: [Ruling], after: Int, until: Int) -> Bool {
-  are_fair(rulings, controller.locator.cabinet, after, until)
-    and controller.is_done_up_to(after)
-    and every ruling in rulings {
-      if ruling.verdict is :hit(hit) {
-        every sensor in 0..sensor_count { controller.is_done_with(sensor, hit.arrivals[sensor]) }
-      }
-    }
-}
-
 spec fn start_of(stretches: [Stretch], index: Int, end: Int) -> Int {
   if 0 <= index < stretches.size { stretches[index].after } else { end }
 }
