@@ -1,4 +1,4 @@
-// The command line, and all that touches the outside world.
+// The command line. It and recording.stet are all that touch the outside world.
 import cli
 import io
 import system

@@ -3,6 +3,7 @@ import io
 import ./cabinet { block_micros, block_samples, sample_micros, silence }
 import ./controller { Hit }
 import ./locate { Impact }
+import ./recording
 import ./referee { Call }
 import ./scene { Scene }
 import ./session { Session }
@@ -11,7 +12,7 @@ import ./vibration { Strike, Wall }
 
 pub fn samples(scene: Scene, from: Size, to: Size, write: fn([u8]) fails io.Error) {
   var wall = Wall(scene.cabinet, scene.acoustics, scene.strikes), block = silence
-  write("microseconds,sensor1,sensor2,sensor3,sensor4\n")
+  write("{recording.header}\n")
   for millisecond in from..to {
     wall.sample(millisecond, edit block)
     for at in 0..block_samples {
