@@ -4,14 +4,18 @@ import io
 import system
 import tasks
 import ./cabinet { frame_micros }
+import ./echoes { Edges }
 import ./frame { Film }
 import ./game
 import ./lights { Show }
+import ./live { Live }
+import ./locate { Locator }
 import ./projector { Projector }
+import ./recording { Recording, WrongLine }
 import ./referee
 import ./report
-import ./scene { Draft, Mistake, Scene, max_milliseconds }
-import ./session
+import ./scene { Draft, Mistake, Purpose, Scene, max_milliseconds }
+import ./session { Session }
 import ./survey
 import ./vibration { Force }
 
@@ -20,11 +24,15 @@ claim never uses game.Game.judge except [referee.Referee.judge]
 
 // Simulates a ball-toss wall that locates each hit by listening at its corners.
 type Command =
-  | play(scene: cli.File)             // play the scripted throws, and print the scores
+  | play(scene: cli.File, Source)     // play a game, and print the scores
   | watch(scene: cli.File, Span)      // show the light frames in the terminal
   | lights(scene: cli.File, Span)     // write the light frames, as PPM pictures in a row
   | map(scene: cli.File, MapOptions)  // map how accurately the cabinet locates hits
   | samples(scene: cli.File, Span)    // print the sensors' samples as CSV
+
+data Source {
+  recording: cli.FileOrDash?,  // hear this CSV of samples, or - for standard input, not the script
+}
 
 type Millisecond = Int where 0 <= it <= max_milliseconds
 
@@ -42,6 +50,7 @@ data MapOptions {
 
 Command is cli.Cli
 MapOptions is cli.Cli
+Source is cli.Cli { recording as "--recording FILE" }
 Span is cli.Cli { from as "--from MS", to as "--to MS" }
 
 fn Span.end(self, loaded: Scene) -> Int { @to else (session.length(loaded) / 1000) }
@@ -52,13 +61,30 @@ fn Span.frames(self, loaded: Scene) -> (Int, Size) {
   (first, max(@end(loaded) * 1000 - first, 0).ceil_div(frame_micros))
 }
 
-fn load(file: cli.File) -> Scene {
-  var draft = Draft()
+fn load(file: cli.File, purpose: Purpose = :simulation) -> Scene {
+  var draft = Draft(purpose)
   io.reader(file.path()).each_line(line => {
     draft.add_line(line.utf8() else fail io.error(file.path(), :not_utf8))
   })
 
   draft.finish()
+}
+
+fn play(loaded: Scene) {
+  var played = Session(loaded)
+  io.with_stdout(write => report.scores(loaded, write, announce => {
+    while not played.is_over() { played.play_round(announce) }
+  }))
+}
+
+// Buffered output is flushed before each read, so no call waits for more samples.
+fn play_recording(loaded: Scene, file: cli.FileOrDash) {
+  var recording = Recording(io.reader_or_stdin(file.path()))
+  (locator, edges) = (Locator(loaded.cabinet), Edges(loaded.cabinet))
+  var live = Live(loaded, locator, edges)
+  io.with_stdout(write => report.scores(loaded, write, announce => {
+    while recording.next() is some(batch) { live.hear(batch, announce) }
+  }))
 }
 
 fn write_films(films: [Film]) {
@@ -110,10 +136,8 @@ fn write_map(loaded: Scene, options: MapOptions) {
 
 fn run(command: Command) {
   match command {
-    :play(file) => {
-      loaded = load(file)
-      io.with_stdout(write => report.scores(loaded, write))
-    }
+    :play(file, Source { recording: none }) => play(load(file))
+    :play(file, Source { recording: some(heard) }) => play_recording(load(file, :recording), heard)
     :watch(file, span) => watch(load(file), span)
     :lights(file, span) => write_lights(load(file), span)
     :map(file, options) => write_map(load(file), options)
@@ -129,6 +153,7 @@ fn main() -> u8 {
   run(command) catch failure {
     return match failure {
       Mistake(mistake) => io.report(1, "tosswall: {system.unquoted_line(mistake.text())}")
+      WrongLine(wrong) => io.report(1, "tosswall: {system.unquoted_line(wrong.text())}")
       io.Error(error) => io.report(2, "tosswall: {error}")
     }
   }

@@ -1,5 +1,5 @@
 // These tests run the real main on a simulated machine.
-import server/scenarios { CommandResult, run_command }
+import server/scenarios { CommandResult, becomes_true, run_command, start_command }
 
 const sheet = "wall 2400 1200\nsensors 50,50 2350,50 50,1150 2350,1150\n"
 
@@ -192,5 +192,107 @@ test "lights writes a picture for each frame that's in the span" with scenarios 
   with_scene("", () => {
     expect run_command("lights scene --from 10 --to 1410").stdout.count("P6\n80 40\n255\n") == 70
     expect run_command("lights scene --from 10 --to 20").stdout == ""
+  })
+}
+
+// Saves what a simulated wall's sensors hear as the file "heard.csv", and returns that.
+fn record(wall: Str, milliseconds: Int) -> Text {
+  scenarios.write_file("recorded", wall)
+  heard = run_command("samples recorded --to {milliseconds}").stdout
+  scenarios.write_file("heard.csv", heard)
+  heard
+}
+
+const board = """
+  wall 600 600
+  sensors 20,20 580,20 20,580 580,580
+  noise 4
+  target duck worth 50 radius 40 lap 40 path 100,300 500,300
+
+  """
+
+// Runs a test's commands beside the file "scene", which has these lines after the board's. They're
+// given a recording of a ball that's called at 8 ms, and a knock that's called at 15 ms.
+fn with_recorded_game(lines: Str, commands: fn(Str)) {
+  scenarios.run(main, autostart: false, files: [("scene", board + lines)], () => {
+    commands(record(board + "throw 5 at 200,300 force 40\nknock 13 on 2 force 30", 17))
+  })
+}
+
+// The header, and the rows that come before this time.
+fn rows_before(heard: Str, micros: Int) -> Str { heard.cut_text("\n{micros},").0 }
+
+const heading = "   impact ms        place  off mm  misfit us  took ms   score  balls  call\n"
+const duck_call = "       5.000      199,299       ?          2    3.000      50      2  duck +50\n"
+
+const free_call =
+  "      13.001            -       -          -    1.999      50      2  free throw\n"
+
+test "play hears a recording" with scenarios {
+  with_recorded_game("balls 3", _ => {
+    totals = "\nScore 50. Thrown 0, located 1, free throws 1, balls left 2.\n"
+    expect run_command("play scene --recording heard.csv")
+      == CommandResult { stdout: heading + duck_call + free_call + totals }
+  })
+}
+
+test "with a recording, the script makes no sound, but is still compared with" with scenarios {
+  script = "throw 1 at 400,100 force 90\nthrow 5 at 200,300 force 40\nthrow 900 at 300,300 force 90"
+  with_recorded_game(script, _ => {
+    totals = "\nScore 50. Thrown 3, located 1, free throws 1, balls left 2.\n"
+    expect run_command("play scene --recording heard.csv")
+      == CommandResult { stdout: heading + duck_call.replace("?", "1") + free_call + totals }
+  })
+}
+
+test "a recorded game needs throws or a number of balls" with scenarios {
+  with_recorded_game(each("", "knock 1 on 1 force 1"), _ => {
+    stderr = "tosswall: a recorded game with no throws needs a balls line\n"
+    expect run_command("play scene --recording heard.csv") == CommandResult { exit_code: 1, stderr }
+  })
+}
+
+test "a call is listed only if it's due by 4 us after the last whole row" with scenarios {
+  with_recorded_game("balls 3", heard => {
+    input = rows_before(heard, 15_000).replace("\n", "\r\n")
+    totals = "\nScore 50. Thrown 0, located 1, free throws 0, balls left 2.\n"
+    expect run_command("play scene --recording -", input)
+      == CommandResult { stdout: heading + duck_call + totals }
+    expect run_command("play scene --recording -", input + "\r\n").stdout.contains(free_call)
+  })
+}
+
+test "a wrong row leaves the calls that were due by its time, and no totals" with scenarios {
+  (time, stdout) = each((8000, heading + duck_call), (7996, heading + ""))
+  with_recorded_game("balls 3", heard => {
+    scenarios.write_file("bad.csv", "{rows_before(heard, time)}\n{time},0,32768,0,0\n")
+    stderr = "tosswall: bad.csv: line {time / 4 + 2}: "
+      + "expected the time {time}, and four samples from -32768 to 32767\n"
+    expect run_command("play scene --recording bad.csv")
+      == CommandResult { exit_code: 1, stdout, stderr }
+  })
+}
+
+test "a wrong header exits with 1, and a recording that can't be read with 2" with scenarios {
+  with_scene("balls 3", () => {
+    stderr = "tosswall: standard input: line 1: "
+      + "expected microseconds,sensor1,sensor2,sensor3,sensor4\n"
+    expect run_command("play scene --recording -", "time,a,b,c,d\n")
+      == CommandResult { exit_code: 1, stderr }
+    expect run_command("play scene --recording lost")
+      == CommandResult { exit_code: 2, stderr: "tosswall: \"lost\": no such file or folder\n" }
+  })
+}
+
+test "play writes each call while the recording is still coming" with scenarios {
+  with_recorded_game("balls 3", heard => {
+    player = start_command("play scene --recording -")
+    early = rows_before(heard, 9000)
+    player.type_text(early)
+    expect becomes_true(1s, () => player.stdout() == heading + duck_call)
+    player.type_text(heard[early.size..rows_before(heard, 16_000).size])
+    expect becomes_true(1s, () => player.stdout() == heading + duck_call + free_call)
+    player.close_input()
+    expect player.wait_for_exit(1s) == 0
   })
 }

@@ -2,11 +2,11 @@
 import io
 import ./cabinet { block_micros, block_samples, sample_micros, silence }
 import ./controller { Hit }
+import ./game { Game }
 import ./locate { Impact }
 import ./recording
 import ./referee { Call }
 import ./scene { Scene }
-import ./session { Session }
 import ./survey { Survey, Tally }
 import ./vibration { Strike, Wall }
 
@@ -22,28 +22,30 @@ pub fn samples(scene: Scene, from: Size, to: Size, write: fn([u8]) fails io.Erro
   }
 }
 
-// A line for each call, and then the totals.
-pub fn scores(scene: Scene, write: fn([u8]) fails io.Error) {
+// A line for each call that `play` announces, and then the totals.
+pub fn scores<E>(
+  scene: Scene,
+  write: fn([u8]) fails io.Error,
+  play: fn(fn(Call) fails io.Error) fails E | io.Error,
+) fails E | io.Error {
   write("   impact ms        place  off mm  misfit us  took ms   score  balls  call\n")
   prizes = scene.targets.map(target => "{target.name} +{target.points}\n")
-  var session = Session(scene), located = 0, free = 0
-  while not session.is_over() {
-    session.play_round(call => {
-      located += Int(call.verdict is :hit(_))
-      free += Int(call.outcome is :free_throw)
-      var line = Line {}
-      line.add_call(scene.strikes, call)
-      write(line.bytes[..line.size])
-      write(match call.outcome {
-        :scored(target) => prizes[target][..]
-        :missed => "miss\n"
-        :free_throw => "free throw\n"
-        :game_over => "game over\n"
-      })
+  var game = Game(scene.balls), located = 0, free = 0
+  play(call => {
+    game = call.game
+    located += Int(call.verdict is :hit(_))
+    free += Int(call.outcome is :free_throw)
+    var line = Line {}
+    line.add_call(scene.strikes, call)
+    write(line.bytes[..line.size])
+    write(match call.outcome {
+      :scored(target) => prizes[target][..]
+      :missed => "miss\n"
+      :free_throw => "free throw\n"
+      :game_over => "game over\n"
     })
-  }
+  })
 
-  game = session.referee.game
   thrown = scene.strikes.count(strike => strike.source() is :ball(_))
   write("\nScore {game.score}. Thrown {thrown}, located {located}, free throws {free}, ")
   write("balls left {game.balls_left}.\n")

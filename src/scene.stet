@@ -37,9 +37,13 @@ table Keyword | form: Str                        | repeats: Bool {
   knock       | "knock MS on SENSOR force FORCE" | true
 }
 
+// What the scene is read for. With a recording, its throws and knocks make no sound.
+pub type Purpose = simulation | recording
+
 // What the lines have said so far. The wall's size may come later, so a place is kept with its line
 // if it's farther across or down than all before it. The first that's off the wall will be one.
 pub type Draft {
+  purpose: Purpose,
   line: Int = 0,
   seen: List<Keyword> = [],
   places: List<(Int, Point)> = [],
@@ -57,7 +61,7 @@ pub type Draft {
   strikes: List<Strike> = [],
 }
 
-pub fn Draft.new() -> Draft { Draft {} }
+pub fn Draft.new(purpose: Purpose = :simulation) -> Draft { Draft { purpose } }
 
 pub fn parse(text: Str) -> Scene fails Mistake {
   var draft = Draft()
@@ -222,11 +226,16 @@ pub fn Draft.finish(take self) -> Scene fails Mistake {
   }
 
   if flaw(cabinet) is some(message) { fail Mistake { line: none, message } }
+  throws = @strikes.count(strike => strike.source() is :ball(_))
+  if @purpose is :recording and throws == 0 and @balls is none {
+    fail Mistake { line: none, message: "a recorded game with no throws needs a balls line" }
+  }
+
   @strikes.sort_by(strike => strike.moment)
   Scene {
     cabinet,
     acoustics: @acoustics,
-    balls: @balls else @strikes.count(strike => strike.source() is :ball(_)),
+    balls: @balls else throws,
     targets: @targets,
     strikes: @strikes,
   }

@@ -1,0 +1,34 @@
+// A game on a real wall, which is heard as its samples come in.
+import ./cabinet { before_game }
+import ./echoes { Edges }
+import ./listener { Listener }
+import ./locate { Locator }
+import ./recording { Batch }
+import ./referee { Call, Referee, has_given }
+import ./scene { Scene }
+
+pub type Live {
+  pub readonly referee: Referee,
+  listener: Listener,
+  // Every call that's made by this time has been given.
+  pub readonly played_until: Int = 0,
+}
+  // The controller is done with every onset that a hit has had, so the next can't share one.
+  claim has_given(@listener.controller, @referee.judged, before_game, Int.max_value())
+  claim @listener.controller.locator.cabinet == @referee.scene.cabinet
+
+pub fn Live.new(scene: Scene, locator: Locator, edges: Edges) -> Live {
+  proved require locator.cabinet == scene.cabinet
+  claim result.referee.game.balls_left == scene.balls and result.referee.game.score == 0
+
+  Live { referee: Referee(scene), listener: Listener(locator, edges) }
+}
+
+// Takes the recording's next batch, and announces the calls that are made by its end.
+pub fn Live.hear<E>(edit self, batch: Batch, announce: fn(Call) fails E) fails E {
+  claim if succeeds { @listener.controller.owes_nothing_before(batch.until + 1) }
+
+  for sensor, row in batch.rows { @listener.hear(sensor, [row]) }
+  while @listener.decide(batch.until) is some(ruling) { announce(@referee.judge(ruling)) }
+  @played_until = batch.until
+}
