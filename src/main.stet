@@ -10,7 +10,7 @@ import ./game
 import ./lights { Show }
 import ./live { Live }
 import ./locate { Locator }
-import ./projector { Projector }
+import ./projector { Projector, project_live }
 import ./recording { Recording, WrongLine }
 import ./referee
 import ./report
@@ -24,21 +24,21 @@ claim never uses game.Game.judge except [referee.Referee.judge]
 
 // Simulates a ball-toss wall that locates each hit by listening at its corners.
 type Command =
-  | play(scene: cli.File, Source)     // play a game, and print the scores
-  | watch(scene: cli.File, Span)      // show the light frames in the terminal
-  | lights(scene: cli.File, Span)     // write the light frames, as PPM pictures in a row
-  | map(scene: cli.File, MapOptions)  // map how accurately the cabinet locates hits
-  | samples(scene: cli.File, Span)    // print the sensors' samples as CSV
+  | play(scene: cli.File, Source)          // play a game, and print the scores
+  | watch(scene: cli.File, Span, Source)   // show the light frames in the terminal
+  | lights(scene: cli.File, Span, Source)  // write the light frames, as PPM pictures in a row
+  | map(scene: cli.File, MapOptions)       // map how accurately the cabinet locates hits
+  | samples(scene: cli.File, Span)         // print the sensors' samples as CSV
 
 data Source {
-  recording: cli.FileOrDash?,  // hear this CSV of samples, or - for standard input, not the script
+  recording: cli.FileOrDash?,  // hear these samples instead of the simulated wall
 }
 
 type Millisecond = Int where 0 <= it <= max_milliseconds
 
 data Span {
   from: Millisecond = 0,  // where to start
-  to: Millisecond?,       // where to stop, if not a second after the last throw
+  to: Millisecond?,       // where to stop, if not at the end of the game
 } where from <= (to else from), "--from is after --to"
 
 type Throws = Int where it >= 1
@@ -55,9 +55,11 @@ Span is cli.Cli { from as "--from MS", to as "--to MS" }
 
 fn Span.end(self, loaded: Scene) -> Int { @to else (session.length(loaded) / 1000) }
 
+fn Span.first_frame(self) -> Int { (@from * 1000).round_up(frame_micros) }
+
 // The time of the first light frame in the span, and how many there are.
 fn Span.frames(self, loaded: Scene) -> (Int, Size) {
-  first = (@from * 1000).round_up(frame_micros)
+  first = @first_frame()
   (first, max(@end(loaded) * 1000 - first, 0).ceil_div(frame_micros))
 }
 
@@ -116,17 +118,37 @@ fn write_lights(loaded: Scene, span: Span) {
   )
 }
 
+// The terminal, which keeps time from its first frame.
+type Screen { next_due: MonotonicTime? = none }
+
+// Waits for the frame's turn, and draws it over the last. Returns false if the wait was cut short.
+fn Screen.display(edit self, film: Film) -> Bool {
+  due = @next_due else Clock.monotonic()
+  if tasks.sleep(max(due - Clock.monotonic(), 0s)) is not :woke { return false }
+  text = if @next_due is none { film.ansi() } else { film.ansi_rewind() + film.ansi() }
+  io.with_stdout(write => write(text))
+  @next_due = due + 1us * frame_micros
+  true
+}
+
 fn watch(loaded: Scene, span: Span) {
   (calls, show, (first, count)) = (session.play(loaded), Show(loaded), span.frames(loaded))
-  var film = copy show.backdrop
-  start = Clock.monotonic()
+  var film = copy show.backdrop, screen = Screen {}
   for index in 0..count {
     show.draw(edit film, calls, first + index * frame_micros, frames: 1)
-    due = start + 1us * (index * frame_micros)
-    if tasks.sleep(max(due - Clock.monotonic(), 0s)) is not :woke { return }
-    text = if index == 0 { film.ansi() } else { film.ansi_rewind() + film.ansi() }
-    io.with_stdout(write => write(text))
+    if not screen.display(film) { return }
   }
+}
+
+fn project_recording<E>(
+  file: cli.File,
+  heard: cli.FileOrDash,
+  span: Span,
+  display: fn(Film) -> Bool fails E,
+) {
+  (loaded, end) = (load(file, :recording), span.to.map(to => to * 1000))
+  var recording = Recording(io.reader_or_stdin(heard.path()), stop: end)
+  project_live(loaded, edit recording, span.first_frame(), end, display)
 }
 
 fn write_map(loaded: Scene, options: MapOptions) {
@@ -138,8 +160,21 @@ fn run(command: Command) {
   match command {
     :play(file, Source { recording: none }) => play(load(file))
     :play(file, Source { recording: some(heard) }) => play_recording(load(file, :recording), heard)
-    :watch(file, span) => watch(load(file), span)
-    :lights(file, span) => write_lights(load(file), span)
+    :watch(file, span, Source { recording: none }) => watch(load(file), span)
+    :watch(file, span, Source { recording: some(heard) }) => {
+      var screen = Screen {}
+      project_recording(file, heard, span, film => screen.display(film))
+    }
+    :lights(file, span, Source { recording: none }) => write_lights(load(file), span)
+    :lights(file, span, Source { recording: some(heard) }) => project_recording(
+      file,
+      heard,
+      span,
+      film => {
+        io.with_stdout(write => write(film.ppm()))
+        true
+      },
+    )
     :map(file, options) => write_map(load(file), options)
     :samples(file, span) => {
       loaded = load(file)

@@ -296,3 +296,69 @@ test "play writes each call while the recording is still coming" with scenarios 
     expect player.wait_for_exit(1s) == 0
   })
 }
+
+fn lights_of(arguments: Str) -> List<u8> {
+  projector = start_command("lights {arguments}")
+  expect projector.wait_for_exit(1s) == 0
+  projector.stdout_bytes()
+}
+
+fn pictures_in(film: [u8]) -> Int { film.utf8_lossy().count("P6\n") }
+
+test "a game's own samples give its lights, in any span" with scenarios {
+  set_time_limit(120s)
+  script = "throw 5 at 200,300 force 40\nknock 38 on 2 force 30\nthrow 70 at 500,500 force 90"
+  scenarios.run(main, autostart: false, files: [("scene", board + script)], () => {
+    _ = record(board + script, 100)
+    expect lights_of("scene --recording heard.csv") == lights_of("scene --to 100")
+    for span in ["--from 30 --to 61", "--from 80 --to 900", "--from 41 --to 60", "--to 0"] {
+      expect lights_of("scene --recording heard.csv {span}") == lights_of("scene {span}")
+    }
+
+    expect run_command("watch scene --recording heard.csv") == run_command("watch scene --to 100")
+  })
+}
+
+test "the lights end 4 us after the last row, or at a wrong one" with scenarios {
+  (end, frames) = each((0, 0), (4, 1), (20_000, 1), (20_004, 2))
+  with_scene("balls 3", () => {
+    rows = rows_before(record(sheet, 21), end)
+    scenarios.write_file("heard.csv", "{rows}\n")
+    expect pictures_in(lights_of("scene --recording heard.csv")) == frames
+
+    scenarios.write_file("heard.csv", "{rows}\noops\n")
+    failed = run_command("lights scene --recording heard.csv --to 100")
+    expect failed.exit_code == 1 and failed.stdout.count("P6\n") == frames
+    expect failed.stderr.contains("heard.csv: line {end / 4 + 2}:")
+  })
+}
+
+test "each frame is written while the recording is still coming, until --to" with scenarios {
+  (command, mark, marks) = each(("lights", "P6\n", 1), ("watch", "▀", 80 * 20))
+  with_scene("balls 3", () => {
+    heard = record(sheet, 42)
+    shower = start_command("{command} scene --recording - --to 41")
+    var sent = 0
+    for frame in 0..3 {
+      end = rows_before(heard, frame * 20_000 + 1000).size
+      shower.type_text(heard[sent..end])
+      sent = end
+      expect becomes_true(1s, () => {
+        shower.stdout_bytes().utf8_lossy().count(mark) == (frame + 1) * marks
+      })
+    }
+
+    shower.type_text("\n")
+    expect shower.wait_for_exit(1s) == 0
+  })
+}
+
+test "watch doesn't run ahead of real time through a recording" with scenarios {
+  with_scene("balls 3", () => {
+    _ = record(sheet, 101)
+    start = Clock.monotonic()
+    shown = run_command("watch scene --recording heard.csv --from 30").stdout
+    expect shown.count("▀") == 4 * 80 * 20
+    expect 60ms <= Clock.monotonic() - start < 80ms
+  })
+}
