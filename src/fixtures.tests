@@ -1,6 +1,8 @@
 // Values that the tests of several modules share.
+import arrays
 import random
-import ./cabinet { Cabinet, Point, Row, row_samples, silence }
+import ./cabinet { Cabinet, Point, Row, row_micros, row_samples, silence }
+import ./recording { Batch }
 import ./vibration { Acoustics, Source, Strike, Wall, Wave, max_bounces }
 
 pub fn point(x: Int, y: Int) -> Point { Point { x, y } }
@@ -47,6 +49,17 @@ pub fn rows_of(samples: [i16]) -> List<Row> {
     row.samples.copy_from(samples.chunk(number, row_samples))
     row
   })
+}
+
+// A recording of these rows, up to the time `until`.
+pub fn batches_of(rows: [List<Row>; 4], until: Int) -> List<Batch> {
+  List.filled_by(until.ceil_div(row_micros), at => {
+    Batch { rows: arrays.map(rows, heard => heard[at]), until: min((at + 1) * row_micros, until) }
+  })
+}
+
+pub fn simulated_batches(take wall: Wall, until: Int) -> List<Batch> {
+  batches_of(wall.rows(0, until.ceil_div(row_micros)), until)
 }
 
 // Any cabinet that a scene may have, with a leaning toward usual ones.
