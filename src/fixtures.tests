@@ -3,6 +3,7 @@ import arrays
 import random
 import ./cabinet { Cabinet, Point, Row, row_micros, row_samples, silence }
 import ./recording { Batch }
+import ./taps { Tapping, listen }
 import ./vibration { Acoustics, Source, Strike, Wall, Wave, max_bounces }
 
 pub fn point(x: Int, y: Int) -> Point { Point { x, y } }
@@ -60,6 +61,12 @@ pub fn batches_of(rows: [List<Row>; 4], until: Int) -> List<Batch> {
 
 pub fn simulated_batches(take wall: Wall, until: Int) -> List<Batch> {
   batches_of(wall.rows(0, until.ceil_div(row_micros)), until)
+}
+
+// What calibration finds in a recording, with this cabinet's detectors.
+pub fn tapping_of(batches: [Batch], cabinet: Cabinet, wanted: Int) -> Tapping {
+  var given = 0
+  listen(() => batches.get(replace(edit given, given + 1)), wanted, _ => cabinet)
 }
 
 // Any cabinet that a scene may have, with a leaning toward usual ones.

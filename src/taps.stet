@@ -1,0 +1,133 @@
+// Finds the noise and the taps in a recording that was made for calibration.
+//
+// It reads the recording once and keeps only a little of each tap, so that may be a long pipe.
+import ./cabinet {
+  Cabinet, Row, Sensor, before_game, row_micros, row_samples, sample_micros, sensor_count,
+}
+import ./detector { Detection, Onset, max_latency }
+import ./feed { Feed }
+import ./recording { Batch }
+
+const still_micros = 5000  // The noise is measured over this long.
+const tap_gap = 15_000     // An onset that follows this long with none begins a tap.
+
+// No ball's echoes go on for half this long, so later onsets needn't be kept.
+const longest_tap = 200_000
+
+// A tap's rows go back far enough for its first onset, and end before the next tap can begin.
+const lead_rows = 8
+const tap_rows = tap_gap / row_micros
+
+pub data Heard { sensor: Sensor, detection: Detection }
+
+// Each sensor's `energy` in one row.
+pub type Energies = [Int?; sensor_count]
+
+pub data Tap {
+  start: Int,  // The time of its first onset,
+  end: Int,    // and of its last.
+  firsts: [Onset?; sensor_count] = [none; sensor_count],
+  onsets: List<Heard> = [],  // In order of time. They're all here unless it drags on.
+  first_row: Size,
+  energies: List<Energies>,
+}
+
+pub fn Tap.drags_on(self) -> Bool { @end - @start > longest_tap }
+
+// The sum of a row's squared samples, unless the converter may have clipped one.
+pub fn energy(row: Row) -> Int? {
+  if row.samples.any(sample => Int(sample).abs() >= 32_767) { return none }
+  row.samples.sum(sample => Int(sample) * Int(sample))
+}
+
+pub data Tapping {
+  noise: Size,
+  count: Size,      // How many taps there were.
+  taps: List<Tap>,  // The first of them.
+  until: Int,       // When the recording ended.
+}
+
+// Keeps up to `wanted` taps. They're heard with the detectors of the cabinet for the noise.
+pub fn listen<E>(
+  next: fn() -> Batch? fails E,
+  wanted: Size,
+  cabinet_for: fn(Size) -> Cabinet,
+) -> Tapping fails E {
+  var still = List<Batch>()
+  while still.size * row_micros < still_micros and next() is some(batch) { still.push(batch) }
+
+  noise = noise_of(still)
+  var finder = Finder { feeds: [Feed(cabinet_for(noise), before_game); sensor_count], wanted }
+  for batch in still { finder.hear(batch) }
+  while next() is some(batch) { finder.hear(batch) }
+  finder.settle(Int.max_value())
+  Tapping { noise, count: finder.count, taps: finder.taps, until: finder.until }
+}
+
+// The root mean square of the noisiest sensor's first samples, to the nearest whole number.
+fn noise_of(still: [Batch]) -> Size {
+  ticks = min((still.last() else return 0).until, still_micros) / sample_micros
+  var squares = [0; sensor_count]
+  for tick in 0..ticks {
+    for sensor, row in still[tick / row_samples].rows {
+      squares[sensor] += Int(row.samples[tick % row_samples]).pow(2)
+    }
+  }
+
+  most = squares.max() else panic("there are sensors")
+  ((4 * most / ticks).isqrt() + 1) / 2
+}
+
+type Finder {
+  feeds: [Feed; sensor_count],
+  wanted: Size,
+  until: Int = 0,
+  recent: Deque<Energies> = Deque(),  // Those of the latest rows.
+  unsettled: List<Heard> = [],        // Another sensor may yet report an earlier onset than these.
+  latest: Int? = none,                // The time of the latest settled onset.
+  count: Size = 0,
+  taps: List<Tap> = [],
+}
+
+fn Finder.hear(edit self, batch: Batch) {
+  var energies: Energies = [none; sensor_count]
+  for sensor, edit feed in @feeds {
+    energies[sensor] = energy(batch.rows[sensor])
+    feed.hear([batch.rows[sensor]], decided: @until)
+    while feed.peek() is not none {
+      @unsettled.push(Heard { sensor, detection: feed.take_next() })
+    }
+  }
+
+  if edit @taps.last() is some(tap) and tap.energies.size < tap_rows { tap.energies.push(energies) }
+  if @recent.size == lead_rows { _ = @recent.pop_front() }
+  @recent.push_back(energies)
+  @until = batch.until
+  @settle(@until - max_latency)
+}
+
+// Adds the onsets that came before this time to their taps.
+fn Finder.settle(edit self, before: Int) {
+  @unsettled.sort_by(heard => heard.detection.onset.time)
+  while @unsettled.first() is some(heard) and heard.detection.onset.time < before {
+    @add(@unsettled.remove(0))
+  }
+}
+
+fn Finder.add(edit self, heard: Heard) {
+  onset = heard.detection.onset
+  if @latest.map(time => onset.time - time >= tap_gap) else true {
+    @count += 1
+    if @count <= @wanted {
+      first_row = @until.ceil_div(row_micros) - @recent.size
+      energies = @recent.map(row => row)
+      @taps.push(Tap { start: onset.time, end: onset.time, first_row, energies })
+    }
+  }
+
+  @latest = onset.time
+  edit tap = @taps.get(@count - 1) else return
+  tap.end = onset.time
+  tap.firsts[heard.sensor] = tap.firsts[heard.sensor] else onset
+  if not tap.drags_on() { tap.onsets.push(heard) }
+}
