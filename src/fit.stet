@@ -1,7 +1,8 @@
 // Fits a wall's settings to taps at known places.
-import ./cabinet { Cabinet, Point, sensor_count }
+import ./cabinet { Cabinet, Percent, Point, row_micros, row_samples, sensor_count }
 import ./detector { Onset }
-import ./taps { Tap }
+import ./taps { Tap, energy }
+import ./vibration { Acoustics, Strike, Wall, ring_micros }
 
 // A tap that every sensor heard, with its place and each one's first onset.
 pub data Placed { place: Point, direct: [Onset; sensor_count], tap: read Tap }
@@ -47,4 +48,62 @@ pub fn speed(cabinet: Cabinet, taps: [Placed]) -> SpeedFit {
     speed: (1000.0 * distance_squares / products).round().to_int(0, 1 << 56),
     is_loose: 2.0 * products * products < distance_squares * time_squares,
   }
+}
+
+const echo_step = 10
+const trial_force = 10  // It's soft enough not to clip. How hard the real tap was doesn't matter.
+
+// Loudness is compared over this many rows at a time. That's several swings of the ringing, so a
+// real sensor's needn't be the model's, and a real echo needn't be exactly on time.
+const span_rows = 4
+
+// The multiple of 10 at which the simulated wall sounds most like the taps, and then its better
+// neighbor. This goes by the samples, since faint or merged echoes make no onsets of their own.
+pub fn echoes(cabinet: Cabinet, noise: Size, taps: [Placed]) -> [Percent; 2] {
+  scores = List.filled_by(100 / echo_step + 1, step => {
+    taps.sum(tap => tap.likeness(Cabinet { ..cabinet, echo: step * echo_step }, noise))
+  })
+
+  best = scores.find_max_by(score => score) else panic("there are steps")
+  is_lower = best == scores.size - 1 or (best > 0 and scores[best - 1] > scores[best + 1])
+  [best * echo_step, (if is_lower { best - 1 } else { best + 1 }) * echo_step]
+}
+
+// How alike the tap and a simulated one are in the way that their loudness rises and falls, for as
+// long as a verdict waits. Each sensor adds up to 1, whatever its gain.
+fn Placed.likeness(self, cabinet: Cabinet, noise: Size) -> F64 {
+  flight = mean(@distances(cabinet)) * 1000.0 / F64(cabinet.speed)
+  moment = (mean(@arrivals(cabinet)) - flight).round().to_int() else panic("it's finite")
+  var wall = Wall(cabinet, Acoustics { noise: 0 }, [Strike(moment, :ball(@place), trial_force)])
+
+  Tap { start, first_row, energies, .. } = @tap
+  end = min(first_row + energies.size, (start + 2 * cabinet.crossing() + ring_micros) / row_micros)
+  var total = 0.0
+  for sensor, rows in wall.rows(first_row, max(end, first_row)) {
+    var pairs = List<(Int, Int)>()
+    for at, row in rows {
+      // A clipped row says nothing of how loud it was.
+      if energies[at][sensor] is some(heard) and energy(row) is some(simulated) {
+        pairs.push((heard - row_samples * noise * noise, simulated))
+      }
+    }
+
+    total += squared_correlation(pairs)
+  }
+
+  total
+}
+
+// That's between the two loudnesses in each span, given the two energies in each row.
+fn squared_correlation(pairs: [(Int, Int)]) -> F64 {
+  var products = 0.0, heard_total = 0.0, simulated_total = 0.0
+  for end in span_rows..=pairs.size {
+    span = pairs[end - span_rows..end]
+    (heard, simulated) = (F64(max(span.sum(pair => pair.0), 0)), F64(span.sum(pair => pair.1)))
+    products += (heard * simulated).sqrt()
+    heard_total += heard
+    simulated_total += simulated
+  }
+
+  if products == 0.0 { 0.0 } else { products * products / (heard_total * simulated_total) }
 }
