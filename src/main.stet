@@ -4,6 +4,7 @@ import io
 import system
 import tasks
 import ./cabinet { frame_micros }
+import ./calibration { Plan, Refusal }
 import ./echoes { Edges }
 import ./frame { Film }
 import ./game
@@ -27,11 +28,16 @@ type Command =
   | play(scene: cli.File, Source)          // play a game, and print the scores
   | watch(scene: cli.File, Span, Source)   // show the light frames in the terminal
   | lights(scene: cli.File, Span, Source)  // write the light frames, as PPM pictures in a row
+  | calibrate(scene: cli.File, Tapped)     // measure a real wall's speed, echo and noise
   | map(scene: cli.File, MapOptions)       // map how accurately the cabinet locates hits
   | samples(scene: cli.File, Span)         // print the sensors' samples as CSV
 
 data Source {
   recording: cli.FileOrDash?,  // hear these samples instead of the simulated wall
+}
+
+data Tapped {
+  recording: cli.FileOrDash,  // 5 ms of stillness, and then a tap at each of the scene's throws
 }
 
 type Millisecond = Int where 0 <= it <= max_milliseconds
@@ -51,6 +57,7 @@ data MapOptions {
 Command is cli.Cli
 MapOptions is cli.Cli
 Source is cli.Cli { recording as "--recording FILE" }
+Tapped is cli.Cli { recording as "--recording FILE" }
 Span is cli.Cli { from as "--from MS", to as "--to MS" }
 
 fn Span.end(self, loaded: Scene) -> Int { @to else (session.length(loaded) / 1000) }
@@ -63,13 +70,17 @@ fn Span.frames(self, loaded: Scene) -> (Int, Size) {
   (first, max(@end(loaded) * 1000 - first, 0).ceil_div(frame_micros))
 }
 
-fn load(file: cli.File, purpose: Purpose = :simulation) -> Scene {
+fn read_draft(file: cli.File, purpose: Purpose) -> Draft {
   var draft = Draft(purpose)
   io.reader(file.path()).each_line(line => {
     draft.add_line(line.utf8() else fail io.error(file.path(), :not_utf8))
   })
 
-  draft.finish()
+  draft
+}
+
+fn load(file: cli.File, purpose: Purpose = :simulation) -> Scene {
+  read_draft(file, purpose).finish()
 }
 
 fn play(loaded: Scene) {
@@ -151,6 +162,13 @@ fn project_recording<E>(
   project_live(loaded, edit recording, span.first_frame(), end, display)
 }
 
+fn calibrate(file: cli.File, heard: cli.FileOrDash) {
+  plan = Plan(read_draft(file, :calibration))
+  var recording = Recording(io.reader_or_stdin(heard.path()))
+  settings = plan.calibrate(() => recording.next())
+  io.with_stdout(write => write(settings.lines()))
+}
+
 fn write_map(loaded: Scene, options: MapOptions) {
   measured = survey.measure(loaded.cabinet, loaded.acoustics, options.force, options.throws)
   io.with_stdout(write => write(report.accuracy(measured)))
@@ -175,6 +193,7 @@ fn run(command: Command) {
         true
       },
     )
+    :calibrate(file, tapped) => calibrate(file, tapped.recording)
     :map(file, options) => write_map(load(file), options)
     :samples(file, span) => {
       loaded = load(file)
@@ -189,6 +208,7 @@ fn main() -> u8 {
     return match failure {
       Mistake(mistake) => io.report(1, "tosswall: {system.unquoted_line(mistake.text())}")
       WrongLine(wrong) => io.report(1, "tosswall: {system.unquoted_line(wrong.text())}")
+      Refusal(refusal) => io.report(1, "tosswall: {system.unquoted_line(refusal.text())}")
       io.Error(error) => io.report(2, "tosswall: {error}")
     }
   }

@@ -362,3 +362,65 @@ test "watch doesn't run ahead of real time through a recording" with scenarios {
     expect 60ms <= Clock.monotonic() - start < 80ms
   })
 }
+
+const plank = "wall 450 300\nsensors 20,20 430,20 20,280 430,280\n"
+const plank_settings = "speed 160\necho 30\nnoise 4\n"
+const two_taps = "throw 6 at 90,70 force 40\nthrow 35 at 370,220 force 55\n"
+const two_places = "throw 1 at 90,70 force 50\nthrow 2 at 370,220 force 50\n"
+
+// Runs a test's commands beside the file "scene", which has these lines after the plank's. They're
+// given a recording of two taps on it.
+fn with_tapped_plank(lines: Str, commands: fn(Str)) {
+  scenarios.run(main, autostart: false, files: [("scene", plank + lines)], () => {
+    commands(record(plank + plank_settings + two_taps, 52))
+  })
+}
+
+test "calibrate prints lines with which the taps are located" with scenarios {
+  with_tapped_plank(two_places, heard => {
+    expect run_command("calibrate scene --recording heard.csv")
+      == CommandResult { stdout: plank_settings }
+    expect run_command("calibrate scene --recording -", heard).stdout == plank_settings
+
+    scenarios.write_file("scene", plank + two_places + plank_settings)
+    played = run_command("play scene --recording heard.csv").stdout
+    expect played.lines()[1..3].map(line => "{line.words().list()[1]}") == ["90,70", "370,220"]
+    expect played.ends_with("Thrown 2, located 2, free throws 0, balls left 0.\n")
+  })
+}
+
+test "calibrate refuses taps that weren't where the scene says" with scenarios {
+  with_tapped_plank(two_places.replace("370,220", "370,80"), _ => {
+    stderr = "tosswall: the taps don't fit their places. "
+      + "Check the cables, and the order of the throws\n"
+    expect run_command("calibrate scene --recording heard.csv")
+      == CommandResult { exit_code: 1, stderr }
+  })
+}
+
+test "calibrate names a sensor that missed a tap" with scenarios {
+  with_tapped_plank("throw 1 at 90,70 force 50", heard => {
+    var dead = ""
+    for index, line in rows_before(heard, 15_000).lines() {
+      var cells = line.split(',').list()
+      if index > 0 { cells[3] = "0" }
+      dead.add("{cells.join(",")}\n")
+    }
+
+    expect run_command("calibrate scene --recording -", dead)
+      == CommandResult { exit_code: 1, stderr: "tosswall: sensor 3 missed tap 1\n" }
+  })
+}
+
+test "calibrate needs a sound scene and a whole recording" with scenarios {
+  with_tapped_plank(two_places, heard => {
+    wrong = run_command("calibrate scene --recording -", "{heard}oops\n")
+    expect wrong.exit_code == 1 and wrong.stdout == "" and wrong.stderr.contains("line 13002:")
+    expect run_command("calibrate scene --recording lost").exit_code == 2
+    expect run_command("calibrate scene").exit_code == 2
+
+    scenarios.write_file("scene", plank + "throw 1 at 451,0 force 1")
+    expect run_command("calibrate scene --recording heard.csv")
+      == CommandResult { exit_code: 1, stderr: "tosswall: line 3: 451,0 is off the wall\n" }
+  })
+}

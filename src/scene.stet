@@ -1,7 +1,7 @@
 // Reads a scene: a cabinet, its targets and a script of throws. README.md gives the format.
 import ./cabinet { Cabinet, Coordinate, Point, max_crossing, max_length, sensor_count }
 import ./target { Target }
-import ./vibration { Acoustics, Force, Source, Strike }
+import ./vibration { Acoustics, Force, Source, Strike, max_noise }
 
 // The cabinet's clock runs for a day.
 pub const max_milliseconds = 86_400_000
@@ -37,8 +37,14 @@ table Keyword | form: Str                        | repeats: Bool {
   knock       | "knock MS on SENSOR force FORCE" | true
 }
 
-// What the scene is read for. With a recording, its throws and knocks make no sound.
-pub type Purpose = simulation | recording
+// What the scene is read for. With a recording, its throws and knocks make no sound. Calibration
+// also skips its lines for the settings.
+pub type Purpose = simulation | recording | calibration
+
+// What calibration measures. A scene may not be able to have these.
+pub data Settings { speed: Int, echo: Int, noise: Int }
+
+pub fn Settings.lines(self) -> Text { "speed {@speed}\necho {@echo}\nnoise {@noise}\n" }
 
 // What the lines have said so far. The wall's size may come later, so a place is kept with its line
 // if it's farther across or down than all before it. The first that's off the wall will be one.
@@ -119,6 +125,7 @@ fn Draft.read_line(edit self, first: Str, words: [Str]) {
     "a line starts with one of {Keyword.all.map(known => known.name).join(", ")}"
   )
 
+  if @purpose is :calibration and keyword is :speed | :echo | :noise { return }
   if not keyword.repeats {
     if @seen.has(keyword) { fail @mistake("there's already a {keyword.name} line") }
     @seen.push(keyword)
@@ -128,7 +135,7 @@ fn Draft.read_line(edit self, first: Str, words: [Str]) {
     (:wall, [width, height]) => @size = (@side(width), @side(height))
     (:sensors, [a, b, c, d]) => @sensors = [@place(a), @place(b), @place(c), @place(d)]
     (:speed, [word]) => @speed = @number("the speed", word, 100, 6000)
-    (:noise, [word]) => @acoustics.noise = @number("the noise", word, 0, 5000)
+    (:noise, [word]) => @acoustics.noise = @number("the noise", word, 0, max_noise)
     (:echo, [word]) => @echo = @number("the echo", word, 0, 100)
     (:seed, [word]) => @acoustics.seed = @number("the seed", word, 0, Int.max_value())
     (:threshold, [word]) => @threshold = @number("the threshold", word, 1, 32_767)
@@ -209,7 +216,6 @@ pub fn Draft.finish(take self) -> Scene fails Mistake {
   if @first_mistake is some(mistake) { fail mistake }
   (width, height) = @size else fail Mistake { line: none, message: "there's no wall line" }
   sensors = @sensors else fail Mistake { line: none, message: "there's no sensors line" }
-  threshold = @threshold else max(5 * @acoustics.noise, 50)
   cabinet = Cabinet {
     width,
     height,
@@ -217,7 +223,7 @@ pub fn Draft.finish(take self) -> Scene fails Mistake {
     speed: @speed,
     echo: @echo,
     noise_peak: @acoustics.noise_peak(),
-    threshold,
+    threshold: @threshold_for(@acoustics.noise),
     tolerance: @tolerance else default_tolerance(@speed),
   }
 
@@ -240,6 +246,15 @@ pub fn Draft.finish(take self) -> Scene fails Mistake {
     strikes: @strikes,
   }
 }
+
+// Finishes a draft for calibration, as if the scene had these settings' lines.
+pub fn Draft.finish_with(take self, settings: Settings) -> Scene fails Mistake {
+  @purpose = :simulation
+  for line in settings.lines().lines() { @add_line(line) }
+  @finish()
+}
+
+pub fn Draft.threshold_for(self, noise: Int) -> Int { @threshold else max(5 * noise, 50) }
 
 // A microsecond is more millimeters in a faster wall, so there the sensors have to agree better.
 fn default_tolerance(speed: Int) -> Int { min(6 + 18_000 / speed, 24) }

@@ -9,8 +9,10 @@ import ./cabinet {
   row_micros, row_samples, sensor_count, silence,
 }
 
+pub const max_noise = 5000
+
 pub type Force = Int where 1 <= it <= 100
-pub type Noise = Int where 0 <= it <= 5000
+pub type Noise = Int where 0 <= it <= max_noise
 
 // A knock is on one sensor's housing. No other sensor hears it, and it has no echo.
 pub type Source = ball(Point) | knock(Sensor)

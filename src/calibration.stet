@@ -1,0 +1,155 @@
+// Measures a real wall's settings from taps at known places, or says why it can't.
+import ./cabinet { Cabinet, Point, Sensor, before_game, block_micros, sensor_count }
+import ./controller { Controller, Verdict }
+import ./detector { Detection, Onset, max_latency }
+import ./echoes { Edges }
+import ./fit { Placed }
+import ./locate { Locator }
+import ./recording { Batch }
+import ./scene { Draft, Settings }
+import ./taps { Heard, Tap, Tapping, listen }
+import ./vibration { Acoustics, max_noise }
+
+const max_error = 60  // A tap has to be located within this many millimeters of its place.
+
+// These are in the order in which they're looked for.
+pub type Refusal =
+  | miscounted(taps: Size, throws: Size)
+  | missed(sensor: Sensor, tap: Size)
+  | too_central
+  | too_noisy(Size)
+  | impossible_speed(speed: Size, why: Text, is_loose: Bool)
+  | misplaced
+
+const misplaced = "the taps don't fit their places. Check the cables, and the order of the throws"
+
+pub Refusal is Shown {
+  fn text(self) -> Text {
+    match self {
+      :miscounted(taps, throws) => "heard {taps.with_noun("tap", "taps")}, and the scene has "
+        + "{throws.with_noun("throw", "throws")}. Each tap needs a throw at its place"
+      :missed(sensor, tap) => "sensor {sensor + 1} missed tap {tap + 1}"
+      :too_central => "the taps are too near the center. Tap toward the corners"
+      :too_noisy(noise) => "no scene could have noise {noise}, as the most is {max_noise}. Record 5 ms of stillness first"
+      :impossible_speed(speed, why, is_loose) => {
+        doubt = if is_loose { ". Also, {misplaced}" } else { "" }
+        "no scene could have speed {speed} on this wall: {why}{doubt}"
+      }
+      :misplaced => misplaced
+    }
+  }
+}
+
+// A scene's cabinet, whose settings are yet to be measured, and where it's to be tapped.
+pub type Plan { draft: Draft, cabinet: Cabinet, places: List<Point> }
+
+pub fn Plan.new(take draft: Draft) -> Plan {
+  // Any wall can have these, so this fails only for the scene's own mistakes.
+  blank = (copy draft).finish_with(Settings { speed: 6000, echo: 0, noise: 0 })
+  Plan { draft, cabinet: blank.cabinet, places: blank.strikes.filter_map(strike => strike.place()) }
+}
+
+// `next` gives the recording, a batch at a time.
+pub fn Plan.calibrate<E>(self, next: fn() -> Batch? fails E) -> Settings fails E | Refusal {
+  tapping = listen(next, @places.size, noise => @cabinet_for(noise))
+  placed = @place(tapping)
+  if not @places.any(place => is_off_center(@cabinet, place)) { fail Refusal.too_central }
+  if tapping.noise > max_noise { fail Refusal.too_noisy(tapping.noise) }
+
+  fitted = fit.speed(@cabinet_for(tapping.noise), placed)
+  speed = fitted.speed else fail Refusal.misplaced
+  settings = Settings { speed, echo: 0, noise: tapping.noise }
+  cabinet = (copy @draft).finish_with(settings).cabinet catch mistake {
+    fail Refusal.impossible_speed(speed, mistake.message, fitted.is_loose)
+  }
+
+  // Rounding the echo down can leave some unexplained, so the next best gets a turn too.
+  for echo in fit.echoes(cabinet, tapping.noise, placed) {
+    if are_located(Cabinet { ..cabinet, echo }, tapping, @places) {
+      return Settings { ..settings, echo }
+    }
+  }
+
+  fail Refusal.misplaced
+}
+
+// The cabinet whose detectors hear the taps. If no scene could have this much noise, they're still
+// counted, with the highest settings that there are.
+fn Plan.cabinet_for(self, noise: Size) -> Cabinet {
+  Cabinet {
+    ..@cabinet,
+    threshold: min(@draft.threshold_for(noise), 32_767),
+    noise_peak: Acoustics { noise: min(noise, max_noise) }.noise_peak(),
+  }
+}
+
+fn Plan.place(self, tapping: Tapping) -> List<Placed> {
+  if @places.is_empty() or tapping.count != @places.size {
+    fail Refusal.miscounted(tapping.count, @places.size)
+  }
+
+  var placed = List<Placed>()
+  for index, tap in tapping.taps {
+    var direct = [Onset { time: 0, peak: 0 }; sensor_count]
+    for sensor, first in tap.firsts {
+      direct[sensor] = first else fail Refusal.missed(sensor, index)
+    }
+
+    placed.push(Placed { place: @places[index], direct, tap })
+  }
+
+  placed
+}
+
+// Whether its distances to the sensors differ by a quarter of the wall's diagonal. That's
+// 4 √far ≥ 4 √near + √diagonal, which is squared twice here, so that a tie is exact.
+fn is_off_center(cabinet: Cabinet, place: Point) -> Bool {
+  squares = cabinet.sensors.map(sensor => sensor.squared_distance(place)).sorted()
+  (near, far) = (squares[0], squares[sensor_count - 1])
+  diagonal = cabinet.width * cabinet.width + cabinet.height * cabinet.height
+  lead = i128(16 * (far - near) - diagonal)
+  lead >= 0 and lead * lead >= 64 * i128(near) * i128(diagonal)
+}
+
+// Whether playing the recording on this cabinet would make one hit of each tap, near its place,
+// and no other call.
+fn are_located(cabinet: Cabinet, tapping: Tapping, places: [Point]) -> Bool {
+  if tapping.taps.any(tap => tap.drags_on()) { return false }
+  verdicts = replay(cabinet, tapping)
+  if verdicts.size != places.size { return false }
+  for index, tap in tapping.taps {
+    :hit(hit) = verdicts[index] else return false
+    if not hit.arrivals.all(time => tap.start <= time <= tap.end) { return false }
+    if hit.impact.place.squared_distance(places[index]) > max_error * max_error { return false }
+  }
+
+  true
+}
+
+// The detectors know neither the speed nor the echo, so `play` would find these same onsets. They
+// go to a controller in the order that a Listener would give them.
+fn replay(cabinet: Cabinet, tapping: Tapping) -> List<Verdict> {
+  onsets = tapping.taps
+    .flat_map(tap => tap.onsets)
+    .filter(heard => heard.detection.known_at <= tapping.until)
+    .sorted_by(heard => (heard.detection.known_at, heard.sensor))
+
+  (locator, edges) = (Locator(cabinet), Edges(cabinet))
+  var controller = Controller(locator, edges, before_game), verdicts = List<Verdict>()
+  for Heard { sensor, detection } in onsets {
+    Detection { onset, known_at } = detection
+    while known_at > controller.now and controller.next_verdict(known_at - 1) is some(ruling) {
+      verdicts.push(ruling.verdict)
+    }
+
+    is_prompt = onset.time < known_at <= (onset.time + max_latency).round_up(block_micros)
+    if not is_prompt or onset.time <= controller.latest[sensor] or known_at < controller.now {
+      panic("a detector reports its onsets promptly, and in order")
+    }
+
+    controller.hear(sensor, detection)
+  }
+
+  while controller.next_verdict(tapping.until) is some(ruling) { verdicts.push(ruling.verdict) }
+  verdicts
+}

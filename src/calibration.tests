@@ -1,0 +1,129 @@
+import arrays
+import ./fixtures { point, sheet, simulated_batches }
+import ./scene as scenes
+import ./vibration { Wall }
+
+const plywood = "wall 2400 1200\nsensors 50,50 2350,50 50,1150 2350,1150\n"
+
+const corners = """
+  throw 6 at 300,200 force 40
+  throw 36 at 2100,250 force 40
+  throw 66 at 350,1000 force 40
+  throw 96 at 2000,950 force 40
+
+  """
+
+// What a scene's simulated wall sounds like.
+fn sound_of(text: Str, until: Int = 120_000) -> List<Batch> {
+  scene = scenes.parse(text)
+  simulated_batches(Wall(scene.cabinet, scene.acoustics, scene.strikes), until)
+}
+
+fn calibrated(text: Str, batches: [Batch]) -> Settings {
+  var draft = Draft(:calibration), given = 0
+  for line in text.lines() { draft.add_line(line) }
+  Plan(draft).calibrate(() => batches.get(replace(edit given, given + 1)))
+}
+
+fn refusal(text: Str, batches: [Batch]) -> Text {
+  _ = calibrated(text, batches) catch Refusal(refused) { return refused.text() }
+  "none"
+}
+
+test "the scene's settings, knocks, times and forces are ignored" {
+  sound = sound_of(plywood + corners + "speed 700\necho 20\nnoise 9")
+  lines = """
+    throw 9000 at 2000,950 force 1
+    throw 0 at 300,200 force 100
+    knock 3 on 1 force 9
+    throw 7 at 2100,250 force 1
+    throw 7 at 350,1000 force 1
+
+    """
+  settings = each("", "speed 100\necho 100\nnoise 5000", "speed ?\nspeed 0")
+  expect calibrated(plywood + lines + settings, sound)
+    == Settings { speed: 700, echo: 20, noise: 9 }
+}
+
+test "there has to be a tap for each throw, and a throw" {
+  sound = sound_of(plywood + corners)
+  expect refusal(plywood, sound).starts_with("heard 4 taps, and the scene has 0 throws")
+  expect refusal(plywood, []).starts_with("heard 0 taps, and the scene has 0 throws")
+  expect refusal(plywood + "throw 1 at 1200,600 force 1", sound)
+    .starts_with("heard 4 taps, and the scene has 1 throw.")
+  expect refusal(plywood + corners, sound[..1000]).starts_with("heard 2 taps, and the scene has 4")
+}
+
+test "taps are heard with the scene's threshold, or else the measured noise's" {
+  sound = sound_of(plywood + corners + "noise 300")
+  expect refusal(plywood + corners + "threshold 30000", sound).starts_with("heard 0 taps")
+  expect refusal(plywood + corners + "threshold 200", sound).starts_with("heard 1 tap,")
+  expect refusal(plywood + corners, sound) == "sensor 2 missed tap 1"
+}
+
+test "the earliest tap that a sensor missed is named, even if the taps are too central" {
+  sound = sound_of(plywood + "throw 6 at 1200,600 force 40\nknock 36 on 1 force 9", until: 50_000)
+  expect refusal(plywood + "throw 1 at 1200,600 force 1\n".repeat(2), sound)
+    == "sensor 2 missed tap 2"
+}
+
+test "some tap's distances have to differ by a quarter of the diagonal" {
+  central = "throw 6 at 1000,500 force 40\nthrow 36 at 1400,700 force 40\n"
+  expect refusal(plywood + central, sound_of(plywood + central)).contains("too near the center")
+  mixed = central + "throw 66 at 300,200 force 40"
+  expect refusal(plywood + mixed, sound_of(plywood + mixed)) == "none"
+
+  // From the first place, they differ by exactly that.
+  side = each(800, 20_000)
+  sensors = [point(0, 0), point(side, 0), point(0, side), point(side, side)]
+  square = Cabinet { ..sheet(), width: side, height: side, sensors }
+  expect is_off_center(square, point(3 * side / 8, 3 * side / 8))
+  expect not is_off_center(square, point(3 * side / 8 + 1, 3 * side / 8))
+}
+
+test "settings that no scene could have are refused" {
+  // The same sensors, on a wall that's too large for its speed.
+  sound = sound_of(plywood + corners + "speed 500\necho 0\nnoise 0")
+  expect refusal(plywood.replace("2400 1200", "4000 2000") + corners, sound)
+    == "no scene could have speed 500 on this wall: a wave takes 8944 us to cross this wall, "
+      + "and above 6000 us a throw can't be resolved within a frame"
+
+  // A wall of twice the size would have to be twice as fast.
+  doubled =
+    "wall 4800 2400\nsensors 100,100 4700,100 100,2300 4700,2300\nthrow 1 at 600,400 force 1"
+  fast = refusal(doubled, sound_of(plywood + "speed 4000\nthrow 6 at 300,200 force 90", 20_000))
+  expect fast.ends_with("on this wall: the speed must be a whole number from 100 to 6000")
+
+  // A steady offset counts as noise.
+  var offset = sound_of(plywood + "noise 0\necho 0\nthrow 6 at 300,200 force 90", 20_000)
+  for edit batch in offset[..79] { batch.rows[0].samples = [5001; 16] }
+  expect refusal(plywood + "threshold 900\nthrow 1 at 300,200 force 1", offset)
+    .starts_with("no scene could have noise")
+}
+
+test "swapped cables don't fit, in any order" {
+  set_time_limit(120s)
+  sound = sound_of(plywood + corners + each("speed 1000", "speed 3000"))
+  for code in 0..256 {
+    cables = [code % 4, code / 4 % 4, code / 16 % 4, code / 64]
+    if Set.of(cables).size < 4 { continue }
+    swapped = sound.map(batch => Batch { ..batch, rows: arrays.map(cables, at => batch.rows[at]) })
+    expect refusal(plywood + corners, swapped).contains("don't fit") == (cables != [0, 1, 2, 3])
+  }
+}
+
+test "taps don't fit if playing them would make another call, or leave one out" {
+  knocked = sound_of(plywood + corners + "knock 16 on 1 force 50")
+  expect refusal(plywood + corners, knocked) == misplaced
+
+  // The last tap's call is made at 102 ms.
+  expect refusal(plywood + corners, sound_of(plywood + corners, until: 101_996)) == misplaced
+  expect refusal(plywood + corners, sound_of(plywood + corners, until: 102_000)) == "none"
+  expect refusal(plywood + corners + "tolerance 0", sound_of(plywood + corners)) == misplaced
+}
+
+test "taps don't fit if one is located over 6 cm from its place" {
+  sound = sound_of(plywood + corners)
+  expect refusal(plywood + corners.replace("300,200", "300,250"), sound) == "none"
+  expect refusal(plywood + corners.replace("300,200", "300,275"), sound) == misplaced
+}
