@@ -1,6 +1,12 @@
 import arrays
-import ./fixtures { point, sheet, simulated_batches }
+import random
+import ./fixtures {
+  any_acoustics, any_cabinet, any_layout, any_place, any_strike, point, sheet, simulated_batches,
+  tapping_of,
+}
+import ./live { Live }
 import ./scene as scenes
+import ./scene { Scene }
 import ./vibration { Wall }
 
 const plywood = "wall 2400 1200\nsensors 50,50 2350,50 50,1150 2350,1150\n"
@@ -126,4 +132,58 @@ test "taps don't fit if one is located over 6 cm from its place" {
   sound = sound_of(plywood + corners)
   expect refusal(plywood + corners.replace("300,200", "300,250"), sound) == "none"
   expect refusal(plywood + corners.replace("300,200", "300,275"), sound) == misplaced
+}
+
+// The verdicts that `play` gives for a recording.
+fn played(scene: Scene, batches: [Batch]) -> List<Verdict> {
+  (locator, edges) = (Locator(scene.cabinet), Edges(scene.cabinet))
+  var live = Live(scene, locator, edges), verdicts = List<Verdict>()
+  for batch in batches { live.hear(batch, call => verdicts.push(call.verdict)) }
+  verdicts
+}
+
+test "replaying the taps' onsets gives the verdicts that playing their recording does" {
+  set_time_limit(120s)
+  var rng = random.new(each(0..24))
+  acoustics = any_acoustics(edit rng)
+  cabinet = any_layout(edit rng, acoustics)
+  strikes = List.filled_by(rng.below(12), _ => any_strike(edit rng, cabinet, before: 150_000))
+  batches = simulated_batches(Wall(cabinet, acoustics, strikes), 4 * rng.between(20_000, 40_000))
+  expect replay(cabinet, tapping_of(batches, cabinet, wanted: 99))
+    == played(Scene { cabinet, acoustics, balls: 9, targets: [], strikes: [] }, batches)
+}
+
+test "on any wall, the lines that are printed locate each tap once, and make no other call" {
+  set_time_limit(120s)
+  var accepted = 0
+  for seed in 0..40 {
+    var rng = random.new(seed)
+    cabinet = any_cabinet(edit rng)
+    places = List.filled_by(rng.between(1, 3), _ => any_place(edit rng, cabinet))
+    var text = "wall {cabinet.width} {cabinet.height}\n"
+    text.add("sensors {cabinet.sensors.map(at => "{at}").join(" ")}\n")
+    for at, place in places {
+      text.add("throw {6 + 70 * at} at {place} force {rng.between(5, 100)}\n")
+    }
+
+    truth = Settings { speed: cabinet.speed, echo: cabinet.echo, noise: rng.below(60) }
+    sound = sound_of(text + truth.lines(), until: 70_000 * places.size)
+    settings = calibrated(text, sound) catch Refusal(_) { continue }
+    verdicts = played(scenes.parse(text + settings.lines()), sound)
+    expect verdicts.size == places.size
+    for at, verdict in verdicts {
+      expect verdict is :hit(hit) and hit.impact.place.distance(places[at]) <= 60.0
+    }
+
+    accepted += 1
+  }
+
+  expect accepted >= 15
+}
+
+test "the next best echo is given if the nearest leaves some echoes unexplained" {
+  hard = plywood + corners.replace("force 40", "force 100") + "noise 20\n"
+  sound = sound_of(hard + "echo 4")
+  expect played(scenes.parse(hard + "echo 0"), sound).all(verdict => verdict is :unlocated(_))
+  expect calibrated(hard, sound).echo == 10
 }
