@@ -26,8 +26,8 @@ const misplaced = "the taps don't fit their places. Check the cables, and the or
 pub Refusal is Shown {
   fn text(self) -> Text {
     match self {
-      :miscounted(taps, throws) => "heard {taps.with_noun("tap", "taps")}, and the scene has "
-        + "{throws.with_noun("throw", "throws")}. Each tap needs a throw at its place"
+      :miscounted(taps, throws) => "heard {counted(taps, "tap")}, and the scene has "
+        + "{counted(throws, "throw")}. Each tap needs a throw at its place"
       :missed(sensor, tap) => "sensor {sensor + 1} missed tap {tap + 1}"
       :too_central => "the taps are too near the center. Tap toward the corners"
       :too_noisy(noise) => "no scene could have noise {noise}, as the most is {max_noise}. Record 5 ms of stillness first"
@@ -38,6 +38,11 @@ pub Refusal is Shown {
       :misplaced => misplaced
     }
   }
+}
+
+// A scene writes its numbers with no commas, so this does too.
+fn counted(count: Size, noun: Str) -> Text {
+  "{count} {noun}" + if count == 1 { "" } else { "s" }
 }
 
 // A scene's cabinet, whose settings are yet to be measured, and where it's to be tapped.

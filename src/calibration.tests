@@ -57,6 +57,7 @@ test "there has to be a tap for each throw, and a throw" {
   expect refusal(plywood, []).starts_with("heard 0 taps, and the scene has 0 throws")
   expect refusal(plywood + "throw 1 at 1200,600 force 1", sound)
     .starts_with("heard 4 taps, and the scene has 1 throw.")
+  expect refusal(plywood + corners.repeat(250), sound).contains("the scene has 1000 throws")
   expect refusal(plywood + corners, sound[..1000]).starts_with("heard 2 taps, and the scene has 4")
 }
 
