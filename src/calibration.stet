@@ -30,7 +30,8 @@ pub Refusal is Shown {
         + "{counted(throws, "throw")}. Each tap needs a throw at its place"
       :missed(sensor, tap) => "sensor {sensor + 1} missed tap {tap + 1}"
       :too_central => "the taps are too near the center. Tap toward the corners"
-      :too_noisy(noise) => "no scene could have noise {noise}, as the most is {max_noise}. Record 5 ms of stillness first"
+      :too_noisy(noise) => "no scene could have noise {noise}, as the most is {max_noise}. "
+        + "Record 5 ms of stillness first"
       :impossible_speed(speed, why, is_loose) => {
         doubt = if is_loose { ". Also, {misplaced}" } else { "" }
         "no scene could have speed {speed} on this wall: {why}{doubt}"

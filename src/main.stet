@@ -106,6 +106,11 @@ fn write_films(films: [Film]) {
   })
 }
 
+fn write_frame(film: Film) -> Bool {
+  io.with_stdout(write => write(film.ppm()))
+  true
+}
+
 fn write_lights(loaded: Scene, span: Span) {
   (first, count) = span.frames(loaded)
   var projector = Projector(loaded, first, count), films = projector.blank_films(8)
@@ -184,15 +189,8 @@ fn run(command: Command) {
       project_recording(file, heard, span, film => screen.display(film))
     }
     :lights(file, span, Source { recording: none }) => write_lights(load(file), span)
-    :lights(file, span, Source { recording: some(heard) }) => project_recording(
-      file,
-      heard,
-      span,
-      film => {
-        io.with_stdout(write => write(film.ppm()))
-        true
-      },
-    )
+    :lights(file, span, Source { recording: some(heard) }) =>
+      project_recording(file, heard, span, write_frame)
     :calibrate(file, tapped) => calibrate(file, tapped.recording)
     :map(file, options) => write_map(load(file), options)
     :samples(file, span) => {
