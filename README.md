@@ -2,7 +2,8 @@
 
 A ball-toss cabinet whose plain plywood wall knows where it was hit. From a scene of sensors, moving
 targets and scripted throws, it makes the noisy samples that four corner sensors would take. A
-controller that hears only those samples locates each hit, and the game scores it.
+controller that hears only those samples locates each hit, and the game scores it. It can also hear
+a recording of a real wall, and measure that wall's settings.
 
     stet build -o tmp/tosswall
     tmp/tosswall play scenes/fairground.wall                     # the scores
@@ -30,9 +31,9 @@ controller that hears only those samples locates each hit, and the game scores i
     Score 720. Thrown 10, located 9, free throws 2, balls left 0.
 
 `map` throws balls at every square of the wall and prints each square's mean error, so you can try
-a sensor layout or a threshold before you drill. The exit code is 1 for a mistake in the scene,
-2 for a wrong command, a file that can't be read or output that can't be written, and 141 for a
-closed pipe.
+a sensor layout or a threshold before you drill. The exit code is 1 for a mistake in the scene or
+the recording, or a refused calibration, 2 for a wrong command, a file that can't be read or output
+that can't be written, and 141 for a closed pipe.
 
 ## Scenes
 Places are millimeters from the top left corner. Times are milliseconds, with up to three decimals,
@@ -53,6 +54,79 @@ and up to a day. Lines come in any order, `#` starts a comment, and only the fir
 | `target duck worth 50 radius 150 lap 6000 path 250,960 2150,960` | One that loops through two or more places, with the same time for each leg | |
 | `throw 600 at 1850,600 force 60` | A ball strikes, with a force from 1 to 100 | |
 | `knock 3000 on 2 force 70` | Something jolts just that sensor | |
+
+## Hearing a real wall
+`play`, `watch` and `lights` take `--recording FILE`, or `-` for standard input. The controller then
+hears that instead of the simulated wall.
+
+    your-sampler | tmp/tosswall watch my.wall --recording -
+
+A recording is the CSV that `samples` writes. Its times start at 0 and rise by 4, and its samples go
+from -32768 to 32767. CRLF is accepted, and a last line with no line end is ignored.
+
+    microseconds,sensor1,sensor2,sensor3,sensor4
+    0,7,5,-3,3
+    4,-2,-1,-9,2
+
+- The scene still gives the cabinet, the targets and the balls, so it needs throws or a `balls` line.
+  Its throws and knocks make no sound, but throws still give "off" and "Thrown".
+- The game ends 4 µs after the last row, and so do the lights unless you give `--to`.
+- From a pipe, each call and each frame is written once the samples are 64 µs past it. `watch` also
+  waits, so that it never runs ahead of real time.
+- A wrong header or row exits with 1 and names its line. The calls that were due by then stay
+  printed, without totals.
+
+A minute's recording is heard in about a second, on one core, and any length takes 4 MB. Only the
+rattled, huddled cabinet that's described below has been seen to need more than real time.
+
+## Calibrating a real wall
+1. Write a scene with your `wall` and `sensors`, and a throw at each place that you'll tap. Four
+   toward the corners do well. Their times only give the order, and their forces don't matter.
+
+       wall 2400 1200
+       sensors 50,50 2350,50 50,1150 2350,1150
+       throw 1 at 300,200 force 50
+       throw 2 at 2100,200 force 50
+       throw 3 at 300,1000 force 50
+       throw 4 at 2100,1000 force 50
+
+2. Start recording with the wall still, for at least 5 ms. Tap each place firmly, once and in order,
+   and let the wall go quiet after each. Don't stop until the last has died away too.
+3. Run `tmp/tosswall calibrate my.wall --recording taps.csv`. It prints three lines.
+
+       speed 1187
+       echo 40
+       noise 38
+
+4. Put those in your scene, in place of any that it had, which `calibrate` ignored.
+5. Run `tmp/tosswall play my.wall --recording taps.csv`. Each tap is one hit, within 6 cm of its
+   place. Then swap the throws for your targets and a `balls` line.
+
+**Grain isn't allowed for.** Plywood carries a wave faster along its grain than across, but the
+cabinet has one speed for every direction. On such a wall, hits are misplaced or become free throws,
+and the taps may not fit at all.
+
+- `noise` is the root mean square of the noisiest sensor's first 5 ms. Taps are heard with the
+  scene's `threshold`, or else this noise's default. An onset that follows 15 ms with none begins one.
+- `speed` is the least-squares fit of all the taps' first onsets to their distances.
+- `echo` is the multiple of 10 at which the simulated wall's loudness rises and falls most like the
+  taps'. If the taps don't fit with that, the better of its neighbors is tried.
+
+It refuses, with exit code 1, for the first of these reasons that applies.
+
+| Reason | What to do |
+|-|-|
+| There are no throws, or not as many as taps | Look for a bounce or a stray knock, or tap harder |
+| A sensor missed a tap | Check that sensor, or tap harder |
+| No tap's distances to the sensors differ by a quarter of the diagonal | Tap nearer the corners |
+| No scene could have the speed or the noise | Use a smaller or stiffer wall, or a quieter start |
+| The taps don't fit their places, as step 5 would show | Check the cables, and the places' order |
+
+test/calibration.sh tries 1,000 simulated walls like the one above, with `noise 40`, any echo and
+speeds from 500 to 3000. With four taps of force 30 or more, the speed was within 0.27% and the echo
+within 6, and none was refused. Other trials had a rare refusal where the true settings also gave a
+free throw. On a wall with little noise and an echo from 1 to 6, hard taps may fit neither `echo 0`
+nor `echo 10`. No real wall has been tried.
 
 ## How the controller works
 Once its tables are built it uses only integers, apart from a square root. It samples at 250 kHz, and
@@ -160,7 +234,7 @@ the noise alone can cross it, so every sample has to be made, on one core. An ho
 
 ## What's proved, and what's only tested
 The numbers are those of the rules in NOTES.md. Each proof is about calls that don't panic, and
-starts from the samples that the detectors are given.
+starts from the samples that the detectors are given, whether simulated or recorded.
 
 ### Proved
 1. While balls remain, a hit uses one. It earns and names the most valuable target that covered its
@@ -198,6 +272,9 @@ starts from the samples that the detectors are given.
 8. Only this much: nothing is taken for a jolt at `echo 0`, or if another waiting onset is taken for
    its echo.
 
+So the parts of rule 10 about onsets and deadlines are proved, as 2 and 5. That no samples can cause
+a panic is only tested.
+
 Of the fast code, these parts are proved:
 - The delay tables hold exactly the travel times, and the detector's trigger is the plain one.
 - The wrapping sums in the detector, the search, the echoes, the noise's scaling and the lights'
@@ -211,6 +288,10 @@ The program panics if one of these fails.
 - No onset is found after its time has been decided, and none overfills its queue.
 - Each stretch of a game ends with its controller at rest, so that a new one can take over.
 - No number overflows, and every index is in range.
+- The onsets that `calibrate` replays are prompt and in order.
+
+Rule 11 is checked on every calibration, which is refused if it fails. The check gives the taps'
+onsets to a controller with the measured settings. That `play` then does the same is only tested.
 
 ### Only tested
 - Rule 4, and so that a hit's place and moment are near the ball's own. That includes which samples
@@ -220,4 +301,6 @@ The program panics if one of these fails.
 - That the fast code as a whole gives the same samples, calls and lights as the plain versions.
   `reach`, the queue's size and the other margins in src/waves.stet have tests of their own.
 - That each judged call is announced.
+- Reading a recording, that it's heard live, and that it gives the simulated game (rule 9).
+- Finding taps, how near `calibrate`'s settings are to the truth, and its reasons for refusing.
 - The rest of the scene reader, the lights, the map and all that's printed.
