@@ -68,7 +68,7 @@ from -32768 to 32767. CRLF is accepted, and a last line with no line end is igno
     0,7,5,-3,3
     4,-2,-1,-9,2
 
-- The scene still gives the cabinet, the targets and the balls, so it needs throws or a `balls` line.
+- The scene still gives the cabinet, targets and balls, so it needs throws or a `balls` line.
   Its throws and knocks make no sound, but throws still give "off" and "Thrown".
 - The game ends 4 µs after the last row, and so do the lights unless you give `--to`.
 - From a pipe, each call and each frame is written once the samples are 64 µs past it. `watch` also
@@ -107,7 +107,8 @@ cabinet has one speed for every direction. On such a wall, hits are misplaced or
 and the taps may not fit at all.
 
 - `noise` is the root mean square of the noisiest sensor's first 5 ms. Taps are heard with the
-  scene's `threshold`, or else this noise's default. An onset that follows 15 ms with none begins one.
+  scene's `threshold`, or else this noise's default. The first onset begins a tap, and so does any
+  that follows 15 ms with none.
 - `speed` is the least-squares fit of all the taps' first onsets to their distances.
 - `echo` is the multiple of 10 at which the simulated wall's loudness rises and falls most like the
   taps'. If the taps don't fit with that, the better of its neighbors is tried.
@@ -124,9 +125,9 @@ It refuses, with exit code 1, for the first of these reasons that applies.
 
 test/calibration.sh tries 1,000 simulated walls like the one above, with `noise 40`, any echo and
 speeds from 500 to 3000. With four taps of force 30 or more, the speed was within 0.27% and the echo
-within 6, and none was refused. Other trials had a rare refusal where the true settings also gave a
-free throw. On a wall with little noise and an echo from 1 to 6, hard taps may fit neither `echo 0`
-nor `echo 10`. No real wall has been tried.
+within 6, and none was refused. Other trials had rare refusals, mostly on a wall with little noise
+and an echo from 1 to 6, where the taps may fit neither `echo 0` nor `echo 10`. A noisier wall needs
+harder taps: at `noise 120`, a sensor can miss one of force 30. No real wall has been tried.
 
 ## How the controller works
 Once its tables are built it uses only integers, apart from a square root. It samples at 250 kHz, and
