@@ -1,8 +1,7 @@
-import arrays
 import random
 import ./fixtures {
-  any_acoustics, any_cabinet, any_layout, any_place, any_strike, point, sheet, simulated_batches,
-  tapping_of,
+  any_acoustics, any_cabinet, any_layout, any_place, any_strike, map_four, point, sheet,
+  simulated_batches, tapping_of,
 }
 import ./live { Live }
 import ./scene as scenes
@@ -114,7 +113,7 @@ test "swapped cables don't fit, in any order" {
   for code in 0..256 {
     cables = [code % 4, code / 4 % 4, code / 16 % 4, code / 64]
     if Set.of(cables).size < 4 { continue }
-    swapped = sound.map(batch => Batch { ..batch, rows: arrays.map(cables, at => batch.rows[at]) })
+    swapped = sound.map(batch => Batch { ..batch, rows: map_four(cables, at => batch.rows[at]) })
     expect refusal(plywood + corners, swapped).contains("don't fit") == (cables != [0, 1, 2, 3])
   }
 }

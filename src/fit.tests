@@ -1,13 +1,12 @@
-import arrays
 import random
-import ./fixtures { ball, point, sheet, simulated_batches, tapping_of }
+import ./fixtures { ball, map_four, point, sheet, simulated_batches, tapping_of }
 import ./vibration { Acoustics, Wall }
 
 const no_tap = Tap { start: 0, end: 0, first_row: 0, energies: [] }
 
 // A tap whose onsets are all as loud, and have these times.
 fn timed(place: Point, times: [Int; 4]) -> Placed {
-  direct = arrays.map(times, time => Onset { time, peak: 5000, crest: 5000 })
+  direct = map_four(times, time => Onset { time, peak: 5000, crest: 5000 })
   Placed { place, direct, tap: no_tap }
 }
 
@@ -47,7 +46,7 @@ fn with_corner_taps(edit rng: random.Rng, cabinet: Cabinet, check: fn([Placed]))
   wall = Wall(cabinet, Acoustics { seed: rng.below(1000) }, strikes)
   taps = tapping_of(simulated_batches(wall, until: 240_000), cabinet, wanted: 4).taps
   check(List.filled_by(4, at => {
-    direct = arrays.map(taps[at].firsts, first => first else panic("every sensor hears it"))
+    direct = map_four(taps[at].firsts, first => first else panic("every sensor hears it"))
     Placed { place: places[at], direct, tap: taps[at] }
   }))
 }

@@ -1,5 +1,4 @@
 // Values that the tests of several modules share.
-import arrays
 import random
 import ./cabinet { Cabinet, Point, Row, row_micros, row_samples, silence }
 import ./recording { Batch }
@@ -7,6 +6,11 @@ import ./taps { Tapping, listen }
 import ./vibration { Acoustics, Source, Strike, Wall, Wave, max_bounces }
 
 pub fn point(x: Int, y: Int) -> Point { Point { x, y } }
+
+// Like `map`, but it keeps an array of one item for each sensor.
+pub fn map_four<T, R>(items: [T; 4], change: fn(T) -> R) -> [R; 4] {
+  [change(items[0]), change(items[1]), change(items[2]), change(items[3])]
+}
 
 // A wall with a sensor `inset` from each corner.
 pub fn cabinet_of(width: Int, height: Int, speed: Int, inset: Int) -> Cabinet {
@@ -55,7 +59,7 @@ pub fn rows_of(samples: [i16]) -> List<Row> {
 // A recording of these rows, up to the time `until`.
 pub fn batches_of(rows: [List<Row>; 4], until: Int) -> List<Batch> {
   List.filled_by(until.ceil_div(row_micros), at => {
-    Batch { rows: arrays.map(rows, heard => heard[at]), until: min((at + 1) * row_micros, until) }
+    Batch { rows: map_four(rows, heard => heard[at]), until: min((at + 1) * row_micros, until) }
   })
 }
 

@@ -1,8 +1,8 @@
-import arrays
 import random
 import ./cabinet { Cabinet, block_micros, frame_micros, row_micros, sample_micros }
 import ./fixtures {
-  any_acoustics, any_layout, any_place, any_strike, batches_of, rows_of, simulated_batches,
+  any_acoustics, any_layout, any_place, any_strike, batches_of, map_four, rows_of,
+  simulated_batches,
 }
 import ./session
 import ./target { Target }
@@ -67,7 +67,7 @@ test "whatever the samples, each call is within a frame, and no onset is in two 
   acoustics = any_acoustics(edit rng)
   cabinet = any_layout(edit rng, acoustics)
   scene = Scene { cabinet, acoustics, balls: 9, targets: [], strikes: [] }
-  rows = arrays.map(wild_samples(edit rng, cabinet, ticks: 32_000), heard => rows_of(heard))
+  rows = map_four(wild_samples(edit rng, cabinet, ticks: 32_000), heard => rows_of(heard))
   var used = Set<(Int, Int)>()
   for call in calls_heard(scene, batches_of(rows, until: 128_000)) {
     match call.verdict {

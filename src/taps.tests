@@ -1,5 +1,4 @@
-import arrays
-import ./fixtures { ball, batches_of, rows_of, sheet, simulated_batches, tapping_of }
+import ./fixtures { ball, batches_of, map_four, rows_of, sheet, simulated_batches, tapping_of }
 import ./plain_detector { plain_onsets }
 import ./vibration { Acoustics, Wall }
 
@@ -7,7 +6,7 @@ import ./vibration { Acoustics, Wall }
 fn clicks(until: Int, samples: [(Int, Int, Int)]) -> List<Batch> {
   var heard: [List<i16>; 4] = [List.filled((until / 4).round_up(row_samples), i16(0)); 4]
   for (sensor, time, height) in samples { heard[sensor][time / 4] = i16(height) }
-  batches_of(arrays.map(heard, one => rows_of(one)), until)
+  batches_of(map_four(heard, one => rows_of(one)), until)
 }
 
 test "the noise is the root mean square of the noisiest sensor's first 5 ms" {
@@ -45,7 +44,7 @@ test "a tap has each sensor's onsets, and the rows from just before the first" {
 
   expect tap.start - 512 < tap.first_row * row_micros < tap.start
   expect tap.energies
-    == batches[tap.first_row..][..tap_rows].map(batch => arrays.map(batch.rows, energy))
+    == batches[tap.first_row..][..tap_rows].map(batch => map_four(batch.rows, energy))
 }
 
 test "taps beyond those that are wanted are only counted, and an endless one is cut short" {
