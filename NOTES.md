@@ -1,9 +1,7 @@
 # Notes
 
 ## Open questions
-- Should `calibrate` give a finer `echo` than the nearest 10? Rounding can break rule 11: at a true
-  echo of 4, hard taps may be free throws at `echo 0`. For now it then tries the next nearest 10, and
-  says that the taps "don't fit" if that fails too, as it can on a quiet wall with an echo of 1 to 6.
+None.
 
 ## Rules that must always hold
 1. My hit is judged against where the targets were when the ball struck, as the cabinet estimates
@@ -63,6 +61,8 @@
   unnoticed. If the recording ends sooner, the lights go on with no more calls.
 - `watch` keeps time from its first frame. If a live recording stalls, it catches up afterward.
 - `calibrate` skips the scene's `speed`, `echo` and `noise` lines, even ones with mistakes.
+- `calibrate`'s `echo` is always a multiple of 10. If the nearest would break rule 11, it tries the
+  next nearest, and if that would too, the taps "don't fit".
 - If several sensors missed taps, `calibrate` names the earliest such tap, and its first such sensor.
 - If the far sensors heard the taps no later than the near ones, no speed is measured, and the taps
   "don't fit". A speed that no scene could have also says so, if the taps' times hardly follow their
