@@ -424,3 +424,108 @@ test "calibrate needs a sound scene and a whole recording" with scenarios {
       == CommandResult { exit_code: 1, stderr: "tosswall: line 3: 451,0 is off the wall\n" }
   })
 }
+
+// The recording, with each sample changed. `change` is given its sensor and its value.
+fn with_samples_changed(heard: Str, change: fn(Int, Int) -> Int) -> Text {
+  lines = heard.lines()
+  var changed = "{lines[0]}\n"
+  for line in lines[1..] {
+    numbers = line.split(',').filter_map(cell => cell.to_int())
+    changed.add_int(numbers[0])
+    for sensor, sample in numbers[1..] { changed.add(",{change(sensor, sample)}") }
+    changed.add("\n")
+  }
+
+  changed
+}
+
+fn resting_at(levels: [Int; 4], heard: Str) -> Text {
+  with_samples_changed(heard, (sensor, sample) => sample + levels[sensor])
+}
+
+test "a still wall makes no call, wherever its sensors rest" with scenarios {
+  (wall, levels, milliseconds) =
+    each((sheet + bull, [300, 300, 300, 300], 7), (board + "", [32_767, -32_768, 0, -900], 6))
+
+  scenarios.run(main, autostart: false, files: [("scene", wall + "balls 9")], () => {
+    input = resting_at(levels, record(sheet + "noise 0", milliseconds))
+    totals = "\nScore 0. Thrown 0, located 0, free throws 0, balls left 9.\n"
+    expect run_command("play scene --recording -", input)
+      == CommandResult { stdout: heading + totals }
+  })
+}
+
+// All that `play` prints for the board with this noise, if its sensors rest at these levels.
+fn played_on_board(noise: Int, script: Str, levels: [Int; 4]) -> Text {
+  wall = board.replace("noise 4", "noise {noise}")
+  scenarios.write_file("scene", wall + "balls 3")
+  played = run_command("play scene --recording -", resting_at(levels, record(wall + script, 10)))
+  expect played.exit_code == 0
+  played.stdout
+}
+
+test "a ball scores, even a soft one, wherever the sensors rest" with scenarios {
+  (noise, script, levels) = each(
+    (0, "throw 6 at 220,300 force 40", [310, -120, 0, 2048]),
+    (4, "throw 6 at 220,300 force 8\nseed 2", [-1500, 900, 4000, -650]),
+  )
+
+  with_scene("", () => {
+    expect played_on_board(noise, script, levels)
+      == heading
+        + "       6.001      219,299       ?          2    2.999      50      2  duck +50\n"
+        + "\nScore 50. Thrown 0, located 1, free throws 0, balls left 2.\n"
+  })
+}
+
+test "a soft knock is heard on a sensor that rests far above it" with scenarios {
+  with_scene("", () => {
+    expect played_on_board(0, "knock 6 on 2 force 5", [0, 8000, 0, 0])
+      == heading
+        + "       6.001            -       -          -    1.999       0      3  free throw\n"
+        + "\nScore 0. Thrown 0, located 0, free throws 1, balls left 3.\n"
+  })
+}
+
+test "a ball at time 0 isn't taken for a level" with scenarios {
+  with_scene("", () => {
+    expect played_on_board(4, "throw 0 at 20,20 force 100", [0, 0, 0, 0])
+      == heading
+        + "       0.000        19,19       ?          0    2.000       0      2  miss\n"
+        + "\nScore 0. Thrown 0, located 1, free throws 0, balls left 2.\n"
+  })
+}
+
+test "a call in the first 5 ms is written without waiting for the rest of them" with scenarios {
+  script = "throw 0 at 20,20 force 100"
+  scenarios.run(main, autostart: false, files: [("scene", board + script)], () => {
+    due = run_command("play scene").stdout.cut_text("\n\n").0 + "\n"
+    player = start_command("play scene --recording -")
+    player.type_text("{rows_before(record(board + script, 3), 2064)}\n")
+    expect becomes_true(1s, () => player.stdout() == due)
+    player.close_input()
+    expect player.wait_for_exit(1s) == 0
+  })
+}
+
+test "the lights are the same, wherever the sensors rest" with scenarios {
+  script = "throw 6 at 220,300 force 8"
+  scenarios.run(main, autostart: false, files: [("scene", board + script)], () => {
+    scenarios.write_file("heard.csv", resting_at([300, 300, 300, 300], record(board + script, 21)))
+    expect lights_of("scene --recording heard.csv") == lights_of("scene --to 21")
+    expect run_command("watch scene --recording heard.csv") == run_command("watch scene --to 21")
+  })
+}
+
+test "calibrate takes no level for noise, and a stuck sensor misses its tap" with scenarios {
+  tap = "throw 6 at 90,70 force 50\n"
+  scenarios.run(main, autostart: false, files: [("scene", plank + tap)], () => {
+    heard = record(plank + plank_settings + tap, 18)
+    expect run_command("calibrate scene --recording -", resting_at([700, -450, 300, 1200], heard))
+      == CommandResult { stdout: plank_settings }
+
+    stuck = with_samples_changed(heard, (sensor, sample) => if sensor == 2 { 9000 } else { sample })
+    expect run_command("calibrate scene --recording -", stuck)
+      == CommandResult { exit_code: 1, stderr: "tosswall: sensor 3 missed tap 1\n" }
+  })
+}
