@@ -1,7 +1,7 @@
 import random
 import ./fixtures {
-  any_acoustics, any_cabinet, any_layout, any_place, any_strike, map_four, point, sheet,
-  simulated_batches, tapping_of,
+  any_acoustics, any_cabinet, any_layout, any_levels, any_place, any_strike, map_four, point,
+  resting_at, sheet, simulated_batches, tapping_of,
 }
 import ./live { Live }
 import ./scene as scenes
@@ -186,4 +186,24 @@ test "the next best echo is given if the nearest leaves some echoes unexplained"
   sound = sound_of(hard + "echo 4")
   expect played(scenes.parse(hard + "echo 0"), sound).all(verdict => verdict is :unlocated(_))
   expect calibrated(hard, sound).echo == 10
+}
+
+test "the settings are as accurate, and locate each tap, whatever the sensors' levels" {
+  set_time_limit(120s)
+  var rng = random.new(each(0..12))
+  (speed, echo) = (rng.between(700, 3000), rng.between(0, 70))
+  sound = sound_of(plywood + corners + "speed {speed}\necho {echo}\nseed {rng.below(1000)}")
+  shifted = resting_at(any_levels(edit rng, sound), sound)
+  settings = calibrated(plywood + corners, shifted)
+  expect 200 * (settings.speed - speed).abs() <= speed and (settings.echo - echo).abs() <= 10
+  expect settings.noise == calibrated(plywood + corners, sound).noise
+
+  scene = scenes.parse(plywood + corners + settings.lines())
+  verdicts = played(scene, shifted)
+  expect verdicts.size == 4
+  for at, strike in scene.strikes {
+    expect verdicts[at] is :hit(hit)
+      and strike.place() is some(place)
+      and hit.impact.place.distance(place) <= 60.0
+  }
 }

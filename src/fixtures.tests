@@ -1,6 +1,6 @@
 // Values that the tests of several modules share.
 import random
-import ./cabinet { Cabinet, Point, Row, row_micros, row_samples, silence }
+import ./cabinet { Cabinet, Point, Row, row_micros, row_samples, sample_micros, silence }
 import ./recording { Batch }
 import ./taps { Tapping, listen }
 import ./vibration { Acoustics, Source, Strike, Wall, Wave, max_bounces }
@@ -65,6 +65,32 @@ pub fn batches_of(rows: [List<Row>; 4], until: Int) -> List<Batch> {
 
 pub fn simulated_batches(take wall: Wall, until: Int) -> List<Batch> {
   batches_of(wall.rows(0, until.ceil_div(row_micros)), until)
+}
+
+// The recording that sensors would make if they rested at these levels. A converter clips.
+pub fn resting_at(levels: [Int; 4], batches: [Batch]) -> List<Batch> {
+  var shifted = copy batches
+  for edit batch in shifted {
+    for sensor, edit row in batch.rows {
+      for edit sample in row.samples[..(batch.until - row.number * row_micros) / sample_micros] {
+        sample = i16((Int(sample) + levels[sensor]).clamp(-32_768, 32_767))
+      }
+    }
+  }
+
+  shifted
+}
+
+// A level for each sensor that clips none of its samples, with a leaning toward the farthest that
+// there are, and toward those that are lost in the noise.
+pub fn any_levels(edit rng: random.Rng, batches: [Batch]) -> [Int; 4] {
+  map_four([0, 1, 2, 3], sensor => {
+    samples = batches.flat_map(batch => batch.rows[sensor].samples.map(sample => Int(sample)))
+    (lowest, highest) = (-32_768 - (samples.min() else 0), 32_767 - (samples.max() else 0))
+    span = [30, 300, 32_768][rng.below(3)]
+    level = if rng.chance(0.2) { [lowest, highest][rng.below(2)] } else { rng.between(-span, span) }
+    level.clamp(lowest, highest)
+  })
 }
 
 // What calibration finds in a recording, with this cabinet's detectors.

@@ -1,12 +1,12 @@
 import random
 import ./cabinet { Cabinet, block_micros, frame_micros, row_micros, sample_micros }
 import ./fixtures {
-  any_acoustics, any_layout, any_place, any_strike, batches_of, map_four, rows_of,
-  simulated_batches,
+  any_acoustics, any_layout, any_levels, any_place, any_strike, ball, batches_of, cabinet_of,
+  map_four, moved, resting_at, rows_of, sheet, simulated_batches,
 }
 import ./session
 import ./target { Target }
-import ./vibration { Acoustics, Wall }
+import ./vibration { Acoustics, Strike, Wall }
 
 // Checks that each call is announced as soon as it's due.
 fn calls_heard(scene: Scene, batches: [Batch]) -> List<Call> {
@@ -38,6 +38,86 @@ test "a game that's heard from its own samples has the calls that it has when si
   until = rng.between(100_000, 250_000).round_down(sample_micros)
   batches = simulated_batches(Wall(cabinet, acoustics, strikes), until)
   expect calls_heard(scene, batches) == session.play(scene).filter(call => call.made_at <= until)
+}
+
+test "so does one that begins with sound, however faint" {
+  set_time_limit(120s)
+  var rng = random.new(each(0..60))
+  acoustics = any_acoustics(edit rng)
+
+  // A small wall's echoes come thick and fast, and its calls are due early.
+  small = Cabinet {
+    ..cabinet_of(200, 150, speed: rng.between(100, 2000), inset: 10),
+    echo: 100,
+    noise_peak: acoustics.noise_peak(),
+    threshold: rng.between(1, 6 * acoustics.noise + 50),
+  }
+
+  cabinet = if rng.chance(0.5) { small } else { any_layout(edit rng, acoustics) }
+  early = List.filled_by(rng.between(1, 4), _ => {
+    strike = any_strike(edit rng, cabinet, before: [1, 5000][rng.below(2)])
+    Strike(strike.moment, strike.source(), force: [rng.between(1, 5), strike.force][rng.below(2)])
+  })
+
+  late = moved(any_strike(edit rng, cabinet, before: 1), to: 25_000)
+  strikes = (early + [late]).sorted_by(strike => strike.moment)
+  scene = Scene { cabinet, acoustics, balls: 9, targets: [], strikes }
+  batches = simulated_batches(Wall(cabinet, acoustics, strikes), until: 45_000)
+  expect calls_heard(scene, batches) == session.play(scene).filter(call => call.made_at <= 45_000)
+}
+
+// The calls that a cabinet with this noise makes for a recording.
+fn calls_on(cabinet: Cabinet, acoustics: Acoustics, batches: [Batch]) -> List<Call> {
+  knowing = Cabinet { ..cabinet, noise_peak: acoustics.noise_peak() }
+  calls_heard(Scene { cabinet: knowing, acoustics, balls: 9, targets: [], strikes: [] }, batches)
+}
+
+test "a still wall makes no call, whatever its noise and its sensors' levels" {
+  set_time_limit(120s)
+  var rng = random.new(each(0..40))
+  acoustics = any_acoustics(edit rng)
+  cabinet = Cabinet { ..any_layout(edit rng, acoustics), threshold: max(5 * acoustics.noise, 50) }
+
+  // The wall may be quieter than its scene says.
+  real = Acoustics { ..acoustics, noise: acoustics.noise / rng.between(1, 2) }
+  still = simulated_batches(Wall(cabinet, real, []), until: 20_000)
+  expect calls_on(cabinet, acoustics, resting_at(any_levels(edit rng, still), still)).is_empty()
+}
+
+test "a sensor that's stuck at any value is silent, whatever the threshold" {
+  set_time_limit(120s)
+  var rng = random.new(each(0..20))
+  acoustics = any_acoustics(edit rng)
+  cabinet = Cabinet { ..any_layout(edit rng, acoustics), threshold: rng.between(1, 20) }
+  zeros = simulated_batches(Wall(cabinet, Acoustics { noise: 0 }, []), until: 20_000)
+  expect calls_on(cabinet, acoustics, resting_at(any_levels(edit rng, zeros), zeros)).is_empty()
+}
+
+test "with no noise, levels change no call of a game that begins still" {
+  set_time_limit(120s)
+  var rng = random.new(each(0..20))
+  acoustics = Acoustics { noise: 0 }
+  cabinet = any_layout(edit rng, acoustics)
+  strikes = List.filled_by(rng.between(1, 6), index => {
+    moved(any_strike(edit rng, cabinet, before: 1), to: 5000 + index * rng.below(8000))
+  })
+
+  sound = simulated_batches(Wall(cabinet, acoustics, strikes), 4 * rng.between(5000, 15_000))
+  expect calls_on(cabinet, acoustics, resting_at(any_levels(edit rng, sound), sound))
+    == calls_on(cabinet, acoustics, sound)
+}
+
+test "after 5 ms of stillness, a firm ball is one hit within 6 cm, whatever the levels" {
+  set_time_limit(120s)
+  var rng = random.new(each(0..30))
+  acoustics = Acoustics { seed: rng.below(1000) }
+  cabinet = Cabinet { ..sheet(), speed: rng.between(500, 3000), echo: rng.between(0, 80) }
+  place = any_place(edit rng, cabinet)
+  strike = ball([5000, 9000][rng.below(2)], place.x, place.y, force: rng.between(30, 100))
+  sound = simulated_batches(Wall(cabinet, acoustics, [strike]), until: 70_000)
+  calls = calls_on(cabinet, acoustics, resting_at(any_levels(edit rng, sound), sound))
+  expect calls.size == 1
+  expect calls[0].verdict is :hit(hit) and hit.impact.place.distance(place) <= 60.0
 }
 
 // Bursts that no wall would make: spikes, steps, static and full scale. The sensors' bursts are
