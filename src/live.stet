@@ -1,6 +1,7 @@
 // A game on a real wall, which is heard as its samples come in.
 import ./cabinet { before_game }
 import ./echoes { Edges }
+import ./levels { Gauge }
 import ./listener { Listener }
 import ./locate { Locator }
 import ./recording { Batch }
@@ -9,6 +10,7 @@ import ./scene { Scene }
 
 pub type Live {
   pub readonly referee: Referee,
+  gauge: Gauge,
   listener: Listener,
   // Every call that's made by this time has been given.
   pub readonly played_until: Int = 0,
@@ -21,14 +23,21 @@ pub fn Live.new(scene: Scene, locator: Locator, edges: Edges) -> Live {
   proved require locator.cabinet == scene.cabinet
   claim result.referee.game.balls_left == scene.balls and result.referee.game.score == 0
 
-  Live { referee: Referee(scene), listener: Listener(locator, edges) }
+  Live {
+    referee: Referee(scene),
+    gauge: Gauge(scene.cabinet.noise_peak),
+    listener: Listener(locator, edges),
+  }
 }
 
 // Takes the recording's next batch, and announces the calls that are made by its end.
 pub fn Live.hear<E>(edit self, batch: Batch, announce: fn(Call) fails E) fails E {
   claim if succeeds { @listener.controller.owes_nothing_before(batch.until + 1) }
 
-  for sensor, row in batch.rows { @listener.hear(sensor, [row]) }
+  @gauge.pass(batch, departures => {
+    for sensor, row in departures.rows { @listener.hear(sensor, [row]) }
+  })
+
   while @listener.decide(batch.until) is some(ruling) { announce(@referee.judge(ruling)) }
   @played_until = batch.until
 }

@@ -1,0 +1,90 @@
+// Measures the level that each of a real wall's sensors rests at, and takes that off its samples.
+//
+// The levels come from a recording's first 5 ms. A call can be due sooner than that, so they're
+// first measured roughly, at the end of the first block.
+import ./cabinet { Magnitude, Sensor, block_micros, row_micros, sample_micros, sensor_count }
+import ./recording { Batch }
+
+// A recording should begin with this much stillness.
+pub const still_micros = 5000
+
+pub type Gauge {
+  noise_peak: Magnitude,
+  start: List<Batch> = [],  // The recording's first, up to the end of its stillness.
+  levels: [i16; sensor_count] = [0; sensor_count],
+}
+
+pub fn Gauge.new(noise_peak: Magnitude) -> Gauge { Gauge { noise_peak } }
+
+// Takes the recording's next batch, and passes on its departures from the levels. Those of the
+// first block wait for its end, before which no onset can be known.
+pub fn Gauge.pass(edit self, batch: Batch, hear: fn(Batch)) {
+  had = @start.last()?.until else 0
+  if had < still_micros { @start.push(batch) }
+  if batch.until < block_micros { return }
+  if had < block_micros {
+    @measure(block_micros)
+    for held in @start[..@start.size - 1] { hear(@departures(held)) }
+  } else if had < still_micros <= batch.until {
+    @measure(still_micros)
+  }
+
+  hear(@departures(batch))
+}
+
+fn Gauge.measure(edit self, until: Int) {
+  for sensor, edit level in @levels {
+    level = level_of(samples_before(until, @start, sensor), @noise_peak)
+  }
+}
+
+// A detector takes 16 bits, so a departure beyond those is clipped, as a converter would have it.
+fn Gauge.departures(self, take batch: Batch) -> Batch {
+  for sensor, edit row in batch.rows {
+    for edit sample in row.samples[..(batch.until - row.number * row_micros) / sample_micros] {
+      sample = sample.saturating_sub(@levels[sensor])
+    }
+  }
+
+  batch
+}
+
+// One sensor's samples, from the start of a recording that reaches the time `until`.
+pub fn samples_before(until: Int, start: [Batch], sensor: Sensor) -> List<Int> {
+  var samples = start.flat_map(batch => batch.rows[sensor].samples.map(sample => Int(sample)))
+  samples.truncate(until / sample_micros)
+  samples
+}
+
+// The mean of the middle half of a sensor's first samples, which a stray sound hardly moves.
+//
+// It's exactly 0 if the sensor may well rest there. The simulated wall's do, and an error of even 1
+// could change the calls that its samples give.
+fn level_of(samples: [Int], noise_peak: Magnitude) -> i16 {
+  sorted = samples.sorted()
+  level = mean(sorted[sorted.size / 4..sorted.size - sorted.size / 4])
+
+  // The wall is at rest until time 0, so even a ball at that moment isn't in the first sample.
+  may_be_zero = samples[0].abs() <= noise_peak and level.abs() <= doubt(samples, noise_peak)
+  if may_be_zero { 0 } else { i16(level) }
+}
+
+// How far noise and sound could have moved the level that these samples give. On a still wall,
+// 5 ms leave a doubt of about 0.4 times the noise.
+fn doubt(samples: [Int], noise_peak: Magnitude) -> Int {
+  by_chance = (3 * spread(samples)).ceil_div(2 * samples.size.isqrt())
+  by_loud_sound = max(spread(samples) - 2 * noise_peak, 0)
+
+  // Sound can hide in the noise, but unlike a level it comes and goes.
+  by_faint_sound = spread(samples.chunks(samples.size / 5).map(part => mean(part)))
+  by_chance + by_loud_sound + by_faint_sound
+}
+
+fn mean(numbers: [Int]) -> Int {
+  (2 * numbers.sum() + numbers.size).floor_div(2 * numbers.size)
+}
+
+fn spread(numbers: [Int]) -> Int {
+  (some(least), some(most)) = (numbers.min(), numbers.max()) else panic("there are samples")
+  most - least
+}
