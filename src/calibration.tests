@@ -100,11 +100,16 @@ test "settings that no scene could have are refused" {
   fast = refusal(doubled, sound_of(plywood + "speed 4000\nthrow 6 at 300,200 force 90", 20_000))
   expect fast.ends_with("on this wall: the speed must be a whole number from 100 to 6000")
 
-  // A steady offset counts as noise.
-  var offset = sound_of(plywood + "noise 0\necho 0\nthrow 6 at 300,200 force 90", 20_000)
-  for edit batch in offset[..79] { batch.rows[0].samples = [5001; 16] }
-  expect refusal(plywood + "threshold 900\nthrow 1 at 300,200 force 1", offset)
-    .starts_with("no scene could have noise")
+  // One sensor buzzes at first.
+  var buzzing = sound_of(plywood + "noise 0\necho 0\nthrow 6 at 300,200 force 90", 20_000)
+  for edit batch in buzzing[..79] {
+    for at, edit sample in batch.rows[0].samples {
+      sample = if at % 2 == 0 { 5001 } else { -5001 }
+    }
+  }
+
+  expect refusal(plywood + "threshold 900\nthrow 1 at 300,200 force 1", buzzing)
+    .starts_with("no scene could have noise 5001")
 }
 
 test "swapped cables don't fit, in any order" {
@@ -148,7 +153,8 @@ test "replaying the taps' onsets gives the verdicts that playing their recording
   acoustics = any_acoustics(edit rng)
   cabinet = any_layout(edit rng, acoustics)
   strikes = List.filled_by(rng.below(12), _ => any_strike(edit rng, cabinet, before: 150_000))
-  batches = simulated_batches(Wall(cabinet, acoustics, strikes), 4 * rng.between(20_000, 40_000))
+  sound = simulated_batches(Wall(cabinet, acoustics, strikes), 4 * rng.between(20_000, 40_000))
+  batches = resting_at(each([0, 0, 0, 0], any_levels(edit rng, sound)), sound)
   expect replay(cabinet, tapping_of(batches, cabinet, wanted: 99))
     == played(Scene { cabinet, acoustics, balls: 9, targets: [], strikes: [] }, batches)
 }

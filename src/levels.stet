@@ -8,28 +8,30 @@ import ./recording { Batch }
 // A recording should begin with this much stillness.
 pub const still_micros = 5000
 
+pub type Levels = [i16; sensor_count]
+
 pub type Gauge {
   noise_peak: Magnitude,
   start: List<Batch> = [],  // The recording's first, up to the end of its stillness.
-  levels: [i16; sensor_count] = [0; sensor_count],
+  levels: Levels = [0; sensor_count],
 }
 
 pub fn Gauge.new(noise_peak: Magnitude) -> Gauge { Gauge { noise_peak } }
 
 // Takes the recording's next batch, and passes on its departures from the levels. Those of the
 // first block wait for its end, before which no onset can be known.
-pub fn Gauge.pass(edit self, batch: Batch, hear: fn(Batch)) {
+pub fn Gauge.pass(edit self, batch: Batch, hear: fn(Batch, Levels)) {
   had = @start.last()?.until else 0
   if had < still_micros { @start.push(batch) }
   if batch.until < block_micros { return }
   if had < block_micros {
     @measure(block_micros)
-    for held in @start[..@start.size - 1] { hear(@departures(held)) }
+    for held in @start[..@start.size - 1] { hear(@departures(held), @levels) }
   } else if had < still_micros <= batch.until {
     @measure(still_micros)
   }
 
-  hear(@departures(batch))
+  hear(@departures(batch), @levels)
 }
 
 fn Gauge.measure(edit self, until: Int) {

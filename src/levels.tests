@@ -9,7 +9,7 @@ import ./vibration { Acoustics, Strike, Wall }
 fn passed(batches: [Batch], noise_peak: Magnitude) -> List<Batch> {
   var gauge = Gauge(noise_peak), heard = List<Batch>()
   for batch in batches {
-    gauge.pass(batch, departures => heard.push(departures))
+    gauge.pass(batch, (departures, _) => heard.push(departures))
 
     // Nothing waits beyond the first block.
     expect batch.until < block_micros or heard.last()?.until == batch.until

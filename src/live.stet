@@ -34,7 +34,7 @@ pub fn Live.new(scene: Scene, locator: Locator, edges: Edges) -> Live {
 pub fn Live.hear<E>(edit self, batch: Batch, announce: fn(Call) fails E) fails E {
   claim if succeeds { @listener.controller.owes_nothing_before(batch.until + 1) }
 
-  @gauge.pass(batch, departures => {
+  @gauge.pass(batch, (departures, _) => {
     for sensor, row in departures.rows { @listener.hear(sensor, [row]) }
   })
 

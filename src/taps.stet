@@ -1,15 +1,13 @@
 // Finds the noise and the taps in a recording that was made for calibration.
 //
 // It reads the recording once and keeps only a little of each tap, so that may be a long pipe.
-import ./cabinet {
-  Cabinet, Row, Sensor, before_game, row_micros, row_samples, sample_micros, sensor_count,
-}
+import ./cabinet { Cabinet, Row, Sensor, before_game, row_micros, sensor_count }
 import ./detector { Detection, Onset, max_latency }
 import ./feed { Feed }
+import ./levels { Gauge, Levels, samples_before, still_micros }
 import ./recording { Batch }
 
-const still_micros = 5000  // The noise is measured over this long.
-const tap_gap = 15_000     // An onset that follows this long with none begins a tap.
+const tap_gap = 15_000  // An onset that follows this long with none begins a tap.
 
 // No ball's echoes go on for half this long, so later onsets needn't be kept.
 const longest_tap = 200_000
@@ -34,9 +32,13 @@ pub data Tap {
 
 pub fn Tap.drags_on(self) -> Bool { @end - @start > longest_tap }
 
-// The sum of a row's squared samples, unless the converter may have clipped one.
-pub fn energy(row: Row) -> Int? {
-  if row.samples.any(sample => Int(sample).abs() >= 32_767) { return none }
+// The sum of a row's squared departures from this level, unless one may have been clipped, either
+// by the converter or as the level was taken off.
+pub fn energy(row: Row, level: Int = 0) -> Int? {
+  if row.samples.any(sample => max((sample + level).abs(), Int(sample).abs()) >= 32_767) {
+    return none
+  }
+
   row.samples.sum(sample => Int(sample) * Int(sample))
 }
 
@@ -57,25 +59,33 @@ pub fn listen<E>(
   while still.size * row_micros < still_micros and next() is some(batch) { still.push(batch) }
 
   noise = noise_of(still)
-  var finder = Finder { feeds: [Feed(cabinet_for(noise), before_game); sensor_count], wanted }
-  for batch in still { finder.hear(batch) }
-  while next() is some(batch) { finder.hear(batch) }
+  cabinet = cabinet_for(noise)
+  var gauge = Gauge(cabinet.noise_peak)
+  var finder = Finder { feeds: [Feed(cabinet, before_game); sensor_count], wanted }
+  for batch in still {
+    gauge.pass(batch, (heard, levels) => finder.hear(heard, levels))
+  }
+
+  while next() is some(batch) {
+    gauge.pass(batch, (heard, levels) => finder.hear(heard, levels))
+  }
+
   finder.settle(Int.max_value())
   Tapping { noise, count: finder.count, taps: finder.taps, until: finder.until }
 }
 
-// The root mean square of the noisiest sensor's first samples, to the nearest whole number.
+// The root mean square of the noisiest sensor's first samples about their own mean, to the nearest
+// whole number.
 fn noise_of(still: [Batch]) -> Size {
-  ticks = min((still.last() else return 0).until, still_micros) / sample_micros
-  var squares = [0; sensor_count]
-  for tick in 0..ticks {
-    for sensor, row in still[tick / row_samples].rows {
-      squares[sensor] += Int(row.samples[tick % row_samples]).pow(2)
-    }
+  until = min((still.last() else return 0).until, still_micros)
+  var noise = 0
+  for sensor in 0..sensor_count {
+    samples = samples_before(until, still, sensor)
+    scatter = samples.size * samples.sum(sample => sample * sample) - samples.sum().pow(2)
+    noise = max(noise, ((4 * scatter / samples.size.pow(2)).isqrt() + 1) / 2)
   }
 
-  most = squares.max() else panic("there are sensors")
-  ((4 * most / ticks).isqrt() + 1) / 2
+  noise
 }
 
 type Finder {
@@ -89,10 +99,10 @@ type Finder {
   taps: List<Tap> = [],
 }
 
-fn Finder.hear(edit self, batch: Batch) {
+fn Finder.hear(edit self, batch: Batch, levels: Levels) {
   var energies: Energies = [none; sensor_count]
   for sensor, edit feed in @feeds {
-    energies[sensor] = energy(batch.rows[sensor])
+    energies[sensor] = energy(batch.rows[sensor], levels[sensor])
     feed.hear([batch.rows[sensor]], decided: @until)
     while feed.peek() is not none {
       @unsettled.push(Heard { sensor, detection: feed.take_next() })

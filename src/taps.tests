@@ -1,4 +1,7 @@
-import ./fixtures { ball, batches_of, map_four, rows_of, sheet, simulated_batches, tapping_of }
+import ./cabinet { row_samples }
+import ./fixtures {
+  ball, batches_of, map_four, resting_at, rows_of, sheet, simulated_batches, tapping_of,
+}
 import ./plain_detector { plain_onsets }
 import ./vibration { Acoustics, Wall }
 
@@ -9,15 +12,16 @@ fn clicks(until: Int, samples: [(Int, Int, Int)]) -> List<Batch> {
   batches_of(map_four(heard, one => rows_of(one)), until)
 }
 
-test "the noise is the root mean square of the noisiest sensor's first 5 ms" {
-  // One sample in 1250 has a root mean square of 10.5 if it's 371.2.
+test "the noise is the root mean square of the noisiest sensor's first 5 ms, about its mean" {
+  // One sample in 1250 has a root mean square of 10.5 if it's 371.4.
   (height, noise) = each((371, 10), (-372, 11))
   batches = clicks(6000, [(0, 0, 300), (2, 4996, height), (1, 5000, 9000)])
-  expect tapping_of(batches, sheet(), wanted: 0).noise == noise
+  levels = each([0, 0, 0, 0], [-32_768, 300, 32_000, 32_767])
+  expect tapping_of(resting_at(levels, batches), sheet(), wanted: 0).noise == noise
 }
 
 test "a recording that's shorter than that has the noise of what there is" {
-  expect tapping_of(clicks(16, [(3, 4, 100)]), sheet(), wanted: 0).noise == 50
+  expect tapping_of(clicks(16, [(3, 4, 100)]), sheet(), wanted: 0).noise == 43
   expect tapping_of([], sheet(), wanted: 1) == Tapping { noise: 0, count: 0, taps: [], until: 0 }
 }
 
@@ -44,7 +48,20 @@ test "a tap has each sensor's onsets, and the rows from just before the first" {
 
   expect tap.start - 512 < tap.first_row * row_micros < tap.start
   expect tap.energies
-    == batches[tap.first_row..][..tap_rows].map(batch => map_four(batch.rows, energy))
+    == batches[tap.first_row..][..tap_rows].map(batch => map_four(batch.rows, row => energy(row)))
+}
+
+test "a row's energy is about its sensor's level, and is unknown if a sample may have been clipped" {
+  (level, height, expected) = each(
+    (30_000, 2766, some(2766 * 2766)),
+    (30_000, 2767, none),
+    (-30_000, -2768, none),
+    (-30_000, 32_767, none),
+  )
+
+  batches = resting_at([level, 0, 0, 0], clicks(8000, [(0, 6400, height)]))
+  [tap] = tapping_of(batches, sheet(), wanted: 1).taps else panic("there's one tap")
+  expect tap.energies[100 - tap.first_row][0] == expected
 }
 
 test "taps beyond those that are wanted are only counted, and an endless one is cut short" {
