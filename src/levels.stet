@@ -75,11 +75,19 @@ fn level_of(samples: [Int], noise_peak: Magnitude) -> i16 {
 // 5 ms leave a doubt of about 0.4 times the noise.
 fn doubt(samples: [Int], noise_peak: Magnitude) -> Int {
   by_chance = (3 * spread(samples)).ceil_div(2 * samples.size.isqrt())
-  by_loud_sound = max(spread(samples) - 2 * noise_peak, 0)
+  by_loud_sound = max(spread(samples) - noise_spread(samples, noise_peak), 0)
 
   // Sound can hide in the noise, but unlike a level it comes and goes.
   by_faint_sound = spread(samples.chunks(samples.size / 5).map(part => mean(part)))
   by_chance + by_loud_sound + by_faint_sound
+}
+
+// How far apart noise alone could put these samples. A real wall may have up to twice its scene's,
+// which shows in the steps between samples: noise jumps about, where ringing is smooth.
+fn noise_spread(samples: [Int], noise_peak: Magnitude) -> Int {
+  var step = 0
+  for at in 1..samples.size { step = max(step, (samples[at] - samples[at - 1]).abs()) }
+  (3 * step / 2).clamp(2 * noise_peak, 4 * noise_peak)
 }
 
 fn mean(numbers: [Int]) -> Int {

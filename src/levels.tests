@@ -46,8 +46,9 @@ test "a still sensor's level is found within a tenth of its noise, unless it's t
 }
 
 test "a level is found even if the scene understates the noise" {
-  samples = first_samples(Wall(sheet(), Acoustics {}, []), 5, level: 200)
-  expect (level_of(samples, noise_peak: 0) - 200).abs() <= 4
+  (stated, level) = each((0, 300), (30, 70))
+  samples = first_samples(Wall(sheet(), Acoustics { noise: 60, seed: each(0..20) }, []), 5, level)
+  expect (level_of(samples, Acoustics { noise: stated }.noise_peak()) - level).abs() <= 6
 }
 
 test "a loud ball in the first 5 ms hardly moves a level" {

@@ -6,7 +6,7 @@ import ./fixtures {
 }
 import ./session
 import ./target { Target }
-import ./vibration { Acoustics, Strike, Wall }
+import ./vibration { Acoustics, Strike, Wall, max_noise }
 
 // Checks that each call is announced as soon as it's due.
 fn calls_heard(scene: Scene, batches: [Batch]) -> List<Call> {
@@ -78,8 +78,9 @@ test "a still wall makes no call, whatever its noise and its sensors' levels" {
   acoustics = any_acoustics(edit rng)
   cabinet = Cabinet { ..any_layout(edit rng, acoustics), threshold: max(5 * acoustics.noise, 50) }
 
-  // The wall may be quieter than its scene says.
-  real = Acoustics { ..acoustics, noise: acoustics.noise / rng.between(1, 2) }
+  // The wall may be quieter than its scene says, or noisier, short of passing the threshold.
+  noise = min(acoustics.noise * [5, 10, 14][rng.below(3)] / 10, max_noise)
+  real = Acoustics { ..acoustics, noise }
   still = simulated_batches(Wall(cabinet, real, []), until: 20_000)
   expect calls_on(cabinet, acoustics, resting_at(any_levels(edit rng, still), still)).is_empty()
 }
