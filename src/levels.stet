@@ -2,7 +2,9 @@
 //
 // The levels come from a recording's first 5 ms. A call can be due sooner than that, so they're
 // first measured roughly, at the end of the first block.
-import ./cabinet { Magnitude, Sensor, block_micros, row_micros, sample_micros, sensor_count }
+import ./cabinet {
+  Magnitude, Sensor, block_micros, row_micros, row_samples, sample_micros, sensor_count,
+}
 import ./recording { Batch }
 
 // A recording should begin with this much stillness.
@@ -41,14 +43,20 @@ fn Gauge.measure(edit self, until: Int) {
 }
 
 // A detector takes 16 bits, so a departure beyond those is clipped, as a converter would have it.
-fn Gauge.departures(self, take batch: Batch) -> Batch {
-  for sensor, edit row in batch.rows {
-    for edit sample in row.samples[..(batch.until - row.number * row_micros) / sample_micros] {
-      sample = sample.saturating_sub(@levels[sensor])
+simd fn Gauge.departures(self, batch: Batch) -> Batch {
+  recorded = i32((batch.until - batch.rows[0].number * row_micros) / sample_micros)
+  var rows = batch.rows
+  for sensor, row in batch.rows {
+    var samples = row.samples
+    for k in 0..row_samples {
+      departure = (i32(samples[k]) - i32(@levels[sensor])).clamp(-32_768, 32_767)
+      samples[k] = if i32(k) < recorded { i16(departure) } else { 0 }
     }
+
+    rows[sensor].samples = samples
   }
 
-  batch
+  Batch { ..batch, rows }
 }
 
 // One sensor's samples, from the start of a recording that reaches the time `until`.

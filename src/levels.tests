@@ -1,5 +1,5 @@
 import random
-import ./cabinet { Cabinet, row_samples }
+import ./cabinet { Cabinet }
 import ./fixtures {
   any_strike, ball, batches_of, cabinet_of, recording, resting_at, rows_of, sheet,
   simulated_batches,
