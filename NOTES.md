@@ -1,7 +1,10 @@
 # Notes
 
 ## Open questions
-None.
+- Which comes first where rules 9 and 12 clash? A level within the noise can't always be told from
+  noise or faint sound on a wall that rests at 0. For now the doubt goes to rule 9, so such a level
+  is taken as 0. That can earn a call at the very start if the threshold is barely above the noise,
+  and rule 9 can still fail for a pile of strikes at the start. README.md has the figures.
 
 ## Rules that must always hold
 1. My hit is judged against where the targets were when the ball struck, as the cabinet estimates
@@ -20,11 +23,15 @@ None.
    their own, and no sensor heard any, it's a jolt, which earns an ordinary free throw.
 8. A lone real ball is never taken for a jolt, on any wall. Where its echoes might go unheard, a
    reading needs none. (README.md gives that limit.)
-9. A game heard from its own `samples` has exactly the calls and lights that it has when simulated.
+9. A game heard from its own `samples` has exactly the calls and lights that it has when simulated,
+   even if a ball strikes at time 0.
 10. Whatever a recording's samples are, the cabinet doesn't crash, counts no onset twice, and makes
     each call within a frame.
 11. With `calibrate`'s lines in my scene, playing that recording locates each tap once, within 6 cm
     of its place, and makes no other call.
+12. A still wall makes no call because of the levels that its sensors rest at.
+13. If a recording begins with 5 ms of stillness, adding a level to each sensor, short of clipping,
+    leaves each firm, lone ball one hit within 6 cm, and `calibrate` as accurate as before.
 
 ## Other rules
 - A wall so large or slow that rule 5's deadline couldn't be met is refused. Poor layouts of the
@@ -56,6 +63,8 @@ None.
 - The map's cabinet has been on for 100 ms before each throw, so noise affects it as in a game.
 - A recording's numbers are digits, and a sample may have a minus sign. A space, a plus sign, a
   blank line or a byte-order mark is wrong. A recording with no whole first line has a wrong header.
+- A sample that's more than the 16-bit range from its sensor's level is heard at full scale.
+- A recording of under 1 ms gives no levels, so `calibrate` hears no taps in it.
 - A wrong header prints nothing on standard output. A wrong row stops the lights at that row's time.
 - With `--to`, `watch` and `lights` read no row from that time on, so a wrong one there goes
   unnoticed. If the recording ends sooner, the lights go on with no more calls.

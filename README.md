@@ -79,6 +79,25 @@ from -32768 to 32767. CRLF is accepted, and a last line with no line end is igno
 A minute's recording is heard in about a second, on one core, and any length takes 4 MB. Only the
 rattled, huddled cabinet that's described below has been seen to need more than real time.
 
+### Resting levels
+Each sensor may rest at its own level, anywhere in the samples' range, and the cabinet hears its
+departures from that. A sensor that's stuck at any value is silent. **Start recording with the wall
+still for 5 ms.** A level is the mean of the middle half of a sensor's samples in that time. Until
+then the first millisecond's is used, so that no call waits.
+
+- **If the wall isn't still at the start,** the rule is the same, but the levels may be wrong for
+  the whole recording. That can make a false call in the first moments, and hide soft sounds.
+- **Levels that drift aren't followed.** Start the recording again to measure them anew.
+- A level is taken as exactly 0 if the sensor's first sample is within the scene's noise of 0, and
+  noise or sound could account for the rest. On a still wall that's a level under about 0.4 × noise,
+  or twice that for the first 5 ms.
+
+That last rule leaves a simulated game's own samples as they are. In one-off trials, 30,000 games
+with up to ten strikes in the first 5 ms all kept their calls, but dozens of strikes just then, on a
+very noisy wall, can pass for a level. The price is that a small level can help noise past a very
+low threshold as a recording starts. With levels within the noise, about 1 still start in 300 made a
+call at a threshold of 3.5 × noise, and none of 5,000 at 4 × noise, or at the default.
+
 ## Calibrating a real wall
 1. Write a scene with your `wall` and `sensors`, and a throw at each place that you'll tap. Four
    toward the corners do well. Their times only give the order, and their forces don't matter.
@@ -106,9 +125,9 @@ rattled, huddled cabinet that's described below has been seen to need more than 
 cabinet has one speed for every direction. On such a wall, hits are misplaced or become free throws,
 and the taps may not fit at all.
 
-- `noise` is the root mean square of the noisiest sensor's first 5 ms. Taps are heard with the
-  scene's `threshold`, or else this noise's default. The first onset begins a tap, and so does any
-  that follows 15 ms with none.
+- `noise` is the root mean square of the noisiest sensor's first 5 ms, about that sensor's own mean.
+  Taps are heard as departures from the resting levels, with the scene's `threshold`, or else this
+  noise's default. The first onset begins a tap, and so does any that follows 15 ms with none.
 - `speed` is the least-squares fit of all the taps' first onsets to their distances.
 - `echo` is the multiple of 10 at which the simulated wall's loudness rises and falls most like the
   taps'. If the taps don't fit with that, the better of its neighbors is tried.
@@ -125,13 +144,15 @@ It refuses, with exit code 1, for the first of these reasons that applies.
 
 test/calibration.sh tries 1,000 simulated walls like the one above, with `noise 40`, any echo and
 speeds from 500 to 3000. With four taps of force 30 or more, the speed was within 0.27% and the echo
-within 6, and none was refused. Other trials had rare refusals, mostly on a wall with little noise
-and an echo from 1 to 6, where the taps may fit neither `echo 0` nor `echo 10`. A noisier wall needs
-harder taps: at `noise 120`, a sensor can miss one of force 30. No real wall has been tried.
+within 6, and none was refused. It tries 90 of them again with levels added, and they do as well.
+Other trials had rare refusals, mostly on a wall with little noise and an echo from 1 to 6, where
+the taps may fit neither `echo 0` nor `echo 10`. A noisier wall needs harder taps: at `noise 120`, a
+sensor can miss one of force 30. No real wall has been tried.
 
 ## How the controller works
 Once its tables are built it uses only integers, apart from a square root. It samples at 250 kHz, and
 makes its calls at the end of a 1 ms block.
+- src/levels.stet takes each sensor's resting level off a recording's samples.
 - src/detector.stet finds onsets against a ring of 16 samples.
 - src/feed.stet queues them, src/listener.stet hands them over in order, and they wait in rings of 32.
 - src/locate.stet searches 512 × 512 cells through three levels of integer delay tables (1 MB).
@@ -235,7 +256,8 @@ the noise alone can cross it, so every sample has to be made, on one core. An ho
 
 ## What's proved, and what's only tested
 The numbers are those of the rules in NOTES.md. Each proof is about calls that don't panic, and
-starts from the samples that the detectors are given, whether simulated or recorded.
+starts from the samples that the detectors are given, whether simulated or recorded. A
+recording's have had their levels taken off by then.
 
 ### Proved
 1. While balls remain, a hit uses one. It earns and names the most valuable target that covered its
@@ -258,8 +280,8 @@ starts from the samples that the detectors are given, whether simulated or recor
    wall, takes it for an echo or has a full ring. A hit drops no onsets but its own and those that
    are taken for its echoes, and only a free throw makes the controller ignore the wall.
 
-   All the work from samples to verdict (`Listener.hear` and `Listener.decide`) ends, and never
-   allocates. A row of samples takes one pass of a detector. Deciding takes at most four full queues
+   All the work from those samples to a verdict (`Listener.hear` and `Listener.decide`) ends, and
+   never allocates. A row takes one pass of a detector. Deciding takes at most four full queues
    of onsets, with 4 tests for an echo each. A verdict then takes at most 64 searches, of at most
    4,096 patches each. Its own tests for echoes aren't counted, but go over rings of a fixed size.
    Nor is its test for a jolt, which goes over the patches once. That one verdict fits in 20 ms is
@@ -303,5 +325,7 @@ onsets to a controller with the measured settings. That `play` then does the sam
   `reach`, the queue's size and the other margins in src/waves.stet have tests of their own.
 - That each judged call is announced.
 - Reading a recording, that it's heard live, and that it gives the simulated game (rule 9).
+- Measuring the resting levels and taking them off (rules 12 and 13), and that holding back the
+  first millisecond for that delays no call.
 - Finding taps, how near `calibrate`'s settings are to the truth, and its reasons for refusing.
 - The rest of the scene reader, the lights, the map and all that's printed.
