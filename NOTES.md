@@ -1,10 +1,7 @@
 # Notes
 
 ## Open questions
-- Which comes first where rules 9 and 12 clash? A level within the noise can't always be told from
-  noise or faint sound on a wall that rests at 0. For now the doubt goes to rule 9, so such a level
-  is taken as 0. That can earn a call at the very start if the threshold is barely above the noise,
-  and rule 9 can still fail for a pile of strikes at the start. README.md has the figures.
+None.
 
 ## Rules that must always hold
 1. My hit is judged against where the targets were when the ball struck, as the cabinet estimates
@@ -32,6 +29,14 @@
 12. A still wall makes no call because of the levels that its sensors rest at.
 13. If a recording begins with 5 ms of stillness, adding a level to each sensor, short of clipping,
     leaves each firm, lone ball one hit within 6 cm, and `calibrate` as accurate as before.
+14. Where a level within the noise can't be told from 0, it's taken as 0. On a still wall that's a
+    level under about 0.4 × noise, or twice that for the first 5 ms. It limits rule 12: at a
+    threshold of 3.5 × noise, about 1 still start in 300 makes a call, and none was seen at 4 × noise
+    or the default. Rule 9 can still fail for dozens of strikes at the start, on a very noisy wall.
+15. Lost rows never shift the game's clock. A later hit is judged and listed at its own time in the
+    recording.
+16. A recording with no gap pays nothing for gaps: it gives exactly what it would if they were
+    refused, as fast and as promptly.
 
 ## Other rules
 - A wall so large or slow that rule 5's deadline couldn't be met is refused. Poor layouts of the
@@ -65,9 +70,11 @@
   blank line or a byte-order mark is wrong. A recording with no whole first line has a wrong header.
 - A sample that's more than the 16-bit range from its sensor's level is heard at full scale.
 - A recording of under 1 ms gives no levels, so `calibrate` hears no taps in it.
-- A wrong header prints nothing on standard output. A wrong row stops the lights at that row's time.
-- With `--to`, `watch` and `lights` read no row from that time on, so a wrong one there goes
-  unnoticed. If the recording ends sooner, the lights go on with no more calls.
+- A wrong header prints nothing on standard output. A wrong row stops the game 4 µs after the last
+  good one, and its message expects that time, even though a gap would have been accepted.
+- With `--to`, `watch` and `lights` read no more once the rows have reached that time, so a wrong one
+  there goes unnoticed. If that time is in a gap, they do read the row that ends it. If the
+  recording ends sooner, the lights go on with no more calls.
 - `watch` keeps time from its first frame. If a live recording stalls, it catches up afterward.
 - `calibrate` skips the scene's `speed`, `echo` and `noise` lines, even ones with mistakes.
 - `calibrate`'s `echo` is always a multiple of 10. If the nearest would break rule 11, it tries the
