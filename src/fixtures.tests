@@ -59,7 +59,8 @@ pub fn rows_of(samples: [i16]) -> List<Row> {
 // A recording of these rows, up to the time `until`.
 pub fn batches_of(rows: [List<Row>; 4], until: Int) -> List<Batch> {
   List.filled_by(until.ceil_div(row_micros), at => {
-    Batch { rows: map_four(rows, heard => heard[at]), until: min((at + 1) * row_micros, until) }
+    from = at * row_micros
+    Batch { rows: map_four(rows, heard => heard[at]), from, until: min(from + row_micros, until) }
   })
 }
 

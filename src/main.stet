@@ -92,7 +92,7 @@ fn play(loaded: Scene) {
 
 // Buffered output is flushed before each read, so no call waits for more samples.
 fn play_recording(loaded: Scene, file: cli.FileOrDash) {
-  var recording = Recording(io.reader_or_stdin(file.path()))
+  var recording = Recording(io.reader_or_stdin(file.path()), max_gap: 0)
   (locator, edges) = (Locator(loaded.cabinet), Edges(loaded.cabinet))
   var live = Live(loaded, locator, edges)
   io.with_stdout(write => report.scores(loaded, write, announce => {
@@ -163,13 +163,13 @@ fn project_recording<E>(
   display: fn(Film) -> Bool fails E,
 ) {
   (loaded, end) = (load(file, :recording), span.to.map(to => to * 1000))
-  var recording = Recording(io.reader_or_stdin(heard.path()), stop: end)
+  var recording = Recording(io.reader_or_stdin(heard.path()), max_gap: 0, stop: end)
   project_live(loaded, edit recording, span.first_frame(), end, display)
 }
 
 fn calibrate(file: cli.File, heard: cli.FileOrDash) {
   plan = Plan(read_draft(file, :calibration))
-  var recording = Recording(io.reader_or_stdin(heard.path()))
+  var recording = Recording(io.reader_or_stdin(heard.path()), max_gap: 0)
   settings = plan.calibrate(() => recording.next())
   io.with_stdout(write => write(settings.lines()))
 }

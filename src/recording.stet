@@ -6,36 +6,53 @@ import ./cabinet { Row, row_micros, row_samples, sample_micros, sensor_count }
 
 pub const header = "microseconds,sensor1,sensor2,sensor3,sensor4"
 
-// A row of samples from each sensor, which were heard up to the time `until`. A recording's last
-// may be filled out with zeros. Any onset that those touch is known after `until`.
-pub data Batch { rows: [Row; sensor_count], until: Int }
+// A sampler may lose this many rows in a run, which is a second's.
+pub const max_gap_rows = 250_000
 
-pub data WrongLine { recording: Text, line: Int }
+// Each sensor's samples from the time `from` up to `until`, in their places in one Row. The rest of
+// that is zeros. If `from` is later than the end of the batch before, there's a gap between them.
+pub data Batch { rows: [Row; sensor_count], from: Int, until: Int }
+
+// The places in its rows that a batch's samples start and end at.
+pub fn Batch.lanes(self) -> (Size, Size) {
+  start = @rows[0].number * row_micros
+  ((@from - start) / sample_micros, (@until - start) / sample_micros)
+}
+
+pub data Losses { gaps: Size = 0, rows: Size = 0 }
+
+pub data WrongLine { recording: Text, line: Int, time: Int = 0 }
 
 pub WrongLine is Shown {
   fn text(self) -> Text {
     expected = if @line == 1 {
       header
     } else {
-      "the time {(@line - 2) * sample_micros}, and four samples from -32768 to 32767"
+      "the time {@time}, and four samples from -32768 to 32767"
     }
 
     "{@recording}: line {@line}: expected {expected}"
   }
 }
 
+type Samples = [i16; sensor_count]
+
 pub type Recording {
   input: io.Reader,
   stop: Int?,
-  time: Size = 0,  // That of the next line.
+  max_gap: Size,
+  time: Size = 0,  // That of the next line, unless there's a gap.
   state: State = :open,
+  pub readonly losses: Losses = Losses {},
 }
 
-type State = open | ended | wrong
+// A gap is only found by reading the line after it, whose samples then wait for their turn.
+type State = open | after_gap(Samples) | ended | wrong
 
-// Checks the header. No line is read from the time `stop` on.
-pub fn Recording.new(take input: io.Reader, stop: Int? = none) -> Recording {
-  var recording = Recording { input, stop }
+// Checks the header. A gap of over `max_gap` rows is wrong. No more is read once the lines have
+// reached the time `stop`.
+pub fn Recording.new(take input: io.Reader, max_gap: Size, stop: Int? = none) -> Recording {
+  var recording = Recording { input, stop, max_gap }
   if not recording.skip(header) or not (recording.skip("\n") or recording.skip("\r\n")) {
     fail WrongLine { recording: recording.input.name, line: 1 }
   }
@@ -52,22 +69,42 @@ fn Recording.skip(edit self, text: Str) -> Bool {
 
 // Returns none at the end. It fails at a wrong line only once it has given all that came before.
 pub fn Recording.next(edit self) -> Batch? {
-  start = @time
-  var rows = [Row { number: start / row_micros, samples: [0; row_samples] }; sensor_count]
-  for at in 0..row_samples {
+  var batch = batch_at(@time)
+  for at in batch.lanes().0..row_samples {
     samples = @read_line() else break
-    for sensor, sample in samples { rows[sensor].samples[at] = sample }
+    batch.add(at, samples)
   }
 
-  if @time > start { return Batch { rows, until: @time } }
+  if batch.until > batch.from { return batch }
+
+  // The line after a gap is a batch of its own, so that what fell due meanwhile waits for no more.
+  if @state is :after_gap(samples) {
+    @state = :open
+    batch = batch_at(@time - sample_micros)
+    batch.add(batch.lanes().0, samples)
+    return batch
+  }
+
   if @state is :wrong {
-    fail WrongLine { recording: @input.name, line: @time / sample_micros + 2 }
+    line = @time / sample_micros - @losses.rows + 2
+    fail WrongLine { recording: @input.name, line, time: @time }
   }
 
   none
 }
 
-fn Recording.read_line(edit self) -> [i16; sensor_count]? {
+fn batch_at(time: Size) -> Batch {
+  rows = [Row { number: time / row_micros, samples: [0; row_samples] }; sensor_count]
+  Batch { rows, from: time, until: time }
+}
+
+fn Batch.add(edit self, at: Size, samples: Samples) {
+  for sensor, sample in samples { @rows[sensor].samples[at] = sample }
+  @until += sample_micros
+}
+
+// Returns the next line's samples, if they follow straight on from the last.
+fn Recording.read_line(edit self) -> Samples? {
   if @state is not :open or (@stop is some(stop) and @time >= stop) { return none }
   var line = Line {}
   while @input.fill(1) > 0 {
@@ -80,13 +117,26 @@ fn Recording.read_line(edit self) -> [i16; sensor_count]? {
     }
 
     @input.skip(end + 1)
-    samples = line.samples_at(@time)
-    if samples is none { @state = :wrong } else { @time += sample_micros }
-    return samples
+    if line.row() is some((time, samples)) and @may_go_to(time) {
+      lost = (time - @time) / sample_micros
+      @time = time + sample_micros
+      if lost == 0 { return samples }
+      @losses = Losses { gaps: @losses.gaps + 1, rows: @losses.rows + lost }
+      @state = :after_gap(samples)
+    } else {
+      @state = :wrong
+    }
+
+    return none
   }
 
   @state = :ended
   none
+}
+
+fn Recording.may_go_to(self, time: Int) -> Bool {
+  latest = if @time == 0 { 0 } else { @time + @max_gap * sample_micros }
+  @time <= time <= latest and time % sample_micros == 0
 }
 
 // What the bytes of a line have said so far. Its first number is the time.
@@ -118,11 +168,11 @@ fn Line.add(edit self, byte: u8) {
   }
 }
 
-// The samples, if the line is a whole row for this time.
-fn Line.samples_at(self, time: Int) -> [i16; sensor_count]? {
+// The time and the samples, if the line is a whole row.
+fn Line.row(self) -> (Int, Samples)? {
   if @last is not :digit | :carriage_return { return none }
-  if @column < sensor_count or @numbers[0] != time { return none }
+  if @column < sensor_count { return none }
   var samples = [i16(0); sensor_count]
   for sensor, edit sample in samples { sample = try i16.of(@numbers[1 + sensor]) }
-  samples
+  (@numbers[0], samples)
 }
