@@ -68,12 +68,65 @@ pub fn simulated_batches(take wall: Wall, until: Int) -> List<Batch> {
   batches_of(wall.rows(0, until.ceil_div(row_micros)), until)
 }
 
+// The batches that are read if the sampler loses the rows in each span of time. Those are in order.
+pub fn losing(spans: [(Int, Int)], batches: [Batch]) -> List<Batch> {
+  var kept = List<Batch>(), next = 0
+  for batch in batches {
+    var part = Batch { ..batch, until: batch.from }
+    for time in batch.from..batch.until by sample_micros {
+      while spans.get(next) is some((_, until)) and until < time { next += 1 }
+      (from, until) = spans.get(next) else (-1, -1)
+      if time < from or time > until {
+        part.until += sample_micros
+        continue
+      }
+
+      if part.until > part.from { kept.push(trimmed(part)) }
+      if time == until {
+        kept.push(trimmed(Batch { ..batch, from: time, until: time + 4 }))
+      }
+
+      (part.from, part.until) = (time + sample_micros, time + sample_micros)
+    }
+
+    if part.until > part.from { kept.push(trimmed(part)) }
+  }
+
+  kept
+}
+
+fn trimmed(take batch: Batch) -> Batch {
+  (first, end) = batch.lanes()
+  for edit row in batch.rows {
+    for at, edit sample in row.samples {
+      if at < first or at >= end { sample = 0 }
+    }
+  }
+
+  batch
+}
+
+// Gaps of any length, in order, with a leaning toward short ones and toward the very start.
+pub fn any_gaps(edit rng: random.Rng, before: Int) -> List<(Int, Int)> {
+  var gaps = List<(Int, Int)>(), time = 0
+  spacing = [2, 30, 300, 3000][rng.below(4)]
+  for _ in 0..[1, 3, 1000][rng.below(3)] {
+    from = time + sample_micros * rng.between(1, spacing)
+    time = from + sample_micros * rng.between(1, [2, 30, 300, 3000][rng.below(4)])
+    if time >= before { break }
+    gaps.push((from, time))
+  }
+
+  gaps
+}
+
 // The recording that sensors would make if they rested at these levels. A converter clips.
 pub fn resting_at(levels: [Int; 4], batches: [Batch]) -> List<Batch> {
   var shifted = copy batches
   for edit batch in shifted {
+    (first, end) = batch.lanes()
     for sensor, edit row in batch.rows {
-      for edit sample in row.samples[..(batch.until - row.number * row_micros) / sample_micros] {
+      for edit sample in row.samples[first..end] {
         sample = i16((Int(sample) + levels[sensor]).clamp(-32_768, 32_767))
       }
     }

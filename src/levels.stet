@@ -3,7 +3,7 @@
 // The levels come from a recording's first 5 ms. A call can be due sooner than that, so they're
 // first measured roughly, at the end of the first block.
 import ./cabinet {
-  Magnitude, Sensor, block_micros, row_micros, row_samples, sample_micros, sensor_count,
+  Magnitude, Sensor, block_micros, block_samples, row_samples, sample_micros, sensor_count,
 }
 import ./recording { Batch }
 
@@ -14,7 +14,8 @@ pub type Levels = [i16; sensor_count]
 
 pub type Gauge {
   noise_peak: Magnitude,
-  start: List<Batch> = [],  // The recording's first, up to the end of its stillness.
+  start: List<Batch> = [],  // The recording's first, as far as the levels need them.
+  count: Size = 0,          // How many samples those have from each sensor.
   levels: Levels = [0; sensor_count],
 }
 
@@ -23,34 +24,48 @@ pub fn Gauge.new(noise_peak: Magnitude) -> Gauge { Gauge { noise_peak } }
 // Takes the recording's next batch, and passes on its departures from the levels. Those of the
 // first block wait for its end, before which no onset can be known.
 pub fn Gauge.pass(edit self, batch: Batch, hear: fn(Batch, Levels)) {
-  had = @start.last()?.until else 0
-  if had < still_micros { @start.push(batch) }
+  (had, had_few) = (@start.last()?.until else 0, @count < block_samples)
+  if had < still_micros or had_few {
+    @start.push(batch)
+    @count += (batch.until - batch.from) / sample_micros
+  }
+
   if batch.until < block_micros { return }
+  if had < block_micros
+      or had < still_micros <= batch.until
+      or (had_few and @count >= block_samples) {
+    @measure(if batch.until < still_micros { block_micros } else { still_micros })
+  }
+
   if had < block_micros {
-    @measure(block_micros)
     for held in @start[..@start.size - 1] { hear(@departures(held), @levels) }
-  } else if had < still_micros <= batch.until {
-    @measure(still_micros)
   }
 
   hear(@departures(batch), @levels)
 }
 
+// If gaps leave less than a block's samples before `until`, it takes the first block's worth that
+// came, once they all have.
 fn Gauge.measure(edit self, until: Int) {
   for sensor, edit level in @levels {
-    level = level_of(samples_before(until, @start, sensor), @noise_peak)
+    var samples = samples_before(until, @start, sensor)
+    if samples.size < block_samples <= @count {
+      samples = copy samples_before(Int.max_value(), @start, sensor)[..block_samples]
+    }
+
+    level = level_of(samples, @noise_peak)
   }
 }
 
 // A detector takes 16 bits, so a departure beyond those is clipped, as a converter would have it.
 simd fn Gauge.departures(self, batch: Batch) -> Batch {
-  recorded = i32((batch.until - batch.rows[0].number * row_micros) / sample_micros)
+  (first, end) = batch.lanes()
   var rows = batch.rows
   for sensor, row in batch.rows {
     var samples = row.samples
     for k in 0..row_samples {
       departure = (i32(samples[k]) - i32(@levels[sensor])).clamp(-32_768, 32_767)
-      samples[k] = if i32(k) < recorded { i16(departure) } else { 0 }
+      samples[k] = if i32(first) <= i32(k) < i32(end) { i16(departure) } else { 0 }
     }
 
     rows[sensor].samples = samples
@@ -59,11 +74,12 @@ simd fn Gauge.departures(self, batch: Batch) -> Batch {
   Batch { ..batch, rows }
 }
 
-// One sensor's samples, from the start of a recording that reaches the time `until`.
+// One sensor's samples from the start of a recording, apart from any that were lost.
 pub fn samples_before(until: Int, start: [Batch], sensor: Sensor) -> List<Int> {
-  var samples = start.flat_map(batch => batch.rows[sensor].samples.map(sample => Int(sample)))
-  samples.truncate(until / sample_micros)
-  samples
+  start.flat_map(batch => {
+    (first, end) = Batch { ..batch, until: until.clamp(batch.from, batch.until) }.lanes()
+    batch.rows[sensor].samples[first..end].map(sample => Int(sample))
+  })
 }
 
 // The mean of the middle half of a sensor's first samples, which a stray sound hardly moves.
@@ -82,8 +98,11 @@ fn level_of(samples: [Int], noise_peak: Magnitude) -> i16 {
 // How far noise and sound could have moved the level that these samples give. On a still wall,
 // 5 ms leave a doubt of about 0.4 times the noise.
 fn doubt(samples: [Int], noise_peak: Magnitude) -> Int {
-  by_chance = (3 * spread(samples)).ceil_div(2 * samples.size.isqrt())
   by_loud_sound = max(spread(samples) - noise_spread(samples, noise_peak), 0)
+
+  // Among fewer samples, the other doubts could hide a level that's high enough to make an onset.
+  if samples.size < block_samples { return by_loud_sound }
+  by_chance = (3 * spread(samples)).ceil_div(2 * samples.size.isqrt())
 
   // Sound can hide in the noise, but unlike a level it comes and goes.
   by_faint_sound = spread(samples.chunks(samples.size / 5).map(part => mean(part)))

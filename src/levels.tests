@@ -1,7 +1,7 @@
 import random
-import ./cabinet { Cabinet }
+import ./cabinet { Cabinet, row_micros }
 import ./fixtures {
-  any_strike, ball, batches_of, cabinet_of, recording, resting_at, rows_of, sheet,
+  any_gaps, any_strike, ball, batches_of, cabinet_of, losing, recording, resting_at, rows_of, sheet,
   simulated_batches,
 }
 import ./vibration { Acoustics, Strike, Wall }
@@ -22,6 +22,30 @@ test "each batch is passed on once, less its levels, and a last row is still fil
   wall = Wall(sheet(), Acoustics { noise: 0 }, [ball(5056, 60, 60)])
   sound = simulated_batches(wall, until: each(1000, 1004, 4996, 5000, 5056, 8000))
   expect passed(resting_at([300, -1, 0, -9000], sound), noise_peak: 138) == sound
+}
+
+test "lost rows count toward no level, and stay silent" {
+  var rng = random.new(each(0..100))
+  still = simulated_batches(Wall(sheet(), Acoustics { noise: 0 }, []), until: 14_000)
+  gappy = losing(any_gaps(edit rng, before: 14_000), still)
+  expect passed(resting_at([300, -1, 0, -9000], gappy), noise_peak: 138) == gappy
+}
+
+fn final_levels(batches: [Batch], acoustics: Acoustics) -> Levels {
+  var gauge = Gauge(acoustics.noise_peak())
+  for batch in batches {
+    gauge.pass(batch, (_, _) => {})
+  }
+
+  gauge.levels
+}
+
+test "if a gap takes nearly all of the first 5 ms, the levels come from the rows after it" {
+  acoustics = Acoustics { seed: each(0..20) }
+  still = simulated_batches(Wall(sheet(), acoustics, []), until: 10_000)
+  gappy = losing([(each(4, 40, 996), 8000)], still)
+  found = final_levels(resting_at([0, 100, -9000, 0], gappy), acoustics)
+  expect found[0] == 0 and (found[1] - 100).abs() <= 10 and (found[2] + 9000).abs() <= 10
 }
 
 test "a departure that's beyond 16 bits is heard at full scale" {
