@@ -157,6 +157,31 @@ pub inline fn Detector.hear(edit self, row: Row) -> Detection? {
   completed
 }
 
+// Takes as much of a row as has come by the time `until`, and returns the onset that's known by
+// then, if there is one. The row is still to be heard, and won't give that onset again.
+pub fn Detector.glimpse(edit self, row: Row, until: Int) -> Detection? {
+  proved require row.number >= @next_row
+
+  claim if result is some(found) {
+    found.is_prompt()
+      and (old self).earliest_time() <= found.onset.time < @earliest_time()
+      and (old self).earliest_known() <= found.known_at <= @earliest_known()
+  } else {
+    self == old self
+  }
+
+  claim @earliest_known() == (old self).earliest_known()
+  claim never allocates
+  claim terminates
+
+  if not (0 < @samples_to_measure <= row_samples) { return none }
+  var ahead = copy self
+  found = try ahead.hear(row)
+  if found.known_at > until { return none }
+  @samples_to_measure = 0
+  found
+}
+
 // The level that each of a row's samples has to pass, and the ring's total after them all.
 inline fn Detector.triggers(self, magnitudes: Lanes) -> (Lanes, i32) {
   proved require are_magnitudes(magnitudes)

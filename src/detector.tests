@@ -48,6 +48,19 @@ test "a row at a time is the same as a sample at a time" (spikes: List<(u16, i16
   expect onsets_in(samples) == samples.filter_map(sample => plain.step(Int(sample).abs()))
 }
 
+test "an onset that's known within a row is given by a glimpse of it, and only once" {
+  // The block ends half way through row 62, and this onset's last sample is the block's.
+  var samples = List.filled(64 * row_samples, i16(0))
+  (samples[968], samples[999]) = (1000, 2000)
+  rows = rows_of(samples)
+  var detector = Detector(sheet())
+  for row in rows[..62] { expect detector.hear(row) is none }
+  expect detector.glimpse(rows[62], until: 3996) is none
+  expect detector.glimpse(rows[62], until: 4000)?.onset == onsets_in(samples)[0]
+  expect detector.glimpse(rows[62], until: 4004) is none
+  expect rows[62..].all(row => detector.hear(row) is none)
+}
+
 // A sample of `height` comes some samples before an onset, over a hum that raises the trigger.
 fn follows_stir(height: i16, before: Size, noise_peak: Magnitude = 138) -> Bool {
   var samples = List.filled(640, i16(30))

@@ -100,6 +100,29 @@ pub simd fn Feed.hear(edit self, rows: [Row], decided: Int) {
   @detector = detector
 }
 
+// Like `hear`, for as much of the next row as has come by the time `until`.
+pub fn Feed.glimpse(edit self, row: Row, until: Int, decided: Int) {
+  claim @taken() == (old self).taken()
+  claim every time: Int {
+    if (old self).is_after(time) { @is_after(time) }
+  }
+
+  claim every time: Int {
+    if time <= decided and (old self).is_known_from(time) { @is_known_from(time) }
+  }
+
+  claim never allocates
+  claim terminates
+
+  if row.number < @detector.next_row { return }
+  detection = @detector.glimpse(row, until) else return
+  if detection.known_at <= decided { panic("a sensor is heard before its time is decided") }
+  if @end - @first == capacity { panic("a sensor is heard at most a window ahead") }
+  @slots[@end % capacity] = detection
+  @end += 1
+  @found = proof_only(@found + [detection])
+}
+
 pub fn Feed.peek(self) -> Detection? {
   if @first < @end { @slots[@first % capacity] } else { none }
 }

@@ -47,6 +47,14 @@ pub fn Listener.hear(edit self, sensor: Sensor, rows: [Row]) {
   @feeds[sensor].hear(rows, @decided)
 }
 
+// Hears a sensor up to a time that's within a row. The whole row is still to be heard.
+pub fn Listener.glimpse(edit self, sensor: Sensor, row: Row, until: Int) {
+  claim never allocates
+  claim terminates
+
+  @feeds[sensor].glimpse(row, until, @decided)
+}
+
 // Returns the next verdict, if it's given by `until`. Every sensor must have been heard that far,
 // which `hear` checks.
 pub fn Listener.decide(edit self, until: Int) -> Ruling? {

@@ -7,10 +7,12 @@ import ./locate { Locator }
 import ./recording { Batch }
 import ./referee { Call, Referee, has_given }
 import ./scene { Scene }
+import ./splicer { Splicer }
 
 pub type Live {
   pub readonly referee: Referee,
   gauge: Gauge,
+  splicer: Splicer = Splicer(),
   listener: Listener,
   // Every call that's made by this time has been given.
   pub readonly played_until: Int = 0,
@@ -35,8 +37,14 @@ pub fn Live.hear<E>(edit self, batch: Batch, announce: fn(Call) fails E) fails E
   claim if succeeds { @listener.controller.owes_nothing_before(batch.until + 1) }
 
   @gauge.pass(batch, (departures, _) => {
-    for sensor, row in departures.rows { @listener.hear(sensor, [row]) }
+    @splicer.pass(departures, rows => {
+      for sensor, row in rows { @listener.hear(sensor, [row]) }
+    })
   })
+
+  if @splicer.unfinished is some(rows) {
+    for sensor, row in rows { @listener.glimpse(sensor, row, batch.until) }
+  }
 
   while @listener.decide(batch.until) is some(ruling) { announce(@referee.judge(ruling)) }
   @played_until = batch.until

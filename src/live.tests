@@ -1,8 +1,8 @@
 import random
-import ./cabinet { Cabinet, block_micros, frame_micros, row_micros, sample_micros }
+import ./cabinet { Cabinet, block_micros, frame_micros, sample_micros }
 import ./fixtures {
-  any_acoustics, any_layout, any_levels, any_place, any_strike, ball, batches_of, cabinet_of,
-  map_four, moved, resting_at, rows_of, sheet, simulated_batches,
+  any_acoustics, any_gaps, any_layout, any_levels, any_place, any_strike, ball, batches_of,
+  cabinet_of, losing, map_four, moved, resting_at, rows_of, sheet, simulated_batches,
 }
 import ./session
 import ./target { Target }
@@ -11,12 +11,14 @@ import ./vibration { Acoustics, Strike, Wall, max_noise }
 // Checks that each call is announced as soon as it's due.
 fn calls_heard(scene: Scene, batches: [Batch]) -> List<Call> {
   (locator, edges) = (Locator(scene.cabinet), Edges(scene.cabinet))
-  var live = Live(scene, locator, edges), calls = List<Call>()
+  var live = Live(scene, locator, edges), calls = List<Call>(), heard_until = 0
   for batch in batches {
     live.hear(batch, call => {
-      expect batch.until - row_micros < call.made_at <= batch.until
+      expect heard_until < call.made_at <= batch.until
       calls.push(call)
     })
+
+    heard_until = batch.until
   }
 
   calls
@@ -121,6 +123,27 @@ test "after 5 ms of stillness, a firm ball is one hit within 6 cm, whatever the 
   expect calls[0].verdict is :hit(hit) and hit.impact.place.distance(place) <= 60.0
 }
 
+test "gaps in the stillness between throws change no call, even one that falls due in them" {
+  set_time_limit(120s)
+  var rng = random.new(each(0..20))
+  acoustics = Acoustics { noise: 0 }
+  cabinet = Cabinet { ..cabinet_of(600, 600, speed: 1000, inset: 20), echo: rng.below(3) * 5 }
+  strikes = List.filled_by(4, index => {
+    moved(any_strike(edit rng, cabinet, before: 1), to: 8000 + index * 15_000 + rng.below(1000))
+  })
+
+  gaps = strikes.map(strike => {
+    from = strike.moment.round_up(sample_micros) + 2600
+    (from, from + sample_micros * rng.between(1, [250, 2000][rng.below(2)]))
+  })
+
+  path = [any_place(edit rng, cabinet), any_place(edit rng, cabinet)]
+  targets: List<Target> = [Target { name: "duck", points: 5, radius: 200, lap: 30_000, path }]
+  scene = Scene { cabinet, acoustics, balls: 9, targets, strikes }
+  sound = simulated_batches(Wall(cabinet, acoustics, strikes), until: 70_000)
+  expect calls_heard(scene, losing(gaps, sound)) == session.play(scene)
+}
+
 // Bursts that no wall would make: spikes, steps, static and full scale. The sensors' bursts are
 // often timed like a ball's, so that they get past the search.
 fn wild_samples(edit rng: random.Rng, cabinet: Cabinet, ticks: Int) -> [List<i16>; 4] {
@@ -142,7 +165,7 @@ fn wild_samples(edit rng: random.Rng, cabinet: Cabinet, ticks: Int) -> [List<i16
   samples
 }
 
-test "whatever the samples, each call is within a frame, and no onset is in two hits" {
+test "whatever the samples and gaps, each call is within a frame, and no onset is in two hits" {
   set_time_limit(120s)
   var rng = random.new(each(0..40))
   acoustics = any_acoustics(edit rng)
@@ -150,7 +173,8 @@ test "whatever the samples, each call is within a frame, and no onset is in two 
   scene = Scene { cabinet, acoustics, balls: 9, targets: [], strikes: [] }
   rows = map_four(wild_samples(edit rng, cabinet, ticks: 32_000), heard => rows_of(heard))
   var used = Set<(Int, Int)>()
-  for call in calls_heard(scene, batches_of(rows, until: 128_000)) {
+  gaps = if each(false, true) { any_gaps(edit rng, before: 128_000) } else { [] }
+  for call in calls_heard(scene, losing(gaps, batches_of(rows, until: 128_000))) {
     match call.verdict {
       :unlocated(heard_at) => expect call.made_at - heard_at <= frame_micros
       :hit(hit) => {
