@@ -12,7 +12,7 @@ import ./lights { Show }
 import ./live { Live }
 import ./locate { Locator }
 import ./projector { Projector, project_live }
-import ./recording { Recording, WrongLine }
+import ./recording { Recording, WrongLine, max_gap_rows }
 import ./referee
 import ./report
 import ./scene { Draft, Mistake, Purpose, Scene, max_milliseconds }
@@ -92,12 +92,16 @@ fn play(loaded: Scene) {
 
 // Buffered output is flushed before each read, so no call waits for more samples.
 fn play_recording(loaded: Scene, file: cli.FileOrDash) {
-  var recording = Recording(io.reader_or_stdin(file.path()), max_gap: 0)
+  var recording = Recording(io.reader_or_stdin(file.path()), max_gap_rows)
   (locator, edges) = (Locator(loaded.cabinet), Edges(loaded.cabinet))
   var live = Live(loaded, locator, edges)
-  io.with_stdout(write => report.scores(loaded, write, announce => {
-    while recording.next() is some(batch) { live.hear(batch, announce) }
-  }))
+  io.with_stdout(write => {
+    report.scores(loaded, write, announce => {
+      while recording.next() is some(batch) { live.hear(batch, announce) }
+    })
+
+    report.losses(recording.losses, write)
+  })
 }
 
 fn write_films(films: [Film]) {
@@ -163,7 +167,7 @@ fn project_recording<E>(
   display: fn(Film) -> Bool fails E,
 ) {
   (loaded, end) = (load(file, :recording), span.to.map(to => to * 1000))
-  var recording = Recording(io.reader_or_stdin(heard.path()), max_gap: 0, stop: end)
+  var recording = Recording(io.reader_or_stdin(heard.path()), max_gap_rows, stop: end)
   project_live(loaded, edit recording, span.first_frame(), end, display)
 }
 

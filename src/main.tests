@@ -529,3 +529,129 @@ test "calibrate takes no level for noise, and a stuck sensor misses its tap" wit
       == CommandResult { exit_code: 1, stderr: "tosswall: sensor 3 missed tap 1\n" }
   })
 }
+
+// The recording, less the rows in each span of time.
+fn losing(spans: [(Int, Int)], heard: Str) -> Text {
+  var kept = copy heard
+  for (from, until) in spans {
+    (_, some(rest)) = kept.cut_text("\n{until},") else panic("a row ends the gap")
+    kept = "{rows_before(kept, from)}\n{until},{rest}"
+  }
+
+  kept
+}
+
+// The rows of a wall with no noise that's still from one time until another.
+fn still_rows(from: Int, until: Int) -> Text {
+  List.filled_by((until - from) / 4, tick => "{from + 4 * tick},0,0,0,0\n").join("")
+}
+
+const csv_header = "microseconds,sensor1,sensor2,sensor3,sensor4\n"
+
+// Runs a test's commands beside the file "scene", for a board with a slow duck, and gives them
+// that.
+fn with_slow_duck(noise: Int, commands: fn(Str)) {
+  wall = board.replace("noise 4", "noise {noise}").replace("lap 40", "lap 2000") + "balls 3\n"
+  scenarios.run(main, autostart: false, files: [("scene", wall)], () => commands(wall))
+}
+
+test "play carries on after a lost row, and says so, but calibrate refuses it" with scenarios {
+  with_slow_duck(noise: 0, _ => {
+    scenarios.write_file("wall.csv", csv_header + still_rows(0, 6000) + still_rows(6004, 7000))
+    totals = "\nScore 0. Thrown 0, located 0, free throws 0, balls left 3.\nGaps 1, rows lost 1.\n"
+    expect run_command("play scene --recording wall.csv")
+      == CommandResult { stdout: heading + totals }
+
+    scenarios.write_file("scene", plank + "throw 1 at 100,100 force 50")
+    stderr = "tosswall: wall.csv: line 1502: "
+      + "expected the time 6000, and four samples from -32768 to 32767\n"
+    expect run_command("calibrate scene --recording wall.csv")
+      == CommandResult { exit_code: 1, stderr }
+  })
+}
+
+test "the targets move on in a gap, and a later hit has its own time" with scenarios {
+  with_slow_duck(noise: 4, wall => {
+    start = record(wall + "throw 531 at 312,300 force 40", 6)
+    rest = run_command("samples recorded --from 506 --to 535").stdout
+    expect run_command("play scene --recording -", start + rest[csv_header.size..]).stdout
+      == heading
+        + "     531.000      311,299       ?          2    3.000      50      2  duck +50\n"
+        + "\nScore 50. Thrown 0, located 1, free throws 0, balls left 2.\n"
+        + "Gaps 1, rows lost 125000.\n"
+  })
+}
+
+const slow_duck_call =
+  "       6.000      104,299       ?          2    3.000      50      2  duck +50\n"
+
+test "a gap may be a second long, and each is counted" with scenarios {
+  with_slow_duck(noise: 0, wall => {
+    input = record(wall + "throw 6 at 102,300 force 40", 31)
+      + still_rows(31_100, 31_200)
+      + still_rows(1_031_200, 1_031_300)
+    totals = "\nScore 50. Thrown 0, located 1, free throws 0, balls left 2.\n"
+    expect run_command("play scene --recording -", input)
+      == CommandResult { stdout: heading + slow_duck_call + totals + "Gaps 2, rows lost 250025.\n" }
+  })
+}
+
+test "a longer gap, a time off the ticks or a late first row is wrong" with scenarios {
+  (end, next, line) = each((6000, 1_006_004, 1502), (6000, 6010, 1502), (0, 4, 2))
+  with_slow_duck(noise: 0, _ => {
+    input = csv_header + still_rows(0, end) + still_rows(next, next + 40)
+    stderr = "tosswall: standard input: line {line}: "
+      + "expected the time {end}, and four samples from -32768 to 32767\n"
+    expect run_command("play scene --recording -", input)
+      == CommandResult { exit_code: 1, stdout: heading, stderr }
+  })
+}
+
+test "a time that repeats or goes back after a gap is named by its true line" with scenarios {
+  with_slow_duck(noise: 0, wall => {
+    input = record(wall + "throw 6 at 102,300 force 40", 31)
+      + still_rows(32_000, 32_100)
+      + still_rows(each(32_096, 31_000), 32_120)
+    stderr = "tosswall: standard input: line 7777: "
+      + "expected the time 32100, and four samples from -32768 to 32767\n"
+    expect run_command("play scene --recording -", input)
+      == CommandResult { exit_code: 1, stdout: heading + slow_duck_call, stderr }
+  })
+}
+
+test "a call that fell due in a gap is written once the next row has come" with scenarios {
+  with_slow_duck(noise: 0, wall => {
+    (from, until) = each((8000, 500_000), (8996, 9000), (9000, 9004))
+    player = start_command("play scene --recording -")
+    player.type_text("{rows_before(record(wall + "throw 6 at 102,300 force 40", 10), from)}\n")
+    player.type_text(still_rows(until, until + 4))
+    expect becomes_true(1s, () => player.stdout() == heading + slow_duck_call)
+    player.close_input()
+    expect player.wait_for_exit(1s) == 0
+  })
+}
+
+test "so are its frames" with scenarios {
+  (command, mark, marks) = each(("lights", "P6\n", 1), ("watch", "▀", 80 * 20))
+  with_scene("balls 3", () => {
+    shower = start_command("{command} scene --recording -")
+    shower.type_text(csv_header + still_rows(0, 4) + still_rows(60_000, 60_004))
+    expect becomes_true(1s, () => shower.stdout_bytes().utf8_lossy().count(mark) == 4 * marks)
+    shower.close_input()
+    expect shower.wait_for_exit(1s) == 0
+  })
+}
+
+test "the lights have all their frames through a gap, in any span" with scenarios {
+  set_time_limit(120s)
+  script = "throw 5 at 200,300 force 40\nthrow 75 at 500,500 force 90"
+  scenarios.run(main, autostart: false, files: [("scene", board + script)], () => {
+    scenarios.write_file("heard.csv", losing([(7500, 70_000)], record(board + script, 81)))
+    expect lights_of("scene --recording heard.csv") == lights_of("scene --to 81")
+    for span in ["--to 41", "--from 30 --to 200"] {
+      expect lights_of("scene --recording heard.csv {span}") == lights_of("scene {span}")
+    }
+
+    expect run_command("watch scene --recording heard.csv") == run_command("watch scene --to 81")
+  })
+}

@@ -4,7 +4,7 @@ import ./cabinet { block_micros, block_samples, sample_micros, silence }
 import ./controller { Hit }
 import ./game { Game }
 import ./locate { Impact }
-import ./recording
+import ./recording { Losses }
 import ./referee { Call }
 import ./scene { Scene }
 import ./survey { Survey, Tally }
@@ -49,6 +49,11 @@ pub fn scores<E>(
   thrown = scene.strikes.count(strike => strike.source() is :ball(_))
   write("\nScore {game.score}. Thrown {thrown}, located {located}, free throws {free}, ")
   write("balls left {game.balls_left}.\n")
+}
+
+// The line that follows the totals, if the recording had gaps.
+pub fn losses(lost: Losses, write: fn([u8]) fails io.Error) {
+  if lost.gaps > 0 { write("Gaps {lost.gaps}, rows lost {lost.rows}.\n") }
 }
 
 // The columns of a call, up to its outcome. It has room for seven of the longest numbers.
