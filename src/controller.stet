@@ -10,6 +10,7 @@ import ./cabinet {
 }
 import ./detector { Detection, Onset, max_latency, max_rise }
 import ./echoes { Echoes, Edges, last_flight }
+import ./gaps { Gap, gaps_within }
 import ./jolts { lacks_sure_echo }
 import ./locate { Arrivals, Impact, Locator, moment_is_near }
 import ./onset_ring { OnsetRing, capacity }
@@ -201,13 +202,14 @@ inline fn is_echo(recent: Recent, sensor: Sensor, onset: Onset) -> Bool {
   recent.any(hit => hit is some(echoes) and echoes.include(sensor, onset))
 }
 
-// Lets time pass until the next verdict, if that's due by `until` with no more onsets.
-pub fn Controller.next_verdict(edit self, until: Int) -> Ruling? {
+// Lets time pass until the next verdict, if that's due by `until` with no more onsets. `gaps` has
+// a recording's recent ones.
+pub fn Controller.next_verdict(edit self, until: Int, gaps: [Gap] = []) -> Ruling? {
   // A hit is the location of four onsets that were waiting, and it spends them. It's no jolt.
   claim if result?.verdict is some(:hit(hit)) {
     any serials: Serials {
       is_located_from(Proposal { impact: hit.impact, onsets: serials }, @locator, old @rings)
-        and not is_jolt(@locator, @edges, old @recent, old @rings, Proposal {
+        and not is_jolt(@locator, @edges, gaps, old @recent, old @rings, Proposal {
           impact: hit.impact,
           onsets: serials,
         })
@@ -259,7 +261,8 @@ pub fn Controller.next_verdict(edit self, until: Int) -> Ruling? {
   }
 
   // A ball that's heard plainly is a hit, once any repeat ahead of it has been called.
-  claim if result is some(ruling) and is_plain_hit(@locator, @edges, old @recent, old @rings) {
+  claim if result is some(ruling)
+      and is_plain_hit(@locator, @edges, gaps, old @recent, old @rings) {
     ruling.verdict is :hit(_) or is_repeat
   }
 
@@ -276,8 +279,8 @@ pub fn Controller.next_verdict(edit self, until: Int) -> Ruling? {
   (leader, heard_at) = try oldest(@rings)
   @now = try @call_time(heard_at, until)
 
-  if best_hit(@locator, @edges, @recent, @rings, leader) is some(hit)
-      and not is_jolt(@locator, @edges, @recent, @rings, hit) {
+  if best_hit(@locator, @edges, gaps, @recent, @rings, leader) is some(hit)
+      and not is_jolt(@locator, @edges, gaps, @recent, @rings, hit) {
     arrivals = times_of(@rings, hit.onsets)
     proof moment_is_near(hit.impact, @locator.cabinet, arrivals)
     prove every sensor in 0..sensor_count { heard_at <= arrivals[sensor] <= @latest[sensor] }
@@ -365,14 +368,20 @@ spec fn firsts(rings: Rings) -> Serials {
 
 // Whether each sensor's oldest onset follows no stir and doesn't begin like a recent hit's echo,
 // those four have a location, all the other onsets are its echoes, and it isn't a jolt.
-spec fn is_plain_hit(locator: Locator, edges: Edges, recent: Recent, rings: Rings) -> Bool {
+spec fn is_plain_hit(
+  locator: Locator,
+  edges: Edges,
+  gaps: [Gap],
+  recent: Recent,
+  rings: Rings,
+) -> Bool {
   serials = firsts(rings)
   are_waiting(rings, serials)
     and locator.locate(times_of(rings, serials)) is some(impact)
     and (every sensor in 0..sensor_count { rings[sensor].oldest()?.follows_stir == false })
     and not may_be_early(recent, onsets_of(rings, serials))
     and are_echoes(Echoes(edges, impact, onsets_of(rings, serials)), rings, serials)
-    and not is_jolt(locator, edges, recent, rings, Proposal { impact, onsets: serials })
+    and not is_jolt(locator, edges, gaps, recent, rings, Proposal { impact, onsets: serials })
 }
 
 // Whether all the waiting onsets but these four are among the echoes.
@@ -427,17 +436,18 @@ fn times_of(rings: Rings, serials: Serials) -> [Int; sensor_count] {
 fn best_hit(
   locator: Locator,
   edges: Edges,
+  gaps: [Gap],
   recent: Recent,
   rings: Rings,
   leader: Sensor,
 ) -> Proposal? {
   claim if result is some(hit) { is_located_from(hit, locator, rings) }
-  claim if is_plain_hit(locator, edges, recent, rings) { result?.onsets == firsts(rings) }
+  claim if is_plain_hit(locator, edges, gaps, recent, rings) { result?.onsets == firsts(rings) }
   claim Locator.locate.calls.size <= combinations
 
   var best: Proposal? = none, most_witnesses = min_witnesses - 1
   for combination in 0..combinations {
-    invariant combination == 0 or not is_plain_hit(locator, edges, recent, rings)
+    invariant combination == 0 or not is_plain_hit(locator, edges, gaps, recent, rings)
     invariant Locator.locate.calls.size <= combination
 
     serials = choose(rings, leader, combination) else continue
@@ -523,7 +533,14 @@ fn may_be_early(recent: Recent, onsets: [Onset; sensor_count]) -> Bool {
 }
 
 // Whether no sensor heard an echo of a proposed hit, though a ball would surely have made one.
-fn is_jolt(locator: Locator, edges: Edges, recent: Recent, rings: Rings, hit: Proposal) -> Bool {
+fn is_jolt(
+  locator: Locator,
+  edges: Edges,
+  gaps: [Gap],
+  recent: Recent,
+  rings: Rings,
+  hit: Proposal,
+) -> Bool {
   claim if result { locator.cabinet.echo > 0 }
   claim if result {
     every sensor, ring in rings {
@@ -558,10 +575,12 @@ fn is_jolt(locator: Locator, edges: Edges, recent: Recent, rings: Rings, hit: Pr
     }
   }
 
-  // An earlier hit's echo can hide one that's several times as high, or be mistaken for it.
+  // An earlier hit's echo can hide one that's several times as high, or be mistaken for it. So can
+  // a gap, and any ringing that sets off the detector as that ends.
   lacks_sure_echo(locator, direct, hit.impact.misfit, (sensor, time, crest) => {
     time + max_rise < quiet_until[sensor]
       and not is_echo(recent, sensor, Onset { time, peak: crest / 4 })
+      and gaps_within(gaps, time - 2 * max_latency, time + max_latency).is_empty()
   })
 }
 

@@ -4,6 +4,7 @@ import ./controller { Controller, Ruling }
 import ./detector { Detector }
 import ./echoes { Edges }
 import ./feed { Feed, capacity }
+import ./gaps { Gap }
 import ./locate { Locator }
 
 // The detectors may each run ahead, so what they find waits here for its turn.
@@ -56,8 +57,8 @@ pub fn Listener.glimpse(edit self, sensor: Sensor, row: Row, until: Int) {
 }
 
 // Returns the next verdict, if it's given by `until`. Every sensor must have been heard that far,
-// which `hear` checks.
-pub fn Listener.decide(edit self, until: Int) -> Ruling? {
+// which `hear` checks. `gaps` has a recording's recent ones.
+pub fn Listener.decide(edit self, until: Int, gaps: [Gap] = []) -> Ruling? {
   claim @controller.follows(old @controller)
   claim if result is some(ruling) {
     ruling.is_sound(@controller.locator.cabinet)
@@ -82,14 +83,14 @@ pub fn Listener.decide(edit self, until: Int) -> Ruling? {
     invariant Controller.hear.calls.size + backlog(@feeds) <= sensor_count * capacity
     invariant Locator.locate.calls.size == 0
 
-    if known_at > @controller.now and @controller.next_verdict(known_at - 1) is some(ruling) {
+    if known_at > @controller.now and @controller.next_verdict(known_at - 1, gaps) is some(ruling) {
       return ruling
     }
 
     @controller.hear(sensor, @feeds[sensor].take_next())
   }
 
-  @controller.next_verdict(until)
+  @controller.next_verdict(until, gaps)
 }
 
 // Whether a new listener could take over from the time that's been decided.

@@ -2,7 +2,7 @@ import random
 import ./cabinet { Cabinet, block_micros, frame_micros, sample_micros }
 import ./fixtures {
   any_acoustics, any_gaps, any_layout, any_levels, any_place, any_strike, ball, batches_of,
-  cabinet_of, losing, map_four, moved, resting_at, rows_of, sheet, simulated_batches,
+  cabinet_of, knock, losing, map_four, moved, resting_at, rows_of, sheet, simulated_batches,
 }
 import ./session
 import ./target { Target }
@@ -127,7 +127,7 @@ test "gaps in the stillness between throws change no call, even one that falls d
   set_time_limit(120s)
   var rng = random.new(each(0..20))
   acoustics = Acoustics { noise: 0 }
-  cabinet = Cabinet { ..cabinet_of(600, 600, speed: 1000, inset: 20), echo: rng.below(3) * 5 }
+  cabinet = Cabinet { ..board(), echo: rng.below(3) * 5 }
   strikes = List.filled_by(4, index => {
     moved(any_strike(edit rng, cabinet, before: 1), to: 8000 + index * 15_000 + rng.below(1000))
   })
@@ -142,6 +142,46 @@ test "gaps in the stillness between throws change no call, even one that falls d
   scene = Scene { cabinet, acoustics, balls: 9, targets, strikes }
   sound = simulated_batches(Wall(cabinet, acoustics, strikes), until: 70_000)
   expect calls_heard(scene, losing(gaps, sound)) == session.play(scene)
+}
+
+fn board() -> Cabinet { cabinet_of(600, 600, speed: 1000, inset: 20) }
+
+// The calls for some strikes, if the rows in each span of time are lost.
+fn calls_losing(gaps: [(Int, Int)], cabinet: Cabinet, strikes: [Strike]) -> List<Call> {
+  until = strikes[strikes.size - 1].moment + 10 * cabinet.crossing() + 5000
+  sound = simulated_batches(Wall(cabinet, Acoustics {}, strikes), until.round_up(sample_micros))
+  calls_on(cabinet, Acoustics {}, losing(gaps, sound))
+}
+
+// Whether a call is a hit within 6 cm of a ball, and has its moment and not an echo's.
+fn is_hit_of(strike: Strike, call: Call) -> Bool {
+  call.verdict is :hit(hit)
+    and strike.place() is some(place)
+    and hit.impact.place.distance(place) <= 60.0
+    and (hit.impact.moment - strike.moment).abs() <= 100
+}
+
+// When a ball's direct wave reaches the nearest sensor, and the farthest.
+fn arrivals_of(strike: Strike, cabinet: Cabinet) -> (Int, Int) {
+  place = strike.place() else panic("it's a ball")
+  times = cabinet.sensors
+    .map(at => strike.moment + cabinet.travel_time(at.x - place.x, at.y - place.y))
+    .sorted()
+  (times[0].round_down(sample_micros), times[3].round_up(sample_micros))
+}
+
+test "a ball whose echoes are lost in a gap is no jolt" {
+  cabinet = each(sheet(), board())
+  strike = ball(6000, cabinet.width / 2 + each(0, 30), cabinet.height / 2, force: each(30, 100))
+  (_, last) = arrivals_of(strike, cabinet)
+  calls = calls_losing([(last + each(40, 200), 16_000)], cabinet, [strike])
+  expect calls.size == 1 and is_hit_of(strike, calls[0])
+}
+
+test "a jolt is still caught, if its gaps would have left an echo to be heard" {
+  jolt = List.filled_by(4, sensor => knock(8000, sensor))
+  gap = each((5000, 7900), (8800, 8804), (11_000, 14_000))
+  expect calls_losing([gap], sheet(), jolt).map(call => call.outcome) == [:free_throw]
 }
 
 // Bursts that no wall would make: spikes, steps, static and full scale. The sensors' bursts are

@@ -1,0 +1,22 @@
+// Tells the controller when a recording's rows were lost, since silence then is no evidence.
+import ./cabinet { frame_micros }
+
+// The rows from the time `from` were lost, and the one at `until` wasn't.
+pub data Gap { from: Int, until: Int }
+
+// A verdict comes within a frame of its onsets, and looks back less than a frame before those.
+const memory_micros = 2 * frame_micros
+
+// Adds the latest gap, once the verdicts before it have been given. Those that no verdict can need
+// are dropped in bulk, so that a recording with many is still heard quickly.
+pub fn remember(edit gaps: List<Gap>, latest: Gap) {
+  stale = gaps.partition_point(gap => gap.until < latest.from - memory_micros)
+  if 2 * stale > gaps.size { gaps.remove_range(0, stale) }
+  gaps.push(latest)
+}
+
+// Those of the gaps that have any of the time from `from` to `to`. They're in order.
+pub fn gaps_within(gaps: [Gap], from: Int, to: Int) -> [Gap] {
+  begun = gaps[..gaps.partition_point(gap => gap.from <= to)]
+  begun[begun.partition_point(gap => gap.until <= from)..]
+}
