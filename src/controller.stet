@@ -10,7 +10,7 @@ import ./cabinet {
 }
 import ./detector { Detection, Onset, max_latency, max_rise }
 import ./echoes { Echoes, Edges, last_flight }
-import ./gaps { Gap, gaps_within }
+import ./gaps { Gap, gaps_within, may_be_ringing }
 import ./jolts { lacks_sure_echo }
 import ./locate { Arrivals, Impact, Locator, moment_is_near }
 import ./onset_ring { OnsetRing, capacity }
@@ -139,13 +139,15 @@ pub fn Controller.new(locator: Locator, edges: Edges, after: Int) -> Controller 
 }
 
 // Takes the next onset, in order of block and then of sensor.
-pub fn Controller.hear(edit self, sensor: Sensor, detection: Detection) {
+pub fn Controller.hear(edit self, sensor: Sensor, detection: Detection, gaps: [Gap] = []) {
   // No onset is passed twice, or out of order, or before the verdicts that are due ahead of it.
   proved require detection.is_prompt() and detection.onset.time > @latest[sensor]
   proved require detection.known_at >= @now and @owes_nothing_before(detection.known_at)
 
-  // The onset waits for a verdict, unless the controller is deaf, expects an echo or has no room.
+  // The onset waits for a verdict, unless the controller is deaf, expects an echo or has no room,
+  // or a gap has only just ended.
   claim detection.onset.time < old @deaf_until
+    or may_be_ringing(gaps, detection.onset.time)
     or is_echo(old @recent, sensor, detection.onset)
     or (old @rings)[sensor].is_full()
     or @rings[sensor].get((old @rings)[sensor].end) == detection.onset
@@ -188,7 +190,7 @@ pub fn Controller.hear(edit self, sensor: Sensor, detection: Detection) {
     if onset.time >= @last_free_throw + repeat_micros {
       @repeat = min(onset.time, @repeat else onset.time)
     }
-  } else if not is_echo(@recent, sensor, onset) {
+  } else if not may_be_ringing(gaps, onset.time) and not is_echo(@recent, sensor, onset) {
     // A full ring means a crowd of sources, and its newest onsets matter least.
     _ = @rings[sensor].push(onset)
   }

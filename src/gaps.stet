@@ -1,8 +1,14 @@
 // Tells the controller when a recording's rows were lost, since silence then is no evidence.
-import ./cabinet { frame_micros }
+import ./cabinet { frame_micros, sample_micros }
 
 // The rows from the time `from` were lost, and the one at `until` wasn't.
 pub data Gap { from: Int, until: Int }
+
+// A wave takes longer than this to rise, so a gap that's no longer can't hide one.
+const brief_micros = 2 * sample_micros
+
+// A sensor that's ringing has a crest this often.
+const crest_micros = 44
 
 // A verdict comes within a frame of its onsets, and looks back less than a frame before those.
 const memory_micros = 2 * frame_micros
@@ -19,4 +25,18 @@ pub fn remember(edit gaps: List<Gap>, latest: Gap) {
 pub fn gaps_within(gaps: [Gap], from: Int, to: Int) -> [Gap] {
   begun = gaps[..gaps.partition_point(gap => gap.from <= to)]
   begun[begun.partition_point(gap => gap.until <= from)..]
+}
+
+// Whether a gap that could hide the start of a wave has any of the time from `from` to `to`.
+pub fn may_hide_wave(gaps: [Gap], from: Int, to: Int) -> Bool {
+  claim if gaps.is_empty() { not result }
+
+  gaps_within(gaps, from, to).any(gap => gap.until - gap.from > brief_micros)
+}
+
+// Whether an onset at this time may only be the rows coming back while its sensor was ringing.
+pub fn may_be_ringing(gaps: [Gap], time: Int) -> Bool {
+  claim if gaps.is_empty() { not result }
+
+  may_hide_wave(gaps, time - crest_micros, time)
 }

@@ -87,7 +87,7 @@ pub fn Listener.decide(edit self, until: Int, gaps: [Gap] = []) -> Ruling? {
       return ruling
     }
 
-    @controller.hear(sensor, @feeds[sensor].take_next())
+    @controller.hear(sensor, @feeds[sensor].take_next(), gaps)
   }
 
   @controller.next_verdict(until, gaps)

@@ -180,8 +180,16 @@ test "a ball whose echoes are lost in a gap is no jolt" {
 
 test "a jolt is still caught, if its gaps would have left an echo to be heard" {
   jolt = List.filled_by(4, sensor => knock(8000, sensor))
-  gap = each((5000, 7900), (8800, 8804), (11_000, 14_000))
+  gap = each((5000, 7900), (8200, 8300), (8800, 8804), (11_000, 14_000))
   expect calls_losing([gap], sheet(), jolt).map(call => call.outcome) == [:free_throw]
+}
+
+test "a ball that's still ringing after a gap isn't heard anew" {
+  cabinet = Cabinet { ..each(sheet(), board()), echo: each(0, 50) }
+  strike = ball(6000, cabinet.width / 3, cabinet.height / 2, force: 100)
+  (_, last) = arrivals_of(strike, cabinet)
+  calls = calls_losing([(last + 40, last + each(44, 100, 160, 220))], cabinet, [strike])
+  expect calls.size == 1 and is_hit_of(strike, calls[0])
 }
 
 // Bursts that no wall would make: spikes, steps, static and full scale. The sensors' bursts are
