@@ -10,7 +10,7 @@ import ./cabinet {
 }
 import ./detector { Detection, Onset, max_latency, max_rise }
 import ./echoes { Echoes, Edges, last_flight }
-import ./gaps { Gap, gaps_within, may_be_ringing }
+import ./gaps { Gap, gaps_within, may_be_ringing, may_hide_wave }
 import ./jolts { lacks_sure_echo }
 import ./locate { Arrivals, Impact, Locator, moment_is_near }
 import ./onset_ring { OnsetRing, capacity }
@@ -382,6 +382,7 @@ spec fn is_plain_hit(
     and locator.locate(times_of(rings, serials)) is some(impact)
     and (every sensor in 0..sensor_count { rings[sensor].oldest()?.follows_stir == false })
     and not may_be_early(recent, onsets_of(rings, serials))
+    and not may_follow_lost_wave(edges, gaps, times_of(rings, serials))
     and are_echoes(Echoes(edges, impact, onsets_of(rings, serials)), rings, serials)
     and not is_jolt(locator, edges, gaps, recent, rings, Proposal { impact, onsets: serials })
 }
@@ -457,12 +458,17 @@ fn best_hit(
     hit = Proposal { impact, onsets: serials }
 
     // This is the usual case: each sensor's first onset, and nothing after it but its echoes.
-    if combination == 0
-        and not is_contested(edges, rings, hit)
+    is_alone = combination == 0 and not is_contested(edges, rings, hit)
+    follows_gap = may_follow_lost_wave(edges, gaps, times_of(rings, serials))
+    if is_alone
+        and not follows_gap
         and not may_be_late(edges, rings, hit)
         and not may_be_early(recent, onsets_of(rings, serials)) {
       return hit
     }
+
+    // Echoes that fit a place can be borne out by later ones, but they seldom explain all of those.
+    if follows_gap and not is_alone { continue }
 
     // Any other four onsets can fit a place that nothing struck, so the echoes must bear it out.
     witnesses = count_witnesses(edges, rings, hit)
@@ -532,6 +538,13 @@ fn may_be_early(recent: Recent, onsets: [Onset; sensor_count]) -> Bool {
   }
 
   false
+}
+
+// Whether some of these onsets may be echoes, of a ball whose direct wave was lost in a gap.
+fn may_follow_lost_wave(edges: Edges, gaps: [Gap], arrivals: Arrivals) -> Bool {
+  claim if gaps.is_empty() { not result }
+
+  edges.cabinet.echo > 0 and arrivals.any(time => may_hide_wave(gaps, time - edges.crossing, time))
 }
 
 // Whether no sensor heard an echo of a proposed hit, though a ball would surely have made one.

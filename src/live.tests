@@ -192,6 +192,48 @@ test "a ball that's still ringing after a gap isn't heard anew" {
   expect calls.size == 1 and is_hit_of(strike, calls[0])
 }
 
+test "echoes don't score for a ball whose direct wave was lost, even where they fit a place" {
+  (cabinet, strike, gap) = each(
+    (board(), ball(8000, 294, 288, force: 42), (8384, 8424)),
+    (Cabinet { ..board(), echo: 100 }, ball(8000, 198, 351, force: 98), (7664, 10_632)),
+    (cabinet_of(2400, 1200, 1000, inset: 300), ball(8000, 598, 803, force: 96), (9364, 9664)),
+  )
+
+  expect calls_losing([gap], cabinet, [strike]).map(call => call.outcome) == [:free_throw]
+}
+
+test "wherever a gap falls, a lone ball makes one call at most, and no hit but its own" {
+  set_time_limit(120s)
+  var rng = random.new(each(0..12))
+  cabinet = Cabinet { ..[sheet(), board()][rng.below(2)], echo: [0, 20, 50][rng.below(3)] }
+  place = any_place(edit rng, cabinet)
+  strike = ball(6000, place.x, place.y, force: rng.between(30, 100))
+  (first, last) = arrivals_of(strike, cabinet)
+  sound = simulated_batches(Wall(cabinet, Acoustics {}, [strike]), until: 24_000)
+  for _ in 0..10 {
+    length = sample_micros * rng.between(1, [10, 100, 1000][rng.below(3)])
+    from = rng.between(first - length, last + 200).round_down(sample_micros)
+    calls = calls_on(cabinet, Acoustics {}, losing([(from, from + length)], sound))
+    expect calls.size <= 1
+    expect calls.all(call => call.outcome is :free_throw or is_hit_of(strike, call))
+  }
+}
+
+test "a firm ball is a hit as soon as a gap ends, and a soft one a crossing later" {
+  cabinet = Cabinet { ..each(sheet(), board()), echo: each(0, 50) }
+  (wait, force) = each((0, 40), (cabinet.crossing(), 8))
+  strike = ball(20_000 + wait, cabinet.width / 3, cabinet.height / 2, force)
+  calls = calls_losing([(6000, 20_000)], cabinet, [strike])
+  expect calls.size == 1 and is_hit_of(strike, calls[0])
+}
+
+test "a ball is a hit though two rows in every five are lost" {
+  gaps = List.filled_by(1000, at => (20 * at + 4, 20 * at + 12))
+  strike = ball(6000 + each(0..5) * sample_micros, 200, 350)
+  calls = calls_losing(gaps, board(), [strike])
+  expect calls.size == 1 and is_hit_of(strike, calls[0])
+}
+
 // Bursts that no wall would make: spikes, steps, static and full scale. The sensors' bursts are
 // often timed like a ball's, so that they get past the search.
 fn wild_samples(edit rng: random.Rng, cabinet: Cabinet, ticks: Int) -> [List<i16>; 4] {
