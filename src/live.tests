@@ -234,6 +234,35 @@ test "a ball is a hit though two rows in every five are lost" {
   expect calls.size == 1 and is_hit_of(strike, calls[0])
 }
 
+test "a still wall makes no call, whatever its levels and its gaps" {
+  set_time_limit(120s)
+  var rng = random.new(each(0..30))
+  acoustics = any_acoustics(edit rng)
+  cabinet = Cabinet { ..board(), threshold: max(5 * acoustics.noise, 50) }
+  still = simulated_batches(Wall(cabinet, acoustics, []), until: 14_000)
+  for _ in 0..5 {
+    gappy = losing(any_gaps(edit rng, before: 14_000), still)
+    expect calls_on(cabinet, acoustics, resting_at(any_levels(edit rng, still), gappy)).is_empty()
+  }
+}
+
+test "a firm ball is one hit whatever the levels, though a gap took most of the stillness" {
+  set_time_limit(120s)
+  var rng = random.new(each(0..30))
+  acoustics = Acoustics { noise: [0, 4, 40][rng.below(3)], seed: rng.below(1000) }
+
+  // Where there are echoes, a ball that's within a crossing of a gap may be doubted for that alone.
+  (until, echo) = [(5000, 50), (5900, 0)][rng.below(2)]
+  cabinet = Cabinet { ..board(), echo, threshold: max(5 * acoustics.noise, 50) }
+  place = any_place(edit rng, cabinet)
+  strike = ball(6000, place.x, place.y, force: rng.between(30, 100))
+  sound = simulated_batches(Wall(cabinet, acoustics, [strike]), until: 16_000)
+  gap = (sample_micros * rng.between(1, [3, 300][rng.below(2)]), until)
+  calls =
+    calls_on(cabinet, acoustics, resting_at(any_levels(edit rng, sound), losing([gap], sound)))
+  expect calls.size == 1 and is_hit_of(strike, calls[0])
+}
+
 // Bursts that no wall would make: spikes, steps, static and full scale. The sensors' bursts are
 // often timed like a ball's, so that they get past the search.
 fn wild_samples(edit rng: random.Rng, cabinet: Cabinet, ticks: Int) -> [List<i16>; 4] {
