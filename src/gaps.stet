@@ -16,8 +16,11 @@ const memory_micros = 2 * frame_micros
 // Adds the latest gap, once the verdicts before it have been given. Those that no verdict can need
 // are dropped in bulk, so that a recording with many is still heard quickly.
 pub fn remember(edit gaps: List<Gap>, latest: Gap) {
-  stale = gaps.partition_point(gap => gap.until < latest.from - memory_micros)
-  if 2 * stale > gaps.size { gaps.remove_range(0, stale) }
+  middle = gaps.size / 2
+  if gaps.get(middle) is some(gap) and gap.until < latest.from - memory_micros {
+    gaps.remove_range(0, middle + 1)
+  }
+
   gaps.push(latest)
 }
 

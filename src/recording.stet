@@ -117,26 +117,34 @@ fn Recording.read_line(edit self) -> Samples? {
     }
 
     @input.skip(end + 1)
-    if line.row() is some((time, samples)) and @may_go_to(time) {
-      lost = (time - @time) / sample_micros
-      @time = time + sample_micros
-      if lost == 0 { return samples }
-      @losses = Losses { gaps: @losses.gaps + 1, rows: @losses.rows + lost }
-      @state = :after_gap(samples)
-    } else {
+    (time, samples) = line.row() else {
       @state = :wrong
+      return none
     }
 
-    return none
+    if time != @time {
+      @skip_to(time, samples)
+      return none
+    }
+
+    @time += sample_micros
+    return samples
   }
 
   @state = :ended
   none
 }
 
-fn Recording.may_go_to(self, time: Int) -> Bool {
-  latest = if @time == 0 { 0 } else { @time + @max_gap * sample_micros }
-  @time <= time <= latest and time % sample_micros == 0
+// Takes a row that isn't the one that was due. It either ends a gap, or is wrong.
+fn Recording.skip_to(edit self, time: Int, samples: Samples) {
+  lost = (time - @time) / sample_micros
+  if @time == 0 or time % sample_micros != 0 or not (0 < lost <= @max_gap) {
+    @state = :wrong
+    return
+  }
+
+  @losses = Losses { gaps: @losses.gaps + 1, rows: @losses.rows + lost }
+  (@time, @state) = (time + sample_micros, :after_gap(samples))
 }
 
 // What the bytes of a line have said so far. Its first number is the time.
