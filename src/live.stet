@@ -1,5 +1,5 @@
 // A game on a real wall, which is heard as its samples come in.
-import ./cabinet { before_game }
+import ./cabinet { before_game, block_micros }
 import ./echoes { Edges }
 import ./gaps { Gap, remember }
 import ./levels { Gauge }
@@ -48,7 +48,8 @@ pub fn Live.hear<E>(edit self, batch: Batch, announce: fn(Call) fails E) fails E
     })
   })
 
-  if @splicer.unfinished is some(rows) {
+  // Onsets become known only as a block ends, so until then an unfinished row can wait.
+  if @splicer.unfinished is some(rows) and batch.until.round_down(block_micros) > @played_until {
     for sensor, row in rows { @listener.glimpse(sensor, row, batch.until) }
   }
 

@@ -234,6 +234,19 @@ test "a ball is a hit though two rows in every five are lost" {
   expect calls.size == 1 and is_hit_of(strike, calls[0])
 }
 
+test "a call that's due in a gap counts an onset that was known only just before" {
+  // The last sensor's onset is measured until the block's end, which is in the middle of a row.
+  var samples: [List<i16>; 4] = [List.filled(8000 / sample_micros, i16(0)); 4]
+  for sensor, edit heard in samples {
+    heard[if sensor == 3 { 1718 } else { 1280 }] = 1000
+  }
+
+  sound = batches_of(map_four(samples, heard => rows_of(heard)), until: 8000)
+  calls = calls_on(board(), Acoustics {}, losing([(each(6900, 6996), 7000)], sound))
+  expect calls.map(call => call.made_at) == [7000]
+  expect calls == calls_on(board(), Acoustics {}, sound)
+}
+
 test "a still wall makes no call, whatever its levels and its gaps" {
   set_time_limit(120s)
   var rng = random.new(each(0..30))
