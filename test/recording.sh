@@ -24,6 +24,26 @@ for command in play lights; do
     "$("$PROGRAM" "$command" game.wall | cksum)"
 done
 
+# Losing one row at the start, and a second's between two throws, changes no call and no frame.
+sed -n 1,3p game.wall > gappy.wall
+printf 'throw %s at 900,700 force 50\n' 100 1200 >> gappy.wall
+"$PROGRAM" samples gappy.wall |
+  awk -F, 'NR == 1 || $1 != 400 && ($1 < 160000 || $1 >= 1160000)' > gappy.csv
+expect "play through gaps" \
+  "$("$PROGRAM" play gappy.wall --recording gappy.csv)" \
+  "$("$PROGRAM" play gappy.wall; echo 'Gaps 2, rows lost 250001.')"
+expect "lights through gaps" \
+  "$("$PROGRAM" lights gappy.wall --recording - < gappy.csv | cksum)" \
+  "$("$PROGRAM" lights gappy.wall | cksum)"
+
+# A gap takes no longer than a few rows, so two days of the longest ones are quickly heard.
+expect "the longest gaps" "$(awk 'BEGIN {
+  print "microseconds,sensor1,sensor2,sensor3,sensor4"
+  for (n = 0; n <= 172800; n++) printf "%.0f,300,0,-5,9000\n", n * 1000004
+}' | "$PROGRAM" play gappy.wall --recording - | sed 1,2d)" \
+  "Score 0. Thrown 2, located 0, free throws 0, balls left 2.
+Gaps 172800, rows lost 43200000000."
+
 # The samples stop a millisecond after the second call, or the frame at 120 ms. The pipe stays open
 # until all that's due by then has been written, or for 30 seconds.
 mkfifo pipe
