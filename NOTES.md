@@ -1,7 +1,10 @@
 # Notes
 
 ## Open questions
-None.
+- How soon after a gap should a ball count? Its sound can't always be told from the echoes of one
+  that struck in the gap, which rule 4 says never score. For now the doubt goes to rule 4, so for up
+  to a crossing of the wall (6 ms at most), a ball without clear echoes earns a free throw.
+  README.md has the figures.
 
 ## Rules that must always hold
 1. My hit is judged against where the targets were when the ball struck, as the cabinet estimates
@@ -31,8 +34,9 @@ None.
     leaves each firm, lone ball one hit within 6 cm, and `calibrate` as accurate as before.
 14. Where a level within the noise can't be told from 0, it's taken as 0. On a still wall that's a
     level under about 0.4 × noise, or twice that for the first 5 ms. It limits rule 12: at a
-    threshold of 3.5 × noise, about 1 still start in 300 makes a call, and none was seen at 4 × noise
-    or the default. Rule 9 can still fail for dozens of strikes at the start, on a very noisy wall.
+    threshold of 3.5 × noise, about 1 still start in 300 makes a call, and none was seen at
+    4 × noise or the default. Rule 9 can still fail for dozens of strikes at the start, on a very
+    noisy wall.
 15. Lost rows never shift the game's clock. A later hit is judged and listed at its own time in the
     recording.
 16. A recording with no gap pays nothing for gaps: it gives exactly what it would if they were
@@ -69,11 +73,12 @@ None.
 - A recording's numbers are digits, and a sample may have a minus sign. A space, a plus sign, a
   blank line or a byte-order mark is wrong. A recording with no whole first line has a wrong header.
 - A sample that's more than the 16-bit range from its sensor's level is heard at full scale.
+- A gap counts as stillness for a cabinet that's ignoring the wall after a free throw.
 - A recording of under 1 ms gives no levels, so `calibrate` hears no taps in it.
 - A wrong header prints nothing on standard output. A wrong row stops the game 4 µs after the last
   good one, and its message expects that time, even though a gap would have been accepted.
-- With `--to`, `watch` and `lights` read no more once the rows have reached that time, so a wrong one
-  there goes unnoticed. If that time is in a gap, they do read the row that ends it. If the
+- With `--to`, `watch` and `lights` read no more once the rows have reached that time, so a wrong
+  one there goes unnoticed. If that time is in a gap, they do read the row that ends it. If the
   recording ends sooner, the lights go on with no more calls.
 - `watch` keeps time from its first frame. If a live recording stalls, it catches up afterward.
 - `calibrate` skips the scene's `speed`, `echo` and `noise` lines, even ones with mistakes.

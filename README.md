@@ -61,8 +61,9 @@ hears that instead of the simulated wall.
 
     your-sampler | tmp/tosswall watch my.wall --recording -
 
-A recording is the CSV that `samples` writes. Its times start at 0 and rise by 4, and its samples go
-from -32768 to 32767. CRLF is accepted, and a last line with no line end is ignored.
+A recording is the CSV that `samples` writes. Its times start at 0 and rise by 4, apart from gaps,
+and its samples go from -32768 to 32767. CRLF is accepted, and a last line with no line end is
+ignored.
 
     microseconds,sensor1,sensor2,sensor3,sensor4
     0,7,5,-3,3
@@ -79,11 +80,47 @@ from -32768 to 32767. CRLF is accepted, and a last line with no line end is igno
 A minute's recording is heard in about a second, on one core, and any length takes 4 MB. Only the
 rattled, huddled cabinet that's described below has been seen to need more than real time.
 
+### Gaps
+If the sampler loses some rows, the game carries on. A gap may come anywhere after the first row,
+and there may be any number, each of up to 250,000 rows (one second). A longer one is a wrong row,
+and so is a time that repeats, goes back or isn't a multiple of 4. `calibrate` refuses any gap.
+
+The cabinet hears nothing in a gap. Its clock is still the recording's, so the targets move on, the
+lights have all their frames, and a later hit has its own time. From a pipe, whatever fell due in a
+gap is written once the next row has come. After its totals, `play` adds a line if there were any:
+
+    Gaps 2, rows lost 375.
+
+A gap can cost a ball its hit, but then the ball isn't used up.
+- If a sensor missed the start of a ball's wave, that's a free throw, or no call if nothing is heard.
+  After a gap of over two rows, no onset counts for 44 µs, since the sensor may only be ringing.
+- What's heard just after such a gap may be the echoes of a ball that struck in it. So for as long
+  as a wave takes to cross the wall (2.7 ms on the one above), a hit has to be borne out by its far
+  echoes, with no other sound mixed in. A soft ball then usually earns a free throw. A wall with
+  `echo 0` is exempt.
+- A ball whose four onsets were heard doesn't need the echoes that a gap may have hidden.
+
+slow/gaps.stet throws 10,000 lone balls of force 30 to 100 at each wall. This is how many were
+located, and how many hits were misplaced, with one gap of up to 4 ms: in the crossing before a
+ball's first wave, on its direct waves, or after them. In the last column, one or two rows are lost
+about every 25, which can move an onset by a few µs.
+
+| Wall | Just before | On its waves | On its echoes | Brief and often |
+|-|-|-|-|-|
+| 2400 × 1200, sensors 50 mm in | 9789, 0 | 4507, 0 | 10000, 0 | 10000, 0 |
+| The same, `echo 20` | 6153, 0 | 2943, 0 | 10000, 0 | 10000, 0 |
+| The same, `speed 3000` | 7587, 0 | 2249, 0 | 10000, 0 | 9999, 1 |
+| 2400 × 1200, 300 mm in | 9383, 0 | 4212, 0 | 10000, 0 | 9997, 3 |
+| 600 × 600, 20 mm in, `echo 100` | 9176, 0 | 2667, 0 | 10000, 0 | 10000, 0 |
+| 4000 × 500, 50 mm in | 7336, 0 | 4287, 0 | 10000, 0 | 10000, 0 |
+
 ### Resting levels
 Each sensor may rest at its own level, anywhere in the samples' range, and the cabinet hears its
 departures from that. A sensor that's stuck at any value is silent. **Start recording with the wall
 still for 5 ms.** A level is the mean of the middle half of a sensor's samples in that time. Until
-then the first millisecond's is used, so that no call waits.
+then the first millisecond's is used, so that no call waits. Lost rows don't count, and if they
+leave fewer than 250 in that time, the first 250 that came are used. Until they all have, a level
+is only taken as 0 if sound could account for it.
 
 - **If the wall isn't still at the start,** the rule is the same, but the levels may be wrong for
   the whole recording. That can make a false call in the first moments, and hide soft sounds.
@@ -153,6 +190,7 @@ sensor can miss one of force 30. No real wall has been tried.
 Once its tables are built it uses only integers, apart from a square root. It samples at 250 kHz, and
 makes its calls at the end of a 1 ms block.
 - src/levels.stet takes each sensor's resting level off a recording's samples.
+- src/splicer.stet fills a recording's gaps with silence, and src/gaps.stet remembers them.
 - src/detector.stet finds onsets against a ring of 16 samples.
 - src/feed.stet queues them, src/listener.stet hands them over in order, and they wait in rings of 32.
 - src/locate.stet searches 512 × 512 cells through three levels of integer delay tables (1 MB).
@@ -220,6 +258,7 @@ reading needs no echoes, so a jolt can still score:
 - on a dead wall, or on one so small, fast or narrow that the echoes may merge
 - if a poor layout leaves open a place from which the echoes might go unheard
 - if an earlier hit's echoes could hide a ball's, or another sound passes for one of its own
+- if a gap in the recording could hide each of its sure echoes
 
 Of 20,000 jolts in each range of force, each timed just like a ball, this is how many were hits.
 
@@ -257,7 +296,7 @@ the noise alone can cross it, so every sample has to be made, on one core. An ho
 ## What's proved, and what's only tested
 The numbers are those of the rules in NOTES.md. Each proof is about calls that don't panic, and
 starts from the samples that the detectors are given, whether simulated or recorded. A
-recording's have had their levels taken off by then.
+recording's have had their levels taken off by then, and its gaps filled with silence.
 
 ### Proved
 1. While balls remain, a hit uses one. It earns and names the most valuable target that covered its
@@ -272,20 +311,23 @@ recording's have had their levels taken off by then.
    the score nor the balls, and while balls remain it's called a free throw.
 4. Only this much: if each sensor's oldest waiting onset has no fainter wave just before it and
    doesn't begin like a recent hit's echo, those four have a location, and the rest are all taken
-   for its echoes, their verdict is a hit, unless it's taken for a jolt. No onset begins like an
-   echo once that hit's echoes are over.
+   for its echoes, their verdict is a hit, unless it's taken for a jolt or doubted for a gap. No
+   onset begins like an echo once that hit's echoes are over, and with no gaps there's no such
+   doubt.
 5. A hit is called within a frame of its moment. A free throw is called within 14 ms of its first
    onset, and no wall is accepted that a wave takes over 6 ms to cross. When the listener is asked,
    it gives every verdict that's due. An onset waits for one unless the controller is ignoring the
-   wall, takes it for an echo or has a full ring. A hit drops no onsets but its own and those that
-   are taken for its echoes, and only a free throw makes the controller ignore the wall.
+   wall, takes it for an echo or for ringing after a gap, or has a full ring. A hit drops no onsets
+   but its own and those that are taken for its echoes, and only a free throw makes the controller
+   ignore the wall.
 
-   All the work from those samples to a verdict (`Listener.hear` and `Listener.decide`) ends, and
-   never allocates. A row takes one pass of a detector. Deciding takes at most four full queues
-   of onsets, with 4 tests for an echo each. A verdict then takes at most 64 searches, of at most
-   4,096 patches each. Its own tests for echoes aren't counted, but go over rings of a fixed size.
-   Nor is its test for a jolt, which goes over the patches once. That one verdict fits in 20 ms is
-   only measured, and no claim limits a frame's verdicts.
+   All the work from those samples to a verdict (the Listener's `hear`, `glimpse` and `decide`)
+   ends, and never allocates. Hearing a row takes one pass of a detector. Deciding takes at most
+   four full queues of onsets, with 4 tests for an echo each. A verdict then takes at most 64
+   searches, of at most 4,096 patches each. Its own tests for echoes aren't counted, but go over
+   rings of a fixed size. Nor is its test for a jolt, which goes over the patches once, or any look
+   at the recent gaps. That one verdict fits in 20 ms is only measured, and no claim limits a
+   frame's verdicts.
 6. An ignored onset is less than 500 ms after the time on the latest free throw's line, or else a
    repeat is owed for the earliest such onset. It's owed until a free throw is called with that time
    or an earlier one, by the deadline in 5. A repeat is never a hit, drops no waiting onset, and
@@ -295,8 +337,8 @@ recording's have had their levels taken off by then.
 8. Only this much: nothing is taken for a jolt at `echo 0`, or if another waiting onset is taken for
    its echo.
 
-So the parts of rule 10 about onsets and deadlines are proved, as 2 and 5. That no samples can cause
-a panic is only tested.
+So the parts of rule 10 about onsets and deadlines are proved, as 2 and 5, with or without gaps.
+That no samples can cause a panic is only tested.
 
 Of the fast code, these parts are proved:
 - The delay tables hold exactly the travel times, and the detector's trigger is the plain one.
@@ -325,7 +367,9 @@ onsets to a controller with the measured settings. That `play` then does the sam
   `reach`, the queue's size and the other margins in src/waves.stet have tests of their own.
 - That each judged call is announced.
 - Reading a recording, that it's heard live, and that it gives the simulated game (rule 9).
-- Measuring the resting levels and taking them off (rules 12 and 13), and that holding back the
+- Measuring the resting levels and taking them off (rules 12 to 14), and that holding back the
   first millisecond for that delays no call.
+- That gaps keep the clock, delay no call or frame, and cost other recordings nothing (rules 15 and
+  16), and which onsets and readings are doubted for them.
 - Finding taps, how near `calibrate`'s settings are to the truth, and its reasons for refusing.
 - The rest of the scene reader, the lights, the map and all that's printed.
