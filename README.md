@@ -294,43 +294,50 @@ the noise alone can cross it, so every sample has to be made, on one core. An ho
 3 s, and `watch` and `lights` hear the whole game before their first frame, whatever `--to` says.
 
 ## What's proved, and what's only tested
-The numbers are those of the rules in NOTES.md. Each proof is about calls that don't panic, and
-starts from the samples that the detectors are given, whether simulated or recorded. A
-recording's have had their levels taken off by then, and its gaps filled with silence.
+The numbers are those of the rules in NOTES.md. An *onset* is the start of a wave at one sensor, and
+a *verdict* is the controller's decision on some onsets: a hit or a free throw. These limits apply
+to every proof.
+- It starts from the samples that the detectors are given. A recording's have had their levels taken
+  off by then, and its gaps filled with silence.
+- It doesn't say that the controller is right to take something for an echo, a jolt or ringing, or
+  to doubt it because of a gap. So it isn't proved that a hit was a real ball, or that a ball scores
+  only once.
+- Its times are on the cabinet's clock, and aren't when a line is written. From a pipe, a call that
+  falls due in a gap has to wait for the next row.
+- It holds unless the program panics.
 
 ### Proved
 1. While balls remain, a hit uses one. It earns and names the most valuable target that covered its
    place at its moment, or of equals the first, and is a miss only if none did. That goes by where
    each target is on its path. The moment is the mean of the hit's four onsets, less the time that a
    wave takes to each sensor from its place.
-2. No two hits in a game share an onset, even if different controllers heard them. An onset leaves
-   its queue just once, and then goes to the controller, however the excerpts overlap.
+2. No two hits in a game share an onset, and the controller is given no onset twice. A ball's echoes
+   have onsets of their own, so this doesn't stop them from making a second hit.
 3. Every hit is on the wall, and reports the true misfit of its place, which is within the
    tolerance. No cell fits its four onsets better, and the search finds no location only if no cell
    is within the tolerance. The cells cover the wall. A reading that isn't located changes neither
    the score nor the balls, and while balls remain it's called a free throw.
-4. Only this much: if each sensor's oldest waiting onset has no fainter wave just before it and
-   doesn't begin like a recent hit's echo, those four have a location, and the rest are all taken
-   for its echoes, their verdict is a hit, unless it's taken for a jolt or doubted for a gap. No
-   onset begins like an echo once that hit's echoes are over, and with no gaps there's no such
-   doubt.
+4. Only this much: a plain reading is a hit, unless it's taken for a jolt or doubted because of a
+   gap. It's plain if each sensor's oldest waiting onset has no fainter wave just before it and
+   doesn't begin like a recent hit's echo, those four fit a place, and all the others are taken for
+   its echoes. An earlier hit casts no doubt once its echoes are over, and gaps cast none if the
+   controller is told of none.
 5. A hit is called within a frame of its moment. A free throw is called within 14 ms of its first
-   onset, and no wall is accepted that a wave takes over 6 ms to cross. When the listener is asked,
-   it gives every verdict that's due. An onset waits for one unless the controller is ignoring the
-   wall, takes it for an echo or for ringing after a gap, or has a full ring. A hit drops no onsets
-   but its own and those that are taken for its echoes, and only a free throw makes the controller
-   ignore the wall.
+   onset, and no wall is accepted that a wave takes over 6 ms to cross. Whenever it's asked, the
+   controller gives every verdict that's due. It keeps each onset for a verdict, unless it's
+   ignoring the wall, has no room, or takes the onset for an echo or for ringing after a gap. A hit
+   drops only its own onsets and those that are taken for its echoes. A free throw may drop them
+   all, and nothing else makes the controller ignore the wall.
 
-   All the work from those samples to a verdict (the Listener's `hear`, `glimpse` and `decide`)
-   ends, and never allocates. Hearing a row takes one pass of a detector. Deciding takes at most
-   four full queues of onsets, with 4 tests for an echo each. A verdict then takes at most 64
-   searches, of at most 4,096 patches each. Its own tests for echoes aren't counted, but go over
-   rings of a fixed size. Nor is its test for a jolt, which goes over the patches once, or any look
-   at the recent gaps. That one verdict fits in 20 ms is only measured, and no claim limits a
-   frame's verdicts.
-6. An ignored onset is less than 500 ms after the time on the latest free throw's line, or else a
-   repeat is owed for the earliest such onset. It's owed until a free throw is called with that time
-   or an earlier one, by the deadline in 5. A repeat is never a hit, drops no waiting onset, and
+   Finding onsets and giving verdicts always ends, and never allocates (the Listener's `hear`,
+   `glimpse` and `decide`). A detector hears each row at most once. Before a verdict, at most four
+   full queues of onsets get up to 4 tests for an echo each. The verdict then takes at most 64
+   searches, of at most 4,096 patches each. Those counts leave out its own tests for echoes, jolts
+   and gaps, and the early look at a row that's unfinished as a block ends. That one verdict's work
+   fits in 20 ms is only measured, and nothing limits how many verdicts a frame has.
+6. While the controller is ignoring the wall, the first onset that comes 500 ms or more after the
+   time on the latest free throw's line earns a repeat. A free throw with that time, or an earlier
+   one, is then called by the deadline in 5. A repeat is never a hit, drops no waiting onset, and
    doesn't change how long the wall is ignored.
 7. Only this much: a reading that's taken for a jolt is no hit. By 3, neither its free throw nor a
    repeat scores, uses a ball or adds one.
@@ -369,7 +376,9 @@ onsets to a controller with the measured settings. That `play` then does the sam
 - Reading a recording, that it's heard live, and that it gives the simulated game (rule 9).
 - Measuring the resting levels and taking them off (rules 12 to 14), and that holding back the
   first millisecond for that delays no call.
-- That gaps keep the clock, delay no call or frame, and cost other recordings nothing (rules 15 and
-  16), and which onsets and readings are doubted for them.
+- That gaps keep the clock and cost other recordings nothing (rules 15 and 16), and that what fell
+  due in one is written once the next row has come.
+- That the controller is told of the right gaps, and what it doubts or excuses because of them.
+  Near a gap, rules 4 and 7 are known to fail: echoes and jolts can score, as REVIEWS.md shows.
 - Finding taps, how near `calibrate`'s settings are to the truth, and its reasons for refusing.
 - The rest of the scene reader, the lights, the map and all that's printed.
