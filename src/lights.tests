@@ -95,3 +95,52 @@ test "a film has the frames that painting each light gives" (seed: Int) {
   plain = List.filled_by(3, frame => plain_ppm(scene, calls, first + frame * frame_micros))
   expect film.ppm() == plain.flatten()
 }
+
+// Some rows of lights, with # for white and o for amber.
+fn sketch(film: Film, top: Int, bottom: Int) -> Text {
+  var text = ""
+  for row in top..bottom {
+    for column in 0..film.columns {
+      light = film.light(column, row)
+      text.add(if light == white { "#" } else if light == amber { "o" } else { "." })
+    }
+
+    text.add("\n")
+  }
+
+  text
+}
+
+test "on an upright sheet, the balls are shown below a score that they don't fit beside" {
+  (balls, below) = each(
+    (
+      12,
+      """
+        ..............o...o...
+        .........o.o.oo..oo...
+        ..........o...o...o...
+        .........o.o..o...o...
+        .............ooo.ooo..
+        """,
+    ),
+    (4, "...............o.o.o..\n" + "......................\n".repeat(4).trim_end()),
+  )
+
+  upright = scenes.parse("""
+    wall 1200 2400
+    sensors 50,50 1150,50 50,2350 1150,2350
+    balls {balls}
+    target bull worth 1000 radius 100 at 600,1200
+    throw 8 at 600,1200 force 60
+    """)
+  expect sketch(frame_at(upright, session.play(upright), 900_000), top: 2, bottom: 13) == """
+    ...#..###.###.###.....
+    ..##..#.#.#.#.#.#.....
+    ...#..#.#.#.#.#.#.....
+    ...#..#.#.#.#.#.#.....
+    ..###.###.###.###.....
+    ......................
+    {below}
+
+    """
+}
