@@ -1,7 +1,8 @@
 import random
 import ./cabinet { Cabinet }
 import ./controller { Hit, Verdict }
-import ./fixtures { any_cabinet, any_place }
+import ./fixtures { any_cabinet, any_place, point }
+import ./frame { Color }
 import ./locate { Impact }
 import ./plain_lights { plain_ppm }
 import ./target { Target }
@@ -143,4 +144,38 @@ test "on an upright sheet, the balls are shown below a score that they don't fit
     {below}
 
     """
+}
+
+// The column and the row of each light of this color, if only the totals are drawn.
+fn totals_in(color: Color, columns: Int, rows: Int, score: Int, balls: Int) -> List<(Int, Int)> {
+  place = point(0, 0)
+  barn = Target { name: "barn", points: score, radius: 1, lap: 1, path: [place] }
+  hit = Hit { impact: Impact { place, moment: 0, misfit: 0 }, arrivals: [0; 4] }
+  var game = Game(balls + 1), film = Film(columns, rows, night), totals = Totals {}
+  _ = game.judge([barn], :hit(hit))
+  totals.draw(edit film, game)
+  List
+    .filled_by(columns * rows, at => (at % columns, at / columns))
+    .filter(((column, row)) => film.light(column, row) == color)
+}
+
+test "on any wall, the balls keep clear of the score, and are shown whole if there's room" {
+  var rng = random.new(each(0..300))
+  (columns, rows) = (rng.between(1, [30, 80][rng.below(2)]), rng.between(1, 44))
+  score = rng.between(1, Int(10).pow(rng.below(7)))
+  balls = rng.below([10, 100, 86_400_000][rng.below(3)])
+
+  digits = totals_in(white, columns, rows, score, balls)
+  shown = totals_in(amber, columns, rows, score, balls)
+  expect digits == totals_in(white, columns, rows, score, balls: 0)
+  for (column, row) in shown {
+    expect digits.all(((x, y)) => (x - column).abs() > 1 or (y - row).abs() > 1)
+  }
+
+  // Thirteen rows have room for two lines of text, and this wall has room for any balls.
+  whole = totals_in(amber, max_columns, max_rows, score: 1, balls)
+  width = max_columns - 2 - (whole.map(light => light.0).min() else max_columns)
+  if rows >= 13 {
+    expect shown.size == if width <= columns { whole.size } else { 0 }
+  }
 }
