@@ -30,6 +30,11 @@ a recording of a real wall, and measure that wall's settings.
 
     Score 720. Thrown 10, located 9, free throws 2, balls left 0.
 
+The lights show the score at the top left, and the balls at the top right: a dot for each, or a
+count if there are over nine. If the two don't fit side by side with a dark column between, the
+balls go below the score, after a dark row. If the wall has too few lights even for that, the score
+comes first, and the balls aren't shown. A score that's wider than the wall is cut off at its edge.
+
 `map` throws balls at every square of the wall and prints each square's mean error, so you can try
 a sensor layout or a threshold before you drill. The exit code is 1 for a mistake in the scene or
 the recording, or a refused calibration, 2 for a wrong command, a file that can't be read or output
@@ -346,6 +351,9 @@ to every proof.
 
 So the parts of rule 10 about onsets and deadlines are proved, as 2 and 5, with or without gaps.
 That no samples can cause a panic is only tested.
+
+Of rule 17, it's proved that the place chosen for the balls is a dark column or row away from the
+score. That they're drawn there, and shown whenever there's room, is only tested.
 
 Of the fast code, these parts are proved:
 - The delay tables hold exactly the travel times, and the detector's trigger is the plain one.

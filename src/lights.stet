@@ -131,13 +131,31 @@ fn Totals.draw(edit self, edit film: Film, game: Game) {
   }
 
   film.write(2, 2, @score, white_ink)
-  if game.balls_left > max_ball_pips {
-    film.write(film.columns - 2 - text_width(@balls), 2, @balls, amber_ink)
+  is_count = game.balls_left > max_ball_pips
+  (width, height) = if is_count {
+    (text_width(@balls), glyph_height)
   } else {
-    for ball in 0..game.balls_left {
-      film.paint_box(film.columns - 3 - 2 * ball, 2, 1, 1, amber_ink)
-    }
+    (2 * game.balls_left - 1, 1)
   }
+
+  (left, top) = balls_corner(film, 2 + text_width(@score), width, height) else return
+  if is_count {
+    film.write(left, top, @balls, amber_ink)
+  } else {
+    for ball in 0..game.balls_left { film.paint_box(left + 2 * ball, top, 1, 1, amber_ink) }
+  }
+}
+
+// Where the balls go, if there's room for them. `score_end` is the column after the score.
+fn balls_corner(film: Film, score_end: Int, width: Int, height: Int) -> (Int, Size)? {
+  // There's a dark column or a dark row between the two.
+  claim if result is some((left, top)) { left > score_end or top > 2 + glyph_height }
+
+  (left, below) = (film.columns - 2 - width, 3 + glyph_height)
+  if left > score_end { return (left, 2) }
+
+  // Part of the balls would be read as another number.
+  if width <= film.columns and below + height <= film.rows { (max(left, 0), below) } else { none }
 }
 
 // Centers the text on a light, but moves it inward if it would run off the wall.

@@ -76,11 +76,20 @@ fn Display.draw_call(edit self, scene: Scene, call: Call, age: Int) {
 
 fn Display.draw_totals(edit self, game: Game) {
   @frame.write(2, 2, "{game.score}", white)
-  if game.balls_left > max_ball_pips {
-    count = "x{game.balls_left}"
-    @frame.write(@frame.columns - 2 - text_width(count), 2, count, amber)
+  (count, has_pips) = ("x{game.balls_left}", game.balls_left <= max_ball_pips)
+  width = if has_pips { 2 * game.balls_left - 1 } else { text_width(count) }
+  var top = 2
+  if 2 + text_width("{game.score}") + 1 + width + 2 > @frame.columns {
+    top += glyph_height + 1
+    bottom = top + if has_pips { 1 } else { glyph_height }
+    if width > @frame.columns or bottom > @frame.rows { return }
+  }
+
+  right = max(@frame.columns - 2, width)
+  if has_pips {
+    for ball in 0..game.balls_left { @frame.paint(right - 1 - 2 * ball, top, amber) }
   } else {
-    for ball in 0..game.balls_left { @frame.paint(@frame.columns - 3 - 2 * ball, 2, amber) }
+    @frame.write(right - width, top, count, amber)
   }
 }
 
