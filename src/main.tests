@@ -165,6 +165,26 @@ test "a ball on a dead wall, or a soft one, scores without echoes" with scenario
   })
 }
 
+const inset_sheet = "wall 2400 1200\nsensors 300,300 2100,300 300,900 2100,900\n"
+
+test "with weak echoes, a firm ball is one hit and no free throw" with scenarios {
+  (noise, place, force, line) = each(
+    (40, "2250,730", 60, "8.003 2248,730 2 2 5.997 100 2 bull +100"),
+    (4, "1074,706", 99, "7.999 1076,704 3 5 7.001 100 2 bull +100"),
+  )
+
+  scene = inset_sheet + """
+    echo 10
+    noise {noise}
+    balls 3
+    target bull worth 100 radius 100 at {place}
+    throw 8 at {place} force {force}
+    """
+  scenarios.run(main, autostart: false, files: [("scene", scene)], () => {
+    expect lines_played() == [line, "Score 100. Thrown 1, located 1, free throws 0, balls left 2."]
+  })
+}
+
 test "a scene with no throws scores nothing" with scenarios {
   with_scene("balls 3", () => {
     totals = "\nScore 0. Thrown 0, located 0, free throws 0, balls left 3.\n"
