@@ -2,6 +2,7 @@ import random
 import ./cabinet { Cabinet, before_game, frame_micros }
 import ./fixtures {
   any_cabinet, any_layout, any_place, ball, cabinet_of, knock, moved, point, sheet, waves_of,
+  with_noise,
 }
 import ./plain_detector { plain_onsets }
 import ./session { Rig, Setup }
@@ -64,6 +65,29 @@ test "a lone ball of any force gets one call at most, with the sensors near the 
     match verdicts(setup, [thrown], seed: force) {
       [] | [:unlocated(_)] => expect force < 12
       given => expect given is [hit] and is_hit_by(hit, thrown, millimeters: 60.0)
+    }
+  }
+}
+
+test "a firm, lone ball makes one hit and no other call, at any echo and on a quiet wall too" {
+  set_time_limit(120s)
+  shape = each(
+    sheet(),
+    cabinet_of(2400, 1200, speed: 1000, inset: 150),
+    cabinet_of(2400, 1200, speed: 1000, inset: 300),
+    cabinet_of(600, 600, speed: 1000, inset: 20),
+  )
+
+  (low, high) = each((1, 3), (4, 7), (8, 15), (16, 49), (50, 100))
+  var rng = random.new(shape.sensors[0].x + low)
+  for noise in [4, 40] {
+    cabinet = Cabinet { ..with_noise(shape, noise), echo: rng.between(low, high) }
+    setup = Setup(cabinet)
+    var rig = Rig(setup)
+    for seed in 0..40 {
+      thrown = any_ball(edit rng, cabinet)
+      expect rig.run(Acoustics { noise, seed }, [thrown], until: 40_000) is [only]
+        and is_hit_by(only.verdict, thrown, millimeters: 60.0)
     }
   }
 }

@@ -31,6 +31,11 @@ pub fn cabinet_of(width: Int, height: Int, speed: Int, inset: Int) -> Cabinet {
 // A whole sheet of plywood, in which a wave goes a millimeter each microsecond.
 pub fn sheet() -> Cabinet { cabinet_of(2400, 1200, speed: 1000, inset: 50) }
 
+// The cabinet that a scene with this noise has, if it leaves the threshold alone.
+pub fn with_noise(cabinet: Cabinet, noise: Int) -> Cabinet {
+  Cabinet { ..cabinet, noise_peak: Acoustics { noise }.noise_peak(), threshold: max(5 * noise, 50) }
+}
+
 pub fn ball(moment: Int, x: Int, y: Int, force: Int = 60) -> Strike {
   Strike(moment, :ball(point(x, y)), force)
 }
