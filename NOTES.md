@@ -12,8 +12,9 @@
 2. No vibration is counted twice: each detected onset belongs to at most one hit.
 3. If the readings fit no location well enough, I get a free throw: no score, and no ball used up.
    No free throw of any kind scores, uses a ball or adds one.
-4. One ball makes one hit, within 6 cm of where it struck. Its echoes never score. (README.md has
-   the measured exceptions.)
+4. One ball makes one hit, within 6 cm of where it struck. Its echoes never score. A firm, lone ball
+   makes no other call, whether echoes are weak or strong. Firm means force 30 or more. (README.md
+   has the measured exceptions.)
 5. My throw is resolved within one frame (20 ms) of the impact, by a bounded amount of work. That
    budget is for each throw, and not for each frame. (The rules below say which throws get no call
    of their own.)

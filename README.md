@@ -199,7 +199,8 @@ makes its calls at the end of a 1 ms block.
 - src/detector.stet finds onsets against a ring of 16 samples.
 - src/feed.stet queues them, src/listener.stet hands them over in order, and they wait in rings of 32.
 - src/locate.stet searches 512 × 512 cells through three levels of integer delay tables (1 MB).
-- src/echoes.stet predicts when a hit's echoes are due, and how loud they can be.
+- src/echoes.stet predicts when a hit's echoes are due, and how loud they can be. A weak one rides
+  on the ringing of the waves before it, which is allowed for.
 - src/jolts.stet works out which echoes a ball would surely have made.
 - src/controller.stet gives each hit four onsets and throws out its echoes. If another ball's waves
   are mixed in, or a sensor may have missed the direct wave or been set off early by an echo, it
@@ -227,6 +228,8 @@ how many of all 60,000 got two calls, and two hits.
 | The same, `echo 80` | 4535, 0, 23 mm | 19960, 0, 17 mm | 20000, 0, 15 mm | 0, 0 |
 | The same, `speed 3000` | 7003, 6, 75 mm | 19998, 2, 73 mm | 20000, 0, 46 mm | 0, 0 |
 | 2400 × 1200, 300 mm in | 5955, 1, 60 mm | 19997, 0, 53 mm | 20000, 0, 32 mm | 1, 0 |
+| The same, `echo 10` | 5805, 2, 79 mm | 19996, 0, 53 mm | 20000, 0, 32 mm | 0, 0 |
+| The same, `echo 10` and `noise 4` | 17645, 0, 45 mm | 20000, 0, 29 mm | 20000, 0, 31 mm | 0, 0 |
 | 600 × 600, 20 mm in, `echo 100` | 14085, 0, 42 mm | 20000, 0, 14 mm | 20000, 0, 9 mm | 7, 0 |
 | 4000 × 500, 50 mm in | 3429, 4, 74 mm | 19902, 5, 77 mm | 19999, 1, 62 mm | 0, 0 |
 | 4800 × 3600, 50 mm in, `echo 100` | 13, 1, 61 mm | 14153, 0, 23 mm | 20000, 0, 16 mm | 0, 0 |

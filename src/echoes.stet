@@ -14,6 +14,13 @@ pub const full_height = 1 << 16  // The share of its height that a wave has befo
 // microseconds, and the rest is for errors in the onset's time and in the hit's place.
 const peak_span = 136
 
+// A sensor still rings with a wave that came too early to set it off, and that adds to an echo's
+// peak. After this many microseconds it no longer matters.
+const ring_out = 500
+
+// From this echo up, the margin on a peak covers that ringing.
+const strong_echo = 50
+
 // The mirror images are tried in tiles of 8 by 8, and the nearest tile nearly always settles it.
 // These are the reflections across and down of each tile's first image.
 const tile_side = 8
@@ -25,8 +32,10 @@ type Axis { origins: [Origin; tile_side], flips: [Flip; tile_side] }
 type Origin = i32 where -(1 << 28) <= it <= 1 << 28
 type Flip = i32 where -1 <= it <= 1
 
-// `heights` has each image's share of the full height, or 0 if it takes too many bounces.
-type Tile { across: Axis, down: Axis, heights: [[Height; tile_side]; tile_side] }
+// `heights` has each image's share of the full height, or 0 if it takes too many bounces, and
+// `ringing` has the share that its ringing counts for.
+type Tile { across: Axis, down: Axis, heights: Heights, ringing: Heights }
+type Heights = [[Height; tile_side]; tile_side]
 type Height = u64 where it <= full_height
 
 type Crossing = Int where 0 <= it <= max_crossing
@@ -37,14 +46,15 @@ pub type Edges { pub readonly cabinet: Cabinet, pub readonly crossing: Crossing,
 
 pub fn Edges.new(cabinet: Cabinet) -> Edges {
   tiles = tile_corners.map(((across, down)) => {
-    var heights: [[Height; tile_side]; tile_side] = [[0; tile_side]; tile_side]
+    var heights: Heights = [[0; tile_side]; tile_side], ringing = heights
     for i, edit row in heights {
       for k, edit height in row {
         height = height_after(cabinet, (across + i).abs() + (down + k).abs())
+        ringing[i][k] = ringing_of(cabinet, height)
       }
     }
 
-    Tile { across: Axis(cabinet.width, across), down: Axis(cabinet.height, down), heights }
+    Tile { across: Axis(cabinet.width, across), down: Axis(cabinet.height, down), heights, ringing }
   })
 
   Edges { cabinet, crossing: cabinet.crossing(), tiles }
@@ -55,6 +65,18 @@ pub fn height_after(cabinet: Cabinet, bounces: Int) -> u64 {
   for _ in 0..bounces { height = height * cabinet.echo / 100 }
   if bounces <= max_bounces { u64(height) } else { 0 }
 }
+
+// After `build_up`, a twelfth of a wave's height is left. The stronger the echoes, the less of that
+// needs allowing for, and any more than is needed would hide other balls.
+fn ringing_of(cabinet: Cabinet, height: u64) -> u64 {
+  if is_weak(cabinet.echo) {
+    height * u64(strong_echo - cabinet.echo) / (12 * strong_echo)
+  } else {
+    0
+  }
+}
+
+fn is_weak(echo: Int) -> Bool { 0 < echo < strong_echo }
 
 fn Axis.new(side: Int, first: Int) -> Axis {
   var axis = Axis { origins: [0; tile_side], flips: [0; tile_side] }
@@ -129,16 +151,19 @@ pub inline fn square_root(number: u32) -> Int {
 // No echo comes later than this after the impact.
 pub fn last_flight(crossing: Crossing) -> Int { (max_bounces + 1) * crossing + build_up }
 
-// Whether echoes are due at the onset's time, and together could be as loud as it is.
+// Whether the echoes that are due at the onset's time, on top of the ringing of earlier waves,
+// could be as loud as it is.
 pub inline fn Echoes.include(self, sensor: Sensor, onset: Onset) -> Bool {
   onset.time <= @end and @reach(sensor, onset.time - @impact.moment, onset.peak)
 }
 
 simd fn Echoes.reach(self, sensor: Sensor, flight: Int, peak: Int) -> Bool {
   cabinet = @edges.cabinet
+  past = u64(max(flight - ring_out, 0) * cabinet.speed)
   near = u64(max(flight - build_up, 0) * cabinet.speed)
   far = u64(max(flight + peak_span, 0) * cabinet.speed)
   (least, span) = (near * near, far * far - near * near)
+  (least_past, past_span) = (past * past, near * near - past * past)
 
   // A peak may be above the prediction by a quarter, or if it's faint, by as much as noise adds.
   heard =
@@ -152,7 +177,9 @@ simd fn Echoes.reach(self, sensor: Sensor, flight: Int, peak: Int) -> Bool {
 
       for k in 0..tile_side {
         is_due = is_in_span(down[k], across[i], least, span)
-        due[k] = if is_due { plus(due[k], tile.heights[i][k]) } else { due[k] }
+        is_ringing = is_in_span(down[k], across[i], least_past, past_span)
+        left = if is_ringing { tile.ringing[i][k] } else { 0 }
+        due[k] = plus(due[k], if is_due { tile.heights[i][k] } else { left })
       }
     }
 

@@ -51,8 +51,13 @@ fn Echoes.plain_include(self, sensor: Sensor, onset: Onset) -> Bool {
   for bounces in 0..=max_bounces {
     for across in -bounces..=bounces {
       down = bounces - across.abs()
-      if @arrives_between(sensor, across, down, from, to) { due += height }
-      if down > 0 and @arrives_between(sensor, across, -down, from, to) { due += height }
+      for image in [down, -down][..if down > 0 { 2 } else { 1 }] {
+        if @arrives_between(sensor, across, image, from, to) { due += height }
+        if cabinet.echo is 1..=49
+            and @arrives_between(sensor, across, image, flight - ring_out, from) {
+          due += height * (50 - cabinet.echo) / 600
+        }
+      }
     }
 
     height = height * cabinet.echo / 100

@@ -1,5 +1,5 @@
 #!/bin/sh
-# Measures rule 4 on 900,000 throws at the built program, $PROGRAM, and rule 7 on 420,000 jolts. The
+# Measures rule 4 on 1,020,000 throws at the built program, $PROGRAM, and rule 7 on 420,000 jolts. The
 # figures are those in README.md's tables, so change both together.
 set -e
 
@@ -122,6 +122,13 @@ wall 2400 1200 300
 lone_balls "| 5955, 1, 60 mm | 19997, 0, 53 mm | 20000, 0, 32 mm | 1, 0 |"
 pairs "| 14287, 92 | 33288, 26 | 39990, 1 |"
 jolts "| 467 | 0 | 0 |"
+
+wall 2400 1200 300 "echo 10"
+lone_balls "| 5805, 2, 79 mm | 19996, 0, 53 mm | 20000, 0, 32 mm | 0, 0 |"
+
+wall 2400 1200 300 "echo 10
+noise 4"
+lone_balls "| 17645, 0, 45 mm | 20000, 0, 29 mm | 20000, 0, 31 mm | 0, 0 |"
 
 wall 600 600 20 "echo 100"
 lone_balls "| 14085, 0, 42 mm | 20000, 0, 14 mm | 20000, 0, 9 mm | 7, 0 |"
