@@ -409,6 +409,19 @@ test "calibrate prints lines with which the taps are located" with scenarios {
   })
 }
 
+test "calibrate gives an echo of 14, with which a ball scores once" with scenarios {
+  real = inset_sheet + "echo 14\nnoise 4\n"
+  taps = "throw 6 at 300,200 force 50\nthrow 31 at 2100,1000 force 50\n"
+  scenarios.run(main, autostart: false, files: [("scene", inset_sheet + taps)], () => {
+    lines = run_command("calibrate scene --recording -", record(real + taps, 50)).stdout
+    scenarios.write_file("scene", inset_sheet + lines + "balls 3")
+    heard = record(real + "throw 8 at 883,599 force 70", 25)
+    expect run_command("play scene --recording -", heard).stdout
+      .ends_with("located 1, free throws 0, balls left 2.\n")
+    expect lines == "speed 1000\necho 14\nnoise 4\n"
+  })
+}
+
 test "calibrate refuses taps that weren't where the scene says" with scenarios {
   with_tapped_plank(two_places.replace("370,220", "370,80"), _ => {
     stderr = "tosswall: the taps don't fit their places. "
