@@ -1,7 +1,7 @@
 import random
 import ./fixtures {
-  any_acoustics, any_cabinet, any_layout, any_levels, any_place, any_strike, map_four, point,
-  resting_at, sheet, simulated_batches, tapping_of,
+  any_acoustics, any_cabinet, any_layout, any_levels, any_place, any_strike, cabinet_of, map_four,
+  point, resting_at, sheet, simulated_batches, tapping_of,
 }
 import ./live { Live }
 import ./scene as scenes
@@ -207,6 +207,42 @@ test "the settings are as accurate, and locate each tap, whatever the sensors' l
   scene = scenes.parse(plywood + corners + settings.lines())
   verdicts = played(scene, shifted)
   expect verdicts.size == 4
+  for at, strike in scene.strikes {
+    expect verdicts[at] is :hit(hit)
+      and strike.place() is some(place)
+      and hit.impact.place.distance(place) <= 60.0
+  }
+}
+
+test "with the lines that are printed, a firm, lone ball is one hit, whatever the wall's echo" {
+  set_time_limit(120s)
+  (width, height, inset) = each((2400, 1200, 50), (2400, 1200, 300), (600, 600, 20))
+  (low, high) = each((0, 0), (1, 3), (4, 9), (11, 19), (20, 100))
+  var rng = random.new(inset + low)
+  cabinet = cabinet_of(width, height, speed: 1000, inset)
+  wall = "wall {width} {height}\nsensors {cabinet.sensors.map(at => "{at}").join(" ")}\n"
+  truth = Settings {
+    speed: rng.between(900, 1500),
+    echo: rng.between(low, high),
+    noise: [4, 10, 40][rng.below(3)],
+  }
+
+  var taps = "", throws = ""
+  for corner in 0..4 {
+    (x, y) = (width * [1, 7][corner % 2] / 8, height * [1, 5][corner / 2] / 6)
+    taps.add("throw {6 + 45 * corner} at {x},{y} force 50\n")
+  }
+
+  for at in 0..15 {
+    throws.add(
+      "throw {6 + 30 * at} at {any_place(edit rng, cabinet)} force {rng.between(30, 100)}\n"
+    )
+  }
+
+  settings = calibrated(wall + taps, sound_of(wall + truth.lines() + taps, until: 180_000))
+  scene = scenes.parse(wall + settings.lines() + throws)
+  verdicts = played(scene, sound_of(wall + truth.lines() + throws, until: 450_000))
+  expect verdicts.size == scene.strikes.size
   for at, strike in scene.strikes {
     expect verdicts[at] is :hit(hit)
       and strike.place() is some(place)
