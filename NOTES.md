@@ -13,8 +13,8 @@
 3. If the readings fit no location well enough, I get a free throw: no score, and no ball used up.
    No free throw of any kind scores, uses a ball or adds one.
 4. One ball makes one hit, within 6 cm of where it struck. Its echoes never score. A firm, lone ball
-   makes no other call, whether echoes are weak or strong. Firm means force 30 or more. (README.md
-   has the measured exceptions.)
+   makes no other call, whether echoes are weak or strong, and whether the settings are true or
+   calibrated. Firm means force 30 or more. (README.md has the measured exceptions.)
 5. My throw is resolved within one frame (20 ms) of the impact, by a bounded amount of work. That
    budget is for each throw, and not for each frame. (The rules below say which throws get no call
    of their own.)
@@ -84,8 +84,8 @@
   recording ends sooner, the lights go on with no more calls.
 - `watch` keeps time from its first frame. If a live recording stalls, it catches up afterward.
 - `calibrate` skips the scene's `speed`, `echo` and `noise` lines, even ones with mistakes.
-- `calibrate`'s `echo` is always a multiple of 10. If the nearest would break rule 11, it tries the
-  next nearest, and if that would too, the taps "don't fit".
+- `calibrate`'s `echo` is any whole number. If the one that it measures would break rule 11, it
+  tries 1, 3 and 10 away from that, the higher first. If those would too, the taps "don't fit".
 - If several sensors missed taps, `calibrate` names the earliest such tap, and its first such sensor.
 - If the far sensors heard the taps no later than the near ones, no speed is measured, and the taps
   "don't fit". A speed that no scene could have also says so, if the taps' times hardly follow their

@@ -156,7 +156,7 @@ call at a threshold of 3.5 × noise, and none of 5,000 at 4 × noise, or at the 
 3. Run `tmp/tosswall calibrate my.wall --recording taps.csv`. It prints three lines.
 
        speed 1187
-       echo 40
+       echo 43
        noise 38
 
 4. Put those in your scene, in place of any that it had, which `calibrate` ignored.
@@ -171,8 +171,8 @@ and the taps may not fit at all.
   Taps are heard as departures from the resting levels, with the scene's `threshold`, or else this
   noise's default. The first onset begins a tap, and so does any that follows 15 ms with none.
 - `speed` is the least-squares fit of all the taps' first onsets to their distances.
-- `echo` is the multiple of 10 at which the simulated wall's loudness rises and falls most like the
-  taps'. If the taps don't fit with that, the better of its neighbors is tried.
+- `echo` is the whole number at which the simulated wall's loudness rises and falls most like the
+  taps'. If the taps don't fit with that, a few others within 10 of it are tried.
 
 It refuses, with exit code 1, for the first of these reasons that applies.
 
@@ -186,10 +186,9 @@ It refuses, with exit code 1, for the first of these reasons that applies.
 
 test/calibration.sh tries 1,000 simulated walls like the one above, with `noise 40`, any echo and
 speeds from 500 to 3000. With four taps of force 30 or more, the speed was within 0.27% and the echo
-within 6, and none was refused. It tries 90 of them again with levels added, and they do as well.
-Other trials had rare refusals, mostly on a wall with little noise and an echo from 1 to 6, where
-the taps may fit neither `echo 0` nor `echo 10`. A noisier wall needs harder taps: at `noise 120`, a
-sensor can miss one of force 30. No real wall has been tried.
+within 3, and none was refused. It tries 90 of them again with levels added, and they do as well.
+A noisier wall needs harder taps: at `noise 120`, a sensor can miss one of force 30. No real wall
+has been tried.
 
 ## How the controller works
 Once its tables are built it uses only integers, apart from a square root. It samples at 250 kHz, and

@@ -1,5 +1,5 @@
 // Measures a real wall's settings from taps at known places, or says why it can't.
-import ./cabinet { Cabinet, Point, Sensor, before_game, block_micros, sensor_count }
+import ./cabinet { Cabinet, Percent, Point, Sensor, before_game, block_micros, sensor_count }
 import ./controller { Controller, Verdict }
 import ./detector { Detection, Onset, max_latency }
 import ./echoes { Edges }
@@ -11,6 +11,9 @@ import ./taps { Heard, Tap, Tapping, listen }
 import ./vibration { Acoustics, max_noise }
 
 const max_error = 60  // A tap has to be located within this many millimeters of its place.
+
+// If the taps don't fit with the echo that's measured, it may be off by one of these.
+const echo_errors = [0, 1, -1, 3, -3, 10, -10]
 
 // These are in the order in which they're looked for.
 pub type Refusal =
@@ -69,8 +72,8 @@ pub fn Plan.calibrate<E>(self, next: fn() -> Batch? fails E) -> Settings fails E
     fail Refusal.impossible_speed(speed, mistake.message, fitted.is_loose)
   }
 
-  // Rounding the echo down can leave some unexplained, so the next best gets a turn too.
-  for echo in fit.echoes(cabinet, tapping.noise, placed) {
+  measured = fit.echo(cabinet, tapping.noise, placed)
+  for echo in echo_errors.filter_map(error => Percent.of(measured + error)) {
     if are_located(Cabinet { ..cabinet, echo }, tapping, @places) {
       return Settings { ..settings, echo }
     }

@@ -187,11 +187,20 @@ test "on any wall, the lines that are printed locate each tap once, and make no 
   expect accepted >= 15
 }
 
-test "the next best echo is given if the nearest leaves some echoes unexplained" {
-  hard = plywood + corners.replace("force 40", "force 100") + "noise 20\n"
-  sound = sound_of(hard + "echo 4")
-  expect played(scenes.parse(hard + "echo 0"), sound).all(verdict => verdict is :unlocated(_))
-  expect calibrated(hard, sound).echo == 10
+test "a quiet wall's echo is measured exactly, however weak" {
+  set_time_limit(120s)
+  echo = each(0, 1, 2, 4, 15, 37)
+  taps = corners.replace("force 40", each("force 40", "force 100"))
+  sound = sound_of(plywood + taps + "speed 1187\nnoise 4\necho {echo}", until: 130_000)
+  expect calibrated(plywood + taps, sound).echo == echo
+}
+
+test "a nearby echo is given if the one that's measured leaves some echoes unexplained" {
+  // A faint knock adds to one of the first tap's echoes.
+  wall = plywood + corners + "noise 4\n"
+  sound = sound_of(wall + "echo 20\nknock 8.165 on 1 force 2")
+  expect played(scenes.parse(wall + "echo 20"), sound).any(verdict => verdict is :unlocated(_))
+  expect calibrated(wall, sound).echo == 23
 }
 
 test "the settings are as accurate, and locate each tap, whatever the sensors' levels" {
@@ -201,7 +210,7 @@ test "the settings are as accurate, and locate each tap, whatever the sensors' l
   sound = sound_of(plywood + corners + "speed {speed}\necho {echo}\nseed {rng.below(1000)}")
   shifted = resting_at(any_levels(edit rng, sound), sound)
   settings = calibrated(plywood + corners, shifted)
-  expect 200 * (settings.speed - speed).abs() <= speed and (settings.echo - echo).abs() <= 10
+  expect 200 * (settings.speed - speed).abs() <= speed and (settings.echo - echo).abs() <= 2
   expect settings.noise == calibrated(plywood + corners, sound).noise
 
   scene = scenes.parse(plywood + corners + settings.lines())

@@ -45,11 +45,13 @@ pub type Edges { pub readonly cabinet: Cabinet, pub readonly crossing: Crossing,
   where tiles.size == tile_corners.size
 
 pub fn Edges.new(cabinet: Cabinet) -> Edges {
+  // The setting is measured to about 1, which is a large part of a weak echo.
+  loudest = Cabinet { ..cabinet, echo: cabinet.echo + Int(is_weak(cabinet.echo)) }
   tiles = tile_corners.map(((across, down)) => {
     var heights: Heights = [[0; tile_side]; tile_side], ringing = heights
     for i, edit row in heights {
       for k, edit height in row {
-        height = height_after(cabinet, (across + i).abs() + (down + k).abs())
+        height = height_after(loudest, (across + i).abs() + (down + k).abs())
         ringing[i][k] = ringing_of(cabinet, height)
       }
     }

@@ -60,7 +60,7 @@ fn Echoes.plain_include(self, sensor: Sensor, onset: Onset) -> Bool {
       }
     }
 
-    height = height * cabinet.echo / 100
+    height = height * (cabinet.echo + Int(cabinet.echo is 1..=49)) / 100
   }
 
   unit = spreading(cabinet, flight) * full_height

@@ -50,23 +50,34 @@ pub fn speed(cabinet: Cabinet, taps: [Placed]) -> SpeedFit {
   }
 }
 
-const echo_step = 10
 const trial_force = 10  // It's soft enough not to clip. How hard the real tap was doesn't matter.
 
 // Loudness is compared over this many rows at a time. That's several swings of the ringing, so a
 // real sensor's needn't be the model's, and a real echo needn't be exactly on time.
 const span_rows = 4
 
-// The multiple of 10 at which the simulated wall sounds most like the taps, and then its better
-// neighbor. This goes by the samples, since faint or merged echoes make no onsets of their own.
-pub fn echoes(cabinet: Cabinet, noise: Size, taps: [Placed]) -> [Percent; 2] {
-  scores = List.filled_by(100 / echo_step + 1, step => {
-    taps.sum(tap => tap.likeness(Cabinet { ..cabinet, echo: step * echo_step }, noise))
+// The rows up to this long after a sensor's first onset are compared as one span. If spans cut
+// through the direct wave, an error of a microsecond in its time would outweigh a weak echo.
+const direct_micros = 200
+
+// The echo at which the simulated wall sounds most like the taps. This goes by the samples, since
+// faint or merged echoes make no onsets of their own.
+pub fn echo(cabinet: Cabinet, noise: Size, taps: [Placed]) -> Percent {
+  var best = likest(cabinet, noise, taps, [0, 20, 40, 60, 80, 100])
+  for step in [10, 5, 3, 2, 1] {
+    best = likest(cabinet, noise, taps, [best, best - step, best + step])
+  }
+
+  best
+}
+
+fn likest(cabinet: Cabinet, noise: Size, taps: [Placed], numbers: [Int]) -> Percent {
+  echoes = numbers.filter_map(number => Percent.of(number))
+  scores = echoes.map(trial => {
+    taps.sum(tap => tap.likeness(Cabinet { ..cabinet, echo: trial }, noise))
   })
 
-  best = scores.find_max_by(score => score) else panic("there are steps")
-  is_lower = best == scores.size - 1 or (best > 0 and scores[best - 1] > scores[best + 1])
-  [best * echo_step, (if is_lower { best - 1 } else { best + 1 }) * echo_step]
+  echoes[scores.find_max_by(score => score) else panic("one of them is an echo")]
 }
 
 // How alike the tap and a simulated one are in the way that their loudness rises and falls, for as
@@ -80,26 +91,32 @@ fn Placed.likeness(self, cabinet: Cabinet, noise: Size) -> F64 {
   end = min(first_row + energies.size, (start + 2 * cabinet.crossing() + ring_micros) / row_micros)
   var total = 0.0
   for sensor, rows in wall.rows(first_row, max(end, first_row)) {
-    var pairs = List<(Int, Int)>()
+    var pairs = List<(Int, Int)>(), direct_rows = 0
     for at, row in rows {
       // A clipped row says nothing of how loud it was.
       if energies[at][sensor] is some(heard) and energy(row) is some(simulated) {
-        pairs.push((heard - row_samples * noise * noise, simulated))
+        pairs.push((heard, simulated))
+        direct_rows += Int(row.number * row_micros < @direct[sensor].time + direct_micros)
       }
     }
 
-    total += squared_correlation(pairs)
+    total += squared_correlation(pairs, direct_rows, hiss: row_samples * noise * noise)
   }
 
   total
 }
 
-// That's between the two loudnesses in each span, given the two energies in each row.
-fn squared_correlation(pairs: [(Int, Int)]) -> F64 {
+// That's between the two loudnesses in each span, given the heard and the simulated energy in each
+// row. The simulated ones are first made as loud, with the energy `hiss` that noise gives a row.
+fn squared_correlation(pairs: [(Int, Int)], direct_rows: Size, hiss: Int) -> F64 {
+  gain = F64(max(pairs.sum(pair => pair.0 - hiss), 1)) / F64(max(pairs.sum(pair => pair.1), 1))
+  var spans: List<[(Int, Int)]> = [pairs[..direct_rows]]
+  for end in direct_rows + span_rows..=pairs.size { spans.push(pairs[end - span_rows..end]) }
+
   var products = 0.0, heard_total = 0.0, simulated_total = 0.0
-  for end in span_rows..=pairs.size {
-    span = pairs[end - span_rows..end]
-    (heard, simulated) = (F64(max(span.sum(pair => pair.0), 0)), F64(span.sum(pair => pair.1)))
+  for span in spans {
+    heard = F64(span.sum(pair => pair.0))
+    simulated = gain * F64(span.sum(pair => pair.1)) + F64(span.size * hiss)
     products += (heard * simulated).sqrt()
     heard_total += heard
     simulated_total += simulated

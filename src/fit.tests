@@ -61,12 +61,11 @@ test "four firm taps give the speed within half a percent" {
   })
 }
 
-test "four firm taps give the echo to the nearest 10, and then its other neighbor" {
+test "four firm taps give the echo within 2" {
   set_time_limit(120s)
-  (echo, nearest, other) = each((2, 0, 10), (8, 10, 0), (23, 20, 30), (67, 70, 60), (100, 100, 90))
-  cabinet = Cabinet { ..sheet(), speed: each(500, 1187, 3000), echo }
-  var rng = random.new(echo + cabinet.speed)
+  cabinet = Cabinet { ..sheet(), speed: each(500, 1187, 3000), echo: each(2, 8, 23, 67, 100) }
+  var rng = random.new(cabinet.echo + cabinet.speed)
   with_corner_taps(edit rng, cabinet, taps => {
-    expect echoes(Cabinet { ..cabinet, echo: 50 }, noise: 40, taps) == [nearest, other]
+    expect (echo(Cabinet { ..cabinet, echo: 50 }, noise: 40, taps) - cabinet.echo).abs() <= 2
   })
 }

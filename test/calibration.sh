@@ -71,5 +71,5 @@ expect() {
   [ "$got" = "$2" ] || { echo "$1: expected '$2', but got '$got'"; exit 1; }
 }
 
-expect at_zero "0 refused, speed within 0.27%, echo within 6"
-expect at_levels "0 refused, speed within 0.20%, echo within 5"
+expect at_zero "0 refused, speed within 0.27%, echo within 3"
+expect at_levels "0 refused, speed within 0.20%, echo within 1"
