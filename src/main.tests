@@ -688,3 +688,22 @@ test "the lights have all their frames through a gap, in any span" with scenario
     expect run_command("watch scene --recording heard.csv") == run_command("watch scene --to 81")
   })
 }
+
+test "two lost rows neither let a jolt score nor stop a ball" with scenarios {
+  (script, line) = each(
+    (jolt(["10", "10", "10", "10"]), "10.001 - - - 5.999 0 3 free throw"),
+    ("throw 8.725 at 1200,600 force 60", "8.727 1198,599 ? 4 7.273 100 2 bull +100"),
+  )
+
+  with_scene(bull + "balls 3", () => {
+    heard = losing([(10_700, 10_704), (12_100, 12_104)], record(sheet + script, 20))
+    expect calls_recorded(heard) == [line]
+  })
+}
+
+// The calls that `play` prints for a recording, with single spaces.
+fn calls_recorded(heard: Str) -> List<Text> {
+  output = run_command("play scene --recording -", heard).stdout
+  lines = output.cut_text("\n\n").0.lines()
+  lines[1..].map(line => line.words().list().join(" "))
+}
