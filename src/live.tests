@@ -3,6 +3,7 @@ import ./cabinet { Cabinet, block_micros, frame_micros, sample_micros }
 import ./fixtures {
   any_acoustics, any_gaps, any_layout, any_levels, any_place, any_strike, ball, batches_of,
   cabinet_of, knock, losing, map_four, moved, resting_at, rows_of, sheet, simulated_batches,
+  with_noise,
 }
 import ./session
 import ./target { Target }
@@ -182,6 +183,35 @@ test "a jolt is still caught, if its gaps would have left an echo to be heard" {
   jolt = List.filled_by(4, sensor => knock(8000, sensor))
   gap = each((5000, 7900), (8200, 8300), (8800, 8804), (11_000, 14_000))
   expect calls_losing([gap], sheet(), jolt).map(call => call.outcome) == [:free_throw]
+}
+
+test "however often one or two rows are lost, a firm jolt is a free throw and a ball is a hit" {
+  set_time_limit(120s)
+  (noise, echo) = each((40, 50), (4, 50), (4, 4))
+  most_kept = each(200, 50, 10, 2)
+  cabinet = Cabinet { ..with_noise(sheet(), noise), echo }
+  var rng = random.new(noise + echo + most_kept)
+  for seed in 0..3 {
+    var gaps = List<(Int, Int)>(), time = 0
+    while time < 20_000 {
+      from = time + sample_micros * rng.between(1, most_kept)
+      time = from + sample_micros * rng.between(1, 2)
+      gaps.push((from, time))
+    }
+
+    (place, force) = (any_place(edit rng, cabinet), rng.between(30, 100))
+    strike = ball(6000, place.x, place.y, force)
+    jolt = List.filled_by(4, sensor => {
+      direct = strike.wave(cabinet, sensor, 0, 0) else panic("it's firm")
+      Strike(direct.arrival, :knock(sensor), force)
+    })
+
+    acoustics = Acoustics { noise, seed }
+    jolted = losing(gaps, simulated_batches(Wall(cabinet, acoustics, jolt), until: 24_000))
+    struck = losing(gaps, simulated_batches(Wall(cabinet, acoustics, [strike]), until: 24_000))
+    expect calls_on(cabinet, acoustics, jolted).map(call => call.outcome) == [:free_throw]
+    expect calls_on(cabinet, acoustics, struck) is [only] and is_hit_of(strike, only)
+  }
 }
 
 test "a ball that's still ringing after a gap isn't heard anew" {
