@@ -43,6 +43,7 @@
 16. A recording with no gap pays nothing for gaps: it gives exactly what it would if they were
     refused, as fast and as promptly.
 17. The lights never draw my balls over my score.
+18. Gaps of one or two rows don't turn a firm jolt into a hit, or a real ball into a jolt.
 
 ## Other rules
 - A wall so large or slow that rule 5's deadline couldn't be met is refused. Poor layouts of the

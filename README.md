@@ -90,9 +90,10 @@ If the sampler loses some rows, the game carries on. A gap may come anywhere aft
 and there may be any number, each of up to 250,000 rows (one second). A longer one is a wrong row,
 and so is a time that repeats, goes back or isn't a multiple of 4. `calibrate` refuses any gap.
 
-The cabinet hears nothing in a gap. Its clock is still the recording's, so the targets move on, the
-lights have all their frames, and a later hit has its own time. From a pipe, whatever fell due in a
-gap is written once the next row has come. After its totals, `play` adds a line if there were any:
+A gap of one or two rows is bridged by a straight line, and in a longer one the cabinet hears
+nothing. Its clock is still the recording's, so the targets move on, the lights have all their
+frames, and a later hit has its own time. From a pipe, whatever fell due in a gap is written once
+the next row has come. After its totals, `play` adds a line if there were any:
 
     Gaps 2, rows lost 375.
 
@@ -194,7 +195,7 @@ has been tried.
 Once its tables are built it uses only integers, apart from a square root. It samples at 250 kHz, and
 makes its calls at the end of a 1 ms block.
 - src/levels.stet takes each sensor's resting level off a recording's samples.
-- src/splicer.stet fills a recording's gaps with silence, and src/gaps.stet remembers them.
+- src/splicer.stet fills a recording's gaps, and src/gaps.stet remembers them.
 - src/detector.stet finds onsets against a ring of 16 samples.
 - src/feed.stet queues them, src/listener.stet hands them over in order, and they wait in rings of 32.
 - src/locate.stet searches 512 × 512 cells through three levels of integer delay tables (1 MB).
@@ -265,7 +266,7 @@ reading needs no echoes, so a jolt can still score:
 - on a dead wall, or on one so small, fast or narrow that the echoes may merge
 - if a poor layout leaves open a place from which the echoes might go unheard
 - if an earlier hit's echoes could hide a ball's, or another sound passes for one of its own
-- if a gap in the recording could hide each of its sure echoes
+- if gaps of over two rows could hide each of its sure echoes, or make its ringing pass for one
 
 Of 20,000 jolts in each range of force, each timed just like a ball, this is how many were hits.
 
@@ -305,7 +306,7 @@ The numbers are those of the rules in NOTES.md. An *onset* is the start of a wav
 a *verdict* is the controller's decision on some onsets: a hit or a free throw. These limits apply
 to every proof.
 - It starts from the samples that the detectors are given. A recording's have had their levels taken
-  off by then, and its gaps filled with silence.
+  off by then, and its gaps filled.
 - It doesn't say that the controller is right to take something for an echo, a jolt or ringing, or
   to doubt it because of a gap. So it isn't proved that a hit was a real ball, or that a ball scores
   only once.

@@ -10,7 +10,7 @@ import ./cabinet {
 }
 import ./detector { Detection, Onset, max_latency, max_rise }
 import ./echoes { Echoes, Edges, last_flight }
-import ./gaps { Gap, gaps_within, may_be_ringing, may_hide_wave }
+import ./gaps { Gap, may_be_ringing, may_hide_wave }
 import ./jolts { lacks_sure_echo }
 import ./locate { Arrivals, Impact, Locator, moment_is_near }
 import ./onset_ring { OnsetRing, capacity }
@@ -591,11 +591,11 @@ fn is_jolt(
   }
 
   // An earlier hit's echo can hide one that's several times as high, or be mistaken for it. So can
-  // a gap, and any ringing that sets off the detector as that ends.
+  // a gap that isn't brief, and any ringing that sets off the detector as that ends.
   lacks_sure_echo(locator, direct, hit.impact.misfit, (sensor, time, crest) => {
     time + max_rise < quiet_until[sensor]
       and not is_echo(recent, sensor, Onset { time, peak: crest / 4 })
-      and gaps_within(gaps, time - 2 * max_latency, time + max_latency).is_empty()
+      and not may_hide_wave(gaps, time - 2 * max_latency, time + max_latency)
   })
 }
 

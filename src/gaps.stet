@@ -5,7 +5,7 @@ import ./cabinet { frame_micros, sample_micros }
 pub data Gap { from: Int, until: Int }
 
 // A wave takes longer than this to rise, so a gap that's no longer can't hide one.
-const brief_micros = 2 * sample_micros
+pub const brief_micros = 2 * sample_micros
 
 // A sensor that's ringing has a crest this often.
 const crest_micros = 44
@@ -25,7 +25,7 @@ pub fn remember(edit gaps: List<Gap>, latest: Gap) {
 }
 
 // Those of the gaps that have any of the time from `from` to `to`. They're in order.
-pub fn gaps_within(gaps: [Gap], from: Int, to: Int) -> [Gap] {
+fn gaps_within(gaps: [Gap], from: Int, to: Int) -> [Gap] {
   begun = gaps[..gaps.partition_point(gap => gap.from <= to)]
   begun[begun.partition_point(gap => gap.until <= from)..]
 }

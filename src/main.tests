@@ -692,7 +692,7 @@ test "the lights have all their frames through a gap, in any span" with scenario
 test "two lost rows neither let a jolt score nor stop a ball" with scenarios {
   (script, line) = each(
     (jolt(["10", "10", "10", "10"]), "10.001 - - - 5.999 0 3 free throw"),
-    ("throw 8.725 at 1200,600 force 60", "8.727 1198,599 ? 4 7.273 100 2 bull +100"),
+    ("throw 8.726 at 1200,600 force 60", "8.727 1198,599 ? 4 7.273 100 2 bull +100"),
   )
 
   with_scene(bull + "balls 3", () => {

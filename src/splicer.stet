@@ -1,6 +1,10 @@
-// Joins a recording's batches into the whole rows that detectors take, with silence in its gaps.
-import ./cabinet { Row, row_micros, row_samples, sensor_count }
+// Joins a recording's batches into the whole rows that detectors take, and fills its gaps.
+//
+// A brief gap is bridged by a straight line. Silence there would lower a detector's trigger, and a
+// sensor's ringing would then pass for new onsets. A longer gap is silence.
+import ./cabinet { Row, row_micros, row_samples, sample_micros, sensor_count }
 import ./detector { rows_to_measure }
+import ./gaps { brief_micros }
 import ./recording { Batch }
 
 type Rows = [Row; sensor_count]
@@ -8,6 +12,10 @@ type Rows = [Row; sensor_count]
 pub type Splicer {
   pub readonly unfinished: Rows? = none,  // As much of the latest row as has come, if not all has.
   next_row: Size = 0,                     // The one after the latest.
+
+  // The end of the latest batch, and its last samples.
+  until: Int = 0,
+  last: [i16; sensor_count] = [0; sensor_count],
 }
 
 pub fn Splicer.new() -> Splicer { Splicer {} }
@@ -15,6 +23,31 @@ pub fn Splicer.new() -> Splicer { Splicer {} }
 // Passes on the rows that this batch finishes. It skips all but the start of a long gap, as a
 // detector allows, so a gap takes no longer to hear than a few rows.
 pub fn Splicer.pass(edit self, batch: Batch, hear: fn(Rows)) {
+  if batch.from - @until <= brief_micros {
+    for time in @until..batch.from by sample_micros { @join(@bridge(time, batch), hear) }
+  }
+
+  @join(batch, hear)
+  (_, end) = batch.lanes()
+  @until = batch.until
+  for sensor, row in batch.rows { @last[sensor] = row.samples[end - 1] }
+}
+
+// Stands in for the samples that were lost at this time, between the latest batch and the next.
+fn Splicer.bridge(self, time: Int, next: Batch) -> Batch {
+  var rows = [Row { number: time / row_micros, samples: [0; row_samples] }; sensor_count]
+  (first, _) = next.lanes()
+  start = @until - sample_micros
+  for sensor, edit row in rows {
+    (before, after) = (Int(@last[sensor]), Int(next.rows[sensor].samples[first]))
+    row.samples[time % row_micros / sample_micros] =
+      i16(before + (after - before) * (time - start) / (next.from - start))
+  }
+
+  Batch { rows, from: time, until: time + sample_micros }
+}
+
+fn Splicer.join(edit self, batch: Batch, hear: fn(Rows)) {
   var rows = batch.rows
   number = rows[0].number
   if @unfinished.take() is some(earlier) {
