@@ -232,6 +232,27 @@ test "echoes don't score for a ball whose direct wave was lost, even where they 
   expect calls_losing([gap], cabinet, [strike]).map(call => call.outcome) == [:free_throw]
 }
 
+test "nor do those of a ball at the center, which look just like a later ball's waves" {
+  narrow = with_noise(cabinet_of(4000, 500, 1000, inset: 50), noise: 4)
+  (cabinet, noise, gap) = each(
+    (Cabinet { ..sheet(), speed: 3000, echo: 70, tolerance: 12 }, 40, (7000, 8800)),
+    (narrow, 4, (7000, 13_920)),
+    (narrow, 4, (7000, 12_980)),
+  )
+
+  (strike, acoustics) = (ball(8000, cabinet.width / 2, cabinet.height / 2), Acoustics { noise })
+  sound = simulated_batches(Wall(cabinet, acoustics, [strike]), until: 40_000)
+  expect calls_on(cabinet, acoustics, losing([gap], sound)).map(call => call.outcome)
+    == [:free_throw]
+}
+
+test "a ball whose first crests were all lost doesn't score again" {
+  (echo, until) = each((80, 10_640), (100, 8504))
+  strike = ball(8000, 300, 300)
+  calls = calls_losing([(8404, until)], Cabinet { ..board(), echo }, [strike])
+  expect calls is [only] and is_hit_of(strike, only)
+}
+
 test "wherever a gap falls, a lone ball makes one call at most, and no hit but its own" {
   set_time_limit(120s)
   var rng = random.new(each(0..12))

@@ -707,3 +707,23 @@ fn calls_recorded(heard: Str) -> List<Text> {
   lines = output.cut_text("\n\n").0.lines()
   lines[1..].map(line => line.words().list().join(" "))
 }
+
+test "a ball that struck in a gap is a free throw, and one 20 ms later scores" with scenarios {
+  (script, line) = each(
+    ("throw 8 at 305,300 force 90", "9.505 - - - 2.495 0 3 free throw"),
+    ("throw 29.44 at 300,450 force 60", "29.440 301,449 ? 2 2.560 50 2 low +50"),
+  )
+
+  wall = """
+    wall 600 600
+    sensors 20,20 580,20 20,580 580,580
+    echo 80
+    balls 3
+    target bull worth 100 radius 50 at 300,300
+    target low worth 50 radius 50 at 300,450
+
+    """
+  scenarios.run(main, autostart: false, files: [("scene", wall)], () => {
+    expect calls_recorded(losing([(7000, 9440)], record(wall + script, 36))) == [line]
+  })
+}
