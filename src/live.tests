@@ -270,6 +270,67 @@ test "wherever a gap falls, a lone ball makes one call at most, and no hit but i
   }
 }
 
+test "nor does a ball near a center line make a hit but its own, if its first waves are lost" {
+  set_time_limit(120s)
+  shape = each(
+    board(),
+    Cabinet { ..sheet(), speed: 3000, tolerance: 12 },
+    cabinet_of(2400, 1200, 1000, inset: 300),
+    cabinet_of(4000, 500, 1000, inset: 50),
+  )
+
+  (noise, echo) = each((4, 50), (40, 70), (4, 100))
+  cabinet = Cabinet { ..with_noise(shape, noise), echo }
+  (locator, edges, crossing) = (Locator(cabinet), Edges(cabinet), cabinet.crossing())
+  var rng = random.new(crossing + echo)
+  for seed in 0..6 {
+    var place = any_place(edit rng, cabinet)
+    if seed % 3 != 1 { place.x = cabinet.width / 2 + rng.between(-3, 3) }
+    if seed % 3 != 2 { place.y = cabinet.height / 2 + rng.between(-3, 3) }
+    (strike, acoustics) =
+      (ball(6000, place.x, place.y, rng.between(30, 100)), Acoustics { noise, seed })
+    scene = Scene { cabinet, acoustics, balls: 9, targets: [], strikes: [] }
+    (first, last) = arrivals_of(strike, cabinet)
+    sound = simulated_batches(Wall(cabinet, acoustics, [strike]), last + 24 * (crossing / 4 + 100))
+    for _ in 0..8 {
+      from = first + sample_micros * rng.between(-20, 5)
+      until = last + 24 + rng.below(2 * crossing).round_up(sample_micros)
+      var live = Live(scene, locator, edges)
+      for batch in losing([(from, until)], sound) {
+        live.hear(batch, call => {
+          expect call.outcome is :free_throw or is_hit_of(strike, call)
+        })
+      }
+    }
+  }
+}
+
+test "on the usual wall, nearly every firm ball that's heard just after a gap is a hit" {
+  set_time_limit(120s)
+  (locator, edges) = (Locator(sheet()), Edges(sheet()))
+  scene = Scene { cabinet: sheet(), acoustics: Acoustics {}, balls: 9, targets: [], strikes: [] }
+  var rng = random.new(1), hits = 0
+  for seed in 0..100 {
+    place = any_place(edit rng, sheet())
+    strike = ball(9000, place.x, place.y, force: rng.between(30, 100))
+    until = arrivals_of(strike, sheet()).0 - sample_micros * rng.between(12, 600)
+    sound = simulated_batches(Wall(sheet(), Acoustics { seed }, [strike]), until: 18_000)
+    var live = Live(scene, locator, edges)
+    for batch in losing([(until - sample_micros * rng.between(3, 300), until)], sound) {
+      live.hear(batch, call => { hits += Int(is_hit_of(strike, call)) })
+    }
+  }
+
+  expect hits >= 97
+}
+
+test "a firm ball that strikes 20 ms after a gap is a hit, even on the slowest wall" {
+  set_time_limit(120s)
+  cabinet = Cabinet { ..cabinet_of(4800, 3600, 1000, inset: 50), echo: each(1, 50, 100) }
+  strike = ball(30_000, each(60, 2400), 1800, force: 30)
+  expect calls_losing([(6000, 10_000)], cabinet, [strike]) is [only] and is_hit_of(strike, only)
+}
+
 test "a firm ball is a hit as soon as a gap ends, and a soft one a crossing later" {
   cabinet = Cabinet { ..each(sheet(), board()), echo: each(0, 50) }
   (wait, force) = each((0, 40), (cabinet.crossing(), 8))
