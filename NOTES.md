@@ -1,10 +1,7 @@
 # Notes
 
 ## Open questions
-- How soon after a gap should a ball count? Its sound can't always be told from the echoes of one
-  that struck in the gap, which rule 4 says never score. For now the doubt goes to rule 4, so for up
-  to a crossing of the wall (6 ms at most), a ball without clear echoes earns a free throw.
-  README.md has the figures.
+None.
 
 ## Rules that must always hold
 1. My hit is judged against where the targets were when the ball struck, as the cabinet estimates
@@ -44,6 +41,9 @@
     refused, as fast and as promptly.
 17. The lights never draw my balls over my score.
 18. Gaps of one or two rows don't turn a firm jolt into a hit, or a real ball into a jolt.
+19. Lost rows never let a ball's echoes score, within the limit that README.md gives. For a crossing
+    of the wall and 0.2 ms after a gap of over two rows, a reading is a free throw unless it's
+    clearly a new ball. So a firm, lone ball that strikes 20 ms after a gap scores.
 
 ## Other rules
 - A wall so large or slow that rule 5's deadline couldn't be met is refused. Poor layouts of the
@@ -77,6 +77,8 @@
   blank line or a byte-order mark is wrong. A recording with no whole first line has a wrong header.
 - A sample that's more than the 16-bit range from its sensor's level is heard at full scale.
 - A gap counts as stillness for a cabinet that's ignoring the wall after a free throw.
+- If gaps cut off a hit's first crest at every sensor, any sound that comes when its echoes are due
+  is taken for one, however loud.
 - A recording of under 1 ms gives no levels, so `calibrate` hears no taps in it.
 - A wrong header prints nothing on standard output. A wrong row stops the game 4 µs after the last
   good one, and its message expects that time, even though a gap would have been accepted.

@@ -9,7 +9,7 @@ import ./cabinet {
   Cabinet, Sensor, block_end, block_micros, frame_micros, max_crossing, sensor_count,
 }
 import ./detector { Detection, Onset, max_latency, max_rise }
-import ./echoes { Echoes, Edges, last_flight }
+import ./echoes { Echoes, Edges, build_up, last_flight }
 import ./gaps { Gap, may_be_ringing, may_hide_wave }
 import ./jolts { lacks_sure_echo }
 import ./locate { Arrivals, Impact, Locator, moment_is_near }
@@ -287,7 +287,7 @@ pub fn Controller.next_verdict(edit self, until: Int, gaps: [Gap] = []) -> Rulin
     proof moment_is_near(hit.impact, @locator.cabinet, arrivals)
     prove every sensor in 0..sensor_count { heard_at <= arrivals[sensor] <= @latest[sensor] }
     prove @now - hit.impact.moment <= frame_micros
-    echoes = Echoes(@edges, hit.impact, onsets_of(@rings, hit.onsets))
+    echoes = Echoes(@edges, hit.impact, at_their_loudest(gaps, onsets_of(@rings, hit.onsets)))
     for sensor, edit ring in @rings {
       invariant every done in 0..sensor {
         @rings[done].is_part_of((old @rings)[done]) and @rings[done].is_spent(hit.onsets[done])
@@ -467,11 +467,13 @@ fn best_hit(
       return hit
     }
 
-    // Echoes that fit a place can be borne out by later ones, but they seldom explain all of those.
-    if follows_gap and not is_alone { continue }
+    // A lost ball's echoes can fit a place, and be borne out by later ones. But they seldom come
+    // out of stillness and explain all that follows, and they're too crowded to stand apart.
+    is_stirred = onsets_of(rings, serials).any(onset => onset.follows_stir)
+    if follows_gap and (is_stirred or not is_alone) { continue }
 
     // Any other four onsets can fit a place that nothing struck, so the echoes must bear it out.
-    witnesses = count_witnesses(edges, rings, hit)
+    witnesses = count_witnesses(edges, rings, hit, apart: if follows_gap { build_up } else { 0 })
     if witnesses > most_witnesses {
       best = hit
       most_witnesses = witnesses
@@ -540,11 +542,23 @@ fn may_be_early(recent: Recent, onsets: [Onset; sensor_count]) -> Bool {
   false
 }
 
-// Whether some of these onsets may be echoes, of a ball whose direct wave was lost in a gap.
+// Whether some of these onsets may be echoes, of a ball whose direct wave was lost in a gap. Those
+// reach a sensor at least once a crossing, and the first after the gap may be taken for ringing.
 fn may_follow_lost_wave(edges: Edges, gaps: [Gap], arrivals: Arrivals) -> Bool {
   claim if gaps.is_empty() { not result }
 
-  edges.cabinet.echo > 0 and arrivals.any(time => may_hide_wave(gaps, time - edges.crossing, time))
+  edges.cabinet.echo > 0
+    and arrivals.any(time => may_hide_wave(gaps, time - edges.crossing - build_up, time))
+}
+
+// A hit's onsets, at the loudest that they may have been. If gaps cut off all their crests, nothing
+// says how hard the ball struck, or how loud its echoes can be.
+fn at_their_loudest(gaps: [Gap], take direct: [Onset; sensor_count]) -> [Onset; sensor_count] {
+  if direct.all(onset => may_hide_wave(gaps, onset.time, onset.time + max_rise)) {
+    for edit onset in direct { onset.peak = 32_768 }
+  }
+
+  direct
 }
 
 // Whether no sensor heard an echo of a proposed hit, though a ball would surely have made one.
@@ -614,11 +628,14 @@ spec fn has_no_echo(
   }
 }
 
-// How many onsets came exactly when a proposed hit's echoes should.
-fn count_witnesses(edges: Edges, rings: Rings, hit: Proposal) -> Int {
+// How many onsets came exactly when a proposed hit's echoes should, and more than `apart` after
+// their sensor's one before.
+fn count_witnesses(edges: Edges, rings: Rings, hit: Proposal, apart: Int) -> Int {
   echoes = Echoes(edges, hit.impact, onsets_of(rings, hit.onsets))
   count_others(rings, hit, (sensor, onset) => {
-    echoes.is_witness(sensor, onset) and echoes.include(sensor, onset)
+    echoes.is_witness(sensor, onset)
+      and echoes.include(sensor, onset)
+      and not rings[sensor].has_within(onset.time - apart, onset.time)
   })
 }
 

@@ -6,9 +6,11 @@ import ./detector { Onset }
 import ./locate { Impact }
 
 pub const max_bounces = 8
-const build_up = 200  // Echoes that overlap can set off the detector this long after the first.
 const max_witness_slack = 12
 pub const full_height = 1 << 16  // The share of its height that a wave has before any bounce.
+
+// Echoes that overlap can set off the detector this long after the first.
+pub const build_up = 200
 
 // An echo that comes this soon after an onset adds to its peak. That's measured for 128
 // microseconds, and the rest is for errors in the onset's time and in the hit's place.

@@ -56,6 +56,15 @@ pub spec fn OnsetRing.lacks(self, time: Int) -> Bool {
 
 pub fn OnsetRing.oldest(self) -> Onset? { @get(@first) }
 
+// Whether an onset is waiting whose time is `from` or later, but before `until`.
+pub fn OnsetRing.has_within(self, from: Int, until: Int) -> Bool {
+  for serial in @first..@end {
+    if @get(serial) is some(onset) and from <= onset.time < until { return true }
+  }
+
+  false
+}
+
 pub fn OnsetRing.is_full(self) -> Bool { @end - @first == capacity }
 
 // Returns false if the ring is full. It's the newest onset that's lost, since direct waves come
