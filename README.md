@@ -100,25 +100,40 @@ the next row has come. After its totals, `play` adds a line if there were any:
 A gap can cost a ball its hit, but then the ball isn't used up.
 - If a sensor missed the start of a ball's wave, that's a free throw, or no call if nothing is heard.
   After a gap of over two rows, no onset counts for 44 µs, since the sensor may only be ringing.
-- What's heard just after such a gap may be the echoes of a ball that struck in it. So for as long
-  as a wave takes to cross the wall (2.7 ms on the one above), a hit has to be borne out by its far
-  echoes, with no other sound mixed in. A soft ball then usually earns a free throw. A wall with
-  `echo 0` is exempt.
+- What's heard just after such a gap may be the echoes of a ball that struck in it. So **for as long
+  as a wave takes to cross the wall, and 0.2 ms more, a reading is a free throw unless it's clearly
+  a new ball.** That's 2.9 ms on the wall above, and never over 6.2 ms. A clear one comes out of
+  stillness, has no other sound mixed in, and five of its far echoes come on time, each over 0.2 ms
+  after its sensor's last onset. A soft ball seldom is, nor any on a wall with very weak echoes. A
+  wall with `echo 0` is exempt.
 - A ball whose four onsets were heard doesn't need the echoes that a gap may have hidden.
 
 slow/gaps.stet throws 10,000 lone balls of force 30 to 100 at each wall. This is how many were
 located, and how many hits were misplaced, with one gap of up to 4 ms: in the crossing before a
-ball's first wave, on its direct waves, or after them. In the last column, one or two rows are lost
-about every 25, which can move an onset by a few µs.
+ball's first wave, on its direct waves, or after them. In the next column, one or two rows are lost
+about every 25, which can move an onset by a few µs. The last is for 10,000 more balls, on the
+center lines, all of whose direct waves were lost. It's how many hits their echoes made.
 
-| Wall | Just before | On its waves | On its echoes | Brief and often |
-|-|-|-|-|-|
-| 2400 × 1200, sensors 50 mm in | 9789, 0 | 4507, 0 | 10000, 0 | 10000, 0 |
-| The same, `echo 20` | 6153, 0 | 2943, 0 | 10000, 0 | 10000, 0 |
-| The same, `speed 3000` | 7587, 0 | 2249, 0 | 10000, 0 | 9999, 1 |
-| 2400 × 1200, 300 mm in | 9383, 0 | 4212, 0 | 10000, 0 | 9997, 3 |
-| 600 × 600, 20 mm in, `echo 100` | 9176, 0 | 2667, 0 | 10000, 0 | 10000, 0 |
-| 4000 × 500, 50 mm in | 7336, 0 | 4287, 0 | 10000, 0 | 10000, 0 |
+| Wall | Just before | On its waves | On its echoes | Brief and often | Echoes that scored |
+|-|-|-|-|-|-|
+| 2400 × 1200, sensors 50 mm in | 9763, 0 | 4484, 0 | 10000, 0 | 10000, 0 | 0 |
+| The same, `echo 20` | 6041, 0 | 2877, 0 | 10000, 0 | 10000, 0 | 0 |
+| The same, `speed 3000` | 5059, 0 | 1816, 0 | 10000, 0 | 10000, 0 | 0 |
+| 2400 × 1200, 300 mm in | 8529, 0 | 3801, 0 | 10000, 0 | 10000, 0 | 0 |
+| 600 × 600, 20 mm in, `echo 100` | 7881, 0 | 2346, 0 | 10000, 0 | 10000, 0 | 0 |
+| 4000 × 500, 50 mm in | 6041, 0 | 3808, 0 | 10000, 0 | 10000, 0 | 0 |
+
+**The rule's limit.** On some walls, echoes happen to keep just the time that a new ball's would. If
+a gap hides that ball's direct waves, they can still score, late or at the wrong place. That was
+seen only with an echo of 50 or more, and nearly always for a ball within about 1 cm of a center
+line. In one-off trials that aimed ten million gaps at such balls on 1,000 random walls, it happened
+under 100 times, on under 20 of the walls. It was never seen on the first wall in the table, at any
+echo tried. One case is `wall 1702 834` with the sensors 50 mm in and `echo 80`, where
+`throw 8 at 853,418 force 86` is a hit at 10.912 ms if the rows from 8780 up to 11656 are lost.
+
+**Regular gaps cost many balls if echoes are weak.** With 3 rows lost every 2 ms, the first wall
+locates about 89 in 100 firm balls at `echo 50`, 49 at `echo 20`, 1 at `echo 10` and 91 at `echo 0`.
+The rest are free throws.
 
 ### Resting levels
 Each sensor may rest at its own level, anywhere in the samples' range, and the cabinet hears its

@@ -60,19 +60,15 @@ fn calls_heard(take live: Live, rows: [List<Row>; 4], gaps: [Gap]) -> List<Call>
   calls
 }
 
-// For each timing, how many balls were located, and how many hits were of no ball.
+// For each timing, how many balls were located, and how many hits were of no ball. Last,
+// how many hits echoes made if all the direct waves were lost.
 fn measure(cabinet: Cabinet) -> Text {
   (locator, edges, crossing) = (Locator(cabinet), Edges(cabinet), cabinet.crossing())
   scene = Scene { cabinet, acoustics: Acoustics {}, balls: 9, targets: [], strikes: [] }
   var rng = random.new(1), tallies = Timing.all.map(_ => (0, 0))
   for seed in 0..balls {
     place = Point { x: rng.below(cabinet.width), y: rng.below(cabinet.height) }
-    strike = Strike(moment, :ball(place), force: rng.between(30, 100))
-    var wall = Wall(cabinet, Acoustics { seed }, [strike])
-    rows = wall.rows(0, (moment + 12 * crossing + 6000) / row_micros)
-    times = cabinet.sensors
-      .map(at => moment + cabinet.travel_time(at.x - place.x, at.y - place.y))
-      .sorted()
+    (rows, times) = sound_of(edit rng, cabinet, place, seed)
     for index, timing in Timing.all {
       gaps = gaps_for(edit rng, timing, times[0], times[3], crossing)
       calls = calls_heard(Live(scene, locator, edges), rows, gaps)
@@ -82,7 +78,32 @@ fn measure(cabinet: Cabinet) -> Text {
     }
   }
 
-  tallies.map(((located, misplaced)) => " {located}, {misplaced} |").join("")
+  // A ball's echoes are most like a new ball if it struck on a center line.
+  var echo_hits = 0
+  for seed in 0..balls {
+    var place = Point { x: rng.below(cabinet.width), y: rng.below(cabinet.height) }
+    if seed % 3 != 1 { place.x = cabinet.width / 2 + rng.between(-5, 5) }
+    if seed % 3 != 2 { place.y = cabinet.height / 2 + rng.between(-5, 5) }
+    (rows, times) = sound_of(edit rng, cabinet, place, seed)
+    until = (times[3] + 40 + rng.below(2 * crossing)).round_up(sample_micros)
+    calls = calls_heard(Live(scene, locator, edges), rows, [Gap { from: moment, until }])
+    echo_hits += calls.count(call => call.verdict is :hit(_))
+  }
+
+  tallies.map(((located, misplaced)) => " {located}, {misplaced} |").join("") + " {echo_hits} |"
+}
+
+// A firm ball's rows, and the times when its direct waves reach the sensors, in order.
+fn sound_of(
+  edit rng: random.Rng,
+  cabinet: Cabinet,
+  place: Point,
+  seed: Int,
+) -> ([List<Row>; 4], List<Int>) {
+  strike = Strike(moment, :ball(place), force: rng.between(30, 100))
+  var wall = Wall(cabinet, Acoustics { seed }, [strike])
+  times = cabinet.sensors.map(at => moment + cabinet.travel_time(at.x - place.x, at.y - place.y))
+  (wall.rows(0, (moment + 12 * cabinet.crossing() + 6000) / row_micros), times.sorted())
 }
 
 // An echo can fit the ball's own place, but not its moment.
