@@ -33,7 +33,7 @@ None.
 14. Where a level within the noise can't be told from 0, it's taken as 0. On a still wall that's a
     level under about 0.4 × noise, or twice that for the first 5 ms. It limits rule 12: at a
     threshold of 3.5 × noise, about 1 still start in 300 makes a call, and none was seen at
-    4 × noise or the default. Rule 9 can still fail for dozens of strikes at the start, on a very
+    4 × noise or the default. Rule 9 can still fail for five or more strikes at the start, on a very
     noisy wall.
 15. Lost rows never shift the game's clock. A later hit is judged and listed at its own time in the
     recording.

@@ -145,14 +145,19 @@ is only taken as 0 if sound could account for it.
 
 - **If the wall isn't still at the start,** the rule is the same, but the levels may be wrong for
   the whole recording. That can make a false call in the first moments, and hide soft sounds.
-- **Levels that drift aren't followed.** Start the recording again to measure them anew.
+- **One bad first row can do the same.** If a sampler begins with a row of zeros, and its sensors
+  rest at 2048, that row is a hit and uses a ball. If they rest at 16384, it's a free throw, and a
+  firm ball can then go unheard.
+- **Levels that drift aren't followed.** Start the recording again to measure them anew. After a
+  drift of 2,000, about 1 firm ball in 5 was a free throw, and one of 300 added some free throws.
 - A level is taken as exactly 0 if the sensor's first sample is within the scene's noise of 0, and
   noise or sound could account for the rest. On a still wall that's a level under about 0.4 × noise,
   or twice that for the first 5 ms.
 
 That last rule leaves a simulated game's own samples as they are. In one-off trials, 30,000 games
-with up to ten strikes in the first 5 ms all kept their calls, but dozens of strikes just then, on a
-very noisy wall, can pass for a level. The price is that a small level can help noise past a very
+with up to ten strikes in the first 5 ms all kept their calls, but on a very noisy wall, strikes
+just then can pass for a level. That usually takes dozens, but five did it on a tiny wall with
+`echo 100` and `noise 5000`. The price of the rule is that a small level can help noise past a very
 low threshold as a recording starts. With levels within the noise, about 1 still start in 300 made a
 call at a threshold of 3.5 × noise, and none of 5,000 at 4 × noise, or at the default.
 
@@ -181,7 +186,10 @@ call at a threshold of 3.5 × noise, and none of 5,000 at 4 × noise, or at the 
 
 **Grain isn't allowed for.** Plywood carries a wave faster along its grain than across, but the
 cabinet has one speed for every direction. On such a wall, hits are misplaced or become free throws,
-and the taps may not fit at all.
+and the taps may not fit at all. **`calibrate` can also accept a wrong speed, with no warning.**
+With waves 8% slower down than across, a third of firm balls then made no hit, and nearly a fifth
+were misplaced. Taps that were each 3 cm too near the ends gave a speed 3% low, at which 1 ball in
+50 made no hit, 1 in 200 was misplaced, and 1 in 500 could make two hits.
 
 - `noise` is the root mean square of the noisiest sensor's first 5 ms, about that sensor's own mean.
   Taps are heard as departures from the resting levels, with the scene's `threshold`, or else this
@@ -203,8 +211,9 @@ It refuses, with exit code 1, for the first of these reasons that applies.
 test/calibration.sh tries 1,000 simulated walls like the one above, with `noise 40`, any echo and
 speeds from 500 to 3000. With four taps of force 30 or more, the speed was within 0.27% and the echo
 within 3, and none was refused. It tries 90 of them again with levels added, and they do as well.
-A noisier wall needs harder taps: at `noise 120`, a sensor can miss one of force 30. No real wall
-has been tried.
+In one-off trials of 1,200 walls of six layouts, most with weak echoes and little noise, none played
+its 100 firm balls any worse with `calibrate`'s lines than with its true settings. A noisier wall
+needs harder taps: at `noise 120`, a sensor can miss one of force 30. No real wall has been tried.
 
 ## How the controller works
 Once its tables are built it uses only integers, apart from a square root. It samples at 250 kHz, and
@@ -255,6 +264,11 @@ which can put it 10 cm off or more. A second call is a free throw that an echo e
 are accepted too: at `speed 6000` with the sensors 300 mm in, about 1 firm ball in 30 is misplaced.
 Four sensors in a line across the middle misplace balls by 30 cm on average.
 
+In one-off trials at every echo from 0 to 100, with `noise 40` and `noise 4`, each of eight million
+firm, lone balls made one hit and no other call. They were on the table's first wall, the one with
+the sensors 300 mm in, and the 600 × 600 and 4000 × 500 ones. On the last, about 1 in 16,000 was
+misplaced. Other trials had a rare free throw with the sensors 300 mm in or more.
+
 For 20,000 pairs of force 30 to 100 in each range of gaps, this is how many of the 40,000 balls were
 located, and how many hits were misplaced.
 
@@ -267,6 +281,10 @@ located, and how many hits were misplaced.
 
 So on the first wall about 1 ball in 3,000 is misplaced within 6 ms of another. On the last two it's
 up to 1 in 140.
+- **Two balls at the same instant can become one hit between them,** on a target that neither
+  touched. On the first wall, about 1 such ball in 150 is misplaced.
+- **Two close balls can make three hits,** and use three balls. That was seen only on the 600 × 600
+  wall at `echo 100`, in 3 of 400,000 firm pairs within 6 ms.
 
 ## Jolts
 Knocks on all four sensors can fit a place, but they have no echoes. If no sensor heard an echo, and
@@ -281,6 +299,7 @@ reading needs no echoes, so a jolt can still score:
 - on a dead wall, or on one so small, fast or narrow that the echoes may merge
 - if a poor layout leaves open a place from which the echoes might go unheard
 - if an earlier hit's echoes could hide a ball's, or another sound passes for one of its own
+- if it bounces: about 2 in 5 firm jolts score if a second, no harder, comes within 1 ms
 - if gaps of over two rows could hide each of its sure echoes, or make its ringing pass for one
 
 Of 20,000 jolts in each range of force, each timed just like a ball, this is how many were hits.
@@ -315,6 +334,7 @@ with AVX-512. With only AVX2 they take about half as long again.
 A whole day's game of 86,401 throws takes 0.3 s and 6 MB. If the threshold is under 3.45 × noise,
 the noise alone can cross it, so every sample has to be made, on one core. An hour then takes 2 to
 3 s, and `watch` and `lights` hear the whole game before their first frame, whatever `--to` says.
+For a game that lasts a day, that's over a minute.
 
 ## What's proved, and what's only tested
 The numbers are those of the rules in NOTES.md. An *onset* is the start of a wave at one sensor, and
@@ -405,6 +425,7 @@ onsets to a controller with the measured settings. That `play` then does the sam
 - That gaps keep the clock and cost other recordings nothing (rules 15 and 16), and that what fell
   due in one is written once the next row has come.
 - That the controller is told of the right gaps, and what it doubts or excuses because of them.
-  Near a gap, rules 4 and 7 are known to fail: echoes and jolts can score, as REVIEWS.md shows.
+  So rules 18 and 19 are only tested, as is bridging a brief gap. "Gaps" and "Jolts" have their
+  limits.
 - Finding taps, how near `calibrate`'s settings are to the truth, and its reasons for refusing.
 - The rest of the scene reader, the lights, the map and all that's printed.

@@ -1,5 +1,7 @@
 # Reviews
 
+These describe the program as it was. What's still so is among the limits in README.md.
+
 ## 2027-01-08, at 8fdde4e
 
 ### What I tried
