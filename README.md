@@ -106,13 +106,14 @@ A gap can cost a ball its hit, but then the ball isn't used up.
   stillness, has no other sound mixed in, and five of its far echoes come on time, each over 0.2 ms
   after its sensor's last onset. A soft ball seldom is, nor any on a wall with very weak echoes. A
   wall with `echo 0` is exempt.
+- A brief gap can move an onset by a few µs, which may misplace a ball that's hard to locate anyway.
 - A ball whose four onsets were heard doesn't need the echoes that a gap may have hidden.
 
 slow/gaps.stet throws 10,000 lone balls of force 30 to 100 at each wall. This is how many were
 located, and how many hits were misplaced, with one gap of up to 4 ms: in the crossing before a
 ball's first wave, on its direct waves, or after them. In the next column, one or two rows are lost
-about every 25, which can move an onset by a few µs. The last is for 10,000 more balls, on the
-center lines, all of whose direct waves were lost. It's how many hits their echoes made.
+about every 25. The last is for 10,000 more balls, on the center lines, all of whose direct waves
+were lost. It's how many hits their echoes made.
 
 | Wall | Just before | On its waves | On its echoes | Brief and often | Echoes that scored |
 |-|-|-|-|-|-|
@@ -126,9 +127,9 @@ center lines, all of whose direct waves were lost. It's how many hits their echo
 **The rule's limit.** On some walls, echoes happen to keep just the time that a new ball's would. If
 a gap hides that ball's direct waves, they can still score, late or at the wrong place. That was
 seen only with an echo of 50 or more, and nearly always for a ball within about 1 cm of a center
-line. In one-off trials that aimed ten million gaps at such balls on 1,000 random walls, it happened
-under 100 times, on under 20 of the walls. It was never seen on the first wall in the table, at any
-echo tried. One case is `wall 1702 834` with the sensors 50 mm in and `echo 80`, where
+line. In ten million one-off trials on 1,000 random walls, with most balls on those lines, it
+happened under 100 times, on under 20 of the walls. It was never seen on the table's first wall, at
+`echo` 20, 50, 80 or 100. One case is `wall 1702 834` with the sensors 50 mm in and `echo 80`, where
 `throw 8 at 853,418 force 86` is a hit at 10.912 ms if the rows from 8780 up to 11656 are lost.
 
 **Regular gaps cost many balls if echoes are weak.** With 3 rows lost every 2 ms, the first wall
