@@ -388,10 +388,10 @@ to every proof.
 8. Only this much: nothing is taken for a jolt at `echo 0`, or if another waiting onset is taken for
    its echo.
 
-So the parts of rule 10 about onsets and deadlines are proved, as 2 and 5, with or without gaps.
-That no samples can cause a panic is only tested.
+Rules 2 and 5 are proved for any samples, with or without gaps. That no samples can cause a panic
+is only tested.
 
-Of rule 17, it's proved that the place chosen for the balls is a dark column or row away from the
+Of rule 14, it's proved that the place chosen for the balls is a dark column or row away from the
 score. That they're drawn there, and shown whenever there's room, is only tested.
 
 Of the fast code, these parts are proved:
@@ -409,7 +409,7 @@ The program panics if one of these fails.
 - No number overflows, and every index is in range.
 - The onsets that `calibrate` replays are prompt and in order.
 
-Rule 11 is checked on every calibration, which is refused if it fails. The check gives the taps'
+Rule 10 is checked on every calibration, which is refused if it fails. The check gives the taps'
 onsets to a controller with the measured settings. That `play` then does the same is only tested.
 
 ### Only tested
@@ -421,12 +421,12 @@ onsets to a controller with the measured settings. That `play` then does the sam
   `reach`, the queue's size and the other margins in src/waves.stet have tests of their own.
 - That each judged call is announced.
 - Reading a recording, that it's heard live, and that it gives the simulated game (rule 9).
-- Measuring the resting levels and taking them off (rules 12 to 14), and that holding back the
+- Measuring the resting levels and taking them off (rule 11), and that holding back the
   first millisecond for that delays no call.
-- That gaps keep the clock and cost other recordings nothing (rules 15 and 16), and that what fell
+- That gaps keep the clock (rule 12) and cost other recordings nothing, and that what fell
   due in one is written once the next row has come.
 - That the controller is told of the right gaps, and what it doubts or excuses because of them.
-  So rules 18 and 19 are only tested, as is bridging a brief gap. "Gaps" and "Jolts" have their
+  So rule 13 is only tested, as is bridging a brief gap. "Gaps" and "Jolts" have their
   limits.
 - Finding taps, how near `calibrate`'s settings are to the truth, and its reasons for refusing.
 - The rest of the scene reader, the lights, the map and all that's printed.
