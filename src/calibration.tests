@@ -1,14 +1,12 @@
 import random
 import ./fixtures {
   any_acoustics, any_cabinet, any_layout, any_levels, any_place, any_strike, cabinet_of, map_four,
-  point, resting_at, sheet, simulated_batches, tapping_of,
+  point, resting_at, sheet, sheet_scene, simulated_batches, tapping_of,
 }
 import ./live { Live }
 import ./scene as scenes
 import ./scene { Scene }
 import ./vibration { Wall }
-
-const plywood = "wall 2400 1200\nsensors 50,50 2350,50 50,1150 2350,1150\n"
 
 const corners = """
   throw 6 at 300,200 force 40
@@ -36,7 +34,7 @@ fn refusal(text: Str, batches: [Batch]) -> Text {
 }
 
 test "the scene's settings, knocks, times and forces are ignored" {
-  sound = sound_of(plywood + corners + "speed 700\necho 20\nnoise 9")
+  sound = sound_of(sheet_scene + corners + "speed 700\necho 20\nnoise 9")
   lines = """
     throw 9000 at 2000,950 force 1
     throw 0 at 300,200 force 100
@@ -46,38 +44,41 @@ test "the scene's settings, knocks, times and forces are ignored" {
 
     """
   settings = each("", "speed 100\necho 100\nnoise 5000", "speed ?\nspeed 0")
-  expect calibrated(plywood + lines + settings, sound)
+  expect calibrated(sheet_scene + lines + settings, sound)
     == Settings { speed: 700, echo: 20, noise: 9 }
 }
 
 test "there has to be a tap for each throw, and a throw" {
-  sound = sound_of(plywood + corners)
-  expect refusal(plywood, sound).starts_with("heard 4 taps, and the scene has 0 throws")
-  expect refusal(plywood, []).starts_with("heard 0 taps, and the scene has 0 throws")
-  expect refusal(plywood + "throw 1 at 1200,600 force 1", sound)
+  sound = sound_of(sheet_scene + corners)
+  expect refusal(sheet_scene, sound).starts_with("heard 4 taps, and the scene has 0 throws")
+  expect refusal(sheet_scene, []).starts_with("heard 0 taps, and the scene has 0 throws")
+  expect refusal(sheet_scene + "throw 1 at 1200,600 force 1", sound)
     .starts_with("heard 4 taps, and the scene has 1 throw.")
-  expect refusal(plywood + corners.repeat(250), sound).contains("the scene has 1000 throws")
-  expect refusal(plywood + corners, sound[..1000]).starts_with("heard 2 taps, and the scene has 4")
+  expect refusal(sheet_scene + corners.repeat(250), sound).contains("the scene has 1000 throws")
+  expect refusal(sheet_scene + corners, sound[..1000])
+    .starts_with("heard 2 taps, and the scene has 4")
 }
 
 test "taps are heard with the scene's threshold, or else the measured noise's" {
-  sound = sound_of(plywood + corners + "noise 300")
-  expect refusal(plywood + corners + "threshold 30000", sound).starts_with("heard 0 taps")
-  expect refusal(plywood + corners + "threshold 200", sound).starts_with("heard 1 tap,")
-  expect refusal(plywood + corners, sound) == "sensor 2 missed tap 1"
+  sound = sound_of(sheet_scene + corners + "noise 300")
+  expect refusal(sheet_scene + corners + "threshold 30000", sound).starts_with("heard 0 taps")
+  expect refusal(sheet_scene + corners + "threshold 200", sound).starts_with("heard 1 tap,")
+  expect refusal(sheet_scene + corners, sound) == "sensor 2 missed tap 1"
 }
 
 test "the earliest tap that a sensor missed is named, even if the taps are too central" {
-  sound = sound_of(plywood + "throw 6 at 1200,600 force 40\nknock 36 on 1 force 9", until: 50_000)
-  expect refusal(plywood + "throw 1 at 1200,600 force 1\n".repeat(2), sound)
+  sound =
+    sound_of(sheet_scene + "throw 6 at 1200,600 force 40\nknock 36 on 1 force 9", until: 50_000)
+  expect refusal(sheet_scene + "throw 1 at 1200,600 force 1\n".repeat(2), sound)
     == "sensor 2 missed tap 2"
 }
 
 test "some tap's distances have to differ by a quarter of the diagonal" {
   central = "throw 6 at 1000,500 force 40\nthrow 36 at 1400,700 force 40\n"
-  expect refusal(plywood + central, sound_of(plywood + central)).contains("too near the center")
+  expect refusal(sheet_scene + central, sound_of(sheet_scene + central))
+    .contains("too near the center")
   mixed = central + "throw 66 at 300,200 force 40"
-  expect refusal(plywood + mixed, sound_of(plywood + mixed)) == "none"
+  expect refusal(sheet_scene + mixed, sound_of(sheet_scene + mixed)) == "none"
 
   // From the first place, they differ by exactly that.
   side = each(800, 20_000)
@@ -89,54 +90,56 @@ test "some tap's distances have to differ by a quarter of the diagonal" {
 
 test "settings that no scene could have are refused" {
   // The same sensors, on a wall that's too large for its speed.
-  sound = sound_of(plywood + corners + "speed 500\necho 0\nnoise 0")
-  expect refusal(plywood.replace("2400 1200", "4000 2000") + corners, sound)
+  sound = sound_of(sheet_scene + corners + "speed 500\necho 0\nnoise 0")
+  expect refusal(sheet_scene.replace("2400 1200", "4000 2000") + corners, sound)
     == "no scene could have speed 500 on this wall: a wave takes 8944 us to cross this wall, "
       + "and above 6000 us a throw can't be resolved within a frame"
 
   // A wall of twice the size would have to be twice as fast.
   doubled =
     "wall 4800 2400\nsensors 100,100 4700,100 100,2300 4700,2300\nthrow 1 at 600,400 force 1"
-  fast = refusal(doubled, sound_of(plywood + "speed 4000\nthrow 6 at 300,200 force 90", 20_000))
+  fast = refusal(doubled, sound_of(sheet_scene + "speed 4000\nthrow 6 at 300,200 force 90", 20_000))
   expect fast.ends_with("on this wall: the speed must be a whole number from 100 to 6000")
 
   // One sensor buzzes at first.
-  var buzzing = sound_of(plywood + "noise 0\necho 0\nthrow 6 at 300,200 force 90", 20_000)
+  var buzzing = sound_of(sheet_scene + "noise 0\necho 0\nthrow 6 at 300,200 force 90", 20_000)
   for edit batch in buzzing[..79] {
     for at, edit sample in batch.rows[0].samples {
       sample = if at % 2 == 0 { 5001 } else { -5001 }
     }
   }
 
-  expect refusal(plywood + "threshold 900\nthrow 1 at 300,200 force 1", buzzing)
+  expect refusal(sheet_scene + "threshold 900\nthrow 1 at 300,200 force 1", buzzing)
     .starts_with("no scene could have noise 5001")
 }
 
 test "swapped cables don't fit, in any order" {
   set_time_limit(120s)
-  sound = sound_of(plywood + corners + each("speed 1000", "speed 3000"))
+  sound = sound_of(sheet_scene + corners + each("speed 1000", "speed 3000"))
   for code in 0..256 {
     cables = [code % 4, code / 4 % 4, code / 16 % 4, code / 64]
     if Set.of(cables).size < 4 { continue }
     swapped = sound.map(batch => Batch { ..batch, rows: map_four(cables, at => batch.rows[at]) })
-    expect refusal(plywood + corners, swapped).contains("don't fit") == (cables != [0, 1, 2, 3])
+    expect refusal(sheet_scene + corners, swapped).contains("don't fit") == (cables != [0, 1, 2, 3])
   }
 }
 
 test "taps don't fit if playing them would make another call, or leave one out" {
-  knocked = sound_of(plywood + corners + "knock 16 on 1 force 50")
-  expect refusal(plywood + corners, knocked) == misplaced
+  knocked = sound_of(sheet_scene + corners + "knock 16 on 1 force 50")
+  expect refusal(sheet_scene + corners, knocked) == misplaced
 
   // The last tap's call is made at 102 ms.
-  expect refusal(plywood + corners, sound_of(plywood + corners, until: 101_996)) == misplaced
-  expect refusal(plywood + corners, sound_of(plywood + corners, until: 102_000)) == "none"
-  expect refusal(plywood + corners + "tolerance 0", sound_of(plywood + corners)) == misplaced
+  expect refusal(sheet_scene + corners, sound_of(sheet_scene + corners, until: 101_996))
+    == misplaced
+  expect refusal(sheet_scene + corners, sound_of(sheet_scene + corners, until: 102_000)) == "none"
+  expect refusal(sheet_scene + corners + "tolerance 0", sound_of(sheet_scene + corners))
+    == misplaced
 }
 
 test "taps don't fit if one is located over 6 cm from its place" {
-  sound = sound_of(plywood + corners)
-  expect refusal(plywood + corners.replace("300,200", "300,250"), sound) == "none"
-  expect refusal(plywood + corners.replace("300,200", "300,275"), sound) == misplaced
+  sound = sound_of(sheet_scene + corners)
+  expect refusal(sheet_scene + corners.replace("300,200", "300,250"), sound) == "none"
+  expect refusal(sheet_scene + corners.replace("300,200", "300,275"), sound) == misplaced
 }
 
 // The verdicts that `play` gives for a recording.
@@ -191,13 +194,13 @@ test "a quiet wall's echo is measured exactly, however weak" {
   set_time_limit(120s)
   echo = each(0, 1, 2, 4, 15, 37)
   taps = corners.replace("force 40", each("force 40", "force 100"))
-  sound = sound_of(plywood + taps + "speed 1187\nnoise 4\necho {echo}", until: 130_000)
-  expect calibrated(plywood + taps, sound).echo == echo
+  sound = sound_of(sheet_scene + taps + "speed 1187\nnoise 4\necho {echo}", until: 130_000)
+  expect calibrated(sheet_scene + taps, sound).echo == echo
 }
 
 test "a nearby echo is given if the one that's measured leaves some echoes unexplained" {
   // A faint knock adds to one of the first tap's echoes.
-  wall = plywood + corners + "noise 4\n"
+  wall = sheet_scene + corners + "noise 4\n"
   sound = sound_of(wall + "echo 20\nknock 8.165 on 1 force 2")
   expect played(scenes.parse(wall + "echo 20"), sound).any(verdict => verdict is :unlocated(_))
   expect calibrated(wall, sound).echo == 23
@@ -207,13 +210,13 @@ test "the settings are as accurate, and locate each tap, whatever the sensors' l
   set_time_limit(120s)
   var rng = random.new(each(0..12))
   (speed, echo) = (rng.between(700, 3000), rng.between(0, 70))
-  sound = sound_of(plywood + corners + "speed {speed}\necho {echo}\nseed {rng.below(1000)}")
+  sound = sound_of(sheet_scene + corners + "speed {speed}\necho {echo}\nseed {rng.below(1000)}")
   shifted = resting_at(any_levels(edit rng, sound), sound)
-  settings = calibrated(plywood + corners, shifted)
+  settings = calibrated(sheet_scene + corners, shifted)
   expect 200 * (settings.speed - speed).abs() <= speed and (settings.echo - echo).abs() <= 2
-  expect settings.noise == calibrated(plywood + corners, sound).noise
+  expect settings.noise == calibrated(sheet_scene + corners, sound).noise
 
-  scene = scenes.parse(plywood + corners + settings.lines())
+  scene = scenes.parse(sheet_scene + corners + settings.lines())
   verdicts = played(scene, shifted)
   expect verdicts.size == 4
   for at, strike in scene.strikes {

@@ -31,6 +31,9 @@ pub fn cabinet_of(width: Int, height: Int, speed: Int, inset: Int) -> Cabinet {
 // A whole sheet of plywood, in which a wave goes a millimeter each microsecond.
 pub fn sheet() -> Cabinet { cabinet_of(2400, 1200, speed: 1000, inset: 50) }
 
+// The lines of a scene that has that sheet.
+pub const sheet_scene = "wall 2400 1200\nsensors 50,50 2350,50 50,1150 2350,1150\n"
+
 // The cabinet that a scene with this noise has, if it leaves the threshold alone.
 pub fn with_noise(cabinet: Cabinet, noise: Int) -> Cabinet {
   Cabinet { ..cabinet, noise_peak: Acoustics { noise }.noise_peak(), threshold: max(5 * noise, 50) }

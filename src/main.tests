@@ -1,15 +1,14 @@
 // These tests run the real main on a simulated machine.
 import server/scenarios { CommandResult, becomes_true, run_command, start_command }
+import ./fixtures { sheet_scene }
 
-const sheet = "wall 2400 1200\nsensors 50,50 2350,50 50,1150 2350,1150\n"
-
-// Runs a test's commands beside the file "scene", which has these lines after a plain cabinet's.
-fn with_scene(lines: Str, commands: fn()) {
-  scenarios.run(main, autostart: false, files: [("scene", sheet + lines)], commands)
+// Runs a test's commands beside the file "scene", which has this text.
+fn with_scene(scene: Str, commands: fn()) {
+  scenarios.run(main, autostart: false, files: [("scene", scene)], commands)
 }
 
 test "samples prints a row for each tick of the cabinet's clock" with scenarios {
-  with_scene("noise 0\nknock 7 on 2 force 10", () => {
+  with_scene(sheet_scene + "noise 0\nknock 7 on 2 force 10", () => {
     output = run_command("samples scene --from 7 --to 9").stdout
     rows = output.lines()
     expect rows.size == 501
@@ -19,20 +18,13 @@ test "samples prints a row for each tick of the cabinet's clock" with scenarios 
 }
 
 test "a mistake in the scene exits with 1, and one in the command with 2" with scenarios {
-  with_scene("throw 1 at 9999,0 force 5", () => {
+  with_scene(sheet_scene + "throw 1 at 9999,0 force 5", () => {
     expect run_command("samples scene --from 0 --to 1")
       == CommandResult { exit_code: 1, stderr: "tosswall: line 3: 9999,0 is off the wall\n" }
     expect run_command("samples lost --from 0 --to 1")
       == CommandResult { exit_code: 2, stderr: "tosswall: \"lost\": no such file or folder\n" }
     expect run_command("samples scene --from 2 --to 1").exit_code == 2
   })
-}
-
-// The last columns of each call that `play` prints, from the score on.
-fn calls_played() -> List<Text> {
-  output = run_command("play scene").stdout
-  lines = output.lines()
-  lines[1..lines.size - 2].map(line => line.words().list()[5..].join(" "))
 }
 
 test "a hit is judged at its impact, and not when it's heard or resolved" with scenarios {
@@ -44,8 +36,13 @@ test "a hit is judged at its impact, and not when it's heard or resolved" with s
     throw 408.7 at 1200,600 force 60
     throw 803 at 1200,600 force 60
     """
-  with_scene(lines, () => {
-    expect calls_played() == ["7 2 dart +7", "7 1 miss", "7 0 miss"]
+  with_scene(sheet_scene + lines, () => {
+    expect played() == [
+      "10.002 1198,599 2 4 6.998 7 2 dart +7",
+      "408.702 1198,599 2 4 7.298 7 1 miss",
+      "803.002 1198,599 2 4 6.998 7 0 miss",
+      "Score 7. Thrown 3, located 3, free throws 0, balls left 0.",
+    ]
   })
 }
 
@@ -59,13 +56,19 @@ test "a free throw scores nothing and saves the ball, until the game is over" wi
     throw 400 at 100,100 force 50
     knock 500 on 1 force 50
     """
-  with_scene(lines, () => {
-    expect calls_played()
-      == ["0 1 free throw", "0 1 free throw", "5 0 barn +5", "5 0 game over", "5 0 game over"]
+  with_scene(sheet_scene + lines, () => {
+    expect played() == [
+      "100.077 - - - 5.923 0 1 free throw",
+      "200.001 - - - 5.999 0 1 free throw",
+      "300.003 101,100 1 2 5.997 5 0 barn +5",
+      "400.002 101,100 1 2 5.998 5 0 game over",
+      "500.001 - - - 5.999 5 0 game over",
+      "Score 5. Thrown 3, located 2, free throws 2, balls left 0.",
+    ]
   })
 }
 
-const bull = "target bull worth 100 radius 100 at 1200,600\n"
+const bull_scene = sheet_scene + "target bull worth 100 radius 100 at 1200,600\n"
 
 // A loose sensor, which is knocked every 6 ms from 100 ms on.
 fn rattle(until: Int) -> Text {
@@ -74,18 +77,24 @@ fn rattle(until: Int) -> Text {
   lines
 }
 
-// All that `play` prints below its heading, with single spaces.
-fn lines_played() -> List<Text> {
-  played = run_command("play scene")
-  expect played.exit_code == 0
-  lines = played.stdout.lines()
+// All that `play` prints below its heading, with single spaces. It hears the recording, if there's
+// one.
+fn played(heard: Str? = none) -> List<Text> {
+  ran = if heard is some(input) {
+    run_command("play scene --recording -", input)
+  } else {
+    run_command("play scene")
+  }
+
+  expect ran.exit_code == 0
+  lines = ran.stdout.lines()
   lines[1..].filter(line => not line.is_empty()).map(line => line.words().list().join(" "))
 }
 
 test "a long rattle earns a free throw every half second" with scenarios {
   throws = "balls 3\nthrow 900 at 1200,600 force 60\nthrow 1500 at 1200,600 force 60\n"
-  with_scene(bull + throws + rattle(until: 1300), () => {
-    expect lines_played() == [
+  with_scene(bull_scene + throws + rattle(until: 1300), () => {
+    expect played() == [
       "100.002 - - - 5.998 0 3 free throw",
       "604.002 - - - 5.998 0 3 free throw",
       "1108.002 - - - 5.998 0 3 free throw",
@@ -96,8 +105,9 @@ test "a long rattle earns a free throw every half second" with scenarios {
 }
 
 test "a rattle of just under half a second earns one free throw" with scenarios {
-  with_scene(bull + "balls 3\nthrow 700 at 1200,600 force 60\n" + rattle(until: 598), () => {
-    expect lines_played() == [
+  scene = bull_scene + "balls 3\nthrow 700 at 1200,600 force 60\n" + rattle(until: 598)
+  with_scene(scene, () => {
+    expect played() == [
       "100.002 - - - 5.998 0 3 free throw",
       "700.002 1198,599 2 4 6.998 100 2 bull +100",
       "Score 100. Thrown 1, located 1, free throws 1, balls left 2.",
@@ -106,8 +116,9 @@ test "a rattle of just under half a second earns one free throw" with scenarios 
 }
 
 test "a repeated free throw doesn't keep the cabinet from listening again" with scenarios {
-  with_scene(bull + "balls 3\nthrow 611 at 1200,600 force 60\n" + rattle(until: 604), () => {
-    expect lines_played() == [
+  scene = bull_scene + "balls 3\nthrow 611 at 1200,600 force 60\n" + rattle(until: 604)
+  with_scene(scene, () => {
+    expect played() == [
       "100.002 - - - 5.998 0 3 free throw",
       "604.002 - - - 5.998 0 3 free throw",
       "611.002 1198,599 2 4 6.998 100 2 bull +100",
@@ -117,8 +128,8 @@ test "a repeated free throw doesn't keep the cabinet from listening again" with 
 }
 
 test "with no balls left, a long rattle repeats that the game is over" with scenarios {
-  with_scene(bull + "balls 1\nthrow 20 at 1200,600 force 60\n" + rattle(until: 700), () => {
-    expect lines_played() == [
+  with_scene(bull_scene + "balls 1\nthrow 20 at 1200,600 force 60\n" + rattle(until: 700), () => {
+    expect played() == [
       "20.002 1198,599 2 4 6.998 100 0 bull +100",
       "100.002 - - - 5.998 100 0 game over",
       "604.002 - - - 5.998 100 0 game over",
@@ -136,8 +147,8 @@ fn jolt(times: [Str; 4]) -> Text {
 
 test "a jolt is a free throw, and a ball at the same place scores" with scenarios {
   knocks = jolt(["100", "100", "100", "100"])
-  with_scene(bull + "balls 3\nthrow 1000 at 1200,600 force 100\n" + knocks, () => {
-    expect lines_played() == [
+  with_scene(bull_scene + "balls 3\nthrow 1000 at 1200,600 force 100\n" + knocks, () => {
+    expect played() == [
       "100.001 - - - 5.999 0 3 free throw",
       "1000.002 1198,599 2 4 6.998 100 2 bull +100",
       "Score 100. Thrown 1, located 1, free throws 1, balls left 2.",
@@ -146,8 +157,9 @@ test "a jolt is a free throw, and a ball at the same place scores" with scenario
 }
 
 test "a jolt that's timed like a ball off the center uses no ball" with scenarios {
-  with_scene(bull + "balls 3\n" + jolt(["101.597", "101.441", "101.275", "101.042"]), () => {
-    expect lines_played() == [
+  scene = bull_scene + "balls 3\n" + jolt(["101.597", "101.441", "101.275", "101.042"])
+  with_scene(scene, () => {
+    expect played() == [
       "101.041 - - - 5.959 0 3 free throw",
       "Score 0. Thrown 0, located 0, free throws 1, balls left 3.",
     ]
@@ -160,12 +172,12 @@ test "a ball on a dead wall, or a soft one, scores without echoes" with scenario
     ("throw 100 at 1200,600 force 6", "100.009 1202,601 2 6 6.991 100 2 bull +100"),
   )
 
-  with_scene(bull + "balls 3\n" + lines, () => {
-    expect lines_played() == [call, "Score 100. Thrown 1, located 1, free throws 0, balls left 2."]
+  with_scene(bull_scene + "balls 3\n" + lines, () => {
+    expect played() == [call, "Score 100. Thrown 1, located 1, free throws 0, balls left 2."]
   })
 }
 
-const inset_sheet = "wall 2400 1200\nsensors 300,300 2100,300 300,900 2100,900\n"
+const inset_scene = "wall 2400 1200\nsensors 300,300 2100,300 300,900 2100,900\n"
 
 test "with weak echoes, a firm ball is one hit and no free throw" with scenarios {
   (noise, place, force, line) = each(
@@ -173,27 +185,27 @@ test "with weak echoes, a firm ball is one hit and no free throw" with scenarios
     (4, "1074,706", 99, "7.999 1076,704 3 5 7.001 100 2 bull +100"),
   )
 
-  scene = inset_sheet + """
+  scene = inset_scene + """
     echo 10
     noise {noise}
     balls 3
     target bull worth 100 radius 100 at {place}
     throw 8 at {place} force {force}
     """
-  scenarios.run(main, autostart: false, files: [("scene", scene)], () => {
-    expect lines_played() == [line, "Score 100. Thrown 1, located 1, free throws 0, balls left 2."]
+  with_scene(scene, () => {
+    expect played() == [line, "Score 100. Thrown 1, located 1, free throws 0, balls left 2."]
   })
 }
 
 test "a scene with no throws scores nothing" with scenarios {
-  with_scene("balls 3", () => {
+  with_scene(sheet_scene + "balls 3", () => {
     totals = "\nScore 0. Thrown 0, located 0, free throws 0, balls left 3.\n"
     expect run_command("play scene").stdout.ends_with(totals)
   })
 }
 
 test "watch draws each frame over the last, in real time" with scenarios {
-  with_scene("", () => {
+  with_scene(sheet_scene, () => {
     start = Clock.monotonic()
     shown = run_command("watch scene --from 10 --to 210").stdout
     expect shown.count("▀") == 10 * 80 * 20 and shown.count("\u{1b}[20A") == 9
@@ -202,14 +214,14 @@ test "watch draws each frame over the last, in real time" with scenarios {
 }
 
 test "a scene that isn't UTF-8 can't be read, even after a mistake in it" with scenarios {
-  with_scene("", () => {
+  with_scene(sheet_scene, () => {
     scenarios.write_file("scene", concat(["nonsense\n# ", [0xff]]))
     expect run_command("play scene").exit_code == 2
   })
 }
 
 test "lights writes a picture for each frame that's in the span" with scenarios {
-  with_scene("", () => {
+  with_scene(sheet_scene, () => {
     expect run_command("lights scene --from 10 --to 1410").stdout.count("P6\n80 40\n255\n") == 70
     expect run_command("lights scene --from 10 --to 20").stdout == ""
   })
@@ -223,20 +235,20 @@ fn record(wall: Str, milliseconds: Int) -> Text {
   heard
 }
 
-const board = """
-  wall 600 600
-  sensors 20,20 580,20 20,580 580,580
-  noise 4
-  target duck worth 50 radius 40 lap 40 path 100,300 500,300
-
+// A small wall, which is quick to record, and a duck that goes to and fro on it.
+fn board(noise: Int = 4, lap: Int = 40) -> Text {
   """
+    wall 600 600
+    sensors 20,20 580,20 20,580 580,580
+    noise {noise}
+    target duck worth 50 radius 40 lap {lap} path 100,300 500,300
 
-// Runs a test's commands beside the file "scene", which has these lines after the board's. They're
-// given a recording of a ball that's called at 8 ms, and a knock that's called at 15 ms.
-fn with_recorded_game(lines: Str, commands: fn(Str)) {
-  scenarios.run(main, autostart: false, files: [("scene", board + lines)], () => {
-    commands(record(board + "throw 5 at 200,300 force 40\nknock 13 on 2 force 30", 17))
-  })
+    """
+}
+
+// Records a ball on the board that's called at 8 ms, and a knock that's called at 15 ms.
+fn record_ball_and_knock() -> Text {
+  record(board() + "throw 5 at 200,300 force 40\nknock 13 on 2 force 30", 17)
 }
 
 // The header, and the rows that come before this time.
@@ -249,7 +261,8 @@ const free_call =
   "      13.001            -       -          -    1.999      50      2  free throw\n"
 
 test "play hears a recording" with scenarios {
-  with_recorded_game("balls 3", _ => {
+  with_scene(board() + "balls 3", () => {
+    _ = record_ball_and_knock()
     totals = "\nScore 50. Thrown 0, located 1, free throws 1, balls left 2.\n"
     expect run_command("play scene --recording heard.csv")
       == CommandResult { stdout: heading + duck_call + free_call + totals }
@@ -258,7 +271,8 @@ test "play hears a recording" with scenarios {
 
 test "with a recording, the script makes no sound, but is still compared with" with scenarios {
   script = "throw 1 at 400,100 force 90\nthrow 5 at 200,300 force 40\nthrow 900 at 300,300 force 90"
-  with_recorded_game(script, _ => {
+  with_scene(board() + script, () => {
+    _ = record_ball_and_knock()
     totals = "\nScore 50. Thrown 3, located 1, free throws 1, balls left 2.\n"
     expect run_command("play scene --recording heard.csv")
       == CommandResult { stdout: heading + duck_call.replace("?", "1") + free_call + totals }
@@ -266,14 +280,16 @@ test "with a recording, the script makes no sound, but is still compared with" w
 }
 
 test "a recorded game needs throws or a number of balls" with scenarios {
-  with_recorded_game(each("", "knock 1 on 1 force 1"), _ => {
+  with_scene(board() + each("", "knock 1 on 1 force 1"), () => {
+    _ = record_ball_and_knock()
     stderr = "tosswall: a recorded game with no throws needs a balls line\n"
     expect run_command("play scene --recording heard.csv") == CommandResult { exit_code: 1, stderr }
   })
 }
 
 test "a call is listed only if it's due by 4 us after the last whole row" with scenarios {
-  with_recorded_game("balls 3", heard => {
+  with_scene(board() + "balls 3", () => {
+    heard = record_ball_and_knock()
     input = rows_before(heard, 15_000).replace("\n", "\r\n")
     totals = "\nScore 50. Thrown 0, located 1, free throws 0, balls left 2.\n"
     expect run_command("play scene --recording -", input)
@@ -284,7 +300,8 @@ test "a call is listed only if it's due by 4 us after the last whole row" with s
 
 test "a wrong row leaves the calls that were due by its time, and no totals" with scenarios {
   (time, stdout) = each((8000, heading + duck_call), (7996, heading + ""))
-  with_recorded_game("balls 3", heard => {
+  with_scene(board() + "balls 3", () => {
+    heard = record_ball_and_knock()
     scenarios.write_file("bad.csv", "{rows_before(heard, time)}\n{time},0,32768,0,0\n")
     stderr = "tosswall: bad.csv: line {time / 4 + 2}: "
       + "expected the time {time}, and four samples from -32768 to 32767\n"
@@ -294,7 +311,7 @@ test "a wrong row leaves the calls that were due by its time, and no totals" wit
 }
 
 test "a wrong header exits with 1, and a recording that can't be read with 2" with scenarios {
-  with_scene("balls 3", () => {
+  with_scene(sheet_scene + "balls 3", () => {
     stderr = "tosswall: standard input: line 1: "
       + "expected microseconds,sensor1,sensor2,sensor3,sensor4\n"
     expect run_command("play scene --recording -", "time,a,b,c,d\n")
@@ -305,7 +322,8 @@ test "a wrong header exits with 1, and a recording that can't be read with 2" wi
 }
 
 test "play writes each call while the recording is still coming" with scenarios {
-  with_recorded_game("balls 3", heard => {
+  with_scene(board() + "balls 3", () => {
+    heard = record_ball_and_knock()
     player = start_command("play scene --recording -")
     early = rows_before(heard, 9000)
     player.type_text(early)
@@ -328,8 +346,8 @@ fn pictures_in(film: [u8]) -> Int { film.utf8_lossy().count("P6\n") }
 test "a game's own samples give its lights, in any span" with scenarios {
   set_time_limit(120s)
   script = "throw 5 at 200,300 force 40\nknock 38 on 2 force 30\nthrow 70 at 500,500 force 90"
-  scenarios.run(main, autostart: false, files: [("scene", board + script)], () => {
-    _ = record(board + script, 100)
+  with_scene(board() + script, () => {
+    _ = record(board() + script, 100)
     expect lights_of("scene --recording heard.csv") == lights_of("scene --to 100")
     for span in ["--from 30 --to 61", "--from 80 --to 900", "--from 41 --to 60", "--to 0"] {
       expect lights_of("scene --recording heard.csv {span}") == lights_of("scene {span}")
@@ -341,8 +359,8 @@ test "a game's own samples give its lights, in any span" with scenarios {
 
 test "the lights end 4 us after the last row, or at a wrong one" with scenarios {
   (end, frames) = each((0, 0), (4, 1), (20_000, 1), (20_004, 2))
-  with_scene("balls 3", () => {
-    rows = rows_before(record(sheet, 21), end)
+  with_scene(sheet_scene + "balls 3", () => {
+    rows = rows_before(record(sheet_scene, 21), end)
     scenarios.write_file("heard.csv", "{rows}\n")
     expect pictures_in(lights_of("scene --recording heard.csv")) == frames
 
@@ -355,8 +373,8 @@ test "the lights end 4 us after the last row, or at a wrong one" with scenarios 
 
 test "each frame is written while the recording is still coming, until --to" with scenarios {
   (command, mark, marks) = each(("lights", "P6\n", 1), ("watch", "▀", 80 * 20))
-  with_scene("balls 3", () => {
-    heard = record(sheet, 42)
+  with_scene(sheet_scene + "balls 3", () => {
+    heard = record(sheet_scene, 42)
     shower = start_command("{command} scene --recording - --to 41")
     var sent = 0
     for frame in 0..3 {
@@ -374,8 +392,8 @@ test "each frame is written while the recording is still coming, until --to" wit
 }
 
 test "watch doesn't run ahead of real time through a recording" with scenarios {
-  with_scene("balls 3", () => {
-    _ = record(sheet, 101)
+  with_scene(sheet_scene + "balls 3", () => {
+    _ = record(sheet_scene, 101)
     start = Clock.monotonic()
     shown = run_command("watch scene --recording heard.csv --from 30").stdout
     expect shown.count("▀") == 4 * 80 * 20
@@ -388,33 +406,28 @@ const plank_settings = "speed 160\necho 30\nnoise 4\n"
 const two_taps = "throw 6 at 90,70 force 40\nthrow 35 at 370,220 force 55\n"
 const two_places = "throw 1 at 90,70 force 50\nthrow 2 at 370,220 force 50\n"
 
-// Runs a test's commands beside the file "scene", which has these lines after the plank's. They're
-// given a recording of two taps on it.
-fn with_tapped_plank(lines: Str, commands: fn(Str)) {
-  scenarios.run(main, autostart: false, files: [("scene", plank + lines)], () => {
-    commands(record(plank + plank_settings + two_taps, 52))
-  })
-}
+fn record_two_taps() -> Text { record(plank + plank_settings + two_taps, 52) }
 
 test "calibrate prints lines with which the taps are located" with scenarios {
-  with_tapped_plank(two_places, heard => {
+  with_scene(plank + two_places, () => {
+    heard = record_two_taps()
     expect run_command("calibrate scene --recording heard.csv")
       == CommandResult { stdout: plank_settings }
     expect run_command("calibrate scene --recording -", heard).stdout == plank_settings
 
     scenarios.write_file("scene", plank + two_places + plank_settings)
-    played = run_command("play scene --recording heard.csv").stdout
-    expect played.lines()[1..3].map(line => "{line.words().list()[1]}") == ["90,70", "370,220"]
-    expect played.ends_with("Thrown 2, located 2, free throws 0, balls left 0.\n")
+    lines = played(heard)
+    expect lines[..2].map(line => "{line.words().list()[1]}") == ["90,70", "370,220"]
+    expect lines[2..] == ["Score 0. Thrown 2, located 2, free throws 0, balls left 0."]
   })
 }
 
 test "calibrate gives an echo of 14, with which a ball scores once" with scenarios {
-  real = inset_sheet + "echo 14\nnoise 4\n"
+  real = inset_scene + "echo 14\nnoise 4\n"
   taps = "throw 6 at 300,200 force 50\nthrow 31 at 2100,1000 force 50\n"
-  scenarios.run(main, autostart: false, files: [("scene", inset_sheet + taps)], () => {
+  with_scene(inset_scene + taps, () => {
     lines = run_command("calibrate scene --recording -", record(real + taps, 50)).stdout
-    scenarios.write_file("scene", inset_sheet + lines + "balls 3")
+    scenarios.write_file("scene", inset_scene + lines + "balls 3")
     heard = record(real + "throw 8 at 883,599 force 70", 25)
     expect run_command("play scene --recording -", heard).stdout
       .ends_with("located 1, free throws 0, balls left 2.\n")
@@ -423,7 +436,8 @@ test "calibrate gives an echo of 14, with which a ball scores once" with scenari
 }
 
 test "calibrate refuses taps that weren't where the scene says" with scenarios {
-  with_tapped_plank(two_places.replace("370,220", "370,80"), _ => {
+  with_scene(plank + two_places.replace("370,220", "370,80"), () => {
+    _ = record_two_taps()
     stderr = "tosswall: the taps don't fit their places. "
       + "Check the cables, and the order of the throws\n"
     expect run_command("calibrate scene --recording heard.csv")
@@ -432,7 +446,8 @@ test "calibrate refuses taps that weren't where the scene says" with scenarios {
 }
 
 test "calibrate names a sensor that missed a tap" with scenarios {
-  with_tapped_plank("throw 1 at 90,70 force 50", heard => {
+  with_scene(plank + "throw 1 at 90,70 force 50", () => {
+    heard = record_two_taps()
     var dead = ""
     for index, line in rows_before(heard, 15_000).lines() {
       var cells = line.split(',').list()
@@ -446,7 +461,8 @@ test "calibrate names a sensor that missed a tap" with scenarios {
 }
 
 test "calibrate needs a sound scene and a whole recording" with scenarios {
-  with_tapped_plank(two_places, heard => {
+  with_scene(plank + two_places, () => {
+    heard = record_two_taps()
     wrong = run_command("calibrate scene --recording -", "{heard}oops\n")
     expect wrong.exit_code == 1 and wrong.stdout == "" and wrong.stderr.contains("line 13002:")
     expect run_command("calibrate scene --recording lost").exit_code == 2
@@ -478,23 +494,21 @@ fn resting_at(levels: [Int; 4], heard: Str) -> Text {
 
 test "a still wall makes no call, wherever its sensors rest" with scenarios {
   (wall, levels, milliseconds) =
-    each((sheet + bull, [300, 300, 300, 300], 7), (board + "", [32_767, -32_768, 0, -900], 6))
+    each((bull_scene, [300, 300, 300, 300], 7), (board(), [32_767, -32_768, 0, -900], 6))
 
-  scenarios.run(main, autostart: false, files: [("scene", wall + "balls 9")], () => {
-    input = resting_at(levels, record(sheet + "noise 0", milliseconds))
+  with_scene(wall + "balls 9", () => {
+    input = resting_at(levels, record(sheet_scene + "noise 0", milliseconds))
     totals = "\nScore 0. Thrown 0, located 0, free throws 0, balls left 9.\n"
     expect run_command("play scene --recording -", input)
       == CommandResult { stdout: heading + totals }
   })
 }
 
-// All that `play` prints for the board with this noise, if its sensors rest at these levels.
-fn played_on_board(noise: Int, script: Str, levels: [Int; 4]) -> Text {
-  wall = board.replace("noise 4", "noise {noise}")
-  scenarios.write_file("scene", wall + "balls 3")
-  played = run_command("play scene --recording -", resting_at(levels, record(wall + script, 10)))
-  expect played.exit_code == 0
-  played.stdout
+// All that `play` prints for 10 ms of a wall, if its sensors rest at these levels.
+fn output_at_levels(wall: Str, levels: [Int; 4]) -> Text {
+  ran = run_command("play scene --recording -", resting_at(levels, record(wall, 10)))
+  expect ran.exit_code == 0
+  ran.stdout
 }
 
 test "a ball scores, even a soft one, wherever the sensors rest" with scenarios {
@@ -503,8 +517,8 @@ test "a ball scores, even a soft one, wherever the sensors rest" with scenarios 
     (4, "throw 6 at 220,300 force 8\nseed 2", [-1500, 900, 4000, -650]),
   )
 
-  with_scene("", () => {
-    expect played_on_board(noise, script, levels)
+  with_scene(board(noise) + "balls 3", () => {
+    expect output_at_levels(board(noise) + script, levels)
       == heading
         + "       6.001      219,299       ?          2    2.999      50      2  duck +50\n"
         + "\nScore 50. Thrown 0, located 1, free throws 0, balls left 2.\n"
@@ -512,8 +526,8 @@ test "a ball scores, even a soft one, wherever the sensors rest" with scenarios 
 }
 
 test "a soft knock is heard on a sensor that rests far above it" with scenarios {
-  with_scene("", () => {
-    expect played_on_board(0, "knock 6 on 2 force 5", [0, 8000, 0, 0])
+  with_scene(board(noise: 0) + "balls 3", () => {
+    expect output_at_levels(board(noise: 0) + "knock 6 on 2 force 5", [0, 8000, 0, 0])
       == heading
         + "       6.001            -       -          -    1.999       0      3  free throw\n"
         + "\nScore 0. Thrown 0, located 0, free throws 1, balls left 3.\n"
@@ -521,8 +535,8 @@ test "a soft knock is heard on a sensor that rests far above it" with scenarios 
 }
 
 test "a ball at time 0 isn't taken for a level" with scenarios {
-  with_scene("", () => {
-    expect played_on_board(4, "throw 0 at 20,20 force 100", [0, 0, 0, 0])
+  with_scene(board(noise: 4) + "balls 3", () => {
+    expect output_at_levels(board(noise: 4) + "throw 0 at 20,20 force 100", [0, 0, 0, 0])
       == heading
         + "       0.000        19,19       ?          0    2.000       0      2  miss\n"
         + "\nScore 0. Thrown 0, located 1, free throws 0, balls left 2.\n"
@@ -531,10 +545,10 @@ test "a ball at time 0 isn't taken for a level" with scenarios {
 
 test "a call in the first 5 ms is written without waiting for the rest of them" with scenarios {
   script = "throw 0 at 20,20 force 100"
-  scenarios.run(main, autostart: false, files: [("scene", board + script)], () => {
+  with_scene(board() + script, () => {
     due = run_command("play scene").stdout.cut_text("\n\n").0 + "\n"
     player = start_command("play scene --recording -")
-    player.type_text("{rows_before(record(board + script, 3), 2064)}\n")
+    player.type_text("{rows_before(record(board() + script, 3), 2064)}\n")
     expect becomes_true(1s, () => player.stdout() == due)
     player.close_input()
     expect player.wait_for_exit(1s) == 0
@@ -543,8 +557,9 @@ test "a call in the first 5 ms is written without waiting for the rest of them" 
 
 test "the lights are the same, wherever the sensors rest" with scenarios {
   script = "throw 6 at 220,300 force 8"
-  scenarios.run(main, autostart: false, files: [("scene", board + script)], () => {
-    scenarios.write_file("heard.csv", resting_at([300, 300, 300, 300], record(board + script, 21)))
+  with_scene(board() + script, () => {
+    heard = resting_at([300, 300, 300, 300], record(board() + script, 21))
+    scenarios.write_file("heard.csv", heard)
     expect lights_of("scene --recording heard.csv") == lights_of("scene --to 21")
     expect run_command("watch scene --recording heard.csv") == run_command("watch scene --to 21")
   })
@@ -552,7 +567,7 @@ test "the lights are the same, wherever the sensors rest" with scenarios {
 
 test "calibrate takes no level for noise, and a stuck sensor misses its tap" with scenarios {
   tap = "throw 6 at 90,70 force 50\n"
-  scenarios.run(main, autostart: false, files: [("scene", plank + tap)], () => {
+  with_scene(plank + tap, () => {
     heard = record(plank + plank_settings + tap, 18)
     expect run_command("calibrate scene --recording -", resting_at([700, -450, 300, 1200], heard))
       == CommandResult { stdout: plank_settings }
@@ -581,15 +596,10 @@ fn still_rows(from: Int, until: Int) -> Text {
 
 const csv_header = "microseconds,sensor1,sensor2,sensor3,sensor4\n"
 
-// Runs a test's commands beside the file "scene", for a board with a slow duck, and gives them
-// that.
-fn with_slow_duck(noise: Int, commands: fn(Str)) {
-  wall = board.replace("noise 4", "noise {noise}").replace("lap 40", "lap 2000") + "balls 3\n"
-  scenarios.run(main, autostart: false, files: [("scene", wall)], () => commands(wall))
-}
+fn slow_duck(noise: Int) -> Text { board(noise, lap: 2000) + "balls 3\n" }
 
 test "play carries on after a lost row, and says so, but calibrate refuses it" with scenarios {
-  with_slow_duck(noise: 0, _ => {
+  with_scene(slow_duck(noise: 0), () => {
     scenarios.write_file("wall.csv", csv_header + still_rows(0, 6000) + still_rows(6004, 7000))
     totals = "\nScore 0. Thrown 0, located 0, free throws 0, balls left 3.\nGaps 1, rows lost 1.\n"
     expect run_command("play scene --recording wall.csv")
@@ -604,7 +614,8 @@ test "play carries on after a lost row, and says so, but calibrate refuses it" w
 }
 
 test "the targets move on in a gap, and a later hit has its own time" with scenarios {
-  with_slow_duck(noise: 4, wall => {
+  wall = slow_duck(noise: 4)
+  with_scene(wall, () => {
     start = record(wall + "throw 531 at 312,300 force 40", 6)
     rest = run_command("samples recorded --from 506 --to 535").stdout
     expect run_command("play scene --recording -", start + rest[csv_header.size..]).stdout
@@ -619,7 +630,8 @@ const slow_duck_call =
   "       6.000      104,299       ?          2    3.000      50      2  duck +50\n"
 
 test "a gap may be a second long, and each is counted" with scenarios {
-  with_slow_duck(noise: 0, wall => {
+  wall = slow_duck(noise: 0)
+  with_scene(wall, () => {
     input = record(wall + "throw 6 at 102,300 force 40", 31)
       + still_rows(31_100, 31_200)
       + still_rows(1_031_200, 1_031_300)
@@ -631,7 +643,7 @@ test "a gap may be a second long, and each is counted" with scenarios {
 
 test "a longer gap, a time off the ticks or a late first row is wrong" with scenarios {
   (end, next, line) = each((6000, 1_006_004, 1502), (6000, 6010, 1502), (0, 4, 2))
-  with_slow_duck(noise: 0, _ => {
+  with_scene(slow_duck(noise: 0), () => {
     input = csv_header + still_rows(0, end) + still_rows(next, next + 40)
     stderr = "tosswall: standard input: line {line}: "
       + "expected the time {end}, and four samples from -32768 to 32767\n"
@@ -641,7 +653,8 @@ test "a longer gap, a time off the ticks or a late first row is wrong" with scen
 }
 
 test "a time that repeats or goes back after a gap is named by its true line" with scenarios {
-  with_slow_duck(noise: 0, wall => {
+  wall = slow_duck(noise: 0)
+  with_scene(wall, () => {
     input = record(wall + "throw 6 at 102,300 force 40", 31)
       + still_rows(32_000, 32_100)
       + still_rows(each(32_096, 31_000), 32_120)
@@ -653,7 +666,8 @@ test "a time that repeats or goes back after a gap is named by its true line" wi
 }
 
 test "a call that fell due in a gap is written once the next row has come" with scenarios {
-  with_slow_duck(noise: 0, wall => {
+  wall = slow_duck(noise: 0)
+  with_scene(wall, () => {
     (from, until) = each((8000, 500_000), (8996, 9000), (9000, 9004))
     player = start_command("play scene --recording -")
     player.type_text("{rows_before(record(wall + "throw 6 at 102,300 force 40", 10), from)}\n")
@@ -666,7 +680,7 @@ test "a call that fell due in a gap is written once the next row has come" with 
 
 test "so are its frames" with scenarios {
   (command, mark, marks) = each(("lights", "P6\n", 1), ("watch", "▀", 80 * 20))
-  with_scene("balls 3", () => {
+  with_scene(sheet_scene + "balls 3", () => {
     shower = start_command("{command} scene --recording -")
     shower.type_text(csv_header + still_rows(0, 4) + still_rows(60_000, 60_004))
     expect becomes_true(1s, () => shower.stdout_bytes().utf8_lossy().count(mark) == 4 * marks)
@@ -678,8 +692,8 @@ test "so are its frames" with scenarios {
 test "the lights have all their frames through a gap, in any span" with scenarios {
   set_time_limit(120s)
   script = "throw 5 at 200,300 force 40\nthrow 75 at 500,500 force 90"
-  scenarios.run(main, autostart: false, files: [("scene", board + script)], () => {
-    scenarios.write_file("heard.csv", losing([(7500, 70_000)], record(board + script, 81)))
+  with_scene(board() + script, () => {
+    scenarios.write_file("heard.csv", losing([(7500, 70_000)], record(board() + script, 81)))
     expect lights_of("scene --recording heard.csv") == lights_of("scene --to 81")
     for span in ["--to 41", "--from 30 --to 200"] {
       expect lights_of("scene --recording heard.csv {span}") == lights_of("scene {span}")
@@ -695,17 +709,10 @@ test "two lost rows neither let a jolt score nor stop a ball" with scenarios {
     ("throw 8.726 at 1200,600 force 60", "8.727 1198,599 ? 4 7.273 100 2 bull +100"),
   )
 
-  with_scene(bull + "balls 3", () => {
-    heard = losing([(10_700, 10_704), (12_100, 12_104)], record(sheet + script, 20))
-    expect calls_recorded(heard) == [line]
+  with_scene(bull_scene + "balls 3", () => {
+    heard = losing([(10_700, 10_704), (12_100, 12_104)], record(sheet_scene + script, 20))
+    expect played(heard) is [call, _totals, "Gaps 2, rows lost 2."] and call == line
   })
-}
-
-// The calls that `play` prints for a recording, with single spaces.
-fn calls_recorded(heard: Str) -> List<Text> {
-  output = run_command("play scene --recording -", heard).stdout
-  lines = output.cut_text("\n\n").0.lines()
-  lines[1..].map(line => line.words().list().join(" "))
 }
 
 test "a ball that struck in a gap is a free throw, and one 20 ms later scores" with scenarios {
@@ -723,7 +730,8 @@ test "a ball that struck in a gap is a free throw, and one 20 ms later scores" w
     target low worth 50 radius 50 at 300,450
 
     """
-  scenarios.run(main, autostart: false, files: [("scene", wall)], () => {
-    expect calls_recorded(losing([(7000, 9440)], record(wall + script, 36))) == [line]
+  with_scene(wall, () => {
+    heard = losing([(7000, 9440)], record(wall + script, 36))
+    expect played(heard) is [call, _totals, "Gaps 1, rows lost 610."] and call == line
   })
 }

@@ -1,6 +1,4 @@
-import ./fixtures { ball, knock, point, sheet }
-
-const bare = "wall 2400 1200\nsensors 50,50 2350,50 50,1150 2350,1150\n"
+import ./fixtures { ball, knock, point, sheet, sheet_scene }
 
 fn complaint(text: Str) -> Text {
   _ = parse(text) catch mistake { return "{mistake}" }
@@ -8,7 +6,7 @@ fn complaint(text: Str) -> Text {
 }
 
 test "a scene needs only a wall and its sensors" {
-  expect parse(bare)
+  expect parse(sheet_scene)
     == Scene { cabinet: sheet(), acoustics: Acoustics {}, balls: 0, targets: [], strikes: [] }
 }
 
@@ -56,13 +54,13 @@ test "every kind of line, in any order" {
 }
 
 test "the threshold follows the noise, and there's a ball for each throw" {
-  scene = parse("{bare}noise 100\nthrow 1 at 1,1 force 1\nknock 2 on 1 force 1")
+  scene = parse("{sheet_scene}noise 100\nthrow 1 at 1,1 force 1\nknock 2 on 1 force 1")
   expect scene.cabinet.threshold == 500 and scene.balls == 1
 }
 
-fn complaint_after_bare(line: Str) -> Text { complaint(bare + line) }
+fn complaint_on_sheet(line: Str) -> Text { complaint(sheet_scene + line) }
 
-test complaint_after_bare {
+test complaint_on_sheet {
   "wall 100 100"                                 => "line 3: there's already a wall line"
   "throw 5 at 1,1"                               => "line 3: expected throw MS at X,Y force FORCE"
   "throw 5 at 1 force 1"                         => "line 3: a place is written X,Y"
@@ -82,7 +80,7 @@ test "a cabinet that couldn't work is refused" {
   expect complaint("door").starts_with("line 1: a line starts with one of wall, sensors, ")
   expect complaint("wall 100 100\nsensors 0,0 99,0 0,99 9,9")
     == "each quarter of the wall needs a sensor"
-  expect complaint("{bare}speed 447").starts_with("a wave takes 6003 us to cross this wall")
+  expect complaint("{sheet_scene}speed 447").starts_with("a wave takes 6003 us to cross this wall")
 }
 
 test "the quick reader of throws agrees with the general one" {
