@@ -13,6 +13,21 @@ test "a mistake in the scene exits with 1, and one in the command with 2" with s
   })
 }
 
+test "a place that's off the wall is named by its line, even before the wall's" with scenarios {
+  with_scene("throw 5 at 2401,600 force 50\n" + sheet_scene, () => {
+    expect run_command("play scene")
+      == CommandResult { exit_code: 1, stderr: "tosswall: line 1: 2401,600 is off the wall\n" }
+  })
+}
+
+test "a wall that's too slow for the deadline is refused, even for a map" with scenarios {
+  with_scene(sheet_scene + "speed 447", () => {
+    stderr = "tosswall: a wave takes 6003 us to cross this wall, "
+      + "and above 6000 us a throw can't be resolved within a frame\n"
+    expect run_command("map scene") == CommandResult { exit_code: 1, stderr }
+  })
+}
+
 test "a scene that isn't UTF-8 can't be read, even after a mistake in it" with scenarios {
   with_scene(sheet_scene, () => {
     scenarios.write_file("scene", concat(["nonsense\n# ", [0xff]]))

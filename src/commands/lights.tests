@@ -29,6 +29,72 @@ test "watch draws each frame over the last, in real time" with scenarios {
   })
 }
 
+// The lights in a frame that `watch` printed, with # for white, o for amber and . for the night.
+fn sketch(shown: Str) -> Text {
+  marks = Map.of_pairs([("255;255;255", "#"), ("255;165;16", "o"), ("7;11;30", ".")])
+  var text = ""
+  for line in shown.lines() {
+    var upper = "", lower = ""
+    for run in line.trim_suffix("\u{1b}[0m").split_text("\u{1b}[38;2;").list()[1..] {
+      (colors, some(blocks)) = run.cut('m') else panic("a run has its colors first")
+      (above, some(below)) = colors.cut_text(";48;2;") else panic("a block has two colors")
+      upper.add((marks.get(above) else "?").repeat(blocks.char_count()))
+      lower.add((marks.get(below) else "?").repeat(blocks.char_count()))
+    }
+
+    text.add("{upper}\n{lower}\n")
+  }
+
+  text
+}
+
+test "on a narrow wall, watch shows the balls below the score, if they fit there" with scenarios {
+  (width, top) = each(
+    (
+      600,
+      """
+        ...........
+        ...........
+        ..###......
+        ..#.#......
+        ..#.#......
+        ..#.#......
+        ..###......
+        ...........
+        .....o..ooo
+        o.o.oo....o
+        .o...o..ooo
+        o.o..o..o..
+        ....ooo.ooo
+        """,
+    ),
+    (
+      500,
+      """
+        ..........
+        ..........
+        ..###.....
+        ..#.#.....
+        ..#.#.....
+        ..#.#.....
+        ..###.....
+        ..........
+        ..........
+        ..........
+        ..........
+        ..........
+        ..........
+        """,
+    ),
+  )
+
+  right = width - 20
+  with_scene("wall {width} 2400\nsensors 20,20 {right},20 20,2380 {right},2380\nballs 12", () => {
+    dark_row = "{top.lines()[0]}\n"
+    expect sketch(run_command("watch scene --to 20").stdout) == "{top}\n" + dark_row.repeat(31)
+  })
+}
+
 test "a game's own samples give its lights, in any span" with scenarios {
   set_time_limit(120s)
   script = "throw 5 at 200,300 force 40\nknock 38 on 2 force 30\nthrow 70 at 500,500 force 90"

@@ -29,6 +29,48 @@ test "a hit is judged at its impact, and not when it's heard or resolved" with s
   })
 }
 
+test "of overlapping targets, a hit earns the most valuable, and of equals the first"
+    with scenarios {
+  lines = """
+    target barn worth 5 radius 500 at 1200,600
+    target left worth 50 radius 100 at 1150,600
+    target right worth 50 radius 100 at 1250,600
+    target dart worth 200 radius 30 lap 40 path 200,600 2200,600
+    throw 120 at 1200,600 force 60
+    throw 210 at 1200,600 force 60
+    throw 320 at 1320,600 force 60
+    throw 400 at 1200,900 force 60
+    throw 520 at 2200,200 force 60
+    """
+  with_scene(sheet_scene + lines, () => {
+    expect played() == [
+      "120.002 1198,599 2 4 6.998 50 4 left +50",
+      "210.002 1198,599 2 4 6.998 250 3 dart +200",
+      "320.001 1320,599 1 1 6.999 300 2 right +50",
+      "400.002 1202,899 2 4 6.998 305 1 barn +5",
+      "520.001 2201,198 2 2 5.999 305 0 miss",
+      "Score 305. Thrown 5, located 5, free throws 0, balls left 0.",
+    ]
+  })
+}
+
+test "a faint throw is a free throw if some sensors hear it, and no call if none does"
+    with scenarios {
+  lines = """
+    target barn worth 5 radius 9000 at 0,0
+    throw 100 at 100,100 force 3
+    throw 200 at 1200,600 force 1
+    throw 300 at 100,100 force 50
+    """
+  with_scene(sheet_scene + lines, () => {
+    expect played() == [
+      "100.077 - - - 5.923 0 3 free throw",
+      "300.003 101,100 1 2 5.997 5 2 barn +5",
+      "Score 5. Thrown 3, located 1, free throws 1, balls left 2.",
+    ]
+  })
+}
+
 test "a free throw scores nothing and saves the ball, until the game is over" with scenarios {
   lines = """
     balls 1
