@@ -1,9 +1,9 @@
 import random
 import ./fixtures {
-  any_acoustics, any_cabinet, any_layout, any_levels, any_place, any_strike, cabinet_of, map_four,
-  point, resting_at, sheet, sheet_scene, simulated_batches, tapping_of,
+  any_acoustics, any_cabinet, any_layout, any_levels, any_place, any_strike, cabinet_of,
+  calls_heard, is_hit_of, map_four, point, resting_at, sheet, sheet_scene, simulated_batches,
+  tapping_of, within_6_cm,
 }
-import ./live { Live }
 import ./scene as scenes
 import ./scene { Scene }
 import ./vibration { Wall }
@@ -144,10 +144,14 @@ test "taps don't fit if one is located over 6 cm from its place" {
 
 // The verdicts that `play` gives for a recording.
 fn played(scene: Scene, batches: [Batch]) -> List<Verdict> {
-  (locator, edges) = (Locator(scene.cabinet), Edges(scene.cabinet))
-  var live = Live(scene, locator, edges), verdicts = List<Verdict>()
-  for batch in batches { live.hear(batch, call => verdicts.push(call.verdict)) }
-  verdicts
+  calls_heard(scene, batches).map(call => call.verdict)
+}
+
+// Checks that a recording makes one hit for each of the scene's throws, and no other call.
+fn check_each_is_located(scene: Scene, batches: [Batch]) {
+  verdicts = played(scene, batches)
+  expect verdicts.size == scene.strikes.size
+  for at, strike in scene.strikes { expect is_hit_of(strike, verdicts[at], within_6_cm) }
 }
 
 test "replaying the taps' onsets gives the verdicts that playing their recording does" {
@@ -178,12 +182,7 @@ test "on any wall, the lines that are printed locate each tap once, and make no 
     truth = Settings { speed: cabinet.speed, echo: cabinet.echo, noise: rng.below(60) }
     sound = sound_of(text + truth.lines(), until: 70_000 * places.size)
     settings = calibrated(text, sound) catch Refusal(_) { continue }
-    verdicts = played(scenes.parse(text + settings.lines()), sound)
-    expect verdicts.size == places.size
-    for at, verdict in verdicts {
-      expect verdict is :hit(hit) and hit.impact.place.distance(places[at]) <= 60.0
-    }
-
+    check_each_is_located(scenes.parse(text + settings.lines()), sound)
     accepted += 1
   }
 
@@ -216,14 +215,7 @@ test "the settings are as accurate, and locate each tap, whatever the sensors' l
   expect 200 * (settings.speed - speed).abs() <= speed and (settings.echo - echo).abs() <= 2
   expect settings.noise == calibrated(sheet_scene + corners, sound).noise
 
-  scene = scenes.parse(sheet_scene + corners + settings.lines())
-  verdicts = played(scene, shifted)
-  expect verdicts.size == 4
-  for at, strike in scene.strikes {
-    expect verdicts[at] is :hit(hit)
-      and strike.place() is some(place)
-      and hit.impact.place.distance(place) <= 60.0
-  }
+  check_each_is_located(scenes.parse(sheet_scene + corners + settings.lines()), shifted)
 }
 
 test "with the lines that are printed, a firm, lone ball is one hit, whatever the wall's echo" {
@@ -253,11 +245,5 @@ test "with the lines that are printed, a firm, lone ball is one hit, whatever th
 
   settings = calibrated(wall + taps, sound_of(wall + truth.lines() + taps, until: 180_000))
   scene = scenes.parse(wall + settings.lines() + throws)
-  verdicts = played(scene, sound_of(wall + truth.lines() + throws, until: 450_000))
-  expect verdicts.size == scene.strikes.size
-  for at, strike in scene.strikes {
-    expect verdicts[at] is :hit(hit)
-      and strike.place() is some(place)
-      and hit.impact.place.distance(place) <= 60.0
-  }
+  check_each_is_located(scene, sound_of(wall + truth.lines() + throws, until: 450_000))
 }

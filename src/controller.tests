@@ -1,8 +1,8 @@
 import random
 import ./cabinet { Cabinet, before_game, frame_micros }
 import ./fixtures {
-  any_cabinet, any_layout, any_place, ball, cabinet_of, knock, moved, point, sheet, waves_of,
-  with_noise,
+  Margin, any_cabinet, any_layout, any_place, ball, cabinet_of, is_hit_of, knock, moved, point,
+  sheet, waves_of, with_noise,
 }
 import ./plain_detector { plain_onsets }
 import ./session { Rig, Setup }
@@ -26,11 +26,8 @@ fn verdicts(setup: Setup, strikes: [Strike], seed: Int = 1) -> List<Verdict> {
   rulings.map(ruling => ruling.verdict)
 }
 
-fn is_hit_by(verdict: Verdict, strike: Strike, millimeters: F64 = 15.0) -> Bool {
-  (:hit(hit), :ball(place)) = (verdict, strike.source()) else return false
-  hit.impact.place.distance(place) <= millimeters
-    and (hit.impact.moment - strike.moment).abs() <= 50
-}
+const closely = Margin { millimeters: 15.0, micros: 50 }
+const roughly = Margin { millimeters: 60.0, micros: 50 }
 
 fn any_ball(edit rng: random.Rng, cabinet: Cabinet) -> Strike {
   (x, y) = (rng.between(0, cabinet.width), rng.between(0, cabinet.height))
@@ -51,7 +48,7 @@ test "one ball makes one hit where it struck, whatever its echoes" {
   for seed in 0..50 {
     thrown = any_ball(edit rng, shape)
     given = verdicts(setup, [thrown], seed)
-    expect given.size == 1 and is_hit_by(given[0], thrown)
+    expect given.size == 1 and is_hit_of(thrown, given[0], closely)
   }
 }
 
@@ -64,7 +61,7 @@ test "a lone ball of any force gets one call at most, with the sensors near the 
     thrown = Strike(rng.below(2000), :ball(any_place(edit rng, shape)), force)
     match verdicts(setup, [thrown], seed: force) {
       [] | [:unlocated(_)] => expect force < 12
-      given => expect given is [hit] and is_hit_by(hit, thrown, millimeters: 60.0)
+      given => expect given is [hit] and is_hit_of(thrown, hit, roughly)
     }
   }
 }
@@ -87,7 +84,7 @@ test "a firm, lone ball makes one hit and no other call, at any echo and on a qu
     for seed in 0..40 {
       thrown = any_ball(edit rng, cabinet)
       expect rig.run(Acoustics { noise, seed }, [thrown], until: 40_000) is [only]
-        and is_hit_by(only.verdict, thrown, millimeters: 60.0)
+        and is_hit_of(thrown, only.verdict, roughly)
     }
   }
 }
@@ -95,13 +92,13 @@ test "a firm, lone ball makes one hit and no other call, at any echo and on a qu
 test "a faint echo that's swollen by noise isn't taken for another ball" {
   setup = Setup(cabinet_of(2400, 1200, speed: 1000, inset: 300))
   (thrown, seed) = each((ball(800, 1431, 453, force: 21), 110), (ball(931, 1069, 1071, 46), 488))
-  expect verdicts(setup, [thrown], seed) is [hit] and is_hit_by(hit, thrown)
+  expect verdicts(setup, [thrown], seed) is [hit] and is_hit_of(thrown, hit, closely)
 }
 
 test "an echo whose last samples catch the next one isn't taken for another ball" {
   setup = Setup(cabinet_of(900, 1800, speed: 500, inset: 100))
   thrown = ball(852, 529, 1346, force: 74)
-  expect verdicts(setup, [thrown], seed: 14_886) is [hit] and is_hit_by(hit, thrown)
+  expect verdicts(setup, [thrown], seed: 14_886) is [hit] and is_hit_of(thrown, hit, closely)
 }
 
 test "a soft ball isn't located by the echoes that its far sensors heard" {
@@ -109,7 +106,7 @@ test "a soft ball isn't located by the echoes that its far sensors heard" {
   expect verdicts(setup, [ball(10_000, 1109, 1085, force: 5)], seed: 3) is [:unlocated(_)]
 
   harder = ball(10_000, 1109, 1085, force: 8)
-  expect verdicts(setup, [harder], seed: 3) is [hit] and is_hit_by(hit, harder)
+  expect verdicts(setup, [harder], seed: 3) is [hit] and is_hit_of(harder, hit, closely)
 }
 
 test "two balls at once are two hits, and not one halfway between them" {
@@ -117,7 +114,7 @@ test "two balls at once are two hits, and not one halfway between them" {
   balls = [ball(1000, 700, 600), ball(1000, 1700, 600)]
   given = verdicts(Setup(sheet()), balls)
   expect given.size == 2
-  expect balls.all(thrown => given.any(verdict => is_hit_by(verdict, thrown)))
+  expect balls.all(thrown => given.any(verdict => is_hit_of(thrown, verdict, closely)))
 
   // With no echoes, nothing can show which it was.
   expect verdicts(Setup(Cabinet { ..sheet(), echo: 0 }), balls) is [:unlocated(_)]
@@ -126,8 +123,8 @@ test "two balls at once are two hits, and not one halfway between them" {
 test "a ball isn't located by an earlier ball's echo" {
   balls = [ball(635, 1092, 232, force: 57), ball(2346, 2297, 882, force: 92)]
   [first, second] = verdicts(Setup(sheet()), balls) else panic("each ball gets a call")
-  expect is_hit_by(first, balls[0])
-  expect second is :unlocated(_) or is_hit_by(second, balls[1])
+  expect is_hit_of(balls[0], first, closely)
+  expect second is :unlocated(_) or is_hit_of(balls[1], second, closely)
 }
 
 test "a ball that reaches a sensor on the heels of any echo is free, or located where it struck" {
@@ -152,7 +149,7 @@ test "a ball that reaches a sensor on the heels of any echo is free, or located 
     expect not given.is_empty()
     tried += 1
     misplaced += given.count(verdict => {
-      verdict is :hit(_) and not [first, second].any(thrown => is_hit_by(verdict, thrown, 60.0))
+      verdict is :hit(_) and not [first, second].any(thrown => is_hit_of(thrown, verdict, roughly))
     })
   }
 
@@ -166,7 +163,7 @@ test "balls whose waves cross are mostly located or free, and seldom misplaced" 
   for seed in 0..300 {
     balls = [any_ball(edit rng, sheet()), any_ball(edit rng, sheet())]
     hits = verdicts(setup, balls, seed).filter(verdict => verdict is :hit(_))
-    found = balls.count(thrown => hits.any(hit => is_hit_by(hit, thrown, millimeters: 60.0)))
+    found = balls.count(thrown => hits.any(hit => is_hit_of(thrown, hit, roughly)))
     located += found
     misplaced += max(hits.size - found, 0)
   }
@@ -183,7 +180,8 @@ test "readings that fit nowhere give one verdict, and the next ball is heard" {
   )
 
   next = ball(35_000, 800, 300)
-  expect verdicts(Setup(sheet()), unfit + [next]) is [:unlocated(_), hit] and is_hit_by(hit, next)
+  expect verdicts(Setup(sheet()), unfit + [next]) is [:unlocated(_), hit]
+    and is_hit_of(next, hit, closely)
 }
 
 test "a firm jolt is a free throw, whatever place its knocks are timed for" {
@@ -215,7 +213,8 @@ test "a jolt doesn't score by the sounds of a ball before it, or of knocks after
   jolt = List.filled_by(4, sensor => knock(15_000, sensor))
   thrown = ball(0, 800, 300)
   setup = Setup(sheet())
-  expect verdicts(setup, jolt + [thrown]) is [hit, :unlocated(_)] and is_hit_by(hit, thrown)
+  expect verdicts(setup, jolt + [thrown]) is [hit, :unlocated(_)]
+    and is_hit_of(thrown, hit, closely)
   expect verdicts(setup, jolt + jolt.map(strike => moved(strike, to: 19_000))) is [:unlocated(_)]
 }
 

@@ -1,7 +1,13 @@
 // Values that the tests of several modules share.
 import random
 import ./cabinet { Cabinet, Point, Row, row_micros, row_samples, sample_micros, silence }
+import ./controller { Verdict }
+import ./echoes { Edges }
+import ./live { Live }
+import ./locate { Locator }
 import ./recording { Batch }
+import ./referee { Call }
+import ./scene { Scene }
 import ./taps { Tapping, listen }
 import ./vibration { Acoustics, Source, Strike, Wall, Wave, max_bounces }
 
@@ -153,6 +159,42 @@ pub fn any_levels(edit rng: random.Rng, batches: [Batch]) -> [Int; 4] {
     level = if rng.chance(0.2) { [lowest, highest][rng.below(2)] } else { rng.between(-span, span) }
     level.clamp(lowest, highest)
   })
+}
+
+// The calls that `play` makes for a recording.
+pub fn calls_heard(scene: Scene, batches: [Batch]) -> List<Call> {
+  (locator, edges) = (Locator(scene.cabinet), Edges(scene.cabinet))
+  calls_heard_by(Live(scene, locator, edges), batches)
+}
+
+// This suits a test of many recordings, which can build the cabinet's tables once. It checks that
+// each call is announced as soon as it's due.
+pub fn calls_heard_by(take live: Live, batches: [Batch]) -> List<Call> {
+  var calls = List<Call>(), heard_until = 0
+  for batch in batches {
+    live.hear(batch, call => {
+      expect heard_until < call.made_at <= batch.until
+      calls.push(call)
+    })
+
+    heard_until = batch.until
+  }
+
+  calls
+}
+
+// How far a hit may be from a ball's place, and from its moment if that matters.
+pub data Margin { millimeters: F64, micros: Int? }
+
+pub const within_6_cm = Margin { millimeters: 60.0, micros: none }
+
+pub fn is_hit_of(strike: Strike, verdict: Verdict, margin: Margin) -> Bool {
+  (:hit(hit), :ball(place)) = (verdict, strike.source()) else return false
+  if margin.micros is some(most) and (hit.impact.moment - strike.moment).abs() > most {
+    return false
+  }
+
+  hit.impact.place.distance(place) <= margin.millimeters
 }
 
 // What calibration finds in a recording, with this cabinet's detectors.

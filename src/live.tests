@@ -1,28 +1,39 @@
 import random
 import ./cabinet { Cabinet, block_micros, frame_micros, sample_micros }
 import ./fixtures {
-  any_acoustics, any_gaps, any_layout, any_levels, any_place, any_strike, ball, batches_of,
-  cabinet_of, knock, losing, map_four, moved, resting_at, rows_of, sheet, simulated_batches,
-  with_noise,
+  Margin, any_acoustics, any_gaps, any_layout, any_levels, any_place, any_strike, ball, batches_of,
+  cabinet_of, calls_heard, calls_heard_by, is_hit_of, knock, losing, map_four, moved, resting_at,
+  rows_of, sheet, simulated_batches, with_noise, within_6_cm,
 }
 import ./session
 import ./target { Target }
 import ./vibration { Acoustics, Strike, Wall, max_noise }
 
-// Checks that each call is announced as soon as it's due.
-fn calls_heard(scene: Scene, batches: [Batch]) -> List<Call> {
-  (locator, edges) = (Locator(scene.cabinet), Edges(scene.cabinet))
-  var live = Live(scene, locator, edges), calls = List<Call>(), heard_until = 0
-  for batch in batches {
-    live.hear(batch, call => {
-      expect heard_until < call.made_at <= batch.until
-      calls.push(call)
-    })
+// A hit has to have the ball's moment, since an echo can fit its place.
+const on_time = Margin { millimeters: 60.0, micros: 100 }
 
-    heard_until = batch.until
-  }
+// The calls that a cabinet with this noise makes for a recording.
+fn calls_on(cabinet: Cabinet, acoustics: Acoustics, batches: [Batch]) -> List<Call> {
+  knowing = Cabinet { ..cabinet, noise_peak: acoustics.noise_peak() }
+  calls_heard(Scene { cabinet: knowing, acoustics, balls: 9, targets: [], strikes: [] }, batches)
+}
 
-  calls
+fn board() -> Cabinet { cabinet_of(600, 600, speed: 1000, inset: 20) }
+
+// The calls for some strikes, if the rows in each span of time are lost.
+fn calls_losing(gaps: [(Int, Int)], cabinet: Cabinet, strikes: [Strike]) -> List<Call> {
+  until = strikes[strikes.size - 1].moment + 10 * cabinet.crossing() + 5000
+  sound = simulated_batches(Wall(cabinet, Acoustics {}, strikes), until.round_up(sample_micros))
+  calls_on(cabinet, Acoustics {}, losing(gaps, sound))
+}
+
+// When a ball's direct wave reaches the nearest sensor, and the farthest.
+fn arrivals_of(strike: Strike, cabinet: Cabinet) -> (Int, Int) {
+  place = strike.place() else panic("it's a ball")
+  times = cabinet.sensors
+    .map(at => strike.moment + cabinet.travel_time(at.x - place.x, at.y - place.y))
+    .sorted()
+  (times[0].round_down(sample_micros), times[3].round_up(sample_micros))
 }
 
 test "a game that's heard from its own samples has the calls that it has when simulated" {
@@ -67,12 +78,6 @@ test "so does one that begins with sound, however faint" {
   scene = Scene { cabinet, acoustics, balls: 9, targets: [], strikes }
   batches = simulated_batches(Wall(cabinet, acoustics, strikes), until: 45_000)
   expect calls_heard(scene, batches) == session.play(scene).filter(call => call.made_at <= 45_000)
-}
-
-// The calls that a cabinet with this noise makes for a recording.
-fn calls_on(cabinet: Cabinet, acoustics: Acoustics, batches: [Batch]) -> List<Call> {
-  knowing = Cabinet { ..cabinet, noise_peak: acoustics.noise_peak() }
-  calls_heard(Scene { cabinet: knowing, acoustics, balls: 9, targets: [], strikes: [] }, batches)
 }
 
 test "a still wall makes no call, whatever its noise and its sensors' levels" {
@@ -121,7 +126,7 @@ test "after 5 ms of stillness, a firm ball is one hit within 6 cm, whatever the 
   sound = simulated_batches(Wall(cabinet, acoustics, [strike]), until: 70_000)
   calls = calls_on(cabinet, acoustics, resting_at(any_levels(edit rng, sound), sound))
   expect calls.size == 1
-  expect calls[0].verdict is :hit(hit) and hit.impact.place.distance(place) <= 60.0
+  expect is_hit_of(strike, calls[0].verdict, within_6_cm)
 }
 
 test "gaps in the stillness between throws change no call, even one that falls due in them" {
@@ -145,38 +150,12 @@ test "gaps in the stillness between throws change no call, even one that falls d
   expect calls_heard(scene, losing(gaps, sound)) == session.play(scene)
 }
 
-fn board() -> Cabinet { cabinet_of(600, 600, speed: 1000, inset: 20) }
-
-// The calls for some strikes, if the rows in each span of time are lost.
-fn calls_losing(gaps: [(Int, Int)], cabinet: Cabinet, strikes: [Strike]) -> List<Call> {
-  until = strikes[strikes.size - 1].moment + 10 * cabinet.crossing() + 5000
-  sound = simulated_batches(Wall(cabinet, Acoustics {}, strikes), until.round_up(sample_micros))
-  calls_on(cabinet, Acoustics {}, losing(gaps, sound))
-}
-
-// Whether a call is a hit within 6 cm of a ball, and has its moment and not an echo's.
-fn is_hit_of(strike: Strike, call: Call) -> Bool {
-  call.verdict is :hit(hit)
-    and strike.place() is some(place)
-    and hit.impact.place.distance(place) <= 60.0
-    and (hit.impact.moment - strike.moment).abs() <= 100
-}
-
-// When a ball's direct wave reaches the nearest sensor, and the farthest.
-fn arrivals_of(strike: Strike, cabinet: Cabinet) -> (Int, Int) {
-  place = strike.place() else panic("it's a ball")
-  times = cabinet.sensors
-    .map(at => strike.moment + cabinet.travel_time(at.x - place.x, at.y - place.y))
-    .sorted()
-  (times[0].round_down(sample_micros), times[3].round_up(sample_micros))
-}
-
 test "a ball whose echoes are lost in a gap is no jolt" {
   cabinet = each(sheet(), board())
   strike = ball(6000, cabinet.width / 2 + each(0, 30), cabinet.height / 2, force: each(30, 100))
   (_, last) = arrivals_of(strike, cabinet)
   calls = calls_losing([(last + each(40, 200), 16_000)], cabinet, [strike])
-  expect calls.size == 1 and is_hit_of(strike, calls[0])
+  expect calls.size == 1 and is_hit_of(strike, calls[0].verdict, on_time)
 }
 
 test "a jolt is still caught, if its gaps would have left an echo to be heard" {
@@ -210,7 +189,8 @@ test "however often one or two rows are lost, a firm jolt is a free throw and a 
     jolted = losing(gaps, simulated_batches(Wall(cabinet, acoustics, jolt), until: 24_000))
     struck = losing(gaps, simulated_batches(Wall(cabinet, acoustics, [strike]), until: 24_000))
     expect calls_on(cabinet, acoustics, jolted).map(call => call.outcome) == [:free_throw]
-    expect calls_on(cabinet, acoustics, struck) is [only] and is_hit_of(strike, only)
+    expect calls_on(cabinet, acoustics, struck) is [only]
+      and is_hit_of(strike, only.verdict, on_time)
   }
 }
 
@@ -219,7 +199,7 @@ test "a ball that's still ringing after a gap isn't heard anew" {
   strike = ball(6000, cabinet.width / 3, cabinet.height / 2, force: 100)
   (_, last) = arrivals_of(strike, cabinet)
   calls = calls_losing([(last + 40, last + each(44, 100, 160, 220))], cabinet, [strike])
-  expect calls.size == 1 and is_hit_of(strike, calls[0])
+  expect calls.size == 1 and is_hit_of(strike, calls[0].verdict, on_time)
 }
 
 test "echoes don't score for a ball whose direct wave was lost, even where they fit a place" {
@@ -250,7 +230,7 @@ test "a ball whose first crests were all lost doesn't score again" {
   (echo, until) = each((80, 10_640), (100, 8504))
   strike = ball(8000, 300, 300)
   calls = calls_losing([(8404, until)], Cabinet { ..board(), echo }, [strike])
-  expect calls is [only] and is_hit_of(strike, only)
+  expect calls is [only] and is_hit_of(strike, only.verdict, on_time)
 }
 
 test "wherever a gap falls, a lone ball makes one call at most, and no hit but its own" {
@@ -266,7 +246,9 @@ test "wherever a gap falls, a lone ball makes one call at most, and no hit but i
     from = rng.between(first - length, last + 200).round_down(sample_micros)
     calls = calls_on(cabinet, Acoustics {}, losing([(from, from + length)], sound))
     expect calls.size <= 1
-    expect calls.all(call => call.outcome is :free_throw or is_hit_of(strike, call))
+    expect calls.all(
+      call => call.outcome is :free_throw or is_hit_of(strike, call.verdict, on_time)
+    )
   }
 }
 
@@ -295,11 +277,8 @@ test "nor does a ball near a center line make a hit but its own, if its first wa
     for _ in 0..8 {
       from = first + sample_micros * rng.between(-20, 5)
       until = last + 24 + rng.below(2 * crossing).round_up(sample_micros)
-      var live = Live(scene, locator, edges)
-      for batch in losing([(from, until)], sound) {
-        live.hear(batch, call => {
-          expect call.outcome is :free_throw or is_hit_of(strike, call)
-        })
+      for call in calls_heard_by(Live(scene, locator, edges), losing([(from, until)], sound)) {
+        expect call.outcome is :free_throw or is_hit_of(strike, call.verdict, on_time)
       }
     }
   }
@@ -315,10 +294,9 @@ test "on the usual wall, nearly every firm ball that's heard just after a gap is
     strike = ball(9000, place.x, place.y, force: rng.between(30, 100))
     until = arrivals_of(strike, sheet()).0 - sample_micros * rng.between(12, 600)
     sound = simulated_batches(Wall(sheet(), Acoustics { seed }, [strike]), until: 18_000)
-    var live = Live(scene, locator, edges)
-    for batch in losing([(until - sample_micros * rng.between(3, 300), until)], sound) {
-      live.hear(batch, call => { hits += Int(is_hit_of(strike, call)) })
-    }
+    gap = (until - sample_micros * rng.between(3, 300), until)
+    calls = calls_heard_by(Live(scene, locator, edges), losing([gap], sound))
+    hits += calls.count(call => is_hit_of(strike, call.verdict, on_time))
   }
 
   expect hits >= 97
@@ -328,7 +306,8 @@ test "a firm ball that strikes 20 ms after a gap is a hit, even on the slowest w
   set_time_limit(120s)
   cabinet = Cabinet { ..cabinet_of(4800, 3600, 1000, inset: 50), echo: each(1, 50, 100) }
   strike = ball(30_000, each(60, 2400), 1800, force: 30)
-  expect calls_losing([(6000, 10_000)], cabinet, [strike]) is [only] and is_hit_of(strike, only)
+  expect calls_losing([(6000, 10_000)], cabinet, [strike]) is [only]
+    and is_hit_of(strike, only.verdict, on_time)
 }
 
 test "a firm ball is a hit as soon as a gap ends, and a soft one a crossing later" {
@@ -336,14 +315,14 @@ test "a firm ball is a hit as soon as a gap ends, and a soft one a crossing late
   (wait, force) = each((0, 40), (cabinet.crossing(), 8))
   strike = ball(20_000 + wait, cabinet.width / 3, cabinet.height / 2, force)
   calls = calls_losing([(6000, 20_000)], cabinet, [strike])
-  expect calls.size == 1 and is_hit_of(strike, calls[0])
+  expect calls.size == 1 and is_hit_of(strike, calls[0].verdict, on_time)
 }
 
 test "a ball is a hit though two rows in every five are lost" {
   gaps = List.filled_by(1000, at => (20 * at + 4, 20 * at + 12))
   strike = ball(6000 + each(0..5) * sample_micros, 200, 350)
   calls = calls_losing(gaps, board(), [strike])
-  expect calls.size == 1 and is_hit_of(strike, calls[0])
+  expect calls.size == 1 and is_hit_of(strike, calls[0].verdict, on_time)
 }
 
 test "a call that's due in a gap counts an onset that was known only just before" {
@@ -385,7 +364,7 @@ test "a firm ball is one hit whatever the levels, though a gap took most of the 
   gap = (sample_micros * rng.between(1, [3, 300][rng.below(2)]), until)
   calls =
     calls_on(cabinet, acoustics, resting_at(any_levels(edit rng, sound), losing([gap], sound)))
-  expect calls.size == 1 and is_hit_of(strike, calls[0])
+  expect calls.size == 1 and is_hit_of(strike, calls[0].verdict, on_time)
 }
 
 // Bursts that no wall would make: spikes, steps, static and full scale. The sensors' bursts are
