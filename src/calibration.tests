@@ -33,7 +33,7 @@ fn refusal(text: Str, batches: [Batch]) -> Text {
   "none"
 }
 
-test "the scene's settings, knocks, times and forces are ignored" {
+test "calibration ignores the scene's settings, knocks, times and forces" {
   sound = sound_of(sheet_scene + corners + "speed 700\necho 20\nnoise 9")
   lines = """
     throw 9000 at 2000,950 force 1
@@ -48,7 +48,7 @@ test "the scene's settings, knocks, times and forces are ignored" {
     == Settings { speed: 700, echo: 20, noise: 9 }
 }
 
-test "there has to be a tap for each throw, and a throw" {
+test "calibration needs at least one throw, and a tap for each" {
   sound = sound_of(sheet_scene + corners)
   expect refusal(sheet_scene, sound).starts_with("heard 4 taps, and the scene has 0 throws")
   expect refusal(sheet_scene, []).starts_with("heard 0 taps, and the scene has 0 throws")

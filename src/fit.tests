@@ -11,7 +11,7 @@ fn timed(place: Point, times: [Int; 4]) -> Placed {
 }
 
 // From its corners, the distances are 0, 300, 400 and 500.
-fn plank() -> Cabinet {
+fn three_by_four() -> Cabinet {
   sensors = [point(0, 0), point(300, 0), point(0, 400), point(300, 400)]
   Cabinet { ..sheet(), width: 300, height: 400, sensors }
 }
@@ -19,16 +19,16 @@ fn plank() -> Cabinet {
 test "the speed is the one that best fits all the taps, whatever their moments" {
   fast = timed(point(0, 0), [7000, 7300, 7400, 7500])
   slow = timed(point(300, 400), [91_000, 90_800, 90_600, 90_000])
-  expect speed(plank(), [fast]) == SpeedFit { speed: 1000, is_loose: false }
-  expect speed(plank(), [slow]) == SpeedFit { speed: 500, is_loose: false }
-  expect speed(plank(), [fast, slow]) == SpeedFit { speed: 667, is_loose: false }
+  expect speed(three_by_four(), [fast]) == SpeedFit { speed: 1000, is_loose: false }
+  expect speed(three_by_four(), [slow]) == SpeedFit { speed: 500, is_loose: false }
+  expect speed(three_by_four(), [fast, slow]) == SpeedFit { speed: 667, is_loose: false }
 }
 
 test "times that don't follow the distances have no speed, or a loose one" {
   none_fits = SpeedFit { speed: none, is_loose: true }
-  expect speed(plank(), [timed(point(0, 0), [500, 300, 400, 0])]) == none_fits
-  expect speed(plank(), [timed(point(0, 0), [0, 0, 0, 0])]) == none_fits
-  expect speed(plank(), [timed(point(0, 0), [300, 0, 400, 500])]).is_loose
+  expect speed(three_by_four(), [timed(point(0, 0), [500, 300, 400, 0])]) == none_fits
+  expect speed(three_by_four(), [timed(point(0, 0), [0, 0, 0, 0])]) == none_fits
+  expect speed(three_by_four(), [timed(point(0, 0), [300, 0, 400, 500])]).is_loose
 }
 
 // Runs a check on a simulated tap toward each corner of the cabinet's wall.

@@ -1,4 +1,4 @@
-test "a frame as a PPM picture" {
+test "a frame is written as a PPM picture, with what's painted on it" {
   var frame = Film(2, 1, rgb(0x102030))
   frame.paint_box(1, 0, 1, 1, ink(rgb(0x302010)), opacity: 128)
   frame.paint_box(each(-1, 2), each(-1, 0, 1), 1, 1, ink(rgb(0xffffff)))

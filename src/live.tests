@@ -36,6 +36,8 @@ fn arrivals_of(strike: Strike, cabinet: Cabinet) -> (Int, Int) {
   (times[0].round_down(sample_micros), times[3].round_up(sample_micros))
 }
 
+// A simulated game's own samples
+
 test "a game that's heard from its own samples has the calls that it has when simulated" {
   set_time_limit(120s)
   var rng = random.new(each(0..24))
@@ -54,7 +56,7 @@ test "a game that's heard from its own samples has the calls that it has when si
   expect calls_heard(scene, batches) == session.play(scene).filter(call => call.made_at <= until)
 }
 
-test "so does one that begins with sound, however faint" {
+test "a game that begins with sound, however faint, has the same calls from its own samples" {
   set_time_limit(120s)
   var rng = random.new(each(0..60))
   acoustics = any_acoustics(edit rng)
@@ -79,6 +81,8 @@ test "so does one that begins with sound, however faint" {
   batches = simulated_batches(Wall(cabinet, acoustics, strikes), until: 45_000)
   expect calls_heard(scene, batches) == session.play(scene).filter(call => call.made_at <= 45_000)
 }
+
+// Resting levels
 
 test "a still wall makes no call, whatever its noise and its sensors' levels" {
   set_time_limit(120s)
@@ -129,6 +133,37 @@ test "after 5 ms of stillness, a firm ball is one hit within 6 cm, whatever the 
   expect is_hit_of(strike, calls[0].verdict, within_6_cm)
 }
 
+test "a still wall makes no call, whatever its levels and its gaps" {
+  set_time_limit(120s)
+  var rng = random.new(each(0..30))
+  acoustics = any_acoustics(edit rng)
+  cabinet = Cabinet { ..board(), threshold: max(5 * acoustics.noise, 50) }
+  still = simulated_batches(Wall(cabinet, acoustics, []), until: 14_000)
+  for _ in 0..5 {
+    gappy = losing(any_gaps(edit rng, before: 14_000), still)
+    expect calls_on(cabinet, acoustics, resting_at(any_levels(edit rng, still), gappy)).is_empty()
+  }
+}
+
+test "a firm ball is one hit whatever the levels, though a gap took most of the stillness" {
+  set_time_limit(120s)
+  var rng = random.new(each(0..30))
+  acoustics = Acoustics { noise: [0, 4, 40][rng.below(3)], seed: rng.below(1000) }
+
+  // Where there are echoes, a ball that's within a crossing of a gap may be doubted for that alone.
+  (until, echo) = [(5000, 50), (5900, 0)][rng.below(2)]
+  cabinet = Cabinet { ..board(), echo, threshold: max(5 * acoustics.noise, 50) }
+  place = any_place(edit rng, cabinet)
+  strike = ball(6000, place.x, place.y, force: rng.between(30, 100))
+  sound = simulated_batches(Wall(cabinet, acoustics, [strike]), until: 16_000)
+  gap = (sample_micros * rng.between(1, [3, 300][rng.below(2)]), until)
+  calls =
+    calls_on(cabinet, acoustics, resting_at(any_levels(edit rng, sound), losing([gap], sound)))
+  expect calls.size == 1 and is_hit_of(strike, calls[0].verdict, on_time)
+}
+
+// Gaps and the clock
+
 test "gaps in the stillness between throws change no call, even one that falls due in them" {
   set_time_limit(120s)
   var rng = random.new(each(0..20))
@@ -149,6 +184,21 @@ test "gaps in the stillness between throws change no call, even one that falls d
   sound = simulated_batches(Wall(cabinet, acoustics, strikes), until: 70_000)
   expect calls_heard(scene, losing(gaps, sound)) == session.play(scene)
 }
+
+test "a call that's due in a gap counts an onset that was known only just before" {
+  // The last sensor's onset is measured until the block's end, which is in the middle of a row.
+  var samples: [List<i16>; 4] = [List.filled(8000 / sample_micros, i16(0)); 4]
+  for sensor, edit heard in samples {
+    heard[if sensor == 3 { 1718 } else { 1280 }] = 1000
+  }
+
+  sound = batches_of(map_four(samples, heard => rows_of(heard)), until: 8000)
+  calls = calls_on(board(), Acoustics {}, losing([(each(6900, 6996), 7000)], sound))
+  expect calls.map(call => call.made_at) == [7000]
+  expect calls == calls_on(board(), Acoustics {}, sound)
+}
+
+// Gaps and jolts
 
 test "a ball whose echoes are lost in a gap is no jolt" {
   cabinet = each(sheet(), board())
@@ -194,12 +244,28 @@ test "however often one or two rows are lost, a firm jolt is a free throw and a 
   }
 }
 
+test "a ball is a hit though two rows in every five are lost" {
+  gaps = List.filled_by(1000, at => (20 * at + 4, 20 * at + 12))
+  strike = ball(6000 + each(0..5) * sample_micros, 200, 350)
+  calls = calls_losing(gaps, board(), [strike])
+  expect calls.size == 1 and is_hit_of(strike, calls[0].verdict, on_time)
+}
+
+// Gaps and echoes
+
 test "a ball that's still ringing after a gap isn't heard anew" {
   cabinet = Cabinet { ..each(sheet(), board()), echo: each(0, 50) }
   strike = ball(6000, cabinet.width / 3, cabinet.height / 2, force: 100)
   (_, last) = arrivals_of(strike, cabinet)
   calls = calls_losing([(last + 40, last + each(44, 100, 160, 220))], cabinet, [strike])
   expect calls.size == 1 and is_hit_of(strike, calls[0].verdict, on_time)
+}
+
+test "a ball whose first crests were all lost doesn't score again" {
+  (echo, until) = each((80, 10_640), (100, 8504))
+  strike = ball(8000, 300, 300)
+  calls = calls_losing([(8404, until)], Cabinet { ..board(), echo }, [strike])
+  expect calls is [only] and is_hit_of(strike, only.verdict, on_time)
 }
 
 test "echoes don't score for a ball whose direct wave was lost, even where they fit a place" {
@@ -212,7 +278,7 @@ test "echoes don't score for a ball whose direct wave was lost, even where they 
   expect calls_losing([gap], cabinet, [strike]).map(call => call.outcome) == [:free_throw]
 }
 
-test "nor do those of a ball at the center, which look just like a later ball's waves" {
+test "echoes don't score for a ball lost at the center, where they look like a new ball's waves" {
   narrow = with_noise(cabinet_of(4000, 500, 1000, inset: 50), noise: 4)
   (cabinet, noise, gap) = each(
     (Cabinet { ..sheet(), speed: 3000, echo: 70, tolerance: 12 }, 40, (7000, 8800)),
@@ -224,13 +290,6 @@ test "nor do those of a ball at the center, which look just like a later ball's 
   sound = simulated_batches(Wall(cabinet, acoustics, [strike]), until: 40_000)
   expect calls_on(cabinet, acoustics, losing([gap], sound)).map(call => call.outcome)
     == [:free_throw]
-}
-
-test "a ball whose first crests were all lost doesn't score again" {
-  (echo, until) = each((80, 10_640), (100, 8504))
-  strike = ball(8000, 300, 300)
-  calls = calls_losing([(8404, until)], Cabinet { ..board(), echo }, [strike])
-  expect calls is [only] and is_hit_of(strike, only.verdict, on_time)
 }
 
 test "wherever a gap falls, a lone ball makes one call at most, and no hit but its own" {
@@ -252,7 +311,7 @@ test "wherever a gap falls, a lone ball makes one call at most, and no hit but i
   }
 }
 
-test "nor does a ball near a center line make a hit but its own, if its first waves are lost" {
+test "a ball near a center line makes no hit but its own, if its first waves are lost" {
   set_time_limit(120s)
   shape = each(
     board(),
@@ -283,6 +342,8 @@ test "nor does a ball near a center line make a hit but its own, if its first wa
     }
   }
 }
+
+// Balls that come after a gap
 
 test "on the usual wall, nearly every firm ball that's heard just after a gap is a hit" {
   set_time_limit(120s)
@@ -318,54 +379,7 @@ test "a firm ball is a hit as soon as a gap ends, and a soft one a crossing late
   expect calls.size == 1 and is_hit_of(strike, calls[0].verdict, on_time)
 }
 
-test "a ball is a hit though two rows in every five are lost" {
-  gaps = List.filled_by(1000, at => (20 * at + 4, 20 * at + 12))
-  strike = ball(6000 + each(0..5) * sample_micros, 200, 350)
-  calls = calls_losing(gaps, board(), [strike])
-  expect calls.size == 1 and is_hit_of(strike, calls[0].verdict, on_time)
-}
-
-test "a call that's due in a gap counts an onset that was known only just before" {
-  // The last sensor's onset is measured until the block's end, which is in the middle of a row.
-  var samples: [List<i16>; 4] = [List.filled(8000 / sample_micros, i16(0)); 4]
-  for sensor, edit heard in samples {
-    heard[if sensor == 3 { 1718 } else { 1280 }] = 1000
-  }
-
-  sound = batches_of(map_four(samples, heard => rows_of(heard)), until: 8000)
-  calls = calls_on(board(), Acoustics {}, losing([(each(6900, 6996), 7000)], sound))
-  expect calls.map(call => call.made_at) == [7000]
-  expect calls == calls_on(board(), Acoustics {}, sound)
-}
-
-test "a still wall makes no call, whatever its levels and its gaps" {
-  set_time_limit(120s)
-  var rng = random.new(each(0..30))
-  acoustics = any_acoustics(edit rng)
-  cabinet = Cabinet { ..board(), threshold: max(5 * acoustics.noise, 50) }
-  still = simulated_batches(Wall(cabinet, acoustics, []), until: 14_000)
-  for _ in 0..5 {
-    gappy = losing(any_gaps(edit rng, before: 14_000), still)
-    expect calls_on(cabinet, acoustics, resting_at(any_levels(edit rng, still), gappy)).is_empty()
-  }
-}
-
-test "a firm ball is one hit whatever the levels, though a gap took most of the stillness" {
-  set_time_limit(120s)
-  var rng = random.new(each(0..30))
-  acoustics = Acoustics { noise: [0, 4, 40][rng.below(3)], seed: rng.below(1000) }
-
-  // Where there are echoes, a ball that's within a crossing of a gap may be doubted for that alone.
-  (until, echo) = [(5000, 50), (5900, 0)][rng.below(2)]
-  cabinet = Cabinet { ..board(), echo, threshold: max(5 * acoustics.noise, 50) }
-  place = any_place(edit rng, cabinet)
-  strike = ball(6000, place.x, place.y, force: rng.between(30, 100))
-  sound = simulated_batches(Wall(cabinet, acoustics, [strike]), until: 16_000)
-  gap = (sample_micros * rng.between(1, [3, 300][rng.below(2)]), until)
-  calls =
-    calls_on(cabinet, acoustics, resting_at(any_levels(edit rng, sound), losing([gap], sound)))
-  expect calls.size == 1 and is_hit_of(strike, calls[0].verdict, on_time)
-}
+// Any samples at all
 
 // Bursts that no wall would make: spikes, steps, static and full scale. The sensors' bursts are
 // often timed like a ball's, so that they get past the search.

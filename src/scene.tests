@@ -10,7 +10,7 @@ test "a scene needs only a wall and its sensors" {
     == Scene { cabinet: sheet(), acoustics: Acoustics {}, balls: 0, targets: [], strikes: [] }
 }
 
-test "every kind of line, in any order" {
+test "a scene can have every kind of line, in any order" {
   scene = parse("""
     # A comment.
     throw 20.5 at 10,20 force 7  # And another.

@@ -20,7 +20,7 @@ test "the noise is the root mean square of the noisiest sensor's first 5 ms, abo
   expect tapping_of(resting_at(levels, batches), sheet(), wanted: 0).noise == noise
 }
 
-test "a recording that's shorter than that has the noise of what there is" {
+test "a recording of under 5 ms has the noise of what there is" {
   expect tapping_of(clicks(16, [(3, 4, 100)]), sheet(), wanted: 0).noise == 43
   expect tapping_of([], sheet(), wanted: 1) == Tapping { noise: 0, count: 0, taps: [], until: 0 }
 }

@@ -53,7 +53,7 @@ test "each wave has the plain model's arrival, and its height is well within the
   }
 }
 
-test "the sums are the plain model's, and the rest are quiet" (seed: Int) {
+test "the mixed rows have the plain model's sums, and those after them are quiet" (seed: Int) {
   var rng = random.new(seed), mixer = Mixer()
   mirrors = Mirrors(any_cabinet(edit rng))
   for sensor in 0..4 {

@@ -22,7 +22,8 @@ test "play hears a recording" with scenarios {
   })
 }
 
-test "with a recording, the script makes no sound, but is still compared with" with scenarios {
+test "with a recording, the script makes no sound, but hits are still compared with it"
+    with scenarios {
   script = "throw 1 at 400,100 force 90\nthrow 5 at 200,300 force 40\nthrow 900 at 300,300 force 90"
   with_scene(board() + script, () => {
     _ = record_ball_and_knock()
