@@ -418,7 +418,7 @@ onsets to a controller with the measured settings. That `play` then does the sam
 - Which echoes are sure, and so that a firm jolt is caught and a lone ball isn't (rules 7 and 8).
 - That no ball goes without its call because the simulation left out samples, onsets or verdicts.
 - That the fast code as a whole gives the same samples, calls and lights as the plain versions.
-  `reach`, the queue's size and the other margins in src/waves.stet have tests of their own.
+  `audible_micros`, the queue's size and the other margins in src/waves.stet have tests of their own.
 - That each judged call is announced.
 - Reading a recording, that it's heard live, and that it gives the simulated game (rule 9).
 - Measuring the resting levels and taking them off (rule 11), and that holding back the

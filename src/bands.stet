@@ -37,7 +37,7 @@ pub simd fn Grid.draw_bands(self, edit film: Film, center: Point, wide: Band, na
   (top, bottom) = @lights_within(reach, center.y, film.rows)
   (narrow_top, narrow_bottom) = @lights_within(narrow.outer + half, center.y, film.rows)
   (left, right) = @lights_within(reach, center.x, film.columns)
-  (wide_edges, narrow_edges) = (@edges_of(wide), @edges_of(narrow))
+  (wide_fade, narrow_fade) = (@fade_of(wide), @fade_of(narrow))
   (wide_ink, narrow_ink) = (copy wide.color, copy narrow.color)
   (pitch, first_dy) = (F32(@pitch), F32(half - center.y))
 
@@ -51,14 +51,14 @@ pub simd fn Grid.draw_bands(self, edit film: Film, center: Point, wide: Band, na
 
     film.paint_strips(column, narrow_top, narrow_bottom, (row, strip) => {
       distances = distances_to(dxs, F32(row).mul_add(pitch, first_dy), reach)
-      under = mixed(strip, wide_ink, wide_edges.opacities(distances))
-      mixed(under, narrow_ink, narrow_edges.opacities(distances))
+      under = mixed(strip, wide_ink, wide_fade.opacities(distances))
+      mixed(under, narrow_ink, narrow_fade.opacities(distances))
     })
 
     for (from, to) in [(top, narrow_top), (narrow_bottom, bottom)] {
       film.paint_strips(column, from, to, (row, strip) => {
         distances = distances_to(dxs, F32(row).mul_add(pitch, first_dy), reach)
-        mixed(strip, wide_ink, wide_edges.opacities(distances))
+        mixed(strip, wide_ink, wide_fade.opacities(distances))
       })
     }
   }
@@ -87,10 +87,10 @@ inline fn Grid.lights_within(self, reach: Length, center: Length, count: Size) -
 }
 
 // A band fades in from `from` and out up to `to`, over one pitch.
-type Edges { from: F32, to: F32, slope: F32, nudge: F32, most: F32 }
+type Fade { from: F32, to: F32, slope: F32, nudge: F32, most: F32 }
 
-inline fn Grid.edges_of(self, band: Band) -> Edges {
-  Edges {
+inline fn Grid.fade_of(self, band: Band) -> Fade {
+  Fade {
     from: F32(band.inner - @pitch / 2),
     to: F32(band.outer + @pitch / 2),
     slope: F32(band.opacity) * @per_pitch,
@@ -100,7 +100,7 @@ inline fn Grid.edges_of(self, band: Band) -> Edges {
   }
 }
 
-inline fn Edges.opacities(self, distances: [F32; strip_lights]) -> Opacities {
+inline fn Fade.opacities(self, distances: [F32; strip_lights]) -> Opacities {
   var opacities: Opacities = [0; strip_lights]
   for k in 0..strip_lights {
     (inside, outside) = (distances[k] - @from, @to - distances[k])

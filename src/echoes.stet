@@ -158,32 +158,28 @@ pub fn last_flight(crossing: Crossing) -> Int { (max_bounces + 1) * crossing + b
 // Whether the echoes that are due at the onset's time, on top of the ringing of earlier waves,
 // could be as loud as it is.
 pub inline fn Echoes.include(self, sensor: Sensor, onset: Onset) -> Bool {
-  onset.time <= @end and @reach(sensor, onset.time - @impact.moment, onset.peak)
+  onset.time <= @end and @account_for(sensor, onset.time - @impact.moment, onset.peak)
 }
 
-simd fn Echoes.reach(self, sensor: Sensor, flight: Int, peak: Int) -> Bool {
+simd fn Echoes.account_for(self, sensor: Sensor, flight: Int, peak: Int) -> Bool {
   cabinet = @edges.cabinet
-  past = u64(max(flight - ring_out, 0) * cabinet.speed)
-  near = u64(max(flight - build_up, 0) * cabinet.speed)
-  far = u64(max(flight + peak_span, 0) * cabinet.speed)
-  (least, span) = (near * near, far * far - near * near)
-  (least_past, past_span) = (past * past, near * near - past * past)
+  due = paths_taking(flight - build_up, flight + peak_span, cabinet)
+  still_ringing = paths_taking(flight - ring_out, flight - build_up, cabinet)
 
   // A peak may be above the prediction by a quarter, or if it's faint, by as much as noise adds.
   heard =
     min(4 * peak, 5 * max(peak - cabinet.noise_peak, 1)) * spreading(cabinet, flight) * full_height
-  var due = [u64(0); tile_side]
+  var heights = [u64(0); tile_side]
   for done, tile in @edges.tiles {
     across = tile.across.squared_distances(@impact.place.x, cabinet.sensors[sensor].x)
     down = tile.down.squared_distances(@impact.place.y, cabinet.sensors[sensor].y)
     for i in 0..tile_side {
-      invariant every lane in 0..tile_side { due[lane] <= (done * tile_side + i) * full_height }
+      invariant every lane in 0..tile_side { heights[lane] <= (done * tile_side + i) * full_height }
 
       for k in 0..tile_side {
-        is_due = is_in_span(down[k], across[i], least, span)
-        is_ringing = is_in_span(down[k], across[i], least_past, past_span)
-        left = if is_ringing { tile.ringing[i][k] } else { 0 }
-        due[k] = plus(due[k], if is_due { tile.heights[i][k] } else { left })
+        is_due = due.has(down[k], across[i])
+        ringing = if still_ringing.has(down[k], across[i]) { tile.ringing[i][k] } else { 0 }
+        heights[k] = plus(heights[k], if is_due { tile.heights[i][k] } else { ringing })
       }
     }
 
@@ -191,7 +187,7 @@ simd fn Echoes.reach(self, sensor: Sensor, flight: Int, peak: Int) -> Bool {
     for k in 0..tile_side {
       invariant total <= k * (1 << 22)
 
-      total = plus(total, due[k])
+      total = plus(total, heights[k])
     }
 
     if heard <= Int(total) * @strength * 5 { return true }
@@ -200,12 +196,22 @@ simd fn Echoes.reach(self, sensor: Sensor, flight: Int, peak: Int) -> Bool {
   false
 }
 
-// A sum that's too small wraps round to be too large, so this takes only one comparison.
-inline fn is_in_span(a: u64, b: u64, least: u64, span: u64) -> Bool {
-  proved require a + b <= u64.max_value(), least + span <= u64.max_value()
-  claim result == (least <= a + b < least + span)
+// The paths whose squared lengths, in micrometers, are from `least` up to `least + span`.
+data Paths { least: u64, span: u64 }
 
-  a -% least +% b < span
+// Those that a wave takes at least `from` microseconds over, and less than `until`.
+inline fn paths_taking(from: Int, until: Int, cabinet: Cabinet) -> Paths {
+  (shortest, longest) = (u64(max(from, 0) * cabinet.speed), u64(max(until, 0) * cabinet.speed))
+  Paths { least: shortest * shortest, span: longest * longest - shortest * shortest }
+}
+
+// It's given the squares of a path's two sides. A sum that's too small wraps round to be too large,
+// so this takes only one comparison.
+inline fn Paths.has(self, down: u64, across: u64) -> Bool {
+  proved require down + across <= u64.max_value(), @least + @span <= u64.max_value()
+  claim result == (@least <= down + across < @least + @span)
+
+  down -% @least +% across < @span
 }
 
 // This has no guard, which would keep its loop from running on vectors.

@@ -14,7 +14,9 @@ const lead_rows = first_whole_row + 1
 pub const max_rows = whole_rows - 1 - rows_to_measure
 
 // How long after a strike a sensor can still be ringing from it.
-pub fn reach(cabinet: Cabinet) -> Int { (max_bounces + 1) * (cabinet.crossing() + 1) + ring_micros }
+pub fn audible_micros(cabinet: Cabinet) -> Int {
+  (max_bounces + 1) * (cabinet.crossing() + 1) + ring_micros
+}
 
 // How high the waves can be with no sample beyond the threshold. It's negative if noise alone can.
 pub fn headroom(cabinet: Cabinet, acoustics: Acoustics) -> Int {

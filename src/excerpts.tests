@@ -44,12 +44,12 @@ test "the usual noise never reaches the usual threshold" {
   expect headroom(sheet(), Acoustics { noise: 58 }) == 0
 }
 
-test "no wave rings beyond the reach, even along a narrow wall from corner to corner" {
+test "no wave outlasts audible_micros, even along a narrow wall from corner to corner" {
   (width, height) = (each(100, 2400, 20_000), each(100, 1201, 20_000))
   slowest = max((width * width + height * height).isqrt() / 6 + 1, 100)
   cabinet = Cabinet { ..cabinet_of(width, height, speed: each(slowest, 6000), inset: 0), echo: 100 }
   for sensor in 0..sensor_count {
     waves = waves_of(ball(0, 0, 0, force: 100), cabinet, sensor)
-    expect waves.all(wave => wave.arrival + ring_micros <= reach(cabinet))
+    expect waves.all(wave => wave.arrival + ring_micros <= audible_micros(cabinet))
   }
 }

@@ -12,6 +12,11 @@ const max_rows = 44
 
 const flourish_micros = 700_000  // How long a call stays on the wall.
 const max_ball_pips = 9
+const pip_pitch = 2  // A ball's pip is one light, with a dark one before the next.
+
+// The totals are this many lights in from the wall's edges.
+const margin = 2
+const score_bottom = margin + glyph_height  // The row after the score.
 
 const night = rgb(0x070b1e)
 const white = rgb(0xffffff)
@@ -130,29 +135,31 @@ fn Totals.draw(edit self, edit film: Film, game: Game) {
     self = Totals { game, score: "{game.score}", balls: "x{game.balls_left}" }
   }
 
-  film.write(2, 2, @score, white_ink)
+  film.write(margin, margin, @score, white_ink)
   is_count = game.balls_left > max_ball_pips
   (width, height) = if is_count {
     (text_width(@balls), glyph_height)
   } else {
-    (2 * game.balls_left - 1, 1)
+    (pip_pitch * game.balls_left - 1, 1)
   }
 
-  (left, top) = balls_corner(film, 2 + text_width(@score), width, height) else return
+  (left, top) = balls_corner(film, margin + text_width(@score), width, height) else return
   if is_count {
     film.write(left, top, @balls, amber_ink)
   } else {
-    for ball in 0..game.balls_left { film.paint_box(left + 2 * ball, top, 1, 1, amber_ink) }
+    for ball in 0..game.balls_left {
+      film.paint_box(left + pip_pitch * ball, top, 1, 1, amber_ink)
+    }
   }
 }
 
 // Where the balls go, if there's room for them. `score_end` is the column after the score.
 fn balls_corner(film: Film, score_end: Int, width: Int, height: Int) -> (Int, Size)? {
   // There's a dark column or a dark row between the two.
-  claim if result is some((left, top)) { left > score_end or top > 2 + glyph_height }
+  claim if result is some((left, top)) { left > score_end or top > score_bottom }
 
-  (left, below) = (film.columns - 2 - width, 3 + glyph_height)
-  if left > score_end { return (left, 2) }
+  (left, below) = (film.columns - margin - width, score_bottom + 1)
+  if left > score_end { return (left, margin) }
 
   // Part of the balls would be read as another number.
   if width <= film.columns and below + height <= film.rows { (max(left, 0), below) } else { none }

@@ -6,7 +6,7 @@ import ./cabinet { Cabinet, before_game, block_micros, frame_micros, row_micros 
 import ./controller { Ruling, recovery }
 import ./detector { rows_to_measure }
 import ./echoes { Edges }
-import ./excerpts { Sampler, Window, headroom, max_rows, reach }
+import ./excerpts { Sampler, Window, audible_micros, headroom, max_rows }
 import ./listener { Listener }
 import ./locate { Locator }
 import ./referee { Call, Referee, are_fair, has_given }
@@ -18,7 +18,7 @@ import ./waves { Mirrors }
 const afterglow = 1_000_000
 
 // What's worked out once for a cabinet: the controller's tables, and the wall's mirror images.
-pub type Setup { locator: Locator, edges: Edges, mirrors: Mirrors, reach: Int }
+pub type Setup { locator: Locator, edges: Edges, mirrors: Mirrors, audible_micros: Int }
 
 pub fn Setup.new(cabinet: Cabinet) -> Setup {
   claim result.locator.cabinet == cabinet
@@ -27,7 +27,7 @@ pub fn Setup.new(cabinet: Cabinet) -> Setup {
     locator: Locator(cabinet),
     edges: Edges(cabinet),
     mirrors: Mirrors(cabinet),
-    reach: reach(cabinet),
+    audible_micros: audible_micros(cabinet),
   }
 }
 
@@ -58,7 +58,7 @@ pub fn Rig.run(
     invariant has_given(@listener.controller, rulings, after, until)
 
     while oldest < strikes.size
-        and strikes[oldest].moment + @setup.reach <= (first - 1) * row_micros {
+        and strikes[oldest].moment + @setup.audible_micros <= (first - 1) * row_micros {
       oldest += 1
     }
 
@@ -96,7 +96,7 @@ pub fn length(scene: Scene) -> Int {
 
 // After this long with no strike, the wall is still and the controller is at rest. Of the three
 // blocks, one leads into the next stretch, and the others are spare.
-fn Setup.settling(self) -> Int { @reach + recovery(@edges) + 3 * block_micros }
+fn Setup.settling(self) -> Int { @audible_micros + recovery(@edges) + 3 * block_micros }
 
 // A round is what's played at once, on every core. Each core takes a stretch of it at a time.
 const round_stretches = 64
