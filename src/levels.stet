@@ -12,8 +12,28 @@ pub const still_micros = 5000
 
 pub type Levels = [i16; sensor_count]
 
+// How far a recording's start has come. The levels are measured anew whenever this changes.
+type Stage =
+  | holding          // The first block isn't over, so there are no levels, and its rows wait.
+  | rough_and_short  // It's over, but gaps have left less than a block's samples so far.
+  | rough            // The levels are from the first block's worth of samples.
+  | short            // The first 5 ms are over, but there's still less than a block's worth.
+  | settled          // The levels are final.
+
+// The stage once a recording has reached the time `until`, with `count` samples from each sensor.
+fn stage_at(until: Int, count: Size) -> Stage {
+  is_short = count < block_samples
+  if until < block_micros { return :holding }
+  if until < still_micros {
+    return if is_short { :rough_and_short } else { :rough }
+  }
+
+  if is_short { :short } else { :settled }
+}
+
 pub type Gauge {
   noise_peak: Magnitude,
+  stage: Stage = :holding,
   start: List<Batch> = [],  // The recording's first, as far as the levels need them.
   count: Size = 0,          // How many samples those have from each sensor.
   levels: Levels = [0; sensor_count],
@@ -24,24 +44,24 @@ pub fn Gauge.new(noise_peak: Magnitude) -> Gauge { Gauge { noise_peak } }
 // Takes the recording's next batch, and passes on its departures from the levels. Those of the
 // first block wait for its end, before which no onset can be known.
 pub fn Gauge.pass(edit self, batch: Batch, hear: fn(Batch, Levels)) {
-  (had, had_few) = (@start.last()?.until else 0, @count < block_samples)
-  if had < still_micros or had_few {
-    @start.push(batch)
-    @count += (batch.until - batch.from) / sample_micros
-  }
-
-  if batch.until < block_micros { return }
-  if had < block_micros
-      or had < still_micros <= batch.until
-      or (had_few and @count >= block_samples) {
-    @measure(if batch.until < still_micros { block_micros } else { still_micros })
-  }
-
-  if had < block_micros {
+  was_holding = @stage is :holding
+  if @stage is not :settled { @add_to_start(batch) }
+  if @stage is :holding { return }
+  if was_holding {
     for held in @start[..@start.size - 1] { hear(@departures(held), @levels) }
   }
 
   hear(@departures(batch), @levels)
+}
+
+fn Gauge.add_to_start(edit self, batch: Batch) {
+  @start.push(batch)
+  @count += (batch.until - batch.from) / sample_micros
+  stage = stage_at(batch.until, @count)
+  if stage == @stage { return }
+
+  @stage = stage
+  @measure(if stage is :rough_and_short | :rough { block_micros } else { still_micros })
 }
 
 // If gaps leave less than a block's samples before `until`, it takes the first block's worth that

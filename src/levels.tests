@@ -48,6 +48,13 @@ test "if a gap takes nearly all of the first 5 ms, the levels come from the rows
   expect found[0] == 0 and (found[1] - 100).abs() <= 10 and (found[2] + 9000).abs() <= 10
 }
 
+test "the stages of a recording's start follow its time and its count of samples" {
+  expect stage_at(996, count: 249) is :holding
+  expect stage_at(1000, count: 249) is :rough_and_short and stage_at(1000, count: 250) is :rough
+  expect stage_at(4996, count: 249) is :rough_and_short and stage_at(4996, count: 250) is :rough
+  expect stage_at(5000, count: 249) is :short and stage_at(5000, count: 250) is :settled
+}
+
 test "a departure that's beyond 16 bits is heard at full scale" {
   (level, sample, heard) = each((30_000, -32_768, -32_768), (-30_000, 32_767, 32_767))
   samples = List.filled(100 * row_samples, i16(level)) + List.filled(row_samples, i16(sample))
