@@ -47,14 +47,16 @@ fn brief_gaps(edit rng: random.Rng, until: Int) -> List<Gap> {
 }
 
 fn calls_heard(take live: Live, rows: [List<Row>; 4], gaps: [Gap]) -> List<Call> {
-  var calls = List<Call>(), time = 0, next = 0
+  var calls = List<Call>(), time = 0, next = 0, gap: Gap? = none
   while time / row_micros < rows[0].size {
     number = time / row_micros
     until = min((number + 1) * row_micros, gaps.get(next)?.from else Int.max_value())
     heard = [rows[0][number], rows[1][number], rows[2][number], rows[3][number]]
-    live.hear(Batch { rows: heard, from: time, until }, call => calls.push(call))
-    time = until
-    if gaps.get(next) is some(gap) and gap.from == time { (time, next) = (gap.until, next + 1) }
+    live.hear(Batch { rows: heard, from: time, until, gap }, call => calls.push(call))
+    (time, gap) = (until, none)
+    if gaps.get(next) is some(lost) and lost.from == time {
+      (time, gap, next) = (lost.until, lost, next + 1)
+    }
   }
 
   calls

@@ -3,6 +3,7 @@ import random
 import ./cabinet { Cabinet, Point, Row, row_micros, row_samples, sample_micros, silence }
 import ./controller { Verdict }
 import ./echoes { Edges }
+import ./gaps { Gap }
 import ./live { Live }
 import ./locate { Locator }
 import ./recording { Batch }
@@ -97,7 +98,7 @@ pub fn losing(spans: [(Int, Int)], batches: [Batch]) -> List<Batch> {
 
       if part.until > part.from { kept.push(trimmed(part)) }
       if time == until {
-        kept.push(trimmed(Batch { ..batch, from: time, until: time + 4 }))
+        kept.push(trimmed(Batch { ..batch, from: time, until: time + 4, gap: Gap { from, until } }))
       }
 
       (part.from, part.until) = (time + sample_micros, time + sample_micros)

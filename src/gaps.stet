@@ -1,11 +1,14 @@
 // Tells the controller when a recording's rows were lost, since silence then is no evidence.
+// It's told of no brief gap, as those are bridged.
 import ./cabinet { frame_micros, sample_micros }
 
 // The rows from the time `from` were lost, and the one at `until` wasn't.
 pub data Gap { from: Int, until: Int }
 
-// A wave takes longer than this to rise, so a gap that's no longer can't hide one.
-pub const brief_micros = 2 * sample_micros
+pub fn Gap.lost_rows(self) -> Int { (@until - @from) / sample_micros }
+
+// A wave takes longer than two rows to rise, so a brief gap can't hide one.
+pub fn Gap.is_brief(self) -> Bool { @lost_rows() <= 2 }
 
 // A sensor that's ringing has a crest this often.
 const crest_micros = 44
@@ -30,11 +33,11 @@ fn gaps_within(gaps: [Gap], from: Int, to: Int) -> [Gap] {
   begun[begun.partition_point(gap => gap.until <= from)..]
 }
 
-// Whether a gap that could hide the start of a wave has any of the time from `from` to `to`.
+// Whether a wave that began between `from` and `to` may have begun in a gap.
 pub fn may_hide_wave(gaps: [Gap], from: Int, to: Int) -> Bool {
   claim if gaps.is_empty() { not result }
 
-  gaps_within(gaps, from, to).any(gap => gap.until - gap.from > brief_micros)
+  not gaps_within(gaps, from, to).is_empty()
 }
 
 // Whether an onset at this time may only be the rows coming back while its sensor was ringing.

@@ -13,9 +13,3 @@ test "the gaps of the last two frames are kept, and not many more" {
     expect gaps_within(gaps, from - 40_000, from).size == min(count, 41) and gaps.size <= 82
   }
 }
-
-test "an onset may be ringing for 44 us after a gap of over two rows" {
-  gaps = [Gap { from: 100, until: 108 }, Gap { from: 200, until: 212 }]
-  expect not may_be_ringing(gaps, 108) and not may_be_ringing(gaps, 199)
-  expect may_be_ringing(gaps, 209) and may_be_ringing(gaps, 255) and not may_be_ringing(gaps, 256)
-}

@@ -1,7 +1,6 @@
 // A game on a real wall, which is heard as its samples come in.
 import ./cabinet { before_game, block_micros }
 import ./echoes { Edges }
-import ./gaps { Gap, remember }
 import ./levels { Gauge }
 import ./listener { Listener }
 import ./locate { Locator }
@@ -14,7 +13,6 @@ pub type Live {
   pub readonly referee: Referee,
   gauge: Gauge,
   splicer: Splicer = Splicer(),
-  gaps: List<Gap> = [],
   listener: Listener,
   // Every call that's made by this time has been given.
   pub readonly played_until: Int = 0,
@@ -38,10 +36,6 @@ pub fn Live.new(scene: Scene, locator: Locator, edges: Edges) -> Live {
 pub fn Live.hear<E>(edit self, batch: Batch, announce: fn(Call) fails E) fails E {
   claim if succeeds { @listener.controller.owes_nothing_before(batch.until + 1) }
 
-  if batch.from > @played_until {
-    remember(edit @gaps, Gap { from: @played_until, until: batch.from })
-  }
-
   @gauge.pass(batch, (departures, _) => {
     @splicer.pass(departures, rows => {
       for sensor, row in rows { @listener.hear(sensor, [row]) }
@@ -53,6 +47,9 @@ pub fn Live.hear<E>(edit self, batch: Batch, announce: fn(Call) fails E) fails E
     for sensor, row in rows { @listener.glimpse(sensor, row, batch.until) }
   }
 
-  while @listener.decide(batch.until, @gaps) is some(ruling) { announce(@referee.judge(ruling)) }
+  while @listener.decide(batch.until, @splicer.gaps) is some(ruling) {
+    announce(@referee.judge(ruling))
+  }
+
   @played_until = batch.until
 }

@@ -3,6 +3,7 @@
 // It never waits for more input than it needs, and keeps no line, so it can follow a pipe forever.
 import io
 import ./cabinet { Row, row_micros, row_samples, sample_micros, sensor_count }
+import ./gaps { Gap }
 
 pub const header = "microseconds,sensor1,sensor2,sensor3,sensor4"
 
@@ -10,8 +11,8 @@ pub const header = "microseconds,sensor1,sensor2,sensor3,sensor4"
 pub const max_gap_rows = 250_000
 
 // Each sensor's samples from the time `from` up to `until`, in their places in one Row. The rest of
-// that is zeros. If `from` is later than the end of the batch before, there's a gap between them.
-pub data Batch { rows: [Row; sensor_count], from: Int, until: Int }
+// that is zeros. A batch starts where the one before it ended, unless it has the gap between them.
+pub data Batch { rows: [Row; sensor_count], from: Int, until: Int, gap: Gap? = none }
 
 // The places in its rows that a batch's samples start and end at.
 pub fn Batch.lanes(self) -> (Size, Size) {
@@ -47,7 +48,7 @@ pub type Recording {
 }
 
 // A gap is only found by reading the line after it, whose samples then wait for their turn.
-type State = open | after_gap(Samples) | ended | wrong
+type State = open | after_gap(Gap, Samples) | ended | wrong
 
 // Checks the header. A gap of over `max_gap` rows is wrong. No more is read once the lines have
 // reached the time `stop`.
@@ -78,9 +79,9 @@ pub fn Recording.next(edit self) -> Batch? {
   if batch.until > batch.from { return batch }
 
   // The line after a gap is a batch of its own, so that what fell due meanwhile waits for no more.
-  if @state is :after_gap(samples) {
+  if @state is :after_gap(gap, samples) {
     @state = :open
-    batch = batch_at(@time - sample_micros)
+    batch = Batch { ..batch_at(gap.until), gap }
     batch.add(batch.lanes().0, samples)
     return batch
   }
@@ -137,14 +138,14 @@ fn Recording.read_line(edit self) -> Samples? {
 
 // Takes a row that isn't the one that was due. It either ends a gap, or is wrong.
 fn Recording.skip_to(edit self, time: Int, samples: Samples) {
-  lost = (time - @time) / sample_micros
-  if @time == 0 or time % sample_micros != 0 or not (0 < lost <= @max_gap) {
+  gap = Gap { from: @time, until: time }
+  if gap.from == 0 or gap.until % sample_micros != 0 or not (0 < gap.lost_rows() <= @max_gap) {
     @state = :wrong
     return
   }
 
-  @losses = Losses { gaps: @losses.gaps + 1, rows: @losses.rows + lost }
-  (@time, @state) = (time + sample_micros, :after_gap(samples))
+  @losses = Losses { gaps: @losses.gaps + 1, rows: @losses.rows + gap.lost_rows() }
+  (@time, @state) = (time + sample_micros, :after_gap(gap, samples))
 }
 
 // What the bytes of a line have said so far. Its first number is the time.

@@ -103,7 +103,9 @@ test "a gap ends a batch, and the line after it is one of its own" {
     == [(0, 8), (12, 4), (16, 8), (1_000_024, 4), (1_000_060, 4), (1_000_064, 4)]
 }
 
-test "each sample keeps its own time, whatever the gaps, and those are counted" (seed: Int) {
+test "each sample keeps its own time, and each gap is counted and given with its batch" (
+  seed: Int,
+) {
   var rng = random.new(seed), times: List<Int> = [0], losses = Losses {}
   for at in 0..100 {
     lost = [0, 0, 0, 0, 1, rng.below(40), rng.below(250_001), 250_000][rng.below(8)]
@@ -114,6 +116,8 @@ test "each sample keeps its own time, whatever the gaps, and those are counted" 
   Fs.files["wall.csv"] = copy "{lines_at(times)}oops\n".bytes
   var recording = Recording(io.reader("wall.csv"), max_gap_rows), given = 0
   while given < times.size and recording.next() is some(batch) {
+    due = if given == 0 { 0 } else { times[given - 1] + 4 }
+    expect batch.gap == if batch.from == due { none } else { Gap { from: due, until: batch.from } }
     for at, sample in batch.rows[0].samples {
       time = 64 * batch.rows[0].number + 4 * at
       expect (sample != 0) == (batch.from <= time < batch.until)

@@ -1,5 +1,6 @@
 import random
 import ./fixtures { any_gaps, batches_of, losing, rows_of }
+import ./gaps { may_be_ringing }
 
 test "each row is passed on once it's over, with zeros where many were lost, or else skipped" {
   var rng = random.new(each(0..100)), splicer = Splicer(), passed = List<Row>()
@@ -35,4 +36,17 @@ test "a gap of one or two rows is bridged by a straight line, even across a row'
 
   (samples[at], samples[at + 1]) = (i16(bridge[0]), i16(bridge[1]))
   expect passed == samples
+}
+
+test "only a gap of over two rows is remembered, and an onset may be ringing for 44 us after it" {
+  still = batches_of([rows_of(List.filled(4 * row_samples, i16(0))); 4], until: 4 * row_micros)
+  var splicer = Splicer()
+  for batch in losing([(100, 108), (200, 212)], still) {
+    splicer.pass(batch, _ => {})
+  }
+
+  gaps = splicer.gaps
+  expect gaps == [Gap { from: 200, until: 212 }]
+  expect not may_be_ringing(gaps, 108) and not may_be_ringing(gaps, 199)
+  expect may_be_ringing(gaps, 209) and may_be_ringing(gaps, 255) and not may_be_ringing(gaps, 256)
 }
