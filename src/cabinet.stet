@@ -24,10 +24,14 @@ pub const max_crossing = (frame_micros - 2 * block_micros) / 3
 
 pub const max_length = 20_000
 
+// Speeds are in meters a second, or millimeters a millisecond.
+pub const min_speed = 100
+pub const max_speed = 6000
+
 pub type Sensor = Int where 0 <= it < sensor_count
 pub type Coordinate = Int where 0 <= it <= max_length
 pub type Side = Int where 100 <= it <= max_length
-pub type Speed = Int where 100 <= it <= 6000  // Meters a second, or millimeters a millisecond.
+pub type Speed = Int where min_speed <= it <= max_speed
 pub type Percent = Int where 0 <= it <= 100
 pub type Threshold = Int where 1 <= it <= 32_767
 pub type Magnitude = Int where 0 <= it <= 32_768
@@ -66,6 +70,13 @@ pub data Cabinet {
   noise_peak: Magnitude,  // The most that noise adds to a sample, as measured on the still wall.
   threshold: Threshold,   // How far a sample must rise above the recent level to be an onset.
   tolerance: Tolerance,   // How far the sensors may disagree about the moment of an impact.
+}
+
+// All that a detector knows of its cabinet.
+pub data Sensitivity { threshold: Threshold, noise_peak: Magnitude }
+
+pub fn Cabinet.sensitivity(self) -> Sensitivity {
+  Sensitivity { threshold: @threshold, noise_peak: @noise_peak }
 }
 
 pub fn Cabinet.has(self, point: Point) -> Bool { point.x <= @width and point.y <= @height }

@@ -6,14 +6,14 @@ import ./echoes { Edges }
 import ./fit { Placed }
 import ./locate { Locator }
 import ./recording { Batch }
-import ./scene { Draft, Settings }
+import ./scene { Blueprint, Draft, Settings }
 import ./taps { Heard, Tap, Tapping, listen }
-import ./vibration { Acoustics, max_noise }
+import ./vibration { max_noise }
 
 const max_error = 60  // A tap has to be located within this many millimeters of its place.
 
 // If the taps don't fit with the echo that's measured, it may be off by one of these.
-const echo_errors = [0, 1, -1, 3, -3, 10, -10]
+const echo_errors = [1, -1, 3, -3, 10, -10]
 
 // These are in the order in which they're looked for.
 pub type Refusal =
@@ -24,7 +24,8 @@ pub type Refusal =
   | impossible_speed(speed: Size, why: Text, is_loose: Bool)
   | misplaced
 
-const misplaced = "the taps don't fit their places. Check the cables, and the order of the throws"
+const misplaced_message =
+  "the taps don't fit their places. Check the cables, and the order of the throws"
 
 pub Refusal is Shown {
   fn text(self) -> Text {
@@ -36,10 +37,10 @@ pub Refusal is Shown {
       :too_noisy(noise) => "no scene could have noise {noise}, as the most is {max_noise}. "
         + "Record 5 ms of stillness first"
       :impossible_speed(speed, why, is_loose) => {
-        doubt = if is_loose { ". Also, {misplaced}" } else { "" }
+        doubt = if is_loose { ". Also, {misplaced_message}" } else { "" }
         "no scene could have speed {speed} on this wall: {why}{doubt}"
       }
-      :misplaced => misplaced
+      :misplaced => misplaced_message
     }
   }
 }
@@ -50,46 +51,38 @@ fn counted(count: Size, noun: Str) -> Text {
 }
 
 // A scene's cabinet, whose settings are yet to be measured, and where it's to be tapped.
-pub type Plan { draft: Draft, cabinet: Cabinet, places: List<Point> }
+pub type Plan { blueprint: Blueprint, places: List<Point> }
 
-pub fn Plan.new(take draft: Draft) -> Plan {
-  // Any wall can have these, so this fails only for the scene's own mistakes.
-  blank = (copy draft).finish_with(Settings { speed: 6000, echo: 0, noise: 0 })
-  Plan { draft, cabinet: blank.cabinet, places: blank.strikes.filter_map(strike => strike.place()) }
+pub fn Plan.new(draft: Draft) -> Plan {
+  Plan { blueprint: draft.blueprint(), places: draft.throw_places() }
 }
 
 // `next` gives the recording, a batch at a time.
 pub fn Plan.calibrate<E>(self, next: fn() -> Batch? fails E) -> Settings fails E | Refusal {
-  tapping = listen(next, @places.size, noise => @cabinet_for(noise))
+  tapping = listen(next, @places.size, noise => @blueprint.sensitivity(noise))
   placed = @place(tapping)
-  if not @places.any(place => is_off_center(@cabinet, place)) { fail Refusal.too_central }
+  if not @places.any(place => is_off_center(@blueprint, place)) { fail Refusal.too_central }
   if tapping.noise > max_noise { fail Refusal.too_noisy(tapping.noise) }
 
-  fitted = fit.speed(@cabinet_for(tapping.noise), placed)
+  threshold = @blueprint.sensitivity(tapping.noise).threshold
+  fitted = fit.speed(@blueprint.sensors, threshold, placed)
   speed = fitted.speed else fail Refusal.misplaced
+
+  // The echo is measured by trying others on this cabinet.
   settings = Settings { speed, echo: 0, noise: tapping.noise }
-  cabinet = (copy @draft).finish_with(settings).cabinet catch mistake {
+  cabinet = @blueprint.cabinet(settings) catch mistake {
     fail Refusal.impossible_speed(speed, mistake.message, fitted.is_loose)
   }
 
   measured = fit.echo(cabinet, tapping.noise, placed)
-  for echo in echo_errors.filter_map(error => Percent.of(measured + error)) {
+  nearby = echo_errors.filter_map(error => Percent.of(measured + error))
+  for echo in [measured] + nearby {
     if are_located(Cabinet { ..cabinet, echo }, tapping, @places) {
       return Settings { ..settings, echo }
     }
   }
 
   fail Refusal.misplaced
-}
-
-// The cabinet whose detectors hear the taps. If no scene could have this much noise, they're still
-// counted, with the highest settings that there are.
-fn Plan.cabinet_for(self, noise: Size) -> Cabinet {
-  Cabinet {
-    ..@cabinet,
-    threshold: min(@draft.threshold_for(noise), 32_767),
-    noise_peak: Acoustics { noise: min(noise, max_noise) }.noise_peak(),
-  }
 }
 
 fn Plan.place(self, tapping: Tapping) -> List<Placed> {
@@ -112,10 +105,10 @@ fn Plan.place(self, tapping: Tapping) -> List<Placed> {
 
 // Whether its distances to the sensors differ by a quarter of the wall's diagonal. That's
 // 4 √far ≥ 4 √near + √diagonal, which is squared twice here, so that a tie is exact.
-fn is_off_center(cabinet: Cabinet, place: Point) -> Bool {
-  squares = cabinet.sensors.map(sensor => sensor.squared_distance(place)).sorted()
+fn is_off_center(wall: Blueprint, place: Point) -> Bool {
+  squares = wall.sensors.map(sensor => sensor.squared_distance(place)).sorted()
   (near, far) = (squares[0], squares[sensor_count - 1])
-  diagonal = cabinet.width * cabinet.width + cabinet.height * cabinet.height
+  diagonal = wall.width * wall.width + wall.height * wall.height
   lead = i128(16 * (far - near) - diagonal)
   lead >= 0 and lead * lead >= 64 * i128(near) * i128(diagonal)
 }

@@ -1,8 +1,8 @@
 import random
 import ./fixtures {
   any_acoustics, any_cabinet, any_layout, any_levels, any_place, any_strike, cabinet_of,
-  calls_heard, is_hit_of, map_four, point, resting_at, sheet, sheet_scene, simulated_batches,
-  tapping_of, within_6_cm,
+  calls_heard, is_hit_of, map_four, point, resting_at, sheet_scene, simulated_batches, tapping_of,
+  within_6_cm,
 }
 import ./scene as scenes
 import ./scene { Scene }
@@ -83,7 +83,7 @@ test "some tap's distances have to differ by a quarter of the diagonal" {
   // From the first place, they differ by exactly that.
   side = each(800, 20_000)
   sensors = [point(0, 0), point(side, 0), point(0, side), point(side, side)]
-  square = Cabinet { ..sheet(), width: side, height: side, sensors }
+  square = Blueprint { width: side, height: side, sensors, threshold: none, tolerance: none }
   expect is_off_center(square, point(3 * side / 8, 3 * side / 8))
   expect not is_off_center(square, point(3 * side / 8 + 1, 3 * side / 8))
 }
@@ -126,20 +126,20 @@ test "swapped cables don't fit, in any order" {
 
 test "taps don't fit if playing them would make another call, or leave one out" {
   knocked = sound_of(sheet_scene + corners + "knock 16 on 1 force 50")
-  expect refusal(sheet_scene + corners, knocked) == misplaced
+  expect refusal(sheet_scene + corners, knocked) == misplaced_message
 
   // The last tap's call is made at 102 ms.
   expect refusal(sheet_scene + corners, sound_of(sheet_scene + corners, until: 101_996))
-    == misplaced
+    == misplaced_message
   expect refusal(sheet_scene + corners, sound_of(sheet_scene + corners, until: 102_000)) == "none"
   expect refusal(sheet_scene + corners + "tolerance 0", sound_of(sheet_scene + corners))
-    == misplaced
+    == misplaced_message
 }
 
 test "taps don't fit if one is located over 6 cm from its place" {
   sound = sound_of(sheet_scene + corners)
   expect refusal(sheet_scene + corners.replace("300,200", "300,250"), sound) == "none"
-  expect refusal(sheet_scene + corners.replace("300,200", "300,275"), sound) == misplaced
+  expect refusal(sheet_scene + corners.replace("300,200", "300,275"), sound) == misplaced_message
 }
 
 // The verdicts that `play` gives for a recording.

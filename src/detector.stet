@@ -4,8 +4,8 @@
 // mean, so a wave is heard over the dying ring of the one before, but that ring itself isn't.
 import masks
 import ./cabinet {
-  Cabinet, Magnitude, Row, Threshold, before_game, block_end, block_micros, row_micros, row_samples,
-  sample_micros,
+  Magnitude, Row, Sensitivity, Threshold, before_game, block_end, block_micros, row_micros,
+  row_samples, sample_micros,
 }
 
 // Each row replaces the whole ring.
@@ -84,12 +84,12 @@ pub spec fn Detector.earliest_known(self) -> Int {
 }
 
 // It starts with the first row whose onsets are sure to come after the time `after`.
-pub fn Detector.new(cabinet: Cabinet, after: Int = before_game) -> Detector {
+pub fn Detector.new(sensitivity: Sensitivity, after: Int = before_game) -> Detector {
   claim result.earliest_time() > after
 
   Detector {
-    threshold: cabinet.threshold,
-    stir_level: max(cabinet.threshold, cabinet.noise_peak),
+    threshold: sensitivity.threshold,
+    stir_level: max(sensitivity.threshold, sensitivity.noise_peak),
     next_row: max((after + max_rise).floor_div(row_micros) + 1, 0),
   }
 }

@@ -9,7 +9,7 @@ fn record(acoustics: Acoustics, strikes: [Strike], echo: Int = 50) -> List<i16> 
 }
 
 fn onsets_in(samples: [i16], cabinet: Cabinet = sheet()) -> List<Onset> {
-  var detector = Detector(cabinet), onsets = List<Onset>()
+  var detector = Detector(cabinet.sensitivity()), onsets = List<Onset>()
   for row in rows_of(samples) {
     Detection { onset, known_at } = detector.hear(row) else continue
     expect known_at - block_micros < onset.time + max_latency
@@ -53,7 +53,7 @@ test "an onset that's known within a row is given by a glimpse of it, and only o
   var samples = List.filled(64 * row_samples, i16(0))
   (samples[968], samples[999]) = (1000, 2000)
   rows = rows_of(samples)
-  var detector = Detector(sheet())
+  var detector = Detector(sheet().sensitivity())
   for row in rows[..62] { expect detector.hear(row) is none }
   expect detector.glimpse(rows[62], until: 3996) is none
   expect detector.glimpse(rows[62], until: 4000)?.onset == onsets_in(samples)[0]

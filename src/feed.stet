@@ -1,5 +1,5 @@
 // One sensor's detector, and the onsets that it has found but the controller hasn't yet had.
-import ./cabinet { Cabinet, Row, block_micros, row_micros }
+import ./cabinet { Row, Sensitivity, block_micros, row_micros }
 import ./detector { Detection, Detector, Onset, rows_to_measure }
 
 // How far a sensor may be heard beyond the time that's been decided.
@@ -47,17 +47,17 @@ pub spec fn Feed.is_known_from(self, time: Int) -> Bool {
 }
 
 // It's for the onsets that come after the time `after`.
-pub fn Feed.new(cabinet: Cabinet, after: Int) -> Feed {
+pub fn Feed.new(sensitivity: Sensitivity, after: Int) -> Feed {
   claim result.is_after(after) and result.peek() is none and result.taken().is_empty()
 
-  Feed { detector: Detector(cabinet, after) }
+  Feed { detector: Detector(sensitivity, after) }
 }
 
 // Makes it as good as new, without clearing its slots.
-pub fn Feed.restart(edit self, cabinet: Cabinet, after: Int) {
+pub fn Feed.restart(edit self, sensitivity: Sensitivity, after: Int) {
   claim @is_after(after) and @peek() is none and @taken().is_empty()
 
-  @detector = Detector(cabinet, after)
+  @detector = Detector(sensitivity, after)
   (@first, @end) = (0, 0)
   @found = proof_only([])
 }

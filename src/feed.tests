@@ -8,7 +8,7 @@ fn densest_rows(count: Size) -> List<Row> {
 
 test "overlapping windows of the densest onsets fit, and each onset comes out once" {
   rows = densest_rows(4 * max_rows_ahead)
-  var feed = Feed(sheet(), after: before_game), times = List<Int>()
+  var feed = Feed(sheet().sensitivity(), after: before_game), times = List<Int>()
   for first in 0..rows.size by max_rows_ahead {
     end = first + max_rows_ahead
     feed.hear(rows[max(first - 3, 0)..end], decided: first * row_micros)

@@ -1,5 +1,5 @@
 // Fits a wall's settings to taps at known places.
-import ./cabinet { Cabinet, Percent, Point, row_micros, row_samples, sensor_count }
+import ./cabinet { Cabinet, Percent, Point, Threshold, row_micros, row_samples, sensor_count }
 import ./detector { Onset }
 import ./taps { Tap, energy }
 import ./vibration { Acoustics, Strike, Wall, ring_micros }
@@ -13,14 +13,14 @@ const faint_lateness = 12.0
 
 // When the wave reached each sensor. Going by the onsets alone would make the wall seem slow, since
 // the far sensors' are fainter.
-fn Placed.arrivals(self, cabinet: Cabinet) -> List<F64> {
+fn Placed.arrivals(self, threshold: Threshold) -> List<F64> {
   @direct.map(onset => {
-    F64(onset.time) - faint_lateness * (F64(cabinet.threshold) / F64(onset.crest)).sqrt()
+    F64(onset.time) - faint_lateness * (F64(threshold) / F64(onset.crest)).sqrt()
   })
 }
 
-fn Placed.distances(self, cabinet: Cabinet) -> List<F64> {
-  cabinet.sensors.map(sensor => sensor.distance(@place))
+fn Placed.distances(self, sensors: [Point; sensor_count]) -> List<F64> {
+  sensors.map(sensor => sensor.distance(@place))
 }
 
 fn mean(numbers: [F64]) -> F64 { numbers.sum() / F64(numbers.size) }
@@ -31,10 +31,10 @@ pub data SpeedFit {
 }
 
 // The least-squares fit of the times to the distances, in which each tap has a moment of its own.
-pub fn speed(cabinet: Cabinet, taps: [Placed]) -> SpeedFit {
+pub fn speed(sensors: [Point; sensor_count], threshold: Threshold, taps: [Placed]) -> SpeedFit {
   var products = 0.0, distance_squares = 0.0, time_squares = 0.0
   for tap in taps {
-    (distances, arrivals) = (tap.distances(cabinet), tap.arrivals(cabinet))
+    (distances, arrivals) = (tap.distances(sensors), tap.arrivals(threshold))
     for sensor in 0..sensor_count {
       (farther, later) = (distances[sensor] - mean(distances), arrivals[sensor] - mean(arrivals))
       products += farther * later
@@ -83,8 +83,9 @@ fn likest(cabinet: Cabinet, noise: Size, taps: [Placed], numbers: [Int]) -> Perc
 // How alike the tap and a simulated one are in the way that their loudness rises and falls, for as
 // long as a verdict waits. Each sensor adds up to 1, whatever its gain.
 fn Placed.likeness(self, cabinet: Cabinet, noise: Size) -> F64 {
-  flight = mean(@distances(cabinet)) * 1000.0 / F64(cabinet.speed)
-  moment = (mean(@arrivals(cabinet)) - flight).round().to_int() else panic("it's finite")
+  flight = mean(@distances(cabinet.sensors)) * 1000.0 / F64(cabinet.speed)
+  arrival = mean(@arrivals(cabinet.threshold))
+  moment = (arrival - flight).round().to_int() else panic("it's finite")
   var wall = Wall(cabinet, Acoustics { noise: 0 }, [Strike(moment, :ball(@place), trial_force)])
 
   Tap { start, first_row, energies, .. } = @tap

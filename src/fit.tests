@@ -10,25 +10,24 @@ fn timed(place: Point, times: [Int; 4]) -> Placed {
   Placed { place, direct, tap: no_tap }
 }
 
-// From its corners, the distances are 0, 300, 400 and 500.
-fn three_by_four() -> Cabinet {
-  sensors = [point(0, 0), point(300, 0), point(0, 400), point(300, 400)]
-  Cabinet { ..sheet(), width: 300, height: 400, sensors }
+// From any of these sensors, the distances to them all are 0, 300, 400 and 500.
+fn fitted(taps: [Placed]) -> SpeedFit {
+  speed([point(0, 0), point(300, 0), point(0, 400), point(300, 400)], threshold: 200, taps)
 }
 
 test "the speed is the one that best fits all the taps, whatever their moments" {
   fast = timed(point(0, 0), [7000, 7300, 7400, 7500])
   slow = timed(point(300, 400), [91_000, 90_800, 90_600, 90_000])
-  expect speed(three_by_four(), [fast]) == SpeedFit { speed: 1000, is_loose: false }
-  expect speed(three_by_four(), [slow]) == SpeedFit { speed: 500, is_loose: false }
-  expect speed(three_by_four(), [fast, slow]) == SpeedFit { speed: 667, is_loose: false }
+  expect fitted([fast]) == SpeedFit { speed: 1000, is_loose: false }
+  expect fitted([slow]) == SpeedFit { speed: 500, is_loose: false }
+  expect fitted([fast, slow]) == SpeedFit { speed: 667, is_loose: false }
 }
 
 test "times that don't follow the distances have no speed, or a loose one" {
   none_fits = SpeedFit { speed: none, is_loose: true }
-  expect speed(three_by_four(), [timed(point(0, 0), [500, 300, 400, 0])]) == none_fits
-  expect speed(three_by_four(), [timed(point(0, 0), [0, 0, 0, 0])]) == none_fits
-  expect speed(three_by_four(), [timed(point(0, 0), [300, 0, 400, 500])]).is_loose
+  expect fitted([timed(point(0, 0), [500, 300, 400, 0])]) == none_fits
+  expect fitted([timed(point(0, 0), [0, 0, 0, 0])]) == none_fits
+  expect fitted([timed(point(0, 0), [300, 0, 400, 500])]).is_loose
 }
 
 // Runs a check on a simulated tap toward each corner of the cabinet's wall.
@@ -56,7 +55,7 @@ test "four firm taps give the speed within half a percent" {
   var rng = random.new(each(0..5))
   cabinet = Cabinet { ..sheet(), speed: each(500, 1187, 3000), echo: rng.between(0, 100) }
   with_corner_taps(edit rng, cabinet, taps => {
-    expect speed(cabinet, taps).speed is some(found)
+    expect speed(cabinet.sensors, cabinet.threshold, taps).speed is some(found)
       and 200 * (found - cabinet.speed).abs() <= cabinet.speed
   })
 }

@@ -201,7 +201,7 @@ pub fn is_hit_of(strike: Strike, verdict: Verdict, margin: Margin) -> Bool {
 // What calibration finds in a recording, with this cabinet's detectors.
 pub fn tapping_of(batches: [Batch], cabinet: Cabinet, wanted: Int) -> Tapping {
   var given = 0
-  listen(() => batches.get(replace(edit given, given + 1)), wanted, _ => cabinet)
+  listen(() => batches.get(replace(edit given, given + 1)), wanted, _ => cabinet.sensitivity())
 }
 
 // Any cabinet that a scene may have, with a leaning toward usual ones.

@@ -24,7 +24,7 @@ pub type Listener {
 
 pub fn Listener.new(locator: Locator, edges: Edges) -> Listener {
   Listener {
-    feeds: [Feed(locator.cabinet, before_game); sensor_count],
+    feeds: [Feed(locator.cabinet.sensitivity(), before_game); sensor_count],
     controller: Controller(locator, edges, before_game),
   }
 }
@@ -34,7 +34,10 @@ pub fn Listener.restart(edit self, after: Int) {
   claim @controller.is_done_up_to(after)
   claim @controller.locator.cabinet == old @controller.locator.cabinet
 
-  for edit feed in @feeds { feed.restart(@controller.locator.cabinet, after) }
+  for edit feed in @feeds {
+    feed.restart(@controller.locator.cabinet.sensitivity(), after)
+  }
+
   @controller = Controller(@controller.locator, @controller.edges, after)
   @decided = after
 }

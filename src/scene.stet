@@ -1,7 +1,10 @@
 // Reads a scene: a cabinet, its targets and a script of throws. README.md gives the format.
-import ./cabinet { Cabinet, Coordinate, Point, max_crossing, max_length, sensor_count }
+import ./cabinet {
+  Cabinet, Coordinate, Percent, Point, Sensitivity, Side, Speed, Threshold, Tolerance, max_crossing,
+  max_length, max_speed, min_speed, sensor_count,
+}
 import ./target { Target }
-import ./vibration { Acoustics, Force, Source, Strike, max_noise }
+import ./vibration { Acoustics, Force, Noise, Source, Strike, max_noise }
 
 // The cabinet's clock runs for a day.
 pub const max_milliseconds = 86_400_000
@@ -41,8 +44,8 @@ table Keyword | form: Str                        | repeats: Bool {
 // also skips its lines for the settings.
 pub type Purpose = simulation | recording | calibration
 
-// What calibration measures. A scene may not be able to have these.
-pub data Settings { speed: Int, echo: Int, noise: Int }
+// What calibration measures. It can find a speed that no scene could have.
+pub data Settings { speed: Int, echo: Percent, noise: Noise }
 
 pub fn Settings.lines(self) -> Text { "speed {@speed}\necho {@echo}\nnoise {@noise}\n" }
 
@@ -59,8 +62,8 @@ pub type Draft {
   sensors: [Point; sensor_count]? = none,
   speed: Int = 1000,
   echo: Int = 50,
-  threshold: Int? = none,
-  tolerance: Int? = none,
+  threshold: Threshold? = none,
+  tolerance: Tolerance? = none,
   balls: Int? = none,
   acoustics: Acoustics = Acoustics {},
   targets: List<Target> = [],
@@ -134,7 +137,7 @@ fn Draft.read_line(edit self, first: Str, words: [Str]) {
   match (keyword, words) {
     (:wall, [width, height]) => @size = (@side(width), @side(height))
     (:sensors, [a, b, c, d]) => @sensors = [@place(a), @place(b), @place(c), @place(d)]
-    (:speed, [word]) => @speed = @number("the speed", word, 100, 6000)
+    (:speed, [word]) => @speed = @number("the speed", word, min_speed, max_speed)
     (:noise, [word]) => @acoustics.noise = @number("the noise", word, 0, max_noise)
     (:echo, [word]) => @echo = @number("the echo", word, 0, 100)
     (:seed, [word]) => @acoustics.seed = @number("the seed", word, 0, Int.max_value())
@@ -180,7 +183,11 @@ fn Draft.mistake(self, message: Str) -> Mistake { Mistake { line: @line, message
 
 fn Draft.number(self, name: Str, word: Str, low: Int, high: Int) -> Int {
   if word.to_int() is some(number) and low <= number <= high { return number }
-  fail @mistake("{name} must be a whole number from {low} to {high}")
+  fail @mistake(must_be_within(name, low, high))
+}
+
+fn must_be_within(name: Str, low: Int, high: Int) -> Text {
+  "{name} must be a whole number from {low} to {high}"
 }
 
 fn Draft.side(self, word: Str) -> Int { @number("a side of the wall", word, 100, max_length) }
@@ -213,25 +220,8 @@ pub fn Draft.finish(take self) -> Scene fails Mistake {
   // No wall is accepted that would miss the deadline.
   claim if succeeds { result.cabinet.crossing() <= max_crossing }
 
-  if @first_mistake is some(mistake) { fail mistake }
-  (width, height) = @size else fail Mistake { line: none, message: "there's no wall line" }
-  sensors = @sensors else fail Mistake { line: none, message: "there's no sensors line" }
-  cabinet = Cabinet {
-    width,
-    height,
-    sensors,
-    speed: @speed,
-    echo: @echo,
-    noise_peak: @acoustics.noise_peak(),
-    threshold: @threshold_for(@acoustics.noise),
-    tolerance: @tolerance else default_tolerance(@speed),
-  }
-
-  for (line, place) in @places {
-    if not cabinet.has(place) { fail Mistake { line, message: "{place} is off the wall" } }
-  }
-
-  if flaw(cabinet) is some(message) { fail Mistake { line: none, message } }
+  settings = Settings { speed: @speed, echo: @echo, noise: @acoustics.noise }
+  cabinet = @blueprint().cabinet(settings)
   throws = @strikes.count(strike => strike.source() is :ball(_))
   if @purpose is :recording and throws == 0 and @balls is none {
     fail Mistake { line: none, message: "a recorded game with no throws needs a balls line" }
@@ -247,24 +237,70 @@ pub fn Draft.finish(take self) -> Scene fails Mistake {
   }
 }
 
-// Finishes a draft for calibration, as if the scene had these settings' lines.
-pub fn Draft.finish_with(take self, settings: Settings) -> Scene fails Mistake {
-  @purpose = :simulation
-  for line in settings.lines().lines() { @add_line(line) }
-  @finish()
+// Where the scene's balls are thrown, in order of time.
+pub fn Draft.throw_places(self) -> List<Point> {
+  @strikes.sorted_by(strike => strike.moment).filter_map(strike => strike.place())
 }
 
-pub fn Draft.threshold_for(self, noise: Int) -> Int { @threshold else max(5 * noise, 50) }
+// All that a scene says of its cabinet, apart from the settings that calibration measures.
+pub data Blueprint {
+  width: Side,
+  height: Side,
+  sensors: [Point; sensor_count],
+  threshold: Threshold?,
+  tolerance: Tolerance?,
+}
+
+// Fails for the first mistake that's one at any settings.
+pub fn Draft.blueprint(self) -> Blueprint fails Mistake {
+  if @first_mistake is some(mistake) { fail mistake }
+  (width, height) = @size else fail Mistake { line: none, message: "there's no wall line" }
+  sensors = @sensors else fail Mistake { line: none, message: "there's no sensors line" }
+  for (line, place) in @places {
+    if place.x > width or place.y > height {
+      fail Mistake { line, message: "{place} is off the wall" }
+    }
+  }
+
+  quarters = sensors.map(at => (2 * at.x < width, 2 * at.y < height))
+  if Set.of(quarters).size < sensor_count {
+    fail Mistake { line: none, message: "each quarter of the wall needs a sensor" }
+  }
+
+  Blueprint { width, height, sensors, threshold: @threshold, tolerance: @tolerance }
+}
+
+// Fails if no controller could work at this speed.
+pub fn Blueprint.cabinet(self, settings: Settings) -> Cabinet fails Mistake {
+  speed = Speed.of(settings.speed)
+    else fail Mistake { line: none, message: must_be_within("the speed", min_speed, max_speed) }
+
+  Sensitivity { threshold, noise_peak } = @sensitivity(settings.noise)
+  cabinet = Cabinet {
+    width: @width,
+    height: @height,
+    sensors: @sensors,
+    speed,
+    echo: settings.echo,
+    noise_peak,
+    threshold,
+    tolerance: @tolerance else default_tolerance(speed),
+  }
+
+  if cabinet.crossing() <= max_crossing { return cabinet }
+  message = "a wave takes {cabinet.crossing()} us to cross this wall, "
+    + "and above {max_crossing} us a throw can't be resolved within a frame"
+  fail Mistake { line: none, message }
+}
+
+// Calibration can measure more noise than a scene could have. It still counts the taps then, so
+// such noise gets the highest figures that there are.
+pub fn Blueprint.sensitivity(self, noise: Size) -> Sensitivity {
+  Sensitivity {
+    threshold: @threshold else (5 * noise).clamp(50, 32_767),
+    noise_peak: Acoustics { noise: min(noise, max_noise) }.noise_peak(),
+  }
+}
 
 // A microsecond is more millimeters in a faster wall, so there the sensors have to agree better.
 fn default_tolerance(speed: Int) -> Int { min(6 + 18_000 / speed, 24) }
-
-// Why no controller could work in this cabinet, if that's so.
-fn flaw(cabinet: Cabinet) -> Text? {
-  corners = cabinet.sensors.map(at => (2 * at.x < cabinet.width, 2 * at.y < cabinet.height))
-  if Set.of(corners).size < sensor_count { return "each quarter of the wall needs a sensor" }
-  if cabinet.crossing() <= max_crossing { return none }
-
-  "a wave takes {cabinet.crossing()} us to cross this wall, "
-    + "and above {max_crossing} us a throw can't be resolved within a frame"
-}

@@ -1,7 +1,7 @@
 // Finds the noise and the taps in a recording that was made for calibration.
 //
 // It reads the recording once and keeps only a little of each tap, so that may be a long pipe.
-import ./cabinet { Cabinet, Row, Sensor, before_game, row_micros, sensor_count }
+import ./cabinet { Row, Sensitivity, Sensor, before_game, row_micros, sensor_count }
 import ./detector { Detection, Onset, max_latency }
 import ./feed { Feed }
 import ./levels { Gauge, Levels, samples_before, still_micros }
@@ -49,19 +49,19 @@ pub data Tapping {
   until: Int,       // When the recording ended.
 }
 
-// Keeps up to `wanted` taps. They're heard with the detectors of the cabinet for the noise.
+// Keeps up to `wanted` taps. The detectors' sensitivity depends on the noise that's measured.
 pub fn listen<E>(
   next: fn() -> Batch? fails E,
   wanted: Size,
-  cabinet_for: fn(Size) -> Cabinet,
+  sensitivity_for: fn(Size) -> Sensitivity,
 ) -> Tapping fails E {
   var still = List<Batch>()
   while still.size * row_micros < still_micros and next() is some(batch) { still.push(batch) }
 
   noise = noise_of(still)
-  cabinet = cabinet_for(noise)
-  var gauge = Gauge(cabinet.noise_peak)
-  var finder = Finder { feeds: [Feed(cabinet, before_game); sensor_count], wanted }
+  sensitivity = sensitivity_for(noise)
+  var gauge = Gauge(sensitivity.noise_peak)
+  var finder = Finder { feeds: [Feed(sensitivity, before_game); sensor_count], wanted }
   for batch in still {
     gauge.pass(batch, (heard, levels) => finder.hear(heard, levels))
   }
