@@ -9,6 +9,7 @@ import ./locate { Locator }
 
 // The detectors may each run ahead, so what they find waits here for its turn.
 pub type Listener {
+  detectors: [Detector; sensor_count],
   feeds: [Feed; sensor_count],
   pub readonly controller: Controller,
   decided: Int = before_game,  // The latest time that a verdict has been asked for.
@@ -21,10 +22,17 @@ pub type Listener {
       and @feeds[sensor].is_known_from(@controller.now)
   }
   claim @controller.now <= @decided
+  claim every sensor in 0..sensor_count { is_ahead(@detectors[sensor], @feeds[sensor]) }
+
+// Whether all that the detector has yet to report comes after all that the feed has had.
+spec fn is_ahead(detector: Detector, feed: Feed) -> Bool {
+  feed.latest_time < detector.earliest_time() and feed.latest_known <= detector.earliest_known()
+}
 
 pub fn Listener.new(locator: Locator, edges: Edges) -> Listener {
   Listener {
-    feeds: [Feed(locator.cabinet.sensitivity(), before_game); sensor_count],
+    detectors: [Detector(locator.cabinet.sensitivity(), before_game); sensor_count],
+    feeds: [Feed(before_game); sensor_count],
     controller: Controller(locator, edges, before_game),
   }
 }
@@ -34,21 +42,27 @@ pub fn Listener.restart(edit self, after: Int) {
   claim @controller.is_done_up_to(after)
   claim @controller.locator.cabinet == old @controller.locator.cabinet
 
-  for edit feed in @feeds {
-    feed.restart(@controller.locator.cabinet.sensitivity(), after)
-  }
-
+  @detectors = [Detector(@controller.locator.cabinet.sensitivity(), after); sensor_count]
+  for edit feed in @feeds { feed.restart(after) }
   @controller = Controller(@controller.locator, @controller.edges, after)
   @decided = after
 }
 
 // Rows that the sensor's detector has already had are ignored.
-pub fn Listener.hear(edit self, sensor: Sensor, rows: [Row]) {
+pub simd fn Listener.hear(edit self, sensor: Sensor, rows: [Row]) {
   claim Detector.hear.calls.size <= rows.size
   claim never allocates
   claim terminates
 
-  @feeds[sensor].hear(rows, @decided)
+  var detector = @detectors[sensor]
+  for row in rows {
+    invariant is_ahead(detector, @feeds[sensor])
+
+    if row.number < detector.next_row { continue }
+    if detector.hear(row) is some(detection) { @feeds[sensor].add(detection, @decided) }
+  }
+
+  @detectors[sensor] = detector
 }
 
 // Hears a sensor up to a time that's within a row. The whole row is still to be heard.
@@ -56,7 +70,9 @@ pub fn Listener.glimpse(edit self, sensor: Sensor, row: Row, until: Int) {
   claim never allocates
   claim terminates
 
-  @feeds[sensor].glimpse(row, until, @decided)
+  edit detector = @detectors[sensor]
+  if row.number < detector.next_row { return }
+  if detector.glimpse(row, until) is some(detection) { @feeds[sensor].add(detection, @decided) }
 }
 
 // Returns the next verdict, if it's given by `until`. Every sensor must have been heard that far,

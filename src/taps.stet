@@ -1,9 +1,8 @@
 // Finds the noise and the taps in a recording that was made for calibration.
 //
 // It reads the recording once and keeps only a little of each tap, so that may be a long pipe.
-import ./cabinet { Row, Sensitivity, Sensor, before_game, row_micros, sensor_count }
-import ./detector { Detection, Onset, max_latency }
-import ./feed { Feed }
+import ./cabinet { Row, Sensitivity, Sensor, row_micros, sensor_count }
+import ./detector { Detection, Detector, Onset, max_latency }
 import ./levels { Gauge, Levels, samples_before, still_micros }
 import ./recording { Batch }
 
@@ -61,7 +60,7 @@ pub fn listen<E>(
   noise = noise_of(still)
   sensitivity = sensitivity_for(noise)
   var gauge = Gauge(sensitivity.noise_peak)
-  var finder = Finder { feeds: [Feed(sensitivity, before_game); sensor_count], wanted }
+  var finder = Finder { detectors: [Detector(sensitivity); sensor_count], wanted }
   for batch in still {
     gauge.pass(batch, (heard, levels) => finder.hear(heard, levels))
   }
@@ -89,7 +88,7 @@ fn noise_of(still: [Batch]) -> Size {
 }
 
 type Finder {
-  feeds: [Feed; sensor_count],
+  detectors: [Detector; sensor_count],
   wanted: Size,
   until: Int = 0,
   recent: Deque<Energies> = Deque(),  // Those of the latest rows.
@@ -101,12 +100,10 @@ type Finder {
 
 fn Finder.hear(edit self, batch: Batch, levels: Levels) {
   var energies: Energies = [none; sensor_count]
-  for sensor, edit feed in @feeds {
-    energies[sensor] = energy(batch.rows[sensor], levels[sensor])
-    feed.hear([batch.rows[sensor]], decided: @until)
-    while feed.peek() is not none {
-      @unsettled.push(Heard { sensor, detection: feed.take_next() })
-    }
+  for sensor, row in batch.rows {
+    energies[sensor] = energy(row, levels[sensor])
+    detection = onset_in(row, edit @detectors[sensor]) else continue
+    @unsettled.push(Heard { sensor, detection })
   }
 
   if edit @taps.last() is some(tap) and tap.energies.size < tap_rows { tap.energies.push(energies) }
@@ -114,6 +111,11 @@ fn Finder.hear(edit self, batch: Batch, levels: Levels) {
   @recent.push_back(energies)
   @until = batch.until
   @settle(@until - max_latency)
+}
+
+simd fn onset_in(row: Row, edit detector: Detector) -> Detection? {
+  if row.number < detector.next_row { panic("a recording with no gaps has each row once") }
+  detector.hear(row)
 }
 
 // Adds the onsets that came before this time to their taps.
