@@ -222,7 +222,7 @@ makes its calls at the end of a 1 ms block.
 - src/levels.stet takes each sensor's resting level off a recording's samples.
 - src/splicer.stet fills a recording's gaps, and src/gaps.stet remembers them.
 - src/detector.stet finds onsets against a ring of 16 samples.
-- src/feed.stet queues them, src/listener.stet hands them over in order, and they wait in rings of 32.
+- src/feed.stet queues them, src/dispatcher.stet hands them over in order, and they wait in rings of 32.
 - src/locate.stet searches 512 × 512 cells through three levels of integer delay tables (1 MB).
 - src/echoes.stet predicts when a hit's echoes are due, and how loud they can be. A weak one rides
   on the ringing of the waves before it, which is allowed for.
@@ -407,7 +407,7 @@ The program panics if one of these fails.
 - No onset is found after its time has been decided, and none overfills its queue.
 - Each stretch of a game ends with its controller at rest, so that a new one can take over.
 - No number overflows, and every index is in range.
-- The onsets that `calibrate` replays are prompt and in order.
+- The onsets that `calibrate` replays are in order.
 
 Rule 10 is checked on every calibration, which is refused if it fails. The check gives the taps'
 onsets to a controller with the measured settings. That `play` then does the same is only tested.

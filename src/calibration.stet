@@ -1,7 +1,8 @@
 // Measures a real wall's settings from taps at known places, or says why it can't.
-import ./cabinet { Cabinet, Percent, Point, Sensor, before_game, block_micros, sensor_count }
-import ./controller { Controller, Verdict }
-import ./detector { Detection, Onset, max_latency }
+import ./cabinet { Cabinet, Percent, Point, Sensor, sensor_count }
+import ./controller { Verdict }
+import ./detector { Onset }
+import ./dispatcher { Dispatcher }
 import ./echoes { Edges }
 import ./fit { Placed }
 import ./locate { Locator }
@@ -128,30 +129,17 @@ fn are_located(cabinet: Cabinet, tapping: Tapping, places: [Point]) -> Bool {
   true
 }
 
-// The detectors know neither the speed nor the echo, so `play` would find these same onsets. They
-// go to a controller in the order that a Listener would give them.
+// The detectors know neither the speed nor the echo, so `play` would find these same onsets.
 fn replay(cabinet: Cabinet, tapping: Tapping) -> List<Verdict> {
-  onsets = tapping.taps
-    .flat_map(tap => tap.onsets)
-    .filter(heard => heard.detection.known_at <= tapping.until)
-    .sorted_by(heard => (heard.detection.known_at, heard.sensor))
-
   (locator, edges) = (Locator(cabinet), Edges(cabinet))
-  var controller = Controller(locator, edges, before_game), verdicts = List<Verdict>()
-  for Heard { sensor, detection } in onsets {
-    Detection { onset, known_at } = detection
-    while known_at > controller.now and controller.next_verdict(known_at - 1) is some(ruling) {
-      verdicts.push(ruling.verdict)
-    }
-
-    is_prompt = onset.time < known_at <= (onset.time + max_latency).round_up(block_micros)
-    if not is_prompt or onset.time <= controller.latest[sensor] or known_at < controller.now {
-      panic("a detector reports its onsets promptly, and in order")
-    }
-
-    controller.hear(sensor, detection)
+  var dispatcher = Dispatcher(locator, edges), verdicts = List<Verdict>()
+  for Heard { sensor, detection } in tapping.taps.flat_map(tap => tap.onsets) {
+    // The onsets are in order of time, so all that were known by this one's have been added.
+    while dispatcher.decide(detection.onset.time) is some(ruling) { verdicts.push(ruling.verdict) }
+    if not dispatcher.feeds[sensor].can_add(detection) { panic("a tap's onsets are in order") }
+    dispatcher.add(sensor, detection)
   }
 
-  while controller.next_verdict(tapping.until) is some(ruling) { verdicts.push(ruling.verdict) }
+  while dispatcher.decide(tapping.until) is some(ruling) { verdicts.push(ruling.verdict) }
   verdicts
 }

@@ -24,10 +24,10 @@ test "overlapping windows of the densest onsets fit, and each onset comes out on
   for first in 0..rows.size by max_rows_ahead {
     end = first + max_rows_ahead
     listener.hear(0, rows[max(first - 3, 0)..end])
-    times.append(times_known(listener.feeds[0], until: end * row_micros))
+    times.append(times_known(listener.dispatcher.feeds[0], until: end * row_micros))
     while listener.decide(end * row_micros) is not none {}
   }
 
-  times.append(times_known(listener.feeds[0], until: Int.max_value()))
+  times.append(times_known(listener.dispatcher.feeds[0], until: Int.max_value()))
   expect times == List.filled_by(rows.size / 2, index => index * 128 - 3)
 }

@@ -18,8 +18,8 @@ pub type Live {
   pub readonly played_until: Int = 0,
 }
   // The controller is done with every onset that a hit has had, so the next can't share one.
-  claim has_given(@listener.controller, @referee.judged, before_game, Int.max_value())
-  claim @listener.controller.locator.cabinet == @referee.scene.cabinet
+  claim has_given(@listener.dispatcher.controller, @referee.judged, before_game, Int.max_value())
+  claim @listener.dispatcher.controller.locator.cabinet == @referee.scene.cabinet
 
 pub fn Live.new(scene: Scene, locator: Locator, edges: Edges) -> Live {
   proved require locator.cabinet == scene.cabinet
@@ -34,7 +34,9 @@ pub fn Live.new(scene: Scene, locator: Locator, edges: Edges) -> Live {
 
 // Takes the recording's next batch, and announces the calls that are made by its end.
 pub fn Live.hear<E>(edit self, batch: Batch, announce: fn(Call) fails E) fails E {
-  claim if succeeds { @listener.controller.owes_nothing_before(batch.until + 1) }
+  claim if succeeds {
+    @listener.dispatcher.controller.owes_nothing_before(batch.until + 1)
+  }
 
   @gauge.pass(batch, (departures, _) => {
     @splicer.pass(departures, rows => {

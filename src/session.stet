@@ -33,7 +33,7 @@ pub fn Setup.new(cabinet: Cabinet) -> Setup {
 
 // A wall and its cabinet, with the buffers that one run after another can use.
 pub type Rig { setup: read Setup, sampler: Sampler, listener: Listener }
-  claim @listener.controller.locator.cabinet == @setup.locator.cabinet
+  claim @listener.dispatcher.controller.locator.cabinet == @setup.locator.cabinet
 
 pub fn Rig.new(setup: Setup) -> Rig {
   Rig { setup, sampler: Sampler(setup.mirrors), listener: Listener(setup.locator, setup.edges) }
@@ -55,7 +55,7 @@ pub fn Rig.run(
   var first: Size = 0, oldest: Size = 0, begun: Size = 0, rulings = List<Ruling>()
   loop {
     // The controller is done with every onset that a hit has had, so the next can't share one.
-    invariant has_given(@listener.controller, rulings, after, until)
+    invariant has_given(@listener.dispatcher.controller, rulings, after, until)
 
     while oldest < strikes.size
         and strikes[oldest].moment + @setup.audible_micros <= (first - 1) * row_micros {
@@ -82,7 +82,7 @@ pub fn Rig.run(
   }
 
   while @listener.decide(until) is some(ruling) {
-    invariant has_given(@listener.controller, rulings, after, until)
+    invariant has_given(@listener.dispatcher.controller, rulings, after, until)
 
     rulings.push(ruling)
   }
@@ -175,7 +175,7 @@ fn Setup.hear(self, acoustics: Acoustics, stretch: Stretch) -> List<Ruling> {
 
   var rig = Rig(self)
   rulings = rig.run(acoustics, stretch.strikes, stretch.until, stretch.after)
-  if headroom(@mirrors.cabinet, acoustics) >= 0 and not rig.listener.is_at_rest() {
+  if headroom(@mirrors.cabinet, acoustics) >= 0 and not rig.listener.dispatcher.is_at_rest() {
     panic("a stretch ends with the wall settled")
   }
 

@@ -15,7 +15,8 @@ const longest_tap = 200_000
 const lead_rows = 8
 const tap_rows = tap_gap / row_micros
 
-pub data Heard { sensor: Sensor, detection: Detection }
+pub type Heard { pub readonly sensor: Sensor, pub readonly detection: Detection }
+  claim @detection.is_prompt()
 
 // Each sensor's `energy` in one row.
 pub type Energies = [Int?; sensor_count]
@@ -114,6 +115,8 @@ fn Finder.hear(edit self, batch: Batch, levels: Levels) {
 }
 
 simd fn onset_in(row: Row, edit detector: Detector) -> Detection? {
+  claim if result is some(detection) { detection.is_prompt() }
+
   if row.number < detector.next_row { panic("a recording with no gaps has each row once") }
   detector.hear(row)
 }
