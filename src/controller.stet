@@ -1,37 +1,25 @@
 // The cabinet's controller. It knows only what the detectors heard, and turns that into hits and
 // free throws.
 //
-// The oldest waiting onset must be a direct wave. Once there's been time for that wave to reach
-// every sensor, and for its first echoes to follow, the controller looks for three more onsets that
-// fit a location with it. Those four are spent on the hit, its echoes are thrown out, and whatever
-// is left belongs to another ball.
+// Onsets wait until there's been time for the oldest one's wave to reach every sensor, and for its
+// first echoes to follow. Then readings.stet says whether it was a ball's. If so, four onsets are
+// spent on the hit, its echoes are thrown out, and whatever is left belongs to another ball. If
+// not, it's a free throw, and the wall is ignored until it's still.
 import ./cabinet {
   Cabinet, Sensor, block_end, block_micros, frame_micros, max_crossing, sensor_count,
 }
 import ./detector { Detection, Onset, max_latency, max_rise }
-import ./echoes { Echoes, Edges, build_up, last_flight }
+import ./echoes { Echoes, Edges, last_flight }
 import ./gaps { Gap, may_be_ringing, may_hide_wave }
-import ./jolts { lacks_sure_echo }
 import ./locate { Arrivals, Impact, Locator, moment_is_near }
 import ./onset_ring { OnsetRing, capacity }
-
-const choices = 4          // How many of each sensor's oldest onsets are tried as the direct wave.
-const remembered_hits = 4  // How many of the latest hits have their echoes predicted.
-const min_witnesses = 5    // Out of 12. Fewer locates more crossing balls, but misplaces more too.
+import ./readings {
+  Evidence, Reading, Recent, Rings, Serials, combinations, is_echo, oldest, remembered_hits,
+  times_of,
+}
 
 // A disturbance that goes on for this long after its latest line earns another free throw.
 const repeat_micros = 500_000
-
-const combinations = choices * choices * choices
-
-type Rings = [OnsetRing; sensor_count]
-type Recent = [Echoes?; remembered_hits]
-
-// The serial of one onset from each sensor.
-type Serials = [Size; sensor_count]
-
-// A location that four waiting onsets fit.
-data Proposal { impact: Impact, onsets: Serials }
 
 // A sensor's onsets all have different times, so `arrivals` says which four belong to the hit.
 pub data Hit { impact: Impact, arrivals: Arrivals }
@@ -200,21 +188,16 @@ pub fn Controller.hear(edit self, sensor: Sensor, detection: Detection, gaps: [G
   @heard[sensor] = proof_only(@heard[sensor] + [detection])
 }
 
-inline fn is_echo(recent: Recent, sensor: Sensor, onset: Onset) -> Bool {
-  recent.any(hit => hit is some(echoes) and echoes.include(sensor, onset))
-}
-
 // Lets time pass until the next verdict, if that's due by `until` with no more onsets. `gaps` has
 // a recording's recent ones.
 pub fn Controller.next_verdict(edit self, until: Int, gaps: [Gap] = []) -> Ruling? {
+  spec earlier = (old self).evidence(gaps)
+
   // A hit is the location of four onsets that were waiting, and it spends them. It's no jolt.
   claim if result?.verdict is some(:hit(hit)) {
     any serials: Serials {
-      is_located_from(Proposal { impact: hit.impact, onsets: serials }, @locator, old @rings)
-        and not is_jolt(@locator, @edges, gaps, old @recent, old @rings, Proposal {
-          impact: hit.impact,
-          onsets: serials,
-        })
+      earlier.locates(serials, hit.impact)
+        and not earlier.is_jolt(earlier.reading(serials, hit.impact))
         and times_of(old @rings, serials) == hit.arrivals
         and every sensor in 0..sensor_count { @rings[sensor].is_spent(serials[sensor]) }
     }
@@ -263,8 +246,7 @@ pub fn Controller.next_verdict(edit self, until: Int, gaps: [Gap] = []) -> Rulin
   }
 
   // A ball that's heard plainly is a hit, once any repeat ahead of it has been called.
-  claim if result is some(ruling)
-      and is_plain_hit(@locator, @edges, gaps, old @recent, old @rings) {
+  claim if result is some(ruling) and earlier.is_plain_hit() {
     ruling.verdict is :hit(_) or is_repeat
   }
 
@@ -281,16 +263,15 @@ pub fn Controller.next_verdict(edit self, until: Int, gaps: [Gap] = []) -> Rulin
   (leader, heard_at) = try oldest(@rings)
   @now = try @call_time(heard_at, until)
 
-  if best_hit(@locator, @edges, gaps, @recent, @rings, leader) is some(hit)
-      and not is_jolt(@locator, @edges, gaps, @recent, @rings, hit) {
-    arrivals = times_of(@rings, hit.onsets)
-    proof moment_is_near(hit.impact, @locator.cabinet, arrivals)
+  if @evidence(gaps).find_ball(leader) is some(Reading { serials, onsets, impact, .. }) {
+    arrivals = times_of(@rings, serials)
+    proof moment_is_near(impact, @locator.cabinet, arrivals)
     prove every sensor in 0..sensor_count { heard_at <= arrivals[sensor] <= @latest[sensor] }
-    prove @now - hit.impact.moment <= frame_micros
-    echoes = Echoes(@edges, hit.impact, at_their_loudest(gaps, onsets_of(@rings, hit.onsets)))
+    prove @now - impact.moment <= frame_micros
+    echoes = Echoes(@edges, impact, at_their_loudest(gaps, onsets))
     for sensor, edit ring in @rings {
       invariant every done in 0..sensor {
-        @rings[done].is_part_of((old @rings)[done]) and @rings[done].is_spent(hit.onsets[done])
+        @rings[done].is_part_of((old @rings)[done]) and @rings[done].is_spent(serials[done])
       }
 
       invariant every done in 0..sensor {
@@ -299,13 +280,13 @@ pub fn Controller.next_verdict(edit self, until: Int, gaps: [Gap] = []) -> Rulin
 
       invariant every rest in sensor..sensor_count { @rings[rest] == (old @rings)[rest] }
 
-      ring.spend(hit.onsets[sensor])
+      ring.spend(serials[sensor])
       ring.spend_where(onset => echoes.include(sensor, onset))
     }
 
     for at in reverse 1..remembered_hits { @recent[at] = @recent[at - 1] }
     @recent[0] = echoes
-    return Ruling { made_at: @now, verdict: :hit(Hit { impact: hit.impact, arrivals }) }
+    return Ruling { made_at: @now, verdict: :hit(Hit { impact, arrivals }) }
   }
 
   // With no location the echoes can't be predicted, and some four of them might fit one by chance.
@@ -314,6 +295,10 @@ pub fn Controller.next_verdict(edit self, until: Int, gaps: [Gap] = []) -> Rulin
   @deaf_until = @now + 2 * @edges.crossing
   (@last_free_throw, @repeat) = (heard_at, none)
   Ruling { made_at: @now, verdict: :unlocated(heard_at) }
+}
+
+fn Controller.evidence(self, gaps: [Gap]) -> Evidence {
+  Evidence { locator: @locator, edges: @edges, rings: @rings, recent: @recent, gaps }
 }
 
 // The repeat that's owed, if its onset came before all that are waiting.
@@ -356,201 +341,6 @@ spec fn keeps_others(
   }
 }
 
-spec fn are_waiting(rings: Rings, serials: Serials) -> Bool {
-  every sensor in 0..sensor_count { rings[sensor].get(serials[sensor]) is not none }
-}
-
-spec fn is_located_from(hit: Proposal, locator: Locator, rings: Rings) -> Bool {
-  are_waiting(rings, hit.onsets) and locator.locate(times_of(rings, hit.onsets)) == hit.impact
-}
-
-spec fn firsts(rings: Rings) -> Serials {
-  [rings[0].first, rings[1].first, rings[2].first, rings[3].first]
-}
-
-// Whether each sensor's oldest onset follows no stir and doesn't begin like a recent hit's echo,
-// those four have a location, all the other onsets are its echoes, and it isn't a jolt.
-spec fn is_plain_hit(
-  locator: Locator,
-  edges: Edges,
-  gaps: [Gap],
-  recent: Recent,
-  rings: Rings,
-) -> Bool {
-  serials = firsts(rings)
-  are_waiting(rings, serials)
-    and locator.locate(times_of(rings, serials)) is some(impact)
-    and (every sensor in 0..sensor_count { rings[sensor].oldest()?.follows_stir == false })
-    and not may_be_early(recent, onsets_of(rings, serials))
-    and not may_follow_lost_wave(edges, gaps, times_of(rings, serials))
-    and are_echoes(Echoes(edges, impact, onsets_of(rings, serials)), rings, serials)
-    and not is_jolt(locator, edges, gaps, recent, rings, Proposal { impact, onsets: serials })
-}
-
-// Whether all the waiting onsets but these four are among the echoes.
-spec fn are_echoes(echoes: Echoes, rings: Rings, direct: Serials) -> Bool {
-  every sensor in 0..sensor_count {
-    every serial: Size {
-      if serial != direct[sensor] and rings[sensor].get(serial) is some(onset) {
-        echoes.include(sensor, onset)
-      }
-    }
-  }
-}
-
-// The sensor and the time of the oldest waiting onset.
-fn oldest(rings: Rings) -> (Sensor, Int)? {
-  claim if result is some((leader, time)) { rings[leader].oldest()?.time == time }
-  claim every sensor in 0..sensor_count {
-    every serial: Size {
-      if rings[sensor].get(serial) is some(onset) {
-        result is some((_, time)) and time <= onset.time
-      }
-    }
-  }
-
-  var found: (Sensor, Int)? = none
-  for sensor, ring in rings {
-    onset = ring.oldest() else continue
-    if found is some((_, time)) and time <= onset.time { continue }
-    found = (sensor, onset.time)
-  }
-
-  found
-}
-
-fn onsets_of(rings: Rings, serials: Serials) -> [Onset; sensor_count] {
-  claim every sensor in 0..sensor_count { rings[sensor].get(serials[sensor]) == result[sensor] }
-
-  var onsets = [Onset { time: 0, peak: 0 }; sensor_count]
-  for sensor, ring in rings {
-    onsets[sensor] = ring.get(serials[sensor]) else panic("the onset is waiting")
-  }
-
-  onsets
-}
-
-fn times_of(rings: Rings, serials: Serials) -> [Int; sensor_count] {
-  onsets = onsets_of(rings, serials)
-  [onsets[0].time, onsets[1].time, onsets[2].time, onsets[3].time]
-}
-
-// Finds the hit that the leader's oldest onset belongs to.
-fn best_hit(
-  locator: Locator,
-  edges: Edges,
-  gaps: [Gap],
-  recent: Recent,
-  rings: Rings,
-  leader: Sensor,
-) -> Proposal? {
-  claim if result is some(hit) { is_located_from(hit, locator, rings) }
-  claim if is_plain_hit(locator, edges, gaps, recent, rings) { result?.onsets == firsts(rings) }
-  claim Locator.locate.calls.size <= combinations
-
-  var best: Proposal? = none, most_witnesses = min_witnesses - 1
-  for combination in 0..combinations {
-    invariant combination == 0 or not is_plain_hit(locator, edges, gaps, recent, rings)
-    invariant Locator.locate.calls.size <= combination
-
-    serials = choose(rings, leader, combination) else continue
-    impact = locator.locate(times_of(rings, serials)) else continue
-    hit = Proposal { impact, onsets: serials }
-
-    // This is the usual case: each sensor's first onset, and nothing after it but its echoes.
-    is_alone = combination == 0 and not is_contested(edges, rings, hit)
-    follows_gap = may_follow_lost_wave(edges, gaps, times_of(rings, serials))
-    if is_alone
-        and not follows_gap
-        and not may_be_late(edges, rings, hit)
-        and not may_be_early(recent, onsets_of(rings, serials)) {
-      return hit
-    }
-
-    // A lost ball's echoes can fit a place, and be borne out by later ones. But they seldom come
-    // out of stillness and explain all that follows, and they're too crowded to stand apart.
-    is_stirred = onsets_of(rings, serials).any(onset => onset.follows_stir)
-    if follows_gap and (is_stirred or not is_alone) { continue }
-
-    // Any other four onsets can fit a place that nothing struck, so the echoes must bear it out.
-    witnesses = count_witnesses(edges, rings, hit, apart: if follows_gap { build_up } else { 0 })
-    if witnesses > most_witnesses {
-      best = hit
-      most_witnesses = witnesses
-    }
-  }
-
-  best
-}
-
-// Each digit of `combination` picks a waiting onset for one of the sensors that didn't lead.
-fn choose(rings: Rings, leader: Sensor, combination: Size) -> Serials? {
-  claim if result is some(chosen) { are_waiting(rings, chosen) }
-  claim if combination == 0 and are_waiting(rings, firsts(rings)) { result == firsts(rings) }
-
-  var serials: Serials = [0; sensor_count], digits = combination
-  for sensor, ring in rings {
-    serials[sensor] = try ring.nth_waiting(if sensor == leader { 0 } else { digits % choices })
-    if sensor != leader { digits /= choices }
-  }
-
-  serials
-}
-
-// Whether another source's waves may be mixed in with a proposed hit's own.
-fn is_contested(edges: Edges, rings: Rings, hit: Proposal) -> Bool {
-  claim if are_echoes(Echoes(edges, hit.impact, onsets_of(rings, hit.onsets)), rings, hit.onsets) {
-    not result
-  }
-
-  direct = onsets_of(rings, hit.onsets)
-  echoes = Echoes(edges, hit.impact, direct)
-
-  // If another ball supplied one of the four onsets, it has reached every sensor by this time.
-  var until = 0
-  for onset in direct { until = max(until, onset.time + edges.crossing) }
-
-  strays = count_others(rings, hit, (sensor, onset) => {
-    onset.time <= until and not echoes.include(sensor, onset)
-  })
-
-  strays > 0
-}
-
-// Whether a sensor may have missed a soft ball's direct wave, and been set off by the echoes from
-// its own corner. Those are three, so with that wave they're at most four times as high as it.
-fn may_be_late(edges: Edges, rings: Rings, hit: Proposal) -> Bool {
-  onsets_of(rings, hit.onsets).any(onset => {
-    onset.follows_stir and onset.peak <= 4 * edges.cabinet.threshold
-  })
-}
-
-// Whether an earlier hit's echo may have set off a sensor just before the ball's own wave came. The
-// onset then has the echo's time and first crest, but the ball's peak.
-fn may_be_early(recent: Recent, onsets: [Onset; sensor_count]) -> Bool {
-  // A ball that comes after the last echo is never doubted.
-  claim if result {
-    any hit in recent {
-      any onset in onsets { hit is some(echoes) and onset.time <= echoes.end }
-    }
-  }
-
-  for sensor, onset in onsets {
-    if is_echo(recent, sensor, Onset { ..onset, peak: onset.crest }) { return true }
-  }
-
-  false
-}
-
-// Whether some of these onsets may be echoes, of a ball whose direct wave was lost in a gap. Those
-// reach a sensor at least once a crossing, and the first after the gap may be taken for ringing.
-fn may_follow_lost_wave(edges: Edges, gaps: [Gap], arrivals: Arrivals) -> Bool {
-  claim if gaps.is_empty() { not result }
-
-  edges.cabinet.echo > 0
-    and arrivals.any(time => may_hide_wave(gaps, time - edges.crossing - build_up, time))
-}
-
 // A hit's onsets, at the loudest that they may have been. If gaps cut off all their crests, nothing
 // says how hard the ball struck, or how loud its echoes can be.
 fn at_their_loudest(gaps: [Gap], take direct: [Onset; sensor_count]) -> [Onset; sensor_count] {
@@ -559,95 +349,4 @@ fn at_their_loudest(gaps: [Gap], take direct: [Onset; sensor_count]) -> [Onset; 
   }
 
   direct
-}
-
-// Whether no sensor heard an echo of a proposed hit, though a ball would surely have made one.
-fn is_jolt(
-  locator: Locator,
-  edges: Edges,
-  gaps: [Gap],
-  recent: Recent,
-  rings: Rings,
-  hit: Proposal,
-) -> Bool {
-  claim if result { locator.cabinet.echo > 0 }
-  claim if result {
-    every sensor, ring in rings {
-      has_no_echo(
-        ring,
-        ring.end,
-        sensor,
-        hit,
-        Echoes(edges, hit.impact, onsets_of(rings, hit.onsets)),
-      )
-    }
-  }
-
-  direct = onsets_of(rings, hit.onsets)
-  echoes = Echoes(edges, hit.impact, direct)
-
-  // A sensor is known to have been quiet until its next onset, or for as long as a verdict waits.
-  (_, heard_at) = oldest(rings) else panic("the hit's onsets are waiting")
-  var quiet_until = [heard_at + 2 * edges.crossing; sensor_count]
-  for sensor, ring in rings {
-    invariant every done in 0..sensor {
-      has_no_echo(rings[done], rings[done].end, done, hit, echoes)
-    }
-
-    for serial in ring.first..ring.end {
-      invariant has_no_echo(ring, serial, sensor, hit, echoes)
-
-      onset = ring.get(serial) else continue
-      if serial == hit.onsets[sensor] { continue }
-      if echoes.include(sensor, onset) { return false }
-      quiet_until[sensor] = min(quiet_until[sensor], onset.time)
-    }
-  }
-
-  // An earlier hit's echo can hide one that's several times as high, or be mistaken for it. So can
-  // a gap that isn't brief, and any ringing that sets off the detector as that ends.
-  lacks_sure_echo(locator, direct, hit.impact.misfit, (sensor, time, crest) => {
-    time + max_rise < quiet_until[sensor]
-      and not is_echo(recent, sensor, Onset { time, peak: crest / 4 })
-      and not may_hide_wave(gaps, time - 2 * max_latency, time + max_latency)
-  })
-}
-
-// Whether none of the other onsets that are waiting before the serial `end` is among the echoes.
-spec fn has_no_echo(
-  ring: OnsetRing,
-  end: Size,
-  sensor: Sensor,
-  hit: Proposal,
-  echoes: Echoes,
-) -> Bool {
-  every serial in ring.first..end {
-    if serial != hit.onsets[sensor] and ring.get(serial) is some(onset) {
-      not echoes.include(sensor, onset)
-    }
-  }
-}
-
-// How many onsets came exactly when a proposed hit's echoes should, and more than `apart` after
-// their sensor's one before.
-fn count_witnesses(edges: Edges, rings: Rings, hit: Proposal, apart: Int) -> Int {
-  echoes = Echoes(edges, hit.impact, onsets_of(rings, hit.onsets))
-  count_others(rings, hit, (sensor, onset) => {
-    echoes.is_witness(sensor, onset)
-      and echoes.include(sensor, onset)
-      and not rings[sensor].has_within(onset.time - apart, onset.time)
-  })
-}
-
-// Counts among the waiting onsets that aren't the hit's own.
-fn count_others(rings: Rings, hit: Proposal, is_counted: fn(Sensor, Onset) -> Bool) -> Int {
-  var count = 0
-  for sensor, ring in rings {
-    for serial in ring.first..ring.end {
-      onset = ring.get(serial) else continue
-      count += Int(serial != hit.onsets[sensor] and is_counted(sensor, onset))
-    }
-  }
-
-  count
 }
