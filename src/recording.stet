@@ -152,6 +152,7 @@ fn Recording.skip_to(edit self, time: Int, samples: Samples) {
 type Line {
   numbers: [Int; 1 + sensor_count] = [0; 1 + sensor_count],
   column: Size = 0,
+  magnitude: Int = 0,  // That of the number in this column, so far.
   sign: Int = 1,
   last: Seen = :separator,
 }
@@ -160,8 +161,9 @@ type Seen = separator | minus | digit | carriage_return | nonsense
 
 fn Line.add(edit self, byte: u8) {
   @last = match (@last, byte) {
-    (:separator | :minus | :digit, '0'..='9') if @numbers[@column].abs() < Int.max_value() / 10 => {
-      @numbers[@column] = 10 * @numbers[@column] + @sign * Int(byte - '0')
+    (:separator | :minus | :digit, '0'..='9') if @magnitude < Int.max_value() / 10 => {
+      @magnitude = 10 * @magnitude + Int(byte - '0')
+      @numbers[@column] = @sign * @magnitude
       :digit
     }
     (:separator, '-') if @column > 0 => {
@@ -169,7 +171,7 @@ fn Line.add(edit self, byte: u8) {
       :minus
     }
     (:digit, ',') if @column < sensor_count => {
-      (@column, @sign) = (@column + 1, 1)
+      (@column, @magnitude, @sign) = (@column + 1, 0, 1)
       :separator
     }
     (:digit, '\r') => :carriage_return
