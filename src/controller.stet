@@ -191,7 +191,13 @@ pub fn Controller.hear(edit self, sensor: Sensor, detection: Detection, gaps: [G
 // Lets time pass until the next verdict, if that's due by `until` with no more onsets. `gaps` has
 // a recording's recent ones.
 pub fn Controller.next_verdict(edit self, until: Int, gaps: [Gap] = []) -> Ruling? {
-  spec earlier = (old self).evidence(gaps)
+  spec earlier = Evidence {
+    locator: old @locator,
+    edges: old @edges,
+    rings: old @rings,
+    recent: old @recent,
+    gaps,
+  }
 
   // A hit is the location of four onsets that were waiting, and it spends them. It's no jolt.
   claim if result?.verdict is some(:hit(hit)) {
@@ -263,7 +269,8 @@ pub fn Controller.next_verdict(edit self, until: Int, gaps: [Gap] = []) -> Rulin
   (leader, heard_at) = try oldest(@rings)
   @now = try @call_time(heard_at, until)
 
-  if @evidence(gaps).find_ball(leader) is some(Reading { serials, onsets, impact, .. }) {
+  evidence = Evidence { locator: @locator, edges: @edges, rings: @rings, recent: @recent, gaps }
+  if evidence.find_ball(leader) is some(Reading { serials, onsets, impact, .. }) {
     arrivals = times_of(@rings, serials)
     proof moment_is_near(impact, @locator.cabinet, arrivals)
     prove every sensor in 0..sensor_count { heard_at <= arrivals[sensor] <= @latest[sensor] }
@@ -295,10 +302,6 @@ pub fn Controller.next_verdict(edit self, until: Int, gaps: [Gap] = []) -> Rulin
   @deaf_until = @now + 2 * @edges.crossing
   (@last_free_throw, @repeat) = (heard_at, none)
   Ruling { made_at: @now, verdict: :unlocated(heard_at) }
-}
-
-fn Controller.evidence(self, gaps: [Gap]) -> Evidence {
-  Evidence { locator: @locator, edges: @edges, rings: @rings, recent: @recent, gaps }
 }
 
 // The repeat that's owed, if its onset came before all that are waiting.

@@ -47,19 +47,7 @@ pub inline fn Dispatcher.add(edit self, sensor: Sensor, detection: Detection) {
 // Returns the next verdict, if it's given by `until`. Every onset that's known by then must have
 // been added, which `add` checks. `gaps` has a recording's recent ones.
 pub fn Dispatcher.decide(edit self, until: Int, gaps: [Gap] = []) -> Ruling? {
-  claim @controller.follows(old @controller)
-  claim if result is some(ruling) {
-    ruling.is_sound(@controller.locator.cabinet)
-      and @controller.has_spent(ruling, old @controller)
-      and @controller.now <= until
-  }
-
-  // It's none only once every onset that's known by then is handed over, and every verdict given.
-  claim if result is none {
-    @controller.owes_nothing_before(until + 1)
-      and every sensor in 0..sensor_count { @feeds[sensor].is_known_from(until + 1) }
-  }
-
+  claim @has_answered(result, until, old self)
   claim Controller.hear.calls.size <= sensor_count * capacity
   claim Locator.locate.calls.size <= 64
   claim never allocates
@@ -79,6 +67,25 @@ pub fn Dispatcher.decide(edit self, until: Int, gaps: [Gap] = []) -> Ruling? {
   }
 
   @controller.next_verdict(until, gaps)
+}
+
+// Whether this is a sound answer from `decide`, which was asked in an earlier state. It's none only
+// once every onset that's known by `until` is handed over, and every verdict given.
+pub spec fn Dispatcher.has_answered(
+  self,
+  answer: Ruling?,
+  until: Int,
+  earlier: Dispatcher,
+) -> Bool {
+  @controller.follows(earlier.controller)
+    and if answer is some(ruling) {
+      ruling.is_sound(@controller.locator.cabinet)
+        and @controller.has_spent(ruling, earlier.controller)
+        and @controller.now <= until
+    } else {
+      @controller.owes_nothing_before(until + 1)
+        and every sensor in 0..sensor_count { @feeds[sensor].is_known_from(until + 1) }
+    }
 }
 
 // Whether a new dispatcher could take over from the time that's been decided.

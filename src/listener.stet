@@ -1,10 +1,10 @@
 // Wires the four detectors to the controller.
 import ./cabinet { Row, Sensor, sensor_count }
-import ./controller { Ruling }
+import ./controller { Controller, Ruling }
 import ./detector { Detector }
 import ./dispatcher { Dispatcher }
 import ./echoes { Edges }
-import ./feed { Feed }
+import ./feed { Feed, capacity }
 import ./gaps { Gap }
 import ./locate { Locator }
 
@@ -63,7 +63,9 @@ pub fn Listener.glimpse(edit self, sensor: Sensor, row: Row, until: Int) {
 // Returns the next verdict, if it's given by `until`. Every sensor must have been heard that far,
 // which `hear` checks. `gaps` has a recording's recent ones.
 pub fn Listener.decide(edit self, until: Int, gaps: [Gap] = []) -> Ruling? {
-  claim Dispatcher.decide.calls.size == 1
+  claim @dispatcher.has_answered(result, until, old @dispatcher)
+  claim Controller.hear.calls.size <= sensor_count * capacity
+  claim Locator.locate.calls.size <= 64
   claim never allocates
   claim terminates
 
