@@ -51,10 +51,9 @@ None.
 - A reading is a free throw, unless its far echoes bear it out, if a sensor may have been set off by
   an echo. That's if it was barely set off, just after a wave that was too faint for that, or if its
   onset began just when an earlier hit's echo was due, and no louder than that echo could be.
-- After a free throw, the cabinet ignores the wall until it has been still for as long as a wave
-  takes to cross it twice. A gap counts as stillness. A ball that lands meanwhile isn't used up.
+- After a free throw, the cabinet listens again once the wall has been still for two crossings. A
+  gap counts as stillness. A ball that lands meanwhile isn't used up.
 - A repeated free throw is called when a lone knock's would be.
-- A free throw has no moment of impact, so its line gives the time of its first onset.
 - A simulated game runs until a second after its last throw or knock. A call that isn't due by the
   end of a game, simulated or recorded, isn't listed.
 
@@ -74,6 +73,8 @@ None.
 - A wrong header prints nothing on standard output. A wrong row stops the game 4 µs after the last
   good one, and its message expects that time, even though a gap would have been accepted.
 - A sample that's more than the 16-bit range from its sensor's level is heard at full scale.
+- A level is the mean of the middle half of a sensor's samples in the first 5 ms. Until then the
+  first millisecond's is used. If gaps leave fewer than 250 samples, it takes the first 250.
 - If gaps cut off a hit's first crest at every sensor, any sound that comes when its echoes are due
   is taken for one, however loud.
 

@@ -1,4 +1,4 @@
-// Measures what gaps do to lone, firm balls, for the table in README.md.
+// Measures what gaps do to lone, firm balls, for the table in docs/MEASUREMENTS.md.
 import random
 import /src/cabinet { Cabinet, Point, Row, row_micros, sample_micros }
 import /src/echoes { Edges }

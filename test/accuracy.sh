@@ -1,6 +1,6 @@
 #!/bin/sh
-# Measures rule 4 on 1,020,000 throws at the built program, $PROGRAM, and rule 7 on 420,000 jolts. The
-# figures are those in README.md's tables, so change both together.
+# Measures rule 4 on 1,020,000 throws at the built program, $PROGRAM, and rule 7 on 420,000 jolts.
+# The figures are those in docs/MEASUREMENTS.md, so change both together.
 set -e
 
 # Takes the width, the height, how far in the sensors are, and any other line of the scene.

@@ -1,6 +1,6 @@
 #!/bin/sh
 # Calibrates 1000 simulated walls with the built program, $PROGRAM, and 90 of them again with its
-# sensors at other levels. The figures are those in README.md, so change both together.
+# sensors at other levels. The figures are in docs/MEASUREMENTS.md, so change both together.
 set -e
 
 # Each line is a speed, an echo, and the place and force of a tap toward each corner. The generator
