@@ -327,8 +327,8 @@ A gap can cost a ball its hit, but then the ball isn't used up.
   firm ball can then go unheard.
 - **Levels that drift aren't followed.** Start the recording again to measure them anew. After a
   drift of 2,000, about 1 firm ball in 5 was a free throw, and one of 300 added some free throws.
-- A level under about 0.4 × noise is taken as 0, and so is one of twice that for the first 5 ms. It
-  can then help noise past a very low threshold. About 1 still start in 300 made a call at a
+- On a still wall, a level under about 0.4 × noise is taken as 0, or twice that for the first 5 ms.
+  It can then help noise past a very low threshold. About 1 still start in 300 made a call at a
   threshold of 3.5 × noise, and none did at 4 × noise or at the default.
 - On a very noisy wall, strikes in the first 5 ms can pass for a level, so that a game's own samples
   give other calls. That usually takes dozens, but five did it on a tiny wall with `echo 100` and
